@@ -1,0 +1,141 @@
+// The figures that an adviser enters, and the checks on them. Each field's name has its unit.
+import json { Json }
+import ./fraction
+
+type Figure = Decimal(6)
+pub type Amount = Figure where it >= 0, "can't be negative"
+pub type Positive = Figure where it > 0, "must be more than 0"
+pub type Percent = Figure where 0 <= it <= 100, "must be from 0 to 100"
+pub type PositivePercent = Figure where 0 < it <= 100, "must be more than 0, and at most 100"
+pub type Hours = Figure where 0 < it <= 24, "must be more than 0, and at most 24"
+pub type Count = Int where it >= 0, "can't be negative"
+pub type PositiveCount = Int where it >= 1, "must be at least 1"
+pub type Name = Text where is_name(it), "must be one line, and not blank"
+
+// Diets call the dead matter in the pond by this name.
+pub const detritus_name = "detritus"
+
+pub data Pond {
+  area_m2: Positive,
+  depth_m: Positive,
+  season_days: PositiveCount,
+  oxygen: Oxygen,
+  detritus: Detritus,
+  feeds: List<Feed> = [],
+  wild: List<Wild> = [],
+  carp: List<Carp>,
+}
+
+pub data Oxygen {
+  dusk_mg_l: Amount,
+  dawn_limit_mg_l: Amount,
+  night_hours: Hours,
+  mud_mg_m2_h: Amount,
+  decay_mg_kg: Amount,  // Each kg of detritus that nothing eats takes this much as it rots.
+  aerator_g_h: Amount = 0,
+}
+
+pub data Detritus {
+  manure_kg_day: Amount,
+  recycled_percent: Percent,  // This part of all droppings and dead matter becomes detritus.
+}
+
+// A food that the farmer brings, such as grass. Only as much as is eaten goes into the pond.
+pub data Feed { name: Name, kg_day: Amount }
+
+// A living group that isn't stocked, such as plankton or snails.
+pub data Wild {
+  name: Name,
+  biomass_g_m2: Biomass,
+  growth_percent_day: Positive,
+  edible_percent: PositivePercent,  // The rest of its growth always dies uneaten.
+  oxygen_mg_kg_h: Amount,
+  feeding: Feeding? = none,  // Plants have none.
+}
+
+// If nobody has measured a group, the balance works out how much of it there has to be.
+pub type Biomass = measured(Amount) | at_most(Amount)
+
+pub data Carp {
+  name: Name,
+  batch_size: PositiveCount,
+  hatchery_fish: Count,
+  young_weight_g: Positive,
+  growth_g_day: Positive,
+  survival_percent: PositivePercent,
+  oxygen_mg_kg_h: Amount,
+  feeding: Feeding,
+}
+
+pub data Feeding {
+  kg_per_kg_growth: Positive,
+  droppings_percent: Percent,
+  diet_percent: Map<Text, Percent>,
+}
+
+pub Pond is Json
+
+// Figures that are each in range, but don't fit together.
+pub type Mistake =
+  | no_carp
+  | limit_above_dusk
+  | name_taken(Text)
+  | unknown_food(eater: Text, food: Text)
+  | diet_not_whole(eater: Text)
+  | grows_from_nothing(eater: Text)
+
+pub fn Mistake.message(self) -> Text {
+  match self {
+    :no_carp => "carp: list at least one species"
+    :limit_above_dusk => "oxygen: the limit at dawn is above the level at dusk"
+    :name_taken(name) => "{name}: that name is already taken"
+    :unknown_food(eater, food) => "{eater}: \"{food}\" isn't a feed, a wild group or detritus"
+    :diet_not_whole(eater) => "{eater}: its diet doesn't add up to 100 percent"
+    :grows_from_nothing(eater) => "{eater}: its growth and droppings weigh more than its food"
+  }
+}
+
+fn is_name(text: Str) -> Bool {
+  not text.is_blank() and not text.chars.any(c => c.is_unsafe_to_print())
+}
+
+pub fn read(source: [u8]) -> Pond {
+  pond = json.decode_strict<Pond>(source)
+  pond.check()
+  pond
+}
+
+fn Pond.check(self) {
+  if @carp.is_empty() { fail Mistake.no_carp }
+  if @oxygen.dawn_limit_mg_l > @oxygen.dusk_mg_l { fail Mistake.limit_above_dusk }
+
+  var foods: List<Text> = [detritus_name]
+  for feed in @feeds { foods.push(feed.name) }
+  for group in @wild { foods.push(group.name) }
+
+  var names = copy foods
+  for species in @carp { names.push(species.name) }
+  for at, name in names {
+    if names[..at].has(name) { fail Mistake.name_taken(name) }
+  }
+
+  for group in @wild {
+    if group.feeding is some(feeding) { feeding.check(group.name, foods) }
+  }
+
+  for species in @carp { species.feeding.check(species.name, foods) }
+}
+
+fn Feeding.check(self, eater: Str, foods: [Text]) {
+  for food, _ in @diet_percent {
+    if not foods.has(food) { fail Mistake.unknown_food(eater, food) }
+  }
+
+  one = fraction.whole(1)
+  if fraction.sum(@diet_percent.values(), share => fraction.percent(share)) != one {
+    fail Mistake.diet_not_whole(eater)
+  }
+
+  digested = fraction.of(@kg_per_kg_growth).times(one.minus(fraction.percent(@droppings_percent)))
+  if one.exceeds(digested) { fail Mistake.grows_from_nothing(eater) }
+}
