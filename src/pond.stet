@@ -2,7 +2,7 @@
 import json { Json }
 import ./fraction
 
-type Figure = Decimal(6)
+pub type Figure = Decimal(6)
 pub type Amount = Figure where it >= 0, "can't be negative"
 pub type Positive = Figure where it > 0, "must be more than 0"
 pub type Percent = Figure where 0 <= it <= 100, "must be from 0 to 100"
