@@ -1,0 +1,91 @@
+// These tests run the real main on a simulated machine.
+import server/scenarios { CommandResult, run_command }
+import ./samples
+
+fn with_tool(scene: fn()) {
+  scenarios.run(main, autostart: false, files: [("pond.json", samples.small_text)], scene)
+}
+
+// Runs the command on the small pond, with these pieces of its text replaced.
+fn run_changed(changes: [(Str, Str)], options: Str) -> CommandResult {
+  run_command("- {options}", input: samples.small_text_with(changes))
+}
+
+fn refusal(message: Str) -> CommandResult {
+  CommandResult { exit_code: 2, stderr: "carp-pond: {message}\n" }
+}
+
+test "an allowed mix is reported in full" with scenarios {
+  expected = """
+    This mix is allowed.
+
+    Young fish to buy  batches  fish  kg now  kg at harvest
+    grass carp               2   200    20.0          176.0
+    bighead                  4   200    10.0           81.0
+    total                    6   400    30.0          257.0
+
+    Expected harvest: 257.0 kg after 200 days
+
+    Food, kg a day  supplied  eaten  spare
+    grass              60.00  30.00  30.00
+    algae              80.00  24.00  56.00
+    fleas              10.00   4.00   6.00
+    detritus           63.92   8.00  55.92
+
+    Balance, kg a day  produces  eaten  harvested   dies  droppings  biomass, kg
+    algae                100.00  24.00       0.00  76.00       0.00        200.0
+    fleas                  8.00   4.00       0.00   4.00       8.00         40.0
+    grass carp             1.00   0.00       0.80   0.20      18.00        220.0
+    bighead                0.40   0.00       0.36   0.04       1.60         90.0
+    Of the dead matter and droppings, 53.92 kg a day is recycled as detritus.
+
+    Oxygen on the last night  mg/L
+    at dusk                   8.00
+    used by living groups     1.50
+    used by the mud           0.50
+    used by rotting detritus  0.03
+    the aerator can add       0.00
+    at dawn                   5.97
+    the farmer's limit        3.00
+
+    """
+  with_tool(() => {
+    expect run_command("pond.json --try 2,4") == CommandResult { stdout: expected }
+  })
+}
+
+test "a rejected mix is told every reason" with scenarios {
+  expected = """
+    This mix is rejected.
+    - grass: 165.00 kg a day would be eaten, but 60.00 is supplied
+    - oxygen: 5.23 mg/L would be left at dawn, but the limit is 5.505
+    - grass carp: that's 1100 fish, but the hatchery has 1000
+
+    """
+  with_tool(() => {
+    expect run_changed([(`_limit_mg_l": 3`, `_limit_mg_l": 5.505`)], "--try 11,0")
+      == CommandResult { exit_code: 1, stdout: expected }
+    expect run_command("pond.json --try 9223372036854775807,0").stdout
+      .contains("- oxygen: it would run out before dawn\n")
+  })
+}
+
+test "a mix needs a count for each species" with scenarios {
+  mix = each("1", "1,2,3", "1,", "1,-2", "1,2.5", "a,b", "''")
+  with_tool(() => {
+    expect run_command("pond.json --try {mix}")
+      == refusal("--try needs a count of batches for each of the 2 species")
+  })
+}
+
+test "mistakes in the figures are named" with scenarios {
+  with_tool(() => {
+    expect run_command("lost.json --try 0,0") == refusal(`"lost.json": no such file or folder`)
+    expect run_changed([(`"kg_day": 60`, `"kg_day": -1`)], "--try 0,0")
+      == refusal(`line 6: "feeds[0].kg_day": can't be negative`)
+    expect run_changed([(`"grass": 100`, `"grass": 90`)], "--try 0,0")
+      == refusal("grass carp: its diet doesn't add up to 100 percent")
+    expect run_changed([(`"algae": 75`, `"fleas": 75`)], "--try 0,0")
+      == refusal("fleas: no steady balance, as a loop in the diets eats all that it grows")
+  })
+}

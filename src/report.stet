@@ -1,0 +1,119 @@
+// Writes what the adviser reads. Figures are only rounded here.
+import unicode { Align }
+import ./food_web { Balance }
+import ./fraction { Fraction, whole }
+import ./outcome { Budget, Outcome }
+import ./pond { Pond }
+
+// Describes a mix that the adviser asked about.
+pub fn trial(pond: Pond, outcome: Outcome) -> Text {
+  if not outcome.is_allowed() { return "This mix is rejected.\n{shortages(pond, outcome)}" }
+  ["This mix is allowed.\n", order(pond, outcome.mix), details(pond, outcome)].join("\n")
+}
+
+fn order(pond: Pond, mix: [Int]) -> Text {
+  var rows: List<List<Text>> = [["Young fish to buy", "batches", "fish", "kg now", "kg at harvest"]]
+  var totals = List.filled(4, whole(0))
+  for at, carp in pond.carp {
+    batches = whole(mix[at])
+    fish = batches.times(whole(carp.batch_size))
+    young_kg = fish.times(fraction.of(carp.young_weight_g)).over(whole(1000))
+    figures = [batches, fish, young_kg, batches.times(food_web.batch_harvest_kg(pond, carp))]
+    rows.push(order_row(carp.name, figures))
+    for column, edit total in totals { total = total.plus(figures[column]) }
+  }
+
+  rows.push(order_row("total", totals))
+  days = pond.season_days.with_noun("day", "days")
+  "{columns(rows)}\nExpected harvest: {totals[3].to_fixed(1)} kg after {days}\n"
+}
+
+fn order_row(name: Str, figures: [Fraction]) -> List<Text> {
+  [name, count(figures[0]), count(figures[1]), figures[2].to_fixed(1), figures[3].to_fixed(1)]
+}
+
+fn details(pond: Pond, outcome: Outcome) -> Text {
+  [foods(outcome.balance), groups(outcome.balance), night(pond, outcome)].join("\n")
+}
+
+fn foods(balance: Balance) -> Text {
+  var rows: List<List<Text>> = [["Food, kg a day", "supplied", "eaten", "spare"]]
+  for food in balance.foods {
+    rows.push(row(food.name, [food.supplied, food.eaten, food.supplied.minus(food.eaten)]))
+  }
+
+  columns(rows)
+}
+
+fn groups(balance: Balance) -> Text {
+  var rows: List<List<Text>> = [
+    ["Balance, kg a day", "produces", "eaten", "harvested", "dies", "droppings", "biomass, kg"],
+  ]
+
+  for group in balance.groups {
+    flows = [group.produces, group.eaten, group.harvested, group.dies, group.droppings]
+    rows.push(row(group.name, flows) + [group.biomass_kg.to_fixed(1)])
+  }
+
+  recycled = balance.recycled.to_fixed(2)
+  "{columns(rows)}Of the dead matter and droppings, {recycled} kg a day is recycled as detritus.\n"
+}
+
+fn night(pond: Pond, outcome: Outcome) -> Text {
+  causes = outcome.night
+  columns([
+    ["Oxygen on the last night", "mg/L"],
+    ["at dusk", level(pond.oxygen.dusk_mg_l)],
+    row("used by living groups", [causes.breathing]),
+    row("used by the mud", [causes.mud]),
+    row("used by rotting detritus", [causes.rotting]),
+    row("the aerator can add", [causes.aerator]),
+    ["at dawn", dawn(pond, outcome)],
+    ["the farmer's limit", level(pond.oxygen.dawn_limit_mg_l)],
+  ])
+}
+
+fn shortages(pond: Pond, outcome: Outcome) -> Text {
+  outcome.shortages().map(budget => "- {shortage(pond, outcome, budget)}\n").join("")
+}
+
+// The figures are rounded apart, so that a slight shortage still shows.
+fn shortage(pond: Pond, outcome: Outcome, budget: Budget) -> Text {
+  match budget.resource {
+    :food(name) => {
+      eaten = budget.used.to_fixed(2, :ceiling)
+      supplied = budget.available.to_fixed(2, :floor)
+      "{name}: {eaten} kg a day would be eaten, but {supplied} is supplied"
+    }
+    :oxygen if outcome.night.dawn_mg_l(pond).sign() < 0 => "oxygen: it would run out before dawn"
+    :oxygen => {
+      limit = level(pond.oxygen.dawn_limit_mg_l)
+      "oxygen: {dawn(pond, outcome)} mg/L would be left at dawn, but the limit is {limit}"
+    }
+    :hatchery(species) =>
+      "{species}: that's {count(budget.used)} fish, but the hatchery has {count(budget.available)}"
+  }
+}
+
+// It's rounded down, so that the pond never looks safer than it is.
+fn dawn(pond: Pond, outcome: Outcome) -> Text { outcome.night.dawn_mg_l(pond).to_fixed(2, :floor) }
+
+// Writes one of the adviser's own figures, with all of its places and at least two.
+fn level(mg_l: pond.Amount) -> Text {
+  is_short = mg_l.round(2, :down) == mg_l
+  if is_short { fraction.of(mg_l).to_fixed(2) } else { mg_l.text().without_trailing_zeros() }
+}
+
+fn count(whole_number: Fraction) -> Text { whole_number.numerator.decimal() }
+
+fn row(name: Str, figures: [Fraction]) -> List<Text> {
+  var cells: List<Text> = [name]
+  for figure in figures { cells.push(figure.to_fixed(2)) }
+  cells
+}
+
+// Lines up a column of names and then columns of figures.
+fn columns(rows: [List<Text>]) -> Text {
+  alignments = List.filled_by(rows[0].size, at => if at == 0 { Align.left } else { Align.right })
+  unicode.format_table(rows, alignments)
+}
