@@ -1,0 +1,60 @@
+import random
+
+data Plain { yields: List<Int>, stock: List<Int>, limits: List<(List<Int>, Int)> }
+
+fn integers(numbers: [Int]) -> List<Integer> { numbers.map(n => Integer.from_int(n)) }
+
+fn Plain.solve(self) -> List<Int>? {
+  limits = @limits.map(((uses_each, room)) => {
+    Limit { uses: integers(uses_each), room: Integer.from_int(room) }
+  })
+
+  best_mix(Problem { yields: integers(@yields), stock: @stock, limits })
+}
+
+fn dot(amounts: [Int], mix: [Int]) -> Int {
+  List.filled_by(mix.size, at => amounts[at] * mix[at]).sum()
+}
+
+fn Plain.allowed_mixes(self) -> List<List<Int>> {
+  var mixes: List<List<Int>> = [[]]
+  for most in @stock {
+    mixes = mixes.flat_map(mix => List.filled_by(most + 1, batches => mix + [batches]))
+  }
+
+  mixes.filter(mix => @limits.all(((amounts, room)) => dot(amounts, mix) <= room))
+}
+
+test "finds as much as trying every mix does" {
+  var rng = random.new(each(0..400))
+  count = rng.between(1, 4)
+  spread = if rng.chance(0.5) { 4 } else { 1000 }  // Small numbers make ties.
+  problem = Plain {
+    yields: List.filled_by(count, _ => rng.between(1, spread)),
+    stock: List.filled_by(count, _ => rng.between(0, 7)),
+    limits: List.filled_by(rng.between(0, 4), _ => {
+      (
+        List.filled_by(count, _ => rng.between(-spread / 2, spread)),
+        rng.between(-spread, 6 * spread),
+      )
+    }),
+  }
+
+  allowed = problem.allowed_mixes()
+  found = problem.solve()
+  expect found.map(mix => dot(problem.yields, mix))
+    == allowed.map(mix => dot(problem.yields, mix)).max()
+  if found is some(mix) { expect allowed.has(mix) }
+}
+
+test "the species with the best rate isn't always in the best mix" {
+  expect Plain { yields: [7, 5], stock: [9, 9], limits: [([6, 5], 10)] }.solve() == [0, 2]
+}
+
+test "a mix may be allowed although the empty one isn't" {
+  expect Plain { yields: [1, 9], stock: [3, 3], limits: [([-2, 3], -1)] }.solve() == [3, 1]
+}
+
+test "no mix is allowed if only part of a batch would fit" {
+  expect Plain { yields: [1], stock: [5], limits: [([2], 3), ([-2], -3)] }.solve() is none
+}
