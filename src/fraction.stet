@@ -63,3 +63,15 @@ pub fn Fraction.to_fixed(self, places: Int, rounding: Round = :half_up) -> Text 
   digits.insert(digits.size - places, ".")
   if units.negative { "-{digits}" } else { digits }
 }
+
+// Returns the smallest whole numbers that are in the same proportions, with the same signs.
+pub fn in_proportion(fractions: [Fraction]) -> List<Integer> {
+  var multiple = Integer.from_int(1), common = Integer.from_int(0)
+  for each in fractions {
+    multiple = multiple.mul(divide(each.denominator, gcd(multiple, each.denominator)))
+    common = gcd(common, each.numerator)
+  }
+
+  if common.is_zero() { return fractions.map(each => each.numerator) }
+  fractions.map(each => divide(each.numerator, common).mul(divide(multiple, each.denominator)))
+}

@@ -31,3 +31,5 @@ expect ratio(1, 1000).to_fixed(1, :ceiling) == "0.1"
 expect ratio(-1, 20).to_fixed(2) == "-0.05"
 expect ratio(-1, 1000).to_fixed(2) == "0.00"
 expect whole(120).to_fixed(1) == "120.0"
+expect "{in_proportion([ratio(2, 3), whole(0), ratio(-4, 5), whole(2)])}" == "[5, 0, -6, 15]"
+expect "{in_proportion([whole(0), whole(0)])}" == "[0, 0]"

@@ -7,11 +7,12 @@ import ./food_web { NoBalance }
 import ./outcome
 import ./pond { Count, Mistake, Pond }
 import ./report
+import ./stocking
 
-// Judges a mix of carp for the pond that a JSON file describes.
+// Chooses the mix of carp that yields most, for the pond that a JSON file describes.
 data Options {
   file: cli.FileOrDash,  // the pond's figures, or - for standard input
-  mix: Text,  // the mix to judge, as batches of each species in the file's order, such as 4,10,0
+  mix: Text?,            // judge this mix instead: batches of each species in order, such as 4,10,0
 }
 
 Options is cli.Cli { file as "POND", mix as "--try BATCHES" }
@@ -42,6 +43,17 @@ fn judge(pond: Pond, mix_text: Str) -> Answer {
   Answer { text: report.trial(pond, found), exit }
 }
 
+fn choose(pond: Pond) -> Answer {
+  best = stocking.plan(pond)
+    else return Answer { text: report.no_plan(pond, outcome.of_no_fish(pond)), exit: :rejected }
+
+  Answer { text: report.plan(pond, best), exit: if best.has_fish() { :allowed } else { :rejected } }
+}
+
+fn run(pond: Pond, mix: Text?) -> Answer {
+  if mix is some(text) { judge(pond, text) } else { choose(pond) }
+}
+
 fn locate(e: json.Error, source: [u8]) -> Text {
   offset = e.offset else return "{e}"
   "line {scan.position(source.utf8_lossy(), offset).line}: {e}"
@@ -57,7 +69,7 @@ fn main() -> u8 {
     return complain(:bad_input, "{e}")
   }
 
-  answer = judge(pond.read(source), options.mix) catch e {
+  answer = run(pond.read(source), options.mix) catch e {
     return complain(:bad_input, match e {
       json.Error(error) => locate(error, source)
       Mistake(mistake) => mistake.message()

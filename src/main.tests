@@ -65,8 +65,59 @@ test "a rejected mix is told every reason" with scenarios {
   with_tool(() => {
     expect run_changed([(`_limit_mg_l": 3`, `_limit_mg_l": 5.505`)], "--try 11,0")
       == CommandResult { exit_code: 1, stdout: expected }
-    expect run_command("pond.json --try 9223372036854775807,0").stdout
+    expect run_command("pond.json --try 999999999999999999,0").stdout
       .contains("- oxygen: it would run out before dawn\n")
+  })
+}
+
+test "the best mix is reported with its limiting resource" with scenarios {
+  expected = """
+    Young fish to buy  batches  fish  kg now  kg at harvest
+    grass carp               4   400    40.0          352.0
+    bighead                  1    50     2.5           20.3
+    total                    5   450    42.5          372.3
+
+    Expected harvest: 372.3 kg after 200 days
+    Limiting resource: oxygen
+
+    One more batch of  is ruled out by
+    grass carp         grass, oxygen
+    bighead            oxygen
+
+    Food, kg a day
+    """
+  with_tool(() => {
+    found = run_changed([(`_limit_mg_l": 3`, `_limit_mg_l": 5.9`)], "")
+    expect found.exit_code == 0 and found.stdout.first_bytes(expected.size) == expected
+    expect run_command("pond.json").stdout.contains("\nLimiting resources: grass, fleas\n")
+  })
+}
+
+test "a pond with no room for a batch says why" with scenarios {
+  expected = """
+    Not one batch can be stocked.
+    Limiting resource: oxygen
+
+    One more batch of  is ruled out by
+    grass carp         oxygen
+    bighead            oxygen
+
+    """
+  with_tool(() => {
+    expect run_changed([(`_limit_mg_l": 3`, `_limit_mg_l": 6.47`)], "")
+      == CommandResult { exit_code: 1, stdout: expected }
+  })
+}
+
+test "a pond that fails without any fish says so" with scenarios {
+  expected = """
+    No mix is allowed. Even with no fish in the pond:
+    - oxygen: 6.47 mg/L would be left at dawn, but the limit is 7.00
+
+    """
+  with_tool(() => {
+    expect run_changed([(`_limit_mg_l": 3`, `_limit_mg_l": 7`)], "")
+      == CommandResult { exit_code: 1, stdout: expected }
   })
 }
 

@@ -6,11 +6,21 @@ import ./pond { Pond }
 
 pub type Resource = food(Text) | oxygen | hatchery(species: Text)
 
+pub fn Resource.label(self) -> Text {
+  match self {
+    :food(name) => name
+    :oxygen => "oxygen"
+    :hatchery(_) => "the hatchery"
+  }
+}
+
 // Food is in kg a day, oxygen in mg/L overnight, and the hatchery in fish.
 pub data Budget { resource: Resource, used: Fraction, available: Fraction }
 
 // What would come of stocking a mix. Every mix in a pond has the same resources in the same order.
 pub data Outcome { mix: List<Int>, balance: Balance, night: Night, budgets: List<Budget> }
+
+pub fn of_no_fish(pond: Pond) -> Outcome { of(pond, List.filled(pond.carp.size, 0)) }
 
 pub fn of(pond: Pond, mix: [Int], leftover: Leftover = :at_least_zero) -> Outcome {
   claim if succeeds { result.mix == mix }
@@ -38,6 +48,8 @@ pub fn of(pond: Pond, mix: [Int], leftover: Leftover = :at_least_zero) -> Outcom
 
   Outcome { mix, balance, night, budgets }
 }
+
+pub fn Budget.spare(self) -> Fraction { @available.minus(@used) }
 
 // Using exactly what's available is allowed.
 pub fn Budget.is_exceeded(self) -> Bool { @used.exceeds(@available) }

@@ -8,9 +8,12 @@ pub type Positive = Figure where it > 0, "must be more than 0"
 pub type Percent = Figure where 0 <= it <= 100, "must be from 0 to 100"
 pub type PositivePercent = Figure where 0 < it <= 100, "must be more than 0, and at most 100"
 pub type Hours = Figure where 0 < it <= 24, "must be more than 0, and at most 24"
-pub type Count = Int where it >= 0, "can't be negative"
+pub type Count = Int where 0 <= it <= max_count, "can't be negative, or have over 18 digits"
 pub type PositiveCount = Int where it >= 1, "must be at least 1"
 pub type Name = Text where is_name(it), "must be one line, and not blank"
+
+// This leaves an Int room to count one batch more than a hatchery has.
+pub const max_count = 999_999_999_999_999_999
 
 // Diets call the dead matter in the pond by this name.
 pub const detritus_name = "detritus"

@@ -4,6 +4,19 @@ import ./food_web { Balance }
 import ./fraction { Fraction, whole }
 import ./outcome { Budget, Outcome }
 import ./pond { Pond }
+import ./stocking { Plan }
+
+pub fn plan(pond: Pond, best: Plan) -> Text {
+  if not best.has_fish() {
+    return "Not one batch can be stocked.\n{obstacles(pond, best)}"
+  }
+
+  "{order(pond, best.outcome.mix)}{obstacles(pond, best)}\n{details(pond, best.outcome)}"
+}
+
+pub fn no_plan(pond: Pond, no_fish: Outcome) -> Text {
+  "No mix is allowed. Even with no fish in the pond:\n{shortages(pond, no_fish)}"
+}
 
 // Describes a mix that the adviser asked about.
 pub fn trial(pond: Pond, outcome: Outcome) -> Text {
@@ -30,6 +43,17 @@ fn order(pond: Pond, mix: [Int]) -> Text {
 
 fn order_row(name: Str, figures: [Fraction]) -> List<Text> {
   [name, count(figures[0]), count(figures[1]), figures[2].to_fixed(1), figures[3].to_fixed(1)]
+}
+
+fn obstacles(pond: Pond, best: Plan) -> Text {
+  var rows: List<List<Text>> = [["One more batch of", "is ruled out by"]]
+  for at, carp in pond.carp {
+    rows.push([carp.name, best.obstacles[at].map(resource => resource.label()).join(", ")])
+  }
+
+  limiting = best.limiting()
+  title = if limiting.size == 1 { "Limiting resource" } else { "Limiting resources" }
+  "{title}: {limiting.join(", ")}\n\n{unicode.format_table(rows, [])}"
 }
 
 fn details(pond: Pond, outcome: Outcome) -> Text {

@@ -1,0 +1,28 @@
+import ./samples { small }
+
+fn planned(changes: [(Str, Str)]) -> Plan { plan(small(changes)) else panic("a mix is allowed") }
+
+test "each species is stocked as far as its food goes" {
+  best = planned([])
+  expect best.outcome.mix == [4, 10]
+  expect best.obstacles == [[:food("grass")], [:food("fleas")]]
+  expect best.limiting() == ["grass", "fleas"]
+}
+
+test "the hatchery limits a pond that has room to spare" {
+  best = planned([(`"hatchery_fish": 1000`, `"hatchery_fish": 299`), ("620", "49")])
+  expect best.outcome.mix == [2, 0]
+  expect best.limiting() == ["the hatchery"]
+}
+
+test "a food that's eaten only by another food can be the limit" {
+  best = planned([(`"edible_percent": 80`, `"edible_percent": 30`)])
+  expect best.outcome.mix == [4, 5] and best.obstacles[1] == [:food("algae")]
+}
+
+test "fish that eat rotting matter can save a pond that fails without them" {
+  pond =
+    small([(`"fleas": 100`, `"detritus": 100`), ("2400", "320000"), (`_kg_h": 400`, `_kg_h": 40`)])
+  expect not outcome.of_no_fish(pond).is_allowed()
+  expect plan(pond)?.outcome.mix == [0, 12]
+}
