@@ -1,5 +1,6 @@
 // Finds the best mix, in whole batches, by branch and bound. It knows nothing of ponds.
-import big { Integer }
+import big { Integer, Nat }
+import ./hints { Guide }
 
 // A mix keeps to a limit if its batches use no more than `room`. A negative use makes more room.
 pub data Limit { uses: List<Integer>, room: Integer }
@@ -16,20 +17,28 @@ pub fn best_mix(problem: Problem) -> List<Int>? {
 
   // The first limit is the goal, which only lets in mixes that beat the best so far.
   goal = at_least(problem.yields, everything.least_total(problem.yields))
+  guide = Guide(problem)
   var limits = [goal] + problem.limits
   var best: List<Int>? = none, waiting: List<Region> = [everything]
   while waiting.pop() is some(region) {
-    if limits.any(limit => region.breaks(limit)) { continue }
+    hint = guide.hint(region)
+    if region.breaks(weighted_sum(limits, hint.weights)) { continue }
 
-    mix = copy region.low
+    mix = hint.mix
     if limits.all(limit => limit.allows(mix)) {
       limits[0] = at_least(problem.yields, total(problem.yields, mix).add_int(1))
       best = mix
+      waiting.push(region)
+      continue
     }
 
-    species = region.widest() else continue
-    middle = region.low[species] + (region.high[species] - region.low[species]) / 2
-    (fewer, more) = region.split(species, middle)
+    widest = region.widest() else continue
+    (fewer, more) = if hint.batches < region.high[hint.species] {
+      region.split(hint.species, hint.batches)
+    } else {
+      region.split(widest, region.low[widest] + (region.high[widest] - region.low[widest]) / 2)
+    }
+
     waiting.push(fewer)
     waiting.push(more)
   }
@@ -45,6 +54,20 @@ fn total(amounts: [Integer], mix: [Int]) -> Integer {
 
 fn at_least(amounts: [Integer], least: Integer) -> Limit {
   Limit { uses: amounts.map(amount => amount.neg()), room: least.neg() }
+}
+
+// A mix that keeps to every limit keeps to this one, whatever the weights are.
+fn weighted_sum(limits: [Limit], weights: [Nat]) -> Limit {
+  zero = Integer.from_int(0)
+  var sum = Limit { uses: List.filled(limits[0].uses.size, zero), room: zero }
+  for at, limit in limits {
+    if weights[at].is_zero() { continue }
+    weight = weights[at].to_integer()
+    for i, edit amount in sum.uses { amount = amount.add(limit.uses[i].mul(weight)) }
+    sum.room = sum.room.add(limit.room.mul(weight))
+  }
+
+  sum
 }
 
 fn Limit.allows(self, mix: [Int]) -> Bool { total(@uses, mix).compare(@room) <= 0 }

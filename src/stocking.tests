@@ -1,3 +1,4 @@
+import ./pond { max_count }
 import ./samples { small }
 
 fn planned(changes: [(Str, Str)]) -> Plan { plan(small(changes)) else panic("a mix is allowed") }
@@ -25,4 +26,16 @@ test "fish that eat rotting matter can save a pond that fails without them" {
     small([(`"fleas": 100`, `"detritus": 100`), ("2400", "320000"), (`_kg_h": 400`, `_kg_h": 40`)])
   expect not outcome.of_no_fish(pond).is_allowed()
   expect plan(pond)?.outcome.mix == [0, 12]
+}
+
+test "a pond may take the whole of the largest hatchery" {
+  best = planned([
+    (`"area_m2": 1000`, `"area_m2": 9000000000000`),
+    (`"batch_size": 50`, `"batch_size": 1`),
+    (`"young_weight_g": 50`, `"young_weight_g": 0.000001`),
+    (`"growth_g_day": 2`, `"growth_g_day": 0.000001`),
+    ("620", "{max_count}"),
+  ])
+
+  expect best.outcome.mix == [4, max_count] and best.obstacles[1] == [:hatchery("bighead")]
 }
