@@ -1,124 +1,106 @@
-// Solves a small linear program in floats, by the dual simplex method. The search only takes its
-// answers as hints, so rounding can cost time but can't change the harvest that's found.
+// Finds the best mix if batches could be fractions, by the dual simplex method. It's exact, since
+// in floats it stalls on species that yield the same for their oxygen, and advisers do enter those.
+import big { Integer, Nat }
+import ./limits { Limit }
 
-// It holds at a point x if normal · x <= bound.
-pub data Wall { normal: List<F64>, bound: F64 }
+// Batches of each species and what they yield, all multiplied by a corner's `scale`.
+pub data Vector { batches: List<Integer>, yields: Integer }
 
-// A point where as many walls meet as there are dimensions. `edges[i]` is the move that raises the
-// normal · x of `walls[i]` by 1 and stays on the others, and `prices[i]` is what that move gains.
-pub data Corner { point: List<F64>, walls: List<Size>, edges: List<List<F64>>, prices: List<F64> }
+// A point where as many limits meet as there are species. `tight` has their positions, and
+// `edges[i]` is the move that uses 1 more of limit `tight[i]` and the same of the others. No edge
+// loses yield, so no point that keeps to those limits yields more than the corner.
+pub type Corner {
+  pub readonly point: Vector,
+  pub readonly edges: List<Vector>,
+  pub readonly scale: Integer,
+  tight: List<Size>,
+}
 
-// Adding up the walls with these weights shows that no point gains more than the corner, or if
-// `is_feasible` is false, that no point keeps within them all.
-pub data Solution { is_feasible: Bool, corner: Corner, weights: List<F64> }
+// Buys all of the stock. The first limits have to be `at_most` each species' stock, in order.
+pub fn Corner.new(yields: [Integer], stock: [Int]) -> Corner {
+  require yields.all(amount => not amount.negative)
 
-// A sum that's this small beside its terms is taken for rounding noise.
-const noise = 1e-13
+  batches = stock.map(most => Integer.from_int(most))
+  Corner {
+    point: Vector { batches, yields: limits.total(yields, stock) },
+    edges: List.filled_by(stock.size, at => {
+      Vector { batches: limits.at_most(0, at, stock.size).uses, yields: yields[at] }
+    }),
+    scale: Integer.from_int(1),
+    tight: List.filled_by(stock.size, at => at),
+  }
+}
 
-pub fn dot(a: [F64], b: [F64]) -> F64 {
-  var sum = 0.0
-  for at, x in a { sum += x * b[at] }
+// Moves to the best point that keeps to all of the limits. If there isn't one, it returns weights
+// with which they contradict each other. It may be called again with more limits on the end.
+pub fn Corner.settle(edit self, all: [Limit]) -> List<Nat>? {
+  // Taking the first limit, here and among equally cheap edges, keeps it from going in circles.
+  while all.find_where(limit => @excess(limit).sign() > 0) is some(broken) {
+    rates = @edges.map(edge => edge.use_of(all[broken].uses))
+    leaving = @cheapest_edge(rates) else {
+      var weights = List.filled(all.size, Nat.zero())
+      weights[broken] = @scale.magnitude
+      for at, rate in rates { weights[@tight[at]] = rate.magnitude }
+      return weights
+    }
+
+    @pivot(leaving, rates, @excess(all[broken]))
+    @tight[leaving] = broken
+  }
+
+  none
+}
+
+pub fn Vector.use_of(self, amounts: [Integer]) -> Integer {
+  var sum = Integer.from_int(0)
+  for at, amount in amounts {
+    if not amount.is_zero() { sum = sum.add(amount.mul(@batches[at])) }
+  }
+
   sum
 }
 
-pub fn add_multiple(edit vector: [F64], other: [F64], multiple: F64) {
-  for at, edit x in vector { x = sum_without_noise(x, other[at] * multiple) }
+fn Corner.excess(self, limit: Limit) -> Integer {
+  @point.use_of(limit.uses).sub(limit.room.mul(@scale))
 }
 
-pub fn axis(size: Size, along: Size, length: F64 = 1.0) -> List<F64> {
-  List.filled_by(size, at => if at == along { length } else { 0.0 })
-}
-
-fn sum_without_noise(a: F64, b: F64) -> F64 {
-  if (a + b).abs() <= noise * a.abs() { 0.0 } else { a + b }
-}
-
-// Returns a · b - offset.
-fn excess(a: [F64], b: [F64], offset: F64) -> F64 {
-  var sum = -offset, size = offset.abs()
-  for at, x in a {
-    sum += x * b[at]
-    size += (x * b[at]).abs()
-  }
-
-  if sum.abs() <= noise * size { 0.0 } else { sum }
-}
-
-// Finds the point within the walls where gains · x is largest. No gain may be negative, and the
-// first walls have to be the upper bounds of the coordinates, in order.
-pub fn maximize(gains: [F64], walls: [Wall]) -> Solution {
-  size = gains.size
-  var corner = Corner {
-    point: List.filled_by(size, at => walls[at].bound),
-    walls: List.filled_by(size, at => at),
-    edges: List.filled_by(size, at => axis(size, at)),
-    prices: gains,
-  }
-
-  // Ties could make it circle. If it's cut short, its prices still give a bound, but a looser one.
-  for _ in 0..4 * walls.size {
-    entering = corner.most_broken(walls) else break
-    rates = corner.edges.map(edge => excess(walls[entering].normal, edge, 0.0))
-    leaving = corner.cheapest_edge(rates) else {
-      var weights = corner.spread(rates.map(rate => -rate), walls.size)
-      weights[entering] = 1.0
-      return Solution { is_feasible: false, corner, weights }
-    }
-
-    corner.pivot(leaving, entering, rates, walls)
-  }
-
-  Solution { is_feasible: true, weights: corner.spread(corner.prices, walls.size), corner }
-}
-
-fn Corner.most_broken(self, walls: [Wall]) -> Size? {
-  var worst: Size? = none, worst_distance = 0.0
-  for at, wall in walls {
-    over = excess(wall.normal, @point, wall.bound)
-    if over <= 0.0 or @walls.has(at) { continue }
-    distance = over / dot(wall.normal, wall.normal).sqrt()
-    if distance > worst_distance {
-      worst = at
-      worst_distance = distance
-    }
-  }
-
-  worst
-}
-
-// Of the edges that lead back toward a broken wall, this one gives up least.
-fn Corner.cheapest_edge(self, rates: [F64]) -> Size? {
-  var best: Size? = none, best_cost = F64.infinity()
+// Of the edges that lead back toward a broken limit, this one gives up the least yield.
+fn Corner.cheapest_edge(self, rates: [Integer]) -> Size? {
+  var best: Size? = none
   for at, rate in rates {
-    if rate > 0.0 and @prices[at] / rate < best_cost {
-      best = at
-      best_cost = @prices[at] / rate
+    if rate.sign() <= 0 { continue }
+    if best is some(rival) {
+      order = @edges[at].yields.mul(rates[rival]).compare(@edges[rival].yields.mul(rate))
+      if (order, @tight[at]) > (0, @tight[rival]) { continue }
     }
+
+    best = at
   }
 
   best
 }
 
-fn Corner.pivot(edit self, leaving: Size, entering: Size, rates: [F64], walls: [Wall]) {
-  edge = @edges[leaving].map(x => x / rates[leaving])
-  price = @prices[leaving] / rates[leaving]
-  for at, rate in rates {
-    add_multiple(edit @edges[at], edge, -rate)
-    @prices[at] = sum_without_noise(@prices[at], -rate * price)
+// Goes back along an edge until the excess is gone. As in Bareiss's elimination, each division by
+// the old scale is exact, which keeps the numbers short without any fractions.
+fn Corner.pivot(edit self, leaving: Size, rates: [Integer], excess: Integer) {
+  path = copy @edges[leaving]
+  for at, edit edge in @edges {
+    if at != leaving { edge.eliminate(rates[at], path, rates[leaving], @scale) }
   }
 
-  @walls[leaving] = entering
-  @edges[leaving] = edge
-  @prices[leaving] = price
-
-  // It's worked out afresh, since a move from a far corner would lose its last digits.
-  for edit x in @point { x = 0.0 }
-  for at, wall in @walls { add_multiple(edit @point, @edges[at], walls[wall].bound) }
+  @point.eliminate(excess, path, rates[leaving], @scale)
+  @scale = rates[leaving]
 }
 
-// Turns a number for each of the corner's walls into one for each wall of the program.
-fn Corner.spread(self, numbers: [F64], wall_count: Size) -> List<F64> {
-  var weights = List.filled(wall_count, 0.0)
-  for at, wall in @walls { weights[wall] = numbers[at] }
-  weights
+fn Vector.eliminate(edit self, rate: Integer, path: Vector, path_rate: Integer, scale: Integer) {
+  for at, edit count in @batches {
+    count = divide(count.mul(path_rate).sub(path.batches[at].mul(rate)), scale)
+  }
+
+  @yields = divide(@yields.mul(path_rate).sub(path.yields.mul(rate)), scale)
+}
+
+// Divides, and rounds down.
+pub fn divide(n: Integer, scale: Integer) -> Integer {
+  (n.div_rem_floor(scale) else panic("a scale is positive")).quotient
 }

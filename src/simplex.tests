@@ -1,22 +1,24 @@
-// Adds walls to the square from 0 to 10.
-fn in_square(more: [Wall]) -> List<Wall> {
-  var walls = List.filled_by(2, at => Wall { normal: axis(2, at), bound: 10.0 })
-  for at in 0..2 { walls.push(Wall { normal: axis(2, at, -1.0), bound: 0.0 }) }
-  walls + more
+fn integers(numbers: [Int]) -> List<Integer> { numbers.map(n => Integer.from_int(n)) }
+
+// Adds limits to a stock of 10 batches of two species.
+fn with_stock(more: [([Int], Int)]) -> List<Limit> {
+  stock = List.filled_by(2, species => limits.at_most(10, species, 2))
+  stock
+    + more.map(((amounts, room)) => Limit { uses: integers(amounts), room: Integer.from_int(room) })
 }
 
-fn shown(numbers: [F64]) -> Text { numbers.map(x => (x + 0.0).to_fixed(2)).join(" ") }
+fn Corner.shown(self) -> Text { "{@point.batches} yield {@point.yields}, over {@scale}" }
 
-test "finds the best corner and its prices" {
-  walls =
-    in_square([Wall { normal: [6.0, 4.0], bound: 24.0 }, Wall { normal: [1.0, 2.0], bound: 6.0 }])
-
-  found = maximize([5.0, 4.0], walls)
-  expect found.is_feasible and shown(found.corner.point) == "3.00 1.50"
-  expect shown(found.weights) == "0.00 0.00 0.00 0.00 0.75 0.50"
+test "finds the best corner, and moves on when a limit is added" {
+  var corner = Corner(integers([5, 4]), [10, 10])
+  expect corner.settle(with_stock([([6, 4], 24), ([1, 2], 6)])) is none
+  expect corner.shown() == "[24, 12] yield 168, over 8"
+  expect corner.settle(with_stock([([6, 4], 24), ([1, 2], 6), ([0, 1], 1)])) is none
+  expect corner.shown() == "[20, 6] yield 124, over 6"
 }
 
 test "shows why no point fits" {
-  found = maximize([1.0, 1.0], in_square([Wall { normal: [-1.0, -2.0], bound: -31.0 }]))
-  expect not found.is_feasible and shown(found.weights) == "1.00 2.00 0.00 0.00 1.00"
+  var corner = Corner(integers([1, 1]), [10, 10])
+  weights = corner.settle(with_stock([([-1, -2], -31)])) else panic("there's no such point")
+  expect "{weights}" == "[1, 2, 1]"
 }

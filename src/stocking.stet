@@ -1,9 +1,10 @@
 // Chooses the mix for a pond, and says what holds it back.
 import ./food_web
 import ./fraction
+import ./limits { Limit }
 import ./outcome { Outcome, Resource }
 import ./pond { Pond }
-import ./search { Limit, Problem }
+import ./search { Problem }
 
 // `obstacles` has, for each species, all that would run short with one more batch of it.
 pub data Plan { outcome: Outcome, obstacles: List<List<Resource>> }
