@@ -1,11 +1,48 @@
 // Chooses where the search splits a region. This decides how long it takes, and not what it yields.
 import big { Integer }
+import ./lattice
 import ./limits { Limit }
-import ./simplex { Corner, divide }
+import ./simplex { Corner, Vector, divide }
 
-// A direction has a whole number for each species, so every mix has a whole total along it.
-pub fn directions(species_count: Size) -> List<List<Integer>> {
-  List.filled_by(species_count, species => limits.at_most(0, species, species_count).uses)
+// A span of this many batches counts as wide, however much longer it is.
+const wide = 1e4
+
+// Returns directions to cut across, for a search below `best` for a yield of at least `goal`. Each
+// has a whole number for each species, so every mix has a whole total along it.
+//
+// Two species that are nearly alike can stand in for each other in countless ways. Cutting on the
+// count of either gets nowhere, but one cut on their sum settles both. So the directions in which
+// the good mixes vary least come first. Each species by itself comes last, so that only a corner in
+// whole batches escapes them all.
+pub fn directions(best: Corner, goal: Integer, stock: [Int]) -> List<List<Integer>> {
+  species_count = stock.size
+  spare = best.point.yields.sub(goal.mul(best.scale))
+  spans = best.edges.map(edge => span(edge, spare, best.scale, stock))
+  thin = lattice.thin_directions(spans, species_count).filter_map(direction => exact(direction))
+  thin + List.filled_by(species_count, species => limits.at_most(0, species, species_count).uses)
+}
+
+// Returns how far a mix can move along an edge before it has lost the spare yield, or crossed some
+// species' whole stock.
+fn span(edge: Vector, spare: Integer, scale: Integer, stock: [Int]) -> List<F64> {
+  longest = edge.batches.max_by(count => count.magnitude.bit_length())
+    else panic("there's an edge for each species")
+  step =
+    edge.batches.map(count => count.divide_to_float(longest) else panic("an edge goes somewhere"))
+
+  // There's no quotient if the edge loses no yield.
+  var length = min(longest.mul(spare).abs().divide_to_float(edge.yields.mul(scale)) else wide, wide)
+  for species, part in step {
+    if part != 0.0 { length = min(length, F64(stock[species]) / part.abs()) }
+  }
+
+  step.map(part => part * length)
+}
+
+fn exact(direction: [F64]) -> List<Integer>? {
+  var numbers = List<Integer>()
+  for x in direction { numbers.push(try Integer.from_float(x)) }
+  numbers
 }
 
 // Returns a limit such that the corner keeps neither to it nor to its opposite, and is nearer to

@@ -17,6 +17,10 @@ pub fn Limit.opposite(self) -> Limit {
   Limit { uses: @uses.map(amount => amount.neg()), room: @room.add_int(1).neg() }
 }
 
+pub fn at_least(amounts: [Integer], least: Integer) -> Limit {
+  Limit { uses: amounts, room: least.sub_int(1) }.opposite()
+}
+
 // Allows at most this many batches of one species.
 pub fn at_most(batches: Int, species: Size, species_count: Size) -> Limit {
   amounts = List.filled_by(species_count, at => Integer.from_int(if at == species { 1 } else { 0 }))

@@ -1,7 +1,8 @@
-// Finds the best mix, in whole batches, by branch and bound. It knows nothing of ponds.
+// Finds the best mix, in whole batches, by branch and bound. It knows nothing of ponds. The simplex
+// and the cuts only make proposals, and each mix that's taken or region that's dropped is checked.
 import big { Integer }
 import ./cuts
-import ./limits { Limit, at_most, contradict, total }
+import ./limits { Limit, at_least, at_most, contradict, total }
 import ./simplex { Corner }
 
 // Each list has a number for each species: a batch's yield, and the batches that can be bought.
@@ -12,31 +13,43 @@ data Region { limits: List<Limit>, corner: Corner }
 
 // Returns an allowed mix with the largest yield, or none if no mix is allowed.
 pub fn best_mix(problem: Problem) -> List<Int>? {
-  var best: List<Int>? = none
-  while find_mix(problem, best) is some(better) { best = better }
+  var top = Corner(problem.yields, problem.stock)
+  _ = top.settle(problem.all_limits())  // If they contradict each other, find_mix will check that.
+
+  var best = try good_mix(problem, top)
+  while find_mix(problem, top, total(problem.yields, best).add_int(1)) is some(better) {
+    best = better
+  }
+
   best
 }
 
-// Returns an allowed mix that yields more than `to_beat`, or none if there isn't one.
-fn find_mix(problem: Problem, to_beat: List<Int>?) -> List<Int>? {
-  var rules = problem.all_limits()
-  if to_beat is some(mix) {
-    rules.push(Limit { uses: problem.yields, room: total(problem.yields, mix) }.opposite())
+// Aims just under the most that fractions of batches would yield, and lowers its aim until it finds
+// a mix. A high aim leaves little to search, where a low one could wander among poor mixes.
+fn good_mix(problem: Problem, top: Corner) -> List<Int>? {
+  ceiling = simplex.divide(top.point.yields, top.scale)
+  var shortfall = Integer.from_int(1)
+  loop {
+    goal = ceiling.sub(shortfall)
+    if find_mix(problem, top, goal) is some(mix) { return mix }
+    if goal.sign() <= 0 { return none }
+    shortfall = shortfall.mul_int(2)
   }
+}
 
-  species_count = problem.stock.size
-  directions = cuts.directions(species_count)
-  var waiting: List<Region> = [
-    Region { limits: rules, corner: Corner(problem.yields, problem.stock) },
-  ]
+// Returns an allowed mix that yields at least `goal`, or none if there isn't one.
+fn find_mix(problem: Problem, top: Corner, goal: Integer) -> List<Int>? {
+  rules = problem.all_limits() + [at_least(problem.yields, goal)]
+  directions = cuts.directions(top, goal, problem.stock)
+  var waiting: List<Region> = [Region { limits: rules, corner: top }]
   while waiting.pop() is some(next) {
     var region = next
     if region.corner.settle(region.limits) is some(weights) {
-      if not contradict(region.limits, weights, species_count) {
-        panic("the simplex's weights are sound")
+      if not contradict(region.limits, weights, problem.stock.size) {
+        panic("the simplex's weights show a contradiction")
       }
     } else if cuts.choose(region.corner, directions) is some(cut) {
-      waiting.push(Region { ..region, limits: region.limits + [cut.opposite()] })
+      waiting.push(Region { limits: region.limits + [cut.opposite()], corner: region.corner })
       region.limits.push(cut)
       waiting.push(region)
     } else {

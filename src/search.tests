@@ -58,3 +58,26 @@ test "a mix may be allowed although the empty one isn't" {
 test "no mix is allowed if only part of a batch would fit" {
   expect Plain { yields: [1], stock: [5], limits: [([2], 3), ([-2], -3)] }.solve() is none
 }
+
+// Only the last species can fill the odd unit of room, and it isn't worth it. Cutting on single
+// species would try every way to fill the rest with the others.
+test "species that yield the same for their room don't slow it down" {
+  problem = Plain {
+    yields: [600, 1000, 1400, 2200, 2600, 100],
+    stock: List.filled(6, 1_000_000),
+    limits: [([6, 10, 14, 22, 26, 7], 1_000_001)],
+  }
+
+  expect problem.solve().map(mix => dot(problem.yields, mix)) == 100_000_000
+}
+
+// The best has 100,001 batches of the first two species, and 99,999 of the others.
+test "twin species don't slow it down" {
+  problem = Plain {
+    yields: [5, 5, 4, 4],
+    stock: List.filled(4, 1_000_000),
+    limits: [([7, 7, 2, 2], 900_005), ([2, 2, 7, 7], 900_005)],
+  }
+
+  expect problem.solve().map(mix => dot(problem.yields, mix)) == 900_001
+}

@@ -1,0 +1,63 @@
+// Finds whole-number directions in which a shape is thin, by Lenstra, Lenstra and Lovász's
+// reduction. It's in floats, since a poor direction only costs time.
+
+// A step of 1 in a direction counts as this much width, which keeps its numbers small.
+const step_width = 1e-7
+
+// Rounding could make the reduction circle, so it stops after this many rounds for each pair.
+const rounds_per_pair = 100
+
+// `spans` are vectors across the shape, so its width in a direction d is about the length of the
+// list of d · span. Returns a basis of the whole-number directions, with the thinnest first.
+pub fn thin_directions(spans: [List<F64>], size: Size) -> List<List<F64>> {
+  var basis = List.filled_by(size, at => {
+    axis = List.filled_by(size, other => if other == at { 1.0 } else { 0.0 })
+    axis + spans.map(span => span[at] / step_width)
+  })
+
+  reduce(edit basis)
+  basis.sort_by(vector => dot(vector, vector))
+  basis.map(vector => copy vector[..size])
+}
+
+fn reduce(edit basis: List<List<F64>>) {
+  // Each is the part of a finished vector that's at right angles to those before it.
+  var uprights = List<List<F64>>(), squares = List<F64>()
+  for _ in 0..rounds_per_pair * basis.size * basis.size {
+    at = uprights.size
+    if at == basis.size { return }
+
+    var upright = copy basis[at], lean = 0.0
+    for earlier in reverse 0..at {
+      shadow = dot(upright, uprights[earlier]) / squares[earlier]
+      steps = shadow.round()
+      if steps != 0.0 {
+        add_multiple(edit upright, basis[earlier], -steps)
+        basis.edit_two(at, earlier, (vector, other) => add_multiple(edit vector, other, -steps))
+      }
+
+      add_multiple(edit upright, uprights[earlier], steps - shadow)
+      if earlier == at - 1 { lean = shadow - steps }
+    }
+
+    square = dot(upright, upright)
+    if at > 0 and square < (0.9 - lean * lean) * squares[at - 1] {
+      basis.swap(at - 1, at)
+      uprights.truncate(at - 1)
+      squares.truncate(at - 1)
+    } else {
+      uprights.push(upright)
+      squares.push(square)
+    }
+  }
+}
+
+fn dot(a: [F64], b: [F64]) -> F64 {
+  var sum = 0.0
+  for at, x in a { sum += x * b[at] }
+  sum
+}
+
+fn add_multiple(edit vector: [F64], other: [F64], multiple: F64) {
+  for at, edit x in vector { x += other[at] * multiple }
+}

@@ -1,0 +1,8 @@
+fn thinnest(spans: [List<F64>]) -> List<F64> {
+  direction = thin_directions(spans, spans.size)[0]
+  if direction.sum() < 0.0 { direction.map(x => -x) } else { direction }
+}
+
+expect thinnest([[50.0, 0.0], [0.0, 0.3]]) == [0.0, 1.0]
+expect thinnest([[1000.0, -1000.0], [0.2, 0.0]]) == [1.0, 1.0]
+expect thinnest([[700.0, -300.0, 0.0], [0.0, 1100.0, -700.0], [0.01, 0.0, 0.0]]) == [3.0, 7.0, 11.0]
