@@ -1,0 +1,213 @@
+// Checks the program against a slow model, on made-up ponds. The model shares no code with it. It
+// works in floats, finds the balance by going round until it settles, and tries every mix.
+import random { Rng }
+import ./fraction { Fraction }
+import ./outcome
+import ./pond { Biomass, Carp, Detritus, Feed, Feeding, Figure, Oxygen, Pond, Wild }
+import ./stocking
+
+fn figure(edit rng: Rng, low: Int, high: Int) -> Figure {
+  Figure.units(rng.between(low * 100, high * 100) * 10_000)
+}
+
+// Picks up to three of the foods, and perhaps a little of one more.
+fn feeding(edit rng: Rng, foods: [Str], treat: Str) -> Feeding {
+  var shares = Map<Text, Int>()
+  shares[treat] = rng.between(0, 5)
+  left = 100 - shares.values().sum()
+  first = rng.between(0, left)
+  for share in [first / 2, first - first / 2, left - first] {
+    shares.get_or_insert(foods[rng.below(foods.size)], 0) += share
+  }
+
+  var diet_percent = Map<Text, pond.Percent>()
+  for food, share in shares { diet_percent[food] = Figure.units(share * 1_000_000) }
+  Feeding {
+    kg_per_kg_growth: figure(edit rng, 3, 6),
+    droppings_percent: figure(edit rng, 0, 60),
+    diet_percent,
+  }
+}
+
+fn wild(edit rng: Rng, name: Str, low_g_m2: Int, take diet: Feeding?) -> Wild {
+  g_m2 = figure(edit rng, low_g_m2, 3 * low_g_m2)
+  Wild {
+    name,
+    biomass_g_m2: if rng.chance(0.4) { Biomass.measured(g_m2) } else { Biomass.at_most(g_m2) },
+    growth_percent_day: figure(edit rng, 10, 30),
+    edible_percent: figure(edit rng, 60, 100),
+    oxygen_mg_kg_h: figure(edit rng, 0, 500),
+    feeding: diet,
+  }
+}
+
+// Fleas and worms eat a little of each other, so the balance has a loop to solve.
+fn made_up_pond(seed: Int) -> Pond {
+  var rng = random.new(seed)
+  foods: List<Str> = ["algae", "detritus", "grass", "fleas", "worms"]
+  Pond {
+    area_m2: figure(edit rng, 800, 1200),
+    depth_m: figure(edit rng, 1, 3),
+    season_days: rng.between(100, 300),
+    oxygen: Oxygen {
+      dusk_mg_l: figure(edit rng, 6, 8),
+      dawn_limit_mg_l: figure(edit rng, 2, 4),
+      night_hours: figure(edit rng, 8, 12),
+      mud_mg_m2_h: figure(edit rng, 0, 100),
+      decay_mg_kg: figure(edit rng, 0, 200_000),
+      aerator_g_h: figure(edit rng, 0, 100),
+    },
+    detritus: Detritus {
+      manure_kg_day: figure(edit rng, 0, 10),
+      recycled_percent: figure(edit rng, 0, 100),
+    },
+    feeds: [Feed { name: "grass", kg_day: figure(edit rng, 0, 6) }],
+    wild: [
+      wild(edit rng, "algae", 100, none),
+      wild(edit rng, "fleas", 10, feeding(edit rng, foods[..2], "worms")),
+      wild(edit rng, "worms", 10, feeding(edit rng, foods[..2], "fleas")),
+    ],
+    carp: List.filled_by(3, at => Carp {
+      name: "carp {at}",
+      batch_size: rng.between(50, 100),
+      hatchery_fish: rng.between(0, 450),
+      young_weight_g: figure(edit rng, 10, 300),
+      growth_g_day: figure(edit rng, 1, 8),
+      survival_percent: figure(edit rng, 50, 100),
+      oxygen_mg_kg_h: figure(edit rng, 100, 500),
+      feeding: feeding(edit rng, foods, "grass"),
+    }),
+  }
+}
+
+fn float(number: Figure) -> F64 { F64(number.units) / 1e6 }
+
+data Verdict { is_allowed: Bool, harvest_kg: F64, dawn_mg_l: F64 }
+
+// Adds what this much growth eats to `eaten`, and returns its droppings.
+fn eat(diet: Feeding, growth: F64, edit eaten: Map<Text, F64>) -> F64 {
+  food_kg = growth * float(diet.kg_per_kg_growth)
+  for food, share in diet.diet_percent {
+    eaten.get_or_insert(food, 0.0) += food_kg * float(share) / 100.0
+  }
+
+  food_kg * float(diet.droppings_percent) / 100.0
+}
+
+fn model(p: Pond, mix: [Int]) -> Verdict {
+  area = float(p.area_m2)
+  var is_allowed = true, harvest_kg = 0.0, mg_h = area * float(p.oxygen.mud_mg_m2_h)
+  var by_carp = Map<Text, F64>(), carp_waste = 0.0
+  for at, carp in p.carp {
+    if mix[at] * carp.batch_size > carp.hatchery_fish { is_allowed = false }
+    fish = F64(mix[at] * carp.batch_size)
+    grams = float(carp.young_weight_g) + float(carp.growth_g_day) * F64(p.season_days)
+    growth = fish * float(carp.growth_g_day) / 1000.0
+    survival = float(carp.survival_percent) / 100.0
+    harvest_kg += fish * survival * grams / 1000.0
+    mg_h += fish * grams / 1000.0 * float(carp.oxygen_mg_kg_h)
+    carp_waste += eat(carp.feeding, growth, edit by_carp) + growth * (1.0 - survival)
+  }
+
+  var eaten = copy by_carp, waste = 0.0, biomass = List<F64>()
+  for _ in 0..50 {
+    biomass = p.wild.map(group => match group.biomass_g_m2 {
+      :measured(g_m2) => float(g_m2) * area / 1000.0
+      :at_most(_) => (eaten.get(group.name) else 0.0) / edible_per_kg(group)
+    })
+
+    eaten = copy by_carp
+    waste = carp_waste
+    for at, group in p.wild {
+      growth = biomass[at] * float(group.growth_percent_day) / 100.0
+      waste += growth
+      if group.feeding is some(diet) { waste += eat(diet, growth, edit eaten) }
+    }
+  }
+
+  for at, group in p.wild {
+    most_kg = match group.biomass_g_m2 {
+      :measured(g) | :at_most(g) => float(g) * area / 1000.0
+    }
+
+    grazed = eaten.get(group.name) else 0.0
+    if grazed > most_kg * edible_per_kg(group) { is_allowed = false }
+    waste -= grazed
+    mg_h += biomass[at] * float(group.oxygen_mg_kg_h)
+  }
+
+  for feed in p.feeds {
+    if (eaten.get(feed.name) else 0.0) > float(feed.kg_day) { is_allowed = false }
+  }
+
+  detritus = float(p.detritus.manure_kg_day) + waste * float(p.detritus.recycled_percent) / 100.0
+  rotting = detritus - (eaten.get("detritus") else 0.0)
+  mg_h += rotting * float(p.oxygen.decay_mg_kg) / 24.0 - float(p.oxygen.aerator_g_h) * 1000.0
+  fall = max(mg_h, 0.0) * float(p.oxygen.night_hours) / (area * float(p.depth_m) * 1000.0)
+  dawn_mg_l = float(p.oxygen.dusk_mg_l) - fall
+  if rotting < -1e-9 or dawn_mg_l < float(p.oxygen.dawn_limit_mg_l) { is_allowed = false }
+  Verdict { is_allowed, harvest_kg, dawn_mg_l }
+}
+
+fn edible_per_kg(group: Wild) -> F64 {
+  float(group.growth_percent_day) * float(group.edible_percent) / 10_000.0
+}
+
+// It includes one batch more than the hatchery has.
+fn every_mix(p: Pond) -> List<List<Int>> {
+  var mixes: List<List<Int>> = [[]]
+  for carp in p.carp {
+    choices = carp.hatchery_fish / carp.batch_size + 2
+    mixes = mixes.flat_map(mix => List.filled_by(choices, batches => mix + [batches]))
+  }
+
+  mixes
+}
+
+fn is_close(exact: Fraction, rough: F64) -> Bool {
+  value = exact.numerator.divide_to_float(exact.denominator) else panic("it's a small number")
+  (value - rough).abs() < 1e-7
+}
+
+test "the plan is the model's best mix, and has the model's oxygen" {
+  p = made_up_pond(each(0..60))
+  best_kg = every_mix(p)
+    .map(mix => model(p, mix))
+    .filter(verdict => verdict.is_allowed)
+    .max_by(verdict => verdict.harvest_kg)?.harvest_kg
+  plan = stocking.plan(p)
+  expect plan.map(found => model(p, found.outcome.mix).harvest_kg) == best_kg
+  if plan is some(found) {
+    verdict = model(p, found.outcome.mix)
+    expect verdict.is_allowed and is_close(found.outcome.night.dawn_mg_l(p), verdict.dawn_mg_l)
+  }
+}
+
+test "a mix is rejected just when the model rejects it" {
+  p = made_up_pond(each(0..60))
+  mixes = every_mix(p)
+  for at in 0..mixes.size by 7 {
+    expect outcome.of(p, mixes[at]).is_allowed() == model(p, mixes[at]).is_allowed
+  }
+}
+
+test "the books balance, and the harvest is no more than what comes into the pond" {
+  p = made_up_pond(each(0..60))
+  balance = stocking.plan(p)?.outcome.balance else return
+  for group in balance.groups {
+    expect group.produces == group.eaten.plus(group.harvested).plus(group.dies)
+    expect group.dies.sign() >= 0 and group.biomass_kg.sign() >= 0
+  }
+
+  (grass, algae) = (balance.foods[0], balance.groups[0])
+  comes_in = grass.eaten.plus(algae.produces).plus(fraction.of(p.detritus.manure_kg_day))
+  harvested = fraction.sum(balance.groups, group => group.harvested)
+  expect not harvested.plus(balance.rotting).exceeds(comes_in)
+}
+
+test "the made-up ponds run into every kind of limit" {
+  plans = List.filled_by(60, seed => stocking.plan(made_up_pond(seed)))
+  expect 1 <= plans.count(plan => plan is none) <= 25
+  labels = plans.flat_map(plan => plan.map(found => found.limiting()) else [])
+  expect labels.has(each("grass", "algae", "fleas", "worms", "detritus", "oxygen", "the hatchery"))
+}
