@@ -11,6 +11,16 @@ pub data Plan { outcome: Outcome, obstacles: List<List<Resource>> }
 
 // Returns none if no mix is allowed, not even an empty pond.
 pub fn plan(pond: Pond) -> Plan? {
+  // Fish come in whole batches, and never more than the hatchery has.
+  claim if succeeds and result is some(found) {
+    found.outcome.mix.size == pond.carp.size and every at, carp in pond.carp {
+      0 <= found.outcome.mix[at] * carp.batch_size <= carp.hatchery_fish
+    }
+  }
+
+  // No food or oxygen runs short. This holds because of the check below.
+  claim if succeeds and result is some(found) { found.outcome.is_allowed() }
+
   mix = try search.best_mix(problem(pond))
 
   // The search only saw the limits, so its answer is balanced afresh.
@@ -24,6 +34,10 @@ pub fn plan(pond: Pond) -> Plan? {
 // Each batch changes every budget by a fixed amount, so the empty pond and one batch of each
 // species are enough to know them all.
 fn problem(pond: Pond) -> Problem {
+  claim if succeeds {
+    result.stock == pond.carp.map(carp => carp.hatchery_fish / carp.batch_size)
+  }
+
   no_fish = List.filled(pond.carp.size, 0)
   empty = outcome.of(pond, no_fish, :may_be_negative)
   singles = List.filled_by(pond.carp.size, species => {
