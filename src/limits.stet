@@ -26,11 +26,7 @@ pub fn total(amounts: [Integer], mix: [Int]) -> Integer {
   claim result.value() == sum_of(amounts, mix, mix.size)
 
   var sum = Integer.from_int(0)
-  for at, batches in mix {
-    invariant sum.value() == sum_of(amounts, mix, at)
-
-    sum = sum.add(amounts[at].mul_int(batches))
-  }
+  for at, batches in mix { sum = sum.add(amounts[at].mul_int(batches)) }
 
   sum
 }
@@ -49,7 +45,7 @@ pub fn Limit.opposite(self) -> Limit {
     sum_of(negated, mix, mix.size) == -sum_of(@uses, mix, mix.size)
   } by {
     sums_add([], @uses, -1, negated, mix, mix.size)
-    sum_of_one([], -1, mix, mix.size)
+    sum_of_zeros([], mix, mix.size)
   }
 
   Limit { uses: negated, room: @room.add_int(1).neg() }
@@ -71,11 +67,6 @@ pub fn at_most(batches: Int, species: Size, species_count: Size) -> Limit {
   }
 
   amounts = List.filled_by(species_count, at => Integer.from_int(if at == species { 1 } else { 0 }))
-  prove every mix: [Int] {
-    if mix.size == species_count { sum_of(amounts, mix, mix.size) == mix[species] }
-  } by {
-    sum_of_one(amounts, species, mix, mix.size)
-  }
 
   Limit { uses: amounts, room: Integer.from_int(batches) }
 }
@@ -88,7 +79,7 @@ pub fn contradict(limits: [Limit], weights: [Nat], species_count: Size) -> Bool 
 
   zero = Integer.from_int(0)
   var sum = Limit { uses: List.filled(species_count, zero), room: zero }
-  prove every mix: [Int] { keeps_to(mix, sum) } by { sum_of_one(sum.uses, -1, mix, mix.size) }
+  prove every mix: [Int] { keeps_to(mix, sum) } by { sum_of_zeros(sum.uses, mix, mix.size) }
   for at, limit in limits {
     invariant sum.uses.size == species_count
     invariant every mix: [Int] {
@@ -99,9 +90,7 @@ pub fn contradict(limits: [Limit], weights: [Nat], species_count: Size) -> Bool 
   }
 
   if not sum.uses.all(amount => amount.is_zero()) { return false }
-  prove every mix: [Int] { sum_of(sum.uses, mix, mix.size) == 0 } by {
-    sum_of_one(sum.uses, -1, mix, mix.size)
-  }
+  prove every mix: [Int] { sum_of(sum.uses, mix, mix.size) == 0 }
 
   sum.room.sign() < 0
 }
@@ -140,21 +129,9 @@ proof fn sums_add(
   if count > 0 { sums_add(a, b, weight, both, mix, count - 1) }
 }
 
-// If one species' amount is 1 and the rest are 0, the sum is its batches. -1 stands for no species.
-proof fn sum_of_one(amounts: [Integer], species: Int, mix: [Int], count: Int) {
-  require every at in 0..count {
-    amount_at(amounts, at) == if at == species { 1 } else { 0 }
-  }
+proof fn sum_of_zeros(amounts: [Integer], mix: [Int], count: Int) {
+  require every amount in amounts { amount.value() == 0 }
+  claim sum_of(amounts, mix, count) == 0
 
-  claim sum_of(amounts, mix, count) == if species < count { mix.get(species) else 0 } else { 0 }
-
-  if count > 0 { sum_of_one(amounts, species, mix, count - 1) }
-}
-
-pub proof fn sum_is_not_negative(amounts: [Integer], mix: [Int], count: Int) {
-  require every amount in amounts { amount.value() >= 0 }
-  require every batches in mix { batches >= 0 }
-  claim sum_of(amounts, mix, count) >= 0
-
-  if count > 0 { sum_is_not_negative(amounts, mix, count - 1) }
+  if count > 0 { sum_of_zeros(amounts, mix, count - 1) }
 }

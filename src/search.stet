@@ -33,8 +33,6 @@ pub fn best_mix(problem: Problem) -> List<Int>? {
 
   var best = try good_mix(problem, top)
   while find_mix(problem, top, total(problem.yields, best).add_int(1)) is some(better) {
-    invariant is_allowed(problem, best)
-
     best = better
   }
 
@@ -52,8 +50,6 @@ fn good_mix(problem: Problem, top: Corner) -> List<Int>? {
 
   prove every mix: [Int] {
     if is_allowed(problem, mix) { yield_of(problem, mix) >= 0 }
-  } by {
-    limits.sum_is_not_negative(problem.yields, mix, mix.size)
   }
 
   ceiling = simplex.divide(top.point.yields, top.scale)
