@@ -9,7 +9,7 @@ import ./simplex { Corner }
 pub data Problem { yields: List<Integer>, stock: List<Int>, limits: List<Limit> }
 
 // The mixes that keep to these limits. `corner` is where the search for their best point resumes.
-data Region { limits: List<Limit>, corner: Corner }
+data Region { limits: List<Limit>, corner: Corner, directions: List<List<Integer>> }
 
 pub spec fn is_allowed(problem: Problem, mix: [Int]) -> Bool {
   mix.size == problem.stock.size
@@ -74,7 +74,7 @@ fn find_mix(problem: Problem, top: Corner, goal: Integer) -> List<Int>? {
 
   rules = problem.all_limits() + [at_least(problem.yields, goal)]
   directions = cuts.directions(top, goal, problem.stock)
-  var waiting: List<Region> = [Region { limits: rules, corner: top }]
+  var waiting: List<Region> = [Region { limits: rules, corner: top, directions }]
   while waiting.pop() is some(next) {
     invariant every mix: [Int] {
       if mix.size == problem.stock.size and keeps_to_all(mix, rules) {
@@ -87,8 +87,14 @@ fn find_mix(problem: Problem, top: Corner, goal: Integer) -> List<Int>? {
       if not contradict(region.limits, weights, problem.stock.size) {
         panic("the simplex's weights show a contradiction")
       }
-    } else if cuts.choose(region.corner, directions) is some(cut) {
-      waiting.push(Region { limits: region.limits + [cut.opposite()], corner: region.corner })
+    } else if cuts.choose(region.corner, region.directions) is some(cut) {
+      // A region that has been cut many times may have another shape than the whole did.
+      depth = region.limits.size - rules.size + 1
+      if depth % (2 * problem.stock.size) == 0 {
+        region.directions = cuts.directions(region.corner, goal, problem.stock)
+      }
+
+      waiting.push(Region { ..region, limits: region.limits + [cut.opposite()] })
       region.limits.push(cut)
       waiting.push(region)
     } else {

@@ -39,3 +39,22 @@ test "a pond may take the whole of the largest hatchery" {
 
   expect best.outcome.mix == [4, max_count] and best.obstacles[1] == [:hatchery("bighead")]
 }
+
+const village: [u8] = embed "../examples/village-pond.json"
+
+// A sliver of a batch of the giants would outweigh all else, so the best fractional mix says
+// nothing of where the best whole one is. The search once wandered here for minutes.
+test "a species that's far too big for the pond changes nothing" {
+  var lake = pond.read(village)
+  lake.area_m2 = 2_000_000
+  lake.feeds[1].kg_day = 8000
+  lake.carp[1].batch_size = 1
+  lake.carp[1].hatchery_fish = 3_000_000
+  lake.carp[1].survival_percent = 33.333333
+  lake.carp[2].hatchery_fish = 600_000
+  lake.carp[3].growth_g_day = 9_000_000_000_000
+  lake.carp[4].hatchery_fish = 100_000
+  with_giants = plan(lake)?.outcome.mix
+  lake.carp[3].hatchery_fish = 0
+  expect with_giants is not none and with_giants == plan(lake)?.outcome.mix
+}
