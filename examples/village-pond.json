@@ -4,9 +4,9 @@
   "season_days": 240,
   "oxygen": {
     "dusk_mg_l": 9,
-    "dawn_limit_mg_l": 3,
+    "dawn_limit_mg_l": 4,
     "night_hours": 10,
-    "mud_mg_m2_h": 120,
+    "mud_mg_m2_h": 150,
     "decay_mg_kg": 40000,
     "aerator_g_h": 0
   },
@@ -66,7 +66,7 @@
     {
       "name": "silver carp",
       "batch_size": 100,
-      "hatchery_fish": 3000,
+      "hatchery_fish": 1600,
       "young_weight_g": 60,
       "growth_g_day": 3,
       "survival_percent": 90,
