@@ -20,3 +20,20 @@
 5. The books balance. What each group produces is eaten, is harvested or dies, and no food comes
    from nowhere.
 6. A mistake in my figures is refused and named. It's never guessed at or skipped.
+
+## Other rules that a user would notice
+- A mix may use exactly what's supplied, and leave dawn oxygen exactly at the limit.
+- If mixes tie for the largest harvest, any one may be chosen, but the same file gives the same one.
+- Resources that tie for limiting are all named.
+- A species may be left out. If the best mix has no fish at all, the report says what rules out the
+  first batch of each. If even an empty pond fails, and no mix saves it, it says what's short then.
+- Only the feed that's eaten is put in the pond, but all of the manure is. Manure adds to detritus,
+  and doesn't make plankton grow faster. Nothing eats carp.
+- In the balance, a carp's "harvested" is its survivors' daily growth, without their weight when they
+  were bought. Its biomass is the last day's, for every fish that was bought.
+- Dawn is never estimated above dusk, however strong the aerator is. It's printed rounded down.
+- These are refused: an unknown or repeated field, two things with one name, a diet that names an
+  unknown food or doesn't add up to exactly 100, an animal whose growth and droppings outweigh its
+  food, a dawn limit above the level at dusk, and unmeasured groups that eat each other as fast as
+  they grow.
+- A figure can be up to about 9 trillion, and a hatchery's count can have 18 digits.

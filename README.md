@@ -1,3 +1,80 @@
 # Stocking a carp pond
 
-A command that chooses the mix of carp for a pond. SPEC.md has the brief.
+This command balances a pond's food web, and chooses the mix of carp with the largest harvest. It
+rejects any mix that eats a food faster than it's supplied, or leaves too little oxygen at dawn. It
+orders whole batches, and never more than the hatchery has.
+
+    stet build -o tmp/carp-pond
+    tmp/carp-pond examples/village-pond.json
+
+```
+Young fish to buy  batches  fish  kg now  kg at harvest
+grass carp              11   550   137.5          743.6
+silver carp             16  1600    96.0         1123.2
+bighead carp             4   200    16.0          169.3
+common carp              8   400    20.0          245.5
+black carp               2    40    16.0           70.7
+total                   41  2790   285.5         2352.3
+
+Expected harvest: 2352.3 kg after 240 days
+Limiting resource: oxygen
+```
+
+The report goes on to what rules out one more batch of each species, each food's supply, each
+group's balance, and where the night's oxygen goes. To judge a mix of your own, give the batches of
+each species in the file's order:
+
+    tmp/carp-pond examples/village-pond.json --try 13,16,4,8,2
+
+```
+This mix is rejected.
+- grass: 94.58 kg a day would be eaten, but 90.00 is supplied
+- oxygen: 3.87 mg/L would be left at dawn, but the limit is 4.00
+```
+
+The exit code is 0 for a mix that's allowed, 1 if it's rejected or no fish can be stocked, 2 for a
+mistake in the input, and 3 if the output was lost. The file `-` is standard input.
+
+## The pond's file
+Copy the example, whose figures are only illustrations, and put in your own. Weights are fresh
+weights. A figure may have up to six decimal places.
+
+| Field | Meaning |
+|-|-|
+| `area_m2`, `depth_m`, `season_days` | The pond's size, and the days from stocking to harvest. |
+| `oxygen.dusk_mg_l`, `dawn_limit_mg_l`, `night_hours` | The level at dusk, the farmer's limit at dawn, and the time between. |
+| `oxygen.mud_mg_m2_h`, `decay_mg_kg` | What the bottom uses, and what a kg of uneaten detritus uses as it rots. |
+| `oxygen.aerator_g_h` | What an aerator adds at night. It's optional. |
+| `detritus.manure_kg_day`, `recycled_percent` | Manure that's added, and the part of all droppings and dead matter that becomes detritus. |
+| `feeds` | Optional. Each has a `name`, and the most that the farmer can bring, `kg_day`. |
+| `wild` | Optional. Plankton, snails and so on. Each has a `name`, `biomass_g_m2`, `growth_percent_day`, `oxygen_mg_kg_h`, the most of its growth that can be eaten, `edible_percent`, and for an animal, `feeding`. |
+| `biomass_g_m2` | `{"measured": 120}` if it's known, or `{"at_most": 40}` to have it worked out. |
+| `carp` | Each has a `name`, `batch_size`, `hatchery_fish`, `young_weight_g`, `growth_g_day`, `survival_percent`, `oxygen_mg_kg_h` and `feeding`. |
+| `feeding` | The food for a kg of growth, `kg_per_kg_growth`, the part of it that's passed out, `droppings_percent`, and `diet_percent`, which shares 100 among feeds, wild groups and `detritus`. |
+
+## The model
+- Each living group's daily growth is eaten, is harvested or dies. Part of the dead matter and the
+  droppings is recycled as detritus, so one species' waste feeds another.
+- An `at_most` group gets the least biomass that can feed its eaters, and eats and breathes for just
+  that much. So give `measured` for a group that blooms whether or not it's eaten, as algae do.
+- Dawn oxygen is the level at dusk, less a night's use by living groups, mud and rotting detritus,
+  plus what the aerator replaces. It's for the last night, as if every fish that was bought had
+  lived to full size.
+
+The balance and the limits are worked out in exact fractions. A village pond takes about a
+hundredth of a second, and 30 kinds of fish with 20 wild groups about a second. The search is
+exhaustive and has no time limit, so 60 kinds can take 20 seconds.
+
+## What's proved, and what isn't
+**Proved,** for every run that gives an answer:
+- The chosen mix is in whole batches, and has no more of a species than the hatchery has.
+- The search is given the pond as a table of linear limits and yields. Its mix keeps to that table,
+  no mix that keeps to it yields more, and it only finds none when there is none. This rests on
+  checks that the search makes of its own steps on every run. If one failed, the program would stop.
+
+**Checked on every run:** the chosen mix is balanced afresh, apart from the search, and the program
+stops rather than report one that runs short of food or oxygen.
+
+**Only tested:** the balance and the oxygen estimate, making the table from them, the limiting
+resource, reading the file, the printed report, and that the search finishes. The tests have ponds
+that were worked out by hand, and made-up ponds on which a separate slow model tries every mix.
