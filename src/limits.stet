@@ -96,7 +96,7 @@ pub fn contradict(limits: [Limit], weights: [Nat], species_count: Size) -> Bool 
     sum_of_zeros(sum.uses, mix, mix.size)
   }
 
-  sum.room.sign() < 0
+  sum.room.compare(zero) < 0
 }
 
 fn Limit.plus(self, other: Limit, weight: Integer) -> Limit {
