@@ -70,6 +70,47 @@ test "a rejected mix is told every reason" with scenarios {
   })
 }
 
+// The aerator adds 2,014 g to 2,000 cubic meters, which is 1.007 mg/L, so dawn is at 6.97904.
+test "the aerator is reported, and dawn is rounded down" with scenarios {
+  aerator = (`"night_hours"`, `"aerator_g_h": 201.4, "night_hours"`)
+  expected = """
+    the aerator can add       1.01
+    at dawn                   6.97
+    the farmer's limit        3.00
+
+    """
+  with_tool(() => {
+    expect run_changed([aerator], "--try 2,4").stdout.last_bytes(expected.size) == expected
+    expect run_changed([aerator, (`_limit_mg_l": 3`, `_limit_mg_l": 6.98`)], "--try 2,4").stdout
+      == "This mix is rejected.\n- oxygen: 6.97 mg/L would be left at dawn, but the limit is 6.98\n"
+  })
+}
+
+// 400 grass carp eat 60.002 kg of the 60.001, or 60.008 kg of the 60.007.
+test "a slight shortage of food isn't rounded away" with scenarios {
+  (conversion, supply) = each(("30.001", "60.001"), ("30.004", "60.007"))
+  expected = """
+    This mix is rejected.
+    - grass: 60.01 kg a day would be eaten, but 60.00 is supplied
+
+    """
+  with_tool(() => {
+    expect run_changed(
+      [(`growth": 30`, "growth\": {conversion}"), (`day": 60`, "day\": {supply}")],
+      "--try 4,0",
+    ) == CommandResult { exit_code: 1, stdout: expected }
+  })
+}
+
+// The aerator makes up for all that's used, so dawn stays at the level of dusk.
+test "a limit at the level of dusk can be kept" with scenarios {
+  aerator = (`"night_hours"`, `"aerator_g_h": 5000, "night_hours"`)
+  with_tool(() => {
+    found = run_changed([aerator, (`_limit_mg_l": 3`, `_limit_mg_l": 8`)], "")
+    expect found.exit_code == 0 and found.stdout.contains("Expected harvest: 554.5 kg")
+  })
+}
+
 test "the best mix is reported with its limiting resource" with scenarios {
   expected = """
     Young fish to buy  batches  fish  kg now  kg at harvest
@@ -138,5 +179,15 @@ test "mistakes in the figures are named" with scenarios {
       == refusal("grass carp: its diet doesn't add up to 100 percent")
     expect run_changed([(`"algae": 75`, `"fleas": 75`)], "--try 0,0")
       == refusal("fleas: no steady balance, as a loop in the diets eats all that it grows")
+    expect run_changed([(`"algae": 75`, `"fleas": 75`)], "")
+      == refusal("fleas: no steady balance, as a loop in the diets eats all that it grows")
+    expect run_changed([(`"dusk_mg_l": 8`, `"dusk_mg_l": 2`)], "")
+      == refusal("oxygen: the limit at dawn is above the level at dusk")
+    expect run_changed([(`"bighead"`, `"algae"`)], "")
+      == refusal("algae: that name is already taken")
+    expect run_changed([(`"fleas": 100`, `"flees": 100`)], "")
+      == refusal(`bighead: "flees" isn't a feed, a wild group or detritus`)
+    expect run_changed([(`"droppings_percent": 40`, `"droppings_percent": 91`)], "")
+      == refusal("bighead: its growth and droppings weigh more than its food")
   })
 }

@@ -13,6 +13,14 @@ test "a food may be eaten as fast as it's supplied, and no faster" {
   expect short_of(small([(`"kg_day": 60`, `"kg_day": 59.999999`)]), [4, 0]) == [:food("grass")]
 }
 
+// A batch of bighead eats 1 kg of bran a day.
+test "each feed has its own supply" {
+  pond = small([(`60}`, `60}, {"name": "bran", "kg_day": 3}`), (`"fleas": 100`, `"bran": 100`)])
+  expect short_of(pond, [4, 3]).is_empty()
+  expect short_of(pond, [4, 4]) == [:food("bran")]
+  expect short_of(pond, [5, 3]) == [:food("grass")]
+}
+
 test "carp can run out of what their food eats" {
   pond = small([(`"edible_percent": 80`, `"edible_percent": 30`)])
   expect short_of(pond, [0, 5]).is_empty()

@@ -31,16 +31,58 @@ test "a bad figure is refused by its path" {
   _ = small([(bad.before, bad.after)]) catch json.Error(e) { expect e.path == bad.path }
 }
 
+// Each figure of the small pond, with the ends of its range and the nearest values beyond them.
+const ranges: List<(Text, List<Text>, List<Text>)> = [
+  (`"area_m2": 1000`, ["0.000001"], ["0"]),
+  (`"depth_m": 2`, ["0.000001"], ["0"]),
+  (`"season_days": 200`, ["1"], ["0"]),
+  (`"dawn_limit_mg_l": 3`, ["0"], ["-0.000001"]),
+  (`"night_hours": 10`, ["0.000001", "24"], ["0", "24.000001"]),
+  (`"mud_mg_m2_h": 100`, ["0"], ["-0.000001"]),
+  (`"decay_mg_kg": 2400`, ["0"], ["-0.000001"]),
+  (`"manure_kg_day": 10`, ["0"], ["-0.000001"]),
+  (`"recycled_percent": 50`, ["0", "100"], ["-0.000001", "100.000001"]),
+  (`"kg_day": 60`, ["0"], ["-0.000001"]),
+  (`"measured": 200`, ["0"], ["-0.000001"]),
+  (`"at_most": 100`, ["0"], ["-0.000001"]),
+  (`"growth_percent_day": 50`, ["0.000001", "300"], ["0"]),
+  (`"edible_percent": 80`, ["0.000001", "100"], ["0", "100.000001"]),
+  (`"oxygen_mg_kg_h": 500`, ["0"], ["-0.000001"]),
+  (`"batch_size": 50`, ["1"], ["0"]),
+  (`"hatchery_fish": 620`, ["0", "999999999999999999"], ["-1", "1000000000000000000"]),
+  (`"young_weight_g": 50`, ["0.000001"], ["0"]),
+  (`"growth_g_day": 2`, ["0.000001"], ["0"]),
+  (`"survival_percent": 90`, ["0.000001", "100"], ["0", "100.000001"]),
+  (`"oxygen_mg_kg_h": 400`, ["0"], ["-0.000001"]),
+  (`"kg_per_kg_growth": 10`, ["2"], ["0"]),
+  (`"droppings_percent": 40`, ["0"], ["-0.000001", "100.000001"]),
+]
+
+test "a figure may be at the end of its range, and no further" {
+  (piece, accepted, refused) = ranges[each(0..ranges.size)]
+  (field, _) = piece.cut(':')
+  for value in accepted { expect small([(piece, "{field}: {value}")]) succeeds }
+  for value in refused {
+    expect small([(piece, "{field}: {value}")]) fails json.Error { .. }
+  }
+}
+
 test "a diet is made of foods, and adds up" {
   expect small([(`"fleas": 100`, `"flees": 100`)]) fails Mistake.unknown_food("bighead", "flees")
   expect small([(`"algae": 75`, `"bighead": 75`)]) fails Mistake.unknown_food("fleas", "bighead")
   expect small([(`"algae": 75`, `"algae": 74.999999`)]) fails Mistake.diet_not_whole("fleas")
+  expect small([(`"algae": 75`, `"algae": 75.000001`)]) fails Mistake.diet_not_whole("fleas")
   expect small([(`"fleas": 100`, "")]) fails Mistake.diet_not_whole("bighead")
+  expect small([(`"fleas": 100`, `"fleas": 100, "algae": 1`)]) fails Mistake.diet_not_whole(
+    "bighead"
+  )
+  expect small([(`"fleas": 100`, `"fleas": 100, "algae": 1, "grass": -1`)]) fails json.Error { .. }
 }
 
 test "no two things share a name" {
   name = each("grass", "algae", "detritus", "grass carp")
   expect small([(`"bighead"`, "\"{name}\"")]) fails Mistake.name_taken(name)
+  expect small([(`"name": "grass",`, `"name": "algae",`)]) fails Mistake.name_taken("algae")
 }
 
 test "an animal can't put out more than it eats" {
@@ -53,4 +95,6 @@ test "an animal can't put out more than it eats" {
 test "a pond needs carp, and a limit that holds at dusk" {
   expect Pond { ..small(), carp: [] }.check() fails Mistake.no_carp
   expect small([(`"dusk_mg_l": 8`, `"dusk_mg_l": 2.9`)]) fails Mistake.limit_above_dusk
+  expect small([(`"dusk_mg_l": 8`, `"dusk_mg_l": 2.999999`)]) fails Mistake.limit_above_dusk
+  expect small([(`"dusk_mg_l": 8`, `"dusk_mg_l": 3`)]) succeeds
 }
