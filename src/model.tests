@@ -2,16 +2,18 @@
 // works in floats, finds the balance by going round until it settles, and tries every mix.
 import random { Rng }
 import ./fraction { Fraction }
-import ./outcome
+import ./outcome { Resource }
 import ./pond { Biomass, Carp, Detritus, Feed, Feeding, Figure, Oxygen, Pond, Wild }
 import ./stocking
+
+const pond_count = 200
 
 fn figure(edit rng: Rng, low: Int, high: Int) -> Figure {
   Figure.units(rng.between(low * 100, high * 100) * 10_000)
 }
 
 // Picks up to three of the foods, and perhaps a little of one more.
-fn feeding(edit rng: Rng, foods: [Str], treat: Str) -> Feeding {
+fn feeding(edit rng: Rng, foods: [Text], treat: Str) -> Feeding {
   var shares = Map<Text, Int>()
   shares[treat] = rng.between(0, 5)
   left = 100 - shares.values().sum()
@@ -41,10 +43,30 @@ fn wild(edit rng: Rng, name: Str, low_g_m2: Int, take diet: Feeding?) -> Wild {
   }
 }
 
-// Fleas and worms eat a little of each other, so the balance has a loop to solve.
+fn numbered(kind: Str, count: Int) -> List<Text> { List.filled_by(count, at => "{kind} {at}") }
+
+// A pond may have no feeds, plants or animals, or several of each. An animal's treat can be any
+// food, even its own kind, so the balance has loops to solve.
 fn made_up_pond(seed: Int) -> Pond {
   var rng = random.new(seed)
-  foods: List<Str> = ["algae", "detritus", "grass", "fleas", "worms"]
+  feeds = numbered("feed", rng.between(0, 3))
+  plants = numbered("plant", rng.between(0, 2))
+  animals = numbered("animal", rng.between(0, 3))
+  staples = plants + ["detritus"]
+  foods = staples + feeds + animals
+
+  var groups = plants.map(name => wild(edit rng, name, 100, none))
+  for name in animals {
+    treat = if rng.chance(0.7) {
+      animals[rng.below(animals.size)]
+    } else {
+      foods[rng.below(foods.size)]
+    }
+
+    groups.push(wild(edit rng, name, 10, feeding(edit rng, staples, treat)))
+  }
+
+  rng.shuffle(edit groups)
   Pond {
     area_m2: figure(edit rng, 800, 1200),
     depth_m: figure(edit rng, 1, 3),
@@ -61,13 +83,9 @@ fn made_up_pond(seed: Int) -> Pond {
       manure_kg_day: figure(edit rng, 0, 10),
       recycled_percent: figure(edit rng, 0, 100),
     },
-    feeds: [Feed { name: "grass", kg_day: figure(edit rng, 0, 6) }],
-    wild: [
-      wild(edit rng, "algae", 100, none),
-      wild(edit rng, "fleas", 10, feeding(edit rng, foods[..2], "worms")),
-      wild(edit rng, "worms", 10, feeding(edit rng, foods[..2], "fleas")),
-    ],
-    carp: List.filled_by(3, at => Carp {
+    feeds: feeds.map(name => Feed { name, kg_day: figure(edit rng, 0, 6) }),
+    wild: groups,
+    carp: List.filled_by(rng.between(1, 4), at => Carp {
       name: "carp {at}",
       batch_size: rng.between(50, 100),
       hatchery_fish: rng.between(0, 450),
@@ -75,14 +93,21 @@ fn made_up_pond(seed: Int) -> Pond {
       growth_g_day: figure(edit rng, 1, 8),
       survival_percent: figure(edit rng, 50, 100),
       oxygen_mg_kg_h: figure(edit rng, 100, 500),
-      feeding: feeding(edit rng, foods, "grass"),
+      feeding: feeding(edit rng, foods, foods[rng.below(foods.size)]),
     }),
   }
 }
 
 fn float(number: Figure) -> F64 { F64(number.units) / 1e6 }
 
-data Verdict { is_allowed: Bool, harvest_kg: F64, dawn_mg_l: F64 }
+// `foods` has what's supplied and what's eaten.
+data Verdict {
+  shortages: List<Resource>,
+  foods: Map<Text, (F64, F64)>,
+  wild_kg: List<F64>,
+  harvest_kg: F64,
+  dawn_mg_l: F64,
+}
 
 // Adds what this much growth eats to `eaten`, and returns its droppings.
 fn eat(diet: Feeding, growth: F64, edit eaten: Map<Text, F64>) -> F64 {
@@ -96,10 +121,10 @@ fn eat(diet: Feeding, growth: F64, edit eaten: Map<Text, F64>) -> F64 {
 
 fn model(p: Pond, mix: [Int]) -> Verdict {
   area = float(p.area_m2)
-  var is_allowed = true, harvest_kg = 0.0, mg_h = area * float(p.oxygen.mud_mg_m2_h)
+  var sold_out = List<Resource>(), harvest_kg = 0.0, mg_h = area * float(p.oxygen.mud_mg_m2_h)
   var by_carp = Map<Text, F64>(), carp_waste = 0.0
   for at, carp in p.carp {
-    if mix[at] * carp.batch_size > carp.hatchery_fish { is_allowed = false }
+    if mix[at] * carp.batch_size > carp.hatchery_fish { sold_out.push(:hatchery(carp.name)) }
     fish = F64(mix[at] * carp.batch_size)
     grams = float(carp.young_weight_g) + float(carp.growth_g_day) * F64(p.season_days)
     growth = fish * float(carp.growth_g_day) / 1000.0
@@ -125,28 +150,55 @@ fn model(p: Pond, mix: [Int]) -> Verdict {
     }
   }
 
+  var foods = Map<Text, (F64, F64)>()
+  for feed in p.feeds {
+    foods[feed.name] = (float(feed.kg_day), eaten.get(feed.name) else 0.0)
+  }
+
   for at, group in p.wild {
     most_kg = match group.biomass_g_m2 {
       :measured(g) | :at_most(g) => float(g) * area / 1000.0
     }
 
     grazed = eaten.get(group.name) else 0.0
-    if grazed > most_kg * edible_per_kg(group) { is_allowed = false }
-    waste -= grazed
+    foods[group.name] = (most_kg * edible_per_kg(group), grazed)
+    waste -= min(grazed, biomass[at] * float(group.growth_percent_day) / 100.0)
     mg_h += biomass[at] * float(group.oxygen_mg_kg_h)
   }
 
-  for feed in p.feeds {
-    if (eaten.get(feed.name) else 0.0) > float(feed.kg_day) { is_allowed = false }
-  }
-
   detritus = float(p.detritus.manure_kg_day) + waste * float(p.detritus.recycled_percent) / 100.0
-  rotting = detritus - (eaten.get("detritus") else 0.0)
+  scavenged = eaten.get("detritus") else 0.0
+  foods["detritus"] = (detritus, scavenged)
+  rotting = max(detritus - scavenged, 0.0)
   mg_h += rotting * float(p.oxygen.decay_mg_kg) / 24.0 - float(p.oxygen.aerator_g_h) * 1000.0
   fall = max(mg_h, 0.0) * float(p.oxygen.night_hours) / (area * float(p.depth_m) * 1000.0)
   dawn_mg_l = float(p.oxygen.dusk_mg_l) - fall
-  if rotting < -1e-9 or dawn_mg_l < float(p.oxygen.dawn_limit_mg_l) { is_allowed = false }
-  Verdict { is_allowed, harvest_kg, dawn_mg_l }
+
+  var shortages = List<Resource>()
+  for name, (supplied, used) in foods {
+    if used > supplied { shortages.push(:food(name)) }
+  }
+
+  if dawn_mg_l < float(p.oxygen.dawn_limit_mg_l) { shortages.push(:oxygen) }
+  Verdict { shortages: shortages + sold_out, foods, wild_kg: biomass, harvest_kg, dawn_mg_l }
+}
+
+// For each species, all that runs short with one more batch of it.
+fn model_obstacles(p: Pond, mix: [Int]) -> List<List<Resource>> {
+  List.filled_by(mix.size, species => {
+    more = List.filled_by(mix.size, at => if at == species { mix[at] + 1 } else { mix[at] })
+    model(p, more).shortages
+  })
+}
+
+// The resources that no other beats at stopping species, in the order of the alphabet.
+fn model_limiting(p: Pond, mix: [Int]) -> List<Text> {
+  obstacles = model_obstacles(p, mix)
+  var stops =
+    model(p, mix).foods.keys().map(name => (name, obstacles.count(short => short.has(:food(name)))))
+  stops.push(("oxygen", obstacles.count(short => short.has(:oxygen))))
+  stops.push(("the hatchery", obstacles.count(short => short.any(each => each is :hatchery(_)))))
+  stops.filter(mine => stops.all(other => other.1 <= mine.1)).map(stop => stop.0).sorted()
 }
 
 fn edible_per_kg(group: Wild) -> F64 {
@@ -170,44 +222,65 @@ fn is_close(exact: Fraction, rough: F64) -> Bool {
 }
 
 test "the plan is the model's best mix, and has the model's oxygen" {
-  p = made_up_pond(each(0..60))
+  p = made_up_pond(each(0..pond_count))
   best_kg = every_mix(p)
     .map(mix => model(p, mix))
-    .filter(verdict => verdict.is_allowed)
+    .filter(verdict => verdict.shortages.is_empty())
     .max_by(verdict => verdict.harvest_kg)?.harvest_kg
   plan = stocking.plan(p)
   expect plan.map(found => model(p, found.outcome.mix).harvest_kg) == best_kg
   if plan is some(found) {
     verdict = model(p, found.outcome.mix)
-    expect verdict.is_allowed and is_close(found.outcome.night.dawn_mg_l(p), verdict.dawn_mg_l)
+    expect verdict.shortages.is_empty()
+    expect is_close(found.outcome.night.dawn_mg_l(p), verdict.dawn_mg_l)
   }
 }
 
-test "a mix is rejected just when the model rejects it" {
-  p = made_up_pond(each(0..60))
+test "what holds the plan back is what holds the model back" {
+  p = made_up_pond(each(0..pond_count))
+  plan = stocking.plan(p) else return
+  expect plan.obstacles == model_obstacles(p, plan.outcome.mix)
+  expect plan.limiting().sorted() == model_limiting(p, plan.outcome.mix)
+}
+
+test "a mix is rejected just when the model rejects it, and has the model's figures" {
+  p = made_up_pond(each(0..pond_count))
   mixes = every_mix(p)
   for at in 0..mixes.size by 7 {
-    expect outcome.of(p, mixes[at]).is_allowed() == model(p, mixes[at]).is_allowed
+    (found, verdict) = (outcome.of(p, mixes[at]), model(p, mixes[at]))
+    expect found.is_allowed() == verdict.shortages.is_empty()
+    expect found.shortages().map(budget => budget.resource) == verdict.shortages
+    expect is_close(found.night.dawn_mg_l(p), verdict.dawn_mg_l)
+    expect found.balance.foods.map(food => food.name) == verdict.foods.keys()
+    for food in found.balance.foods {
+      (supplied, eaten) = verdict.foods.get(food.name) else panic("the names are the same")
+      expect is_close(food.supplied, supplied) and is_close(food.eaten, eaten)
+    }
+
+    for group, kg in verdict.wild_kg { expect is_close(found.balance.groups[group].biomass_kg, kg) }
   }
 }
 
 test "the books balance, and the harvest is no more than what comes into the pond" {
-  p = made_up_pond(each(0..60))
+  p = made_up_pond(each(0..pond_count))
   balance = stocking.plan(p)?.outcome.balance else return
   for group in balance.groups {
     expect group.produces == group.eaten.plus(group.harvested).plus(group.dies)
     expect group.dies.sign() >= 0 and group.biomass_kg.sign() >= 0
   }
 
-  (grass, algae) = (balance.foods[0], balance.groups[0])
-  comes_in = grass.eaten.plus(algae.produces).plus(fraction.of(p.detritus.manure_kg_day))
+  fed = fraction.sum(balance.foods[..p.feeds.size], feed => feed.eaten)
+  plants = balance.groups.filter(group => group.name.starts_with("plant"))
+  grown = fraction.sum(plants, plant => plant.produces)
+  comes_in = fed.plus(grown).plus(fraction.of(p.detritus.manure_kg_day))
   harvested = fraction.sum(balance.groups, group => group.harvested)
   expect not harvested.plus(balance.rotting).exceeds(comes_in)
 }
 
 test "the made-up ponds run into every kind of limit" {
-  plans = List.filled_by(60, seed => stocking.plan(made_up_pond(seed)))
-  expect 1 <= plans.count(plan => plan is none) <= 25
+  plans = List.filled_by(pond_count, seed => stocking.plan(made_up_pond(seed)))
+  expect 1 <= plans.count(plan => plan is none) <= pond_count * 25 / 60
   labels = plans.flat_map(plan => plan.map(found => found.limiting()) else [])
-  expect labels.has(each("grass", "algae", "fleas", "worms", "detritus", "oxygen", "the hatchery"))
+  foods = numbered("feed", 3) + numbered("plant", 2) + numbered("animal", 3)
+  for label in foods + ["detritus", "oxygen", "the hatchery"] { expect labels.has(label) }
 }
