@@ -61,7 +61,7 @@ pub fn balance(pond: Pond, mix: [Int], leftover: Leftover = :at_least_zero) -> B
   }
 
   groups.append(carp)
-  waste = fraction.sum(groups, group => group.dies.plus(group.droppings))
+  waste = fraction.sum(groups.map(group => group.dies.plus(group.droppings)))
   recycled = waste.times(percent(pond.detritus.recycled_percent))
   detritus = food(detritus_name, fraction.of(pond.detritus.manure_kg_day).plus(recycled), eaters)
   rotting = leftover.of(detritus.supplied, detritus.eaten)
@@ -131,7 +131,7 @@ fn need_per_kg(feeding: Feeding, food_name: Str) -> Fraction {
 }
 
 fn demand(food_name: Str, eaters: [Eater]) -> Fraction {
-  fraction.sum(eaters, eater => eater.produces.times(need_per_kg(eater.feeding, food_name)))
+  fraction.sum(eaters.map(eater => eater.produces.times(need_per_kg(eater.feeding, food_name))))
 }
 
 fn food(name: Str, take supplied: Fraction, eaters: [Eater]) -> Food {

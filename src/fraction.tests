@@ -24,7 +24,7 @@ test "numbers may outgrow an Int" {
   expect huge.times(huge).plus(huge).over(huge).minus(huge) == whole(1)
 }
 
-expect sum([2, 3, 6], n => ratio(1, n)) == whole(1)
+expect sum([2, 3, 6].map(n => ratio(1, n))) == whole(1)
 expect ratio(2, 3).to_fixed(2) == "0.67"
 expect ratio(2, 3).to_fixed(2, :floor) == "0.66"
 expect ratio(1, 1000).to_fixed(1, :ceiling) == "0.1"

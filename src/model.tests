@@ -269,11 +269,11 @@ test "the books balance, and the harvest is no more than what comes into the pon
     expect group.dies.sign() >= 0 and group.biomass_kg.sign() >= 0
   }
 
-  fed = fraction.sum(balance.foods[..p.feeds.size], feed => feed.eaten)
+  fed = fraction.sum(balance.foods[..p.feeds.size].map(feed => feed.eaten))
   plants = balance.groups.filter(group => group.name.starts_with("plant"))
-  grown = fraction.sum(plants, plant => plant.produces)
+  grown = fraction.sum(plants.map(plant => plant.produces))
   comes_in = fed.plus(grown).plus(fraction.of(p.detritus.manure_kg_day))
-  harvested = fraction.sum(balance.groups, group => group.harvested)
+  harvested = fraction.sum(balance.groups.map(group => group.harvested))
   expect not harvested.plus(balance.rotting).exceeds(comes_in)
 }
 

@@ -12,7 +12,7 @@ pub fn night(pond: Pond, balance: Balance) -> Night {
   hours_per_liter = fraction.of(pond.oxygen.night_hours).over(liters)
   rotting_kg_h = balance.rotting.over(whole(24))
   Night {
-    breathing: fraction.sum(balance.groups, group => group.oxygen_mg_h).times(hours_per_liter),
+    breathing: fraction.sum(balance.groups.map(group => group.oxygen_mg_h)).times(hours_per_liter),
     mud: area_m2.times(fraction.of(pond.oxygen.mud_mg_m2_h)).times(hours_per_liter),
     rotting: rotting_kg_h.times(fraction.of(pond.oxygen.decay_mg_kg)).times(hours_per_liter),
     aerator: fraction.of(pond.oxygen.aerator_g_h).times(whole(1000)).times(hours_per_liter),

@@ -135,7 +135,7 @@ fn Feeding.check(self, eater: Str, foods: [Text]) {
   }
 
   one = fraction.whole(1)
-  if fraction.sum(@diet_percent.values(), share => fraction.percent(share)) != one {
+  if fraction.sum(@diet_percent.values().map(share => fraction.percent(share))) != one {
     fail Mistake.diet_not_whole(eater)
   }
 
