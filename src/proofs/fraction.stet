@@ -4,7 +4,7 @@ part of fraction
 
 pub proof fn same_ratio(a: Fraction, x: Int, d: Int, y: Int, e: Int) {
   about a.is_ratio(x, d), a.is_ratio(y, e)
-  claim if a.is_ratio(x, d) and e > 0 and x * e == y * d { a.is_ratio(y, e) }
+  claim if a.is_ratio(x, d) { a.is_ratio(y, e) == (e > 0 and x * e == y * d) }
 }
 
 pub proof fn ratios_add(sum: Fraction, a: Fraction, b: Fraction, x: Int, d: Int, y: Int, e: Int) {
