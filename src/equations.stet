@@ -163,7 +163,7 @@ pub spec fn are_rows(equations: [Equation], rows: [Row]) -> Bool {
   }
 }
 
-spec fn Row.factor(self, at: Int) -> Int { @factors.get(at) else 0 }
+pub spec fn Row.factor(self, at: Int) -> Int { @factors.get(at) else 0 }
 
 pub spec fn Row.left_side(self, unknowns: [Int]) -> Int {
   opaque

@@ -116,7 +116,7 @@ proof fn only_loses(row: Row, unknowns: [Int]) {
   claim row.left_side(unknowns) <= 0
 }
 
-proof fn one_factor(row: Row, at: Int, unknowns: [Int]) {
+pub proof fn one_factor(row: Row, at: Int, unknowns: [Int]) {
   require 0 <= at < row.factors.size, unknowns.size == row.factors.size
   require every other in 0..row.factors.size { other == at or row.factors[other] == 0 }
   claim row.left_side(unknowns) == row.factors[at] * unknowns[at]

@@ -78,3 +78,18 @@ pub proof fn ratios_total(total: Fraction, amounts: [Fraction], tops: [Int], bot
   ratios = Ratios { tops, bottom }
   prove are_ratios(amounts, ratios.tops, ratios.bottom) == are_ratios(amounts, tops, bottom)
 }
+
+// Writes the fractions over one bottom, which is a multiple of `factor`.
+pub spec fn over_one_bottom(fractions: [Fraction], factor: Int) -> Ratios {
+  opaque
+
+  require factor > 0
+  claim are_ratios(fractions, result.tops, result.bottom) and result.bottom % factor == 0
+
+  last = fractions.last() else return Ratios { tops: [], bottom: factor }
+  rest = over_one_bottom(fractions[..fractions.size - 1], factor)
+  Ratios {
+    tops: rest.tops.map(top => top * last.bottom()) + [last.top() * rest.bottom],
+    bottom: rest.bottom * last.bottom(),
+  }
+}

@@ -1,0 +1,186 @@
+part of food_web
+
+// The carp of this mix, with nothing else in the pond.
+spec fn alone(mix: [Int]) -> State { State { mix, wild: [], parts: 1 } }
+
+spec fn Eaters.are_carp(self, pond: Pond, mix: [Int]) -> Bool {
+  mix.size == pond.carp.size
+    and (every batches in mix { batches >= 0 })
+    and identical(@feedings, rules.carp_feedings(pond))
+    and are_ratios(@produces, rules.carp_growth(pond, alone(mix)), growth_kg)
+}
+
+// These fractions are the biomass of every steady state with this mix, and there is such a state.
+spec fn is_the_biomass(biomass: [Fraction], pond: Pond, mix: [Int]) -> Bool {
+  opaque
+  (any state: State { state.mix == mix and rules.is_steady(pond, state) }) and every state: State {
+    if state.mix == mix and rules.is_steady(pond, state) {
+      are_ratios(biomass, state.wild, state.parts * rules.biomass_kg)
+        and every amount in state.wild { amount >= 0 }
+    }
+  }
+}
+
+spec fn factor_of(wild: Wild, other: Wild, is_same: Bool) -> Int {
+  opaque
+
+  claim is_same or result <= 0
+
+  match wild.biomass_g_m2 {
+    :measured(_) => if is_same { one * all * all } else { 0 }
+    :at_most(_) => (
+      (if is_same { wild.edible_percent.units * one } else { 0 })
+        - rules.need(other.feeding, wild.name)
+    ) * other.growth_percent_day.units
+  }
+}
+
+spec fn total_of(pond: Pond, mix: [Int], wild: Wild) -> Int {
+  match wild.biomass_g_m2 {
+    :measured(_) => rules.top_biomass(pond, wild) * all * all
+    :at_most(_) =>
+      rules.eaten_by(rules.carp_feedings(pond), rules.carp_growth(pond, alone(mix)), wild.name)
+  }
+}
+
+spec fn row_of(pond: Pond, mix: [Int], group: Int) -> Row {
+  wild = pond.wild.get(group) else return Row { factors: [], total: 0, bottom: 0 }
+  Row {
+    factors: range_list(0, pond.wild.size)
+      .map(other => factor_of(wild, pond.wild[other], other == group) * rules.biomass_kg),
+    total: total_of(pond, mix, wild),
+    bottom: rules.flow_kg(),
+  }
+}
+
+spec fn rows_of(pond: Pond, mix: [Int]) -> [Row] {
+  range_list(0, pond.wild.size).map(group => row_of(pond, mix, group))
+}
+
+proof fn rows_only_take(pond: Pond, mix: [Int]) {
+  require every batches in mix { batches >= 0 }
+  claim equations.only_take(rows_of(pond, mix))
+
+  growth = rules.carp_growth(pond, alone(mix))
+  prove every amount in growth { amount >= 0 }
+  prove every wild in pond.wild { total_of(pond, mix, wild) >= 0 } by {
+    eaten_is_not_negative(rules.carp_feedings(pond), growth, wild.name)
+  }
+}
+
+proof fn eaten_is_not_negative(feedings: [Feeding?], growth: [Int], food_name: Str) {
+  require every amount in growth { amount >= 0 }
+  claim rules.eaten_by(feedings, growth, food_name) >= 0
+}
+
+proof fn row_says_settled(pond: Pond, state: State, group: Int) {
+  require 0 <= group < pond.wild.size, state.wild.size == pond.wild.size
+  claim rules.is_settled(pond, state, group)
+    == (row_of(pond, state.mix, group).left_side(state.wild)
+      == row_of(pond, state.mix, group).total * (state.parts * rules.biomass_kg))
+
+  wild = pond.wild[group]
+  row = row_of(pond, state.mix, group)
+  if wild.biomass_g_m2 is :measured(_) {
+    equations.one_factor(row, group, state.wild)
+  } else {
+    own = state.biomass(group) * wild.growth_percent_day.units * wild.edible_percent.units * one
+    growth = rules.wild_growth(pond, state)
+    feedings = rules.wild_feedings(pond)
+    prove row.left_side(state.wild)
+        == rules.biomass_kg * (own - rules.eaten_by(feedings, growth, wild.name)) by {
+      sums.sums_blend(
+        pond.wild.size,
+        at => row.factor(at) * (state.wild.get(at) else 0),
+        rules.biomass_kg,
+        at => if at == group { own } else { 0 },
+        -rules.biomass_kg,
+        at => (growth.get(at) else 0) * rules.need(feedings.get(at) else none, wild.name),
+        0,
+        _ => 0,
+      )
+      prove range_list(0, pond.wild.size).sum(at => if at == group { own } else { 0 }) == own
+    }
+
+    single = rules.carp_growth(pond, alone(state.mix))
+    eating_blends(
+      rules.carp_feedings(pond),
+      wild.name,
+      rules.carp_growth(pond, state),
+      state.parts,
+      single,
+      0,
+      single,
+      0,
+      single,
+    )
+  }
+}
+
+proof fn eating_blends(
+  feedings: [Feeding?],
+  food_name: Str,
+  blend: [Int],
+  a: Int,
+  x: [Int],
+  b: Int,
+  y: [Int],
+  c: Int,
+  z: [Int],
+) {
+  require blend.size == x.size == y.size == z.size == feedings.size
+  require every at in 0..feedings.size { blend[at] == a * x[at] + b * y[at] + c * z[at] }
+  claim rules.eaten_by(feedings, blend, food_name)
+    == a * rules.eaten_by(feedings, x, food_name)
+      + b * rules.eaten_by(feedings, y, food_name)
+      + c * rules.eaten_by(feedings, z, food_name)
+
+  sums.sums_blend(
+    feedings.size,
+    at => (blend.get(at) else 0) * rules.need(feedings.get(at) else none, food_name),
+    a,
+    at => (x.get(at) else 0) * rules.need(feedings.get(at) else none, food_name),
+    b,
+    at => (y.get(at) else 0) * rules.need(feedings.get(at) else none, food_name),
+    c,
+    at => (z.get(at) else 0) * rules.need(feedings.get(at) else none, food_name),
+  )
+}
+
+proof fn rows_say_steady(pond: Pond, state: State) {
+  require state.mix.size == pond.carp.size, every batches in state.mix { batches >= 0 }
+  claim rules.is_steady(pond, state) == equations.solves(
+    Ratios { tops: state.wild, bottom: state.parts * rules.biomass_kg },
+    rows_of(pond, state.mix),
+  )
+
+  rows = rows_of(pond, state.mix)
+  if state.wild.size == pond.wild.size {
+    prove every group in 0..pond.wild.size {
+      rules.is_settled(pond, state, group)
+        == (rows[group].left_side(state.wild)
+          == rows[group].total * (state.parts * rules.biomass_kg))
+    } by {
+      row_says_settled(pond, state, group)
+    }
+  }
+}
+
+proof fn answer_is_steady(biomass: [Fraction], pond: Pond, mix: [Int]) {
+  require mix.size == pond.carp.size, every batches in mix { batches >= 0 }
+  require equations.is_answer(biomass, rows_of(pond, mix))
+  claim is_the_biomass(biomass, pond, mix)
+
+  common = fraction.over_one_bottom(biomass, rules.biomass_kg)
+  found = State { mix, wild: common.tops, parts: common.bottom / rules.biomass_kg }
+  rows_say_steady(pond, found)
+  prove rules.is_steady(pond, found)
+  prove every state: State {
+    if state.mix == mix and rules.is_steady(pond, state) {
+      are_ratios(biomass, state.wild, state.parts * rules.biomass_kg)
+        and every amount in state.wild { amount >= 0 }
+    }
+  } by {
+    rows_say_steady(pond, state)
+  }
+}

@@ -1,0 +1,106 @@
+// The pond's rules, stated in the adviser's own figures. Nothing here runs, and it shares no code
+// with the program, whose claims are written in these terms.
+//
+// Claims have only whole numbers. A figure's `units` are its millionths, so each product is
+// multiplied by `one` or `all` for a figure or a percentage that it lacks, to keep one scale.
+import ./pond { Carp, Feeding, Pond, Wild }
+
+pub const one = 1_000_000
+pub const all = 100 * one  // This is 100 percent.
+
+// A kg, in the scale of grams times one figure, as a biomass is.
+pub const biomass_kg = 1000 * one
+
+// A kg a day, in the scale of a biomass times a percentage, as growth is.
+pub const growth_kg = biomass_kg * all
+
+// A kg a day, in the scale of growth times a figure and a percentage, as food and waste are.
+pub inline spec fn flow_kg() -> Int { growth_kg * one * all }
+
+// The batches of each species, and the biomass of each wild group. A biomass may be any fraction,
+// so it's given as a whole number over `parts`, and so is all that's worked out from a state.
+pub spec data State { mix: List<Int>, wild: List<Int>, parts: Int }
+
+pub spec fn State.batches(self, species: Int) -> Int { @mix.get(species) else 0 }
+pub spec fn State.biomass(self, group: Int) -> Int { @wild.get(group) else 0 }
+
+// The weight of a fish on the last day.
+pub spec fn final_weight(pond: Pond, carp: Carp) -> Int {
+  carp.young_weight_g.units + carp.growth_g_day.units * pond.season_days
+}
+
+pub spec fn batch_growth(carp: Carp) -> Int { carp.batch_size * carp.growth_g_day.units * all }
+
+pub spec fn carp_growth(pond: Pond, state: State) -> [Int] {
+  range_list(0, pond.carp.size)
+    .map(at => state.batches(at) * state.parts * batch_growth(pond.carp[at]))
+}
+
+pub spec fn wild_growth(pond: Pond, state: State) -> [Int] {
+  range_list(0, pond.wild.size)
+    .map(at => state.biomass(at) * pond.wild[at].growth_percent_day.units)
+}
+
+// How much of this food goes into growth. A plant needs none.
+pub spec fn need(feeding: Feeding?, food: Str) -> Int {
+  opaque
+
+  claim result >= 0
+
+  animal = feeding else return 0
+  share = animal.diet_percent.get(food) else return 0
+  animal.kg_per_kg_growth.units * share.units
+}
+
+// How much is passed out for that growth.
+pub spec fn passed_out(feeding: Feeding?) -> Int {
+  claim result >= 0
+
+  animal = feeding else return 0
+  animal.kg_per_kg_growth.units * animal.droppings_percent.units
+}
+
+pub spec fn eaten_by(feedings: [Feeding?], growth: [Int], food: Str) -> Int {
+  opaque
+  range_list(0, feedings.size).sum(at => (growth.get(at) else 0) * need(feedings[at], food))
+}
+
+pub spec fn carp_feedings(pond: Pond) -> [Feeding?] { pond.carp.map(carp => some(carp.feeding)) }
+pub spec fn wild_feedings(pond: Pond) -> [Feeding?] { pond.wild.map(wild => wild.feeding) }
+
+// All that's eaten of a food, by carp and by wild animals.
+pub spec fn eaten(pond: Pond, state: State, food: Str) -> Int {
+  opaque
+  eaten_by(carp_feedings(pond), carp_growth(pond, state), food)
+    + eaten_by(wild_feedings(pond), wild_growth(pond, state), food)
+}
+
+// A group's measured biomass, or the most that it can reach, times `one`.
+pub spec fn top_biomass(pond: Pond, wild: Wild) -> Int {
+  claim result >= 0
+
+  match wild.biomass_g_m2 {
+    :measured(g_m2) | :at_most(g_m2) => g_m2.units * pond.area_m2.units
+  }
+}
+
+// A measured group is as it was measured, and any other grows just enough for its eaters.
+pub spec fn is_settled(pond: Pond, state: State, group: Int) -> Bool {
+  opaque
+  wild = pond.wild.get(group) else return false
+  match wild.biomass_g_m2 {
+    :measured(_) => state.biomass(group) * one == top_biomass(pond, wild) * state.parts
+    :at_most(_) => state.biomass(group) * wild.growth_percent_day.units * wild.edible_percent.units
+        * one
+      == eaten(pond, state, wild.name)
+  }
+}
+
+pub spec fn is_steady(pond: Pond, state: State) -> Bool {
+  opaque
+  state.parts > 0
+    and state.mix.size == pond.carp.size
+    and state.wild.size == pond.wild.size
+    and (every batches in state.mix { batches >= 0 })
+    and every group in 0..pond.wild.size { is_settled(pond, state, group) }
+}
