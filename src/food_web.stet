@@ -3,9 +3,9 @@ part proofs/food_web
 
 import ./equations { Equation, Row, System }
 import ./fraction { Fraction, Ratios, are_ratios, percent, whole }
-import ./pond { Carp, Feeding, Pond, Wild, detritus_name }
+import ./pond { Carp, Feed, Feeding, Pond, Wild, detritus_name }
 import ./proofs/sums
-import ./rules { State, all, growth_kg, one }
+import ./rules { Books, State, all, growth_kg, one }
 
 // One living group's books. What it produces is eaten, is harvested or dies.
 pub data Group {
@@ -43,40 +43,71 @@ data Eaters { feedings: List<Feeding?>, produces: List<Fraction> }
 // `mix` has the number of batches of each species.
 pub fn balance(pond: Pond, mix: [Int], leftover: Leftover = :at_least_zero) -> Balance {
   require mix.size == pond.carp.size
+  claim if succeeds and every batches in mix { batches >= 0 } {
+    any state: State { state.mix == mix and rules.is_steady(pond, state) }
+  }
 
-  carp = List.filled_by(mix.size, at => carp_group(pond, pond.carp[at], mix[at]))
+  claim every state: State {
+    if succeeds and state.mix == mix and rules.is_steady(pond, state) {
+      result.shows(pond, state, leftover)
+    }
+  }
+
+  carp = List.filled_by(mix.size, at => carp_group(pond, at, mix[at]))
   carp_eaters = Eaters {
     feedings: pond.carp.map(species => some(species.feeding)),
     produces: carp.map(group => group.produces),
   }
 
+  prove every state: State {
+    if state.mix == mix and every batches in mix { batches >= 0 } {
+      carp_eaters.are_carp(pond, state.mix)
+    }
+  } by {
+    prove every at in 0..mix.size { carp[at].shows(rules.carp_books(pond, alone(mix), at), 1) }
+    carp_eat(carp_eaters, carp, pond, mix)
+  }
+
   biomass = wild_biomass(pond, carp_eaters)
-  production =
-    List.filled_by(biomass.size, at => biomass[at].times(percent(pond.wild[at].growth_percent_day)))
-  eaters =
-    (carp_eaters, Eaters { feedings: pond.wild.map(wild => wild.feeding), produces: production })
-
-  var groups = List<Group>(), foods = List<Food>()
-  for feed in pond.feeds {
-    foods.push(food(feed.name, fraction.of(feed.kg_day), eaters))
+  prove if every batches in mix { batches >= 0 } { is_the_biomass(biomass, pond, mix) } by {
+    prove carp_eaters.are_carp(pond, alone(mix).mix)
   }
 
-  for at, wild in pond.wild {
-    supplied = top_biomass_kg(pond, wild)
-      .times(percent(wild.growth_percent_day))
-      .times(percent(wild.edible_percent))
-    found = food(wild.name, supplied, eaters)
-    groups.push(wild_group(wild, biomass[at], found.eaten, leftover))
-    foods.push(found)
+  eaters = (carp_eaters, wild_eaters(pond, biomass))
+  prove every state: State {
+    if state.mix == mix and rules.is_steady(pond, state) {
+      are_all_eaters(eaters, pond, state)
+        and are_ratios(biomass, state.wild, state.parts * rules.biomass_kg)
+        and every amount in state.wild { amount >= 0 }
+    }
+  } by {
+    carp_eat_in_parts(eaters.0, pond, state)
   }
 
-  groups.append(carp)
-  waste = fraction.sum(groups.map(group => group.dies.plus(group.droppings)))
-  recycled = waste.times(percent(pond.detritus.recycled_percent))
-  detritus = food(detritus_name, fraction.of(pond.detritus.manure_kg_day).plus(recycled), eaters)
+  feeds = pond.feeds.map(feed => feed_food(pond, feed, eaters))
+  wild = pond.wild.map(group => wild_food(pond, group, eaters))
+  groups = List.filled_by(
+    wild.size,
+    at => wild_group(pond, at, biomass[at], wild[at].eaten, leftover),
+  ) + carp
+  prove every state: State {
+    if state.mix == mix and rules.is_steady(pond, state) and leftover.is_exact(pond, state) {
+      show_books(groups, pond, state)
+    }
+  } by {
+    prove every at in 0..pond.wild.size {
+      groups[at].shows(rules.wild_books(pond, state, at), state.parts)
+    }
+
+    prove every at in 0..mix.size {
+      groups[pond.wild.size + at].shows(rules.carp_books(pond, state, at), state.parts)
+    }
+  }
+
+  recycled = recycled_waste(pond, groups)
+  detritus = detritus_food(pond, recycled, eaters)
   rotting = leftover.of(detritus.supplied, detritus.eaten)
-  foods.push(detritus)
-  Balance { groups, foods, recycled, rotting }
+  Balance { groups, foods: feeds + wild + [detritus], recycled, rotting }
 }
 
 // The weight of one batch's survivors on the last day.
@@ -85,6 +116,8 @@ pub fn batch_harvest_kg(pond: Pond, carp: Carp) -> Fraction {
 }
 
 pub fn final_weight_kg(pond: Pond, carp: Carp) -> Fraction {
+  claim result.is_ratio(rules.final_weight(pond, carp), rules.biomass_kg)
+
   gain = fraction.of(carp.growth_g_day).times(whole(pond.season_days))
   kg(fraction.of(carp.young_weight_g).plus(gain))
 }
@@ -92,6 +125,9 @@ pub fn final_weight_kg(pond: Pond, carp: Carp) -> Fraction {
 fn kg(grams: Fraction) -> Fraction { grams.over(whole(1000)) }
 
 fn Leftover.of(self, amount: Fraction, eaten: Fraction) -> Fraction {
+  claim fraction.is_difference(result, amount, eaten)
+    or (self is :at_least_zero and fraction.is_more(eaten, amount))
+
   match self {
     :at_least_zero if eaten.exceeds(amount) => whole(0)
     :at_least_zero | :may_be_negative => amount.minus(eaten)
@@ -99,12 +135,27 @@ fn Leftover.of(self, amount: Fraction, eaten: Fraction) -> Fraction {
 }
 
 // Nobody knows when the losses come, so every fish that's bought eats and breathes to the end.
-fn carp_group(pond: Pond, carp: Carp, batches: Int) -> Group {
+fn carp_group(pond: Pond, at: Size, batches: Int) -> Group {
+  require at < pond.carp.size
+  claim every state: State {
+    if state.batches(at) == batches and state.parts > 0 {
+      result.shows(rules.carp_books(pond, state, at), state.parts)
+    }
+  }
+
+  carp = pond.carp[at]
   fish = whole(batches).times(whole(carp.batch_size))
   biomass_kg = fish.times(final_weight_kg(pond, carp))
   produces = fish.times(kg(fraction.of(carp.growth_g_day)))
-  harvested = produces.times(percent(carp.survival_percent))
-  Group {
+  spec growth = batches * rules.batch_growth(carp)
+  prove produces.is_ratio(growth, growth_kg)
+  survival = percent(carp.survival_percent)
+  harvested = produces.times(survival)
+  proof fraction.ratios_multiply(
+    harvested, produces, survival, growth, growth_kg, carp.survival_percent.units, all,
+  )
+  prove harvested.is_ratio(growth * carp.survival_percent.units, growth_kg * all)
+  group = Group {
     name: carp.name,
     biomass_kg,
     oxygen_mg_h: biomass_kg.times(fraction.of(carp.oxygen_mg_kg_h)),
@@ -114,9 +165,53 @@ fn carp_group(pond: Pond, carp: Carp, batches: Int) -> Group {
     dies: produces.minus(harvested),
     droppings: droppings(carp.feeding, produces),
   }
+
+  spec books = Books {
+    produces: growth * one * all,
+    eaten: 0,
+    harvested: growth * one * carp.survival_percent.units,
+    dies: growth * one * (all - carp.survival_percent.units),
+    droppings: growth * rules.passed_out(carp.feeding),
+    oxygen: batches * carp.batch_size * rules.final_weight(pond, carp) * carp.oxygen_mg_kg_h.units,
+  }
+
+  prove group.oxygen_mg_h.is_ratio(books.oxygen, rules.biomass_kg * one)
+  prove group.produces.is_ratio(growth, growth_kg)
+  prove group.harvested.is_ratio(books.harvested, rules.flow_kg())
+  prove group.dies.is_ratio(books.dies, rules.flow_kg())
+  prove group.droppings.is_ratio(books.droppings, rules.flow_kg())
+  prove group.shows(books, 1)
+  prove every state: State {
+    if state.batches(at) == batches and state.parts > 0 {
+      group.shows(rules.carp_books(pond, state, at), state.parts)
+    }
+  } by {
+    shows_in_parts(group, books, rules.carp_books(pond, state, at), state.parts)
+  }
+
+  group
 }
 
-fn wild_group(wild: Wild, biomass_kg: Fraction, eaten: Fraction, leftover: Leftover) -> Group {
+fn wild_group(
+  pond: Pond,
+  at: Size,
+  biomass_kg: Fraction,
+  eaten: Fraction,
+  leftover: Leftover,
+) -> Group {
+  require at < pond.wild.size
+  claim every state: State {
+    if biomass_kg.is_ratio(state.biomass(at), state.parts * rules.biomass_kg)
+        and eaten.is_ratio(
+          rules.eaten(pond, state, pond.wild[at].name),
+          state.parts * rules.flow_kg(),
+        )
+        and (leftover is :may_be_negative or rules.wild_books(pond, state, at).dies >= 0) {
+      result.shows(rules.wild_books(pond, state, at), state.parts)
+    }
+  }
+
+  wild = pond.wild[at]
   produces = biomass_kg.times(percent(wild.growth_percent_day))
   Group {
     name: wild.name,
@@ -131,8 +226,57 @@ fn wild_group(wild: Wild, biomass_kg: Fraction, eaten: Fraction, leftover: Lefto
 }
 
 fn droppings(feeding: Feeding?, produces: Fraction) -> Fraction {
+  produces.times(droppings_per_kg(feeding))
+}
+
+fn droppings_per_kg(feeding: Feeding?) -> Fraction {
+  claim result.is_ratio(rules.passed_out(feeding), one * all)
+
   animal = feeding else return whole(0)
-  produces.times(fraction.of(animal.kg_per_kg_growth)).times(percent(animal.droppings_percent))
+  fraction.of(animal.kg_per_kg_growth).times(percent(animal.droppings_percent))
+}
+
+fn recycled_waste(pond: Pond, groups: [Group]) -> Fraction {
+  claim every state: State {
+    if show_books(groups, pond, state) {
+      result.is_ratio(
+        rules.waste(pond, state) * pond.detritus.recycled_percent.units,
+        state.parts * rules.flow_kg() * all,
+      )
+    }
+  }
+
+  wastes = groups.map(group => group.dies.plus(group.droppings))
+  waste = fraction.sum(wastes)
+  prove every state: State {
+    if show_books(groups, pond, state) {
+      waste.is_ratio(rules.waste(pond, state), state.parts * rules.flow_kg())
+    }
+  } by {
+    tops = rules.books(pond, state).map(group => group.dies + group.droppings)
+    prove are_ratios(wastes, tops, state.parts * rules.flow_kg())
+    prove tops.sum() == rules.waste(pond, state)
+  }
+
+  waste.times(percent(pond.detritus.recycled_percent))
+}
+
+fn wild_eaters(pond: Pond, biomass: [Fraction]) -> Eaters {
+  require biomass.size == pond.wild.size
+  claim identical(result.feedings, rules.wild_feedings(pond))
+  claim every state: State {
+    if are_ratios(biomass, state.wild, state.parts * rules.biomass_kg) {
+      are_ratios(result.produces, rules.wild_growth(pond, state), state.parts * growth_kg)
+    }
+  }
+
+  Eaters {
+    feedings: pond.wild.map(wild => wild.feeding),
+    produces: List.filled_by(
+      biomass.size,
+      at => biomass[at].times(percent(pond.wild[at].growth_percent_day)),
+    ),
+  }
 }
 
 // How many kg of this food go into one kg of growth.
@@ -168,8 +312,79 @@ fn Eaters.demand(self, food_name: Str) -> Fraction {
   total
 }
 
-fn food(name: Str, take supplied: Fraction, eaters: (Eaters, Eaters)) -> Food {
-  Food { name, supplied, eaten: eaters.0.demand(name).plus(eaters.1.demand(name)) }
+fn feed_food(pond: Pond, feed: Feed, eaters: (Eaters, Eaters)) -> Food {
+  claim result.name == feed.name
+  claim every state: State {
+    if are_all_eaters(eaters, pond, state) { result.shows_feed(pond, state, feed) }
+  }
+
+  Food {
+    name: feed.name,
+    supplied: fraction.of(feed.kg_day),
+    eaten: eaten_of(pond, feed.name, eaters),
+  }
+}
+
+fn wild_food(pond: Pond, wild: Wild, eaters: (Eaters, Eaters)) -> Food {
+  claim result.name == wild.name
+  claim every state: State {
+    if are_all_eaters(eaters, pond, state) { result.shows_wild(pond, state, wild) }
+  }
+
+  growth = top_biomass_kg(pond, wild).times(percent(wild.growth_percent_day))
+  Food {
+    name: wild.name,
+    supplied: growth.times(percent(wild.edible_percent)),
+    eaten: eaten_of(pond, wild.name, eaters),
+  }
+}
+
+fn detritus_food(pond: Pond, recycled: Fraction, eaters: (Eaters, Eaters)) -> Food {
+  claim every state: State {
+    if are_all_eaters(eaters, pond, state)
+        and recycled.is_ratio(
+          rules.waste(pond, state) * pond.detritus.recycled_percent.units,
+          state.parts * rules.flow_kg() * all,
+        ) {
+      result.shows_detritus(pond, state)
+    }
+  }
+
+  Food {
+    name: detritus_name,
+    supplied: fraction.of(pond.detritus.manure_kg_day).plus(recycled),
+    eaten: eaten_of(pond, detritus_name, eaters),
+  }
+}
+
+fn eaten_of(_pond: Pond, name: Str, eaters: (Eaters, Eaters)) -> Fraction {
+  claim every state: State {
+    if are_all_eaters(eaters, _pond, state) {
+      result.is_ratio(rules.eaten(_pond, state, name), state.parts * rules.flow_kg())
+    }
+  }
+
+  by_carp = eaters.0.demand(name)
+  by_wild = eaters.1.demand(name)
+  prove every state: State {
+    if are_all_eaters(eaters, _pond, state) {
+      by_carp.is_ratio(
+        rules.eaten_by(rules.carp_feedings(_pond), rules.carp_growth(_pond, state), name),
+        state.parts * rules.flow_kg(),
+      )
+        and by_wild.is_ratio(
+          rules.eaten_by(rules.wild_feedings(_pond), rules.wild_growth(_pond, state), name),
+          state.parts * rules.flow_kg(),
+        )
+    }
+  } by {
+    carp = Ratios { tops: rules.carp_growth(_pond, state), bottom: state.parts * growth_kg }
+    wild = Ratios { tops: rules.wild_growth(_pond, state), bottom: state.parts * growth_kg }
+    prove are_ratios(eaters.0.produces, carp.tops, carp.bottom)
+    prove are_ratios(eaters.1.produces, wild.tops, wild.bottom)
+  }
+
+  by_carp.plus(by_wild)
 }
 
 // A group's measured biomass, or the most that it can reach.
@@ -246,4 +461,59 @@ fn factor(wild: Wild, other: Wild, is_same: Bool) -> Fraction {
       edible.minus(need_per_kg(other.feeding, wild.name)).times(percent(other.growth_percent_day))
     }
   }
+}
+
+// The balance has this state's figures. Those that depend on what's left of a food are only claimed
+// where nothing was raised to zero.
+pub spec fn Balance.shows(self, pond: Pond, state: State, leftover: Leftover) -> Bool {
+  (feed_count, wild_count) = (pond.feeds.size, pond.wild.size)
+  @foods.size == feed_count + wild_count + 1
+    and (every amount in state.wild { amount >= 0 })
+    and (every at, feed in pond.feeds { @foods[at].shows_feed(pond, state, feed) })
+    and (every at, wild in pond.wild { @foods[feed_count + at].shows_wild(pond, state, wild) })
+    and (not leftover.is_exact(pond, state)
+      or (show_books(@groups, pond, state)
+        and @foods[feed_count + wild_count].shows_detritus(pond, state)
+        and ((leftover is :at_least_zero and rules.rotting(pond, state) < 0)
+          or @shows_rotting(pond, state))))
+}
+
+pub spec fn Leftover.is_exact(self, pond: Pond, state: State) -> Bool {
+  self is :may_be_negative
+    or every group in 0..pond.wild.size { rules.wild_books(pond, state, group).dies >= 0 }
+}
+
+pub spec fn Balance.shows_rotting(self, pond: Pond, state: State) -> Bool {
+  @rotting.is_ratio(rules.rotting(pond, state), state.parts * rules.flow_kg() * all)
+}
+
+pub spec fn Food.shows_feed(self, pond: Pond, state: State, feed: Feed) -> Bool {
+  @supplied.is_ratio(rules.feed_supply(feed), rules.flow_kg())
+    and @eaten.is_ratio(rules.eaten(pond, state, feed.name), state.parts * rules.flow_kg())
+}
+
+pub spec fn Food.shows_wild(self, pond: Pond, state: State, wild: Wild) -> Bool {
+  @supplied.is_ratio(rules.wild_supply(pond, wild), rules.flow_kg())
+    and @eaten.is_ratio(rules.eaten(pond, state, wild.name), state.parts * rules.flow_kg())
+}
+
+pub spec fn Food.shows_detritus(self, pond: Pond, state: State) -> Bool {
+  @supplied.is_ratio(rules.detritus_supply(pond, state), state.parts * rules.flow_kg() * all)
+    and @eaten.is_ratio(rules.eaten(pond, state, detritus_name), state.parts * rules.flow_kg())
+}
+
+pub spec fn show_books(groups: [Group], pond: Pond, state: State) -> Bool {
+  state.parts > 0
+    and groups.size == rules.books(pond, state).size
+    and every at in 0..groups.size { groups[at].shows(rules.books(pond, state)[at], state.parts) }
+}
+
+pub spec fn Group.shows(self, books: Books, parts: Int) -> Bool {
+  bottom = parts * rules.flow_kg()
+  @produces.is_ratio(books.produces, bottom)
+    and @eaten.is_ratio(books.eaten, bottom)
+    and @harvested.is_ratio(books.harvested, bottom)
+    and @dies.is_ratio(books.dies, bottom)
+    and @droppings.is_ratio(books.droppings, bottom)
+    and @oxygen_mg_h.is_ratio(books.oxygen, parts * rules.biomass_kg * one)
 }

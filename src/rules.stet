@@ -3,7 +3,7 @@
 //
 // Claims have only whole numbers. A figure's `units` are its millionths, so each product is
 // multiplied by `one` or `all` for a figure or a percentage that it lacks, to keep one scale.
-import ./pond { Carp, Feeding, Pond, Wild }
+import ./pond { Carp, Feed, Feeding, Pond, Wild, detritus_name }
 
 pub const one = 1_000_000
 pub const all = 100 * one  // This is 100 percent.
@@ -103,4 +103,97 @@ pub spec fn is_steady(pond: Pond, state: State) -> Bool {
     and state.wild.size == pond.wild.size
     and (every batches in state.mix { batches >= 0 })
     and every group in 0..pond.wild.size { is_settled(pond, state, group) }
+}
+
+// What becomes of a group's growth, and what it passes out, as flows. `oxygen` is in mg an hour, in
+// the scale of a biomass times a figure.
+pub spec data Books {
+  produces: Int,
+  eaten: Int,
+  harvested: Int,
+  dies: Int,
+  droppings: Int,
+  oxygen: Int,
+}
+
+pub spec fn wild_books(pond: Pond, state: State, group: Int) -> Books {
+  opaque
+
+  require 0 <= group < pond.wild.size
+
+  wild = pond.wild[group]
+  growth = state.biomass(group) * wild.growth_percent_day.units
+  Books {
+    produces: growth * one * all,
+    eaten: eaten(pond, state, wild.name),
+    harvested: 0,
+    dies: growth * one * all - eaten(pond, state, wild.name),
+    droppings: growth * passed_out(wild.feeding),
+    oxygen: state.biomass(group) * wild.oxygen_mg_kg_h.units,
+  }
+}
+
+// Every fish that's bought eats and breathes to the last day, and only the survivors are harvested.
+pub spec fn carp_books(pond: Pond, state: State, species: Int) -> Books {
+  opaque
+
+  require 0 <= species < pond.carp.size
+
+  carp = pond.carp[species]
+  batches = state.batches(species) * state.parts
+  growth = batches * batch_growth(carp)
+  Books {
+    produces: growth * one * all,
+    eaten: 0,
+    harvested: growth * one * carp.survival_percent.units,
+    dies: growth * one * (all - carp.survival_percent.units),
+    droppings: growth * passed_out(carp.feeding),
+    oxygen: batches * carp.batch_size * final_weight(pond, carp) * carp.oxygen_mg_kg_h.units,
+  }
+}
+
+pub spec fn books(pond: Pond, state: State) -> [Books] {
+  claim result.size == pond.wild.size + pond.carp.size
+
+  range_list(0, pond.wild.size + pond.carp.size).map(at => {
+    if at < pond.wild.size {
+      wild_books(pond, state, at)
+    } else {
+      carp_books(pond, state, at - pond.wild.size)
+    }
+  })
+}
+
+pub spec fn waste(pond: Pond, state: State) -> Int {
+  opaque
+  books(pond, state).sum(group => group.dies + group.droppings)
+}
+
+pub spec fn feed_supply(feed: Feed) -> Int { feed.kg_day.units * 1000 * one * all * all }
+
+// The edible part of what a wild group grows, at its measured biomass or the most it can reach.
+pub spec fn wild_supply(pond: Pond, wild: Wild) -> Int {
+  top_biomass(pond, wild) * wild.growth_percent_day.units * wild.edible_percent.units
+}
+
+// The manure and the recycled waste, as a flow times `all`.
+pub spec fn detritus_supply(pond: Pond, state: State) -> Int {
+  manure = pond.detritus.manure_kg_day.units * 1000 * one * all * all
+  manure * state.parts * all + waste(pond, state) * pond.detritus.recycled_percent.units
+}
+
+// The detritus that nothing eats, in the same scale.
+pub spec fn rotting(pond: Pond, state: State) -> Int {
+  detritus_supply(pond, state) - eaten(pond, state, detritus_name) * all
+}
+
+// Rule 1: no food is eaten faster than it's supplied.
+pub spec fn has_enough_food(pond: Pond, state: State) -> Bool {
+  (every feed in pond.feeds {
+    eaten(pond, state, feed.name) <= feed_supply(feed) * state.parts
+  })
+    and (every wild in pond.wild {
+      eaten(pond, state, wild.name) <= wild_supply(pond, wild) * state.parts
+    })
+    and eaten(pond, state, detritus_name) * all <= detritus_supply(pond, state)
 }

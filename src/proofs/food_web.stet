@@ -184,3 +184,50 @@ proof fn answer_is_steady(biomass: [Fraction], pond: Pond, mix: [Int]) {
     rows_say_steady(pond, state)
   }
 }
+
+spec fn are_all_eaters(eaters: (Eaters, Eaters), pond: Pond, state: State) -> Bool {
+  state.parts > 0
+    and identical(eaters.0.feedings, rules.carp_feedings(pond))
+    and identical(eaters.1.feedings, rules.wild_feedings(pond))
+    and are_ratios(eaters.0.produces, rules.carp_growth(pond, state), state.parts * growth_kg)
+    and are_ratios(eaters.1.produces, rules.wild_growth(pond, state), state.parts * growth_kg)
+}
+
+proof fn carp_eat(eaters: Eaters, groups: [Group], pond: Pond, mix: [Int]) {
+  require groups.size == pond.carp.size, eaters.produces.size == groups.size
+  require every at in 0..groups.size {
+    eaters.produces[at] == groups[at].produces
+      and groups[at].shows(rules.carp_books(pond, alone(mix), at), 1)
+  }
+
+  claim are_ratios(eaters.produces, rules.carp_growth(pond, alone(mix)), growth_kg)
+}
+
+proof fn carp_eat_in_parts(eaters: Eaters, pond: Pond, state: State) {
+  require eaters.are_carp(pond, state.mix), state.parts > 0
+  claim are_ratios(eaters.produces, rules.carp_growth(pond, state), state.parts * growth_kg)
+}
+
+proof fn shows_in_parts(group: Group, books: Books, split: Books, parts: Int) {
+  require group.shows(books, 1),
+    parts > 0,
+    is_blend_of_books(split, parts, books, 0, books, 0, books)
+  claim group.shows(split, parts)
+}
+
+spec fn is_blend_of_books(
+  blend: Books,
+  a: Int,
+  x: Books,
+  b: Int,
+  y: Books,
+  c: Int,
+  z: Books,
+) -> Bool {
+  blend.produces == a * x.produces + b * y.produces + c * z.produces
+    and blend.eaten == a * x.eaten + b * y.eaten + c * z.eaten
+    and blend.harvested == a * x.harvested + b * y.harvested + c * z.harvested
+    and blend.dies == a * x.dies + b * y.dies + c * z.dies
+    and blend.droppings == a * x.droppings + b * y.droppings + c * z.droppings
+    and blend.oxygen == a * x.oxygen + b * y.oxygen + c * z.oxygen
+}
