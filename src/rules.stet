@@ -197,3 +197,59 @@ pub spec fn has_enough_food(pond: Pond, state: State) -> Bool {
     })
     and eaten(pond, state, detritus_name) * all <= detritus_supply(pond, state)
 }
+
+// What the living groups breathe, in the scale of `Books.oxygen`.
+pub spec fn breathing(pond: Pond, state: State) -> Int {
+  opaque
+  books(pond, state).sum(group => group.oxygen)
+}
+
+// The next four are the oxygen that's used or added between dusk and dawn. They're in a scale in
+// which a level in mg/L, as a figure, is multiplied by `water`.
+pub spec fn water(pond: Pond) -> Int {
+  claim result > 0
+
+  pond.area_m2.units * pond.depth_m.units * 1000 * 1000 * mg_an_hour()
+}
+
+pub inline spec fn mg_an_hour() -> Int { 24 * one * all * all * all }
+
+pub spec fn used_by_breathing(pond: Pond, state: State) -> Int {
+  breathing(pond, state) * mg_an_hour() * pond.oxygen.night_hours.units
+}
+
+pub spec fn used_by_mud(pond: Pond) -> Int {
+  pond.area_m2.units * pond.oxygen.mud_mg_m2_h.units * 1000 * mg_an_hour()
+    * pond.oxygen.night_hours.units
+}
+
+pub spec fn used_by_rotting(pond: Pond, state: State) -> Int {
+  rotting(pond, state) * pond.oxygen.decay_mg_kg.units * pond.oxygen.night_hours.units
+}
+
+pub spec fn added_by_aerator(pond: Pond) -> Int {
+  pond.oxygen.aerator_g_h.units * 1000 * biomass_kg * mg_an_hour() * pond.oxygen.night_hours.units
+}
+
+pub spec fn fall_by_dawn(pond: Pond, state: State) -> Int {
+  used_by_breathing(pond, state)
+    + used_by_rotting(pond, state)
+    + (used_by_mud(pond) - added_by_aerator(pond)) * state.parts
+}
+
+// Rule 2: dawn oxygen isn't below the farmer's limit, even on the last night.
+pub spec fn has_enough_oxygen(pond: Pond, state: State) -> Bool {
+  level = water(pond) * state.parts
+  pond.oxygen.dusk_mg_l.units * level - fall_by_dawn(pond, state)
+    >= pond.oxygen.dawn_limit_mg_l.units * level
+}
+
+// Rule 3: fish come in whole batches, and never more than the hatchery has.
+pub spec fn is_in_stock(pond: Pond, mix: [Int]) -> Bool {
+  mix.size == pond.carp.size
+    and every at, carp in pond.carp { 0 <= mix[at] * carp.batch_size <= carp.hatchery_fish }
+}
+
+pub spec fn keeps_the_rules(pond: Pond, state: State) -> Bool {
+  has_enough_food(pond, state) and has_enough_oxygen(pond, state) and is_in_stock(pond, state.mix)
+}
