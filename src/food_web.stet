@@ -43,6 +43,7 @@ data Eaters { feedings: List<Feeding?>, produces: List<Fraction> }
 // `mix` has the number of batches of each species.
 pub fn balance(pond: Pond, mix: [Int], leftover: Leftover = :at_least_zero) -> Balance {
   require mix.size == pond.carp.size
+  claim if succeeds { result.foods.size == pond.feeds.size + pond.wild.size + 1 }
   claim if succeeds and every batches in mix { batches >= 0 } {
     any state: State { state.mix == mix and rules.is_steady(pond, state) }
   }

@@ -1,8 +1,11 @@
 // Decides whether a mix is allowed.
+part proofs/outcome
+
 import ./food_web { Balance, Leftover }
-import ./fraction { Fraction, whole }
+import ./fraction { Fraction, is_more, whole }
 import ./oxygen { Night }
-import ./pond { Pond }
+import ./pond { Carp, Pond, detritus_name }
+import ./rules { State, all, one }
 
 pub type Resource = food(Text) | oxygen | hatchery(species: Text)
 
@@ -24,36 +27,164 @@ pub fn of_no_fish(pond: Pond) -> Outcome { of(pond, List.filled(pond.carp.size, 
 
 pub fn of(pond: Pond, mix: [Int], leftover: Leftover = :at_least_zero) -> Outcome {
   claim if succeeds { result.mix == mix }
+  claim if succeeds { result.budgets.size == limit_count(pond) + pond.carp.size }
+  claim if succeeds and every batches in mix { batches >= 0 } {
+    any state: State { state.mix == mix and rules.is_steady(pond, state) }
+  }
+
+  // It's within its budgets just when the mix keeps the rules.
+  claim every state: State {
+    if succeeds and state.mix == mix and rules.is_steady(pond, state) {
+      are_kept(result.budgets) == rules.keeps_the_rules(pond, state)
+    }
+  }
+
+  claim every state: State {
+    if succeeds and state.mix == mix and rules.is_steady(pond, state) {
+      result.balance.shows(pond, state, leftover)
+    }
+  }
+
+  claim every state: State {
+    if succeeds
+        and state.mix == mix
+        and rules.is_steady(pond, state)
+        and leftover is :may_be_negative {
+      every at in 0..limit_count(pond) { result.budgets[at].shows(pond, state, at) }
+    }
+  }
 
   balance = food_web.balance(pond, mix, leftover)
   night = oxygen.night(pond, balance)
-  var budgets = balance.foods.map(food => {
+  foods = balance.foods.map(food => {
     Budget { resource: :food(food.name), used: food.eaten, available: food.supplied }
   })
 
-  budgets.push(Budget {
-    resource: :oxygen,
-    used: night.fall(),
-    available: oxygen.allowed_fall(pond),
-  })
+  air = Budget { resource: :oxygen, used: night.fall(), available: oxygen.allowed_fall(pond) }
+  hatchery = List.filled_by(mix.size, at => hatchery_budget(pond.carp[at], mix[at]))
+  budgets = foods + [air] + hatchery
+  prove every state: State {
+    if state.mix == mix and rules.is_steady(pond, state) {
+      are_budgets(budgets, pond, state, leftover)
+    }
+  } by {
+    count = limit_count(pond)
+    prove balance.shows(pond, state, leftover)
+    prove every at in 0..count - 1 {
+      budgets[at].used == balance.foods[at].eaten
+        and budgets[at].available == balance.foods[at].supplied
+    }
 
-  for at, carp in pond.carp {
-    fish = whole(mix[at]).times(whole(carp.batch_size))
-    budgets.push(Budget {
-      resource: :hatchery(carp.name),
-      used: fish,
-      available: whole(carp.hatchery_fish),
-    })
+    foods_show(budgets, balance, pond, state, leftover)
+    if is_all_exact(pond, state, leftover) {
+      levels = oxygen.levels_of(pond, state)
+      prove night.has_levels(levels)
+      prove budgets[count - 1].used.is_ratio(rules.fall_by_dawn(pond, state), levels.bottom)
+      oxygen_shows(budgets[count - 1], pond, state)
+    }
+
+    prove every at, carp in pond.carp {
+      budgets[count + at].is_kept() == (mix[at] * carp.batch_size <= carp.hatchery_fish)
+    }
+  }
+
+  prove every state: State {
+    if state.mix == mix and rules.is_steady(pond, state) {
+      are_kept(budgets) == rules.keeps_the_rules(pond, state)
+    }
+  } by {
+    budgets_are_the_rules(budgets, pond, state, leftover)
   }
 
   Outcome { mix, balance, night, budgets }
 }
 
-pub fn Budget.spare(self) -> Fraction { @available.minus(@used) }
+fn hatchery_budget(carp: Carp, batches: Int) -> Budget {
+  claim result.used.is_ratio(batches * carp.batch_size, 1)
+    and result.available.is_ratio(carp.hatchery_fish, 1)
+
+  Budget {
+    resource: :hatchery(carp.name),
+    used: whole(batches).times(whole(carp.batch_size)),
+    available: whole(carp.hatchery_fish),
+  }
+}
+
+pub fn Budget.spare(self) -> Fraction {
+  claim fraction.is_difference(result, @available, @used)
+
+  @available.minus(@used)
+}
 
 // Using exactly what's available is allowed.
 pub fn Budget.is_exceeded(self) -> Bool { @used.exceeds(@available) }
 
 pub fn Outcome.shortages(self) -> List<Budget> { @budgets.filter(budget => budget.is_exceeded()) }
 
-pub fn Outcome.is_allowed(self) -> Bool { not @budgets.any(budget => budget.is_exceeded()) }
+pub fn Outcome.is_allowed(self) -> Bool {
+  claim result == are_kept(@budgets)
+
+  not @budgets.any(budget => budget.is_exceeded())
+}
+
+spec fn Budget.is_kept(self) -> Bool { not is_more(@used, @available) }
+
+pub spec fn are_kept(budgets: [Budget]) -> Bool {
+  every budget in budgets { budget.is_kept() }
+}
+
+// The first budgets are the pond's own limits: each feed, each wild group, detritus and oxygen.
+pub spec fn limit_count(pond: Pond) -> Int { pond.feeds.size + pond.wild.size + 2 }
+
+// These are over `scale_at` times the state's parts.
+pub spec data Amounts { used: Int, available: Int }
+
+pub spec fn amounts_at(pond: Pond, state: State, at: Int) -> Amounts {
+  opaque
+  if pond.feeds.get(at) is some(feed) {
+    Amounts {
+      used: rules.eaten(pond, state, feed.name),
+      available: rules.feed_supply(feed) * state.parts,
+    }
+  } else if pond.wild.get(at - pond.feeds.size) is some(wild) {
+    Amounts {
+      used: rules.eaten(pond, state, wild.name),
+      available: rules.wild_supply(pond, wild) * state.parts,
+    }
+  } else if at == limit_count(pond) - 2 {
+    Amounts {
+      used: rules.eaten(pond, state, detritus_name) * all,
+      available: rules.detritus_supply(pond, state),
+    }
+  } else {
+    margin = pond.oxygen.dusk_mg_l.units - pond.oxygen.dawn_limit_mg_l.units
+    Amounts {
+      used: rules.fall_by_dawn(pond, state),
+      available: margin * rules.water(pond) * state.parts,
+    }
+  }
+}
+
+pub spec fn spare_at(pond: Pond, state: State, at: Int) -> Int {
+  amounts_at(pond, state, at).available - amounts_at(pond, state, at).used
+}
+
+pub spec fn scale_at(pond: Pond, at: Int) -> Int {
+  opaque
+
+  claim result > 0
+
+  if at < limit_count(pond) - 2 {
+    rules.flow_kg()
+  } else if at == limit_count(pond) - 2 {
+    rules.flow_kg() * all
+  } else {
+    rules.water(pond) * one
+  }
+}
+
+pub spec fn Budget.shows(self, pond: Pond, state: State, at: Int) -> Bool {
+  bottom = scale_at(pond, at) * state.parts
+  @used.is_ratio(amounts_at(pond, state, at).used, bottom)
+    and @available.is_ratio(amounts_at(pond, state, at).available, bottom)
+}

@@ -1,0 +1,120 @@
+part of outcome
+
+// Nothing that's left of a food was raised to zero.
+spec fn is_all_exact(pond: Pond, state: State, leftover: Leftover) -> Bool {
+  leftover.is_exact(pond, state)
+    and (leftover is :may_be_negative or rules.rotting(pond, state) >= 0)
+}
+
+spec fn are_budgets(budgets: [Budget], pond: Pond, state: State, leftover: Leftover) -> Bool {
+  count = limit_count(pond)
+  budgets.size == count + pond.carp.size
+    and state.mix.size == pond.carp.size
+    and (every at in 0..count - 2 { budgets[at].shows(pond, state, at) })
+    and (not leftover.is_exact(pond, state) or budgets[count - 2].shows(pond, state, count - 2))
+    and (not is_all_exact(pond, state, leftover)
+      or budgets[count - 1].shows(pond, state, count - 1))
+    and (every at, carp in pond.carp {
+      budgets[count + at].is_kept() == (state.mix[at] * carp.batch_size <= carp.hatchery_fish)
+    })
+    and every amount in state.wild { amount >= 0 }
+}
+
+proof fn foods_show(
+  budgets: [Budget],
+  balance: Balance,
+  pond: Pond,
+  state: State,
+  leftover: Leftover,
+) {
+  count = limit_count(pond)
+
+  require balance.shows(pond, state, leftover), budgets.size >= count, state.parts > 0
+  require every at in 0..count - 1 {
+    budgets[at].used == balance.foods[at].eaten
+      and budgets[at].available == balance.foods[at].supplied
+  }
+
+  claim every at in 0..count - 2 { budgets[at].shows(pond, state, at) } by {
+    if at < pond.feeds.size {
+      prove balance.foods[at].shows_feed(pond, state, pond.feeds[at])
+    } else {
+      prove balance.foods[at].shows_wild(pond, state, pond.wild[at - pond.feeds.size])
+    }
+  }
+
+  claim if leftover.is_exact(pond, state) { budgets[count - 2].shows(pond, state, count - 2) }
+}
+
+proof fn oxygen_shows(budget: Budget, pond: Pond, state: State) {
+  require state.parts > 0
+  require budget.used.is_ratio(
+    rules.fall_by_dawn(pond, state),
+    rules.water(pond) * one * state.parts,
+  )
+  require budget.available.is_ratio(
+    pond.oxygen.dusk_mg_l.units - pond.oxygen.dawn_limit_mg_l.units,
+    one,
+  )
+  claim budget.shows(pond, state, limit_count(pond) - 1)
+}
+
+proof fn kept_if_spare(budget: Budget, pond: Pond, state: State, at: Int) {
+  require budget.shows(pond, state, at)
+  claim budget.is_kept() == (spare_at(pond, state, at) >= 0)
+}
+
+pub proof fn spares_are_the_rules(pond: Pond, state: State) {
+  count = limit_count(pond)
+  claim rules.has_enough_food(pond, state)
+    == every at in 0..count - 1 { spare_at(pond, state, at) >= 0 }
+  claim rules.has_enough_oxygen(pond, state) == (spare_at(pond, state, count - 1) >= 0)
+
+  prove every at, feed in pond.feeds {
+    (spare_at(pond, state, at) >= 0)
+      == (rules.eaten(pond, state, feed.name) <= rules.feed_supply(feed) * state.parts)
+  }
+
+  prove every at, wild in pond.wild {
+    (spare_at(pond, state, pond.feeds.size + at) >= 0)
+      == (rules.eaten(pond, state, wild.name) <= rules.wild_supply(pond, wild) * state.parts)
+  }
+
+  prove spare_at(pond, state, count - 2) == rules.rotting(pond, state)
+}
+
+// A wild group that isn't overeaten has some growth left to die.
+pub proof fn some_is_left(pond: Pond, state: State, group: Int) {
+  require rules.is_steady(pond, state), 0 <= group < pond.wild.size, state.biomass(group) >= 0
+  require spare_at(pond, state, pond.feeds.size + group) >= 0
+  claim rules.wild_books(pond, state, group).dies >= 0
+
+  wild = pond.wild[group]
+  growth = state.biomass(group) * wild.growth_percent_day.units
+  prove rules.is_settled(pond, state, group)
+  prove rules.eaten(pond, state, wild.name) <= growth * one * wild.edible_percent.units
+  prove growth * one * wild.edible_percent.units <= growth * one * all
+}
+
+proof fn budgets_are_the_rules(budgets: [Budget], pond: Pond, state: State, leftover: Leftover) {
+  require rules.is_steady(pond, state), are_budgets(budgets, pond, state, leftover)
+  claim are_kept(budgets) == rules.keeps_the_rules(pond, state)
+
+  count = limit_count(pond)
+  spares_are_the_rules(pond, state)
+  prove every at in 0..count - 2 { budgets[at].is_kept() == (spare_at(pond, state, at) >= 0) } by {
+    kept_if_spare(budgets[at], pond, state, at)
+  }
+
+  prove rules.is_in_stock(pond, state.mix)
+    == every at in count..budgets.size { budgets[at].is_kept() }
+  if every at in 0..count - 2 { spare_at(pond, state, at) >= 0 } {
+    prove every group in 0..pond.wild.size { rules.wild_books(pond, state, group).dies >= 0 } by {
+      some_is_left(pond, state, group)
+    }
+
+    kept_if_spare(budgets[count - 2], pond, state, count - 2)
+    prove spare_at(pond, state, count - 2) == rules.rotting(pond, state)
+    if rules.rotting(pond, state) >= 0 { kept_if_spare(budgets[count - 1], pond, state, count - 1) }
+  }
+}
