@@ -4,6 +4,7 @@ part proofs/food_web
 import ./equations { Equation, Row, System }
 import ./fraction { Fraction, Ratios, are_ratios, percent, whole }
 import ./pond { Carp, Feed, Feeding, Pond, Wild, detritus_name }
+import ./proofs/blends
 import ./proofs/sums
 import ./rules { Books, State, all, growth_kg, one }
 
@@ -113,6 +114,8 @@ pub fn balance(pond: Pond, mix: [Int], leftover: Leftover = :at_least_zero) -> B
 
 // The weight of one batch's survivors on the last day.
 pub fn batch_harvest_kg(pond: Pond, carp: Carp) -> Fraction {
+  claim result.is_ratio(rules.batch_harvest(pond, carp), growth_kg)
+
   whole(carp.batch_size).times(percent(carp.survival_percent)).times(final_weight_kg(pond, carp))
 }
 

@@ -5,6 +5,7 @@ import ./food_web { Balance, Leftover }
 import ./fraction { Fraction, is_more, whole }
 import ./oxygen { Night }
 import ./pond { Carp, Pond, detritus_name }
+import ./proofs/blends { Blend }
 import ./rules { State, all, one }
 
 pub type Resource = food(Text) | oxygen | hatchery(species: Text)

@@ -253,3 +253,12 @@ pub spec fn is_in_stock(pond: Pond, mix: [Int]) -> Bool {
 pub spec fn keeps_the_rules(pond: Pond, state: State) -> Bool {
   has_enough_food(pond, state) and has_enough_oxygen(pond, state) and is_in_stock(pond, state.mix)
 }
+
+// The weight of one batch's survivors on the last day, in the scale of `growth_kg`.
+pub spec fn batch_harvest(pond: Pond, carp: Carp) -> Int {
+  carp.batch_size * carp.survival_percent.units * final_weight(pond, carp)
+}
+
+pub spec fn harvest(pond: Pond, mix: [Int]) -> Int {
+  range_list(0, pond.carp.size).sum(at => (mix.get(at) else 0) * batch_harvest(pond, pond.carp[at]))
+}

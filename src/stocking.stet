@@ -1,9 +1,14 @@
 // Chooses the mix for a pond, and says what holds it back.
+part proofs/stocking
+
+import big { Integer }
 import ./food_web
-import ./fraction
-import ./limits { Limit }
-import ./outcome { Outcome, Resource }
-import ./pond { Pond }
+import ./fraction { Fraction, Unit }
+import ./limits { Limit, keeps_to, sum_of }
+import ./outcome { Outcome, Resource, limit_count, scale_at, spare_at }
+import ./pond { Pond, max_count }
+import ./proofs/blends { Blend }
+import ./rules { State }
 import ./search { Problem }
 
 // `obstacles` has, for each species, all that would run short with one more batch of it.
@@ -18,13 +23,56 @@ pub fn plan(pond: Pond) -> Plan? {
     }
   }
 
-  // No food or oxygen runs short. This holds because of the check below.
+  // The pond has a steady balance with the mix, and in no such balance does food or oxygen run
+  // short.
+  claim if succeeds and result is some(found) {
+    any state: State {
+      state.mix == found.outcome.mix and rules.is_steady(pond, state)
+    }
+  }
+
+  claim every state: State {
+    if succeeds
+        and result is some(found)
+        and state.mix == found.outcome.mix
+        and rules.is_steady(pond, state) {
+      rules.has_enough_food(pond, state) and rules.has_enough_oxygen(pond, state)
+    }
+  }
+
+  // If any mix keeps the rules, there's a plan, and its harvest is at least as large.
+  claim every other: State {
+    if succeeds and rules.is_steady(pond, other) and rules.keeps_the_rules(pond, other) {
+      result is some(found)
+        and rules.harvest(pond, found.outcome.mix) >= rules.harvest(pond, other.mix)
+    }
+  }
+
+  // The outcome that's reported is allowed.
   claim if succeeds and result is some(found) { found.outcome.is_allowed() }
 
-  mix = try search.best_mix(problem(pond))
+  table = problem(pond)
+  chosen = search.best_mix(table)
+  prove every other: State {
+    if rules.is_steady(pond, other) and rules.keeps_the_rules(pond, other) {
+      chosen is some(best) and rules.harvest(pond, best) >= rules.harvest(pond, other.mix)
+    }
+  } by {
+    allowed_is_the_rules(table, pond, other)
+    prove every batches in other.mix { 0 <= batches <= max_count }
+    prove chosen is some(best) and search.yield_of(table, best) >= search.yield_of(table, other.mix)
+    if chosen is some(best) { yields_are_the_harvest(table, pond, best, other.mix) }
+  }
 
-  // The search only saw the limits, so its answer is balanced afresh.
+  mix = try chosen
   best = outcome.of(pond, mix)
+  prove every state: State {
+    if state.mix == mix and rules.is_steady(pond, state) { rules.keeps_the_rules(pond, state) }
+  } by {
+    allowed_is_the_rules(table, pond, state)
+  }
+
+  // That's proved, but the search only saw the limits, so its answer is checked afresh too.
   if not best.is_allowed() { panic("a mix that keeps to the limits is allowed") }
 
   obstacles = List.filled_by(mix.size, species => obstacles_to(pond, mix, species))
@@ -34,30 +82,82 @@ pub fn plan(pond: Pond) -> Plan? {
 // Each batch changes every budget by a fixed amount, so the empty pond and one batch of each
 // species are enough to know them all.
 fn problem(pond: Pond) -> Problem {
-  claim if succeeds {
-    result.stock == pond.carp.map(carp => carp.hatchery_fish / carp.batch_size)
-  }
+  claim if succeeds { is_table_of(result, pond) }
 
   no_fish = List.filled(pond.carp.size, 0)
-  empty = outcome.of(pond, no_fish, :may_be_negative)
-  singles = List.filled_by(pond.carp.size, species => {
-    outcome.of(pond, with_another(no_fish, species), :may_be_negative)
-  })
+  empty = spares(pond, no_fish)
+  singles = List.filled_by(pond.carp.size, species => spares(pond, with_another(no_fish, species)))
+  prove are_spares(empty, pond, one_batch(pond, -1))
+  prove every species in 0..pond.carp.size {
+    are_spares(singles[species], pond, one_batch(pond, species))
+  }
 
-  var limits = List<Limit>()
-  for at, budget in empty.budgets {
-    if budget.resource is :hatchery(_) { continue }  // The search has this as its stock.
-    uses_each = singles.map(single => budget.spare().minus(single.budgets[at].spare()))
-    var numbers = fraction.in_proportion(uses_each + [budget.spare()])
-    room = numbers.pop() else panic("the room was added last")
-    limits.push(Limit { uses: numbers, room })
+  limits = List.filled_by(empty.size, at => limit(empty[at], singles.map(single => single[at])))
+  prove every at in 0..limits.size { is_limit_of(limits[at], pond, at) } by {
+    limit_is_the_rule(limits[at], empty, singles, pond, at)
   }
 
   Problem {
-    yields: fraction.in_proportion(pond.carp.map(carp => food_web.batch_harvest_kg(pond, carp))),
+    yields: yields(pond),
     stock: pond.carp.map(carp => carp.hatchery_fish / carp.batch_size),
     limits,
   }
+}
+
+// What's to spare of each food and of oxygen. The search has the hatchery as its stock.
+fn spares(pond: Pond, mix: [Int]) -> List<Fraction> {
+  claim if succeeds and every batches in mix { batches >= 0 } { are_spares(result, pond, mix) }
+  claim if succeeds { result.size == limit_count(pond) }
+
+  budgets = outcome.of(pond, mix, :may_be_negative).budgets
+  budgets[..budgets.size - pond.carp.size].map(budget => budget.spare())
+}
+
+// Makes the limit on one budget, from what's to spare in the empty pond and with each single batch.
+fn limit(empty: Fraction, singles: [Fraction]) -> Limit {
+  claim any unit: Unit { is_in_units(result, empty, singles, unit) }
+
+  amounts = singles.map(single => empty.minus(single)) + [empty]
+  var numbers = fraction.in_proportion(amounts)
+  spec all_numbers = numbers
+  room = numbers.pop() else panic("the room was added last")
+  found = Limit { uses: numbers, room }
+  prove every unit: Unit {
+    if fraction.are_multiples(amounts, all_numbers, unit) {
+      is_in_units(found, empty, singles, unit)
+    }
+  } by {
+    prove empty.is_ratio(found.room.value() * unit.top, unit.bottom)
+    prove every species in 0..singles.size {
+      singles[species].is_ratio(
+        (found.room.value() - found.uses[species].value()) * unit.top,
+        unit.bottom,
+      )
+    } by {
+      fraction.what_was_subtracted(
+        amounts[species],
+        empty,
+        singles[species],
+        found.room.value() * unit.top,
+        found.uses[species].value() * unit.top,
+        unit.bottom,
+      )
+    }
+  }
+
+  found
+}
+
+fn yields(pond: Pond) -> List<Integer> {
+  claim any unit: Unit { are_yields(result, pond, unit) }
+
+  harvests = List.filled_by(pond.carp.size, at => food_web.batch_harvest_kg(pond, pond.carp[at]))
+  numbers = fraction.in_proportion(harvests)
+  prove every unit: Unit {
+    if fraction.are_multiples(harvests, numbers, unit) { are_yields(numbers, pond, unit) }
+  }
+
+  numbers
 }
 
 fn with_another(mix: [Int], species: Size) -> List<Int> {

@@ -103,7 +103,7 @@ proof fn row_says_settled(pond: Pond, state: State, group: Int) {
     }
 
     single = rules.carp_growth(pond, alone(state.mix))
-    eating_blends(
+    blends.eating_blends(
       rules.carp_feedings(pond),
       wild.name,
       rules.carp_growth(pond, state),
@@ -115,36 +115,6 @@ proof fn row_says_settled(pond: Pond, state: State, group: Int) {
       single,
     )
   }
-}
-
-proof fn eating_blends(
-  feedings: [Feeding?],
-  food_name: Str,
-  blend: [Int],
-  a: Int,
-  x: [Int],
-  b: Int,
-  y: [Int],
-  c: Int,
-  z: [Int],
-) {
-  require blend.size == x.size == y.size == z.size == feedings.size
-  require every at in 0..feedings.size { blend[at] == a * x[at] + b * y[at] + c * z[at] }
-  claim rules.eaten_by(feedings, blend, food_name)
-    == a * rules.eaten_by(feedings, x, food_name)
-      + b * rules.eaten_by(feedings, y, food_name)
-      + c * rules.eaten_by(feedings, z, food_name)
-
-  sums.sums_blend(
-    feedings.size,
-    at => (blend.get(at) else 0) * rules.need(feedings.get(at) else none, food_name),
-    a,
-    at => (x.get(at) else 0) * rules.need(feedings.get(at) else none, food_name),
-    b,
-    at => (y.get(at) else 0) * rules.need(feedings.get(at) else none, food_name),
-    c,
-    at => (z.get(at) else 0) * rules.need(feedings.get(at) else none, food_name),
-  )
 }
 
 proof fn rows_say_steady(pond: Pond, state: State) {
@@ -211,23 +181,6 @@ proof fn carp_eat_in_parts(eaters: Eaters, pond: Pond, state: State) {
 proof fn shows_in_parts(group: Group, books: Books, split: Books, parts: Int) {
   require group.shows(books, 1),
     parts > 0,
-    is_blend_of_books(split, parts, books, 0, books, 0, books)
+    blends.is_blend_of_books(split, parts, books, 0, books, 0, books)
   claim group.shows(split, parts)
-}
-
-spec fn is_blend_of_books(
-  blend: Books,
-  a: Int,
-  x: Books,
-  b: Int,
-  y: Books,
-  c: Int,
-  z: Books,
-) -> Bool {
-  blend.produces == a * x.produces + b * y.produces + c * z.produces
-    and blend.eaten == a * x.eaten + b * y.eaten + c * z.eaten
-    and blend.harvested == a * x.harvested + b * y.harvested + c * z.harvested
-    and blend.dies == a * x.dies + b * y.dies + c * z.dies
-    and blend.droppings == a * x.droppings + b * y.droppings + c * z.droppings
-    and blend.oxygen == a * x.oxygen + b * y.oxygen + c * z.oxygen
 }

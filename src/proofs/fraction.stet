@@ -93,3 +93,19 @@ pub spec fn over_one_bottom(fractions: [Fraction], factor: Int) -> Ratios {
     bottom: rest.bottom * last.bottom(),
   }
 }
+
+pub proof fn what_was_subtracted(
+  difference: Fraction,
+  a: Fraction,
+  b: Fraction,
+  x: Int,
+  z: Int,
+  d: Int,
+) {
+  require is_difference(difference, a, b), a.is_ratio(x, d), difference.is_ratio(z, d)
+  claim b.is_ratio(x - z, d)
+
+  prove b.is_ratio(b.top(), b.bottom())
+  prove difference.is_ratio(x * b.bottom() - b.top() * d, d * b.bottom())
+  prove z * b.bottom() == x * b.bottom() - b.top() * d
+}

@@ -118,3 +118,31 @@ proof fn budgets_are_the_rules(budgets: [Budget], pond: Pond, state: State, left
     if rules.rotting(pond, state) >= 0 { kept_if_spare(budgets[count - 1], pond, state, count - 1) }
   }
 }
+
+pub proof fn spares_blend(pond: Pond, state: State, blend: Blend, at: Int) {
+  require blend.makes(pond, state)
+  claim spare_at(pond, state, at) == blend.weigh(
+    spare_at(pond, blend.x, at),
+    spare_at(pond, blend.y, at),
+    spare_at(pond, blend.z, at),
+  )
+
+  if pond.feeds.get(at) is some(feed) {
+    blends.eaten_blends(pond, state, blend, feed.name)
+  } else if pond.wild.get(at - pond.feeds.size) is some(wild) {
+    blends.eaten_blends(pond, state, blend, wild.name)
+  } else {
+    blends.eaten_blends(pond, state, blend, detritus_name)
+    blends.waste_and_breathing_blend(pond, state, blend)
+    prove rules.rotting(pond, state) == blend.weigh(
+      rules.rotting(pond, blend.x),
+      rules.rotting(pond, blend.y),
+      rules.rotting(pond, blend.z),
+    )
+    prove rules.fall_by_dawn(pond, state) == blend.weigh(
+      rules.fall_by_dawn(pond, blend.x),
+      rules.fall_by_dawn(pond, blend.y),
+      rules.fall_by_dawn(pond, blend.z),
+    )
+  }
+}
