@@ -1,6 +1,7 @@
 // The figures that an adviser enters, and the checks on them. Each field's name has its unit.
 import json { Json }
 import ./fraction
+import ./rules
 
 pub type Figure = Decimal(6)
 pub type Amount = Figure where it >= 0, "can't be negative"
@@ -103,21 +104,24 @@ fn is_name(text: Str) -> Bool {
 }
 
 pub fn read(source: [u8]) -> Pond {
+  claim if succeeds { rules.fits_together(result) }
+
   pond = json.decode_strict<Pond>(source)
   pond.check()
   pond
 }
 
 fn Pond.check(self) {
+  claim succeeds == rules.fits_together(self)
+
   if @carp.is_empty() { fail Mistake.no_carp }
   if @oxygen.dawn_limit_mg_l > @oxygen.dusk_mg_l { fail Mistake.limit_above_dusk }
 
-  var foods: List<Text> = [detritus_name]
-  for feed in @feeds { foods.push(feed.name) }
-  for group in @wild { foods.push(group.name) }
-
-  var names = copy foods
-  for species in @carp { names.push(species.name) }
+  foods: List<Text> = [Text(detritus_name)]
+    + @feeds.map(feed => Text(feed.name))
+    + @wild.map(group => Text(group.name))
+  names = foods + @carp.map(species => Text(species.name))
+  prove foods == rules.food_names(self)
   for at, name in names {
     if names[..at].has(name) { fail Mistake.name_taken(name) }
   }
@@ -130,15 +134,32 @@ fn Pond.check(self) {
 }
 
 fn Feeding.check(self, eater: Str, foods: [Text]) {
+  claim succeeds == rules.is_possible(self, foods)
+
   for food, _ in @diet_percent {
     if not foods.has(food) { fail Mistake.unknown_food(eater, food) }
   }
 
-  one = fraction.whole(1)
-  if fraction.sum(@diet_percent.values().map(share => fraction.percent(share))) != one {
-    fail Mistake.diet_not_whole(eater)
-  }
+  if not @is_whole() { fail Mistake.diet_not_whole(eater) }
+  if @grows_from_nothing() { fail Mistake.grows_from_nothing(eater) }
+}
 
-  digested = fraction.of(@kg_per_kg_growth).times(one.minus(fraction.percent(@droppings_percent)))
-  if one.exceeds(digested) { fail Mistake.grows_from_nothing(eater) }
+fn Feeding.is_whole(self) -> Bool {
+  claim result == (@diet_percent.entry_list().sum(entry => entry.value.units) == rules.all)
+
+  shares = @diet_percent.entry_list().map(entry => fraction.percent(entry.value))
+  prove fraction.are_ratios(
+    shares,
+    @diet_percent.entry_list().map(entry => entry.value.units),
+    rules.all,
+  )
+  fraction.sum(shares).minus(fraction.whole(1)).sign() == 0
+}
+
+fn Feeding.grows_from_nothing(self) -> Bool {
+  claim result
+    == (rules.one * rules.all + rules.passed_out(self) > @kg_per_kg_growth.units * rules.all)
+
+  one = fraction.whole(1)
+  one.exceeds(fraction.of(@kg_per_kg_growth).times(one.minus(fraction.percent(@droppings_percent))))
 }

@@ -262,3 +262,28 @@ pub spec fn batch_harvest(pond: Pond, carp: Carp) -> Int {
 pub spec fn harvest(pond: Pond, mix: [Int]) -> Int {
   range_list(0, pond.carp.size).sum(at => (mix.get(at) else 0) * batch_harvest(pond, pond.carp[at]))
 }
+
+// Rule 6, for figures that are each in range: they fit together.
+pub spec fn fits_together(pond: Pond) -> Bool {
+  names = food_names(pond) + pond.carp.map(carp => carp.name)
+  pond.carp.size > 0
+    and pond.oxygen.dawn_limit_mg_l <= pond.oxygen.dusk_mg_l
+    and (every at in 0..names.size {
+      every earlier in 0..at { names[earlier] != names[at] }
+    })
+    and (every wild in pond.wild {
+      if wild.feeding is some(feeding) { is_possible(feeding, food_names(pond)) }
+    })
+    and every carp in pond.carp { is_possible(carp.feeding, food_names(pond)) }
+}
+
+pub spec fn food_names(pond: Pond) -> [Text] {
+  [Text(detritus_name)] + pond.feeds.map(feed => feed.name) + pond.wild.map(wild => wild.name)
+}
+
+// The diet shares 100 percent among these foods, and growth and droppings don't outweigh the food.
+pub spec fn is_possible(feeding: Feeding, foods: [Text]) -> Bool {
+  (every food, _ in feeding.diet_percent { foods.has(food) })
+    and feeding.diet_percent.entry_list().sum(entry => entry.value.units) == all
+    and one * all + passed_out(feeding) <= feeding.kg_per_kg_growth.units * all
+}
