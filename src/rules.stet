@@ -263,6 +263,31 @@ pub spec fn harvest(pond: Pond, mix: [Int]) -> Int {
   range_list(0, pond.carp.size).sum(at => (mix.get(at) else 0) * batch_harvest(pond, pond.carp[at]))
 }
 
+// Rule 5: what each group produces is eaten, is harvested or dies, and none of those is negative.
+pub spec fn books_balance(pond: Pond, state: State) -> Bool {
+  every group in books(pond, state) {
+    group.produces == group.eaten + group.harvested + group.dies
+      and group.eaten >= 0
+      and group.harvested >= 0
+      and group.dies >= 0
+      and group.droppings >= 0
+  }
+}
+
+// What enters the pond's food web: the feed that's eaten, what the plants grow, and manure.
+pub spec fn comes_in(pond: Pond, state: State) -> Int {
+  fed = pond.feeds.sum(feed => eaten(pond, state, feed.name))
+  grown = range_list(0, pond.wild.size)
+    .sum(at => if pond.wild[at].feeding is none { wild_books(pond, state, at).produces } else { 0 })
+  fed + grown + pond.detritus.manure_kg_day.units * 1000 * one * all * all * state.parts
+}
+
+// The rest of rule 5: the harvest and the rotting detritus weigh no more than what comes in.
+pub spec fn nothing_comes_from_nowhere(pond: Pond, state: State) -> Bool {
+  books(pond, state).sum(group => group.harvested) * all + rotting(pond, state)
+    <= comes_in(pond, state) * all
+}
+
 // Rule 6, for figures that are each in range: they fit together.
 pub spec fn fits_together(pond: Pond) -> Bool {
   names = food_names(pond) + pond.carp.map(carp => carp.name)

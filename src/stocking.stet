@@ -8,6 +8,7 @@ import ./limits { Limit, keeps_to, sum_of }
 import ./outcome { Outcome, Resource, limit_count, scale_at, spare_at }
 import ./pond { Pond, max_count }
 import ./proofs/blends { Blend }
+import ./proofs/books
 import ./rules { State }
 import ./search { Problem }
 
@@ -48,6 +49,18 @@ pub fn plan(pond: Pond) -> Plan? {
     }
   }
 
+  // The plan's books are the balance's, they add up, and the pond gives no more than it gets.
+  claim every state: State {
+    if succeeds
+        and result is some(found)
+        and state.mix == found.outcome.mix
+        and rules.is_steady(pond, state) {
+      food_web.show_books(found.outcome.balance.groups, pond, state)
+        and rules.books_balance(pond, state)
+        and (not rules.fits_together(pond) or rules.nothing_comes_from_nowhere(pond, state))
+    }
+  }
+
   // The outcome that's reported is allowed.
   claim if succeeds and result is some(found) { found.outcome.is_allowed() }
 
@@ -70,6 +83,16 @@ pub fn plan(pond: Pond) -> Plan? {
     if state.mix == mix and rules.is_steady(pond, state) { rules.keeps_the_rules(pond, state) }
   } by {
     allowed_is_the_rules(table, pond, state)
+  }
+
+  prove every state: State {
+    if state.mix == mix and rules.is_steady(pond, state) {
+      food_web.show_books(best.balance.groups, pond, state)
+        and rules.books_balance(pond, state)
+        and (not rules.fits_together(pond) or rules.nothing_comes_from_nowhere(pond, state))
+    }
+  } by {
+    books.hold_if_fed(best.balance, pond, state)
   }
 
   // That's proved, but the search only saw the limits, so its answer is checked afresh too.

@@ -68,7 +68,7 @@ proof fn rows_only_take(pond: Pond, mix: [Int]) {
   }
 }
 
-proof fn eaten_is_not_negative(feedings: [Feeding?], growth: [Int], food_name: Str) {
+pub proof fn eaten_is_not_negative(feedings: [Feeding?], growth: [Int], food_name: Str) {
   require every amount in growth { amount >= 0 }
   claim rules.eaten_by(feedings, growth, food_name) >= 0
 }
