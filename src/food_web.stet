@@ -44,6 +44,7 @@ data Eaters { feedings: List<Feeding?>, produces: List<Fraction> }
 // `mix` has the number of batches of each species.
 pub fn balance(pond: Pond, mix: [Int], leftover: Leftover = :at_least_zero) -> Balance {
   require mix.size == pond.carp.size
+  claim if fails and every batches in mix { batches >= 0 } { rules.has_a_runaway(pond) }
   claim if succeeds { result.foods.size == pond.feeds.size + pond.wild.size + 1 }
   claim if succeeds and every batches in mix { batches >= 0 } {
     any state: State { state.mix == mix and rules.is_steady(pond, state) }
@@ -70,6 +71,7 @@ pub fn balance(pond: Pond, mix: [Int], leftover: Leftover = :at_least_zero) -> B
     carp_eat(carp_eaters, carp, pond, mix)
   }
 
+  prove if every batches in mix { batches >= 0 } { carp_eaters.are_carp(pond, alone(mix).mix) }
   biomass = wild_biomass(pond, carp_eaters)
   prove if every batches in mix { batches >= 0 } { is_the_biomass(biomass, pond, mix) } by {
     prove carp_eaters.are_carp(pond, alone(mix).mix)
@@ -406,12 +408,25 @@ fn top_biomass_kg(pond: Pond, wild: Wild) -> Fraction {
 fn wild_biomass(pond: Pond, carp: Eaters) -> List<Fraction> {
   claim if succeeds { result.size == pond.wild.size }
   claim every stocked: State {
+    if fails and carp.are_carp(pond, stocked.mix) { rules.has_a_runaway(pond) }
+  }
+
+  claim every stocked: State {
     if succeeds and carp.are_carp(pond, stocked.mix) { is_the_biomass(result, pond, stocked.mix) }
   }
 
   system = List.filled_by(pond.wild.size, at => equation(pond, at, carp))
   spec given = system
   biomass = equations.solve(system) catch runaway {
+    prove every stocked: State {
+      if carp.are_carp(pond, stocked.mix) { rules.has_a_runaway(pond) }
+    } by {
+      in_numbers = System { rows: rows_of(pond, stocked.mix) }
+      prove equations.are_rows(given, in_numbers.rows)
+      rows_only_take(pond, stocked.mix)
+      no_gain_is_a_runaway(pond, stocked.mix)
+    }
+
     fail NoBalance { group: pond.wild[runaway.at].name }
   }
 

@@ -27,6 +27,7 @@ pub data Outcome { mix: List<Int>, balance: Balance, night: Night, budgets: List
 pub fn of_no_fish(pond: Pond) -> Outcome { of(pond, List.filled(pond.carp.size, 0)) }
 
 pub fn of(pond: Pond, mix: [Int], leftover: Leftover = :at_least_zero) -> Outcome {
+  claim if fails and every batches in mix { batches >= 0 } { rules.has_a_runaway(pond) }
   claim if succeeds { result.mix == mix }
   claim if succeeds { result.budgets.size == limit_count(pond) + pond.carp.size }
   claim if succeeds and every batches in mix { batches >= 0 } {

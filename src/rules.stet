@@ -105,6 +105,22 @@ pub spec fn is_steady(pond: Pond, state: State) -> Bool {
     and every group in 0..pond.wild.size { is_settled(pond, state, group) }
 }
 
+// Each unmeasured group grows more that's edible than the wild groups eat of it.
+pub spec fn has_a_surplus(pond: Pond, state: State) -> Bool {
+  state.wild.size == pond.wild.size and every at, wild in pond.wild {
+    edible = state.biomass(at) * wild.growth_percent_day.units * wild.edible_percent.units * one
+    state.biomass(at) > 0
+      and (wild.biomass_g_m2 is :measured(_)
+        or edible > eaten_by(wild_feedings(pond), wild_growth(pond, state), wild.name))
+  }
+}
+
+// At any biomass, some loop of unmeasured groups eats all that it grows.
+pub spec fn has_a_runaway(pond: Pond) -> Bool {
+  opaque
+  every state: State { not has_a_surplus(pond, state) }
+}
+
 // What becomes of a group's growth, and what it passes out, as flows. `oxygen` is in mg an hour, in
 // the scale of a biomass times a figure.
 pub spec data Books {

@@ -61,6 +61,9 @@ pub fn plan(pond: Pond) -> Plan? {
     }
   }
 
+  // A pond is only refused for a loop in its diets that eats all that it grows.
+  claim if fails { rules.has_a_runaway(pond) }
+
   // The outcome that's reported is allowed.
   claim if succeeds and result is some(found) { found.outcome.is_allowed() }
 
@@ -105,6 +108,7 @@ pub fn plan(pond: Pond) -> Plan? {
 // Each batch changes every budget by a fixed amount, so the empty pond and one batch of each
 // species are enough to know them all.
 fn problem(pond: Pond) -> Problem {
+  claim if fails { rules.has_a_runaway(pond) }
   claim if succeeds { is_table_of(result, pond) }
 
   no_fish = List.filled(pond.carp.size, 0)
@@ -129,6 +133,7 @@ fn problem(pond: Pond) -> Problem {
 
 // What's to spare of each food and of oxygen. The search has the hatchery as its stock.
 fn spares(pond: Pond, mix: [Int]) -> List<Fraction> {
+  claim if fails and every batches in mix { batches >= 0 } { rules.has_a_runaway(pond) }
   claim if succeeds and every batches in mix { batches >= 0 } { are_spares(result, pond, mix) }
   claim if succeeds { result.size == limit_count(pond) }
 
@@ -190,6 +195,8 @@ fn with_another(mix: [Int], species: Size) -> List<Int> {
 }
 
 fn obstacles_to(pond: Pond, mix: [Int], species: Size) -> List<Resource> {
+  claim if fails and every batches in mix { batches >= 0 } { rules.has_a_runaway(pond) }
+
   outcome.of(pond, with_another(mix, species)).shortages().map(budget => budget.resource)
 }
 

@@ -73,6 +73,53 @@ pub proof fn eaten_is_not_negative(feedings: [Feeding?], growth: [Int], food_nam
   claim rules.eaten_by(feedings, growth, food_name) >= 0
 }
 
+proof fn unmeasured_left_side(pond: Pond, state: State, mix: [Int], group: Int) {
+  require 0 <= group < pond.wild.size, pond.wild[group].biomass_g_m2 is :at_most(_)
+
+  wild = pond.wild[group]
+  row = row_of(pond, mix, group)
+  edible = state.biomass(group) * wild.growth_percent_day.units * wild.edible_percent.units * one
+  growth = rules.wild_growth(pond, state)
+  feedings = rules.wild_feedings(pond)
+  claim row.left_side(state.wild)
+    == rules.biomass_kg * (edible - rules.eaten_by(feedings, growth, wild.name))
+
+  (amount, name) = (edible, wild.name)
+  sums.sums_blend(
+    pond.wild.size,
+    at => row.factor(at) * (state.wild.get(at) else 0),
+    rules.biomass_kg,
+    at => if at == group { amount } else { 0 },
+    -rules.biomass_kg,
+    at => (growth.get(at) else 0) * rules.need(feedings.get(at) else none, name),
+    0,
+    _ => 0,
+  )
+  prove range_list(0, pond.wild.size).sum(at => if at == group { amount } else { 0 }) == amount
+}
+
+proof fn no_gain_is_a_runaway(pond: Pond, mix: [Int]) {
+  require every unknowns: Ratios { not equations.all_gain(unknowns.tops, rows_of(pond, mix)) }
+  claim rules.has_a_runaway(pond)
+
+  prove every state: State { not rules.has_a_surplus(pond, state) } by {
+    if rules.has_a_surplus(pond, state) {
+      prove every group in 0..pond.wild.size {
+        row_of(pond, mix, group).left_side(state.wild) > 0
+      } by {
+        if pond.wild[group].biomass_g_m2 is :measured(_) {
+          equations.one_factor(row_of(pond, mix, group), group, state.wild)
+        } else {
+          unmeasured_left_side(pond, state, mix, group)
+        }
+      }
+
+      unknowns = Ratios { tops: state.wild, bottom: 1 }
+      prove equations.all_gain(unknowns.tops, rows_of(pond, mix))
+    }
+  }
+}
+
 proof fn row_says_settled(pond: Pond, state: State, group: Int) {
   require 0 <= group < pond.wild.size, state.wild.size == pond.wild.size
   claim rules.is_settled(pond, state, group)
@@ -84,24 +131,7 @@ proof fn row_says_settled(pond: Pond, state: State, group: Int) {
   if wild.biomass_g_m2 is :measured(_) {
     equations.one_factor(row, group, state.wild)
   } else {
-    own = state.biomass(group) * wild.growth_percent_day.units * wild.edible_percent.units * one
-    growth = rules.wild_growth(pond, state)
-    feedings = rules.wild_feedings(pond)
-    prove row.left_side(state.wild)
-        == rules.biomass_kg * (own - rules.eaten_by(feedings, growth, wild.name)) by {
-      sums.sums_blend(
-        pond.wild.size,
-        at => row.factor(at) * (state.wild.get(at) else 0),
-        rules.biomass_kg,
-        at => if at == group { own } else { 0 },
-        -rules.biomass_kg,
-        at => (growth.get(at) else 0) * rules.need(feedings.get(at) else none, wild.name),
-        0,
-        _ => 0,
-      )
-      prove range_list(0, pond.wild.size).sum(at => if at == group { own } else { 0 }) == own
-    }
-
+    unmeasured_left_side(pond, state, state.mix, group)
     single = rules.carp_growth(pond, alone(state.mix))
     blends.eating_blends(
       rules.carp_feedings(pond),
