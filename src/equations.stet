@@ -128,7 +128,6 @@ fn Equation.without(self, pivot: Equation, at: Size) -> Equation {
   } by {
     next = row.without(pivot_row, at)
     prove multiple.is_ratio(row.factors[at] * pivot_row.bottom, row.bottom * pivot_row.factors[at])
-    prove rest.total.is_ratio(next.total, next.bottom)
     prove every column in 0..row.factors.size {
       rest.factors[column].is_ratio(next.factors[column], next.bottom)
     } by {

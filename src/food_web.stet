@@ -160,7 +160,6 @@ fn carp_group(pond: Pond, at: Size, batches: Int) -> Group {
   proof fraction.ratios_multiply(
     harvested, produces, survival, growth, growth_kg, carp.survival_percent.units, all,
   )
-  prove harvested.is_ratio(growth * carp.survival_percent.units, growth_kg * all)
   group = Group {
     name: carp.name,
     biomass_kg,
@@ -181,12 +180,6 @@ fn carp_group(pond: Pond, at: Size, batches: Int) -> Group {
     oxygen: batches * carp.batch_size * rules.final_weight(pond, carp) * carp.oxygen_mg_kg_h.units,
   }
 
-  prove group.oxygen_mg_h.is_ratio(books.oxygen, rules.biomass_kg * one)
-  prove group.produces.is_ratio(growth, growth_kg)
-  prove group.harvested.is_ratio(books.harvested, rules.flow_kg())
-  prove group.dies.is_ratio(books.dies, rules.flow_kg())
-  prove group.droppings.is_ratio(books.droppings, rules.flow_kg())
-  prove group.shows(books, 1)
   prove every state: State {
     if state.batches(at) == batches and state.parts > 0 {
       group.shows(rules.carp_books(pond, state, at), state.parts)
@@ -312,7 +305,6 @@ fn Eaters.demand(self, food_name: Str) -> Fraction {
     tops = range_list(0, needs.size)
       .map(at => (growth.tops.get(at) else 0) * rules.need(@feedings[at], food_name))
     prove are_ratios(amounts, tops, growth.bottom * one * all)
-    prove tops.sum() == rules.eaten_by(@feedings, growth.tops, food_name)
   }
 
   total
@@ -372,23 +364,6 @@ fn eaten_of(_pond: Pond, name: Str, eaters: (Eaters, Eaters)) -> Fraction {
 
   by_carp = eaters.0.demand(name)
   by_wild = eaters.1.demand(name)
-  prove every state: State {
-    if are_all_eaters(eaters, _pond, state) {
-      by_carp.is_ratio(
-        rules.eaten_by(rules.carp_feedings(_pond), rules.carp_growth(_pond, state), name),
-        state.parts * rules.flow_kg(),
-      )
-        and by_wild.is_ratio(
-          rules.eaten_by(rules.wild_feedings(_pond), rules.wild_growth(_pond, state), name),
-          state.parts * rules.flow_kg(),
-        )
-    }
-  } by {
-    carp = Ratios { tops: rules.carp_growth(_pond, state), bottom: state.parts * growth_kg }
-    wild = Ratios { tops: rules.wild_growth(_pond, state), bottom: state.parts * growth_kg }
-    prove are_ratios(eaters.0.produces, carp.tops, carp.bottom)
-    prove are_ratios(eaters.1.produces, wild.tops, wild.bottom)
-  }
 
   by_carp.plus(by_wild)
 }
@@ -416,13 +391,10 @@ fn wild_biomass(pond: Pond, carp: Eaters) -> List<Fraction> {
   }
 
   system = List.filled_by(pond.wild.size, at => equation(pond, at, carp))
-  spec given = system
   biomass = equations.solve(system) catch runaway {
     prove every stocked: State {
       if carp.are_carp(pond, stocked.mix) { rules.has_a_runaway(pond) }
     } by {
-      in_numbers = System { rows: rows_of(pond, stocked.mix) }
-      prove equations.are_rows(given, in_numbers.rows)
       rows_only_take(pond, stocked.mix)
       no_gain_is_a_runaway(pond, stocked.mix)
     }
@@ -433,10 +405,6 @@ fn wild_biomass(pond: Pond, carp: Eaters) -> List<Fraction> {
   prove every stocked: State {
     if carp.are_carp(pond, stocked.mix) { is_the_biomass(biomass, pond, stocked.mix) }
   } by {
-    in_numbers = System { rows: rows_of(pond, stocked.mix) }
-    prove equations.are_rows(given, in_numbers.rows)
-    rows_only_take(pond, stocked.mix)
-    prove equations.is_answer(biomass, in_numbers.rows)
     answer_is_steady(biomass, pond, stocked.mix)
   }
 
@@ -460,9 +428,6 @@ fn equation(pond: Pond, at: Size, carp: Eaters) -> Equation {
     if carp.are_carp(pond, stocked.mix) {
       total.is_ratio(total_of(pond, stocked.mix, wild), rules.flow_kg())
     }
-  } by {
-    growth = Ratios { tops: rules.carp_growth(pond, alone(stocked.mix)), bottom: growth_kg }
-    prove are_ratios(carp.produces, growth.tops, growth.bottom)
   }
 
   Equation { factors, total }

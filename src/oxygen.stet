@@ -30,7 +30,6 @@ fn hours_per_liter(pond: Pond) -> Fraction {
   )
 
   liters = fraction.of(pond.area_m2).times(fraction.of(pond.depth_m)).times(whole(1000))
-  prove liters.is_ratio(pond.area_m2.units * pond.depth_m.units, 1000 * one)
   fraction.of(pond.oxygen.night_hours).over(liters)
 }
 
@@ -50,7 +49,6 @@ fn by_breathing(pond: Pond, groups: [Group]) -> Fraction {
   } by {
     tops = rules.books(pond, state).map(group => group.oxygen)
     prove are_ratios(each_mg_h, tops, state.parts * rules.biomass_kg * one)
-    prove tops.sum() == rules.breathing(pond, state)
   }
 
   mg_h.times(hours_per_liter(pond))

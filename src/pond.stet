@@ -121,7 +121,6 @@ fn Pond.check(self) {
     + @feeds.map(feed => Text(feed.name))
     + @wild.map(group => Text(group.name))
   names = foods + @carp.map(species => Text(species.name))
-  prove foods == rules.food_names(self)
   for at, name in names {
     if names[..at].has(name) { fail Mistake.name_taken(name) }
   }

@@ -6,7 +6,7 @@ import ./food_web
 import ./fraction { Fraction, Unit }
 import ./limits { Limit, keeps_to, sum_of }
 import ./outcome { Outcome, Resource, limit_count, scale_at, spare_at }
-import ./pond { Pond, max_count }
+import ./pond { Pond }
 import ./proofs/blends { Blend }
 import ./proofs/books
 import ./rules { State }
@@ -75,13 +75,13 @@ pub fn plan(pond: Pond) -> Plan? {
     }
   } by {
     allowed_is_the_rules(table, pond, other)
-    prove every batches in other.mix { 0 <= batches <= max_count }
-    prove chosen is some(best) and search.yield_of(table, best) >= search.yield_of(table, other.mix)
     if chosen is some(best) { yields_are_the_harvest(table, pond, best, other.mix) }
   }
 
   mix = try chosen
   best = outcome.of(pond, mix)
+
+  // The mix keeps to the table, which says just what the rules do.
   prove every state: State {
     if state.mix == mix and rules.is_steady(pond, state) { rules.keeps_the_rules(pond, state) }
   } by {
@@ -98,7 +98,7 @@ pub fn plan(pond: Pond) -> Plan? {
     books.hold_if_fed(best.balance, pond, state)
   }
 
-  // That's proved, but the search only saw the limits, so its answer is checked afresh too.
+  // The search only saw the limits, so its answer is checked against the fresh balance too.
   if not best.is_allowed() { panic("a mix that keeps to the limits is allowed") }
 
   obstacles = List.filled_by(mix.size, species => obstacles_to(pond, mix, species))
@@ -155,7 +155,6 @@ fn limit(empty: Fraction, singles: [Fraction]) -> Limit {
       is_in_units(found, empty, singles, unit)
     }
   } by {
-    prove empty.is_ratio(found.room.value() * unit.top, unit.bottom)
     prove every species in 0..singles.size {
       singles[species].is_ratio(
         (found.room.value() - found.uses[species].value()) * unit.top,
@@ -180,12 +179,7 @@ fn yields(pond: Pond) -> List<Integer> {
   claim any unit: Unit { are_yields(result, pond, unit) }
 
   harvests = List.filled_by(pond.carp.size, at => food_web.batch_harvest_kg(pond, pond.carp[at]))
-  numbers = fraction.in_proportion(harvests)
-  prove every unit: Unit {
-    if fraction.are_multiples(harvests, numbers, unit) { are_yields(numbers, pond, unit) }
-  }
-
-  numbers
+  fraction.in_proportion(harvests)
 }
 
 fn with_another(mix: [Int], species: Size) -> List<Int> {

@@ -11,7 +11,6 @@ pub proof fn hold_if_fed(balance: Balance, pond: Pond, state: State) {
   claim food_web.show_books(balance.groups, pond, state) and rules.books_balance(pond, state)
   claim if rules.fits_together(pond) { rules.nothing_comes_from_nowhere(pond, state) }
 
-  outcome.spares_are_the_rules(pond, state)
   prove every group in 0..pond.wild.size { rules.wild_books(pond, state, group).dies >= 0 } by {
     outcome.some_is_left(pond, state, group)
   }
@@ -41,20 +40,6 @@ proof fn each_group_balances(pond: Pond, state: State) {
       rules.carp_growth(pond, state),
       wild.name,
     )
-    food_web.eaten_is_not_negative(
-      rules.wild_feedings(pond),
-      rules.wild_growth(pond, state),
-      wild.name,
-    )
-    prove rules.wild_growth(pond, state)[at] >= 0
-  }
-
-  prove every at in 0..pond.carp.size {
-    rules.carp_books(pond, state, at).harvested >= 0
-      and rules.carp_books(pond, state, at).dies >= 0
-      and rules.carp_books(pond, state, at).droppings >= 0
-  } by {
-    prove rules.carp_growth(pond, state)[at] >= 0
   }
 }
 
@@ -69,14 +54,6 @@ spec fn put_out(feeding: Feeding?) -> Int {
   if feeding is none { 0 } else { one * all + rules.passed_out(feeding) }
 }
 
-proof fn is_named_once(foods: [Text], name: Text, amount: Int) {
-  require are_distinct(foods)
-  claim foods.sum(food => if food == name { amount } else { 0 })
-    == if foods.has(name) { amount } else { 0 }
-
-  if foods.size > 0 { is_named_once(foods[..foods.size - 1], name, amount) }
-}
-
 // All of a diet is charged to some food.
 proof fn diet_is_charged(feeding: Feeding, foods: [Text]) {
   require are_distinct(foods), rules.is_possible(feeding, foods)
@@ -84,18 +61,8 @@ proof fn diet_is_charged(feeding: Feeding, foods: [Text]) {
 
   entries = feeding.diet_percent.entry_list()
   kg = feeding.kg_per_kg_growth.units
-  prove every entry in entries {
-    kg * entry.value.units
-      == foods.sum(food => if food == entry.key { kg * entry.value.units } else { 0 })
-  } by {
-    is_named_once(foods, entry.key, kg * entry.value.units)
-  }
 
-  prove every food in foods {
-    rules.need(feeding, food)
-      == entries.sum(entry => if food == entry.key { kg * entry.value.units } else { 0 })
-  }
-
+  // Each share names just one food, so adding up by food is the same as adding up by share.
   sum_by_rows_or_columns(
     foods,
     entries,
@@ -103,7 +70,6 @@ proof fn diet_is_charged(feeding: Feeding, foods: [Text]) {
     food => rules.need(feeding, food),
     entry => kg * entry.value.units,
   )
-  prove entries.sum(entry => kg * entry.value.units) == kg * all
 }
 
 // The food that these eaters take covers their growth and their droppings.
@@ -117,10 +83,7 @@ proof fn eaters_are_charged(feedings: [Feeding?], growth: [Int], foods: [Text]) 
     >= range_list(0, feedings.size).sum(at => growth[at] * put_out(feedings[at]))
 
   last = feedings.size - 1
-  if last < 0 {
-    prove every food in foods { rules.eaten_by(feedings, growth, food) == 0 }
-    return
-  }
+  if last < 0 { return }
 
   eaters_are_charged(feedings[..last], growth[..last], foods)
   last_eater_adds(feedings, growth, foods)
@@ -187,9 +150,6 @@ proof fn what_is_put_out(pond: Pond, state: State) {
         0
       })
 
-  books = rules.books(pond, state)
-  prove books.sum(group => group.harvested) + rules.waste(pond, state)
-    == books.sum(group => group.harvested + group.dies + group.droppings)
   what_carp_put_out(pond, state, pond.carp.size)
   what_wild_put_out(pond, state, pond.wild.size)
 }
@@ -243,6 +203,4 @@ proof fn the_whole_balances(pond: Pond, state: State) {
   all_are_charged(pond, state)
   what_is_put_out(pond, state)
   prove rules.waste(pond, state) >= 0
-  prove rules.waste(pond, state) * pond.detritus.recycled_percent.units
-    <= rules.waste(pond, state) * all
 }

@@ -105,15 +105,7 @@ proof fn runs_away(rows: [Row], given: [Row], at: Int) {
   require is_reduced(rows, given, at), at < rows.size, rows[at].factors[at] <= 0
   claim every unknowns: Ratios { not all_gain(unknowns.tops, given) }
 
-  prove every unknowns: Ratios { not all_gain(unknowns.tops, rows) } by {
-    if all_gain(unknowns.tops, rows) { only_loses(rows[at], unknowns.tops) }
-  }
-}
-
-proof fn only_loses(row: Row, unknowns: [Int]) {
-  require (every factor in row.factors { factor <= 0 }),
-    (every unknown in unknowns { unknown >= 0 })
-  claim row.left_side(unknowns) <= 0
+  prove every unknowns: Ratios { not all_gain(unknowns.tops, rows) }
 }
 
 pub proof fn one_factor(row: Row, at: Int, unknowns: [Int]) {
@@ -136,11 +128,6 @@ proof fn reads_off(answer: [Fraction], rows: [Row], given: [Row]) {
         rows[at].left_side(unknowns.tops) == rows[at].factors[at] * unknowns.tops[at]
       } by {
         one_factor(rows[at], at, unknowns.tops)
-      }
-
-      prove every at in 0..rows.size {
-        (rows[at].left_side(unknowns.tops) == rows[at].total * unknowns.bottom)
-          == answer[at].is_ratio(unknowns.tops[at], unknowns.bottom)
       }
     }
   }

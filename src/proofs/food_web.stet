@@ -63,9 +63,7 @@ proof fn rows_only_take(pond: Pond, mix: [Int]) {
 
   growth = rules.carp_growth(pond, alone(mix))
   prove every amount in growth { amount >= 0 }
-  prove every wild in pond.wild { total_of(pond, mix, wild) >= 0 } by {
-    eaten_is_not_negative(rules.carp_feedings(pond), growth, wild.name)
-  }
+  prove every wild in pond.wild { total_of(pond, mix, wild) >= 0 }
 }
 
 pub proof fn eaten_is_not_negative(feedings: [Feeding?], growth: [Int], food_name: Str) {

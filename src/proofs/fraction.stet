@@ -74,9 +74,6 @@ pub proof fn ratios_total(total: Fraction, amounts: [Fraction], tops: [Int], bot
   claim if is_total(total, amounts) and are_ratios(amounts, tops, bottom) {
     total.is_ratio(tops.sum(), bottom)
   }
-
-  ratios = Ratios { tops, bottom }
-  prove are_ratios(amounts, ratios.tops, ratios.bottom) == are_ratios(amounts, tops, bottom)
 }
 
 // Writes the fractions over one bottom, which is a multiple of `factor`.
@@ -106,6 +103,4 @@ pub proof fn what_was_subtracted(
   claim b.is_ratio(x - z, d)
 
   prove b.is_ratio(b.top(), b.bottom())
-  prove difference.is_ratio(x * b.bottom() - b.top() * d, d * b.bottom())
-  prove z * b.bottom() == x * b.bottom() - b.top() * d
 }

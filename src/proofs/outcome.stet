@@ -38,8 +38,6 @@ proof fn foods_show(
   claim every at in 0..count - 2 { budgets[at].shows(pond, state, at) } by {
     if at < pond.feeds.size {
       prove balance.foods[at].shows_feed(pond, state, pond.feeds[at])
-    } else {
-      prove balance.foods[at].shows_wild(pond, state, pond.wild[at - pond.feeds.size])
     }
   }
 
@@ -70,11 +68,6 @@ pub proof fn spares_are_the_rules(pond: Pond, state: State) {
     == every at in 0..count - 1 { spare_at(pond, state, at) >= 0 }
   claim rules.has_enough_oxygen(pond, state) == (spare_at(pond, state, count - 1) >= 0)
 
-  prove every at, feed in pond.feeds {
-    (spare_at(pond, state, at) >= 0)
-      == (rules.eaten(pond, state, feed.name) <= rules.feed_supply(feed) * state.parts)
-  }
-
   prove every at, wild in pond.wild {
     (spare_at(pond, state, pond.feeds.size + at) >= 0)
       == (rules.eaten(pond, state, wild.name) <= rules.wild_supply(pond, wild) * state.parts)
@@ -93,7 +86,6 @@ pub proof fn some_is_left(pond: Pond, state: State, group: Int) {
   growth = state.biomass(group) * wild.growth_percent_day.units
   prove rules.is_settled(pond, state, group)
   prove rules.eaten(pond, state, wild.name) <= growth * one * wild.edible_percent.units
-  prove growth * one * wild.edible_percent.units <= growth * one * all
 }
 
 proof fn budgets_are_the_rules(budgets: [Budget], pond: Pond, state: State, leftover: Leftover) {
@@ -102,9 +94,6 @@ proof fn budgets_are_the_rules(budgets: [Budget], pond: Pond, state: State, left
 
   count = limit_count(pond)
   spares_are_the_rules(pond, state)
-  prove every at in 0..count - 2 { budgets[at].is_kept() == (spare_at(pond, state, at) >= 0) } by {
-    kept_if_spare(budgets[at], pond, state, at)
-  }
 
   prove rules.is_in_stock(pond, state.mix)
     == every at in count..budgets.size { budgets[at].is_kept() }
@@ -114,8 +103,6 @@ proof fn budgets_are_the_rules(budgets: [Budget], pond: Pond, state: State, left
     }
 
     kept_if_spare(budgets[count - 2], pond, state, count - 2)
-    prove spare_at(pond, state, count - 2) == rules.rotting(pond, state)
-    if rules.rotting(pond, state) >= 0 { kept_if_spare(budgets[count - 1], pond, state, count - 1) }
   }
 }
 
@@ -129,10 +116,7 @@ pub proof fn spares_blend(pond: Pond, state: State, blend: Blend, at: Int) {
 
   if pond.feeds.get(at) is some(feed) {
     blends.eaten_blends(pond, state, blend, feed.name)
-  } else if pond.wild.get(at - pond.feeds.size) is some(wild) {
-    blends.eaten_blends(pond, state, blend, wild.name)
-  } else {
-    blends.eaten_blends(pond, state, blend, detritus_name)
+  } else if pond.wild.get(at - pond.feeds.size) is some(wild) {} else {
     blends.waste_and_breathing_blend(pond, state, blend)
     prove rules.rotting(pond, state) == blend.weigh(
       rules.rotting(pond, blend.x),

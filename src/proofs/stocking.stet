@@ -182,13 +182,9 @@ proof fn predicts_first(limit: Limit, unit: Unit, pond: Pond, at: Int, state: St
 
   prove predicts_mix(limit, unit, pond, at, one_batch(pond, -1))
 
-  if count == 0 {
-    prove state.mix == one_batch(pond, -1)
-    return
-  }
+  if count == 0 { return }
 
   species = count - 1
-  prove predicts_mix(limit, unit, pond, at, one_batch(pond, species))
   prove every single: State {
     every empty: State {
       if single.mix == one_batch(pond, species)
@@ -298,12 +294,6 @@ proof fn allowed_is_the_rules(table: Problem, pond: Pond, state: State) {
   outcome.spares_are_the_rules(pond, state)
   prove every at in 0..limit_count(pond) {
     keeps_to(state.mix, table.limits[at]) == (spare_at(pond, state, at) >= 0)
-  } by {
-    prove is_limit_of(table.limits[at], pond, at)
-  }
-
-  prove every at, carp in pond.carp {
-    (state.mix[at] <= table.stock[at]) == (state.mix[at] * carp.batch_size <= carp.hatchery_fish)
   }
 }
 
