@@ -38,6 +38,12 @@ test "a group that eats all of its own growth has no balance" {
   expect balance(small([(`"algae": 75`, diet)]), [0, 1]) fails NoBalance { group: "fleas" }
 }
 
+test "the group that's named is the one that runs away" {
+  var pond = small([(`"algae": 75`, `"fleas": 75`)])
+  pond.wild.reverse()
+  expect balance(pond, [0, 1]) fails NoBalance { group: "fleas" }
+}
+
 test "a food that's overeaten leaves nothing, or a debt" {
   expect balance(small(), [0, 20]).books()[0] == "200 100 120 0 0 0"
   expect balance(small(), [0, 20], :may_be_negative).books()[0] == "200 100 120 0 -20 0"

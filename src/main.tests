@@ -134,6 +134,35 @@ test "the best mix is reported with its limiting resource" with scenarios {
   })
 }
 
+test "one batch of one species is a plan" with scenarios {
+  changes = [
+    (`"hatchery_fish": 1000`, `"hatchery_fish": 100`),
+    ("620", "0"),
+    (`"season_days": 200`, `"season_days": 1`),
+  ]
+  with_tool(() => {
+    found = run_changed(changes, "")
+    expect found.exit_code == 0
+    expect found.stdout.contains("\nExpected harvest: 8.4 kg after 1 day\n")
+  })
+}
+
+test "all the resources that tie for limiting are named" with scenarios {
+  with_tool(() => {
+    expect run_changed([("620", "500")], "").stdout
+      .contains("\nLimiting resources: grass, fleas, the hatchery\n")
+  })
+}
+
+// The night uses 2.02796 mg/L.
+test "oxygen that lasts just until dawn hasn't run out" with scenarios {
+  changes = [(`"dusk_mg_l": 8`, `"dusk_mg_l": 2.02796`), (`_limit_mg_l": 3`, `_limit_mg_l": 1`)]
+  with_tool(() => {
+    expect run_changed(changes, "--try '2, 4'").stdout
+      == "This mix is rejected.\n- oxygen: 0.00 mg/L would be left at dawn, but the limit is 1.00\n"
+  })
+}
+
 test "a pond with no room for a batch says why" with scenarios {
   expected = """
     Not one batch can be stocked.

@@ -21,6 +21,8 @@ table BadFigure | before: Str              | after: Str                   | path
   all_die       | `"survival_percent": 90` | `"survival_percent": 0`      | "carp[1].survival_percent"
   over_100      | `"recycled_percent": 50` | `"recycled_percent": 101`    | "detritus.recycled_percent"
   blank_name    | `"bighead"`              | `" "`                        | "carp[1].name"
+  blank_feed    | `"name": "grass",`       | `"name": "",`                | "feeds[0].name"
+  blank_wild    | `"name": "algae",`       | `"name": "",`                | "wild[0].name"
   two_lines     | `"bighead"`              | `"big\nhead"`                | "carp[1].name"
   listed_twice  | `"fleas": 100`           | `"fleas": 100, "fleas": 100` | "carp[1].feeding.diet_percent.fleas"
 }
@@ -67,6 +69,39 @@ test "a figure may be at the end of its range, and no further" {
   }
 }
 
+test "a missing figure isn't guessed at" {
+  piece = if each(true, false) { ranges[each(0..ranges.size)].0 } else { `"dusk_mg_l": 8` }
+  (before, some(after)) = samples.small_text.cut_text(piece) else panic("the piece is in the text")
+  text = if after.starts_with(",") {
+    before + after[1..]
+  } else {
+    before.trim_end().trim_suffix(",") + after
+  }
+
+  expect json.parse(text) succeeds
+  expect read(text) fails json.Error { .. }
+}
+
+test "a pond may have no feeds, no wild groups and no oxygen at dusk" {
+  text = """
+    \{"area_m2": 1, "depth_m": 1, "season_days": 1,
+      "oxygen": \{"dusk_mg_l": 0, "dawn_limit_mg_l": 0, "night_hours": 1,
+        "mud_mg_m2_h": 0, "decay_mg_kg": 0},
+      "detritus": \{"manure_kg_day": 1, "recycled_percent": 0},
+      "carp": [\{"name": "mud carp", "batch_size": 1, "hatchery_fish": 1, "young_weight_g": 1,
+        "growth_g_day": 1, "survival_percent": 1, "oxygen_mg_kg_h": 0,
+        "feeding": \{"kg_per_kg_growth": 1, "droppings_percent": 0,
+          "diet_percent": \{"detritus": 100}}}]}
+    """
+  expect read(text).feeds.is_empty() and read(text).wild.is_empty()
+}
+
+test "an aerator can't take oxygen away" {
+  expect small([(`"night_hours"`, `"aerator_g_h": -0.000001, "night_hours"`)]) fails json.Error {
+    ..,
+  }
+}
+
 test "a diet is made of foods, and adds up" {
   expect small([(`"fleas": 100`, `"flees": 100`)]) fails Mistake.unknown_food("bighead", "flees")
   expect small([(`"algae": 75`, `"bighead": 75`)]) fails Mistake.unknown_food("fleas", "bighead")
@@ -94,6 +129,7 @@ test "an animal can't put out more than it eats" {
 
 test "a pond needs carp, and a limit that holds at dusk" {
   expect Pond { ..small(), carp: [] }.check() fails Mistake.no_carp
+  expect Mistake.no_carp.message() == "carp: list at least one species"
   expect small([(`"dusk_mg_l": 8`, `"dusk_mg_l": 2.9`)]) fails Mistake.limit_above_dusk
   expect small([(`"dusk_mg_l": 8`, `"dusk_mg_l": 2.999999`)]) fails Mistake.limit_above_dusk
   expect small([(`"dusk_mg_l": 8`, `"dusk_mg_l": 3`)]) succeeds
