@@ -66,15 +66,38 @@ hundredth of a second, and 30 kinds of fish with 20 wild groups about a second. 
 exhaustive and has no time limit, so 60 kinds can take 20 seconds.
 
 ## What's proved, and what isn't
-**Proved,** for every run that gives an answer:
-- The chosen mix is in whole batches, and has no more of a species than the hatchery has.
-- The search is given the pond as a table of linear limits and yields. Its mix keeps to that table,
-  no mix that keeps to it yields more, and it only finds none when there is none. This rests on
-  checks that the search makes of its own steps on every run. If one failed, the program would stop.
+`src/rules.stet` states the rules in the pond's own figures, apart from the code that works them
+out. The proofs are about that model, and can't say that it suits a real pond.
 
-**Checked on every run:** the chosen mix is balanced afresh, apart from the search, and the program
-stops rather than report one that runs short of food or oxygen.
+**Proved,** for any pond, on every run that gives an answer:
+- The pond has a steady balance with the chosen mix. In it no food is eaten faster than it's
+  supplied, and the last night doesn't take the oxygen below your limit.
+- The mix is in whole batches, and has no more of a species than the hatchery has.
+- No other mix that keeps those rules has a larger harvest. So a mix with no fish, or no mix at all,
+  is only chosen when nothing can be stocked.
+- With the chosen mix, what each group produces is eaten, is harvested or dies, and none of those is
+  negative. A day's harvested growth and rotting detritus weigh no more than the feed that's eaten,
+  the manure and the plants' growth.
+- A mix that's given to `--try` is judged to be allowed just when it keeps the rules about food,
+  oxygen and the hatchery.
+- Figures that are each in range are accepted just when they fit together: there's a species of
+  carp, no name is used twice, each diet shares exactly 100 percent among known foods, no animal
+  puts out more than it eats, and the dawn limit isn't above the level at dusk.
+- A pond is only said to have no steady balance when its unmeasured groups can't all grow more than
+  the wild groups eat of them.
 
-**Only tested:** the balance and the oxygen estimate, making the table from them, the limiting
-resource, reading the file, the printed report, and that the search finishes. The tests have ponds
-that were worked out by hand, and made-up ponds on which a separate slow model tries every mix.
+The proofs begin once the JSON is decoded, and end before the report is written. They take the
+library's big integers on the word of its own proofs.
+
+**Checked on every run:** the search checks each mix that it takes and each region that it drops,
+and a fraction checks that its common factor leaves no remainder. The proofs rest on those checks,
+and if one failed, the program would stop. It also checks the chosen mix against a fresh balance.
+
+**Only tested:**
+- decoding the file and the `--try` list, each figure's range, and the words that name a mistake
+- what rules out another batch, the limiting resource, and which shortages a rejected mix is told
+- the printed report, with its names, biomass, dawn level, totals and rounding, and the exit code
+- that the program finishes, and that none of its checks fails
+
+The tests have ponds that were worked out by hand, and 200 made-up ponds of different shapes. On
+those a separate slow model tries every mix, and also finds what holds the best one back.

@@ -3,6 +3,7 @@ import ./samples { small }
 test "reads every part of a pond" {
   pond = read(samples.small_text)
   expect pond.oxygen.aerator_g_h == 0
+  expect small([(`"depth_m": 2`, `"depth_m": "2.5"`)]).depth_m == 2.5
   expect pond.wild[0].biomass_g_m2 == :measured(200) and pond.wild[0].feeding is none
   expect pond.wild[1].biomass_g_m2 == :at_most(100)
   expect pond.carp[1].feeding.diet_percent.get("fleas") == 100

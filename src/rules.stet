@@ -220,14 +220,16 @@ pub spec fn breathing(pond: Pond, state: State) -> Int {
   books(pond, state).sum(group => group.oxygen)
 }
 
-// The next four are the oxygen that's used or added between dusk and dawn. They're in a scale in
-// which a level in mg/L, as a figure, is multiplied by `water`.
+// The oxygen that's used or added between dusk and dawn is in a scale in which a level in mg/L, as
+// a figure, is multiplied by this.
 pub spec fn water(pond: Pond) -> Int {
   claim result > 0
 
   pond.area_m2.units * pond.depth_m.units * 1000 * 1000 * mg_an_hour()
 }
 
+// Takes mg an hour, in the scale of `Books.oxygen`, to mg a day, in that of `rotting` times a
+// figure.
 pub inline spec fn mg_an_hour() -> Int { 24 * one * all * all * all }
 
 pub spec fn used_by_breathing(pond: Pond, state: State) -> Int {
