@@ -220,3 +220,12 @@ test "mistakes in the figures are named" with scenarios {
       == refusal("bighead: its growth and droppings weigh more than its food")
   })
 }
+
+// The fleas hold the bighead back, while oxygen and young fish are to spare.
+test "a food can't pass for oxygen or the hatchery in the report" with scenarios {
+  name = each("oxygen", "the hatchery")
+  with_tool(() => {
+    expect run_command("-", input: samples.small_text.replace("fleas", name))
+      == refusal("{name}: that name is already taken")
+  })
+}
