@@ -18,6 +18,12 @@ pub fn Resource.label(self) -> Text {
   }
 }
 
+// In a pond that's accepted, no other resource goes by a food's name.
+pub proof fn labels_are_clear(pond: Pond, resource: Resource) {
+  require rules.fits_together(pond)
+  claim if rules.food_names(pond).has(resource.label()) { resource is :food(_) }
+}
+
 // Food is in kg a day, oxygen in mg/L overnight, and the hatchery in fish.
 pub data Budget { resource: Resource, used: Fraction, available: Fraction }
 
