@@ -36,5 +36,6 @@
   unknown food or doesn't add up to exactly 100, an animal whose growth and droppings outweigh its
   food, a dawn limit above the level at dusk, and unmeasured groups that eat each other as fast as
   they grow.
+- The names "detritus", "oxygen" and "the hatchery" are taken, since the report uses them.
 - A decimal figure may be written in quotes, as in `"2.5"`.
 - A figure can be up to about 9 trillion, and a hatchery's count can have 18 digits.

@@ -83,6 +83,7 @@ out. The proofs are about that model, and can't say that it suits a real pond.
 - Figures that are each in range are accepted just when they fit together: there's a species of
   carp, no name is used twice, each diet shares exactly 100 percent among known foods, no animal
   puts out more than it eats, and the dawn limit isn't above the level at dusk.
+- In a pond that's accepted, no food has the name that the report gives to oxygen or the hatchery.
 - A pond is only said to have no steady balance when its unmeasured groups can't all grow more than
   the wild groups eat of them.
 

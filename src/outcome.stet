@@ -4,7 +4,7 @@ part proofs/outcome
 import ./food_web { Balance, Leftover }
 import ./fraction { Fraction, is_more, whole }
 import ./oxygen { Night }
-import ./pond { Carp, Pond, detritus_name }
+import ./pond { Carp, Pond, detritus_name, hatchery_name, oxygen_name }
 import ./proofs/blends { Blend }
 import ./rules { State, all, one }
 
@@ -13,8 +13,8 @@ pub type Resource = food(Text) | oxygen | hatchery(species: Text)
 pub fn Resource.label(self) -> Text {
   match self {
     :food(name) => name
-    :oxygen => "oxygen"
-    :hatchery(_) => "the hatchery"
+    :oxygen => oxygen_name
+    :hatchery(_) => hatchery_name
   }
 }
 

@@ -19,6 +19,10 @@ pub const max_count = 999_999_999_999_999_999
 // Diets call the dead matter in the pond by this name.
 pub const detritus_name = "detritus"
 
+// The report lists these beside the foods, so nothing else may have their names.
+pub const oxygen_name = "oxygen"
+pub const hatchery_name = "the hatchery"
+
 pub data Pond {
   area_m2: Positive,
   depth_m: Positive,
@@ -120,7 +124,8 @@ fn Pond.check(self) {
   foods: List<Text> = [Text(detritus_name)]
     + @feeds.map(feed => Text(feed.name))
     + @wild.map(group => Text(group.name))
-  names = foods + @carp.map(species => Text(species.name))
+  names =
+    foods + @carp.map(species => Text(species.name)) + [Text(oxygen_name), Text(hatchery_name)]
   for at, name in names {
     if names[..at].has(name) { fail Mistake.name_taken(name) }
   }

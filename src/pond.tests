@@ -116,7 +116,7 @@ test "a diet is made of foods, and adds up" {
 }
 
 test "no two things share a name" {
-  name = each("grass", "algae", "detritus", "grass carp")
+  name = each("grass", "algae", "detritus", "grass carp", "oxygen", "the hatchery")
   expect small([(`"bighead"`, "\"{name}\"")]) fails Mistake.name_taken(name)
   expect small([(`"name": "grass",`, `"name": "algae",`)]) fails Mistake.name_taken("algae")
 }

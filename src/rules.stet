@@ -3,7 +3,7 @@
 //
 // Claims have only whole numbers. A figure's `units` are its millionths, so each product is
 // multiplied by `one` or `all` for a figure or a percentage that it lacks, to keep one scale.
-import ./pond { Carp, Feed, Feeding, Pond, Wild, detritus_name }
+import ./pond { Carp, Feed, Feeding, Pond, Wild, detritus_name, hatchery_name, oxygen_name }
 
 pub const one = 1_000_000
 pub const all = 100 * one  // This is 100 percent.
@@ -308,7 +308,8 @@ pub spec fn nothing_comes_from_nowhere(pond: Pond, state: State) -> Bool {
 
 // Rule 6, for figures that are each in range: they fit together.
 pub spec fn fits_together(pond: Pond) -> Bool {
-  names = food_names(pond) + pond.carp.map(carp => carp.name)
+  names =
+    food_names(pond) + pond.carp.map(carp => carp.name) + [Text(oxygen_name), Text(hatchery_name)]
   pond.carp.size > 0
     and pond.oxygen.dawn_limit_mg_l <= pond.oxygen.dusk_mg_l
     and (every at in 0..names.size {
