@@ -229,3 +229,16 @@ test "a food can't pass for oxygen or the hatchery in the report" with scenarios
       == refusal("{name}: that name is already taken")
   })
 }
+
+// Dawn is at 5.97204.
+test "an allowed mix isn't shown to leave less than the limit" with scenarios {
+  expected = """
+    at dawn                   5.972
+    the farmer's limit        5.971
+
+    """
+  with_tool(() => {
+    found = run_changed([(`_limit_mg_l": 3`, `_limit_mg_l": 5.971`)], "--try 2,4")
+    expect found.stdout.last_bytes(expected.size) == expected
+  })
+}
