@@ -1,0 +1,30 @@
+import ./outcome
+import ./pond { Figure }
+import ./samples { small }
+
+type Millionths = Int where 0 <= it < 1_000_000
+
+// Reads the figure that follows these words.
+fn figure_after(text: Str, words: Str) -> Figure {
+  (_, some(rest)) = text.cut_text(words) else panic("the report has those words")
+  Figure.read(rest.words().first() else "") else panic("a figure follows them")
+}
+
+// The night uses 2.02796 mg/L. The limit is as near to dawn as its places let it be.
+test "the printed dawn is under the limit just when the mix is rejected" (extra: Millionths) {
+  places = each(0..=6)
+  dusk = Figure.units(8_000_000 + extra)
+  exact = dusk - 2.02796
+  limit = exact.round(places, each(Round.floor, Round.ceiling)) else panic("it's a small figure")
+  p = small([
+    (`"dusk_mg_l": 8`, "\"dusk_mg_l\": {dusk}"),
+    (`_limit_mg_l": 3`, "_limit_mg_l\": {limit}"),
+  ])
+  text = trial(p, outcome.of(p, [2, 4]))
+
+  is_allowed = text.starts_with("This mix is allowed.")
+  shown = figure_after(text, if is_allowed { "\nat dawn" } else { "- oxygen:" })
+  expect is_allowed == (exact >= limit) and is_allowed == (shown >= limit)
+  expect figure_after(text, if is_allowed { "farmer's limit" } else { "limit is" }) == limit
+  expect exact - 0.01 < shown <= exact
+}
