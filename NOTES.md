@@ -31,7 +31,8 @@
   and doesn't make plankton grow faster. Nothing eats carp.
 - In the balance, a carp's "harvested" is its survivors' daily growth, without their weight when they
   were bought. Its biomass is the last day's, for every fish that was bought.
-- Dawn is never estimated above dusk, however strong the aerator is. It's printed rounded down.
+- Dawn is never estimated above dusk, however strong the aerator is. It's printed rounded down,
+  to as many places as the limit has, and at least two.
 - These are refused: an unknown or repeated field, two things with one name, a diet that names an
   unknown food or doesn't add up to exactly 100, an animal whose growth and droppings outweigh its
   food, a dawn limit above the level at dusk, and unmeasured groups that eat each other as fast as

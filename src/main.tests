@@ -58,7 +58,7 @@ test "a rejected mix is told every reason" with scenarios {
   expected = """
     This mix is rejected.
     - grass: 165.00 kg a day would be eaten, but 60.00 is supplied
-    - oxygen: 5.23 mg/L would be left at dawn, but the limit is 5.505
+    - oxygen: 5.234 mg/L would be left at dawn, but the limit is 5.505
     - grass carp: that's 1100 fish, but the hatchery has 1000
 
     """

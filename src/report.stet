@@ -3,7 +3,7 @@ import unicode { Align }
 import ./food_web { Balance }
 import ./fraction { Fraction, whole }
 import ./outcome { Budget, Outcome }
-import ./pond { Pond }
+import ./pond { Amount, Pond }
 import ./stocking { Plan }
 
 pub fn plan(pond: Pond, best: Plan) -> Text {
@@ -119,13 +119,20 @@ fn shortage(pond: Pond, outcome: Outcome, budget: Budget) -> Text {
   }
 }
 
-// It's rounded down, so that the pond never looks safer than it is.
-fn dawn(pond: Pond, outcome: Outcome) -> Text { outcome.night.dawn_mg_l(pond).to_fixed(2, :floor) }
+// It's rounded down, so that the pond never looks safer than it is. It has as many places as the
+// limit, so that rounding doesn't take it below that.
+fn dawn(pond: Pond, outcome: Outcome) -> Text {
+  outcome.night.dawn_mg_l(pond).to_fixed(places(pond.oxygen.dawn_limit_mg_l), :floor)
+}
 
-// Writes one of the adviser's own figures, with all of its places and at least two.
-fn level(mg_l: pond.Amount) -> Text {
-  is_short = mg_l.round(2, :down) == mg_l
-  if is_short { fraction.of(mg_l).to_fixed(2) } else { mg_l.text().without_trailing_zeros() }
+// Writes one of the adviser's own figures.
+fn level(mg_l: Amount) -> Text { fraction.of(mg_l).to_fixed(places(mg_l)) }
+
+// The decimal places that show all of a figure, and at least two.
+fn places(figure: Amount) -> Int {
+  var needed = 2
+  while figure.round(needed, :down) != figure { needed += 1 }
+  needed
 }
 
 fn count(whole_number: Fraction) -> Text { whole_number.numerator.decimal() }
