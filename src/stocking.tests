@@ -1,4 +1,4 @@
-import ./pond { max_count }
+import ./pond { Carp, Positive, max_count }
 import ./samples { small }
 
 fn planned(changes: [(Str, Str)]) -> Plan { plan(small(changes)) else panic("a mix is allowed") }
@@ -57,4 +57,70 @@ test "a species that's far too big for the pond changes nothing" {
   with_giants = plan(lake)?.outcome.mix
   lake.carp[3].hatchery_fish = 0
   expect with_giants is not none and with_giants == plan(lake)?.outcome.mix
+}
+
+// Makes a lot that eats as one of the village's species does.
+fn lot(
+  kind: Size,
+  batch_size: Int,
+  hatchery_fish: Int,
+  young_g: Positive,
+  growth_g: Positive,
+) -> Carp {
+  Carp {
+    ..pond.read(village).carp[kind],
+    name: "{young_g} g, growing {growth_g}",
+    batch_size,
+    hatchery_fish,
+    young_weight_g: young_g,
+    growth_g_day: growth_g,
+  }
+}
+
+// Countless mixes come within a gram of the best.
+test "a village pond whose lots all yield the same for their oxygen gets a plan" {
+  var p = pond.read(village)
+  p.area_m2 = 2518
+  p.oxygen.decay_mg_kg = 0
+  p.wild[1].biomass_g_m2 = :measured(40)
+  p.wild[2].biomass_g_m2 = :measured(250)
+  p.carp = [
+    lot(2, 1, 500, 349.3, 4.2),
+    lot(0, 1, 500, 456.01, 5.66),
+    lot(3, 10, 200, 146.76, 4.93),
+    lot(1, 50, 5000, 90, 6),
+    lot(4, 1, 500, 341.8, 7),
+    lot(3, 100, 200, 174, 5),
+    lot(2, 100, 1000, 302, 5.2),
+    lot(4, 10, 1000, 77.233026, 3.656497),
+    lot(1, 100, 200, 391, 4.48),
+    lot(1, 10, 500, 277.1, 5.1),
+    lot(3, 1, 5000, 40.53, 6.93),
+    lot(0, 50, 5000, 443.026197, 3.070945),
+  ].map(carp => Carp { ..carp, survival_percent: 90, oxygen_mg_kg_h: 250 })
+  mix = plan(p)?.outcome.mix else panic("a mix is allowed")
+  harvests = List.filled_by(
+    mix.size,
+    at => food_web.batch_harvest_kg(p, p.carp[at]).times(fraction.whole(mix[at])),
+  )
+  expect fraction.sum(harvests).to_fixed(1) == "3671.2"
+}
+
+test "a lake with twin lots, and stocks of billions, gets a plan" {
+  var lake = pond.read(village)
+  lake.area_m2 = 298_900_000
+  lake.detritus.manure_kg_day = 3_000_000
+  lake.feeds[0].kg_day = 9_000_000
+  lake.feeds[1].kg_day = 800_000
+  lake.carp = [
+    Carp {
+      ..lot(1, 1, 10.pow(14) - 1, 16.581906, 4_189_620_118.988185),
+      survival_percent: 47.114472,
+    },
+    lot(3, 1, 10.pow(10) - 1, 0.000001, 2.8),
+    lot(0, 1, 10.pow(8) - 1, 250, 6),
+    lot(3, 20, 10.pow(15) - 1, 0.000928, 2.801),
+    lot(0, 20, 10.pow(17) - 1, 250, 6.001),
+  ]
+  expect plan(lake)?.has_fish() == true
 }
