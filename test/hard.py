@@ -1,0 +1,78 @@
+#!/usr/bin/env python3
+# Plans made-up ponds of the kinds that are hardest for the search, and expects each answer soon.
+# That the answer is the best mix is proved, but that it ever comes isn't. No pond takes much over
+# a second. An argument multiplies the number of ponds.
+import copy
+import json
+import os
+import pathlib
+import random
+import subprocess
+import sys
+
+times = int(sys.argv[1]) if sys.argv[1:] else 1
+village = json.loads((pathlib.Path(__file__).parent / "../examples/village-pond.json").read_text())
+
+
+def scaled_village(rng, scale):
+    pond = copy.deepcopy(village)
+    pond["area_m2"] = rng.randint(1500, 3000) * scale
+    pond["detritus"]["manure_kg_day"] *= scale
+    for feed in pond["feeds"]:
+        feed["kg_day"] *= scale
+    return pond
+
+
+def some_carp(rng, count):
+    return [dict(rng.choice(village["carp"]), name=f"lot {at}") for at in range(count)]
+
+
+# The adviser has one rate of breathing and of survival for all, so every lot yields the same for
+# its oxygen, and countless mixes come within a gram of the best.
+def equal_rates(rng):
+    scale = rng.choice([1, 1, 10, 1000, 100_000])
+    pond = scaled_village(rng, scale)
+    pond["oxygen"]["decay_mg_kg"] = rng.choice([0, 0, 40_000])
+    for group in pond["wild"]:
+        group["biomass_g_m2"] = {"measured": sum(group["biomass_g_m2"].values())}
+    pond["carp"] = some_carp(rng, rng.randint(8, 14))
+    for carp in pond["carp"]:
+        places = rng.choice([0, 1, 2, 6])
+        carp.update(
+            batch_size=rng.choice([1, 10, 50, 100]),
+            hatchery_fish=rng.choice([200, 500, 1000, 5000]) * scale,
+            young_weight_g=round(rng.uniform(10, 500), places),
+            growth_g_day=round(rng.uniform(2, 7), places),
+            survival_percent=90,
+            oxygen_mg_kg_h=250,
+        )
+    return pond
+
+
+# Some lots are nearly twins, and others have a figure from anywhere in its range.
+def extreme_figures(rng):
+    pond = scaled_village(rng, 10 ** rng.randint(0, 9))
+    pond["carp"] = some_carp(rng, rng.randint(4, 10))
+    for carp in pond["carp"]:
+        carp["batch_size"] = rng.choice([1, 1, 20])
+        carp["hatchery_fish"] = 10 ** rng.randint(3, 18) - 1
+        carp["growth_g_day"] = f"{carp['growth_g_day'] + rng.choice([0, 1e-6, 0.001]):.6f}"
+        for field, digits in [
+            ("young_weight_g", 12), ("growth_g_day", 12), ("oxygen_mg_kg_h", 12),
+            ("survival_percent", 2),
+        ]:
+            if rng.random() < 0.15:
+                carp[field] = f"{10 ** rng.uniform(-6, digits):.6f}"
+    return pond
+
+
+for kind, count in [(equal_rates, 150), (extreme_figures, 1000)]:
+    for seed in range(count * times):
+        pond = json.dumps(kind(random.Random(seed)))
+        try:
+            plan = subprocess.run(
+                [os.environ["PROGRAM"], "-"], input=pond, text=True, capture_output=True, timeout=20
+            )
+        except subprocess.TimeoutExpired:
+            sys.exit(f"{kind.__name__}, seed {seed}: no answer")
+        assert plan.returncode in (0, 1) and plan.stdout, (kind.__name__, seed, plan.stderr)
