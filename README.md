@@ -63,7 +63,8 @@ weights. A figure may have up to six decimal places.
 
 The balance and the limits are worked out in exact fractions. A village pond takes about a
 hundredth of a second, and 30 kinds of fish with 20 wild groups about a second. The search is
-exhaustive and has no time limit, so 60 kinds can take 20 seconds.
+exhaustive and has no time limit. 60 kinds can take 20 seconds, and it's slowest when many kinds
+yield just the same for their oxygen: 20 of those can take a few seconds, and 25 over 40 seconds.
 
 ## What's proved, and what isn't
 `src/rules.stet` states the rules in the pond's own figures, apart from the code that works them
@@ -101,4 +102,5 @@ and if one failed, the program would stop. It also checks the chosen mix against
 - that the program finishes, and that none of its checks fails
 
 The tests have ponds that were worked out by hand, and 200 made-up ponds of different shapes. On
-those a separate slow model tries every mix, and also finds what holds the best one back.
+those a separate slow model tries every mix, and also finds what holds the best one back. Another
+1,150 ponds, of the kinds that are hardest for the search, each have to get an answer in time.

@@ -13,13 +13,20 @@ const wide = 1e4
 // Two species that are nearly alike can stand in for each other in countless ways. Cutting on the
 // count of either gets nowhere, but one cut on their sum settles both. So the directions in which
 // the good mixes vary least come first. Each species by itself comes last, so that only a corner in
-// whole batches escapes them all.
+// whole batches escapes them all. The shape is only guessed from the corner's edges, which is
+// quick.
 pub fn directions(best: Corner, goal: Integer, stock: [Int]) -> List<List<Integer>> {
-  species_count = stock.size
   spare = best.point.yields.sub(goal.mul(best.scale))
   spans = best.edges.map(edge => span(edge, spare, best.scale, stock))
-  thin = lattice.thin_directions(spans, species_count).filter_map(direction => exact(direction))
-  thin + List.filled_by(species_count, species => limits.at_most(0, species, species_count).uses)
+  thin_directions(spans, stock.size) + single_species(stock.size)
+}
+
+pub fn thin_directions(spans: [List<F64>], size: Size) -> List<List<Integer>> {
+  lattice.thin_directions(spans, size).filter_map(direction => exact(direction))
+}
+
+pub fn single_species(count: Size) -> List<List<Integer>> {
+  List.filled_by(count, species => limits.at_most(0, species, count).uses)
 }
 
 // Returns how far a mix can move along an edge before it has lost the spare yield, or crossed some

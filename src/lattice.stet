@@ -1,8 +1,10 @@
 // Finds whole-number directions in which a shape is thin, by Lenstra, Lenstra and Lovász's
 // reduction. It's in floats, since a poor direction only costs time.
 
-// A step of 1 in a direction counts as this much width, which keeps its numbers small.
-const step_width = 1e-7
+// A step of 1 along an axis counts as this much width, which keeps a direction's numbers small. If
+// the shape is wide along that axis it counts as more, or rounding would swamp it.
+const least_step_width = 1e-7
+const step_width_per_width = 1e-11
 
 // Rounding could make the reduction circle, so it stops after this many rounds for each pair.
 const rounds_per_pair = 100
@@ -10,14 +12,21 @@ const rounds_per_pair = 100
 // `spans` are vectors across the shape, so its width in a direction d is about the length of the
 // list of d · span. Returns a basis of the whole-number directions, with the thinnest first.
 pub fn thin_directions(spans: [List<F64>], size: Size) -> List<List<F64>> {
+  steps = List.filled_by(size, at => step_width(spans.map(span => span[at])))
   var basis = List.filled_by(size, at => {
-    axis = List.filled_by(size, other => if other == at { 1.0 } else { 0.0 })
-    axis + spans.map(span => span[at] / step_width)
+    axis = List.filled_by(size, other => if other == at { steps[at] } else { 0.0 })
+    axis + spans.map(span => span[at])
   })
 
   reduce(edit basis)
   basis.sort_by(vector => dot(vector, vector))
-  basis.map(vector => copy vector[..size])
+  basis.map(vector => List.filled_by(size, at => vector[at] / steps[at]))
+}
+
+// It's a power of two, so that its multiples are exact.
+fn step_width(lengths: [F64]) -> F64 {
+  width = max(dot(lengths, lengths).sqrt() * step_width_per_width, least_step_width)
+  2.0.pow(width.log2().round())
 }
 
 fn reduce(edit basis: List<List<F64>>) {

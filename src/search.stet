@@ -1,15 +1,19 @@
-// Finds the best mix, in whole batches, by branch and bound. It knows nothing of ponds. The simplex
-// and the cuts only make proposals, and each mix that's taken or region that's dropped is checked.
+// Finds the best mix, in whole batches, by branch and bound. It knows nothing of ponds. The
+// simplex, the cuts and the survey only make proposals, and each mix that's taken or region that's
+// dropped is checked.
 import big { Integer }
 import ./cuts
 import ./limits { Limit, at_least, at_most, contradict, keeps_to_all, sum_of, total }
 import ./simplex { Corner }
+import ./survey
 
 // Each list has a number for each species: a batch's yield, and the batches that can be bought.
 pub data Problem { yields: List<Integer>, stock: List<Int>, limits: List<Limit> }
 
 // The mixes that keep to these limits. `corner` is where the search for their best point resumes.
 data Region { limits: List<Limit>, corner: Corner, directions: List<List<Integer>> }
+
+type Finding = found(List<Int>) | empty | undecided
 
 pub spec fn is_allowed(problem: Problem, mix: [Int]) -> Bool {
   mix.size == problem.stock.size
@@ -75,39 +79,75 @@ fn find_mix(problem: Problem, top: Corner, goal: Integer) -> List<Int>? {
   rules = problem.all_limits() + [at_least(problem.yields, goal)]
   directions = cuts.directions(top, goal, problem.stock)
   var waiting: List<Region> = [Region { limits: rules, corner: top, directions }]
-  while waiting.pop() is some(next) {
+  while waiting.pop() is some(region) {
     invariant every mix: [Int] {
       if mix.size == problem.stock.size and keeps_to_all(mix, rules) {
         any region in waiting { keeps_to_all(mix, region.limits) }
       }
     }
 
-    var region = next
-    if region.corner.settle(region.limits) is some(weights) {
-      if not contradict(region.limits, weights, problem.stock.size) {
-        panic("the simplex's weights show a contradiction")
-      }
-    } else if cuts.choose(region.corner, region.directions) is some(cut) {
-      // A region that has been cut many times may have another shape than the whole did.
-      depth = region.limits.size - rules.size + 1
-      if depth % (2 * problem.stock.size) == 0 {
-        region.directions = cuts.directions(region.corner, goal, problem.stock)
-      }
+    match region.skim(problem.stock.size) {
+      :found(mix) => {
+        if mix.size != problem.stock.size or not rules.all(limit => limit.allows(mix)) {
+          panic("a settled corner keeps to the limits")
+        }
 
-      waiting.push(Region { ..region, limits: region.limits + [cut.opposite()] })
-      region.limits.push(cut)
-      waiting.push(region)
-    } else {
-      mix = cuts.whole_batches(region.corner)
-      if mix.size != problem.stock.size or not rules.all(limit => limit.allows(mix)) {
-        panic("a settled corner keeps to the limits")
+        return mix
       }
+      :empty => {}
+      :undecided => {
+        split = survey.split(region.limits, problem.stock, region.directions)
+        below = Limit { uses: split.across, room: split.middle.sub_int(1) }
+        above = Limit { uses: split.across, room: split.middle }.opposite()
 
-      return mix
+        // The middle is searched first, since that's where the region has the most room for a mix.
+        waiting.push(region.part([below], split.directions))
+        waiting.push(region.part([above], split.directions))
+        waiting.push(region.part([below.opposite(), above.opposite()], split.directions))
+      }
     }
   }
 
   none
+}
+
+fn Region.part(self, more: [Limit], directions: [List<Integer>]) -> Region {
+  Region { limits: @limits + more, corner: @corner, directions }
+}
+
+// Looks for a mix by cutting off one best corner after another. That's usually quick, but with poor
+// directions it can shave off slivers without end. So it gives up after about the work of a survey.
+fn Region.skim(self, species_count: Size) -> Finding {
+  claim every mix: [Int] {
+    if result is :empty and mix.size == species_count { not keeps_to_all(mix, @limits) }
+  }
+
+  max_steps = 2 * species_count * species_count + 10
+  max_limits = @limits.size + 4 * species_count
+  var waiting: List<Region> = [self]
+  for _ in 0..max_steps {
+    invariant every mix: [Int] {
+      if mix.size == species_count and keeps_to_all(mix, @limits) {
+        any region in waiting { keeps_to_all(mix, region.limits) }
+      }
+    }
+
+    var region = waiting.pop() else return :empty
+    if region.corner.settle(region.limits) is some(weights) {
+      if not contradict(region.limits, weights, species_count) {
+        panic("the simplex's weights show a contradiction")
+      }
+    } else {
+      cut = cuts.choose(region.corner, region.directions)
+        else return :found(cuts.whole_batches(region.corner))
+      if region.limits.size == max_limits { return :undecided }
+      waiting.push(Region { ..region, limits: region.limits + [cut.opposite()] })
+      region.limits.push(cut)
+      waiting.push(region)
+    }
+  }
+
+  :undecided
 }
 
 fn Problem.all_limits(self) -> List<Limit> {

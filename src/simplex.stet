@@ -16,18 +16,21 @@ pub type Corner {
   tight: List<Size>,
 }
 
-// Buys all of the stock. The first limits have to be `at_most` each species' stock, in order.
+// Buys all of the stock, but none of a species whose yield is negative. The limits have to begin
+// with `at_most` each species' stock, in order, and go on with at least 0 of each.
 pub fn Corner.new(yields: [Integer], stock: [Int]) -> Corner {
-  require yields.all(amount => not amount.negative)
-
-  batches = stock.map(most => Integer.from_int(most))
+  count = stock.size
+  mix = List.filled_by(count, at => if yields[at].negative { 0 } else { stock[at] })
+  batches = mix.map(bought => Integer.from_int(bought))
   Corner {
-    point: Vector { batches, yields: limits.total(yields, stock) },
-    edges: List.filled_by(stock.size, at => {
-      Vector { batches: limits.at_most(0, at, stock.size).uses, yields: yields[at] }
+    point: Vector { batches, yields: limits.total(yields, mix) },
+    edges: List.filled_by(count, at => {
+      more = limits.at_most(0, at, count)
+      bound = if yields[at].negative { more.opposite() } else { more }
+      Vector { batches: bound.uses, yields: yields[at].abs() }
     }),
     scale: Integer.from_int(1),
-    tight: List.filled_by(stock.size, at => at),
+    tight: List.filled_by(count, at => if yields[at].negative { count + at } else { at }),
   }
 }
 

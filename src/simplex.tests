@@ -22,3 +22,13 @@ test "shows why no point fits" {
   weights = corner.settle(with_stock([([-1, -2], -31)])) else panic("there's no such point")
   expect "{weights}" == "[1, 2, 1]"
 }
+
+test "a species with a negative yield is only bought if a limit needs it" {
+  not_negative = List.filled_by(2, species => limits.at_most(-1, species, 2).opposite())
+  var corner = Corner(integers([1, -3]), [10, 10])
+  expect corner.settle(with_stock([]) + not_negative) is none
+  expect corner.shown() == "[10, 0] yield 10, over 1"
+  needed = Limit { uses: integers([-1, -1]), room: Integer.from_int(-12) }
+  expect corner.settle(with_stock([]) + not_negative + [needed]) is none
+  expect corner.shown() == "[10, 2] yield 4, over 1"
+}
