@@ -1,15 +1,24 @@
 # Notes
 
 ## Open questions about the spec
+- **When do fish die?** The brief doesn't say. Every fish that's bought is taken to eat, breathe and
+  leave droppings until the last day, and only the survivors are harvested. That's safe for most
+  ponds, but not where one species lives on another's droppings or clears rotting matter. If the
+  grass carp's losses come early, a mix that's allowed can then run short of detritus or oxygen. The
+  alternative is to require that a mix also keeps the rules with only its survivors.
 - **What is "yields most"?** It's taken as the weight of fish at harvest. The weight of the young
-  fish isn't subtracted, and prices play no part.
-- **When do fish die?** The brief doesn't say, so the safer answer is taken: every fish that's
-  bought eats and breathes until the last day, and only the survivors are harvested. A pond whose
-  losses come early could carry somewhat more.
+  fish isn't subtracted, and prices play no part. So where there's room, a species is bought even if
+  so few survive that they weigh less than was put in. The alternative is the weight gained.
 - **Do fish change their diet when a food runs low?** They're taken not to. A diet is fixed shares,
   so a species is held back by the scarcest food in it.
 - **What is "the limiting resource" when each species has its own?** It's taken as the one that
-  rules out another batch for the most species. The hatchery counts as a resource.
+  rules out another batch for the most species. The hatchery counts as a resource. More of it may
+  not raise the harvest, if something else stops each of those species too. The alternative is the
+  resource whose lifting would add the most.
+- **Are "grass carp" and "Grass carp " one name?** Names are compared exactly, so they're two, and
+  each has its own stock at the hatchery. The alternative is to refuse such a pair.
+- **Should a long search stop?** It runs until it has the best mix, however long that takes. The
+  alternative is a time limit, after which it gives a mix that may not be the best.
 
 ## Rules that must always hold
 1. In the mix that I'm told to buy, no food is eaten faster than it's supplied.
@@ -27,6 +36,9 @@
 - Resources that tie for limiting are all named.
 - A species may be left out. If the best mix has no fish at all, the report says what rules out the
   first batch of each. If even an empty pond fails, and no mix saves it, it says what's short then.
+- When a mix needs more of an unmeasured group than it can reach, that group still eats and breathes
+  for all that's needed. So the group's own food, or oxygen, may be named as short too.
+- If `--try` is given twice, the last one is judged.
 - Only the feed that's eaten is put in the pond, but all of the manure is. Manure adds to detritus,
   and doesn't make plankton grow faster. Nothing eats carp.
 - In the balance, a carp's "harvested" is its survivors' daily growth, without their weight when they

@@ -59,7 +59,8 @@ weights. A figure may have up to six decimal places.
   that much. So give `measured` for a group that blooms whether or not it's eaten, as algae do.
 - Dawn oxygen is the level at dusk, less a night's use by living groups, mud and rotting detritus,
   plus what the aerator replaces. It's for the last night, as if every fish that was bought had
-  lived to full size.
+  lived to full size. Early losses can make a pond worse off than that, if other fish need those
+  fish's droppings, or if they clear rotting matter.
 
 The balance and the limits are worked out in exact fractions. A village pond takes about a
 hundredth of a second, and 30 kinds of fish with 20 wild groups about a second. The search is
@@ -81,9 +82,9 @@ out. The proofs are about that model, and can't say that it suits a real pond.
   the manure and the plants' growth.
 - A mix that's given to `--try` is judged to be allowed just when it keeps the rules about food,
   oxygen and the hatchery.
-- Figures that are each in range are accepted just when they fit together: there's a species of
-  carp, no name is used twice, each diet shares exactly 100 percent among known foods, no animal
-  puts out more than it eats, and the dawn limit isn't above the level at dusk.
+- Figures that are each in range pass the file's checks just when they fit together: there's a
+  species of carp, no name is already taken, each diet shares exactly 100 percent among known foods,
+  no animal puts out more than it eats, and the dawn limit isn't above the level at dusk.
 - In a pond that's accepted, no food has the name that the report gives to oxygen or the hatchery.
 - A pond is only said to have no steady balance when its unmeasured groups can't all grow more than
   the wild groups eat of them.
