@@ -92,9 +92,7 @@ pub fn contradict(limits: [Limit], weights: [Nat], species_count: Size) -> Bool 
   if not sum.uses.all(amount => amount.is_zero()) { return false }
 
   // The uses have cancelled, so every mix uses 0, which is more than a negative room.
-  prove every mix: [Int] { sum_of(sum.uses, mix, mix.size) == 0 } by {
-    sum_of_zeros(sum.uses, mix, mix.size)
-  }
+  prove every mix: [Int] { sum_of(sum.uses, mix, mix.size) == 0 }
 
   sum.room.compare(zero) < 0
 }

@@ -101,6 +101,4 @@ pub proof fn what_was_subtracted(
 ) {
   require is_difference(difference, a, b), a.is_ratio(x, d), difference.is_ratio(z, d)
   claim b.is_ratio(x - z, d)
-
-  prove b.is_ratio(b.top(), b.bottom())
 }

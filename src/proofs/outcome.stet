@@ -95,8 +95,6 @@ proof fn budgets_are_the_rules(budgets: [Budget], pond: Pond, state: State, left
   count = limit_count(pond)
   spares_are_the_rules(pond, state)
 
-  prove rules.is_in_stock(pond, state.mix)
-    == every at in count..budgets.size { budgets[at].is_kept() }
   if every at in 0..count - 2 { spare_at(pond, state, at) >= 0 } {
     prove every group in 0..pond.wild.size { rules.wild_books(pond, state, group).dies >= 0 } by {
       some_is_left(pond, state, group)
