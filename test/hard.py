@@ -1,14 +1,16 @@
 #!/usr/bin/env python3
 # Plans made-up ponds of the kinds that are hardest for the search, and expects each answer soon.
-# That the answer is the best mix is proved, but that it ever comes isn't. No pond takes much over
-# a second. An argument multiplies the number of ponds.
+# That the answer is the best mix is proved, but that it ever comes isn't. The slowest pond takes
+# about two seconds. An argument multiplies the number of ponds.
 import copy
+import itertools
 import json
 import os
 import pathlib
 import random
 import subprocess
 import sys
+from concurrent.futures import ThreadPoolExecutor
 
 times = int(sys.argv[1]) if sys.argv[1:] else 1
 village = json.loads((pathlib.Path(__file__).parent / "../examples/village-pond.json").read_text())
@@ -66,13 +68,16 @@ def extreme_figures(rng):
     return pond
 
 
-for kind, count in [(equal_rates, 150), (extreme_figures, 1000)]:
-    for seed in range(count * times):
-        pond = json.dumps(kind(random.Random(seed)))
-        try:
-            plan = subprocess.run(
-                [os.environ["PROGRAM"], "-"], input=pond, text=True, capture_output=True, timeout=20
-            )
-        except subprocess.TimeoutExpired:
-            sys.exit(f"{kind.__name__}, seed {seed}: no answer")
-        assert plan.returncode in (0, 1) and plan.stdout, (kind.__name__, seed, plan.stderr)
+def expect_answer(kind, seed):
+    pond = json.dumps(kind(random.Random(seed)))
+    command = [os.environ["PROGRAM"], "-"]
+    try:
+        plan = subprocess.run(command, input=pond, text=True, capture_output=True, timeout=20)
+    except subprocess.TimeoutExpired:
+        sys.exit(f"{kind.__name__}, seed {seed}: no answer")
+    assert plan.returncode in (0, 1) and plan.stdout, (kind.__name__, seed, plan.stderr)
+
+
+with ThreadPoolExecutor(2) as pool:
+    for kind, count in [(equal_rates, 150), (extreme_figures, 1000)]:
+        list(pool.map(expect_answer, itertools.repeat(kind), range(count * times)))
