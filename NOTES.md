@@ -36,8 +36,8 @@
 - Resources that tie for limiting are all named.
 - A species may be left out. If the best mix has no fish at all, the report says what rules out the
   first batch of each. If even an empty pond fails, and no mix saves it, it says what's short then.
-- When a mix needs more of an unmeasured group than it can reach, that group still eats and breathes
-  for all that's needed. So the group's own food, or oxygen, may be named as short too.
+- When a mix needs more of an unmeasured group than it can reach, that group still eats and
+  breathes for all that's needed. So the group's own food, or oxygen, may be named as short too.
 - If `--try` is given twice, the last one is judged.
 - Only the feed that's eaten is put in the pond, but all of the manure is. Manure adds to detritus,
   and doesn't make plankton grow faster. Nothing eats carp.
