@@ -33,6 +33,13 @@ head -c 300 "$example" > cut.json
 expect_exit 2 "$PROGRAM" cut.json
 [ ! -s out ]
 
+expect_exit 0 "$PROGRAM" --help
+expect_line out 'usage: carp-pond [options] POND'
+expect_line out '  -h, --help'
+expect_exit 2 "$PROGRAM" --halp
+[ ! -s out ]
+
 if [ -w /dev/full ]; then
   expect_exit 3 sh -c '"$PROGRAM" "$1" > /dev/full' sh "$example"
+  expect_exit 3 sh -c '"$PROGRAM" --help > /dev/full'
 fi
