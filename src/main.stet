@@ -63,8 +63,17 @@ fn complain(exit: Exit, message: Str) -> u8 {
   io.report(exit.code, "carp-pond: {system.unquoted_line(message)}")
 }
 
+fn print(answer: Answer) -> u8 {
+  io.write_stdout(answer.text) catch e { return complain(:output_lost, "output was lost: {e}") }
+  answer.exit.code
+}
+
 fn main() -> u8 {
-  options = cli.read<Options>("carp-pond") catch e { return cli.report(e) }
+  options = cli.read<Options>("carp-pond", prints_help: false) catch e {
+    if e.reason is not :help { return cli.report(e) }
+    return print(Answer { text: e.help.map(line => "{line}\n").join(""), exit: :allowed })
+  }
+
   source = io.reader_or_stdin(options.file.path()).read_all() catch e {
     return complain(:bad_input, "{e}")
   }
@@ -79,6 +88,5 @@ fn main() -> u8 {
     })
   }
 
-  io.write_stdout(answer.text) catch e { return complain(:output_lost, "output was lost: {e}") }
-  answer.exit.code
+  print(answer)
 }
