@@ -242,3 +242,21 @@ test "an allowed mix isn't shown to leave less than the limit" with scenarios {
     expect found.stdout.last_bytes(expected.size) == expected
   })
 }
+
+test "a bad share is named by its food" with scenarios {
+  with_tool(() => {
+    expect run_changed([(`"grass": 100`, `"grass": 970`)], "")
+      == refusal(`line 19: "carp[0].feeding.diet_percent.grass": must be from 0 to 100`)
+    expect run_changed([(`"grass",`, `"青草",`), (`"grass": 100`, `"青草": 1000`)], "")
+      == refusal(`line 19: "carp[0].feeding.diet_percent.青草": must be from 0 to 100`)
+  })
+}
+
+test "a misspelt field and a syntax error give their line once" with scenarios {
+  with_tool(() => {
+    expect run_changed([(`"feeds"`, `"feed"`)], "")
+      == refusal(`line 6: "feed": feed isn't allowed here. Did you mean feeds?`)
+    expect run_changed([(`"depth_m": 2`, `"depth_m": two`)], "")
+      == refusal("line 2: must be JSON, but has a syntax error at column 31")
+  })
+}
