@@ -260,3 +260,59 @@ test "a misspelt field and a syntax error give their line once" with scenarios {
       == refusal("line 2: must be JSON, but has a syntax error at column 31")
   })
 }
+
+const food_names: List<Text> = [
+  "grass",
+  "青草",
+  "snails and worms",
+  `a.b[1], {c}: d`,
+  `say \"grass\"`,
+  `\u9752\u8349`,
+  "青草".repeat(40),
+]
+
+const bad_shares: List<Text> = [
+  "100.000001",
+  "-1",
+  "1e30",
+  "1.0000001",
+  `"lots"`,
+  "null",
+  "true",
+  "[1]",
+  `{"kg": 1}`,
+  "97%",
+  "lots",
+  "九十七",
+  "NaN",
+  ".5",
+  "'97'",
+  "[[1, x]]",
+  "",
+]
+
+test "whatever is wrong with a share, the food is named as it's spelt" with scenarios {
+  (piece, line, eater) = each((`"algae": 75`, 13, "wild[1]"), (`"fleas": 100`, 23, "carp[1]"))
+  food = food_names[each(0..food_names.size)]
+  with_tool(() => {
+    for share in bad_shares + ["1, \"{food}\": 1"] {
+      found = run_changed([(piece, "\"bran\": 0, \"{food}\": {share}")], "")
+      expect found.exit_code == 2 and found.stdout == "" and found.stderr.count("line ") == 1
+      expect found.stderr.starts_with(
+        "carp-pond: line {line}: \"{eater}.feeding.diet_percent.{food}\": "
+      )
+    }
+  })
+}
+
+type Place = Int where 0 <= it < samples.small_text.size
+
+test "whatever is typed into the file, no line is given twice and no name is hidden" (at: Place)
+    with scenarios {
+  typed = each("x", "草", "9999", "-", ",", `"`, "}", "/", "NaN", "\n")
+  with_tool(() => {
+    text = samples.small_text[..at] + typed + samples.small_text[at..]
+    message = run_command("- --try 0,0", input: text).stderr
+    expect message.count("line ") <= 1 and not message.contains("*")
+  })
+}
