@@ -1,9 +1,9 @@
 import cli
 import io
 import json
-import scan
 import system
 import ./food_web { NoBalance }
+import ./location
 import ./outcome
 import ./pond { Count, Mistake, Pond }
 import ./report
@@ -54,11 +54,6 @@ fn run(pond: Pond, mix: Text?) -> Answer {
   if mix is some(text) { judge(pond, text) } else { choose(pond) }
 }
 
-fn locate(e: json.Error, source: [u8]) -> Text {
-  offset = e.offset else return "{e}"
-  "line {scan.position(source.utf8_lossy(), offset).line}: {e}"
-}
-
 fn complain(exit: Exit, message: Str) -> u8 {
   io.report(exit.code, "carp-pond: {system.unquoted_line(message)}")
 }
@@ -80,7 +75,7 @@ fn main() -> u8 {
 
   answer = run(pond.read(source), options.mix) catch e {
     return complain(:bad_input, match e {
-      json.Error(error) => locate(error, source)
+      json.Error(error) => location.describe(error, source)
       Mistake(mistake) => mistake.message()
       NoBalance(found) =>
         "{found.group}: no steady balance, as a loop in the diets eats all that it grows"
