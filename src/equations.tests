@@ -1,7 +1,11 @@
 import ./fraction { whole }
 
-fn equation(factors: [Int], total: Int) -> Equation {
-  Equation { factors: factors.map(n => whole(n)), total: whole(total) }
+fn equation(factors: [Int], total: Int) -> (Equation, Fraction) {
+  (Equation { factors: factors.map(n => whole(n)) }, whole(total))
+}
+
+fn solve(system: [(Equation, Fraction)]) -> List<Fraction> {
+  Solver(system.map(each => each.0)).solve(system.map(each => each.1))
 }
 
 expect solve([]).is_empty()

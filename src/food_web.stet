@@ -1,7 +1,7 @@
 // Works out the steady balance of a pond that holds a given mix. Flows are in kg a day.
 part proofs/food_web
 
-import ./equations { Equation, Row, System }
+import ./equations { Equation, Row, Solver, System }
 import ./fraction { Fraction, Ratios, are_ratios, percent, whole }
 import ./pond { Carp, Feed, Feeding, Pond, Wild, detritus_name }
 import ./proofs/blends
@@ -41,21 +41,54 @@ pub data NoBalance { group: Text }
 // Each of these groups' diet, if it has one, and what it produces.
 data Eaters { feedings: List<Feeding?>, produces: List<Fraction> }
 
+// A pond that has a balance. Its wild groups' equations only differ in their totals from one mix to
+// the next, so the slow part of solving them is done once.
+pub type Web { pub readonly pond: Pond, solver: Solver }
+  claim is_solver_of(@solver, @pond)
+
+pub fn Web.new(pond: Pond) -> Web {
+  claim if succeeds { identical(result.pond, pond) }
+  claim if fails { rules.has_a_runaway(pond) }
+
+  system = List.filled_by(pond.wild.size, at => equation(pond, at))
+  spec given = system
+  solver = Solver(system) catch runaway {
+    prove rules.has_a_runaway(pond) by {
+      no_fish = System { rows: rows_of(pond, []) }
+      rows_only_take(pond, [])
+      prove equations.are_rows(given, no_fish.rows)
+      no_gain_is_a_runaway(pond, [])
+    }
+
+    fail NoBalance { group: pond.wild[runaway.at].name }
+  }
+
+  prove every stocked: State {
+    if every batches in stocked.mix { batches >= 0 } { solver.is_for(rows_of(pond, stocked.mix)) }
+  } by {
+    wanted = System { rows: rows_of(pond, stocked.mix) }
+    rows_only_take(pond, stocked.mix)
+    prove equations.are_rows(given, wanted.rows)
+  }
+
+  Web { pond, solver }
+}
+
 // `mix` has the number of batches of each species.
-pub fn balance(pond: Pond, mix: [Int], leftover: Leftover = :at_least_zero) -> Balance {
-  require mix.size == pond.carp.size
-  claim if fails and every batches in mix { batches >= 0 } { rules.has_a_runaway(pond) }
-  claim if succeeds { result.foods.size == pond.feeds.size + pond.wild.size + 1 }
-  claim if succeeds and every batches in mix { batches >= 0 } {
-    any state: State { state.mix == mix and rules.is_steady(pond, state) }
+pub fn balance(web: Web, mix: [Int], leftover: Leftover = :at_least_zero) -> Balance {
+  require mix.size == web.pond.carp.size
+  claim result.foods.size == web.pond.feeds.size + web.pond.wild.size + 1
+  claim if every batches in mix { batches >= 0 } {
+    any state: State { state.mix == mix and rules.is_steady(web.pond, state) }
   }
 
   claim every state: State {
-    if succeeds and state.mix == mix and rules.is_steady(pond, state) {
-      result.shows(pond, state, leftover)
+    if state.mix == mix and rules.is_steady(web.pond, state) {
+      result.shows(web.pond, state, leftover)
     }
   }
 
+  pond = web.pond
   carp = List.filled_by(mix.size, at => carp_group(pond, at, mix[at]))
   carp_eaters = Eaters {
     feedings: pond.carp.map(species => some(species.feeding)),
@@ -72,7 +105,7 @@ pub fn balance(pond: Pond, mix: [Int], leftover: Leftover = :at_least_zero) -> B
   }
 
   prove if every batches in mix { batches >= 0 } { carp_eaters.are_carp(pond, alone(mix).mix) }
-  biomass = wild_biomass(pond, carp_eaters)
+  biomass = wild_biomass(web, carp_eaters)
   prove if every batches in mix { batches >= 0 } { is_the_biomass(biomass, pond, mix) } by {
     prove carp_eaters.are_carp(pond, alone(mix).mix)
   }
@@ -379,58 +412,53 @@ fn top_biomass_kg(pond: Pond, wild: Wild) -> Fraction {
   kg(g_m2.times(fraction.of(pond.area_m2)))
 }
 
-// Each wild group has an equation. Their unknowns are the groups' biomass.
-fn wild_biomass(pond: Pond, carp: Eaters) -> List<Fraction> {
-  claim if succeeds { result.size == pond.wild.size }
+fn wild_biomass(web: Web, carp: Eaters) -> List<Fraction> {
+  claim result.size == web.pond.wild.size
   claim every stocked: State {
-    if fails and carp.are_carp(pond, stocked.mix) { rules.has_a_runaway(pond) }
+    if carp.are_carp(web.pond, stocked.mix) { is_the_biomass(result, web.pond, stocked.mix) }
   }
 
-  claim every stocked: State {
-    if succeeds and carp.are_carp(pond, stocked.mix) { is_the_biomass(result, pond, stocked.mix) }
-  }
-
-  system = List.filled_by(pond.wild.size, at => equation(pond, at, carp))
-  biomass = equations.solve(system) catch runaway {
-    prove every stocked: State {
-      if carp.are_carp(pond, stocked.mix) { rules.has_a_runaway(pond) }
-    } by {
-      rows_only_take(pond, stocked.mix)
-      no_gain_is_a_runaway(pond, stocked.mix)
-    }
-
-    fail NoBalance { group: pond.wild[runaway.at].name }
-  }
-
+  pond = web.pond
+  totals = List.filled_by(pond.wild.size, at => equation_total(pond, pond.wild[at], carp))
+  spec given = totals
+  biomass = web.solver.solve(totals)
   prove every stocked: State {
     if carp.are_carp(pond, stocked.mix) { is_the_biomass(biomass, pond, stocked.mix) }
   } by {
+    system = System { rows: rows_of(pond, stocked.mix) }
+    prove web.solver.is_for(system.rows) and equations.are_totals(given, system.rows)
     answer_is_steady(biomass, pond, stocked.mix)
   }
 
   biomass
 }
 
-fn equation(pond: Pond, at: Size, carp: Eaters) -> Equation {
+// Each wild group has an equation. Their unknowns are the groups' biomass.
+fn equation(pond: Pond, at: Size) -> Equation {
   claim result.factors.size == pond.wild.size
-  claim every stocked: State {
-    if carp.are_carp(pond, stocked.mix) { result.is_row(row_of(pond, stocked.mix, at)) }
-  }
+  claim at < pond.wild.size and are_ratios(result.factors, factors_of(pond, at), rules.flow_kg())
 
   wild = pond.wild[at]
-  factors = List.filled_by(pond.wild.size, column => factor(wild, pond.wild[column], column == at))
-  total = match wild.biomass_g_m2 {
-    :measured(_) => top_biomass_kg(pond, wild)
-    :at_most(_) => carp.demand(wild.name)
+  Equation {
+    factors: List.filled_by(
+      pond.wild.size,
+      column => factor(wild, pond.wild[column], column == at),
+    ),
   }
+}
 
-  prove every stocked: State {
+// What this group's equation has to add up to.
+fn equation_total(pond: Pond, wild: Wild, carp: Eaters) -> Fraction {
+  claim every stocked: State {
     if carp.are_carp(pond, stocked.mix) {
-      total.is_ratio(total_of(pond, stocked.mix, wild), rules.flow_kg())
+      result.is_ratio(total_of(pond, stocked.mix, wild), rules.flow_kg())
     }
   }
 
-  Equation { factors, total }
+  match wild.biomass_g_m2 {
+    :measured(_) => top_biomass_kg(pond, wild)
+    :at_most(_) => carp.demand(wild.name)
+  }
 }
 
 // What a kg of `other` adds to this group's equation. For an unmeasured group, that says that the

@@ -15,7 +15,7 @@ fn Balance.supplies(self) -> List<Text> {
 // 200 bighead grow 0.4 kg a day on 4 kg of fleas. That's half of the 8 kg that 40 kg of fleas grow,
 // and those eat 24 kg of algae and 8 kg of detritus.
 test "a balance worked out by hand" {
-  found = balance(small(), [2, 4])
+  found = balance(Web(small()), [2, 4])
   expect found.books()
     == ["200 100 24 0 76 0", "40 8 4 0 4 8", "220 1 0 0.8 0.2 18", "90 0.4 0 0.36 0.04 1.6"]
   expect found.supplies() == ["grass 60 30", "algae 80 24", "fleas 10 4", "detritus 63.92 8"]
@@ -23,30 +23,30 @@ test "a balance worked out by hand" {
 }
 
 test "a measured group feeds even if nothing eats it" {
-  found = balance(small([(`"at_most"`, `"measured"`)]), [0, 0])
+  found = balance(Web(small([(`"at_most"`, `"measured"`)])), [0, 0])
   expect found.supplies() == ["grass 60 0", "algae 80 60", "fleas 10 0", "detritus 50 20"]
 }
 
 // Each kg that the fleas grow leaves 0.5 - 0.4 kg for the 1 kg that the bighead eat.
 test "a group that eats its own kind has to grow more" {
-  found = balance(small([(`"algae": 75`, `"algae": 65, "fleas": 10`)]), [0, 1])
+  found = balance(Web(small([(`"algae": 75`, `"algae": 65, "fleas": 10`)])), [0, 1])
   expect found.books()[1] == "50 10 5 0 5 10"
 }
 
 test "a group that eats all of its own growth has no balance" {
   diet = each(`"algae": 62.5, "fleas": 12.5`, `"fleas": 75`)
-  expect balance(small([(`"algae": 75`, diet)]), [0, 1]) fails NoBalance { group: "fleas" }
+  expect Web(small([(`"algae": 75`, diet)])) fails NoBalance { group: "fleas" }
 }
 
 test "the group that's named is the one that runs away" {
   var pond = small([(`"algae": 75`, `"fleas": 75`)])
   pond.wild.reverse()
-  expect balance(pond, [0, 1]) fails NoBalance { group: "fleas" }
+  expect Web(pond) fails NoBalance { group: "fleas" }
 }
 
 test "a food that's overeaten leaves nothing, or a debt" {
-  expect balance(small(), [0, 20]).books()[0] == "200 100 120 0 0 0"
-  expect balance(small(), [0, 20], :may_be_negative).books()[0] == "200 100 120 0 -20 0"
+  expect balance(Web(small()), [0, 20]).books()[0] == "200 100 120 0 0 0"
+  expect balance(Web(small()), [0, 20], :may_be_negative).books()[0] == "200 100 120 0 -20 0"
 }
 
 test "only the survivors are harvested" {

@@ -2,7 +2,7 @@ import cli
 import io
 import json
 import system
-import ./food_web { NoBalance }
+import ./food_web { NoBalance, Web }
 import ./location
 import ./outcome
 import ./pond { Count, Mistake, Pond }
@@ -38,14 +38,17 @@ fn parse_mix(text: Str, species_count: Size) -> List<Int> {
 }
 
 fn judge(pond: Pond, mix_text: Str) -> Answer {
-  found = outcome.of(pond, parse_mix(mix_text, pond.carp.size))
+  mix = parse_mix(mix_text, pond.carp.size)
+  found = outcome.of(Web(pond), mix)
   exit: Exit = if found.is_allowed() { :allowed } else { :rejected }
   Answer { text: report.trial(pond, found), exit }
 }
 
 fn choose(pond: Pond) -> Answer {
-  best = stocking.plan(pond)
-    else return Answer { text: report.no_plan(pond, outcome.of_no_fish(pond)), exit: :rejected }
+  best = stocking.plan(pond) else return Answer {
+    text: report.no_plan(pond, outcome.of_no_fish(Web(pond))),
+    exit: :rejected,
+  }
 
   Answer { text: report.plan(pond, best), exit: if best.has_fish() { :allowed } else { :rejected } }
 }

@@ -1,6 +1,7 @@
 // Checks the program against a slow model, on made-up ponds. The model shares no code with it. It
 // works in floats, finds the balance by going round until it settles, and tries every mix.
 import random { Rng }
+import ./food_web { Web }
 import ./fraction { Fraction }
 import ./outcome { Resource }
 import ./pond { Biomass, Carp, Detritus, Feed, Feeding, Figure, Oxygen, Pond, Wild }
@@ -247,7 +248,7 @@ test "a mix is rejected just when the model rejects it, and has the model's figu
   p = made_up_pond(each(0..pond_count))
   mixes = every_mix(p)
   for at in 0..mixes.size by 7 {
-    (found, verdict) = (outcome.of(p, mixes[at]), model(p, mixes[at]))
+    (found, verdict) = (outcome.of(Web(p), mixes[at]), model(p, mixes[at]))
     expect found.is_allowed() == verdict.shortages.is_empty()
     expect found.shortages().map(budget => budget.resource) == verdict.shortages
     expect is_close(found.night.dawn_mg_l(p), verdict.dawn_mg_l)

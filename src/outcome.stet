@@ -1,7 +1,7 @@
 // Decides whether a mix is allowed.
 part proofs/outcome
 
-import ./food_web { Balance, Leftover }
+import ./food_web { Balance, Leftover, Web }
 import ./fraction { Fraction, is_more, whole }
 import ./oxygen { Night }
 import ./pond { Carp, Pond, detritus_name, hatchery_name, oxygen_name }
@@ -30,39 +30,36 @@ pub data Budget { resource: Resource, used: Fraction, available: Fraction }
 // What would come of stocking a mix. Every mix in a pond has the same resources in the same order.
 pub data Outcome { mix: List<Int>, balance: Balance, night: Night, budgets: List<Budget> }
 
-pub fn of_no_fish(pond: Pond) -> Outcome { of(pond, List.filled(pond.carp.size, 0)) }
+pub fn of_no_fish(web: Web) -> Outcome { of(web, List.filled(web.pond.carp.size, 0)) }
 
-pub fn of(pond: Pond, mix: [Int], leftover: Leftover = :at_least_zero) -> Outcome {
-  claim if fails and every batches in mix { batches >= 0 } { rules.has_a_runaway(pond) }
-  claim if succeeds { result.mix == mix }
-  claim if succeeds { result.budgets.size == limit_count(pond) + pond.carp.size }
-  claim if succeeds and every batches in mix { batches >= 0 } {
-    any state: State { state.mix == mix and rules.is_steady(pond, state) }
+pub fn of(web: Web, mix: [Int], leftover: Leftover = :at_least_zero) -> Outcome {
+  claim result.mix == mix
+  claim result.budgets.size == limit_count(web.pond) + web.pond.carp.size
+  claim if every batches in mix { batches >= 0 } {
+    any state: State { state.mix == mix and rules.is_steady(web.pond, state) }
   }
 
   // It's within its budgets just when the mix keeps the rules.
   claim every state: State {
-    if succeeds and state.mix == mix and rules.is_steady(pond, state) {
-      are_kept(result.budgets) == rules.keeps_the_rules(pond, state)
+    if state.mix == mix and rules.is_steady(web.pond, state) {
+      are_kept(result.budgets) == rules.keeps_the_rules(web.pond, state)
     }
   }
 
   claim every state: State {
-    if succeeds and state.mix == mix and rules.is_steady(pond, state) {
-      result.balance.shows(pond, state, leftover)
+    if state.mix == mix and rules.is_steady(web.pond, state) {
+      result.balance.shows(web.pond, state, leftover)
     }
   }
 
   claim every state: State {
-    if succeeds
-        and state.mix == mix
-        and rules.is_steady(pond, state)
-        and leftover is :may_be_negative {
-      every at in 0..limit_count(pond) { result.budgets[at].shows(pond, state, at) }
+    if state.mix == mix and rules.is_steady(web.pond, state) and leftover is :may_be_negative {
+      every at in 0..limit_count(web.pond) { result.budgets[at].shows(web.pond, state, at) }
     }
   }
 
-  balance = food_web.balance(pond, mix, leftover)
+  pond = web.pond
+  balance = food_web.balance(web, mix, leftover)
   night = oxygen.night(pond, balance)
   foods = balance.foods.map(food => {
     Budget { resource: :food(food.name), used: food.eaten, available: food.supplied }

@@ -1,7 +1,7 @@
 import ./samples { small }
 
 fn short_of(pond: Pond, mix: [Int]) -> List<Resource> {
-  found = of(pond, mix)
+  found = of(Web(pond), mix)
   expect found.is_allowed() == found.shortages().is_empty()
   found.shortages().map(budget => budget.resource)
 }

@@ -2,7 +2,7 @@
 part proofs/stocking
 
 import big { Integer }
-import ./food_web
+import ./food_web { Web }
 import ./fraction { Fraction, Unit }
 import ./limits { Limit, keeps_to, sum_of }
 import ./outcome { Outcome, Resource, limit_count, scale_at, spare_at }
@@ -67,7 +67,8 @@ pub fn plan(pond: Pond) -> Plan? {
   // The outcome that's reported is allowed.
   claim if succeeds and result is some(found) { found.outcome.is_allowed() }
 
-  table = problem(pond)
+  web = Web(pond)
+  table = problem(web)
   chosen = search.best_mix(table)
   prove every other: State {
     if rules.is_steady(pond, other) and rules.keeps_the_rules(pond, other) {
@@ -79,7 +80,7 @@ pub fn plan(pond: Pond) -> Plan? {
   }
 
   mix = try chosen
-  best = outcome.of(pond, mix)
+  best = outcome.of(web, mix)
 
   // The mix keeps to the table, which says just what the rules do.
   prove every state: State {
@@ -101,19 +102,19 @@ pub fn plan(pond: Pond) -> Plan? {
   // The search only saw the limits, so its answer is checked against the fresh balance too.
   if not best.is_allowed() { panic("a mix that keeps to the limits is allowed") }
 
-  obstacles = List.filled_by(mix.size, species => obstacles_to(pond, mix, species))
+  obstacles = List.filled_by(mix.size, species => obstacles_to(web, mix, species))
   Plan { outcome: best, obstacles }
 }
 
 // Each batch changes every budget by a fixed amount, so the empty pond and one batch of each
 // species are enough to know them all.
-fn problem(pond: Pond) -> Problem {
-  claim if fails { rules.has_a_runaway(pond) }
-  claim if succeeds { is_table_of(result, pond) }
+fn problem(web: Web) -> Problem {
+  claim is_table_of(result, web.pond)
 
+  pond = web.pond
   no_fish = List.filled(pond.carp.size, 0)
-  empty = spares(pond, no_fish)
-  singles = List.filled_by(pond.carp.size, species => spares(pond, with_another(no_fish, species)))
+  empty = spares(web, no_fish)
+  singles = List.filled_by(pond.carp.size, species => spares(web, with_another(no_fish, species)))
   prove are_spares(empty, pond, one_batch(pond, -1))
   prove every species in 0..pond.carp.size {
     are_spares(singles[species], pond, one_batch(pond, species))
@@ -132,13 +133,12 @@ fn problem(pond: Pond) -> Problem {
 }
 
 // What's to spare of each food and of oxygen. The search has the hatchery as its stock.
-fn spares(pond: Pond, mix: [Int]) -> List<Fraction> {
-  claim if fails and every batches in mix { batches >= 0 } { rules.has_a_runaway(pond) }
-  claim if succeeds and every batches in mix { batches >= 0 } { are_spares(result, pond, mix) }
-  claim if succeeds { result.size == limit_count(pond) }
+fn spares(web: Web, mix: [Int]) -> List<Fraction> {
+  claim if every batches in mix { batches >= 0 } { are_spares(result, web.pond, mix) }
+  claim result.size == limit_count(web.pond)
 
-  budgets = outcome.of(pond, mix, :may_be_negative).budgets
-  budgets[..budgets.size - pond.carp.size].map(budget => budget.spare())
+  budgets = outcome.of(web, mix, :may_be_negative).budgets
+  budgets[..budgets.size - mix.size].map(budget => budget.spare())
 }
 
 // Makes the limit on one budget, from what's to spare in the empty pond and with each single batch.
@@ -188,10 +188,8 @@ fn with_another(mix: [Int], species: Size) -> List<Int> {
   more
 }
 
-fn obstacles_to(pond: Pond, mix: [Int], species: Size) -> List<Resource> {
-  claim if fails and every batches in mix { batches >= 0 } { rules.has_a_runaway(pond) }
-
-  outcome.of(pond, with_another(mix, species)).shortages().map(budget => budget.resource)
+fn obstacles_to(web: Web, mix: [Int], species: Size) -> List<Resource> {
+  outcome.of(web, with_another(mix, species)).shortages().map(budget => budget.resource)
 }
 
 pub fn Plan.has_fish(self) -> Bool { @outcome.mix.any(batches => batches > 0) }

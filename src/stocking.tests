@@ -24,7 +24,7 @@ test "a food that's eaten only by another food can be the limit" {
 test "fish that eat rotting matter can save a pond that fails without them" {
   pond =
     small([(`"fleas": 100`, `"detritus": 100`), ("2400", "320000"), (`_kg_h": 400`, `_kg_h": 40`)])
-  expect not outcome.of_no_fish(pond).is_allowed()
+  expect not outcome.of_no_fish(Web(pond)).is_allowed()
   expect plan(pond)?.outcome.mix == [0, 12]
 }
 

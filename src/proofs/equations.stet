@@ -133,12 +133,34 @@ proof fn reads_off(answer: [Fraction], rows: [Row], given: [Row]) {
   }
 }
 
-spec fn can_cancel(equation: Equation, row: Row, pivot: Equation, pivot_row: Row, at: Int) -> Bool {
+// This multiple of the pivot cancels the row's unknown.
+spec fn cancels(multiple: Fraction, row: Row, pivot: Row, at: Int) -> Bool {
+  multiple.is_ratio(row.factor(at) * pivot.bottom, row.bottom * pivot.factor(at))
+}
+
+spec fn are_multiples(multiples: [Fraction], rows: [Row], at: Int) -> Bool {
+  multiples.size == rows.size
+    and 0 <= at < rows.size
+    and every row in 0..rows.size { cancels(multiples[row], rows[row], rows[at], at) }
+}
+
+spec fn are_steps(steps: [List<Fraction>], rows: [Row]) -> Bool {
+  every at in 0..steps.size { are_multiples(steps[at], after_steps(rows, at), at) }
+}
+
+spec fn can_cancel(
+  equation: Equation,
+  row: Row,
+  pivot: Equation,
+  pivot_row: Row,
+  multiple: Fraction,
+  at: Int,
+) -> Bool {
   equation.is_row(row)
     and pivot.is_row(pivot_row)
     and pivot_row.factors.size == row.factors.size
     and 0 <= at < row.factors.size
-    and pivot_row.factors[at] > 0
+    and cancels(multiple, row, pivot_row, at)
 }
 
 proof fn factor_cancels(
@@ -164,5 +186,26 @@ proof fn factor_cancels(
   prove rest.is_ratio(
     row.factors[column] * pivot.factors[at] - pivot.factors[column] * row.factors[at],
     row.bottom * pivot.factors[at],
+  )
+}
+
+proof fn total_cancels(
+  rest: Fraction,
+  own: Fraction,
+  taken: Fraction,
+  other: Fraction,
+  multiple: Fraction,
+  row: Row,
+  pivot: Row,
+  at: Int,
+) {
+  require own.is_ratio(row.total, row.bottom), other.is_ratio(pivot.total, pivot.bottom)
+  require cancels(multiple, row, pivot, at)
+  require fraction.is_product(taken, other, multiple), fraction.is_difference(rest, own, taken)
+  claim rest.is_ratio(row.without(pivot, at).total, row.without(pivot, at).bottom)
+
+  prove rest.is_ratio(
+    row.total * pivot.factor(at) - pivot.total * row.factor(at),
+    row.bottom * pivot.factor(at),
   )
 }

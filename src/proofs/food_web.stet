@@ -43,11 +43,16 @@ spec fn total_of(pond: Pond, mix: [Int], wild: Wild) -> Int {
   }
 }
 
+spec fn factors_of(pond: Pond, group: Int) -> [Int] {
+  wild = pond.wild.get(group) else return []
+  range_list(0, pond.wild.size)
+    .map(other => factor_of(wild, pond.wild[other], other == group) * rules.biomass_kg)
+}
+
 spec fn row_of(pond: Pond, mix: [Int], group: Int) -> Row {
   wild = pond.wild.get(group) else return Row { factors: [], total: 0, bottom: 0 }
   Row {
-    factors: range_list(0, pond.wild.size)
-      .map(other => factor_of(wild, pond.wild[other], other == group) * rules.biomass_kg),
+    factors: factors_of(pond, group),
     total: total_of(pond, mix, wild),
     bottom: rules.flow_kg(),
   }
@@ -55,6 +60,13 @@ spec fn row_of(pond: Pond, mix: [Int], group: Int) -> Row {
 
 spec fn rows_of(pond: Pond, mix: [Int]) -> [Row] {
   range_list(0, pond.wild.size).map(group => row_of(pond, mix, group))
+}
+
+spec fn is_solver_of(solver: Solver, pond: Pond) -> Bool {
+  opaque
+  every stocked: State {
+    if every batches in stocked.mix { batches >= 0 } { solver.is_for(rows_of(pond, stocked.mix)) }
+  }
 }
 
 proof fn rows_only_take(pond: Pond, mix: [Int]) {
