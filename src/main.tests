@@ -316,3 +316,29 @@ test "whatever is typed into the file, no line is given twice and no name is hid
     expect message.count("line ") <= 1 and not message.contains("*")
   })
 }
+
+// Runs the command on the pond where one species lives on the other's droppings.
+fn run_scavenged(changes: [(Str, Str)], options: Str) -> CommandResult {
+  run_command("- {options}", input: samples.changed(samples.scavenged_text, changes))
+}
+
+fn rejection(lines: [Str]) -> CommandResult {
+  CommandResult {
+    exit_code: 1,
+    stdout: "This mix is rejected.\n" + lines.map(line => "- {line}\n").join(""),
+  }
+}
+
+test "a mix that early losses would leave short isn't bought or allowed" with scenarios {
+  expected = """
+    Young fish to buy  batches  fish  kg now  kg at harvest
+    grass carp              16   800   200.0          800.0
+    mud carp                16  1600    80.0          320.0
+    """
+  with_tool(() => {
+    expect run_scavenged([], "").stdout.first_bytes(expected.size) == expected
+    expect run_scavenged([], "--try 16,20") == rejection([
+      "detritus: 40.00 kg a day would be eaten, but 34.20 is supplied, with early losses of grass carp",
+    ])
+  })
+}

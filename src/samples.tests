@@ -30,9 +30,30 @@ pub const small_text = """
   }
   """
 
-// Returns the small pond's text, with each piece replaced.
-pub fn small_text_with(changes: [(Str, Str)]) -> Text {
-  var text: Text = small_text
+// The mud carp live on the grass carp's droppings.
+pub const scavenged_text = """
+  \{
+    "area_m2": 1000, "depth_m": 2, "season_days": 200,
+    "oxygen": \{"dusk_mg_l": 9, "dawn_limit_mg_l": 4, "night_hours": 10,
+      "mud_mg_m2_h": 100, "decay_mg_kg": 40000},
+    "detritus": \{"manure_kg_day": 0, "recycled_percent": 50},
+    "feeds": [\{"name": "grass", "kg_day": 100}],
+    "carp": [
+      \{"name": "grass carp", "batch_size": 50, "hatchery_fish": 1000, "young_weight_g": 250,
+        "growth_g_day": 5, "survival_percent": 80, "oxygen_mg_kg_h": 250,
+        "feeding": \{"kg_per_kg_growth": 25, "droppings_percent": 60,
+          "diet_percent": \{"grass": 100}}},
+      \{"name": "mud carp", "batch_size": 100, "hatchery_fish": 3000, "young_weight_g": 50,
+        "growth_g_day": 1, "survival_percent": 80, "oxygen_mg_kg_h": 200,
+        "feeding": \{"kg_per_kg_growth": 20, "droppings_percent": 50,
+          "diet_percent": \{"detritus": 100}}}
+    ]
+  }
+  """
+
+// Returns a pond's text, with each piece replaced.
+pub fn changed(sample: Str, changes: [(Str, Str)]) -> Text {
+  var text: Text = sample
   for (before, after) in changes {
     expect text.count(before) == 1
     text = text.replace(before, after)
@@ -40,5 +61,7 @@ pub fn small_text_with(changes: [(Str, Str)]) -> Text {
 
   text
 }
+
+pub fn small_text_with(changes: [(Str, Str)]) -> Text { changed(small_text, changes) }
 
 pub fn small(changes: [(Str, Str)] = []) -> Pond { pond.read(small_text_with(changes)) }
