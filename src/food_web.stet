@@ -186,7 +186,7 @@ fn carp_group(pond: Pond, at: Size, batches: Int) -> Group {
   fish = whole(batches).times(whole(carp.batch_size))
   biomass_kg = fish.times(final_weight_kg(pond, carp))
   produces = fish.times(kg(fraction.of(carp.growth_g_day)))
-  spec growth = batches * rules.batch_growth(carp)
+  spec growth = batches * all * rules.batch_growth(carp)
   prove produces.is_ratio(growth, growth_kg)
   survival = percent(carp.survival_percent)
   harvested = produces.times(survival)
@@ -210,7 +210,8 @@ fn carp_group(pond: Pond, at: Size, batches: Int) -> Group {
     harvested: growth * one * carp.survival_percent.units,
     dies: growth * one * (all - carp.survival_percent.units),
     droppings: growth * rules.passed_out(carp.feeding),
-    oxygen: batches * carp.batch_size * rules.final_weight(pond, carp) * carp.oxygen_mg_kg_h.units,
+    oxygen: batches * all * carp.batch_size * rules.final_weight(pond, carp)
+      * carp.oxygen_mg_kg_h.units,
   }
 
   prove every state: State {
@@ -527,5 +528,5 @@ pub spec fn Group.shows(self, books: Books, parts: Int) -> Bool {
     and @harvested.is_ratio(books.harvested, bottom)
     and @dies.is_ratio(books.dies, bottom)
     and @droppings.is_ratio(books.droppings, bottom)
-    and @oxygen_mg_h.is_ratio(books.oxygen, parts * rules.biomass_kg * one)
+    and @oxygen_mg_h.is_ratio(books.oxygen, parts * growth_kg * one)
 }

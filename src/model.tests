@@ -7,7 +7,8 @@ import ./outcome { Resource }
 import ./pond { Biomass, Carp, Detritus, Feed, Feeding, Figure, Oxygen, Pond, Wild }
 import ./stocking
 
-const pond_count = 200
+const plain_count = 200
+const pond_count = plain_count + 200
 
 fn figure(edit rng: Rng, low: Int, high: Int) -> Figure {
   Figure.units(rng.between(low * 100, high * 100) * 10_000)
@@ -48,7 +49,7 @@ fn numbered(kind: Str, count: Int) -> List<Text> { List.filled_by(count, at => "
 
 // A pond may have no feeds, plants or animals, or several of each. An animal's treat can be any
 // food, even its own kind, so the balance has loops to solve.
-fn made_up_pond(seed: Int) -> Pond {
+fn plain_pond(seed: Int) -> Pond {
   var rng = random.new(seed)
   feeds = numbered("feed", rng.between(0, 3))
   plants = numbered("plant", rng.between(0, 2))
@@ -99,6 +100,23 @@ fn made_up_pond(seed: Int) -> Pond {
   }
 }
 
+// After the plain ponds come ones where early losses matter. Many fish die, detritus is scarce or
+// takes much oxygen as it rots, and every other species lives on it.
+fn made_up_pond(seed: Int) -> Pond {
+  var p = plain_pond(seed), rng = random.new(-seed)
+  if seed < plain_count { return p }
+
+  p.wild = p.wild.map(group => Wild { ..group, biomass_g_m2: :at_most(figure(edit rng, 5, 50)) })
+  p.detritus.manure_kg_day = figure(edit rng, 0, 12)
+  p.oxygen.decay_mg_kg = figure(edit rng, 0, 2_000_000)
+  for at, edit carp in p.carp {
+    carp.survival_percent = figure(edit rng, 30, 90)
+    if at % 2 == 0 { carp.feeding = feeding(edit rng, ["detritus"], "detritus") }
+  }
+
+  p
+}
+
 fn float(number: Figure) -> F64 { F64(number.units) / 1e6 }
 
 // `foods` has what's supplied and what's eaten.
@@ -120,17 +138,22 @@ fn eat(diet: Feeding, growth: F64, edit eaten: Map<Text, F64>) -> F64 {
   food_kg * float(diet.droppings_percent) / 100.0
 }
 
-fn model(p: Pond, mix: [Int]) -> Verdict {
+// `losses` has the positions of the species that have had early losses.
+fn model(p: Pond, mix: [Int], losses: [Int] = []) -> Verdict {
   area = float(p.area_m2)
   var sold_out = List<Resource>(), harvest_kg = 0.0, mg_h = area * float(p.oxygen.mud_mg_m2_h)
   var by_carp = Map<Text, F64>(), carp_waste = 0.0
   for at, carp in p.carp {
     if mix[at] * carp.batch_size > carp.hatchery_fish { sold_out.push(:hatchery(carp.name)) }
-    fish = F64(mix[at] * carp.batch_size)
+    var fish = F64(mix[at] * carp.batch_size), survival = float(carp.survival_percent) / 100.0
     grams = float(carp.young_weight_g) + float(carp.growth_g_day) * F64(p.season_days)
-    growth = fish * float(carp.growth_g_day) / 1000.0
-    survival = float(carp.survival_percent) / 100.0
     harvest_kg += fish * survival * grams / 1000.0
+    if losses.has(at) {
+      fish *= survival
+      survival = 1.0
+    }
+
+    growth = fish * float(carp.growth_g_day) / 1000.0
     mg_h += fish * grams / 1000.0 * float(carp.oxygen_mg_kg_h)
     carp_waste += eat(carp.feeding, growth, edit by_carp) + growth * (1.0 - survival)
   }
@@ -184,11 +207,29 @@ fn model(p: Pond, mix: [Int]) -> Verdict {
   Verdict { shortages: shortages + sold_out, foods, wild_kg: biomass, harvest_kg, dawn_mg_l }
 }
 
+fn every_choice_of_losses(p: Pond) -> List<List<Int>> {
+  var choices: List<List<Int>> = [[]]
+  for at in 0..p.carp.size { choices += choices.map(losses => losses + [at]) }
+  choices
+}
+
+// All that runs short with some choice of early losses, in the report's order.
+fn model_shortages(p: Pond, mix: [Int]) -> List<Resource> {
+  alive = model(p, mix)
+  if p.wild.any(group => alive.shortages.has(:food(group.name))) { return alive.shortages }
+
+  short = every_choice_of_losses(p).flat_map(losses => model(p, mix, losses).shortages)
+  resources = alive.foods.keys().map(name => Resource.food(name))
+    + [Resource.oxygen]
+    + p.carp.map(carp => Resource.hatchery(carp.name))
+  resources.filter(resource => short.has(resource))
+}
+
 // For each species, all that runs short with one more batch of it.
 fn model_obstacles(p: Pond, mix: [Int]) -> List<List<Resource>> {
   List.filled_by(mix.size, species => {
     more = List.filled_by(mix.size, at => if at == species { mix[at] + 1 } else { mix[at] })
-    model(p, more).shortages
+    model_shortages(p, more)
   })
 }
 
@@ -225,14 +266,19 @@ fn is_close(exact: Fraction, rough: F64) -> Bool {
 test "the plan is the model's best mix, and has the model's oxygen" {
   p = made_up_pond(each(0..pond_count))
   best_kg = every_mix(p)
-    .map(mix => model(p, mix))
-    .filter(verdict => verdict.shortages.is_empty())
-    .max_by(verdict => verdict.harvest_kg)?.harvest_kg
+    .map(mix => (mix, model(p, mix)))
+    .filter(((_, alive)) => alive.shortages.is_empty())
+    .sorted_by(((_, alive)) => -alive.harvest_kg)
+    .first_where(((mix, _)) => model_shortages(p, mix).is_empty())
+    .map(((_, alive)) => alive.harvest_kg)
   plan = stocking.plan(p)
   expect plan.map(found => model(p, found.outcome.mix).harvest_kg) == best_kg
   if plan is some(found) {
+    for losses in every_choice_of_losses(p) {
+      expect model(p, found.outcome.mix, losses).shortages.is_empty()
+    }
+
     verdict = model(p, found.outcome.mix)
-    expect verdict.shortages.is_empty()
     expect is_close(found.outcome.night.dawn_mg_l(p), verdict.dawn_mg_l)
   }
 }
@@ -279,8 +325,8 @@ test "the books balance, and the harvest is no more than what comes into the pon
 }
 
 test "the made-up ponds run into every kind of limit" {
-  plans = List.filled_by(pond_count, seed => stocking.plan(made_up_pond(seed)))
-  expect 1 <= plans.count(plan => plan is none) <= pond_count * 25 / 60
+  plans = List.filled_by(plain_count, seed => stocking.plan(made_up_pond(seed)))
+  expect 1 <= plans.count(plan => plan is none) <= plain_count * 25 / 60
   labels = plans.flat_map(plan => plan.map(found => found.limiting()) else [])
   foods = numbered("feed", 3) + numbered("plant", 2) + numbered("animal", 3)
   for label in foods + ["detritus", "oxygen", "the hatchery"] { expect labels.has(label) }

@@ -44,11 +44,11 @@ fn by_breathing(pond: Pond, groups: [Group]) -> Fraction {
   mg_h = fraction.sum(each_mg_h)
   prove every state: State {
     if food_web.show_books(groups, pond, state) {
-      mg_h.is_ratio(rules.breathing(pond, state), state.parts * rules.biomass_kg * one)
+      mg_h.is_ratio(rules.breathing(pond, state), state.parts * rules.growth_kg * one)
     }
   } by {
     tops = rules.books(pond, state).map(group => group.oxygen)
-    prove are_ratios(each_mg_h, tops, state.parts * rules.biomass_kg * one)
+    prove are_ratios(each_mg_h, tops, state.parts * rules.growth_kg * one)
   }
 
   mg_h.times(hours_per_liter(pond))

@@ -17,9 +17,10 @@ pub const growth_kg = biomass_kg * all
 // A kg a day, in the scale of growth times a figure and a percentage, as food and waste are.
 pub inline spec fn flow_kg() -> Int { growth_kg * one * all }
 
-// The batches of each species, and the biomass of each wild group. A biomass may be any fraction,
-// so it's given as a whole number over `parts`, and so is all that's worked out from a state.
-pub spec data State { mix: List<Int>, wild: List<Int>, parts: Int }
+// The batches of each species, the positions of those that have had early losses, and the biomass
+// of each wild group. A biomass may be any fraction, so it's given as a whole number over `parts`,
+// and so is all that's worked out from a state.
+pub spec data State { mix: List<Int>, losses: List<Int>, wild: List<Int>, parts: Int }
 
 pub spec fn State.batches(self, species: Int) -> Int { @mix.get(species) else 0 }
 pub spec fn State.biomass(self, group: Int) -> Int { @wild.get(group) else 0 }
@@ -29,11 +30,25 @@ pub spec fn final_weight(pond: Pond, carp: Carp) -> Int {
   carp.young_weight_g.units + carp.growth_g_day.units * pond.season_days
 }
 
-pub spec fn batch_growth(carp: Carp) -> Int { carp.batch_size * carp.growth_g_day.units * all }
+// The percentage of a species' fish that are in the pond: all of them, or just the survivors.
+pub spec fn alive(pond: Pond, losses: [Int], species: Int) -> Int {
+  opaque
+
+  claim 0 <= result <= all
+
+  carp = pond.carp.get(species) else return 0
+  if losses.has(species) { carp.survival_percent.units } else { all }
+}
+
+// The batches that eat, breathe and leave droppings, times `all`.
+pub spec fn living(pond: Pond, state: State, species: Int) -> Int {
+  state.batches(species) * state.parts * alive(pond, state.losses, species)
+}
+
+pub spec fn batch_growth(carp: Carp) -> Int { carp.batch_size * carp.growth_g_day.units }
 
 pub spec fn carp_growth(pond: Pond, state: State) -> [Int] {
-  range_list(0, pond.carp.size)
-    .map(at => state.batches(at) * state.parts * batch_growth(pond.carp[at]))
+  range_list(0, pond.carp.size).map(at => living(pond, state, at) * batch_growth(pond.carp[at]))
 }
 
 pub spec fn wild_growth(pond: Pond, state: State) -> [Int] {
@@ -105,6 +120,15 @@ pub spec fn is_steady(pond: Pond, state: State) -> Bool {
     and every group in 0..pond.wild.size { is_settled(pond, state, group) }
 }
 
+pub spec fn State.is_for(self, pond: Pond, mix: [Int], losses: [Int]) -> Bool {
+  @mix == mix and @losses == losses and is_steady(pond, self)
+}
+
+// The pond has a steady balance with this mix and these early losses.
+pub spec fn settles(pond: Pond, mix: [Int], losses: [Int]) -> Bool {
+  any state: State { state.is_for(pond, mix, losses) }
+}
+
 // Each unmeasured group grows more that's edible than the wild groups eat of it.
 pub spec fn has_a_surplus(pond: Pond, state: State) -> Bool {
   state.wild.size == pond.wild.size and every at, wild in pond.wild {
@@ -122,7 +146,7 @@ pub spec fn has_a_runaway(pond: Pond) -> Bool {
 }
 
 // What becomes of a group's growth, and what it passes out, as flows. `oxygen` is in mg an hour, in
-// the scale of a biomass times a figure.
+// the scale of a biomass times a figure and a percentage.
 pub spec data Books {
   produces: Int,
   eaten: Int,
@@ -145,26 +169,28 @@ pub spec fn wild_books(pond: Pond, state: State, group: Int) -> Books {
     harvested: 0,
     dies: growth * one * all - eaten(pond, state, wild.name),
     droppings: growth * passed_out(wild.feeding),
-    oxygen: state.biomass(group) * wild.oxygen_mg_kg_h.units,
+    oxygen: state.biomass(group) * wild.oxygen_mg_kg_h.units * all,
   }
 }
 
-// Every fish that's bought eats and breathes to the last day, and only the survivors are harvested.
+// Only the survivors' growth is harvested. So after early losses, none of what's produced dies.
 pub spec fn carp_books(pond: Pond, state: State, species: Int) -> Books {
   opaque
 
   require 0 <= species < pond.carp.size
 
   carp = pond.carp[species]
-  batches = state.batches(species) * state.parts
-  growth = batches * batch_growth(carp)
+  growth = living(pond, state, species) * batch_growth(carp)
+  survivors = state.batches(species) * state.parts * carp.survival_percent.units
+  harvested = survivors * batch_growth(carp) * one * all
   Books {
     produces: growth * one * all,
     eaten: 0,
-    harvested: growth * one * carp.survival_percent.units,
-    dies: growth * one * (all - carp.survival_percent.units),
+    harvested,
+    dies: growth * one * all - harvested,
     droppings: growth * passed_out(carp.feeding),
-    oxygen: batches * carp.batch_size * final_weight(pond, carp) * carp.oxygen_mg_kg_h.units,
+    oxygen: living(pond, state, species) * carp.batch_size * final_weight(pond, carp)
+      * carp.oxygen_mg_kg_h.units,
   }
 }
 
@@ -225,19 +251,19 @@ pub spec fn breathing(pond: Pond, state: State) -> Int {
 pub spec fn water(pond: Pond) -> Int {
   claim result > 0
 
-  pond.area_m2.units * pond.depth_m.units * 1000 * 1000 * mg_an_hour()
+  pond.area_m2.units * pond.depth_m.units * 1000 * 1000 * all * mg_an_hour()
 }
 
 // Takes mg an hour, in the scale of `Books.oxygen`, to mg a day, in that of `rotting` times a
 // figure.
-pub inline spec fn mg_an_hour() -> Int { 24 * one * all * all * all }
+pub inline spec fn mg_an_hour() -> Int { 24 * one * all * all }
 
 pub spec fn used_by_breathing(pond: Pond, state: State) -> Int {
   breathing(pond, state) * mg_an_hour() * pond.oxygen.night_hours.units
 }
 
 pub spec fn used_by_mud(pond: Pond) -> Int {
-  pond.area_m2.units * pond.oxygen.mud_mg_m2_h.units * 1000 * mg_an_hour()
+  pond.area_m2.units * pond.oxygen.mud_mg_m2_h.units * 1000 * all * mg_an_hour()
     * pond.oxygen.night_hours.units
 }
 
@@ -246,7 +272,8 @@ pub spec fn used_by_rotting(pond: Pond, state: State) -> Int {
 }
 
 pub spec fn added_by_aerator(pond: Pond) -> Int {
-  pond.oxygen.aerator_g_h.units * 1000 * biomass_kg * mg_an_hour() * pond.oxygen.night_hours.units
+  pond.oxygen.aerator_g_h.units * 1000 * biomass_kg * all * mg_an_hour()
+    * pond.oxygen.night_hours.units
 }
 
 pub spec fn fall_by_dawn(pond: Pond, state: State) -> Int {
@@ -270,6 +297,13 @@ pub spec fn is_in_stock(pond: Pond, mix: [Int]) -> Bool {
 
 pub spec fn keeps_the_rules(pond: Pond, state: State) -> Bool {
   has_enough_food(pond, state) and has_enough_oxygen(pond, state) and is_in_stock(pond, state.mix)
+}
+
+// The mix keeps the rules whichever species have early losses.
+pub spec fn is_safe(pond: Pond, mix: [Int]) -> Bool {
+  every state: State {
+    if state.mix == mix and is_steady(pond, state) { keeps_the_rules(pond, state) }
+  }
 }
 
 // The weight of one batch's survivors on the last day, in the scale of `growth_kg`.

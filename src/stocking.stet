@@ -24,12 +24,10 @@ pub fn plan(pond: Pond) -> Plan? {
     }
   }
 
-  // The pond has a steady balance with the mix, and in no such balance does food or oxygen run
-  // short.
-  claim if succeeds and result is some(found) {
-    any state: State {
-      state.mix == found.outcome.mix and rules.is_steady(pond, state)
-    }
+  // Whichever species have early losses, the pond has a steady balance with the mix, and in no such
+  // balance does food or oxygen run short.
+  claim every losses: [Int] {
+    if succeeds and result is some(found) { rules.settles(pond, found.outcome.mix, losses) }
   }
 
   claim every state: State {
@@ -41,20 +39,18 @@ pub fn plan(pond: Pond) -> Plan? {
     }
   }
 
-  // If any mix keeps the rules, there's a plan, and its harvest is at least as large.
+  // If any mix is as safe, there's a plan, and its harvest is at least as large.
   claim every other: State {
-    if succeeds and rules.is_steady(pond, other) and rules.keeps_the_rules(pond, other) {
+    if succeeds and rules.is_steady(pond, other) and rules.is_safe(pond, other.mix) {
       result is some(found)
         and rules.harvest(pond, found.outcome.mix) >= rules.harvest(pond, other.mix)
     }
   }
 
-  // The plan's books are the balance's, they add up, and the pond gives no more than it gets.
+  // The plan's books are the balance's with every fish alive, they add up, and the pond gives no
+  // more than it gets.
   claim every state: State {
-    if succeeds
-        and result is some(found)
-        and state.mix == found.outcome.mix
-        and rules.is_steady(pond, state) {
+    if succeeds and result is some(found) and state.is_for(pond, found.outcome.mix, []) {
       food_web.show_books(found.outcome.balance.groups, pond, state)
         and rules.books_balance(pond, state)
         and (not rules.fits_together(pond) or rules.nothing_comes_from_nowhere(pond, state))

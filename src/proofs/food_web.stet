@@ -1,7 +1,7 @@
 part of food_web
 
 // The carp of this mix, with nothing else in the pond.
-spec fn alone(mix: [Int]) -> State { State { mix, wild: [], parts: 1 } }
+spec fn alone(mix: [Int]) -> State { State { mix, losses: [], wild: [], parts: 1 } }
 
 spec fn Eaters.are_carp(self, pond: Pond, mix: [Int]) -> Bool {
   mix.size == pond.carp.size
@@ -182,7 +182,7 @@ proof fn answer_is_steady(biomass: [Fraction], pond: Pond, mix: [Int]) {
   claim is_the_biomass(biomass, pond, mix)
 
   common = fraction.over_one_bottom(biomass, rules.biomass_kg)
-  found = State { mix, wild: common.tops, parts: common.bottom / rules.biomass_kg }
+  found = State { mix, losses: [], wild: common.tops, parts: common.bottom / rules.biomass_kg }
   rows_say_steady(pond, found)
   prove rules.is_steady(pond, found)
   prove every state: State {

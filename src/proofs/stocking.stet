@@ -219,6 +219,7 @@ spec fn without_species(state: State, species: Int, single: State, empty: State)
   blend = taking_out(state, species, single, empty)
   State {
     mix: if 0 <= species < state.mix.size { state.mix.with_item_at(species, 0) } else { state.mix },
+    losses: state.losses,
     wild: range_list(0, state.wild.size)
       .map(at => blend.weigh(state.biomass(at), single.biomass(at), empty.biomass(at))),
     parts: state.parts * single.parts * empty.parts,
