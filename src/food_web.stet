@@ -54,65 +54,75 @@ pub fn Web.new(pond: Pond) -> Web {
   spec given = system
   solver = Solver(system) catch runaway {
     prove rules.has_a_runaway(pond) by {
-      no_fish = System { rows: rows_of(pond, []) }
-      rows_only_take(pond, [])
+      no_fish = System { rows: rows_of(pond, [], []) }
+      rows_only_take(pond, [], [])
       prove equations.are_rows(given, no_fish.rows)
-      no_gain_is_a_runaway(pond, [])
+      no_gain_is_a_runaway(pond, [], [])
     }
 
     fail NoBalance { group: pond.wild[runaway.at].name }
   }
 
   prove every stocked: State {
-    if every batches in stocked.mix { batches >= 0 } { solver.is_for(rows_of(pond, stocked.mix)) }
+    if every batches in stocked.mix { batches >= 0 } {
+      solver.is_for(rows_of(pond, stocked.mix, stocked.losses))
+    }
   } by {
-    wanted = System { rows: rows_of(pond, stocked.mix) }
-    rows_only_take(pond, stocked.mix)
+    wanted = System { rows: rows_of(pond, stocked.mix, stocked.losses) }
+    rows_only_take(pond, stocked.mix, stocked.losses)
     prove equations.are_rows(given, wanted.rows)
   }
 
   Web { pond, solver }
 }
 
-// `mix` has the number of batches of each species.
-pub fn balance(web: Web, mix: [Int], leftover: Leftover = :at_least_zero) -> Balance {
+// `mix` has the number of batches of each species, and `losses` the positions of those that have
+// had early losses.
+pub fn balance(
+  web: Web,
+  mix: [Int],
+  losses: [Int] = [],
+  leftover: Leftover = :at_least_zero,
+) -> Balance {
   require mix.size == web.pond.carp.size
   claim result.foods.size == web.pond.feeds.size + web.pond.wild.size + 1
-  claim if every batches in mix { batches >= 0 } {
-    any state: State { state.mix == mix and rules.is_steady(web.pond, state) }
-  }
+  claim if every batches in mix { batches >= 0 } { rules.settles(web.pond, mix, losses) }
 
   claim every state: State {
-    if state.mix == mix and rules.is_steady(web.pond, state) {
-      result.shows(web.pond, state, leftover)
-    }
+    if state.is_for(web.pond, mix, losses) { result.shows(web.pond, state, leftover) }
   }
 
   pond = web.pond
-  carp = List.filled_by(mix.size, at => carp_group(pond, at, mix[at]))
+  carp = List.filled_by(mix.size, at => carp_group(pond, at, mix[at], losses))
   carp_eaters = Eaters {
     feedings: pond.carp.map(species => some(species.feeding)),
     produces: carp.map(group => group.produces),
   }
 
   prove every state: State {
-    if state.mix == mix and every batches in mix { batches >= 0 } {
-      carp_eaters.are_carp(pond, state.mix)
+    if state.mix == mix and state.losses == losses and every batches in mix { batches >= 0 } {
+      carp_eaters.are_carp(pond, state.mix, state.losses)
     }
   } by {
-    prove every at in 0..mix.size { carp[at].shows(rules.carp_books(pond, alone(mix), at), 1) }
-    carp_eat(carp_eaters, carp, pond, mix)
+    prove every at in 0..mix.size {
+      carp[at].shows(rules.carp_books(pond, alone(mix, losses), at), 1)
+    }
+
+    carp_eat(carp_eaters, carp, pond, mix, losses)
   }
 
-  prove if every batches in mix { batches >= 0 } { carp_eaters.are_carp(pond, alone(mix).mix) }
+  prove if every batches in mix { batches >= 0 } {
+    carp_eaters.are_carp(pond, alone(mix, losses).mix, alone(mix, losses).losses)
+  }
+
   biomass = wild_biomass(web, carp_eaters)
-  prove if every batches in mix { batches >= 0 } { is_the_biomass(biomass, pond, mix) } by {
-    prove carp_eaters.are_carp(pond, alone(mix).mix)
+  prove if every batches in mix { batches >= 0 } { is_the_biomass(biomass, pond, mix, losses) } by {
+    prove carp_eaters.are_carp(pond, alone(mix, losses).mix, alone(mix, losses).losses)
   }
 
   eaters = (carp_eaters, wild_eaters(pond, biomass))
   prove every state: State {
-    if state.mix == mix and rules.is_steady(pond, state) {
+    if state.is_for(pond, mix, losses) {
       are_all_eaters(eaters, pond, state)
         and are_ratios(biomass, state.wild, state.parts * rules.biomass_kg)
         and every amount in state.wild { amount >= 0 }
@@ -128,7 +138,7 @@ pub fn balance(web: Web, mix: [Int], leftover: Leftover = :at_least_zero) -> Bal
     at => wild_group(pond, at, biomass[at], wild[at].eaten, leftover),
   ) + carp
   prove every state: State {
-    if state.mix == mix and rules.is_steady(pond, state) and leftover.is_exact(pond, state) {
+    if state.is_for(pond, mix, losses) and leftover.is_exact(pond, state) {
       show_books(groups, pond, state)
     }
   } by {
@@ -173,26 +183,28 @@ fn Leftover.of(self, amount: Fraction, eaten: Fraction) -> Fraction {
   }
 }
 
-// Nobody knows when the losses come, so every fish that's bought eats and breathes to the end.
-fn carp_group(pond: Pond, at: Size, batches: Int) -> Group {
+// Every fish that's bought eats and breathes to the end, or after early losses only the survivors.
+fn carp_group(pond: Pond, at: Size, batches: Int, losses: [Int]) -> Group {
   require at < pond.carp.size
   claim every state: State {
-    if state.batches(at) == batches and state.parts > 0 {
+    if state.batches(at) == batches and state.losses == losses and state.parts > 0 {
       result.shows(rules.carp_books(pond, state, at), state.parts)
     }
   }
 
   carp = pond.carp[at]
-  fish = whole(batches).times(whole(carp.batch_size))
+  bought = whole(batches).times(whole(carp.batch_size))
+  survivors = bought.times(percent(carp.survival_percent))
+  fish = if losses.has(at) { survivors } else { bought }
+  spec living = batches * rules.alive(pond, losses, at)
+  prove fish.is_ratio(living * carp.batch_size, all)
   biomass_kg = fish.times(final_weight_kg(pond, carp))
-  produces = fish.times(kg(fraction.of(carp.growth_g_day)))
-  spec growth = batches * all * rules.batch_growth(carp)
-  prove produces.is_ratio(growth, growth_kg)
-  survival = percent(carp.survival_percent)
-  harvested = produces.times(survival)
-  proof fraction.ratios_multiply(
-    harvested, produces, survival, growth, growth_kg, carp.survival_percent.units, all,
-  )
+  gain = kg(fraction.of(carp.growth_g_day))
+  produces = fish.times(gain)
+  harvested = survivors.times(gain)
+  spec growth = living * rules.batch_growth(carp)
+  spec kept = batches * carp.survival_percent.units * rules.batch_growth(carp)
+  prove produces.is_ratio(growth, growth_kg) and harvested.is_ratio(kept, growth_kg)
   group = Group {
     name: carp.name,
     biomass_kg,
@@ -207,15 +219,14 @@ fn carp_group(pond: Pond, at: Size, batches: Int) -> Group {
   spec books = Books {
     produces: growth * one * all,
     eaten: 0,
-    harvested: growth * one * carp.survival_percent.units,
-    dies: growth * one * (all - carp.survival_percent.units),
+    harvested: kept * one * all,
+    dies: (growth - kept) * one * all,
     droppings: growth * rules.passed_out(carp.feeding),
-    oxygen: batches * all * carp.batch_size * rules.final_weight(pond, carp)
-      * carp.oxygen_mg_kg_h.units,
+    oxygen: living * carp.batch_size * rules.final_weight(pond, carp) * carp.oxygen_mg_kg_h.units,
   }
 
   prove every state: State {
-    if state.batches(at) == batches and state.parts > 0 {
+    if state.batches(at) == batches and state.losses == losses and state.parts > 0 {
       group.shows(rules.carp_books(pond, state, at), state.parts)
     }
   } by {
@@ -416,7 +427,9 @@ fn top_biomass_kg(pond: Pond, wild: Wild) -> Fraction {
 fn wild_biomass(web: Web, carp: Eaters) -> List<Fraction> {
   claim result.size == web.pond.wild.size
   claim every stocked: State {
-    if carp.are_carp(web.pond, stocked.mix) { is_the_biomass(result, web.pond, stocked.mix) }
+    if carp.are_carp(web.pond, stocked.mix, stocked.losses) {
+      is_the_biomass(result, web.pond, stocked.mix, stocked.losses)
+    }
   }
 
   pond = web.pond
@@ -424,11 +437,13 @@ fn wild_biomass(web: Web, carp: Eaters) -> List<Fraction> {
   spec given = totals
   biomass = web.solver.solve(totals)
   prove every stocked: State {
-    if carp.are_carp(pond, stocked.mix) { is_the_biomass(biomass, pond, stocked.mix) }
+    if carp.are_carp(pond, stocked.mix, stocked.losses) {
+      is_the_biomass(biomass, pond, stocked.mix, stocked.losses)
+    }
   } by {
-    system = System { rows: rows_of(pond, stocked.mix) }
+    system = System { rows: rows_of(pond, stocked.mix, stocked.losses) }
     prove web.solver.is_for(system.rows) and equations.are_totals(given, system.rows)
-    answer_is_steady(biomass, pond, stocked.mix)
+    answer_is_steady(biomass, pond, stocked.mix, stocked.losses)
   }
 
   biomass
@@ -451,8 +466,8 @@ fn equation(pond: Pond, at: Size) -> Equation {
 // What this group's equation has to add up to.
 fn equation_total(pond: Pond, wild: Wild, carp: Eaters) -> Fraction {
   claim every stocked: State {
-    if carp.are_carp(pond, stocked.mix) {
-      result.is_ratio(total_of(pond, stocked.mix, wild), rules.flow_kg())
+    if carp.are_carp(pond, stocked.mix, stocked.losses) {
+      result.is_ratio(total_of(pond, stocked.mix, stocked.losses, wild), rules.flow_kg())
     }
   }
 

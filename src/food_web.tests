@@ -22,6 +22,16 @@ test "a balance worked out by hand" {
   expect shown([found.recycled, found.rotting]) == "53.92 55.92"
 }
 
+// The 180 bighead that are left need 36 kg of fleas, in place of 40.
+test "after early losses only the survivors eat, none of them dies, and the wild groups settle" {
+  expect balance(Web(small()), [2, 4], [1]).books() == [
+    "200 100 21.6 0 78.4 0",
+    "36 7.2 3.6 0 3.6 7.2",
+    "220 1 0 0.8 0.2 18",
+    "81 0.36 0 0.36 0 1.44",
+  ]
+}
+
 test "a measured group feeds even if nothing eats it" {
   found = balance(Web(small([(`"at_most"`, `"measured"`)])), [0, 0])
   expect found.supplies() == ["grass 60 0", "algae 80 60", "fleas 10 0", "detritus 50 20"]
@@ -46,7 +56,7 @@ test "the group that's named is the one that runs away" {
 
 test "a food that's overeaten leaves nothing, or a debt" {
   expect balance(Web(small()), [0, 20]).books()[0] == "200 100 120 0 0 0"
-  expect balance(Web(small()), [0, 20], :may_be_negative).books()[0] == "200 100 120 0 -20 0"
+  expect balance(Web(small()), [0, 20], [], :may_be_negative).books()[0] == "200 100 120 0 -20 0"
 }
 
 test "only the survivors are harvested" {

@@ -3,7 +3,7 @@
 import random { Rng }
 import ./food_web { Web }
 import ./fraction { Fraction }
-import ./outcome { Resource }
+import ./outcome { Outcome, Resource }
 import ./pond { Biomass, Carp, Detritus, Feed, Feeding, Figure, Oxygen, Pond, Wild }
 import ./stocking
 
@@ -290,21 +290,26 @@ test "what holds the plan back is what holds the model back" {
   expect plan.limiting().sorted() == model_limiting(p, plan.outcome.mix)
 }
 
-test "a mix is rejected just when the model rejects it, and has the model's figures" {
-  p = made_up_pond(each(0..pond_count))
-  mixes = every_mix(p)
-  for at in 0..mixes.size by 7 {
-    (found, verdict) = (outcome.of(Web(p), mixes[at]), model(p, mixes[at]))
-    expect found.is_allowed() == verdict.shortages.is_empty()
-    expect found.shortages().map(budget => budget.resource) == verdict.shortages
-    expect is_close(found.night.dawn_mg_l(p), verdict.dawn_mg_l)
-    expect found.balance.foods.map(food => food.name) == verdict.foods.keys()
-    for food in found.balance.foods {
-      (supplied, eaten) = verdict.foods.get(food.name) else panic("the names are the same")
-      expect is_close(food.supplied, supplied) and is_close(food.eaten, eaten)
-    }
+fn expect_figures(p: Pond, found: Outcome, verdict: Verdict) {
+  expect found.is_allowed() == verdict.shortages.is_empty()
+  expect found.shortages().map(budget => budget.resource) == verdict.shortages
+  expect is_close(found.night.dawn_mg_l(p), verdict.dawn_mg_l)
+  expect found.balance.foods.map(food => food.name) == verdict.foods.keys()
+  for food in found.balance.foods {
+    (supplied, eaten) = verdict.foods.get(food.name) else panic("the names are the same")
+    expect is_close(food.supplied, supplied) and is_close(food.eaten, eaten)
+  }
 
-    for group, kg in verdict.wild_kg { expect is_close(found.balance.groups[group].biomass_kg, kg) }
+  for group, kg in verdict.wild_kg { expect is_close(found.balance.groups[group].biomass_kg, kg) }
+}
+
+test "a mix has the model's shortages and figures, with and without early losses" {
+  p = made_up_pond(each(0..pond_count))
+  (web, mixes, choices) = (Web(p), every_mix(p), every_choice_of_losses(p))
+  for at in 0..mixes.size by 7 {
+    for losses in [choices[0], choices[at % choices.size]] {
+      expect_figures(p, outcome.of(web, mixes[at], losses), model(p, mixes[at], losses))
+    }
   }
 }
 

@@ -1,4 +1,4 @@
-// Decides whether a mix is allowed.
+// Compares what a mix would use with what's available, for one choice of early losses.
 part proofs/outcome
 
 import ./food_web { Balance, Leftover, Web }
@@ -32,34 +32,35 @@ pub data Outcome { mix: List<Int>, balance: Balance, night: Night, budgets: List
 
 pub fn of_no_fish(web: Web) -> Outcome { of(web, List.filled(web.pond.carp.size, 0)) }
 
-pub fn of(web: Web, mix: [Int], leftover: Leftover = :at_least_zero) -> Outcome {
+pub fn of(
+  web: Web,
+  mix: [Int],
+  losses: [Int] = [],
+  leftover: Leftover = :at_least_zero,
+) -> Outcome {
   claim result.mix == mix
   claim result.budgets.size == limit_count(web.pond) + web.pond.carp.size
-  claim if every batches in mix { batches >= 0 } {
-    any state: State { state.mix == mix and rules.is_steady(web.pond, state) }
-  }
+  claim if every batches in mix { batches >= 0 } { rules.settles(web.pond, mix, losses) }
 
   // It's within its budgets just when the mix keeps the rules.
   claim every state: State {
-    if state.mix == mix and rules.is_steady(web.pond, state) {
+    if state.is_for(web.pond, mix, losses) {
       are_kept(result.budgets) == rules.keeps_the_rules(web.pond, state)
     }
   }
 
   claim every state: State {
-    if state.mix == mix and rules.is_steady(web.pond, state) {
-      result.balance.shows(web.pond, state, leftover)
-    }
+    if state.is_for(web.pond, mix, losses) { result.balance.shows(web.pond, state, leftover) }
   }
 
   claim every state: State {
-    if state.mix == mix and rules.is_steady(web.pond, state) and leftover is :may_be_negative {
+    if state.is_for(web.pond, mix, losses) and leftover is :may_be_negative {
       every at in 0..limit_count(web.pond) { result.budgets[at].shows(web.pond, state, at) }
     }
   }
 
   pond = web.pond
-  balance = food_web.balance(web, mix, leftover)
+  balance = food_web.balance(web, mix, losses, leftover)
   night = oxygen.night(pond, balance)
   foods = balance.foods.map(food => {
     Budget { resource: :food(food.name), used: food.eaten, available: food.supplied }
@@ -69,9 +70,7 @@ pub fn of(web: Web, mix: [Int], leftover: Leftover = :at_least_zero) -> Outcome 
   hatchery = List.filled_by(mix.size, at => hatchery_budget(pond.carp[at], mix[at]))
   budgets = foods + [air] + hatchery
   prove every state: State {
-    if state.mix == mix and rules.is_steady(pond, state) {
-      are_budgets(budgets, pond, state, leftover)
-    }
+    if state.is_for(pond, mix, losses) { are_budgets(budgets, pond, state, leftover) }
   } by {
     count = limit_count(pond)
     prove balance.shows(pond, state, leftover)
@@ -94,9 +93,7 @@ pub fn of(web: Web, mix: [Int], leftover: Leftover = :at_least_zero) -> Outcome 
   }
 
   prove every state: State {
-    if state.mix == mix and rules.is_steady(pond, state) {
-      are_kept(budgets) == rules.keeps_the_rules(pond, state)
-    }
+    if state.is_for(pond, mix, losses) { are_kept(budgets) == rules.keeps_the_rules(pond, state) }
   } by {
     budgets_are_the_rules(budgets, pond, state, leftover)
   }

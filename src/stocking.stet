@@ -133,7 +133,7 @@ fn spares(web: Web, mix: [Int]) -> List<Fraction> {
   claim if every batches in mix { batches >= 0 } { are_spares(result, web.pond, mix) }
   claim result.size == limit_count(web.pond)
 
-  budgets = outcome.of(web, mix, :may_be_negative).budgets
+  budgets = outcome.of(web, mix, [], :may_be_negative).budgets
   budgets[..budgets.size - mix.size].map(budget => budget.spare())
 }
 

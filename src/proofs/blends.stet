@@ -17,7 +17,12 @@ pub spec fn Blend.makes(self, pond: Pond, state: State) -> Bool {
     })
     and every at in 0..pond.carp.size {
       state.batches(at) * state.parts
-        == @weigh(@x.batches(at) * @x.parts, @y.batches(at) * @y.parts, @z.batches(at) * @z.parts)
+          == @weigh(@x.batches(at) * @x.parts, @y.batches(at) * @y.parts, @z.batches(at) * @z.parts)
+        and rules.living(pond, state, at) == @weigh(
+          rules.living(pond, @x, at),
+          rules.living(pond, @y, at),
+          rules.living(pond, @z, at),
+        )
     }
 }
 
