@@ -132,7 +132,7 @@ pub fn balance(
   }
 
   feeds = pond.feeds.map(feed => feed_food(pond, feed, eaters))
-  wild = pond.wild.map(group => wild_food(pond, group, eaters))
+  wild = List.filled_by(pond.wild.size, at => wild_food(pond, pond.wild[at], eaters))
   groups = List.filled_by(
     wild.size,
     at => wild_group(pond, at, biomass[at], wild[at].eaten, leftover),
@@ -225,11 +225,13 @@ fn carp_group(pond: Pond, at: Size, batches: Int, losses: [Int]) -> Group {
     oxygen: living * carp.batch_size * rules.final_weight(pond, carp) * carp.oxygen_mg_kg_h.units,
   }
 
+  prove group.shows(books, 1)
   prove every state: State {
     if state.batches(at) == batches and state.losses == losses and state.parts > 0 {
       group.shows(rules.carp_books(pond, state, at), state.parts)
     }
   } by {
+    prove rules.living(pond, state, at) == living * state.parts
     shows_in_parts(group, books, rules.carp_books(pond, state, at), state.parts)
   }
 

@@ -2,12 +2,12 @@ import cli
 import io
 import json
 import system
-import ./food_web { NoBalance, Web }
+import ./food_web { NoBalance }
 import ./location
-import ./outcome
 import ./pond { Count, Mistake, Pond }
 import ./report
 import ./stocking
+import ./verdict { Judge }
 
 // Chooses the mix of carp that yields most, for the pond that a JSON file describes.
 data Options {
@@ -39,15 +39,15 @@ fn parse_mix(text: Str, species_count: Size) -> List<Int> {
 
 fn judge(pond: Pond, mix_text: Str) -> Answer {
   mix = parse_mix(mix_text, pond.carp.size)
-  found = outcome.of(Web(pond), mix)
+  found = Judge(pond).verdict(mix)
   exit: Exit = if found.is_allowed() { :allowed } else { :rejected }
   Answer { text: report.trial(pond, found), exit }
 }
 
 fn choose(pond: Pond) -> Answer {
-  best = stocking.plan(pond) else return Answer {
-    text: report.no_plan(pond, outcome.of_no_fish(Web(pond))),
-    exit: :rejected,
+  best = stocking.plan(pond) else {
+    no_fish = Judge(pond).verdict(List.filled(pond.carp.size, 0))
+    return Answer { text: report.no_plan(pond, no_fish), exit: :rejected }
   }
 
   Answer { text: report.plan(pond, best), exit: if best.has_fish() { :allowed } else { :rejected } }

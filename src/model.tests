@@ -6,6 +6,7 @@ import ./fraction { Fraction }
 import ./outcome { Outcome, Resource }
 import ./pond { Biomass, Carp, Detritus, Feed, Feeding, Figure, Oxygen, Pond, Wild }
 import ./stocking
+import ./verdict { Judge }
 
 const plain_count = 200
 const pond_count = plain_count + 200
@@ -120,7 +121,7 @@ fn made_up_pond(seed: Int) -> Pond {
 fn float(number: Figure) -> F64 { F64(number.units) / 1e6 }
 
 // `foods` has what's supplied and what's eaten.
-data Verdict {
+data Estimate {
   shortages: List<Resource>,
   foods: Map<Text, (F64, F64)>,
   wild_kg: List<F64>,
@@ -139,7 +140,7 @@ fn eat(diet: Feeding, growth: F64, edit eaten: Map<Text, F64>) -> F64 {
 }
 
 // `losses` has the positions of the species that have had early losses.
-fn model(p: Pond, mix: [Int], losses: [Int] = []) -> Verdict {
+fn model(p: Pond, mix: [Int], losses: [Int] = []) -> Estimate {
   area = float(p.area_m2)
   var sold_out = List<Resource>(), harvest_kg = 0.0, mg_h = area * float(p.oxygen.mud_mg_m2_h)
   var by_carp = Map<Text, F64>(), carp_waste = 0.0
@@ -204,7 +205,7 @@ fn model(p: Pond, mix: [Int], losses: [Int] = []) -> Verdict {
   }
 
   if dawn_mg_l < float(p.oxygen.dawn_limit_mg_l) { shortages.push(:oxygen) }
-  Verdict { shortages: shortages + sold_out, foods, wild_kg: biomass, harvest_kg, dawn_mg_l }
+  Estimate { shortages: shortages + sold_out, foods, wild_kg: biomass, harvest_kg, dawn_mg_l }
 }
 
 fn every_choice_of_losses(p: Pond) -> List<List<Int>> {
@@ -272,35 +273,35 @@ test "the plan is the model's best mix, and has the model's oxygen" {
     .first_where(((mix, _)) => model_shortages(p, mix).is_empty())
     .map(((_, alive)) => alive.harvest_kg)
   plan = stocking.plan(p)
-  expect plan.map(found => model(p, found.outcome.mix).harvest_kg) == best_kg
+  expect plan.map(found => model(p, found.verdict.alive.mix).harvest_kg) == best_kg
   if plan is some(found) {
     for losses in every_choice_of_losses(p) {
-      expect model(p, found.outcome.mix, losses).shortages.is_empty()
+      expect model(p, found.verdict.alive.mix, losses).shortages.is_empty()
     }
 
-    verdict = model(p, found.outcome.mix)
-    expect is_close(found.outcome.night.dawn_mg_l(p), verdict.dawn_mg_l)
+    estimate = model(p, found.verdict.alive.mix)
+    expect is_close(found.verdict.alive.night.dawn_mg_l(p), estimate.dawn_mg_l)
   }
 }
 
 test "what holds the plan back is what holds the model back" {
   p = made_up_pond(each(0..pond_count))
   plan = stocking.plan(p) else return
-  expect plan.obstacles == model_obstacles(p, plan.outcome.mix)
-  expect plan.limiting().sorted() == model_limiting(p, plan.outcome.mix)
+  expect plan.obstacles == model_obstacles(p, plan.verdict.alive.mix)
+  expect plan.limiting().sorted() == model_limiting(p, plan.verdict.alive.mix)
 }
 
-fn expect_figures(p: Pond, found: Outcome, verdict: Verdict) {
-  expect found.is_allowed() == verdict.shortages.is_empty()
-  expect found.shortages().map(budget => budget.resource) == verdict.shortages
-  expect is_close(found.night.dawn_mg_l(p), verdict.dawn_mg_l)
-  expect found.balance.foods.map(food => food.name) == verdict.foods.keys()
+fn expect_figures(p: Pond, found: Outcome, estimate: Estimate) {
+  short = found.budgets.filter(budget => budget.is_exceeded())
+  expect short.map(budget => budget.resource) == estimate.shortages
+  expect is_close(found.night.dawn_mg_l(p), estimate.dawn_mg_l)
+  expect found.balance.foods.map(food => food.name) == estimate.foods.keys()
   for food in found.balance.foods {
-    (supplied, eaten) = verdict.foods.get(food.name) else panic("the names are the same")
+    (supplied, eaten) = estimate.foods.get(food.name) else panic("the names are the same")
     expect is_close(food.supplied, supplied) and is_close(food.eaten, eaten)
   }
 
-  for group, kg in verdict.wild_kg { expect is_close(found.balance.groups[group].biomass_kg, kg) }
+  for group, kg in estimate.wild_kg { expect is_close(found.balance.groups[group].biomass_kg, kg) }
 }
 
 test "a mix has the model's shortages and figures, with and without early losses" {
@@ -313,9 +314,19 @@ test "a mix has the model's shortages and figures, with and without early losses
   }
 }
 
+test "a mix is rejected just when the model rejects it with some choice of early losses" {
+  p = made_up_pond(each(0..pond_count))
+  (judge, mixes) = (Judge(p), every_mix(p))
+  for at in 0..mixes.size by 7 {
+    (found, short) = (judge.verdict(mixes[at]), model_shortages(p, mixes[at]))
+    expect found.is_allowed() == short.is_empty()
+    expect found.shortages().map(case => case.budget.resource) == short
+  }
+}
+
 test "the books balance, and the harvest is no more than what comes into the pond" {
   p = made_up_pond(each(0..pond_count))
-  balance = stocking.plan(p)?.outcome.balance else return
+  balance = stocking.plan(p)?.verdict.alive.balance else return
   for group in balance.groups {
     expect group.produces == group.eaten.plus(group.harvested).plus(group.dies)
     expect group.dies.sign() >= 0 and group.biomass_kg.sign() >= 0

@@ -30,8 +30,6 @@ pub data Budget { resource: Resource, used: Fraction, available: Fraction }
 // What would come of stocking a mix. Every mix in a pond has the same resources in the same order.
 pub data Outcome { mix: List<Int>, balance: Balance, night: Night, budgets: List<Budget> }
 
-pub fn of_no_fish(web: Web) -> Outcome { of(web, List.filled(web.pond.carp.size, 0)) }
-
 pub fn of(
   web: Web,
   mix: [Int],
@@ -121,15 +119,7 @@ pub fn Budget.spare(self) -> Fraction {
 // Using exactly what's available is allowed.
 pub fn Budget.is_exceeded(self) -> Bool { @used.exceeds(@available) }
 
-pub fn Outcome.shortages(self) -> List<Budget> { @budgets.filter(budget => budget.is_exceeded()) }
-
-pub fn Outcome.is_allowed(self) -> Bool {
-  claim result == are_kept(@budgets)
-
-  not @budgets.any(budget => budget.is_exceeded())
-}
-
-spec fn Budget.is_kept(self) -> Bool { not is_more(@used, @available) }
+pub spec fn Budget.is_kept(self) -> Bool { not is_more(@used, @available) }
 
 pub spec fn are_kept(budgets: [Budget]) -> Bool {
   every budget in budgets { budget.is_kept() }

@@ -1,9 +1,10 @@
 import ./samples { small }
+import ./verdict { Judge }
 
 fn short_of(pond: Pond, mix: [Int]) -> List<Resource> {
-  found = of(Web(pond), mix)
+  found = Judge(pond).verdict(mix)
   expect found.is_allowed() == found.shortages().is_empty()
-  found.shortages().map(budget => budget.resource)
+  found.shortages().map(case => case.budget.resource)
 }
 
 test "a food may be eaten as fast as it's supplied, and no faster" {

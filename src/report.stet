@@ -2,26 +2,30 @@
 import unicode { Align }
 import ./food_web { Balance }
 import ./fraction { Fraction, whole }
-import ./outcome { Budget, Outcome }
+import ./outcome { Outcome }
+import ./oxygen { Night }
 import ./pond { Amount, Pond }
 import ./stocking { Plan }
+import ./verdict { Case, Verdict }
 
 pub fn plan(pond: Pond, best: Plan) -> Text {
   if not best.has_fish() {
     return "Not one batch can be stocked.\n{obstacles(pond, best)}"
   }
 
-  "{order(pond, best.outcome.mix)}{obstacles(pond, best)}\n{details(pond, best.outcome)}"
+  "{order(pond, best.verdict.alive.mix)}{obstacles(pond, best)}\n{details(pond, best.verdict.alive)}"
 }
 
-pub fn no_plan(pond: Pond, no_fish: Outcome) -> Text {
+pub fn no_plan(pond: Pond, no_fish: Verdict) -> Text {
   "No mix is allowed. Even with no fish in the pond:\n{shortages(pond, no_fish)}"
 }
 
 // Describes a mix that the adviser asked about.
-pub fn trial(pond: Pond, outcome: Outcome) -> Text {
-  if not outcome.is_allowed() { return "This mix is rejected.\n{shortages(pond, outcome)}" }
-  ["This mix is allowed.\n", order(pond, outcome.mix), details(pond, outcome)].join("\n")
+pub fn trial(pond: Pond, verdict: Verdict) -> Text {
+  if not verdict.is_allowed() { return "This mix is rejected.\n{shortages(pond, verdict)}" }
+  ["This mix is allowed.\n", order(pond, verdict.alive.mix), details(pond, verdict.alive)].join(
+    "\n"
+  )
 }
 
 fn order(pond: Pond, mix: [Int]) -> Text {
@@ -92,27 +96,38 @@ fn night(pond: Pond, outcome: Outcome) -> Text {
     row("used by the mud", [causes.mud]),
     row("used by rotting detritus", [causes.rotting]),
     row("the aerator can add", [causes.aerator]),
-    ["at dawn", dawn(pond, outcome)],
+    ["at dawn", dawn(pond, causes)],
     ["the farmer's limit", level(pond.oxygen.dawn_limit_mg_l)],
   ])
 }
 
-fn shortages(pond: Pond, outcome: Outcome) -> Text {
-  outcome.shortages().map(budget => "- {shortage(pond, outcome, budget)}\n").join("")
+fn shortages(pond: Pond, verdict: Verdict) -> Text {
+  var lines = ""
+  for case in verdict.shortages() {
+    cause = if case.losses.is_empty() { "" } else { ", with {losses(pond, case)}" }
+    lines.add("- {shortage(pond, case)}{cause}\n")
+  }
+
+  lines
+}
+
+fn losses(pond: Pond, case: Case) -> Text {
+  "early losses of {case.losses.map(species => pond.carp[species].name).join(", ")}"
 }
 
 // The figures are rounded apart, so that a slight shortage still shows.
-fn shortage(pond: Pond, outcome: Outcome, budget: Budget) -> Text {
+fn shortage(pond: Pond, case: Case) -> Text {
+  budget = case.budget
   match budget.resource {
     :food(name) => {
       eaten = budget.used.to_fixed(2, :ceiling)
       supplied = budget.available.to_fixed(2, :floor)
       "{name}: {eaten} kg a day would be eaten, but {supplied} is supplied"
     }
-    :oxygen if outcome.night.dawn_mg_l(pond).sign() < 0 => "oxygen: it would run out before dawn"
+    :oxygen if case.night.dawn_mg_l(pond).sign() < 0 => "oxygen: it would run out before dawn"
     :oxygen => {
       limit = level(pond.oxygen.dawn_limit_mg_l)
-      "oxygen: {dawn(pond, outcome)} mg/L would be left at dawn, but the limit is {limit}"
+      "oxygen: {dawn(pond, case.night)} mg/L would be left at dawn, but the limit is {limit}"
     }
     :hatchery(species) =>
       "{species}: that's {count(budget.used)} fish, but the hatchery has {count(budget.available)}"
@@ -121,8 +136,8 @@ fn shortage(pond: Pond, outcome: Outcome, budget: Budget) -> Text {
 
 // It's rounded down, so that the pond never looks safer than it is. It has as many places as the
 // limit, so that rounding doesn't take it below that.
-fn dawn(pond: Pond, outcome: Outcome) -> Text {
-  outcome.night.dawn_mg_l(pond).to_fixed(places(pond.oxygen.dawn_limit_mg_l), :floor)
+fn dawn(pond: Pond, causes: Night) -> Text {
+  causes.dawn_mg_l(pond).to_fixed(places(pond.oxygen.dawn_limit_mg_l), :floor)
 }
 
 // Writes one of the adviser's own figures.

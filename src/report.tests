@@ -1,7 +1,6 @@
-import ./food_web { Web }
-import ./outcome
 import ./pond { Figure }
 import ./samples { small }
+import ./verdict { Judge }
 
 type Millionths = Int where 0 <= it < 1_000_000
 
@@ -21,7 +20,7 @@ test "the printed dawn is under the limit just when the mix is rejected" (extra:
     (`"dusk_mg_l": 8`, "\"dusk_mg_l\": {dusk}"),
     (`_limit_mg_l": 3`, "_limit_mg_l\": {limit}"),
   ])
-  text = trial(p, outcome.of(Web(p), [2, 4]))
+  text = trial(p, Judge(p).verdict([2, 4]))
 
   is_allowed = text.starts_with("This mix is allowed.")
   shown = figure_after(text, if is_allowed { "\nat dawn" } else { "- oxygen:" })

@@ -5,27 +5,27 @@ fn planned(changes: [(Str, Str)]) -> Plan { plan(small(changes)) else panic("a m
 
 test "each species is stocked as far as its food goes" {
   best = planned([])
-  expect best.outcome.mix == [4, 10]
+  expect best.verdict.alive.mix == [4, 10]
   expect best.obstacles == [[:food("grass")], [:food("fleas")]]
   expect best.limiting() == ["grass", "fleas"]
 }
 
 test "the hatchery limits a pond that has room to spare" {
   best = planned([(`"hatchery_fish": 1000`, `"hatchery_fish": 299`), ("620", "49")])
-  expect best.outcome.mix == [2, 0]
+  expect best.verdict.alive.mix == [2, 0]
   expect best.limiting() == ["the hatchery"]
 }
 
 test "a food that's eaten only by another food can be the limit" {
   best = planned([(`"edible_percent": 80`, `"edible_percent": 30`)])
-  expect best.outcome.mix == [4, 5] and best.obstacles[1] == [:food("algae")]
+  expect best.verdict.alive.mix == [4, 5] and best.obstacles[1] == [:food("algae")]
 }
 
 test "fish that eat rotting matter can save a pond that fails without them" {
   pond =
     small([(`"fleas": 100`, `"detritus": 100`), ("2400", "320000"), (`_kg_h": 400`, `_kg_h": 40`)])
-  expect not outcome.of_no_fish(Web(pond)).is_allowed()
-  expect plan(pond)?.outcome.mix == [0, 12]
+  expect not Judge(pond).verdict([0, 0]).is_allowed()
+  expect plan(pond)?.verdict.alive.mix == [0, 12]
 }
 
 test "a pond may take the whole of the largest hatchery" {
@@ -37,7 +37,7 @@ test "a pond may take the whole of the largest hatchery" {
     ("620", "{max_count}"),
   ])
 
-  expect best.outcome.mix == [4, max_count] and best.obstacles[1] == [:hatchery("bighead")]
+  expect best.verdict.alive.mix == [4, max_count] and best.obstacles[1] == [:hatchery("bighead")]
 }
 
 const village: [u8] = embed "../examples/village-pond.json"
@@ -54,9 +54,9 @@ test "a species that's far too big for the pond changes nothing" {
   lake.carp[2].hatchery_fish = 600_000
   lake.carp[3].growth_g_day = 9_000_000_000_000
   lake.carp[4].hatchery_fish = 100_000
-  with_giants = plan(lake)?.outcome.mix
+  with_giants = plan(lake)?.verdict.alive.mix
   lake.carp[3].hatchery_fish = 0
-  expect with_giants is not none and with_giants == plan(lake)?.outcome.mix
+  expect with_giants is not none and with_giants == plan(lake)?.verdict.alive.mix
 }
 
 // Makes a lot that eats as one of the village's species does.
@@ -98,7 +98,7 @@ test "a village pond whose lots all yield the same for their oxygen gets a plan"
     lot(3, 1, 5000, 40.53, 6.93),
     lot(0, 50, 5000, 443.026197, 3.070945),
   ].map(carp => Carp { ..carp, survival_percent: 90, oxygen_mg_kg_h: 250 })
-  mix = plan(p)?.outcome.mix else panic("a mix is allowed")
+  mix = plan(p)?.verdict.alive.mix else panic("a mix is allowed")
   harvests = List.filled_by(
     mix.size,
     at => food_web.batch_harvest_kg(p, p.carp[at]).times(fraction.whole(mix[at])),

@@ -133,6 +133,40 @@ proof fn reads_off(answer: [Fraction], rows: [Row], given: [Row]) {
   }
 }
 
+// Solves the first `count` of these reduced rows, over a bottom that's a multiple of `factor`.
+spec fn solution(rows: [Row], count: Int, factor: Int) -> Ratios {
+  opaque
+
+  require factor > 0, 0 <= count <= rows.size, every at in 0..count { rows[at].factor(at) > 0 }
+  claim result.tops.size == count and result.bottom > 0 and result.bottom % factor == 0
+  claim every at in 0..count {
+    rows[at].factor(at) * result.tops[at] == rows[at].total * result.bottom
+  }
+
+  if count == 0 { return Ratios { tops: [], bottom: factor } }
+  (rest, last) = (solution(rows, count - 1, factor), rows[count - 1])
+  Ratios {
+    tops: rest.tops.map(top => top * last.factor(count - 1)) + [last.total * rest.bottom],
+    bottom: rest.bottom * last.factor(count - 1),
+  }
+}
+
+pub proof fn has_a_solution(solver: Solver, given: [Row], factor: Int) {
+  require solver.is_for(given), factor > 0
+  claim any unknowns: Ratios { solves(unknowns, given) and unknowns.bottom % factor == 0 }
+
+  rows = after_steps(given, given.size)
+  prove is_reduced(rows, given, rows.size)
+  unknowns = solution(rows, rows.size, factor)
+  prove every at in 0..rows.size {
+    rows[at].left_side(unknowns.tops) == rows[at].total * unknowns.bottom
+  } by {
+    one_factor(rows[at], at, unknowns.tops)
+  }
+
+  prove solves(unknowns, rows)
+}
+
 // This multiple of the pivot cancels the row's unknown.
 spec fn cancels(multiple: Fraction, row: Row, pivot: Row, at: Int) -> Bool {
   multiple.is_ratio(row.factor(at) * pivot.bottom, row.bottom * pivot.factor(at))

@@ -184,6 +184,28 @@ proof fn rows_say_steady(pond: Pond, state: State) {
   }
 }
 
+// A web has a steady balance with any mix and any early losses.
+pub proof fn always_settles(web: Web, mix: [Int], losses: [Int]) {
+  pond = web.pond
+
+  require mix.size == pond.carp.size, every batches in mix { batches >= 0 }
+
+  claim rules.settles(pond, mix, losses)
+
+  stocked = alone(mix, losses)
+  rows = rows_of(pond, stocked.mix, stocked.losses)
+  equations.has_a_solution(web.solver, rows, rules.biomass_kg)
+  prove every unknowns: Ratios {
+    if equations.solves(unknowns, rows) and unknowns.bottom % rules.biomass_kg == 0 {
+      rules.settles(pond, mix, losses)
+    }
+  } by {
+    found = State { mix, losses, wild: unknowns.tops, parts: unknowns.bottom / rules.biomass_kg }
+    rows_say_steady(pond, found)
+    prove found.is_for(pond, mix, losses)
+  }
+}
+
 proof fn answer_is_steady(biomass: [Fraction], pond: Pond, mix: [Int], losses: [Int]) {
   require mix.size == pond.carp.size, every batches in mix { batches >= 0 }
   require equations.is_answer(biomass, rows_of(pond, mix, losses))

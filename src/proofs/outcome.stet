@@ -57,7 +57,7 @@ proof fn oxygen_shows(budget: Budget, pond: Pond, state: State) {
   claim budget.shows(pond, state, limit_count(pond) - 1)
 }
 
-proof fn kept_if_spare(budget: Budget, pond: Pond, state: State, at: Int) {
+pub proof fn kept_if_spare(budget: Budget, pond: Pond, state: State, at: Int) {
   require budget.shows(pond, state, at)
   claim budget.is_kept() == (spare_at(pond, state, at) >= 0)
 }

@@ -1,0 +1,224 @@
+// Decides whether a mix is allowed, whichever species have early losses.
+//
+// Each batch changes every budget by a fixed amount: one if its fish are all alive, and another
+// after early losses. So each budget has a worst case, in which every species has the worse of its
+// two, and no other choice of losses has to be tried.
+part proofs/verdict
+
+import big { Integer }
+import ./food_web { Web }
+import ./fraction { Fraction, Unit }
+import ./limits { Limit, keeps_to, sum_of }
+import ./outcome { Budget, Outcome, limit_count, scale_at, spare_at }
+import ./oxygen { Night }
+import ./pond { Pond }
+import ./proofs/blends { Blend }
+import ./rules { State }
+
+// `losses` has the species whose early losses leave less of a budget to spare. A mix keeps to
+// `limit` just when the budget holds even then.
+pub data Risk { limit: Limit, losses: List<Int> }
+
+// It has a risk for each food and for oxygen, in the order of their budgets.
+pub type Judge { pub readonly web: Web, pub readonly risks: List<Risk> }
+  claim are_risks(@risks, @web.pond)
+
+// One budget and the pond's night, with early losses in these species.
+pub data Case { budget: Budget, night: Night, losses: List<Int> }
+
+// `alive` is the outcome with every fish alive, and `cases` has the one that decides each budget.
+pub data Verdict { alive: Outcome, cases: List<Case> }
+
+pub fn Judge.new(pond: Pond) -> Judge {
+  claim if succeeds { identical(result.web.pond, pond) }
+  claim if fails { rules.has_a_runaway(pond) }
+
+  web = Web(pond)
+  empty = spares(web, -1, [])
+  alive = List.filled_by(pond.carp.size, species => spares(web, species, []))
+  lost = List.filled_by(pond.carp.size, species => spares(web, species, [species]))
+  risks = List.filled_by(
+    empty.size,
+    at => risk(empty[at], alive.map(each => each[at]), lost.map(each => each[at])),
+  )
+  prove every at in 0..risks.size { is_risk_of(risks[at], pond, at) } by {
+    risk_is_the_rule(risks[at], empty, alive, lost, web, at)
+  }
+
+  Judge { web, risks }
+}
+
+// What's to spare of each food and of oxygen, with one batch of this species, or no fish if
+// it's -1.
+fn spares(web: Web, species: Int, losses: [Int]) -> List<Fraction> {
+  claim are_spares(result, web.pond, species, losses)
+  claim result.size == limit_count(web.pond)
+
+  mix = List.filled_by(web.pond.carp.size, at => if at == species { 1 } else { 0 })
+  prove mix == one_batch(web.pond, species)
+  budgets = outcome.of(web, mix, losses, :may_be_negative).budgets
+  budgets[..budgets.size - mix.size].map(budget => budget.spare())
+}
+
+// `alive` and `lost` have what's to spare with a batch of each species, before and after its
+// losses.
+fn risk(empty: Fraction, alive: [Fraction], lost: [Fraction]) -> Risk {
+  require alive.size == lost.size
+  claim any unit: Unit { is_the_worse(result, empty, alive, lost, unit) }
+
+  var losses = List<Int>(), worst = List<Fraction>()
+  for species in 0..alive.size {
+    invariant worst.size == species
+    invariant every each in losses { 0 <= each < species }
+    invariant every each in 0..species {
+      losses.has(each) == fraction.is_more(alive[each], lost[each])
+        and worst[each] == if losses.has(each) { lost[each] } else { alive[each] }
+    }
+
+    is_worse = alive[species].exceeds(lost[species])
+    if is_worse { losses.push(species) }
+    worst.push(if is_worse { lost[species] } else { alive[species] })
+  }
+
+  found = Risk { limit: limit(empty, worst), losses }
+  prove every unit: Unit {
+    if is_in_units(found.limit, empty, worst, unit) {
+      is_the_worse(found, empty, alive, lost, unit)
+    }
+  }
+
+  found
+}
+
+// Makes the limit on one budget, from what's to spare in the empty pond and with each single batch.
+fn limit(empty: Fraction, singles: [Fraction]) -> Limit {
+  claim any unit: Unit { is_in_units(result, empty, singles, unit) }
+
+  amounts = singles.map(single => empty.minus(single)) + [empty]
+  var numbers = fraction.in_proportion(amounts)
+  spec all_numbers = numbers
+  room = numbers.pop() else panic("the room was added last")
+  found = Limit { uses: numbers, room }
+  prove every unit: Unit {
+    if fraction.are_multiples(amounts, all_numbers, unit) {
+      is_in_units(found, empty, singles, unit)
+    }
+  } by {
+    prove every species in 0..singles.size {
+      singles[species].is_ratio(
+        (found.room.value() - found.uses[species].value()) * unit.top,
+        unit.bottom,
+      )
+    } by {
+      fraction.what_was_subtracted(
+        amounts[species],
+        empty,
+        singles[species],
+        found.room.value() * unit.top,
+        found.uses[species].value() * unit.top,
+        unit.bottom,
+      )
+    }
+  }
+
+  found
+}
+
+pub fn Judge.verdict(self, mix: [Int]) -> Verdict {
+  claim result.alive.mix == mix
+  claim if every batches in mix { batches >= 0 } {
+    are_kept(result.cases) == rules.is_safe(@web.pond, mix)
+  }
+
+  claim every state: State {
+    if state.is_for(@web.pond, mix, []) {
+      result.alive.balance.shows(@web.pond, state, :at_least_zero)
+    }
+  }
+
+  pond = @web.pond
+  alive = outcome.of(@web, mix)
+  wild = alive.budgets[pond.feeds.size..pond.feeds.size + pond.wild.size]
+  is_wild_short = wild.any(budget => budget.is_exceeded())
+  cases = List.filled_by(alive.budgets.size, at => {
+    as_alive = Case { budget: alive.budgets[at], night: alive.night, losses: [] }
+    if is_wild_short or as_alive.budget.is_exceeded() or at >= @risks.size { return as_alive }
+    @worst_case(mix, at) else as_alive
+  })
+
+  prove every state: State {
+    if state.is_for(pond, mix, []) { are_kept(cases) == rules.is_safe(pond, mix) }
+  } by {
+    if outcome.are_kept(alive.budgets) {
+      prove not is_wild_short and rules.keeps_the_rules(pond, state)
+      outcome.spares_are_the_rules(pond, state)
+      prove every at in 0..@risks.size {
+        spare_at(pond, state, at) >= 0
+          and cases[at].budget.is_kept() == keeps_to(mix, @risks[at].limit)
+      }
+
+      prove every at in @risks.size..cases.size { cases[at].budget.is_kept() }
+      limits_are_the_rules(self, mix)
+    } else {
+      prove every at in 0..cases.size {
+        alive.budgets[at].is_kept() or not cases[at].budget.is_kept()
+      }
+
+      prove not are_kept(cases)
+    }
+  }
+
+  Verdict { alive, cases }
+}
+
+// Returns none if this budget is at its worst with every fish alive.
+fn Judge.worst_case(self, mix: [Int], at: Size) -> Case? {
+  require at < @risks.size
+  claim every state: State {
+    if state.is_for(@web.pond, mix, []) {
+      keeps_to(mix, @risks[at].limit)
+        == if result is some(case) {
+          case.budget.is_kept()
+        } else {
+          spare_at(@web.pond, state, at) >= 0
+        }
+    }
+  }
+
+  pond = @web.pond
+  risk = @risks[at]
+  losses = risk.losses.filter(species => mix[species] > 0)
+  prove every state: State {
+    if state.is_for(pond, mix, losses) {
+      keeps_to(mix, risk.limit) == (spare_at(pond, state, at) >= 0)
+    }
+  } by {
+    prove is_risk_of(risk, pond, at) and risk.is_met(pond, state)
+  }
+
+  if losses.is_empty() { return none }
+
+  // Detritus may run out in this case. Then none rots, and oxygen is no shorter than with every
+  // fish alive. So it's only found short where no leftover is negative, and its figure is the real
+  // one.
+  found = outcome.of(@web, mix, losses, :may_be_negative)
+  prove every state: State {
+    if state.is_for(pond, mix, losses) { found.budgets[at].is_kept() == keeps_to(mix, risk.limit) }
+  } by {
+    outcome.kept_if_spare(found.budgets[at], pond, state, at)
+  }
+
+  Case { budget: found.budgets[at], night: found.night, losses }
+}
+
+pub fn Verdict.shortages(self) -> List<Case> { @cases.filter(case => case.budget.is_exceeded()) }
+
+pub fn Verdict.is_allowed(self) -> Bool {
+  claim result == are_kept(@cases)
+
+  not @cases.any(case => case.budget.is_exceeded())
+}
+
+pub spec fn are_kept(cases: [Case]) -> Bool {
+  every case in cases { case.budget.is_kept() }
+}
