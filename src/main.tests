@@ -48,6 +48,8 @@ test "an allowed mix is reported in full" with scenarios {
     at dawn                   5.97
     the farmer's limit        3.00
 
+    With early losses of grass carp: 54.02 kg a day of detritus is spare.
+
     """
   with_tool(() => {
     expect run_command("pond.json --try 2,4") == CommandResult { stdout: expected }
@@ -77,6 +79,8 @@ test "the aerator is reported, and dawn is rounded down" with scenarios {
     the aerator can add       1.01
     at dawn                   6.97
     the farmer's limit        3.00
+
+    With early losses of grass carp: 54.02 kg a day of detritus is spare.
 
     """
   with_tool(() => {
@@ -236,6 +240,8 @@ test "an allowed mix isn't shown to leave less than the limit" with scenarios {
     at dawn                   5.972
     the farmer's limit        5.971
 
+    With early losses of grass carp: 54.02 kg a day of detritus is spare.
+
     """
   with_tool(() => {
     found = run_changed([(`_limit_mg_l": 3`, `_limit_mg_l": 5.971`)], "--try 2,4")
@@ -329,16 +335,186 @@ fn rejection(lines: [Str]) -> CommandResult {
   }
 }
 
-test "a mix that early losses would leave short isn't bought or allowed" with scenarios {
+test "a mix that early losses would leave short isn't bought" with scenarios {
   expected = """
     Young fish to buy  batches  fish  kg now  kg at harvest
     grass carp              16   800   200.0          800.0
     mud carp                16  1600    80.0          320.0
+    total                   32  2400   280.0         1120.0
+
+    Expected harvest: 1120.0 kg after 200 days
+    Limiting resources: grass, detritus
+
+    One more batch of  is ruled out by
+    grass carp         grass
+    mud carp           detritus
+
+    Food, kg a day  supplied   eaten  spare
+    grass             100.00  100.00   0.00
+    detritus           38.56   32.00   6.56
+
+    Balance, kg a day  produces  eaten  harvested  dies  droppings  biomass, kg
+    grass carp             4.00   0.00       3.20  0.80      60.00       1000.0
+    mud carp               1.60   0.00       1.28  0.32      16.00        400.0
+    Of the dead matter and droppings, 38.56 kg a day is recycled as detritus.
+
+    Oxygen on the last night  mg/L
+    at dusk                   9.00
+    used by living groups     1.65
+    used by the mud           0.50
+    used by rotting detritus  0.05
+    the aerator can add       0.00
+    at dawn                   6.79
+    the farmer's limit        4.00
+
+    With early losses of grass carp: 0.16 kg a day of detritus is spare.
+
     """
   with_tool(() => {
-    expect run_scavenged([], "").stdout.first_bytes(expected.size) == expected
+    expect run_scavenged([], "") == CommandResult { stdout: expected }
+  })
+}
+
+test "a shortage names early losses only if it takes them to bring it" with scenarios {
+  with_tool(() => {
     expect run_scavenged([], "--try 16,20") == rejection([
       "detritus: 40.00 kg a day would be eaten, but 34.20 is supplied, with early losses of grass carp",
     ])
+    expect run_scavenged([], "--try 17,20") == rejection([
+      "grass: 106.25 kg a day would be eaten, but 100.00 is supplied",
+      "detritus: 40.00 kg a day would be eaten, but 35.70 is supplied, with early losses of grass carp",
+    ])
+    expect run_scavenged([], "--try 16,21")
+      == rejection(["detritus: 42.00 kg a day would be eaten, but 41.11 is supplied"])
+  })
+}
+
+// The weed grows 0.5 kg a day, and is a hundredth of the grass carp's food.
+test "early losses aren't looked at while a wild group is short" with scenarios {
+  weed = `"wild": [{"name": "weed", "biomass_g_m2": {"measured": 5}, "growth_percent_day": 10, `
+    + `"edible_percent": 100, "oxygen_mg_kg_h": 0}], "carp": [`
+  with_tool(() => {
+    expect run_scavenged(
+      [(`"carp": [`, weed), (`"grass": 100`, `"grass": 99, "weed": 1`)],
+      "--try 16,20",
+    ) == rejection(["weed: 1.00 kg a day would be eaten, but 0.50 is supplied"])
+  })
+}
+
+test "early losses may leave exactly enough, and no less" with scenarios {
+  expected = """
+    This mix is allowed.
+
+    Young fish to buy  batches  fish  kg now  kg at harvest
+    grass carp              16   800   200.0          800.0
+    mud carp                17  1700    85.0          340.0
+    total                   33  2500   285.0         1140.0
+
+    Expected harvest: 1140.0 kg after 200 days
+
+    Food, kg a day  supplied   eaten  spare
+    grass             100.00  100.00   0.00
+    detritus           40.40   34.00   6.40
+
+    Balance, kg a day  produces  eaten  harvested  dies  droppings  biomass, kg
+    grass carp             4.00   0.00       3.20  0.80      60.00       1000.0
+    mud carp               1.70   0.00       1.36  0.34      17.00        425.0
+    Of the dead matter and droppings, 39.07 kg a day is recycled as detritus.
+
+    Oxygen on the last night  mg/L
+    at dusk                   9.00
+    used by living groups     1.68
+    used by the mud           0.50
+    used by rotting detritus  0.05
+    the aerator can add       0.00
+    at dawn                   6.77
+    the farmer's limit        4.00
+
+    With early losses of grass carp: 0.00 kg a day of detritus is spare.
+
+    """
+  with_tool(() => {
+    expect run_scavenged([(`kg_day": 0`, `kg_day": 1.33`)], "--try 16,17")
+      == CommandResult { stdout: expected }
+    expect run_scavenged([(`kg_day": 0`, `kg_day": 1.329999`)], "--try 16,17").exit_code == 1
+  })
+}
+
+// The mud carp also keep the manure from rotting.
+const manured: List<(Str, Str)> = [(`kg_day": 0`, `kg_day": 20`), ("40000", "400000")]
+
+test "detritus and oxygen each have their own worst case" with scenarios {
+  changes = manured + [(`_limit_mg_l": 4`, `_limit_mg_l": 5.8`)]
+  expected = """
+    Young fish to buy  batches  fish  kg now  kg at harvest
+    grass carp              13   650   162.5          650.0
+    mud carp                26  2600   130.0          520.0
+    total                   39  3250   292.5         1170.0
+
+    Expected harvest: 1170.0 kg after 200 days
+    Limiting resources: oxygen, detritus
+
+    One more batch of  is ruled out by
+    grass carp         oxygen
+    mud carp           detritus
+
+    Food, kg a day  supplied  eaten  spare
+    grass             100.00  81.25  18.75
+    detritus           57.96  52.00   5.96
+
+    Balance, kg a day  produces  eaten  harvested  dies  droppings  biomass, kg
+    grass carp             3.25   0.00       2.60  0.65      48.75        812.5
+    mud carp               2.60   0.00       2.08  0.52      26.00        650.0
+    Of the dead matter and droppings, 37.96 kg a day is recycled as detritus.
+
+    Oxygen on the last night  mg/L
+    at dusk                   9.00
+    used by living groups     1.67
+    used by the mud           0.50
+    used by rotting detritus  0.50
+    the aerator can add       0.00
+    at dawn                   6.33
+    the farmer's limit        5.80
+
+    With early losses of grass carp: 0.76 kg a day of detritus is spare.
+    With early losses of mud carp: 5.83 mg/L is left at dawn.
+
+    """
+  with_tool(() => {
+    expect run_scavenged(changes, "") == CommandResult { stdout: expected }
+    expect run_scavenged(changes, "--try 8,10") == rejection([
+      "oxygen: 5.74 mg/L would be left at dawn, but the limit is 5.80, with early losses of mud carp",
+    ])
+  })
+}
+
+test "early losses can make the oxygen run out" with scenarios {
+  changes =
+    manured + [(`_limit_mg_l": 4`, `_limit_mg_l": 0`), (`"dusk_mg_l": 9`, `"dusk_mg_l": 3.2`)]
+  with_tool(() => {
+    expect run_scavenged(changes, "--try 8,10")
+      == rejection(["oxygen: it would run out before dawn, with early losses of mud carp"])
+  })
+}
+
+test "a worst case is only told if it's worse than with every fish alive" with scenarios {
+  aerator = (`"night_hours"`, `"aerator_g_h": 1000, "night_hours"`)
+  none_die = (`80, "oxygen_mg_kg_h": 250`, `100, "oxygen_mg_kg_h": 250`)
+  table_end = "\nthe farmer's limit        4.00\n"
+  with_tool(() => {
+    expect run_scavenged(manured, "--try 0,0").stdout.ends_with(table_end)
+    expect run_scavenged(manured + [aerator], "--try 0,10").stdout.ends_with(table_end)
+    expect run_scavenged([none_die], "").stdout.ends_with(table_end)
+    expect run_scavenged(manured, "--try 0,10").stdout
+      .ends_with("{table_end}\nWith early losses of mud carp: 7.63 mg/L is left at dawn.\n")
+  })
+}
+
+// Of the 69.92 kg that's spare, the grass carp's losses take 1.9 kg, and the bighead's 0.1.
+test "the species of a worst case are named in the file's order" with scenarios {
+  with_tool(() => {
+    expect run_changed([(`"fleas": 100`, `"grass": 100`)], "--try 2,4").stdout.ends_with(
+      "\n\nWith early losses of grass carp, bighead: 67.92 kg a day of detritus is spare.\n"
+    )
   })
 }

@@ -107,12 +107,16 @@ fn made_up_pond(seed: Int) -> Pond {
   var p = plain_pond(seed), rng = random.new(-seed)
   if seed < plain_count { return p }
 
-  p.wild = p.wild.map(group => Wild { ..group, biomass_g_m2: :at_most(figure(edit rng, 5, 50)) })
-  p.detritus.manure_kg_day = figure(edit rng, 0, 12)
-  p.oxygen.decay_mg_kg = figure(edit rng, 0, 2_000_000)
+  p.wild = p.wild.map(group => Wild { ..group, biomass_g_m2: :at_most(figure(edit rng, 20, 100)) })
+  p.feeds = p.feeds.map(feed => Feed { ..feed, kg_day: figure(edit rng, 10, 30) })
+  p.detritus.manure_kg_day = figure(edit rng, 0, 6)
+  p.oxygen.decay_mg_kg = figure(edit rng, 0, 4_000_000)
+  staple = p.feeds.first()?.name else "detritus"
   for at, edit carp in p.carp {
+    food = if at % 2 == 0 { "detritus" } else { staple }
     carp.survival_percent = figure(edit rng, 30, 90)
-    if at % 2 == 0 { carp.feeding = feeding(edit rng, ["detritus"], "detritus") }
+    carp.feeding =
+      feeding(edit rng, [food, food] + carp.feeding.diet_percent.keys().first_items(1), food)
   }
 
   p
@@ -321,7 +325,59 @@ test "a mix is rejected just when the model rejects it with some choice of early
     (found, short) = (judge.verdict(mixes[at]), model_shortages(p, mixes[at]))
     expect found.is_allowed() == short.is_empty()
     expect found.shortages().map(case => case.budget.resource) == short
+    for case in found.shortages() {
+      expect case.losses.is_empty() == model(p, mixes[at]).shortages.has(case.budget.resource)
+      told = model(p, mixes[at], case.losses)
+      if case.budget.resource is :oxygen {
+        expect is_close(case.night.dawn_mg_l(p), told.dawn_mg_l)
+      }
+
+      if case.budget.resource == :food("detritus") {
+        expect is_close(case.budget.spare(), told.spare_detritus())
+      }
+    }
   }
+}
+
+fn Estimate.spare_detritus(self) -> F64 {
+  (supplied, eaten) = @foods.get("detritus") else panic("every pond has detritus")
+  supplied - eaten
+}
+
+test "a plan's worst cases are the worst of all choices, and name just the species that matter" {
+  p = made_up_pond(each(0..pond_count))
+  found = stocking.plan(p)?.verdict else return
+  mix = found.alive.mix
+  (detritus, oxygen) =
+    (found.cases[found.alive.balance.foods.size - 1], found.cases[found.alive.balance.foods.size])
+  estimates = every_choice_of_losses(p).map(losses => model(p, mix, losses))
+  least_spare = estimates.map(each => each.spare_detritus()).min_by(kg => kg) else 0.0
+  least_dawn = estimates.map(each => each.dawn_mg_l).min_by(mg_l => mg_l) else 0.0
+  expect is_close(detritus.budget.spare(), least_spare)
+  expect is_close(oxygen.night.dawn_mg_l(p), least_dawn)
+
+  alive = model(p, mix)
+  for species in 0..mix.size {
+    lost = model(p, mix, [species])
+    expect detritus.losses.has(species) == (lost.spare_detritus() < alive.spare_detritus())
+    if alive.dawn_mg_l < float(p.oxygen.dusk_mg_l) {
+      expect oxygen.losses.has(species) == (lost.dawn_mg_l < alive.dawn_mg_l)
+    }
+  }
+}
+
+test "the made-up ponds have mixes that only early losses leave short, of detritus and of oxygen" {
+  var for_detritus = 0, for_oxygen = 0
+  for seed in plain_count..pond_count {
+    p = made_up_pond(seed)
+    short = every_mix(p)
+      .filter(mix => model(p, mix).shortages.is_empty())
+      .flat_map(mix => model_shortages(p, mix))
+    if short.has(:food("detritus")) { for_detritus += 1 }
+    if short.has(:oxygen) { for_oxygen += 1 }
+  }
+
+  expect for_detritus >= 20 and for_oxygen >= 5
 }
 
 test "the books balance, and the harvest is no more than what comes into the pond" {

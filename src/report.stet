@@ -13,7 +13,7 @@ pub fn plan(pond: Pond, best: Plan) -> Text {
     return "Not one batch can be stocked.\n{obstacles(pond, best)}"
   }
 
-  "{order(pond, best.verdict.alive.mix)}{obstacles(pond, best)}\n{details(pond, best.verdict.alive)}"
+  "{order(pond, best.verdict.alive.mix)}{obstacles(pond, best)}\n{details(pond, best.verdict)}"
 }
 
 pub fn no_plan(pond: Pond, no_fish: Verdict) -> Text {
@@ -23,9 +23,7 @@ pub fn no_plan(pond: Pond, no_fish: Verdict) -> Text {
 // Describes a mix that the adviser asked about.
 pub fn trial(pond: Pond, verdict: Verdict) -> Text {
   if not verdict.is_allowed() { return "This mix is rejected.\n{shortages(pond, verdict)}" }
-  ["This mix is allowed.\n", order(pond, verdict.alive.mix), details(pond, verdict.alive)].join(
-    "\n"
-  )
+  ["This mix is allowed.\n", order(pond, verdict.alive.mix), details(pond, verdict)].join("\n")
 }
 
 fn order(pond: Pond, mix: [Int]) -> Text {
@@ -60,8 +58,26 @@ fn obstacles(pond: Pond, best: Plan) -> Text {
   "{title}: {limiting.join(", ")}\n\n{unicode.format_table(rows, [])}"
 }
 
-fn details(pond: Pond, outcome: Outcome) -> Text {
-  [foods(outcome.balance), groups(outcome.balance), night(pond, outcome)].join("\n")
+fn details(pond: Pond, verdict: Verdict) -> Text {
+  alive = verdict.alive
+  var sections: List<Text> = [foods(alive.balance), groups(alive.balance), night(pond, alive)]
+  margins = verdict.cases.filter_map(case => margin(pond, alive, case))
+  if not margins.is_empty() { sections.push(margins.join("")) }
+  sections.join("\n")
+}
+
+// Says what's left in a worst case, if that's less than with every fish alive.
+fn margin(pond: Pond, alive: Outcome, case: Case) -> Text? {
+  if case.losses.is_empty() { return none }
+  left = match case.budget.resource {
+    :food(name) => "{case.budget.spare().to_fixed(2)} kg a day of {name} is spare"
+    // An aerator may keep both at the level of dusk.
+    :oxygen if alive.night.dawn_mg_l(pond).exceeds(case.night.dawn_mg_l(pond)) =>
+      "{dawn(pond, case.night)} mg/L is left at dawn"
+    :oxygen | :hatchery(_) => return none
+  }
+
+  "With {losses(pond, case)}: {left}.\n"
 }
 
 fn foods(balance: Balance) -> Text {

@@ -19,6 +19,7 @@ expect_line() {
 expect_exit 0 "$PROGRAM" "$example"
 expect_line out 'Expected harvest: 2352.3 kg after 240 days'
 expect_line out 'Limiting resource: oxygen'
+[ "$(grep '^With' out)" = 'With early losses of grass carp: 63.30 kg a day of detritus is spare.' ]
 
 # Chinese characters are two columns wide.
 sed 's/"grass carp"/"草鱼"/' "$example" > chinese.json
