@@ -68,6 +68,24 @@ def extreme_figures(rng):
     return pond
 
 
+# Half of the lots live on the droppings of the rest, or keep them from rotting, so early losses set
+# the limit. There are far too many choices of them to try each.
+def scavengers(rng):
+    scale = rng.choice([1, 10, 1000])
+    pond = scaled_village(rng, scale)
+    pond["wild"] = []
+    pond["oxygen"]["decay_mg_kg"] = rng.choice([40_000, 1_000_000])
+    pond["carp"] = some_carp(rng, 30)
+    for at, carp in enumerate(pond["carp"]):
+        carp.update(
+            hatchery_fish=rng.choice([200, 500, 1000]) * scale,
+            growth_g_day=round(rng.uniform(2, 7), 1),
+            survival_percent=rng.randint(50, 95),
+            feeding=dict(carp["feeding"], diet_percent={"detritus" if at % 2 else "grass": 100}),
+        )
+    return pond
+
+
 def expect_answer(kind, seed):
     pond = json.dumps(kind(random.Random(seed)))
     command = [os.environ["PROGRAM"], "-"]
@@ -79,5 +97,5 @@ def expect_answer(kind, seed):
 
 
 with ThreadPoolExecutor(2) as pool:
-    for kind, count in [(equal_rates, 150), (extreme_figures, 1000)]:
+    for kind, count in [(equal_rates, 150), (extreme_figures, 1000), (scavengers, 30)]:
         list(pool.map(expect_answer, itertools.repeat(kind), range(count * times)))
