@@ -1,8 +1,8 @@
 # Stocking a carp pond
 
 This command balances a pond's food web, and chooses the mix of carp with the largest harvest. It
-rejects any mix that eats a food faster than it's supplied, or leaves too little oxygen at dawn. It
-orders whole batches, and never more than the hatchery has.
+rejects any mix that eats a food faster than it's supplied, or leaves too little oxygen at dawn,
+whichever species lose fish early. It orders whole batches, and never more than the hatchery has.
 
     stet build -o tmp/carp-pond
     tmp/carp-pond examples/village-pond.json
@@ -20,9 +20,18 @@ Expected harvest: 2352.3 kg after 240 days
 Limiting resource: oxygen
 ```
 
+The limiting resource is the one that rules out another batch for the most species. More of it alone
+may not raise the harvest, since something else may stop those species too.
+
 The report goes on to what rules out one more batch of each species, each food's supply, each
-group's balance, and where the night's oxygen goes. To judge a mix of your own, give the batches of
-each species in the file's order:
+group's balance, and where the night's oxygen goes. Those tables are for every fish alive. If early
+losses would leave less detritus or oxygen, it ends with the worst case of each:
+
+```
+With early losses of grass carp: 63.30 kg a day of detritus is spare.
+```
+
+To judge a mix of your own, give the batches of each species in the file's order:
 
     tmp/carp-pond examples/village-pond.json --try 13,16,4,8,2
 
@@ -58,30 +67,35 @@ weights. A figure may have up to six decimal places.
 - An `at_most` group gets the least biomass that can feed its eaters, and eats and breathes for just
   that much. So give `measured` for a group that blooms whether or not it's eaten, as algae do.
 - Dawn oxygen is the level at dusk, less a night's use by living groups, mud and rotting detritus,
-  plus what the aerator replaces. It's for the last night, as if every fish that was bought had
-  lived to full size. Early losses can make a pond worse off than that, if other fish need those
-  fish's droppings, or if they clear rotting matter.
+  plus what the aerator replaces. It's for the last night, when the fish are at full size.
+- Each species is either all alive until the last day, or has had *early losses*. Then only its
+  survivors eat, breathe and leave droppings, none of those dies, and the wild groups settle to
+  suit. The harvest is the same either way. Losses can leave a pond worse off, if other fish need
+  those fish's droppings, or if they clear rotting matter. So a mix has to hold for every choice of
+  species with early losses.
 
 The balance and the limits are worked out in exact fractions. A village pond takes about a
-hundredth of a second, and 30 kinds of fish with 20 wild groups about a second. The search is
-exhaustive and has no time limit. 60 kinds can take 20 seconds, and it's slowest when many kinds
-yield just the same for their oxygen: 20 of those can take a few seconds, and 25 over 40 seconds.
+hundredth of a second. 30 kinds of fish with 20 wild groups take about half a second, or a tenth for
+`--try`. The search is exhaustive and has no time limit. 60 kinds can take 20 seconds, and it's
+slowest when many kinds yield just the same for their oxygen: 20 of those can take a few seconds,
+and 25 over 40 seconds.
 
 ## What's proved, and what isn't
 `src/rules.stet` states the rules in the pond's own figures, apart from the code that works them
 out. The proofs are about that model, and can't say that it suits a real pond.
 
 **Proved,** for any pond, on every run that gives an answer:
-- The pond has a steady balance with the chosen mix. In it no food is eaten faster than it's
-  supplied, and the last night doesn't take the oxygen below your limit.
+- Whichever species have early losses, the pond has a steady balance with the chosen mix. In it no
+  food is eaten faster than it's supplied, and the last night doesn't take the oxygen below your
+  limit.
 - The mix is in whole batches, and has no more of a species than the hatchery has.
-- No other mix that keeps those rules has a larger harvest. So a mix with no fish, or no mix at all,
-  is only chosen when nothing can be stocked.
-- With the chosen mix, what each group produces is eaten, is harvested or dies, and none of those is
-  negative. A day's harvested growth and rotting detritus weigh no more than the feed that's eaten,
-  the manure and the plants' growth.
+- No other mix that keeps those rules, for every choice of early losses, has a larger harvest. So a
+  mix with no fish, or no mix at all, is only chosen when nothing can be stocked.
+- With the chosen mix and every fish alive, what each group produces is eaten, is harvested or dies,
+  and none of those is negative. A day's harvested growth and rotting detritus weigh no more than
+  the feed that's eaten, the manure and the plants' growth.
 - A mix that's given to `--try` is judged to be allowed just when it keeps the rules about food,
-  oxygen and the hatchery.
+  oxygen and the hatchery, for every choice of early losses.
 - Figures that are each in range pass the file's checks just when they fit together: there's a
   species of carp, no name is already taken, each diet shares exactly 100 percent among known foods,
   no animal puts out more than it eats, and the dawn limit isn't above the level at dusk.
@@ -94,14 +108,16 @@ library's big integers on the word of its own proofs.
 
 **Checked on every run:** the search checks each mix that it takes and each region that it drops,
 and a fraction checks that its common factor leaves no remainder. The proofs rest on those checks,
-and if one failed, the program would stop. It also checks the chosen mix against a fresh balance.
+and if one failed, the program would stop. It also checks the chosen mix against fresh balances.
 
 **Only tested:**
 - decoding the file and the `--try` list, each figure's range, and the words that name a mistake
 - what rules out another batch, the limiting resource, and which shortages a rejected mix is told
+- the species and the figures that the report gives for a worst case
 - the printed report, with its names, biomass, dawn level, totals and rounding, and the exit code
 - that the program finishes, and that none of its checks fails
 
-The tests have ponds that were worked out by hand, and 200 made-up ponds of different shapes. On
-those a separate slow model tries every mix, and also finds what holds the best one back. Another
-1,150 ponds, of the kinds that are hardest for the search, each have to get an answer in time.
+The tests have ponds that were worked out by hand, and 400 made-up ponds of different shapes. On
+those a separate slow model tries every mix and every choice of early losses, and also finds what
+holds the best mix back. Another 1,180 ponds, of the kinds that are hardest for the search, each
+have to get an answer in time.
