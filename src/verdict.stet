@@ -198,9 +198,8 @@ fn Judge.worst_case(self, mix: [Int], at: Size) -> Case? {
 
   if losses.is_empty() { return none }
 
-  // Detritus may run out in this case. Then none rots, and oxygen is no shorter than with every
-  // fish alive. So it's only found short where no leftover is negative, and its figure is the real
-  // one.
+  // The risk was measured with leftovers that may be negative. Oxygen's figure is still the real
+  // one if it's short: with no detritus left to rot, it would be short with every fish alive too.
   found = outcome.of(@web, mix, losses, :may_be_negative)
   prove every state: State {
     if state.is_for(pond, mix, losses) { found.budgets[at].is_kept() == keeps_to(mix, risk.limit) }
