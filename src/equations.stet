@@ -37,7 +37,6 @@ pub fn Solver.new(take equations: List<Equation>) -> Solver {
   var steps = List<List<Fraction>>()
   for at in 0..equations.size {
     invariant equations.size == given.size and steps.size == at
-    invariant every equation in equations { equation.factors.size == given.size }
     invariant every system: System {
       if are_rows(given, system.rows) and only_take(system.rows) {
         are_rows(equations, after_steps(system.rows, at))

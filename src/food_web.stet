@@ -51,26 +51,13 @@ pub fn Web.new(pond: Pond) -> Web {
   claim if fails { rules.has_a_runaway(pond) }
 
   system = List.filled_by(pond.wild.size, at => equation(pond, at))
-  spec given = system
   solver = Solver(system) catch runaway {
     prove rules.has_a_runaway(pond) by {
-      no_fish = System { rows: rows_of(pond, [], []) }
       rows_only_take(pond, [], [])
-      prove equations.are_rows(given, no_fish.rows)
       no_gain_is_a_runaway(pond, [], [])
     }
 
     fail NoBalance { group: pond.wild[runaway.at].name }
-  }
-
-  prove every stocked: State {
-    if every batches in stocked.mix { batches >= 0 } {
-      solver.is_for(rows_of(pond, stocked.mix, stocked.losses))
-    }
-  } by {
-    wanted = System { rows: rows_of(pond, stocked.mix, stocked.losses) }
-    rows_only_take(pond, stocked.mix, stocked.losses)
-    prove equations.are_rows(given, wanted.rows)
   }
 
   Web { pond, solver }
@@ -104,22 +91,10 @@ pub fn balance(
       carp_eaters.are_carp(pond, state.mix, state.losses)
     }
   } by {
-    prove every at in 0..mix.size {
-      carp[at].shows(rules.carp_books(pond, alone(mix, losses), at), 1)
-    }
-
     carp_eat(carp_eaters, carp, pond, mix, losses)
   }
 
-  prove if every batches in mix { batches >= 0 } {
-    carp_eaters.are_carp(pond, alone(mix, losses).mix, alone(mix, losses).losses)
-  }
-
   biomass = wild_biomass(web, carp_eaters)
-  prove if every batches in mix { batches >= 0 } { is_the_biomass(biomass, pond, mix, losses) } by {
-    prove carp_eaters.are_carp(pond, alone(mix, losses).mix, alone(mix, losses).losses)
-  }
-
   eaters = (carp_eaters, wild_eaters(pond, biomass))
   prove every state: State {
     if state.is_for(pond, mix, losses) {
@@ -144,10 +119,6 @@ pub fn balance(
   } by {
     prove every at in 0..pond.wild.size {
       groups[at].shows(rules.wild_books(pond, state, at), state.parts)
-    }
-
-    prove every at in 0..mix.size {
-      groups[pond.wild.size + at].shows(rules.carp_books(pond, state, at), state.parts)
     }
   }
 
@@ -436,15 +407,12 @@ fn wild_biomass(web: Web, carp: Eaters) -> List<Fraction> {
 
   pond = web.pond
   totals = List.filled_by(pond.wild.size, at => equation_total(pond, pond.wild[at], carp))
-  spec given = totals
   biomass = web.solver.solve(totals)
   prove every stocked: State {
     if carp.are_carp(pond, stocked.mix, stocked.losses) {
       is_the_biomass(biomass, pond, stocked.mix, stocked.losses)
     }
   } by {
-    system = System { rows: rows_of(pond, stocked.mix, stocked.losses) }
-    prove web.solver.is_for(system.rows) and equations.are_totals(given, system.rows)
     answer_is_steady(biomass, pond, stocked.mix, stocked.losses)
   }
 

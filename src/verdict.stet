@@ -80,14 +80,7 @@ fn risk(empty: Fraction, alive: [Fraction], lost: [Fraction]) -> Risk {
     worst.push(if is_worse { lost[species] } else { alive[species] })
   }
 
-  found = Risk { limit: limit(empty, worst), losses }
-  prove every unit: Unit {
-    if is_in_units(found.limit, empty, worst, unit) {
-      is_the_worse(found, empty, alive, lost, unit)
-    }
-  }
-
-  found
+  Risk { limit: limit(empty, worst), losses }
 }
 
 // Makes the limit on one budget, from what's to spare in the empty pond and with each single batch.
@@ -146,25 +139,14 @@ pub fn Judge.verdict(self, mix: [Int]) -> Verdict {
     @worst_case(mix, at) else as_alive
   })
 
+  // If the mix holds with every fish alive, each case is kept just when its limit is.
   prove every state: State {
     if state.is_for(pond, mix, []) { are_kept(cases) == rules.is_safe(pond, mix) }
   } by {
     if outcome.are_kept(alive.budgets) {
       prove not is_wild_short and rules.keeps_the_rules(pond, state)
       outcome.spares_are_the_rules(pond, state)
-      prove every at in 0..@risks.size {
-        spare_at(pond, state, at) >= 0
-          and cases[at].budget.is_kept() == keeps_to(mix, @risks[at].limit)
-      }
-
-      prove every at in @risks.size..cases.size { cases[at].budget.is_kept() }
       limits_are_the_rules(self, mix)
-    } else {
-      prove every at in 0..cases.size {
-        alive.budgets[at].is_kept() or not cases[at].budget.is_kept()
-      }
-
-      prove not are_kept(cases)
     }
   }
 
@@ -203,8 +185,6 @@ fn Judge.worst_case(self, mix: [Int], at: Size) -> Case? {
   found = outcome.of(@web, mix, losses, :may_be_negative)
   prove every state: State {
     if state.is_for(pond, mix, losses) { found.budgets[at].is_kept() == keeps_to(mix, risk.limit) }
-  } by {
-    outcome.kept_if_spare(found.budgets[at], pond, state, at)
   }
 
   Case { budget: found.budgets[at], night: found.night, losses }

@@ -156,15 +156,12 @@ pub proof fn has_a_solution(solver: Solver, given: [Row], factor: Int) {
   claim any unknowns: Ratios { solves(unknowns, given) and unknowns.bottom % factor == 0 }
 
   rows = after_steps(given, given.size)
-  prove is_reduced(rows, given, rows.size)
   unknowns = solution(rows, rows.size, factor)
   prove every at in 0..rows.size {
     rows[at].left_side(unknowns.tops) == rows[at].total * unknowns.bottom
   } by {
     one_factor(rows[at], at, unknowns.tops)
   }
-
-  prove solves(unknowns, rows)
 }
 
 // This multiple of the pivot cancels the row's unknown.
@@ -237,9 +234,4 @@ proof fn total_cancels(
   require cancels(multiple, row, pivot, at)
   require fraction.is_product(taken, other, multiple), fraction.is_difference(rest, own, taken)
   claim rest.is_ratio(row.without(pivot, at).total, row.without(pivot, at).bottom)
-
-  prove rest.is_ratio(
-    row.total * pivot.factor(at) - pivot.total * row.factor(at),
-    row.bottom * pivot.factor(at),
-  )
 }

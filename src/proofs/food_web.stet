@@ -80,7 +80,6 @@ proof fn rows_only_take(pond: Pond, mix: [Int], losses: [Int]) {
 
   growth = rules.carp_growth(pond, alone(mix, losses))
   prove every amount in growth { amount >= 0 }
-  prove every wild in pond.wild { total_of(pond, mix, losses, wild) >= 0 }
 }
 
 pub proof fn eaten_is_not_negative(feedings: [Feeding?], growth: [Int], food_name: Str) {
@@ -202,7 +201,6 @@ pub proof fn always_settles(web: Web, mix: [Int], losses: [Int]) {
   } by {
     found = State { mix, losses, wild: unknowns.tops, parts: unknowns.bottom / rules.biomass_kg }
     rows_say_steady(pond, found)
-    prove found.is_for(pond, mix, losses)
   }
 }
 

@@ -57,7 +57,7 @@ proof fn oxygen_shows(budget: Budget, pond: Pond, state: State) {
   claim budget.shows(pond, state, limit_count(pond) - 1)
 }
 
-pub proof fn kept_if_spare(budget: Budget, pond: Pond, state: State, at: Int) {
+proof fn kept_if_spare(budget: Budget, pond: Pond, state: State, at: Int) {
   require budget.shows(pond, state, at)
   claim budget.is_kept() == (spare_at(pond, state, at) >= 0)
 }
@@ -82,10 +82,7 @@ pub proof fn some_is_left(pond: Pond, state: State, group: Int) {
   require spare_at(pond, state, pond.feeds.size + group) >= 0
   claim rules.wild_books(pond, state, group).dies >= 0
 
-  wild = pond.wild[group]
-  growth = state.biomass(group) * wild.growth_percent_day.units
   prove rules.is_settled(pond, state, group)
-  prove rules.eaten(pond, state, wild.name) <= growth * one * wild.edible_percent.units
 }
 
 proof fn budgets_are_the_rules(budgets: [Budget], pond: Pond, state: State, leftover: Leftover) {

@@ -136,8 +136,6 @@ proof fn risk_is_the_rule(
   } by {
     predicts_no_fish(risk, unit, empty, pond, at)
     prove every species in 0..pond.carp.size { predicts_batch(risk, unit, pond, at, species) } by {
-      prove alive.map(each => each[at])[species] == alive[species][at]
-      prove lost.map(each => each[at])[species] == lost[species][at]
       predicts_one_batch(risk, unit, alive[species], lost[species], pond, at, species)
     }
 
@@ -163,11 +161,8 @@ proof fn has_the_spare(
   same = State { ..state, losses }
   blend = Blend { a: 1, x: state, b: 0, y: state, c: 0, z: state }
   prove blend.makes(pond, same)
-  prove every group in 0..pond.wild.size { rules.is_settled(pond, same, group) } by {
-    blends.blend_is_settled(pond, same, blend, group)
-  }
+  prove every group in 0..pond.wild.size { rules.is_settled(pond, same, group) }
 
-  prove same.is_for(pond, one_batch(pond, species), losses)
   outcome.spares_blend(pond, same, blend, at)
 }
 
@@ -215,19 +210,14 @@ proof fn predicts_one_batch(
       predicts(risk, unit, pond, at, state)
     }
   } by {
-    (spare, bottom) = (spare_at(pond, state, at), scale_at(pond, at) * state.parts)
-    prove slack(risk.limit, unit, pond, at, state) == spare * unit.bottom - left * unit.top * bottom
     if state.losses.has(species) {
       has_the_spare(lost, pond, species, [species], state, at)
     } else {
       has_the_spare(alive, pond, species, [], state, at)
     }
 
-    if state.losses.has(species) == risk.losses.has(species) {
-      prove spare * unit.bottom == left * unit.top * bottom
-    } else {
+    if state.losses.has(species) != risk.losses.has(species) {
       prove state.batches(species) == 1 and not risk.is_met(pond, state)
-      prove spare * unit.bottom >= left * unit.top * bottom
     }
   }
 }
@@ -309,7 +299,6 @@ proof fn predicts_first(risk: Risk, unit: Unit, web: Web, at: Int, state: State,
     rest = without_species(state, species, single, empty)
     rest_is_steady(pond, state, species, single, empty)
     predicts_first(risk, unit, web, at, rest, species)
-    prove predicts(risk, unit, pond, at, single) and predicts(risk, unit, pond, at, empty)
     predicts_one_more(risk, unit, pond, at, state, species, single, empty)
   }
 }
@@ -419,19 +408,10 @@ proof fn slack_blends(
   sum_of_one_batch(limit.uses, pond, species, pond.carp.size)
   sum_of_one_batch(limit.uses, pond, -1, pond.carp.size)
   sum_without(limit.uses, state.mix, species, pond.carp.size)
-  left = limit.room.value() - sum_of(limit.uses, state.mix, pond.carp.size)
-  each = limits.amount_at(limit.uses, species)
-  (batches, worth) = (state.mix[species], unit.top * scale_at(pond, at))
   (of_rest, of_state) =
     (spare_at(pond, rest, at) * unit.bottom, spare_at(pond, state, at) * unit.bottom)
   (of_single, of_empty) =
     (spare_at(pond, single, at) * unit.bottom, spare_at(pond, empty, at) * unit.bottom)
-  room = limit.room.value()
-  prove slack(limit, unit, pond, at, rest)
-    == of_rest - (left + each * batches) * worth * (state.parts * single.parts * empty.parts)
-  prove slack(limit, unit, pond, at, single) == of_single - (room - each) * worth * single.parts
-  prove slack(limit, unit, pond, at, empty) == of_empty - room * worth * empty.parts
-  prove slack(limit, unit, pond, at, state) == of_state - left * worth * state.parts
   prove of_rest == blend.weigh(of_state, of_single, of_empty)
 }
 
@@ -446,15 +426,11 @@ pub proof fn limits_are_the_rules(judge: Judge, mix: [Int]) {
 
   if rules.is_safe(pond, mix) {
     food_web.always_settles(judge.web, mix, [])
-    prove rules.is_in_stock(pond, mix)
     prove every at in 0..judge.risks.size { keeps_to(mix, judge.risks[at].limit) } by {
       risk = judge.risks[at]
       food_web.always_settles(judge.web, mix, risk.losses)
       prove every state: State {
         if state.is_for(pond, mix, risk.losses) { keeps_to(mix, risk.limit) }
-      } by {
-        outcome.spares_are_the_rules(pond, state)
-        prove is_risk_of(risk, pond, at) and risk.is_met(pond, state)
       }
     }
   } else if rules.is_in_stock(pond, mix)
