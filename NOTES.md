@@ -26,7 +26,8 @@ None.
 - A worst case has early losses in just those stocked species whose losses lessen the spare
   detritus, or add to the night's use of oxygen. They're named in the file's order.
 - Even in a mix that's short of detritus, the detritus that lost fish would have eaten counts as
-  rotting when oxygen's worst case is chosen. So no choice of losses that leaves too little is missed.
+  rotting when oxygen's worst case is chosen. So no choice of losses that takes dawn below the limit
+  is missed.
 - A shortage that shows with every fish alive is told with those figures. Any other has its worst
   case's figures, and names the losses. While a wild group is short with every fish alive, early
   losses aren't looked at.
@@ -41,8 +42,8 @@ None.
 - If `--try` is given twice, the last one is judged.
 - Only the feed that's eaten is put in the pond, but all of the manure is. Manure adds to detritus,
   and doesn't make plankton grow faster. Nothing eats carp.
-- In the balance, a carp's "harvested" is its survivors' daily growth, without their weight when they
-  were bought. Its biomass is the last day's, for every fish that was bought.
+- In the balance, a carp's "harvested" is its survivors' daily growth, without their weight when
+  they were bought. Its biomass is the last day's, for every fish that was bought.
 - Dawn is never estimated above dusk, however strong the aerator is. It's printed rounded down,
   to as many places as the limit has, and at least two.
 - These are refused: an unknown or repeated field, two things with one name, a diet that names an
