@@ -5,29 +5,32 @@ import scan
 // A step of a path. A member has no name until one has been read.
 type Step = item(Int) | member(Str?)
 
+// The adviser chooses the names in these lists.
+const named_lists: List<Text> = ["diet_percent", "young_per_fish", "harvest_per_kg", "feed_per_kg"]
+
 // The library's own text is for logs, so it hides names. Some of its reasons repeat the line.
 pub fn describe(e: json.Error, source: [u8]) -> Text {
   offset = e.offset else return e.public_message()
   line = "line {scan.position(source.utf8_lossy(), offset).line}"
   reason = "{e.reason}".trim_prefix("{line}: ").replace("at {line}, ", "at ")
-  path = share_at(source, offset) else e.path
+  path = entry_at(source, offset) else e.path
   if path.is_empty() { "{line}: {reason}" } else { "{line}: \"{path}\": {reason}" }
 }
 
-// Returns the path of the diet's share that this offset is in, if any. The library cuts a long name
-// short, and has no path for a share that isn't JSON, such as 97%.
-fn share_at(source: [u8], offset: Size) -> Text? {
-  var path = "", is_in_diet = false
+// Returns the path of the share or the price that this offset is in, if any. The library cuts a
+// long name short, and has no path for a figure that isn't JSON, such as 97%.
+fn entry_at(source: [u8], offset: Size) -> Text? {
+  var path = "", is_in_list = false
   for step in steps_to(source, offset) {
     match step {
       :item(index) => path.add("[{index}]")
       :member(name) => {
         path.add(".{try name}")
-        if is_in_diet { return path.trim_prefix(".") }
+        if is_in_list { return path.trim_prefix(".") }
       }
     }
 
-    is_in_diet = step == :member("diet_percent")
+    is_in_list = step is :member(some(field)) and named_lists.has(field)
   }
 
   none

@@ -518,3 +518,41 @@ test "the species of a worst case are named in the file's order" with scenarios 
     )
   })
 }
+
+fn run_priced(changes: [(Str, Str)], options: Str) -> CommandResult {
+  run_command("- {options}", input: samples.priced_text(changes))
+}
+
+test "a price that's missing or doesn't belong is named, with its list" with scenarios {
+  with_tool(() => {
+    expect run_priced([(`, "mud carp": 9`, "")], "")
+      == refusal(`money.harvest_per_kg: "mud carp" needs a price`)
+    expect run_priced([(`"grass carp": 3.5, `, "")], "")
+      == refusal(`money.young_per_fish: "grass carp" needs a price`)
+    expect run_priced([(`"feed_per_kg": {"grass": 0.1},`, "")], "")
+      == refusal(`money.feed_per_kg: "grass" needs a price`)
+    expect run_priced([("3.5", `3.5, "grass": 1`)], "")
+      == refusal(`money.young_per_fish: "grass" doesn't belong in this list`)
+    expect run_priced([(`"mud carp": 9`, `"mud crap": 9`)], "")
+      == refusal(`money.harvest_per_kg: "mud crap" doesn't belong in this list`)
+    expect run_priced([("0.1", `0.1, "detritus": 0`)], "")
+      == refusal(`money.feed_per_kg: "detritus" doesn't belong in this list`)
+  })
+}
+
+test "a bad or repeated price is named as it's spelt, with its list" with scenarios {
+  (piece, line, list) = each(
+    (`"mud carp": 0.3`, 18, "young_per_fish"),
+    (`"mud carp": 9`, 19, "harvest_per_kg"),
+    (`"grass": 0.1`, 20, "feed_per_kg"),
+  )
+  name = food_names[each(0..food_names.size)]
+  with_tool(() => {
+    // The first bad share is only too large for a percentage.
+    for price in bad_shares[1..] + ["1, \"{name}\": 1"] {
+      found = run_priced([(piece, "\"bran\": 0, \"{name}\": {price}")], "")
+      expect found.exit_code == 2 and found.stdout == ""
+      expect found.stderr.starts_with("carp-pond: line {line}: \"money.{list}.{name}\": ")
+    }
+  })
+}

@@ -23,6 +23,10 @@ pub const detritus_name = "detritus"
 pub const oxygen_name = "oxygen"
 pub const hatchery_name = "the hatchery"
 
+// These are only taken in a file that has money.
+pub const budget_name = "the budget"
+pub const prices_name = "the prices"
+
 pub data Pond {
   area_m2: Positive,
   depth_m: Positive,
@@ -32,6 +36,7 @@ pub data Pond {
   feeds: List<Feed> = [],
   wild: List<Wild> = [],
   carp: List<Carp>,
+  money: Money? = none,
 }
 
 pub data Oxygen {
@@ -81,7 +86,18 @@ pub data Feeding {
   diet_percent: Map<Text, Percent>,
 }
 
-pub Pond is Json
+pub data Money {
+  young_per_fish: Prices = Map(),
+  harvest_per_kg: Prices = Map(),
+  feed_per_kg: Prices = Map(),
+  other_costs: Amount = 0,
+  budget: Amount? = none,
+}
+
+pub type Prices = Map<Text, Amount>
+
+pub Pond is Json { null_is_none = false }
+pub Money is Json { null_is_none = false }
 
 // Figures that are each in range, but don't fit together.
 pub type Mistake =
@@ -91,6 +107,8 @@ pub type Mistake =
   | unknown_food(eater: Text, food: Text)
   | diet_not_whole(eater: Text)
   | grows_from_nothing(eater: Text)
+  | no_price(list: Text, name: Text)
+  | stray_price(list: Text, name: Text)
 
 pub fn Mistake.message(self) -> Text {
   match self {
@@ -100,6 +118,8 @@ pub fn Mistake.message(self) -> Text {
     :unknown_food(eater, food) => "{eater}: \"{food}\" isn't a feed, a wild group or detritus"
     :diet_not_whole(eater) => "{eater}: its diet doesn't add up to 100 percent"
     :grows_from_nothing(eater) => "{eater}: its growth and droppings weigh more than its food"
+    :no_price(list, name) => "money.{list}: \"{name}\" needs a price"
+    :stray_price(list, name) => "money.{list}: \"{name}\" doesn't belong in this list"
   }
 }
 
@@ -121,11 +141,10 @@ fn Pond.check(self) {
   if @carp.is_empty() { fail Mistake.no_carp }
   if @oxygen.dawn_limit_mg_l > @oxygen.dusk_mg_l { fail Mistake.limit_above_dusk }
 
-  foods: List<Text> = [Text(detritus_name)]
-    + @feeds.map(feed => Text(feed.name))
-    + @wild.map(group => Text(group.name))
-  names =
-    foods + @carp.map(species => Text(species.name)) + [Text(oxygen_name), Text(hatchery_name)]
+  feeds = @feeds.map(feed => Text(feed.name))
+  carp = @carp.map(species => Text(species.name))
+  foods: List<Text> = [Text(detritus_name)] + feeds + @wild.map(group => Text(group.name))
+  names = foods + carp + [Text(oxygen_name), Text(hatchery_name)]
   for at, name in names {
     if names[..at].has(name) { fail Mistake.name_taken(name) }
   }
@@ -135,6 +154,25 @@ fn Pond.check(self) {
   }
 
   for species in @carp { species.feeding.check(species.name, foods) }
+
+  money = @money else return
+  if names.has(budget_name) { fail Mistake.name_taken(budget_name) }
+  if names.has(prices_name) { fail Mistake.name_taken(prices_name) }
+  check_prices("young_per_fish", money.young_per_fish, carp)
+  check_prices("harvest_per_kg", money.harvest_per_kg, carp)
+  check_prices("feed_per_kg", money.feed_per_kg, feeds)
+}
+
+fn check_prices(list: Str, prices: Prices, names: [Text]) {
+  claim succeeds == rules.are_prices_of(prices, names)
+
+  for name, _ in prices {
+    if not names.has(name) { fail Mistake.stray_price(list, name) }
+  }
+
+  for name in names {
+    if not prices.has(name) { fail Mistake.no_price(list, name) }
+  }
 }
 
 fn Feeding.check(self, eater: Str, foods: [Text]) {

@@ -135,3 +135,42 @@ test "a pond needs carp, and a limit that holds at dusk" {
   expect small([(`"dusk_mg_l": 8`, `"dusk_mg_l": 2.999999`)]) fails Mistake.limit_above_dusk
   expect small([(`"dusk_mg_l": 8`, `"dusk_mg_l": 3`)]) succeeds
 }
+
+test "other costs and the budget may be left out, and so may feed prices if there are no feeds" {
+  text = samples.priced_text([
+    (`{"name": "grass", "kg_day": 100}`, ""),
+    (`"grass": 100`, `"detritus": 100`),
+    (`9},`, `9}`),
+    (`"feed_per_kg": {"grass": 0.1},`, ""),
+    (`"other_costs": 1500`, ""),
+  ])
+  expect read(text).money is some(money) and money.other_costs == 0 and money.budget is none
+}
+
+test "a sum of money may be 0, but not negative or null" {
+  (before, field) = each(
+    (`"mud carp": 0.3`, `"mud carp"`),
+    (`"mud carp": 9`, `"mud carp"`),
+    (`"grass": 0.1`, `"grass"`),
+    (`"other_costs": 1500`, `"other_costs"`),
+    (`"other_costs": 1500`, `"budget"`),
+  )
+  for value in ["0", `"2.5"`, "9000000000000"] {
+    expect read(samples.priced_text([(before, "{field}: {value}")])) succeeds
+  }
+
+  for value in ["-0.000001", "0.0000001", "null"] {
+    expect read(samples.priced_text([(before, "{field}: {value}")])) fails json.Error { .. }
+  }
+}
+
+test "money can't be null, though a plant's feeding can" {
+  expect small([(`"depth_m"`, `"money": null, "depth_m"`)]) fails json.Error { .. }
+  expect small([(`"name": "algae"`, `"feeding": null, "name": "algae"`)]) succeeds
+}
+
+test "the budget and the prices only take their names in a file with money" {
+  (name, other) = (each("the budget", "the prices"), each(`"grass"`, `"mud carp"`))
+  expect read(samples.scavenged_text.replace(other, "\"{name}\"")) succeeds
+  expect read(samples.priced_text().replace(other, "\"{name}\"")) fails Mistake.name_taken(name)
+}

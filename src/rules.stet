@@ -3,7 +3,10 @@
 //
 // Claims have only whole numbers. A figure's `units` are its millionths, so each product is
 // multiplied by `one` or `all` for a figure or a percentage that it lacks, to keep one scale.
-import ./pond { Carp, Feed, Feeding, Pond, Wild, detritus_name, hatchery_name, oxygen_name }
+import ./pond {
+  Carp, Feed, Feeding, Pond, Prices, Wild, budget_name, detritus_name, hatchery_name, oxygen_name,
+  prices_name,
+}
 
 pub const one = 1_000_000
 pub const all = 100 * one  // This is 100 percent.
@@ -352,7 +355,19 @@ pub spec fn fits_together(pond: Pond) -> Bool {
     and (every wild in pond.wild {
       if wild.feeding is some(feeding) { is_possible(feeding, food_names(pond)) }
     })
-    and every carp in pond.carp { is_possible(carp.feeding, food_names(pond)) }
+    and (every carp in pond.carp { is_possible(carp.feeding, food_names(pond)) })
+    and if pond.money is some(money) {
+      not names.has(budget_name)
+        and not names.has(prices_name)
+        and are_prices_of(money.young_per_fish, pond.carp.map(carp => carp.name))
+        and are_prices_of(money.harvest_per_kg, pond.carp.map(carp => carp.name))
+        and are_prices_of(money.feed_per_kg, pond.feeds.map(feed => feed.name))
+    }
+}
+
+// Each of these has a price, and nothing else does.
+pub spec fn are_prices_of(prices: Prices, names: [Text]) -> Bool {
+  (every name in names { prices.has(name) }) and every name, _ in prices { names.has(name) }
 }
 
 pub spec fn food_names(pond: Pond) -> [Text] {

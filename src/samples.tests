@@ -65,3 +65,18 @@ pub fn changed(sample: Str, changes: [(Str, Str)]) -> Text {
 pub fn small_text_with(changes: [(Str, Str)]) -> Text { changed(small_text, changes) }
 
 pub fn small(changes: [(Str, Str)] = []) -> Pond { pond.read(small_text_with(changes)) }
+
+const prices = """
+  "money": \{
+    "young_per_fish": \{"grass carp": 3.5, "mud carp": 0.3},
+    "harvest_per_kg": \{"grass carp": 13, "mud carp": 9},
+    "feed_per_kg": \{"grass": 0.1},
+    "other_costs": 1500
+  }
+  """
+
+// Returns the scavenged pond with prices. A batch of grass carp costs 175, eats 1,250 kg of grass
+// and sells for 650. One of mud carp costs 30 and sells for 180.
+pub fn priced_text(changes: [(Str, Str)] = []) -> Text {
+  changed("{scavenged_text.trim_suffix("\n}")},\n{prices}}", changes)
+}
