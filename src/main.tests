@@ -556,3 +556,75 @@ test "a bad or repeated price is named as it's spelt, with its list" with scenar
     }
   })
 }
+
+test "with prices, the plan is still the largest harvest, and its money is reported"
+    with scenarios {
+  expected = """
+    Young fish to buy  batches  fish  kg now  kg at harvest
+    grass carp              16   800   200.0          800.0
+    mud carp                16  1600    80.0          320.0
+    total                   32  2400   280.0         1120.0
+
+    Expected harvest: 1120.0 kg after 200 days
+    Expected profit: 6500.00
+    Limiting resources: grass, detritus
+
+    One more batch of  is ruled out by
+    grass carp         grass
+    mud carp           detritus
+
+    Money for the season  paid out  taken in
+    grass carp             2800.00  10400.00
+    mud carp                480.00   2880.00
+    grass                  2000.00      0.00
+    other costs            1500.00      0.00
+    total                  6780.00  13280.00
+
+    Food, kg a day  supplied   eaten  spare
+    grass             100.00  100.00   0.00
+    detritus           38.56   32.00   6.56
+
+    Balance, kg a day  produces  eaten  harvested  dies  droppings  biomass, kg
+    grass carp             4.00   0.00       3.20  0.80      60.00       1000.0
+    mud carp               1.60   0.00       1.28  0.32      16.00        400.0
+    Of the dead matter and droppings, 38.56 kg a day is recycled as detritus.
+
+    Oxygen on the last night  mg/L
+    at dusk                   9.00
+    used by living groups     1.65
+    used by the mud           0.50
+    used by rotting detritus  0.05
+    the aerator can add       0.00
+    at dawn                   6.79
+    the farmer's limit        4.00
+
+    With early losses of grass carp: 0.16 kg a day of detritus is spare.
+
+    """
+  with_tool(() => {
+    expect run_priced([], "") == CommandResult { stdout: expected }
+    expect run_priced([("0.1", "0.9")], "").stdout
+      .contains("\nExpected harvest: 1120.0 kg after 200 days\nExpected profit: -9500.00\n")
+  })
+}
+
+// The young fish cost 175.004 and 30.004.
+test "an allowed mix's money is added up before it's rounded" with scenarios {
+  expected = """
+    Expected harvest: 70.0 kg after 200 days
+    Expected profit: -1000.01
+
+    Money for the season  paid out  taken in
+    grass carp              175.00    650.00
+    mud carp                 30.00    180.00
+    grass                   125.00      0.00
+    other costs            1500.00      0.00
+    total                  1830.01    830.00
+
+    Food, kg a day
+    """
+  with_tool(() => {
+    expect run_priced([("3.5", "3.50008"), ("0.3", "0.30004")], "--try 1,1").stdout
+      .contains(expected)
+  })
+}

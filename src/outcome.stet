@@ -1,6 +1,7 @@
 // Compares what a mix would use with what's available, for one choice of early losses.
 part proofs/outcome
 
+import ./accounts { Accounts }
 import ./food_web { Balance, Leftover, Web }
 import ./fraction { Fraction, is_more, whole }
 import ./oxygen { Night }
@@ -28,7 +29,13 @@ pub proof fn labels_are_clear(pond: Pond, resource: Resource) {
 pub data Budget { resource: Resource, used: Fraction, available: Fraction }
 
 // What would come of stocking a mix. Every mix in a pond has the same resources in the same order.
-pub data Outcome { mix: List<Int>, balance: Balance, night: Night, budgets: List<Budget> }
+pub data Outcome {
+  mix: List<Int>,
+  balance: Balance,
+  night: Night,
+  accounts: Accounts?,  // A pond without prices has none.
+  budgets: List<Budget>,
+}
 
 pub fn of(
   web: Web,
@@ -60,6 +67,7 @@ pub fn of(
   pond = web.pond
   balance = food_web.balance(web, mix, losses, leftover)
   night = oxygen.night(pond, balance)
+  season = pond.money.map(money => accounts.of(pond, money, mix, balance))
   foods = balance.foods.map(food => {
     Budget { resource: :food(food.name), used: food.eaten, available: food.supplied }
   })
@@ -96,7 +104,7 @@ pub fn of(
     budgets_are_the_rules(budgets, pond, state, leftover)
   }
 
-  Outcome { mix, balance, night, budgets }
+  Outcome { mix, balance, night, accounts: season, budgets }
 }
 
 fn hatchery_budget(carp: Carp, batches: Int) -> Budget {

@@ -1,5 +1,6 @@
 // Writes what the adviser reads. Figures are only rounded here.
 import unicode { Align }
+import ./accounts { Accounts }
 import ./food_web { Balance }
 import ./fraction { Fraction, whole }
 import ./outcome { Outcome }
@@ -13,7 +14,7 @@ pub fn plan(pond: Pond, best: Plan) -> Text {
     return "Not one batch can be stocked.\n{obstacles(pond, best)}"
   }
 
-  "{order(pond, best.verdict.alive.mix)}{obstacles(pond, best)}\n{details(pond, best.verdict)}"
+  "{order(pond, best.verdict.alive)}{obstacles(pond, best)}\n{details(pond, best.verdict)}"
 }
 
 pub fn no_plan(pond: Pond, no_fish: Verdict) -> Text {
@@ -23,14 +24,14 @@ pub fn no_plan(pond: Pond, no_fish: Verdict) -> Text {
 // Describes a mix that the adviser asked about.
 pub fn trial(pond: Pond, verdict: Verdict) -> Text {
   if not verdict.is_allowed() { return "This mix is rejected.\n{shortages(pond, verdict)}" }
-  ["This mix is allowed.\n", order(pond, verdict.alive.mix), details(pond, verdict)].join("\n")
+  ["This mix is allowed.\n", order(pond, verdict.alive), details(pond, verdict)].join("\n")
 }
 
-fn order(pond: Pond, mix: [Int]) -> Text {
+fn order(pond: Pond, alive: Outcome) -> Text {
   var rows: List<List<Text>> = [["Young fish to buy", "batches", "fish", "kg now", "kg at harvest"]]
   var totals = List.filled(4, whole(0))
   for at, carp in pond.carp {
-    batches = whole(mix[at])
+    batches = whole(alive.mix[at])
     fish = batches.times(whole(carp.batch_size))
     young_kg = fish.times(fraction.of(carp.young_weight_g)).over(whole(1000))
     figures = [batches, fish, young_kg, batches.times(food_web.batch_harvest_kg(pond, carp))]
@@ -40,7 +41,8 @@ fn order(pond: Pond, mix: [Int]) -> Text {
 
   rows.push(order_row("total", totals))
   days = pond.season_days.with_noun("day", "days")
-  "{columns(rows)}\nExpected harvest: {totals[3].to_fixed(1)} kg after {days}\n"
+  profit = alive.accounts.map(season => "Expected profit: {cash(season.profit())}\n") else ""
+  "{columns(rows)}\nExpected harvest: {totals[3].to_fixed(1)} kg after {days}\n{profit}"
 }
 
 fn order_row(name: Str, figures: [Fraction]) -> List<Text> {
@@ -61,6 +63,7 @@ fn obstacles(pond: Pond, best: Plan) -> Text {
 fn details(pond: Pond, verdict: Verdict) -> Text {
   alive = verdict.alive
   var sections: List<Text> = [foods(alive.balance), groups(alive.balance), night(pond, alive)]
+  if alive.accounts is some(season) { sections.insert(0, money(season)) }
   margins = verdict.cases.filter_map(case => margin(pond, alive, case))
   if not margins.is_empty() { sections.push(margins.join("")) }
   sections.join("\n")
@@ -78,6 +81,21 @@ fn margin(pond: Pond, alive: Outcome, case: Case) -> Text? {
   }
 
   "With {losses(pond, case)}: {left}.\n"
+}
+
+fn money(season: Accounts) -> Text {
+  var rows: List<List<Text>> = [["Money for the season", "paid out", "taken in"]]
+  for line in season.lines {
+    rows.push([line.name, cash(line.paid_out), cash(line.taken_in)])
+  }
+
+  rows.push(["total", cash(season.paid_out), cash(season.taken_in)])
+  columns(rows)
+}
+
+// A half goes upward, which for a loss is toward zero.
+fn cash(amount: Fraction) -> Text {
+  amount.to_fixed(2, if amount.sign() < 0 { :half_down } else { :half_up })
 }
 
 fn foods(balance: Balance) -> Text {

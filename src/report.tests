@@ -28,3 +28,15 @@ test "the printed dawn is under the limit just when the mix is rejected" (extra:
   expect figure_after(text, if is_allowed { "farmer's limit" } else { "limit is" }) == limit
   expect exact - 0.01 < shown <= exact
 }
+
+test "money is rounded to two places, with halves upward" {
+  (thousandths, text) = each(
+    (124, "0.12"),
+    (125, "0.13"),
+    (-5, "0.00"),
+    (-6, "-0.01"),
+    (-125, "-0.12"),
+    (-126, "-0.13"),
+  )
+  expect cash(whole(thousandths).over(whole(1000))) == text
+}
