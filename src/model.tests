@@ -4,12 +4,13 @@ import random { Rng }
 import ./food_web { Web }
 import ./fraction { Fraction }
 import ./outcome { Outcome, Resource }
-import ./pond { Biomass, Carp, Detritus, Feed, Feeding, Figure, Oxygen, Pond, Wild }
+import ./pond { Biomass, Carp, Detritus, Feed, Feeding, Figure, Money, Oxygen, Pond, Wild }
 import ./stocking
 import ./verdict { Judge }
 
 const plain_count = 200
-const pond_count = plain_count + 200
+const unpriced_count = plain_count + 200
+const pond_count = unpriced_count + 200
 
 fn figure(edit rng: Rng, low: Int, high: Int) -> Figure {
   Figure.units(rng.between(low * 100, high * 100) * 10_000)
@@ -103,7 +104,7 @@ fn plain_pond(seed: Int) -> Pond {
 
 // After the plain ponds come ones where early losses matter. Many fish die, detritus is scarce or
 // takes much oxygen as it rots, and every other species lives on it.
-fn made_up_pond(seed: Int) -> Pond {
+fn unpriced_pond(seed: Int) -> Pond {
   var p = plain_pond(seed), rng = random.new(-seed)
   if seed < plain_count { return p }
 
@@ -122,6 +123,24 @@ fn made_up_pond(seed: Int) -> Pond {
   p
 }
 
+// The last ponds are those of both kinds again, with prices at which some species lose money. Most
+// have a budget.
+fn made_up_pond(seed: Int) -> Pond {
+  if seed < unpriced_count { return unpriced_pond(seed) }
+
+  p = unpriced_pond(2 * (seed - unpriced_count))
+  var rng = random.new(seed)
+  var money = Money { other_costs: figure(edit rng, 0, 300) }
+  for feed in p.feeds { money.feed_per_kg[feed.name] = figure(edit rng, 0, 1) }
+  for carp in p.carp {
+    money.young_per_fish[carp.name] = figure(edit rng, 0, 5)
+    money.harvest_per_kg[carp.name] = figure(edit rng, 0, 15)
+  }
+
+  if rng.chance(0.7) { money.budget = figure(edit rng, 0, 2000) }
+  Pond { ..p, money }
+}
+
 fn float(number: Figure) -> F64 { F64(number.units) / 1e6 }
 
 // `foods` has what's supplied and what's eaten.
@@ -131,6 +150,8 @@ data Estimate {
   wild_kg: List<F64>,
   harvest_kg: F64,
   dawn_mg_l: F64,
+  paid_out: F64,
+  profit: F64,
 }
 
 // Adds what this much growth eats to `eaten`, and returns its droppings.
@@ -147,12 +168,17 @@ fn eat(diet: Feeding, growth: F64, edit eaten: Map<Text, F64>) -> F64 {
 fn model(p: Pond, mix: [Int], losses: [Int] = []) -> Estimate {
   area = float(p.area_m2)
   var sold_out = List<Resource>(), harvest_kg = 0.0, mg_h = area * float(p.oxygen.mud_mg_m2_h)
-  var by_carp = Map<Text, F64>(), carp_waste = 0.0
+  var by_carp = Map<Text, F64>(), carp_waste = 0.0, paid_out = 0.0, taken_in = 0.0
   for at, carp in p.carp {
     if mix[at] * carp.batch_size > carp.hatchery_fish { sold_out.push(:hatchery(carp.name)) }
     var fish = F64(mix[at] * carp.batch_size), survival = float(carp.survival_percent) / 100.0
     grams = float(carp.young_weight_g) + float(carp.growth_g_day) * F64(p.season_days)
     harvest_kg += fish * survival * grams / 1000.0
+    if p.money is some(money) {
+      paid_out += fish * price(money.young_per_fish, carp.name)
+      taken_in += fish * survival * grams / 1000.0 * price(money.harvest_per_kg, carp.name)
+    }
+
     if losses.has(at) {
       fish *= survival
       survival = 1.0
@@ -209,7 +235,26 @@ fn model(p: Pond, mix: [Int], losses: [Int] = []) -> Estimate {
   }
 
   if dawn_mg_l < float(p.oxygen.dawn_limit_mg_l) { shortages.push(:oxygen) }
-  Estimate { shortages: shortages + sold_out, foods, wild_kg: biomass, harvest_kg, dawn_mg_l }
+  if p.money is some(money) {
+    a_day =
+      p.feeds.sum(feed => (eaten.get(feed.name) else 0.0) * price(money.feed_per_kg, feed.name))
+    paid_out += a_day * F64(p.season_days) + float(money.other_costs)
+    if money.budget is some(budget) and paid_out > float(budget) { shortages.push(:money) }
+  }
+
+  Estimate {
+    shortages: shortages + sold_out,
+    foods,
+    wild_kg: biomass,
+    harvest_kg,
+    dawn_mg_l,
+    paid_out,
+    profit: taken_in - paid_out,
+  }
+}
+
+fn price(prices: pond.Prices, name: Str) -> F64 {
+  float(prices.get(name) else panic("it's priced"))
 }
 
 fn every_choice_of_losses(p: Pond) -> List<List<Int>> {
@@ -223,9 +268,13 @@ fn model_shortages(p: Pond, mix: [Int]) -> List<Resource> {
   alive = model(p, mix)
   if p.wild.any(group => alive.shortages.has(:food(group.name))) { return alive.shortages }
 
-  short = every_choice_of_losses(p).flat_map(losses => model(p, mix, losses).shortages)
+  // Money is only counted with every fish alive.
+  short = alive.shortages
+    + every_choice_of_losses(p)
+      .flat_map(losses => model(p, mix, losses).shortages)
+      .filter(resource => resource is not :money)
   resources = alive.foods.keys().map(name => Resource.food(name))
-    + [Resource.oxygen]
+    + [Resource.oxygen, Resource.money]
     + p.carp.map(carp => Resource.hatchery(carp.name))
   resources.filter(resource => short.has(resource))
 }
@@ -244,6 +293,7 @@ fn model_limiting(p: Pond, mix: [Int]) -> List<Text> {
   var stops =
     model(p, mix).foods.keys().map(name => (name, obstacles.count(short => short.has(:food(name)))))
   stops.push(("oxygen", obstacles.count(short => short.has(:oxygen))))
+  stops.push(("the budget", obstacles.count(short => short.has(:money))))
   stops.push(("the hatchery", obstacles.count(short => short.any(each => each is :hatchery(_)))))
   stops.filter(mine => stops.all(other => other.1 <= mine.1)).map(stop => stop.0).sorted()
 }
@@ -306,6 +356,11 @@ fn expect_figures(p: Pond, found: Outcome, estimate: Estimate) {
   }
 
   for group, kg in estimate.wild_kg { expect is_close(found.balance.groups[group].biomass_kg, kg) }
+  expect (found.accounts is none) == (p.money is none)
+  if found.accounts is some(season) {
+    expect is_close(season.paid_out, estimate.paid_out)
+      and is_close(season.profit(), estimate.profit)
+  }
 }
 
 test "a mix has the model's shortages and figures, with and without early losses" {
@@ -368,7 +423,7 @@ test "a plan's worst cases are the worst of all choices, and name just the speci
 
 test "the made-up ponds have mixes that only early losses leave short, of detritus and of oxygen" {
   var for_detritus = 0, for_oxygen = 0
-  for seed in plain_count..pond_count {
+  for seed in plain_count..unpriced_count {
     p = made_up_pond(seed)
     short = every_mix(p)
       .filter(mix => model(p, mix).shortages.is_empty())
@@ -402,4 +457,12 @@ test "the made-up ponds run into every kind of limit" {
   labels = plans.flat_map(plan => plan.map(found => found.limiting()) else [])
   foods = numbered("feed", 3) + numbered("plant", 2) + numbered("animal", 3)
   for label in foods + ["detritus", "oxygen", "the hatchery"] { expect labels.has(label) }
+}
+
+test "the budget limits many of the priced ponds" {
+  plans = List.filled_by(
+    pond_count - unpriced_count,
+    at => stocking.plan(made_up_pond(unpriced_count + at)),
+  )
+  expect plans.count(plan => plan is some(found) and found.limiting().has("the budget")) >= 30
 }

@@ -5,27 +5,29 @@ import ./accounts { Accounts }
 import ./food_web { Balance, Leftover, Web }
 import ./fraction { Fraction, is_more, whole }
 import ./oxygen { Night }
-import ./pond { Carp, Pond, detritus_name, hatchery_name, oxygen_name }
+import ./pond { Carp, Pond, budget_name, detritus_name, hatchery_name, oxygen_name }
 import ./proofs/blends { Blend }
 import ./rules { State, all, one }
 
-pub type Resource = food(Text) | oxygen | hatchery(species: Text)
+pub type Resource = food(Text) | oxygen | money | hatchery(species: Text)
 
 pub fn Resource.label(self) -> Text {
   match self {
     :food(name) => name
     :oxygen => oxygen_name
+    :money => budget_name
     :hatchery(_) => hatchery_name
   }
 }
 
-// In a pond that's accepted, no other resource goes by a food's name.
+// In a pond that's accepted, no other resource goes by a food's name. Money is only a resource in a
+// pond that has prices.
 pub proof fn labels_are_clear(pond: Pond, resource: Resource) {
-  require rules.fits_together(pond)
+  require rules.fits_together(pond), pond.money is not none or resource is not :money
   claim if rules.food_names(pond).has(resource.label()) { resource is :food(_) }
 }
 
-// Food is in kg a day, oxygen in mg/L overnight, and the hatchery in fish.
+// Food is in kg a day, oxygen in mg/L overnight, money for the season, and the hatchery in fish.
 pub data Budget { resource: Resource, used: Fraction, available: Fraction }
 
 // What would come of stocking a mix. Every mix in a pond has the same resources in the same order.
@@ -73,8 +75,13 @@ pub fn of(
   })
 
   air = Budget { resource: :oxygen, used: night.fall(), available: oxygen.allowed_fall(pond) }
+  var purse = List<Budget>()
+  if season is some(priced) and pond.money?.budget is some(most) {
+    purse.push(Budget { resource: :money, used: priced.paid_out, available: fraction.of(most) })
+  }
+
   hatchery = List.filled_by(mix.size, at => hatchery_budget(pond.carp[at], mix[at]))
-  budgets = foods + [air] + hatchery
+  budgets = foods + [air] + purse + hatchery
   prove every state: State {
     if state.is_for(pond, mix, losses) { are_budgets(budgets, pond, state, leftover) }
   } by {

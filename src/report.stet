@@ -63,7 +63,7 @@ fn obstacles(pond: Pond, best: Plan) -> Text {
 fn details(pond: Pond, verdict: Verdict) -> Text {
   alive = verdict.alive
   var sections: List<Text> = [foods(alive.balance), groups(alive.balance), night(pond, alive)]
-  if alive.accounts is some(season) { sections.insert(0, money(season)) }
+  if alive.accounts is some(season) { sections.insert(0, money(pond, season)) }
   margins = verdict.cases.filter_map(case => margin(pond, alive, case))
   if not margins.is_empty() { sections.push(margins.join("")) }
   sections.join("\n")
@@ -77,20 +77,21 @@ fn margin(pond: Pond, alive: Outcome, case: Case) -> Text? {
     // An aerator may keep both at the level of dusk.
     :oxygen if alive.night.dawn_mg_l(pond).exceeds(case.night.dawn_mg_l(pond)) =>
       "{dawn(pond, case.night)} mg/L is left at dawn"
-    :oxygen | :hatchery(_) => return none
+    :oxygen | :money | :hatchery(_) => return none
   }
 
   "With {losses(pond, case)}: {left}.\n"
 }
 
-fn money(season: Accounts) -> Text {
+fn money(pond: Pond, season: Accounts) -> Text {
   var rows: List<List<Text>> = [["Money for the season", "paid out", "taken in"]]
   for line in season.lines {
     rows.push([line.name, cash(line.paid_out), cash(line.taken_in)])
   }
 
   rows.push(["total", cash(season.paid_out), cash(season.taken_in)])
-  columns(rows)
+  budget = pond.money?.budget else return columns(rows)
+  "{columns(rows)}Of the budget, {cash(fraction.of(budget).minus(season.paid_out))} is left.\n"
 }
 
 // A half goes upward, which for a loss is toward zero.
@@ -162,6 +163,11 @@ fn shortage(pond: Pond, case: Case) -> Text {
     :oxygen => {
       limit = level(pond.oxygen.dawn_limit_mg_l)
       "oxygen: {dawn(pond, case.night)} mg/L would be left at dawn, but the limit is {limit}"
+    }
+    :money => {
+      paid_out = budget.used.to_fixed(2, :ceiling)
+      available = budget.available.to_fixed(2, :floor)
+      "the budget: {paid_out} would be paid out, but there is {available}"
     }
     :hatchery(species) =>
       "{species}: that's {count(budget.used)} fish, but the hatchery has {count(budget.available)}"

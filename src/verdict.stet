@@ -19,7 +19,8 @@ import ./rules { State }
 // `limit` just when the budget holds even then.
 pub data Risk { limit: Limit, losses: List<Int> }
 
-// It has a risk for each food and for oxygen, in the order of their budgets.
+// It has a risk for each food, for oxygen and for any limit on money, in the order of their
+// budgets.
 pub type Judge { pub readonly web: Web, pub readonly risks: List<Risk> }
   claim are_risks(@risks, @web.pond)
 
@@ -48,7 +49,7 @@ pub fn Judge.new(pond: Pond) -> Judge {
   Judge { web, risks }
 }
 
-// What's to spare of each food and of oxygen, with one batch of this species, or no fish if
+// What's to spare of each budget but the hatchery's, with one batch of this species, or no fish if
 // it's -1.
 fn spares(web: Web, species: Int, losses: [Int]) -> List<Fraction> {
   claim are_spares(result, web.pond, species, losses)
