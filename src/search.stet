@@ -7,7 +7,8 @@ import ./limits { Limit, at_least, at_most, contradict, keeps_to_all, sum_of, to
 import ./simplex { Corner }
 import ./survey
 
-// Each list has a number for each species: a batch's yield, and the batches that can be bought.
+// Each list has a number for each species: a batch's yield, which may be negative, and the batches
+// that can be bought.
 pub data Problem { yields: List<Integer>, stock: List<Int>, limits: List<Limit> }
 
 // The mixes that keep to these limits. `corner` is where the search for their best point resumes.
@@ -43,27 +44,52 @@ pub fn best_mix(problem: Problem) -> List<Int>? {
   best
 }
 
+// Of the allowed mixes with the most gain, returns one with the largest yield. `gains` has a
+// batch's gain for each species.
+pub fn best_mix_by(gains: [Integer], problem: Problem) -> List<Int>? {
+  claim if result is some(mix) { is_allowed(problem, mix) }
+  claim every other: [Int] {
+    if is_allowed(problem, other) {
+      result is some(mix) and is_as_good(gains, problem, mix, other)
+    }
+  }
+
+  gainful = try best_mix(Problem { ..problem, yields: gains })
+  best_mix(Problem { ..problem, limits: problem.limits + [at_least(gains, total(gains, gainful))] })
+}
+
+pub spec fn is_as_good(gains: [Integer], problem: Problem, mix: [Int], other: [Int]) -> Bool {
+  lead = sum_of(gains, mix, mix.size) - sum_of(gains, other, other.size)
+  lead > 0 or (lead == 0 and yield_of(problem, mix) >= yield_of(problem, other))
+}
+
 // Aims just under the most that fractions of batches would yield, and lowers its aim until it finds
 // a mix. A high aim leaves little to search, where a low one could wander among poor mixes.
 fn good_mix(problem: Problem, top: Corner) -> List<Int>? {
-  require problem.yields.all(amount => amount.sign() >= 0)
   claim if result is some(mix) { is_allowed(problem, mix) }
   claim every mix: [Int] {
     if is_allowed(problem, mix) { result is not none }
   }
 
-  prove every mix: [Int] {
-    if is_allowed(problem, mix) { yield_of(problem, mix) >= 0 }
-  }
-
+  floor = problem.least_yield()
   ceiling = simplex.divide(top.point.yields, top.scale)
   var shortfall = Integer.from_int(1)
   loop {
     goal = ceiling.sub(shortfall)
     if find_mix(problem, top, goal) is some(mix) { return mix }
-    if goal.sign() <= 0 { return none }
+    if goal.compare(floor) <= 0 { return none }
     shortfall = shortfall.mul_int(2)
   }
+}
+
+// The whole stock of each species that yields less than nothing, and no other fish, yields this.
+fn Problem.least_yield(self) -> Integer {
+  claim every mix: [Int] {
+    if is_allowed(self, mix) { yield_of(self, mix) >= result.value() }
+  }
+
+  worst = List.filled_by(@stock.size, at => if @yields[at].negative { @stock[at] } else { 0 })
+  total(@yields, worst)
 }
 
 // Returns an allowed mix that yields at least `goal`, or none if there isn't one.

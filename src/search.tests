@@ -4,13 +4,15 @@ data Plain { yields: List<Int>, stock: List<Int>, limits: List<(List<Int>, Int)>
 
 fn integers(numbers: [Int]) -> List<Integer> { numbers.map(n => Integer.from_int(n)) }
 
-fn Plain.solve(self) -> List<Int>? {
+fn Plain.exact(self) -> Problem {
   limits = @limits.map(((uses_each, room)) => {
     Limit { uses: integers(uses_each), room: Integer.from_int(room) }
   })
 
-  best_mix(Problem { yields: integers(@yields), stock: @stock, limits })
+  Problem { yields: integers(@yields), stock: @stock, limits }
 }
+
+fn Plain.solve(self) -> List<Int>? { best_mix(@exact()) }
 
 fn dot(amounts: [Int], mix: [Int]) -> Int {
   List.filled_by(mix.size, at => amounts[at] * mix[at]).sum()
@@ -25,11 +27,10 @@ fn Plain.allowed_mixes(self) -> List<List<Int>> {
   mixes.filter(mix => @limits.all(((amounts, room)) => dot(amounts, mix) <= room))
 }
 
-test "finds as much as trying every mix does" {
-  var rng = random.new(each(0..400))
+fn made_up(edit rng: random.Rng) -> Plain {
   count = rng.between(1, 4)
   spread = if rng.chance(0.5) { 4 } else { 1000 }  // Small numbers make ties.
-  problem = Plain {
+  Plain {
     yields: List.filled_by(count, _ => rng.between(1, spread)),
     stock: List.filled_by(count, _ => rng.between(0, 7)),
     limits: List.filled_by(rng.between(0, 4), _ => {
@@ -39,11 +40,27 @@ test "finds as much as trying every mix does" {
       )
     }),
   }
+}
 
+test "finds as much as trying every mix does" {
+  var rng = random.new(each(0..400))
+  problem = made_up(edit rng)
   allowed = problem.allowed_mixes()
   found = problem.solve()
   expect found.map(mix => dot(problem.yields, mix))
     == allowed.map(mix => dot(problem.yields, mix)).max()
+  if found is some(mix) { expect allowed.has(mix) }
+}
+
+test "finds the most gain, even if it's a loss, and then the most yield" {
+  var rng = random.new(each(0..400))
+  problem = made_up(edit rng)
+  spread = each(1, 3, 1000)
+  gains = problem.stock.map(_ => rng.between(-spread, spread))
+  allowed = problem.allowed_mixes()
+  found = best_mix_by(integers(gains), problem.exact())
+  expect found.map(mix => (dot(gains, mix), dot(problem.yields, mix)))
+    == allowed.map(mix => (dot(gains, mix), dot(problem.yields, mix))).max()
   if found is some(mix) { expect allowed.has(mix) }
 }
 
