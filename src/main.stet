@@ -6,13 +6,14 @@ import ./food_web { NoBalance }
 import ./location
 import ./pond { Count, Mistake, Pond }
 import ./report
-import ./stocking
+import ./stocking { Aim }
 import ./verdict { Judge }
 
 // Chooses the mix of carp that yields most, for the pond that a JSON file describes.
 data Options {
   file: cli.FileOrDash,  // the pond's figures, or - for standard input
   mix: Text?,            // judge this mix instead: batches of each species in order, such as 4,10,0
+  profit: Bool,          // choose the mix with the most profit, and not the largest harvest
 }
 
 Options is cli.Cli { file as "POND", mix as "--try BATCHES" }
@@ -26,6 +27,7 @@ table Exit    | code: u8 {
 
 data Answer { text: Text, exit: Exit }
 data BadMix { species_count: Size }
+data NoPrices {}
 
 fn parse_mix(text: Str, species_count: Size) -> List<Int> {
   mix = text.split(',').map(part => {
@@ -44,8 +46,8 @@ fn judge(pond: Pond, mix_text: Str) -> Answer {
   Answer { text: report.trial(pond, found), exit }
 }
 
-fn choose(pond: Pond) -> Answer {
-  best = stocking.plan(pond) else {
+fn choose(pond: Pond, aim: Aim) -> Answer {
+  best = stocking.plan(pond, aim) else {
     no_fish = Judge(pond).verdict(List.filled(pond.carp.size, 0))
     return Answer { text: report.no_plan(pond, no_fish), exit: :rejected }
   }
@@ -53,8 +55,10 @@ fn choose(pond: Pond) -> Answer {
   Answer { text: report.plan(pond, best), exit: if best.has_fish() { :allowed } else { :rejected } }
 }
 
-fn run(pond: Pond, mix: Text?) -> Answer {
-  if mix is some(text) { judge(pond, text) } else { choose(pond) }
+fn run(pond: Pond, options: Options) -> Answer {
+  if options.profit and pond.money is none { fail NoPrices {} }
+  if options.mix is some(text) { return judge(pond, text) }
+  choose(pond, if options.profit { :profit } else { :harvest })
 }
 
 fn complain(exit: Exit, message: Str) -> u8 {
@@ -76,13 +80,14 @@ fn main() -> u8 {
     return complain(:bad_input, "{e}")
   }
 
-  answer = run(pond.read(source), options.mix) catch e {
+  answer = run(pond.read(source), options) catch e {
     return complain(:bad_input, match e {
       json.Error(error) => location.describe(error, source)
       Mistake(mistake) => mistake.message()
       NoBalance(found) =>
         "{found.group}: no steady balance, as a loop in the diets eats all that it grows"
       BadMix(bad) => "--try needs a count of batches for each of the {bad.species_count} species"
+      NoPrices(_) => "--profit needs prices, but the file has no \"money\""
     })
   }
 

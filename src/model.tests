@@ -5,7 +5,7 @@ import ./food_web { Web }
 import ./fraction { Fraction }
 import ./outcome { Outcome, Resource }
 import ./pond { Biomass, Carp, Detritus, Feed, Feeding, Figure, Money, Oxygen, Pond, Wild }
-import ./stocking
+import ./stocking { Aim }
 import ./verdict { Judge }
 
 const plain_count = 200
@@ -279,21 +279,24 @@ fn model_shortages(p: Pond, mix: [Int]) -> List<Resource> {
   resources.filter(resource => short.has(resource))
 }
 
-// For each species, all that runs short with one more batch of it.
-fn model_obstacles(p: Pond, mix: [Int]) -> List<List<Resource>> {
+// For each species, all that rules out one more batch of it.
+fn model_obstacles(p: Pond, mix: [Int], aim: Aim = :harvest) -> List<List<Resource>> {
   List.filled_by(mix.size, species => {
     more = List.filled_by(mix.size, at => if at == species { mix[at] + 1 } else { mix[at] })
-    model_shortages(p, more)
+    var obstacles = model_shortages(p, more)
+    if aim is :profit and model(p, more).profit < model(p, mix).profit { obstacles.push(:prices) }
+    obstacles
   })
 }
 
 // The resources that no other beats at stopping species, in the order of the alphabet.
-fn model_limiting(p: Pond, mix: [Int]) -> List<Text> {
-  obstacles = model_obstacles(p, mix)
+fn model_limiting(p: Pond, mix: [Int], aim: Aim = :harvest) -> List<Text> {
+  obstacles = model_obstacles(p, mix, aim)
   var stops =
     model(p, mix).foods.keys().map(name => (name, obstacles.count(short => short.has(:food(name)))))
   stops.push(("oxygen", obstacles.count(short => short.has(:oxygen))))
   stops.push(("the budget", obstacles.count(short => short.has(:money))))
+  stops.push(("the prices", obstacles.count(short => short.has(:prices))))
   stops.push(("the hatchery", obstacles.count(short => short.any(each => each is :hatchery(_)))))
   stops.filter(mine => stops.all(other => other.1 <= mine.1)).map(stop => stop.0).sorted()
 }
@@ -343,6 +346,23 @@ test "what holds the plan back is what holds the model back" {
   plan = stocking.plan(p) else return
   expect plan.obstacles == model_obstacles(p, plan.verdict.alive.mix)
   expect plan.limiting().sorted() == model_limiting(p, plan.verdict.alive.mix)
+}
+
+test "the plan for profit is the model's, and is held back as the model is" {
+  p = made_up_pond(each(unpriced_count..pond_count))
+  best = every_mix(p)
+    .map(mix => (mix, model(p, mix)))
+    .filter(((_, alive)) => alive.shortages.is_empty())
+    .sorted_by(((_, alive)) => (-alive.profit, -alive.harvest_kg))
+    .first_where(((mix, _)) => model_shortages(p, mix).is_empty())
+    .map(((mix, _)) => mix)
+  plan = stocking.plan(p, :profit)
+  expect plan?.verdict.alive.mix == best
+  found = plan else return
+  mix = found.verdict.alive.mix
+  for losses in every_choice_of_losses(p) { expect model(p, mix, losses).shortages.is_empty() }
+  expect found.obstacles == model_obstacles(p, mix, :profit)
+  expect found.limiting().sorted() == model_limiting(p, mix, :profit)
 }
 
 fn expect_figures(p: Pond, found: Outcome, estimate: Estimate) {
@@ -459,10 +479,11 @@ test "the made-up ponds run into every kind of limit" {
   for label in foods + ["detritus", "oxygen", "the hatchery"] { expect labels.has(label) }
 }
 
-test "the budget limits many of the priced ponds" {
+test "the budget and the prices each limit many of the priced ponds" {
+  (aim, label) = each((Aim.harvest, "the budget"), (Aim.profit, "the prices"))
   plans = List.filled_by(
     pond_count - unpriced_count,
-    at => stocking.plan(made_up_pond(unpriced_count + at)),
+    at => stocking.plan(made_up_pond(unpriced_count + at), aim),
   )
-  expect plans.count(plan => plan is some(found) and found.limiting().has("the budget")) >= 30
+  expect plans.count(plan => plan is some(found) and found.limiting().has(label)) >= 30
 }

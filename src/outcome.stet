@@ -5,11 +5,12 @@ import ./accounts { Accounts }
 import ./food_web { Balance, Leftover, Web }
 import ./fraction { Fraction, is_more, whole }
 import ./oxygen { Night }
-import ./pond { Carp, Pond, budget_name, detritus_name, hatchery_name, oxygen_name }
+import ./pond { Carp, Pond, budget_name, detritus_name, hatchery_name, oxygen_name, prices_name }
 import ./proofs/blends { Blend }
 import ./rules { State, all, one }
 
-pub type Resource = food(Text) | oxygen | money | hatchery(species: Text)
+// The prices have no budget, and reject no mix. They only hold back a plan that aims for profit.
+pub type Resource = food(Text) | oxygen | money | hatchery(species: Text) | prices
 
 pub fn Resource.label(self) -> Text {
   match self {
@@ -17,13 +18,14 @@ pub fn Resource.label(self) -> Text {
     :oxygen => oxygen_name
     :money => budget_name
     :hatchery(_) => hatchery_name
+    :prices => prices_name
   }
 }
 
-// In a pond that's accepted, no other resource goes by a food's name. Money is only a resource in a
-// pond that has prices.
+// In a pond that's accepted, no other resource goes by a food's name. One without money has
+// neither the budget nor the prices.
 pub proof fn labels_are_clear(pond: Pond, resource: Resource) {
-  require rules.fits_together(pond), pond.money is not none or resource is not :money
+  require rules.fits_together(pond), pond.money is not none or resource is not :money | :prices
   claim if rules.food_names(pond).has(resource.label()) { resource is :food(_) }
 }
 

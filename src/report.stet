@@ -11,7 +11,12 @@ import ./verdict { Case, Verdict }
 
 pub fn plan(pond: Pond, best: Plan) -> Text {
   if not best.has_fish() {
-    return "Not one batch can be stocked.\n{obstacles(pond, best)}"
+    headline = match best.aim {
+      :harvest => "Not one batch can be stocked."
+      :profit => "No mix earns more than an empty pond."
+    }
+
+    return "{headline}\n{obstacles(pond, best)}"
   }
 
   "{order(pond, best.verdict.alive)}{obstacles(pond, best)}\n{details(pond, best.verdict)}"
@@ -77,7 +82,7 @@ fn margin(pond: Pond, alive: Outcome, case: Case) -> Text? {
     // An aerator may keep both at the level of dusk.
     :oxygen if alive.night.dawn_mg_l(pond).exceeds(case.night.dawn_mg_l(pond)) =>
       "{dawn(pond, case.night)} mg/L is left at dawn"
-    :oxygen | :money | :hatchery(_) => return none
+    :oxygen | :money | :hatchery(_) | :prices => return none
   }
 
   "With {losses(pond, case)}: {left}.\n"
@@ -171,6 +176,7 @@ fn shortage(pond: Pond, case: Case) -> Text {
     }
     :hatchery(species) =>
       "{species}: that's {count(budget.used)} fish, but the hatchery has {count(budget.available)}"
+    :prices => panic("the prices have no budget")
   }
 }
 

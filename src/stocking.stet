@@ -5,18 +5,24 @@ import big { Integer }
 import ./food_web
 import ./fraction { Unit }
 import ./limits { sum_of }
-import ./outcome { Resource }
+import ./outcome { Outcome, Resource }
 import ./pond { Pond }
+import ./profit
 import ./proofs/books
 import ./rules { State }
 import ./search { Problem }
 import ./verdict { Judge, Verdict }
 
-// `obstacles` has, for each species, all that would run short with one more batch of it.
-pub data Plan { verdict: Verdict, obstacles: List<List<Resource>> }
+// What the plan makes the most of. Of mixes with the same profit, it takes the largest harvest.
+pub type Aim = harvest | profit
+
+// `obstacles` has, for each species, all that rules out one more batch of it.
+pub data Plan { aim: Aim, verdict: Verdict, obstacles: List<List<Resource>> }
 
 // Returns none if no mix is allowed, not even an empty pond.
-pub fn plan(pond: Pond) -> Plan? {
+pub fn plan(pond: Pond, aim: Aim = :harvest) -> Plan? {
+  require aim is :harvest or pond.money is not none
+
   // Fish come in whole batches, and never more than the hatchery has.
   claim if succeeds and result is some(found) {
     found.verdict.alive.mix.size == pond.carp.size and every at, carp in pond.carp {
@@ -65,7 +71,12 @@ pub fn plan(pond: Pond) -> Plan? {
 
   judge = Judge(pond)
   table = problem(judge)
-  chosen = search.best_mix(table)
+  chosen = if aim is :profit and pond.money is some(money) {
+    search.best_mix_by(profit.gains(judge.web, money), table)
+  } else {
+    search.best_mix(table)
+  }
+
   prove every other: State {
     if rules.is_steady(pond, other) and rules.is_safe(pond, other.mix) {
       chosen is some(best) and rules.harvest(pond, best) >= rules.harvest(pond, other.mix)
@@ -97,8 +108,8 @@ pub fn plan(pond: Pond) -> Plan? {
   // The search only saw the limits, so its answer is checked against fresh balances too.
   if not best.is_allowed() { panic("a mix that keeps to the limits is allowed") }
 
-  obstacles = List.filled_by(mix.size, species => obstacles_to(judge, mix, species))
-  Plan { verdict: best, obstacles }
+  obstacles = List.filled_by(mix.size, species => obstacles_to(judge, aim, best.alive, species))
+  Plan { aim, verdict: best, obstacles }
 }
 
 // The search has the hatchery as its stock.
@@ -120,10 +131,19 @@ fn yields(pond: Pond) -> List<Integer> {
   fraction.in_proportion(harvests)
 }
 
-fn obstacles_to(judge: Judge, mix: [Int], species: Size) -> List<Resource> {
-  var more = copy mix
+fn obstacles_to(judge: Judge, aim: Aim, best: Outcome, species: Size) -> List<Resource> {
+  var more = copy best.mix
   more[species] += 1
-  judge.verdict(more).shortages().map(case => case.budget.resource)
+  found = judge.verdict(more)
+  var obstacles = found.shortages().map(case => case.budget.resource)
+  if aim is :profit
+      and best.accounts is some(before)
+      and found.alive.accounts is some(after)
+      and before.profit().exceeds(after.profit()) {
+    obstacles.push(:prices)
+  }
+
+  obstacles
 }
 
 pub fn Plan.has_fish(self) -> Bool { @verdict.alive.mix.any(batches => batches > 0) }
