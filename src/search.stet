@@ -14,6 +14,13 @@ pub data Problem { yields: List<Integer>, stock: List<Int>, limits: List<Limit> 
 // The mixes that keep to these limits. `corner` is where the search for their best point resumes.
 data Region { limits: List<Limit>, corner: Corner, directions: List<List<Integer>> }
 
+// Once it has a mix, the search may ask for any that's better, or first for ones that are much
+// better. Both end at the same yield, but of mixes that tie, they may not end at the same one.
+pub type Pace = steps | leaps
+
+// Goals that are missed cost the most, so after this many it asks if any better mix is left at all.
+const max_misses = 4
+
 type Finding = found(List<Int>) | empty | undecided
 
 pub spec fn is_allowed(problem: Problem, mix: [Int]) -> Bool {
@@ -25,7 +32,7 @@ pub spec fn is_allowed(problem: Problem, mix: [Int]) -> Bool {
 pub spec fn yield_of(problem: Problem, mix: [Int]) -> Int { sum_of(problem.yields, mix, mix.size) }
 
 // Returns an allowed mix with the largest yield, or none if no mix is allowed.
-pub fn best_mix(problem: Problem) -> List<Int>? {
+pub fn best_mix(problem: Problem, pace: Pace = :steps) -> List<Int>? {
   claim if result is some(mix) { is_allowed(problem, mix) }
   claim every other: [Int] {
     if is_allowed(problem, other) {
@@ -36,17 +43,35 @@ pub fn best_mix(problem: Problem) -> List<Int>? {
   var top = Corner(problem.yields, problem.stock)
   _ = top.settle(problem.all_limits())  // If they contradict each other, find_mix will check that.
 
-  var best = try good_mix(problem, top)
-  while find_mix(problem, top, total(problem.yields, best).add_int(1)) is some(better) {
-    best = better
+  var best = try good_mix(problem, top), ceiling = simplex.divide(top.point.yields, top.scale)
+  loop {
+    if pace is :leaps { leap(problem, top, edit best, edit ceiling) }
+    best = find_mix(problem, top, total(problem.yields, best).add_int(1)) else return best
   }
+}
 
-  best
+// Keeps halving the gap between the best mix's yield and the most that any could have.
+fn leap(problem: Problem, top: Corner, edit best: List<Int>, edit ceiling: Integer) {
+  claim if is_allowed(problem, old best) { is_allowed(problem, best) }
+
+  var misses = 0
+  while misses < max_misses {
+    reached = total(problem.yields, best)
+    if reached.compare(ceiling) >= 0 { return }
+    goal = simplex.divide(reached.add(ceiling).add_int(1), Integer.from_int(2))
+    if find_mix(problem, top, goal) is some(better) {
+      best = better
+    } else {
+      ceiling = goal.sub_int(1)
+      misses += 1
+    }
+  }
 }
 
 // Of the allowed mixes with the most gain, returns one with the largest yield. `gains` has a
 // batch's gain for each species.
 pub fn best_mix_by(gains: [Integer], problem: Problem) -> List<Int>? {
+  require problem.yields.all(amount => amount.sign() >= 0)
   claim if result is some(mix) { is_allowed(problem, mix) }
   claim every other: [Int] {
     if is_allowed(problem, other) {
@@ -54,8 +79,10 @@ pub fn best_mix_by(gains: [Integer], problem: Problem) -> List<Int>? {
     }
   }
 
-  gainful = try best_mix(Problem { ..problem, yields: gains })
-  best_mix(Problem { ..problem, limits: problem.limits + [at_least(gains, total(gains, gainful))] })
+  // The least gain outweighs the whole stock's yield, so one search settles both.
+  weight = total(problem.yields, problem.stock).add_int(1)
+  yields = List.filled_by(problem.stock.size, at => problem.yields[at].add(gains[at].mul(weight)))
+  best_mix(Problem { ..problem, yields }, :leaps)
 }
 
 pub spec fn is_as_good(gains: [Integer], problem: Problem, mix: [Int], other: [Int]) -> Bool {

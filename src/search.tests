@@ -46,7 +46,7 @@ test "finds as much as trying every mix does" {
   var rng = random.new(each(0..400))
   problem = made_up(edit rng)
   allowed = problem.allowed_mixes()
-  found = problem.solve()
+  found = best_mix(problem.exact(), each(Pace.all))
   expect found.map(mix => dot(problem.yields, mix))
     == allowed.map(mix => dot(problem.yields, mix)).max()
   if found is some(mix) { expect allowed.has(mix) }

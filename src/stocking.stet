@@ -74,7 +74,8 @@ pub fn plan(pond: Pond, aim: Aim = :harvest) -> Plan? {
   chosen = if aim is :profit and pond.money is some(money) {
     search.best_mix_by(profit.gains(judge.web, money), table)
   } else {
-    search.best_mix(table)
+    // A budget can leave many mixes close together. Other ponds keep the tie that steps give them.
+    search.best_mix(table, if pond.money?.budget is none { :steps } else { :leaps })
   }
 
   prove every other: State {

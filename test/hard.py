@@ -3,7 +3,7 @@
 # That the answer is the best mix is proved, but that it ever comes isn't. The slowest pond takes
 # about two seconds. An argument multiplies the number of ponds.
 import copy
-import itertools
+import functools
 import json
 import os
 import pathlib
@@ -86,9 +86,46 @@ def scavengers(rng):
     return pond
 
 
-def expect_answer(kind, seed):
+# Thirty lots have their own prices, or all the same, or half break even. Most have a budget.
+def priced(rng):
+    pond = scavengers(rng)
+    if rng.random() < 0.5:
+        pond["wild"] = village["wild"]
+        for carp in pond["carp"]:
+            carp["feeding"] = rng.choice(village["carp"])["feeding"]
+            carp["batch_size"] = rng.choice([1, 10, 50, 100])
+    own = [(round(rng.uniform(0.2, 8), 2), round(rng.uniform(4, 20), 1)) for _ in range(100)]
+    choices, feed = rng.choice([(own, 0.1), (own, 0.3), ([(1, 10)], 0.1), ([(0, 0), (1, 10)], 0)])
+    prices = {carp["name"]: rng.choice(choices) for carp in pond["carp"]}
+    pond["money"] = {
+        "young_per_fish": {name: young for name, (young, _) in prices.items()},
+        "harvest_per_kg": {name: harvest for name, (_, harvest) in prices.items()},
+        "feed_per_kg": {"grass": feed, "bran": round(18 * feed, 2)},
+    }
+    if rng.random() < 0.8:
+        pond["money"]["budget"] = round(pond["area_m2"] * rng.uniform(0.1, 2), 2)
+    return pond
+
+
+def extreme_prices(rng):
+    def figure():
+        return rng.choice([0, 1, 10, f"{10 ** rng.uniform(-6, 12):.6f}"])
+
+    pond = extreme_figures(rng)
+    pond["money"] = {
+        field: {each["name"]: figure() for each in pond[things]}
+        for field, things in [
+            ("young_per_fish", "carp"), ("harvest_per_kg", "carp"), ("feed_per_kg", "feeds"),
+        ]
+    }
+    if rng.random() < 0.5:
+        pond["money"]["budget"] = 10 ** rng.randint(0, 12)
+    return pond
+
+
+def expect_answer(kind, options, seed):
     pond = json.dumps(kind(random.Random(seed)))
-    command = [os.environ["PROGRAM"], "-"]
+    command = [os.environ["PROGRAM"], "-", *options]
     try:
         plan = subprocess.run(command, input=pond, text=True, capture_output=True, timeout=20)
     except subprocess.TimeoutExpired:
@@ -97,5 +134,8 @@ def expect_answer(kind, seed):
 
 
 with ThreadPoolExecutor(2) as pool:
-    for kind, count in [(equal_rates, 150), (extreme_figures, 1000), (scavengers, 30)]:
-        list(pool.map(expect_answer, itertools.repeat(kind), range(count * times)))
+    for kind, options, count in [
+        (equal_rates, [], 150), (extreme_figures, [], 1000), (scavengers, [], 30),
+        (priced, [], 60), (priced, ["--profit"], 60), (extreme_prices, ["--profit"], 300),
+    ]:
+        list(pool.map(functools.partial(expect_answer, kind, options), range(count * times)))

@@ -48,7 +48,7 @@ algae = {
     "edible_percent": 80,
     "oxygen_mg_kg_h": 3000,
 }
-pond = json.dumps({
+pond = {
     "area_m2": 1_000_000,
     "depth_m": 2,
     "season_days": 240,
@@ -63,22 +63,39 @@ pond = json.dumps({
     "feeds": [{"name": "grass", "kg_day": 40_000}],
     "wild": [algae] + [wild(at) for at in range(group_count)],
     "carp": [carp(at) for at in range(species_count)],
-})
+}
 
 
 def run(*options):
     command = [os.environ["PROGRAM"], "-", *options]
-    return subprocess.run(command, input=pond, text=True, capture_output=True, timeout=120)
+    text = json.dumps(pond)
+    return subprocess.run(command, input=text, text=True, capture_output=True, timeout=120)
 
 
 def judge(mix):
     return run("--try", ",".join(map(str, mix))).returncode
 
 
-plan = run()
-assert plan.returncode == 0, plan.stderr
-mix = [int(n) for n in re.findall(r"^carp \d+ +(\d+) +\d+ ", plan.stdout, re.MULTILINE)]
-assert len(mix) == species_count and sum(mix) > 100_000, mix
-assert judge(mix) == 0
+def planned(*options):
+    plan = run(*options)
+    assert plan.returncode == 0, plan.stderr
+    mix = [int(n) for n in re.findall(r"^carp \d+ +(\d+) +\d+ ", plan.stdout, re.MULTILINE)]
+    assert len(mix) == species_count and sum(mix) > 100_000, mix
+    assert judge(mix) == 0
+    return mix, [float(n) for n in re.findall(r"^Expected \w+: (\S+)", plan.stdout, re.MULTILINE)]
+
+
+mix, [unpriced_kg] = planned()
 for at in range(species_count):
     assert judge(mix[:at] + [mix[at] + 1] + mix[at + 1:]) == 1, at
+
+# With prices and a budget, each aim does better than the other by its own measure.
+pond["money"] = {
+    "young_per_fish": {f"carp {at}": 0.5 + at % 11 / 4 for at in range(species_count)},
+    "harvest_per_kg": {f"carp {at}": 2 + at % 14 for at in range(species_count)},
+    "feed_per_kg": {"grass": 0.1},
+    "budget": 1_000_000,
+}
+_, [most_kg, its_profit] = planned()
+_, [its_kg, most_profit] = planned("--profit")
+assert its_kg < most_kg < unpriced_kg and its_profit < most_profit
