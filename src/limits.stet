@@ -114,7 +114,7 @@ fn Limit.plus(self, other: Limit, weight: Integer) -> Limit {
   }
 }
 
-proof fn sums_add(
+pub proof fn sums_add(
   a: [Integer],
   b: [Integer],
   weight: Int,

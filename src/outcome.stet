@@ -5,7 +5,9 @@ import ./accounts { Accounts }
 import ./food_web { Balance, Leftover, Web }
 import ./fraction { Fraction, is_more, whole }
 import ./oxygen { Night }
-import ./pond { Carp, Pond, budget_name, detritus_name, hatchery_name, oxygen_name, prices_name }
+import ./pond {
+  Carp, Money, Pond, budget_name, detritus_name, hatchery_name, oxygen_name, prices_name,
+}
 import ./proofs/blends { Blend }
 import ./rules { State, all, one }
 
@@ -68,6 +70,10 @@ pub fn of(
     }
   }
 
+  claim every state: State {
+    if state.is_for(web.pond, mix, losses) { result.shows_money(web.pond, state) }
+  }
+
   pond = web.pond
   balance = food_web.balance(web, mix, losses, leftover)
   night = oxygen.night(pond, balance)
@@ -87,7 +93,7 @@ pub fn of(
   prove every state: State {
     if state.is_for(pond, mix, losses) { are_budgets(budgets, pond, state, leftover) }
   } by {
-    count = limit_count(pond)
+    count = natural_count(pond)
     prove balance.shows(pond, state, leftover)
     prove every at in 0..count - 1 {
       budgets[at].used == balance.foods[at].eaten
@@ -102,8 +108,13 @@ pub fn of(
       oxygen_shows(budgets[count - 1], pond, state)
     }
 
+    if pond.money is some(money) and money.budget is not none {
+      prove accounts.shows_feeds(balance, pond, state)
+      money_shows(budgets[count], pond, money, state)
+    }
+
     prove every at, carp in pond.carp {
-      budgets[count + at].is_kept() == (mix[at] * carp.batch_size <= carp.hatchery_fish)
+      budgets[limit_count(pond) + at].is_kept() == (mix[at] * carp.batch_size <= carp.hatchery_fish)
     }
   }
 
@@ -142,8 +153,18 @@ pub spec fn are_kept(budgets: [Budget]) -> Bool {
   every budget in budgets { budget.is_kept() }
 }
 
-// The first budgets are the pond's own limits: each feed, each wild group, detritus and oxygen.
-pub spec fn limit_count(pond: Pond) -> Int { pond.feeds.size + pond.wild.size + 2 }
+pub spec fn Outcome.shows_money(self, pond: Pond, state: State) -> Bool {
+  money = pond.money else return @accounts is none
+  @accounts is some(season) and season.shows(pond, money, state)
+}
+
+// The first budgets are the pond's own: each feed, each wild group, detritus and oxygen.
+pub spec fn natural_count(pond: Pond) -> Int { pond.feeds.size + pond.wild.size + 2 }
+
+// Those and any budget of money are the search's limits.
+pub spec fn limit_count(pond: Pond) -> Int {
+  natural_count(pond) + if pond.money?.budget is none { 0 } else { 1 }
+}
 
 // These are over `scale_at` times the state's parts.
 pub spec data Amounts { used: Int, available: Int }
@@ -160,10 +181,15 @@ pub spec fn amounts_at(pond: Pond, state: State, at: Int) -> Amounts {
       used: rules.eaten(pond, state, wild.name),
       available: rules.wild_supply(pond, wild) * state.parts,
     }
-  } else if at == limit_count(pond) - 2 {
+  } else if at == natural_count(pond) - 2 {
     Amounts {
       used: rules.eaten(pond, state, detritus_name) * all,
       available: rules.detritus_supply(pond, state),
+    }
+  } else if at == natural_count(pond) and pond.money is some(money) and money.budget is some(most) {
+    Amounts {
+      used: rules.paid_out(pond, money, state),
+      available: most.units * rules.flow_kg() * state.parts,
     }
   } else {
     margin = pond.oxygen.dusk_mg_l.units - pond.oxygen.dawn_limit_mg_l.units
@@ -183,10 +209,12 @@ pub spec fn scale_at(pond: Pond, at: Int) -> Int {
 
   claim result > 0
 
-  if at < limit_count(pond) - 2 {
+  if at < natural_count(pond) - 2 {
     rules.flow_kg()
-  } else if at == limit_count(pond) - 2 {
+  } else if at == natural_count(pond) - 2 {
     rules.flow_kg() * all
+  } else if at == natural_count(pond) {
+    rules.coin()
   } else {
     rules.water(pond) * one
   }

@@ -4,8 +4,8 @@
 // Claims have only whole numbers. A figure's `units` are its millionths, so each product is
 // multiplied by `one` or `all` for a figure or a percentage that it lacks, to keep one scale.
 import ./pond {
-  Carp, Feed, Feeding, Pond, Prices, Wild, budget_name, detritus_name, hatchery_name, oxygen_name,
-  prices_name,
+  Carp, Feed, Feeding, Money, Pond, Prices, Wild, budget_name, detritus_name, hatchery_name,
+  oxygen_name, prices_name,
 }
 
 pub const one = 1_000_000
@@ -298,8 +298,48 @@ pub spec fn is_in_stock(pond: Pond, mix: [Int]) -> Bool {
     and every at, carp in pond.carp { 0 <= mix[at] * carp.batch_size <= carp.hatchery_fish }
 }
 
+// One whole unit of money, in the scale of a flow times a figure, as what's paid out is.
+pub inline spec fn coin() -> Int { flow_kg() * one }
+
+pub spec fn price(prices: Prices, name: Str) -> Int {
+  opaque
+  prices.get(name)?.units else 0
+}
+
+// What the young fish cost, as a figure. Those that are lost early have been paid for too.
+pub spec fn young_cost(pond: Pond, money: Money, state: State) -> Int {
+  opaque
+  range_list(0, pond.carp.size).sum(at => {
+    state.batches(at) * state.parts * pond.carp[at].batch_size
+      * price(money.young_per_fish, pond.carp[at].name)
+  })
+}
+
+pub spec fn feed_cost(pond: Pond, money: Money, state: State) -> Int {
+  opaque
+  range_list(0, pond.feeds.size).sum(at => {
+    eaten(pond, state, pond.feeds[at].name) * pond.season_days
+      * price(money.feed_per_kg, pond.feeds[at].name)
+  })
+}
+
+pub spec fn paid_out(pond: Pond, money: Money, state: State) -> Int {
+  (young_cost(pond, money, state) + money.other_costs.units * state.parts) * flow_kg()
+    + feed_cost(pond, money, state)
+}
+
+// Rule 7: no more is paid out than the budget, if there is one.
+pub spec fn is_within_budget(pond: Pond, state: State) -> Bool {
+  money = pond.money else return true
+  budget = money.budget else return true
+  paid_out(pond, money, state) <= budget.units * flow_kg() * state.parts
+}
+
 pub spec fn keeps_the_rules(pond: Pond, state: State) -> Bool {
-  has_enough_food(pond, state) and has_enough_oxygen(pond, state) and is_in_stock(pond, state.mix)
+  has_enough_food(pond, state)
+    and has_enough_oxygen(pond, state)
+    and is_within_budget(pond, state)
+    and is_in_stock(pond, state.mix)
 }
 
 // The mix keeps the rules whichever species have early losses.
@@ -316,6 +356,20 @@ pub spec fn batch_harvest(pond: Pond, carp: Carp) -> Int {
 
 pub spec fn harvest(pond: Pond, mix: [Int]) -> Int {
   range_list(0, pond.carp.size).sum(at => (mix.get(at) else 0) * batch_harvest(pond, pond.carp[at]))
+}
+
+// What the harvest sells for, in the scale of `growth_kg` times a figure.
+pub spec fn taken_in(pond: Pond, money: Money, state: State) -> Int {
+  opaque
+  range_list(0, pond.carp.size).sum(at => {
+    state.batches(at) * state.parts * batch_harvest(pond, pond.carp[at])
+      * price(money.harvest_per_kg, pond.carp[at].name)
+  })
+}
+
+// This is in the scale of `coin`.
+pub spec fn profit(pond: Pond, money: Money, state: State) -> Int {
+  taken_in(pond, money, state) * one * all - paid_out(pond, money, state)
 }
 
 // Rule 5: what each group produces is eaten, is harvested or dies, and none of those is negative.

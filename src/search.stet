@@ -3,7 +3,7 @@
 // dropped is checked.
 import big { Integer }
 import ./cuts
-import ./limits { Limit, at_least, at_most, contradict, keeps_to_all, sum_of, total }
+import ./limits { Limit, amount_at, at_least, at_most, contradict, keeps_to_all, sum_of, total }
 import ./simplex { Corner }
 import ./survey
 
@@ -82,7 +82,52 @@ pub fn best_mix_by(gains: [Integer], problem: Problem) -> List<Int>? {
   // The least gain outweighs the whole stock's yield, so one search settles both.
   weight = total(problem.yields, problem.stock).add_int(1)
   yields = List.filled_by(problem.stock.size, at => problem.yields[at].add(gains[at].mul(weight)))
-  best_mix(Problem { ..problem, yields }, :leaps)
+  weighted = Problem { ..problem, yields }
+  best = best_mix(weighted, :leaps)
+  prove every other: [Int] {
+    if is_allowed(problem, other) { best is some(mix) and is_as_good(gains, problem, mix, other) }
+  } by {
+    prove is_allowed(weighted, other)
+    if best is some(mix) {
+      gain_comes_first(gains, problem, weight.value(), weighted.yields, mix, other)
+    }
+  }
+
+  best
+}
+
+proof fn gain_comes_first(
+  gains: [Integer],
+  problem: Problem,
+  weight: Int,
+  both: [Integer],
+  mix: [Int],
+  other: [Int],
+) {
+  count = problem.stock.size
+
+  require is_allowed(problem, mix), is_allowed(problem, other)
+  require every amount in problem.yields { amount.value() >= 0 }
+  require weight > yield_of(problem, problem.stock)
+  require every at in 0..count {
+    amount_at(both, at) == amount_at(problem.yields, at) + weight * amount_at(gains, at)
+  }
+
+  require sum_of(both, mix, count) >= sum_of(both, other, count)
+
+  claim is_as_good(gains, problem, mix, other)
+
+  limits.sums_add(problem.yields, gains, weight, both, mix, count)
+  limits.sums_add(problem.yields, gains, weight, both, other, count)
+  stock_yields_most(problem, mix, count)
+  stock_yields_most(problem, other, count)
+}
+
+proof fn stock_yields_most(problem: Problem, mix: [Int], count: Int) {
+  require is_allowed(problem, mix), every amount in problem.yields { amount.value() >= 0 }
+  claim 0 <= sum_of(problem.yields, mix, count) <= sum_of(problem.yields, problem.stock, count)
+
+  if count > 0 { stock_yields_most(problem, mix, count - 1) }
 }
 
 pub spec fn is_as_good(gains: [Integer], problem: Problem, mix: [Int], other: [Int]) -> Bool {

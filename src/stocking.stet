@@ -45,11 +45,23 @@ pub fn plan(pond: Pond, aim: Aim = :harvest) -> Plan? {
     }
   }
 
-  // If any mix is as safe, there's a plan, and its harvest is at least as large.
+  // Whichever species have early losses, no more is paid out than the budget.
+  claim every state: State {
+    if succeeds
+        and result is some(found)
+        and state.mix == found.verdict.alive.mix
+        and rules.is_steady(pond, state) {
+      rules.is_within_budget(pond, state)
+    }
+  }
+
+  // If any mix is as safe and within the budget, there's a plan. One that aims for harvest has at
+  // least as large a harvest.
   claim every other: State {
     if succeeds and rules.is_steady(pond, other) and rules.is_safe(pond, other.mix) {
       result is some(found)
-        and rules.harvest(pond, found.verdict.alive.mix) >= rules.harvest(pond, other.mix)
+        and (aim is :profit
+          or rules.harvest(pond, found.verdict.alive.mix) >= rules.harvest(pond, other.mix))
     }
   }
 
@@ -60,6 +72,13 @@ pub fn plan(pond: Pond, aim: Aim = :harvest) -> Plan? {
       food_web.show_books(found.verdict.alive.balance.groups, pond, state)
         and rules.books_balance(pond, state)
         and (not rules.fits_together(pond) or rules.nothing_comes_from_nowhere(pond, state))
+    }
+  }
+
+  // Its accounts have what's paid out and taken in with every fish alive.
+  claim every state: State {
+    if succeeds and result is some(found) and state.is_for(pond, found.verdict.alive.mix, []) {
+      found.verdict.alive.shows_money(pond, state)
     }
   }
 
@@ -80,11 +99,14 @@ pub fn plan(pond: Pond, aim: Aim = :harvest) -> Plan? {
 
   prove every other: State {
     if rules.is_steady(pond, other) and rules.is_safe(pond, other.mix) {
-      chosen is some(best) and rules.harvest(pond, best) >= rules.harvest(pond, other.mix)
+      chosen is some(best)
+        and (aim is :profit or rules.harvest(pond, best) >= rules.harvest(pond, other.mix))
     }
   } by {
     allowed_is_safe(table, judge, other.mix)
-    if chosen is some(best) { yields_are_the_harvest(table, pond, best, other.mix) }
+    if aim is :harvest and chosen is some(best) {
+      yields_are_the_harvest(table, pond, best, other.mix)
+    }
   }
 
   mix = try chosen

@@ -127,6 +127,7 @@ pub fn Judge.verdict(self, mix: [Int]) -> Verdict {
   claim every state: State {
     if state.is_for(@web.pond, mix, []) {
       result.alive.balance.shows(@web.pond, state, :at_least_zero)
+        and result.alive.shows_money(@web.pond, state)
     }
   }
 

@@ -1,6 +1,6 @@
 // The rules are linear: a weighted sum of states has the same weighted sum of their flows.
 import ./sums
-import ../pond { Feeding, Pond }
+import ../pond { Feeding, Money, Pond }
 import ../rules { Books, State }
 
 // It stands for `a * x + b * y + c * z`.
@@ -187,4 +187,81 @@ pub proof fn blend_is_settled(pond: Pond, state: State, blend: Blend, group: Int
   claim rules.is_settled(pond, state, group)
 
   eaten_blends(pond, state, blend, pond.wild[group].name)
+}
+
+proof fn terms_blend(count: Int, state: State, blend: Blend, term: fn(State, Int) -> Int) {
+  require every at in 0..count {
+    term(state, at) == blend.weigh(term(blend.x, at), term(blend.y, at), term(blend.z, at))
+  }
+
+  claim range_list(0, count).sum(at => term(state, at)) == blend.weigh(
+    range_list(0, count).sum(at => term(blend.x, at)),
+    range_list(0, count).sum(at => term(blend.y, at)),
+    range_list(0, count).sum(at => term(blend.z, at)),
+  )
+
+  if count > 0 { terms_blend(count - 1, state, blend, term) }
+}
+
+pub proof fn young_cost_blends(pond: Pond, money: Money, state: State, blend: Blend) {
+  require blend.makes(pond, state)
+  claim rules.young_cost(pond, money, state) == blend.weigh(
+    rules.young_cost(pond, money, blend.x),
+    rules.young_cost(pond, money, blend.y),
+    rules.young_cost(pond, money, blend.z),
+  )
+
+  terms_blend(pond.carp.size, state, blend, (each, at) => {
+    if pond.carp.get(at) is some(carp) {
+      each.batches(at) * each.parts * carp.batch_size * rules.price(money.young_per_fish, carp.name)
+    } else {
+      0
+    }
+  })
+}
+
+pub proof fn feed_cost_blends(pond: Pond, money: Money, state: State, blend: Blend) {
+  require blend.makes(pond, state)
+  claim rules.feed_cost(pond, money, state) == blend.weigh(
+    rules.feed_cost(pond, money, blend.x),
+    rules.feed_cost(pond, money, blend.y),
+    rules.feed_cost(pond, money, blend.z),
+  )
+
+  prove every feed in pond.feeds {
+    rules.eaten(pond, state, feed.name) == blend.weigh(
+      rules.eaten(pond, blend.x, feed.name),
+      rules.eaten(pond, blend.y, feed.name),
+      rules.eaten(pond, blend.z, feed.name),
+    )
+  } by {
+    eaten_blends(pond, state, blend, feed.name)
+  }
+
+  terms_blend(pond.feeds.size, state, blend, (each, at) => {
+    if pond.feeds.get(at) is some(feed) {
+      rules.eaten(pond, each, feed.name) * pond.season_days
+        * rules.price(money.feed_per_kg, feed.name)
+    } else {
+      0
+    }
+  })
+}
+
+pub proof fn taken_in_blends(pond: Pond, money: Money, state: State, blend: Blend) {
+  require blend.makes(pond, state)
+  claim rules.taken_in(pond, money, state) == blend.weigh(
+    rules.taken_in(pond, money, blend.x),
+    rules.taken_in(pond, money, blend.y),
+    rules.taken_in(pond, money, blend.z),
+  )
+
+  terms_blend(pond.carp.size, state, blend, (each, at) => {
+    if pond.carp.get(at) is some(carp) {
+      each.batches(at) * each.parts * rules.batch_harvest(pond, carp)
+        * rules.price(money.harvest_per_kg, carp.name)
+    } else {
+      0
+    }
+  })
 }

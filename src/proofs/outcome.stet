@@ -7,15 +7,17 @@ spec fn is_all_exact(pond: Pond, state: State, leftover: Leftover) -> Bool {
 }
 
 spec fn are_budgets(budgets: [Budget], pond: Pond, state: State, leftover: Leftover) -> Bool {
-  count = limit_count(pond)
-  budgets.size == count + pond.carp.size
+  count = natural_count(pond)
+  budgets.size == limit_count(pond) + pond.carp.size
     and state.mix.size == pond.carp.size
     and (every at in 0..count - 2 { budgets[at].shows(pond, state, at) })
     and (not leftover.is_exact(pond, state) or budgets[count - 2].shows(pond, state, count - 2))
     and (not is_all_exact(pond, state, leftover)
       or budgets[count - 1].shows(pond, state, count - 1))
+    and (limit_count(pond) == count or budgets[count].shows(pond, state, count))
     and (every at, carp in pond.carp {
-      budgets[count + at].is_kept() == (state.mix[at] * carp.batch_size <= carp.hatchery_fish)
+      budgets[limit_count(pond) + at].is_kept()
+        == (state.mix[at] * carp.batch_size <= carp.hatchery_fish)
     })
     and every amount in state.wild { amount >= 0 }
 }
@@ -27,7 +29,7 @@ proof fn foods_show(
   state: State,
   leftover: Leftover,
 ) {
-  count = limit_count(pond)
+  count = natural_count(pond)
 
   require balance.shows(pond, state, leftover), budgets.size >= count, state.parts > 0
   require every at in 0..count - 1 {
@@ -54,7 +56,14 @@ proof fn oxygen_shows(budget: Budget, pond: Pond, state: State) {
     pond.oxygen.dusk_mg_l.units - pond.oxygen.dawn_limit_mg_l.units,
     one,
   )
-  claim budget.shows(pond, state, limit_count(pond) - 1)
+  claim budget.shows(pond, state, natural_count(pond) - 1)
+}
+
+proof fn money_shows(budget: Budget, pond: Pond, money: Money, state: State) {
+  require state.parts > 0, identical(pond.money, some(money))
+  require budget.used.is_ratio(rules.paid_out(pond, money, state), state.parts * rules.coin())
+  require money.budget is some(most) and budget.available.is_ratio(most.units, one)
+  claim budget.shows(pond, state, natural_count(pond))
 }
 
 proof fn kept_if_spare(budget: Budget, pond: Pond, state: State, at: Int) {
@@ -63,10 +72,12 @@ proof fn kept_if_spare(budget: Budget, pond: Pond, state: State, at: Int) {
 }
 
 pub proof fn spares_are_the_rules(pond: Pond, state: State) {
-  count = limit_count(pond)
+  count = natural_count(pond)
   claim rules.has_enough_food(pond, state)
     == every at in 0..count - 1 { spare_at(pond, state, at) >= 0 }
   claim rules.has_enough_oxygen(pond, state) == (spare_at(pond, state, count - 1) >= 0)
+  claim rules.is_within_budget(pond, state)
+    == (limit_count(pond) == count or spare_at(pond, state, count) >= 0)
 
   prove every at, wild in pond.wild {
     (spare_at(pond, state, pond.feeds.size + at) >= 0)
@@ -89,7 +100,7 @@ proof fn budgets_are_the_rules(budgets: [Budget], pond: Pond, state: State, left
   require rules.is_steady(pond, state), are_budgets(budgets, pond, state, leftover)
   claim are_kept(budgets) == rules.keeps_the_rules(pond, state)
 
-  count = limit_count(pond)
+  count = natural_count(pond)
   spares_are_the_rules(pond, state)
 
   if every at in 0..count - 2 { spare_at(pond, state, at) >= 0 } {
@@ -111,7 +122,12 @@ pub proof fn spares_blend(pond: Pond, state: State, blend: Blend, at: Int) {
 
   if pond.feeds.get(at) is some(feed) {
     blends.eaten_blends(pond, state, blend, feed.name)
-  } else if pond.wild.get(at - pond.feeds.size) is some(wild) {} else {
+  } else if pond.wild.get(at - pond.feeds.size) is some(wild) {
+    blends.eaten_blends(pond, state, blend, wild.name)
+  } else if at == natural_count(pond) and pond.money is some(money) and money.budget is not none {
+    blends.young_cost_blends(pond, money, state, blend)
+    blends.feed_cost_blends(pond, money, state, blend)
+  } else {
     blends.waste_and_breathing_blend(pond, state, blend)
     prove rules.rotting(pond, state) == blend.weigh(
       rules.rotting(pond, blend.x),
