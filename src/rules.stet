@@ -369,7 +369,27 @@ pub spec fn taken_in(pond: Pond, money: Money, state: State) -> Int {
 
 // This is in the scale of `coin`.
 pub spec fn profit(pond: Pond, money: Money, state: State) -> Int {
+  opaque
   taken_in(pond, money, state) * one * all - paid_out(pond, money, state)
+}
+
+// How much more profit one state has than another, times the parts of both.
+pub spec fn profit_lead(pond: Pond, money: Money, state: State, other: State) -> Int {
+  profit(pond, money, state) * other.parts - profit(pond, money, other) * state.parts
+}
+
+// Rule 4, for profit: with every fish alive, the mix has more profit than the other, or the same
+// profit and at least as large a harvest.
+pub spec fn pays_as_well(pond: Pond, money: Money, mix: [Int], other: [Int]) -> Bool {
+  opaque
+  every mine: State {
+    every theirs: State {
+      if mine.is_for(pond, mix, []) and theirs.is_for(pond, other, []) {
+        lead = profit_lead(pond, money, mine, theirs)
+        lead > 0 or (lead == 0 and harvest(pond, mix) >= harvest(pond, other))
+      }
+    }
+  }
 }
 
 // Rule 5: what each group produces is eaten, is harvested or dies, and none of those is negative.

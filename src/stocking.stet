@@ -6,7 +6,7 @@ import ./food_web
 import ./fraction { Unit }
 import ./limits { sum_of }
 import ./outcome { Outcome, Resource }
-import ./pond { Pond }
+import ./pond { Money, Pond }
 import ./profit
 import ./proofs/books
 import ./rules { State }
@@ -65,6 +65,18 @@ pub fn plan(pond: Pond, aim: Aim = :harvest) -> Plan? {
     }
   }
 
+  // One that aims for profit has more of it, or the same and at least as large a harvest.
+  claim every other: State {
+    if succeeds
+        and aim is :profit
+        and rules.is_steady(pond, other)
+        and rules.is_safe(pond, other.mix) {
+      result is some(found)
+        and pond.money is some(money)
+        and rules.pays_as_well(pond, money, found.verdict.alive.mix, other.mix)
+    }
+  }
+
   // The plan's books are the balance's with every fish alive, they add up, and the pond gives no
   // more than it gets.
   claim every state: State {
@@ -91,7 +103,7 @@ pub fn plan(pond: Pond, aim: Aim = :harvest) -> Plan? {
   judge = Judge(pond)
   table = problem(judge)
   chosen = if aim is :profit and pond.money is some(money) {
-    search.best_mix_by(profit.gains(judge.web, money), table)
+    most_profitable(judge, money, table)
   } else {
     // A budget can leave many mixes close together. Other ponds keep the tie that steps give them.
     search.best_mix(table, if pond.money?.budget is none { :steps } else { :leaps })
@@ -107,6 +119,14 @@ pub fn plan(pond: Pond, aim: Aim = :harvest) -> Plan? {
     if aim is :harvest and chosen is some(best) {
       yields_are_the_harvest(table, pond, best, other.mix)
     }
+  }
+
+  prove every other: State {
+    if rules.is_steady(pond, other) and rules.is_safe(pond, other.mix) {
+      search.is_allowed(table, other.mix)
+    }
+  } by {
+    allowed_is_safe(table, judge, other.mix)
   }
 
   mix = try chosen
@@ -133,6 +153,30 @@ pub fn plan(pond: Pond, aim: Aim = :harvest) -> Plan? {
 
   obstacles = List.filled_by(mix.size, species => obstacles_to(judge, aim, best.alive, species))
   Plan { aim, verdict: best, obstacles }
+}
+
+fn most_profitable(judge: Judge, money: Money, table: Problem) -> List<Int>? {
+  proved require is_table_of(table, judge)
+  claim if result is some(mix) { search.is_allowed(table, mix) }
+  claim every other: [Int] {
+    if search.is_allowed(table, other) {
+      result is some(mix) and rules.pays_as_well(judge.web.pond, money, mix, other)
+    }
+  }
+
+  gains = profit.gains(judge.web, money)
+  best = search.best_mix_by(gains, table)
+  prove every other: [Int] {
+    if search.is_allowed(table, other) and best is some(mix) {
+      rules.pays_as_well(judge.web.pond, money, mix, other)
+    }
+  } by {
+    if best is some(mix) {
+      gains_are_the_profit(gains, table, judge.web.pond, money, mix, other)
+    }
+  }
+
+  best
 }
 
 // The search has the hatchery as its stock.

@@ -248,7 +248,7 @@ pub proof fn feed_cost_blends(pond: Pond, money: Money, state: State, blend: Ble
   })
 }
 
-pub proof fn taken_in_blends(pond: Pond, money: Money, state: State, blend: Blend) {
+proof fn taken_in_blends(pond: Pond, money: Money, state: State, blend: Blend) {
   require blend.makes(pond, state)
   claim rules.taken_in(pond, money, state) == blend.weigh(
     rules.taken_in(pond, money, blend.x),
@@ -264,4 +264,17 @@ pub proof fn taken_in_blends(pond: Pond, money: Money, state: State, blend: Blen
       0
     }
   })
+}
+
+pub proof fn profit_blends(pond: Pond, money: Money, state: State, blend: Blend) {
+  require blend.makes(pond, state)
+  claim rules.profit(pond, money, state) == blend.weigh(
+    rules.profit(pond, money, blend.x),
+    rules.profit(pond, money, blend.y),
+    rules.profit(pond, money, blend.z),
+  )
+
+  young_cost_blends(pond, money, state, blend)
+  feed_cost_blends(pond, money, state, blend)
+  taken_in_blends(pond, money, state, blend)
 }

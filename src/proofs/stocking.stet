@@ -61,3 +61,22 @@ proof fn yield_is_the_harvest(yields: [Integer], unit: Unit, pond: Pond, mix: [I
 
   if count > 0 { yield_is_the_harvest(yields, unit, pond, mix, count - 1) }
 }
+
+proof fn gains_are_the_profit(
+  gains: [Integer],
+  table: Problem,
+  pond: Pond,
+  money: Money,
+  mix: [Int],
+  other: [Int],
+) {
+  require profit.are_gains(gains, pond, money),
+    any unit: Unit { are_yields(table.yields, pond, unit) }
+  require mix.size == pond.carp.size, other.size == pond.carp.size
+  require search.is_as_good(gains, table, mix, other)
+  claim rules.pays_as_well(pond, money, mix, other)
+
+  if search.yield_of(table, mix) >= search.yield_of(table, other) {
+    yields_are_the_harvest(table, pond, mix, other)
+  }
+}

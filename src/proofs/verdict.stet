@@ -25,7 +25,7 @@ spec fn is_risk_of(risk: Risk, pond: Pond, at: Int) -> Bool {
 }
 
 // One batch of this species, or no fish at all if it's -1.
-spec fn one_batch(pond: Pond, species: Int) -> [Int] {
+pub spec fn one_batch(pond: Pond, species: Int) -> [Int] {
   range_list(0, pond.carp.size).map(at => if at == species { 1 } else { 0 })
 }
 
@@ -222,7 +222,7 @@ proof fn predicts_one_batch(
   }
 }
 
-proof fn sum_of_one_batch(amounts: [Integer], pond: Pond, species: Int, count: Int) {
+pub proof fn sum_of_one_batch(amounts: [Integer], pond: Pond, species: Int, count: Int) {
   require 0 <= count <= pond.carp.size
   claim sum_of(amounts, one_batch(pond, species), count)
     == if 0 <= species < count { limits.amount_at(amounts, species) } else { 0 }
@@ -230,7 +230,7 @@ proof fn sum_of_one_batch(amounts: [Integer], pond: Pond, species: Int, count: I
   if count > 0 { sum_of_one_batch(amounts, pond, species, count - 1) }
 }
 
-proof fn sum_without(amounts: [Integer], mix: [Int], species: Int, count: Int) {
+pub proof fn sum_without(amounts: [Integer], mix: [Int], species: Int, count: Int) {
   require 0 <= species < mix.size
   claim sum_of(amounts, mix.with_item_at(species, 0), count)
     == sum_of(amounts, mix, count)
@@ -304,7 +304,7 @@ proof fn predicts_first(risk: Risk, unit: Unit, web: Web, at: Int, state: State,
 }
 
 // Takes a species out of a state: for each batch, a pond with just one gives way to an empty pond.
-spec fn taking_out(state: State, species: Int, single: State, empty: State) -> Blend {
+pub spec fn taking_out(state: State, species: Int, single: State, empty: State) -> Blend {
   batches = state.batches(species) * state.parts
   Blend {
     a: single.parts * empty.parts,
@@ -316,7 +316,7 @@ spec fn taking_out(state: State, species: Int, single: State, empty: State) -> B
   }
 }
 
-spec fn without_species(state: State, species: Int, single: State, empty: State) -> State {
+pub spec fn without_species(state: State, species: Int, single: State, empty: State) -> State {
   blend = taking_out(state, species, single, empty)
   State {
     mix: if 0 <= species < state.mix.size { state.mix.with_item_at(species, 0) } else { state.mix },
@@ -327,7 +327,7 @@ spec fn without_species(state: State, species: Int, single: State, empty: State)
   }
 }
 
-proof fn rest_is_steady(pond: Pond, state: State, species: Int, single: State, empty: State) {
+pub proof fn rest_is_steady(pond: Pond, state: State, species: Int, single: State, empty: State) {
   require 0 <= species < pond.carp.size,
     single.mix == one_batch(pond, species),
     empty.mix == one_batch(pond, -1),
