@@ -66,7 +66,6 @@ pub fn Solver.new(take equations: List<Equation>) -> Solver {
       step_reduces(after_steps(system.rows, at), system.rows, at)
     }
 
-    spec before = equations
     multiples = eliminate(edit equations, at)
     prove every system: System {
       if are_rows(given, system.rows) and only_take(system.rows) {
@@ -75,7 +74,6 @@ pub fn Solver.new(take equations: List<Equation>) -> Solver {
       }
     } by {
       now = System { rows: after_steps(system.rows, at) }
-      prove are_rows(before, now.rows)
       prove are_rows(equations, eliminated(now.rows, at))
     }
 

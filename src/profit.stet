@@ -26,13 +26,6 @@ pub fn gains(web: Web, money: Money) -> List<Integer> {
     formula = formula_of(numbers, empty, unit)
     fits_one_batch(formula, empty, web.pond, money, -1)
     prove every species in 0..singles.size { formula.fits_batch(web.pond, money, species) } by {
-      fraction.what_it_was_taken_from(
-        amounts[species],
-        singles[species],
-        empty,
-        numbers[species].value() * unit.top,
-        unit.bottom,
-      )
       fits_one_batch(formula, singles[species], web.pond, money, species)
     }
 

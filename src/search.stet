@@ -87,7 +87,6 @@ pub fn best_mix_by(gains: [Integer], problem: Problem) -> List<Int>? {
   prove every other: [Int] {
     if is_allowed(problem, other) { best is some(mix) and is_as_good(gains, problem, mix, other) }
   } by {
-    prove is_allowed(weighted, other)
     if best is some(mix) {
       gain_comes_first(gains, problem, weight.value(), weighted.yields, mix, other)
     }

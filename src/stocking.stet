@@ -121,14 +121,6 @@ pub fn plan(pond: Pond, aim: Aim = :harvest) -> Plan? {
     }
   }
 
-  prove every other: State {
-    if rules.is_steady(pond, other) and rules.is_safe(pond, other.mix) {
-      search.is_allowed(table, other.mix)
-    }
-  } by {
-    allowed_is_safe(table, judge, other.mix)
-  }
-
   mix = try chosen
   best = judge.verdict(mix)
 

@@ -102,14 +102,3 @@ pub proof fn what_was_subtracted(
   require is_difference(difference, a, b), a.is_ratio(x, d), difference.is_ratio(z, d)
   claim b.is_ratio(x - z, d)
 }
-
-pub proof fn what_it_was_taken_from(
-  difference: Fraction,
-  a: Fraction,
-  b: Fraction,
-  z: Int,
-  d: Int,
-) {
-  require is_difference(difference, a, b), difference.is_ratio(z, d)
-  claim a.is_ratio(b.top() * d + z * b.bottom(), b.bottom() * d)
-}

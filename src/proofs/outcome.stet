@@ -120,6 +120,7 @@ pub proof fn spares_blend(pond: Pond, state: State, blend: Blend, at: Int) {
     spare_at(pond, blend.z, at),
   )
 
+  // Each kind of budget is made of flows that blend.
   if pond.feeds.get(at) is some(feed) {
     blends.eaten_blends(pond, state, blend, feed.name)
   } else if pond.wild.get(at - pond.feeds.size) is some(wild) {

@@ -84,7 +84,6 @@ proof fn gain_is_the_lead(formula: Formula, pond: Pond, money: Money, state: Sta
   gain = sum_of(formula.numbers, state.mix, pond.carp.size)
     - sum_of(formula.numbers, other.mix, pond.carp.size)
   scale = formula.step * state.parts * other.parts * rules.coin()
-  prove scale > 0
   prove rules.profit_lead(pond, money, state, other) * formula.bottom == gain * scale
 }
 
@@ -120,7 +119,6 @@ proof fn fits_first(formula: Formula, web: Web, money: Money, state: State, coun
     verdict.rest_is_steady(pond, state, species, single, empty)
     fits_first(formula, web, money, verdict.without_species(state, species, single, empty), species)
     errors_blend(formula, pond, money, state, species, single, empty)
-    prove formula.error(pond, money, single) == 0 and formula.error(pond, money, empty) == 0
   }
 }
 

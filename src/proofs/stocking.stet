@@ -42,10 +42,9 @@ proof fn yields_are_the_harvest(table: Problem, pond: Pond, mix: [Int], other: [
       rules.harvest(pond, mix) >= rules.harvest(pond, other)
     }
   } by {
+    // Both harvests are their yields in the same unit.
     yield_is_the_harvest(table.yields, unit, pond, mix, mix.size)
     yield_is_the_harvest(table.yields, unit, pond, other, other.size)
-
-    // Both harvests are their yields in the same unit.
     gain = search.yield_of(table, mix) - search.yield_of(table, other)
     prove (rules.harvest(pond, mix) - rules.harvest(pond, other)) * unit.bottom
       == gain * unit.top * rules.growth_kg

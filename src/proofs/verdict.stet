@@ -408,11 +408,6 @@ proof fn slack_blends(
   sum_of_one_batch(limit.uses, pond, species, pond.carp.size)
   sum_of_one_batch(limit.uses, pond, -1, pond.carp.size)
   sum_without(limit.uses, state.mix, species, pond.carp.size)
-  (of_rest, of_state) =
-    (spare_at(pond, rest, at) * unit.bottom, spare_at(pond, state, at) * unit.bottom)
-  (of_single, of_empty) =
-    (spare_at(pond, single, at) * unit.bottom, spare_at(pond, empty, at) * unit.bottom)
-  prove of_rest == blend.weigh(of_state, of_single, of_empty)
 }
 
 // The limits say just what the rules do, for every choice of early losses.
