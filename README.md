@@ -3,6 +3,7 @@
 This command balances a pond's food web, and chooses the mix of carp with the largest harvest. It
 rejects any mix that eats a food faster than it's supplied, or leaves too little oxygen at dawn,
 whichever species lose fish early. It orders whole batches, and never more than the hatchery has.
+Given prices, it also keeps to a budget, and can choose the mix with the most profit.
 
     stet build -o tmp/carp-pond
     tmp/carp-pond examples/village-pond.json
@@ -41,8 +42,49 @@ This mix is rejected.
 - oxygen: 3.87 mg/L would be left at dawn, but the limit is 4.00
 ```
 
-The exit code is 0 for a mix that's allowed, 1 if it's rejected or no fish can be stocked, 2 for a
+The exit code is 0 for a mix that's allowed, 1 if it's rejected or the plan has no fish, 2 for a
 mistake in the input, and 3 if the output was lost. The file `-` is standard input.
+
+## Prices and a budget
+`examples/priced-pond.json` is the same pond, with this section added:
+
+```json
+"money": {
+  "young_per_fish": {
+    "grass carp": 3.5, "silver carp": 0.5, "bighead carp": 1, "common carp": 0.8, "black carp": 8
+  },
+  "harvest_per_kg": {
+    "grass carp": 13, "silver carp": 5, "bighead carp": 12, "common carp": 11, "black carp": 18
+  },
+  "feed_per_kg": {"grass": 0.1, "bran": 1.8},
+  "other_costs": 3000,
+  "budget": 8000
+}
+```
+
+The plan above would pay out 10776.50, so it's now rejected. The largest harvest within the budget
+is 1961.4 kg, with a profit of 8012.08. To get the most profit instead:
+
+    tmp/carp-pond examples/priced-pond.json --profit
+
+```
+Young fish to buy  batches  fish  kg now  kg at harvest
+grass carp               5   250    62.5          338.0
+silver carp             16  1600    96.0         1123.2
+bighead carp             5   250    20.0          211.6
+common carp              7   350    17.5          214.8
+black carp               2    40    16.0           70.7
+total                   35  2490   212.0         1958.3
+
+Expected harvest: 1958.3 kg after 240 days
+Expected profit: 8200.17
+Limiting resource: the budget
+```
+
+The report also has a table of the season's money, and what's left of the budget. Of mixes with the
+same profit, the largest harvest is chosen. A species that loses money is still bought if it lets
+others earn more, and a plan may make a loss. With `--profit`, "the prices" rules out any further
+batch that would lower the profit.
 
 ## The pond's file
 Copy the example, whose figures are only illustrations, and put in your own. Weights are fresh
@@ -60,6 +102,8 @@ weights. A figure may have up to six decimal places.
 | `biomass_g_m2` | `{"measured": 120}` if it's known, or `{"at_most": 40}` to have it worked out. |
 | `carp` | Each has a `name`, `batch_size`, `hatchery_fish`, `young_weight_g`, `growth_g_day`, `survival_percent`, `oxygen_mg_kg_h` and `feeding`. |
 | `feeding` | The food for a kg of growth, `kg_per_kg_growth`, the part of it that's passed out, `droppings_percent`, and `diet_percent`, which shares 100 among feeds, wild groups and `detritus`. |
+| `money` | Optional. `young_per_fish` and `harvest_per_kg` each have a price for every species, and `feed_per_kg` for every feed, if there are any. A price may be 0. |
+| `money.other_costs`, `budget` | Manure, power, rent and so on, and the most that may be paid out. Both are optional. |
 
 ## The model
 - Each living group's daily growth is eaten, is harvested or dies. Part of the dead matter and the
@@ -73,12 +117,16 @@ weights. A figure may have up to six decimal places.
   suit. The harvest is the same either way. Losses can leave a pond worse off, if other fish need
   those fish's droppings, or if they clear rotting matter. So a mix has to hold for every choice of
   species with early losses.
+- What's paid out is every young fish, a day's eaten feed times the season's days, and the other
+  costs. The feed is for every fish alive, and includes what wild animals eat. What's taken in is
+  the harvest at its prices, and it doesn't add to the budget. Profit is the difference.
 
-The balance and the limits are worked out in exact fractions. A village pond takes about a
+The balance, the money and the limits are worked out in exact fractions. A village pond takes about a
 hundredth of a second. 30 kinds of fish with 20 wild groups take about half a second, or a tenth for
 `--try`. The search is exhaustive and has no time limit. 60 kinds can take 20 seconds, and it's
 slowest when many kinds yield just the same for their oxygen: 20 of those can take a few seconds,
-and 25 over 40 seconds.
+and 25 over 40 seconds. With prices, 30 kinds usually take under a second. That too is slowest when
+kinds yield or earn exactly the same for what they cost, which has taken up to 30 seconds.
 
 ## What's proved, and what isn't
 `src/rules.stet` states the rules in the pond's own figures, apart from the code that works them
@@ -89,17 +137,23 @@ out. The proofs are about that model, and can't say that it suits a real pond.
   food is eaten faster than it's supplied, and the last night doesn't take the oxygen below your
   limit.
 - The mix is in whole batches, and has no more of a species than the hatchery has.
-- No other mix that keeps those rules, for every choice of early losses, has a larger harvest. So a
-  mix with no fish, or no mix at all, is only chosen when nothing can be stocked.
+- Whichever species have early losses, the mix pays out no more than the budget.
+- If any mix keeps those rules, for every choice of early losses, there's a plan.
+- Without `--profit`, no other such mix has a larger harvest. So a mix with no fish is only chosen
+  when nothing can be stocked.
+- With `--profit`, no other such mix has a larger profit, or the same profit and a larger harvest.
+- The totals that are paid out and taken in, for the plan or for `--try`, are those of the model.
 - With the chosen mix and every fish alive, what each group produces is eaten, is harvested or dies,
   and none of those is negative. A day's harvested growth and rotting detritus weigh no more than
   the feed that's eaten, the manure and the plants' growth.
 - A mix that's given to `--try` is judged to be allowed just when it keeps the rules about food,
-  oxygen and the hatchery, for every choice of early losses.
+  oxygen, the budget and the hatchery, for every choice of early losses.
 - Figures that are each in range pass the file's checks just when they fit together: there's a
   species of carp, no name is already taken, each diet shares exactly 100 percent among known foods,
-  no animal puts out more than it eats, and the dawn limit isn't above the level at dusk.
-- In a pond that's accepted, no food has the name that the report gives to oxygen or the hatchery.
+  no animal puts out more than it eats, the dawn limit isn't above the level at dusk, and each list
+  of prices has just the names that belong in it.
+- In a pond that's accepted, no food has the name that the report gives to oxygen or the hatchery,
+  or if it has `money`, to the budget or the prices.
 - A pond is only said to have no steady balance when its unmeasured groups can't all grow more than
   the wild groups eat of them.
 
@@ -114,10 +168,12 @@ and if one failed, the program would stop. It also checks the chosen mix against
 - decoding the file and the `--try` list, each figure's range, and the words that name a mistake
 - what rules out another batch, the limiting resource, and which shortages a rejected mix is told
 - the species and the figures that the report gives for a worst case
+- that early losses never add to the cost, so the budget only rejects a mix that's over it with
+  every fish alive
 - the printed report, with its names, biomass, dawn level, totals and rounding, and the exit code
 - that the program finishes, and that none of its checks fails
 
-The tests have ponds that were worked out by hand, and 400 made-up ponds of different shapes. On
-those a separate slow model tries every mix and every choice of early losses, and also finds what
-holds the best mix back. Another 1,180 ponds, of the kinds that are hardest for the search, each
-have to get an answer in time.
+The tests have ponds that were worked out by hand, and 600 made-up ponds of different shapes, 200
+of them with prices. On those a separate slow model tries every mix and every choice of early
+losses, and also finds what holds the best mix back. Another 1,540 ponds, of kinds that are hard for
+the search, each have to get an answer in time.
