@@ -121,9 +121,9 @@ weights. A figure may have up to six decimal places.
   costs. The feed is for every fish alive, and includes what wild animals eat. What's taken in is
   the harvest at its prices, and it doesn't add to the budget. Profit is the difference.
 
-The balance, the money and the limits are worked out in exact fractions. A village pond takes about a
-hundredth of a second. 30 kinds of fish with 20 wild groups take about half a second, or a tenth for
-`--try`. The search is exhaustive and has no time limit. 60 kinds can take 20 seconds, and it's
+The balance, the money and the limits are worked out in exact fractions. A village pond takes about
+a hundredth of a second. 30 kinds of fish with 20 wild groups take about half a second, or a tenth
+for `--try`. The search is exhaustive and has no time limit. 60 kinds can take 20 seconds, and it's
 slowest when many kinds yield just the same for their oxygen: 20 of those can take a few seconds,
 and 25 over 40 seconds. With prices, 30 kinds usually take under a second. That too is slowest when
 kinds yield or earn exactly the same for what they cost, which has taken up to 30 seconds.
