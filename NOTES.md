@@ -1,8 +1,9 @@
 # Notes
 
 ## Open questions about the spec
-- Does "halves upward" hold for a loss too? It's taken to, so a profit of -0.125 is printed as
-  -0.12, and not -0.13. A loss that rounds to nothing is printed as 0.00, with no minus sign.
+- What should happen when no allowed mix keeps every promise? The ticket doesn't say. There's then
+  no plan, and the exit code is 1. The report says that the promises can't be kept, and what's
+  short. It doesn't offer a mix that keeps only some of them, or that comes nearest.
 
 ## Rules that must always hold
 1. In the mix that I'm told to buy, no food is eaten faster than it's supplied, whichever species
@@ -10,14 +11,17 @@
 2. With that mix, dawn oxygen is never estimated below my limit, even on the last night, and
    whichever species have early losses.
 3. I'm told to buy whole batches, and never more fish than the hatchery has.
-4. No other mix that keeps those rules and my budget gives a larger harvest, and I'm only told that
-   nothing can be stocked when that's so. With `--profit`, none gives a larger profit, or the same
-   profit and a larger harvest.
+4. No other mix that keeps those rules, my budget and my promises gives a larger harvest. With
+   `--profit`, none gives a larger profit, or the same profit and a larger harvest. I'm only told
+   that nothing can be stocked, or that my promises can't be kept, when that's so.
 5. The books balance. What each group produces is eaten, is harvested or dies, and no food comes
    from nowhere.
 6. A mistake in my figures is refused and named. It's never guessed at or skipped.
 7. The mix that I'm told to buy never costs more than my budget, whichever species have early
    losses. Whatever the prices, it keeps rules 1 to 3.
+8. A plan's harvest covers every promise, by its exact weight. Whatever I've promised, the plan
+   keeps rules 1 to 3 and 7.
+9. The report never shows a promise as kept when the harvest falls short of it.
 
 ## Other rules that a user would notice
 - "Yields most" is the weight at harvest. The young fish's weight isn't subtracted, so a species may
@@ -65,6 +69,8 @@
 - Each species needs both prices and each feed one, even if none of it is bought. A price that's
   missing, bad, repeated or in the wrong list is refused, with its list and its name.
 - A `budget` or a `money` of `null` is refused, and isn't taken to mean that there's no limit.
+- Money is rounded halves upward, for a loss too, so a profit of -0.125 is printed as -0.12. A loss
+  that rounds to nothing is printed as 0.00, with no minus sign.
 - A rejected mix pays for all the fish and feed that it asks for, even beyond what can be had.
 - Each sum of money is rounded by itself, so a total may differ from its rows by a little. A
   shortage of the budget rounds what's paid out up, and the budget down.
@@ -74,3 +80,9 @@
   if no fish could be stocked anyway. No report of an empty plan or a rejected mix has the money
   table.
 - Without `money`, `--profit` is refused, even beside `--try`.
+- A `promised_kg` of `null` is refused. Any promise above 0 counts, even one that's printed as 0.0.
+- A promise's figures are each rounded from the exact ones: the promise halves upward, what's spare
+  down, and what's missing up. A rejected mix has no lines for promises.
+- When the promises can't be kept, the report names each one that takes more fish than the hatchery
+  has. If none does, it says what's short with just the fewest batches that would keep them.
+- If no mix is allowed even without the promises, the report is the same as without them.
