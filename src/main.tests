@@ -931,3 +931,128 @@ test "--profit changes nothing about --try, or about a pond where no mix is allo
       == run_command("- {options}", input: text)
   })
 }
+
+fn run_promising(sample: Str, promises: [(Str, Str)], options: Str = "") -> CommandResult {
+  run_command("- {options}", input: samples.promising(sample, promises))
+}
+
+test "a mix that misses a promise is allowed, and is told what's missing" with scenarios {
+  expected = """
+    This mix is allowed.
+
+    Young fish to buy  batches  fish  kg now  kg at harvest
+    grass carp               8   400   100.0          400.0
+    mud carp                 6   600    30.0          120.0
+    total                   14  1000   130.0          520.0
+
+    Expected harvest: 520.0 kg after 200 days
+    Expected profit: 2200.00
+    Promised: 420.3 kg of grass carp, but 20.3 kg is missing
+    Promised: 110.0 kg of mud carp, with 9.9 kg to spare
+
+    Money for the season  paid out  taken in
+    grass carp             1400.00   5200.00
+    mud carp                180.00   1080.00
+    grass                  1000.00      0.00
+    other costs            1500.00      0.00
+    total                  4080.00   6280.00
+
+    Food, kg a day  supplied  eaten  spare
+    grass             100.00  50.00  50.00
+    detritus           18.26  12.00   6.26
+
+    Balance, kg a day  produces  eaten  harvested  dies  droppings  biomass, kg
+    grass carp             2.00   0.00       1.60  0.40      30.00        500.0
+    mud carp               0.60   0.00       0.48  0.12       6.00        150.0
+    Of the dead matter and droppings, 18.26 kg a day is recycled as detritus.
+
+    Oxygen on the last night  mg/L
+    at dusk                   9.00
+    used by living groups     0.78
+    used by the mud           0.50
+    used by rotting detritus  0.05
+    the aerator can add       0.00
+    at dawn                   7.67
+    the farmer's limit        4.00
+
+    With early losses of grass carp: 3.06 kg a day of detritus is spare.
+
+    """
+  promises: List<(Str, Str)> = [("grass carp", "420.25"), ("mud carp", "110.01")]
+  with_tool(() => {
+    expect run_promising(samples.priced_text(), promises, "--try 8,6")
+      == CommandResult { stdout: expected }
+    expect run_promising(samples.scavenged_text, promises[1..], "--try 0,0").stdout.contains(
+      " after 200 days\nPromised: 110.0 kg of mud carp, but 110.1 kg is missing\n\nFood, "
+    )
+  })
+}
+
+test "a rejected mix is told nothing about promises" with scenarios {
+  with_tool(() => {
+    expect run_promising(samples.scavenged_text, [("mud carp", "500")], "--try 16,21")
+      == run_scavenged([], "--try 16,21")
+  })
+}
+
+test "a promise of 0 is no promise" with scenarios {
+  expected = """
+    Young fish to buy  batches  fish  kg now  kg at harvest
+    grass carp               2   100    25.0          100.0
+    mud carp                28  2800   140.0          560.0
+    total                   30  2900   165.0          660.0
+
+    Expected harvest: 660.0 kg after 200 days
+    Limiting resources: oxygen, detritus
+
+    One more batch of  is ruled out by
+    grass carp         oxygen
+    mud carp           detritus
+
+    Food, kg a day  supplied  eaten  spare
+    grass             100.00  12.50  87.50
+    detritus           58.08  56.00   2.08
+
+    Balance, kg a day  produces  eaten  harvested  dies  droppings  biomass, kg
+    grass carp             0.50   0.00       0.40  0.10       7.50        125.0
+    mud carp               2.80   0.00       2.24  0.56      28.00        700.0
+    Of the dead matter and droppings, 18.08 kg a day is recycled as detritus.
+
+    Oxygen on the last night  mg/L
+    at dusk                   9.00
+    used by living groups     0.86
+    used by the mud           0.50
+    used by rotting detritus  0.02
+    the aerator can add       0.00
+    at dawn                   7.62
+    the farmer's limit        7.60
+
+    With early losses of grass carp: 1.28 kg a day of detritus is spare.
+
+    """
+  with_tool(() => {
+    expect run_promising(airless_text(), [("grass carp", "0")])
+      == CommandResult { stdout: expected }
+    expect run_command("-", input: airless_text()) == CommandResult { stdout: expected }
+  })
+}
+
+// The mud carp can live on manure, and there's little oxygen for the two species to share.
+fn airless_text() -> Text {
+  samples.changed(samples.scavenged_text, [
+    (`kg_day": 0`, `kg_day": 40`),
+    (`_limit_mg_l": 4`, `_limit_mg_l": 7.6`),
+  ])
+}
+
+test "a bad promise is refused and named" with scenarios {
+  with_tool(() => {
+    expect run_promising(samples.scavenged_text, [("mud carp", "-1")])
+      == refusal(`line 12: "carp[1].promised_kg": can't be negative`)
+    for kg in ["-0.000001", "0.0000001", "1e13", "null", `"lots"`, `1, "promised_kg": 1`] {
+      found = run_promising(samples.scavenged_text, [("mud carp", kg)])
+      expect found.exit_code == 2 and found.stdout == ""
+      expect found.stderr.starts_with(`carp-pond: line 12: "carp[1].promised_kg": `)
+    }
+  })
+}

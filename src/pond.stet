@@ -78,7 +78,10 @@ pub data Carp {
   survival_percent: PositivePercent,
   oxygen_mg_kg_h: Amount,
   feeding: Feeding,
+  promised_kg: Amount = 0,  // A buyer has been promised this much of its harvest.
 }
+
+pub fn Carp.is_promised(self) -> Bool { @promised_kg > 0 }
 
 pub data Feeding {
   kg_per_kg_growth: Positive,

@@ -6,6 +6,7 @@ import ./fraction { Fraction, whole }
 import ./outcome { Outcome }
 import ./oxygen { Night }
 import ./pond { Amount, Pond }
+import ./promise
 import ./stocking { Plan }
 import ./verdict { Case, Verdict }
 
@@ -47,7 +48,25 @@ fn order(pond: Pond, alive: Outcome) -> Text {
   rows.push(order_row("total", totals))
   days = pond.season_days.with_noun("day", "days")
   profit = alive.accounts.map(season => "Expected profit: {cash(season.profit())}\n") else ""
-  "{columns(rows)}\nExpected harvest: {totals[3].to_fixed(1)} kg after {days}\n{profit}"
+  harvest = "Expected harvest: {totals[3].to_fixed(1)} kg after {days}\n"
+  "{columns(rows)}\n{harvest}{profit}{promises(pond, alive.mix)}"
+}
+
+// The rounding never makes a harvest look better than it is, so a slight shortfall still shows.
+fn promises(pond: Pond, mix: [Int]) -> Text {
+  var lines = ""
+  for at, carp in pond.carp {
+    if not carp.is_promised() { continue }
+    standing = match promise.standing(pond, carp, mix[at]) {
+      :spare(kg) => "with {kg.to_fixed(1, :floor)} kg to spare"
+      :missing(kg) => "but {kg.to_fixed(1, :ceiling)} kg is missing"
+    }
+
+    promised = fraction.of(carp.promised_kg).to_fixed(1)
+    lines.add("Promised: {promised} kg of {carp.name}, {standing}\n")
+  }
+
+  lines
 }
 
 fn order_row(name: Str, figures: [Fraction]) -> List<Text> {

@@ -40,3 +40,35 @@ test "money is rounded to two places, with halves upward" {
   )
   expect cash(whole(thousandths).over(whole(1000))) == text
 }
+
+// Three batches of bighead weigh 60.75 kg at harvest, which is printed as 60.8.
+test "a promise is rounded halves upward, what's spare down, and what's missing up" {
+  (kg, line) = each(
+    ("0.000001", "0.0 kg of bighead, with 60.7 kg to spare"),
+    ("60.649999", "60.6 kg of bighead, with 0.1 kg to spare"),
+    ("60.65", "60.7 kg of bighead, with 0.1 kg to spare"),
+    ("60.650001", "60.7 kg of bighead, with 0.0 kg to spare"),
+    (`"60.75"`, "60.8 kg of bighead, with 0.0 kg to spare"),
+    ("60.750001", "60.8 kg of bighead, but 0.1 kg is missing"),
+    ("60.85", "60.9 kg of bighead, but 0.1 kg is missing"),
+    ("60.850001", "60.9 kg of bighead, but 0.2 kg is missing"),
+    ("9000000000000", "9000000000000.0 kg of bighead, but 8999999999939.3 kg is missing"),
+  )
+  p = pond.read(samples.promising(samples.small_text, [("bighead", kg)]))
+  expect promises(p, [2, 3]) == "Promised: {line}\n"
+}
+
+test "a promise is shown as kept just when the harvest covers it" (gap: Millionths) {
+  batches = each(1..=4)
+  harvest = Figure.units(batches * 20_250_000)
+  promised = harvest + Figure.units(gap * each(-1, 1))
+  p = pond.read(samples.promising(samples.small_text, [("bighead", "{promised}")]))
+  text = trial(p, Judge(p).verdict([2, batches]))
+
+  expect text.contains("kg to spare") == (harvest >= promised)
+  if harvest >= promised {
+    expect harvest - promised - 0.1 < figure_after(text, "bighead, with") <= harvest - promised
+  } else {
+    expect promised - harvest <= figure_after(text, "bighead, but") < promised - harvest + 0.1
+  }
+}

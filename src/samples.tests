@@ -80,3 +80,14 @@ const prices = """
 pub fn priced_text(changes: [(Str, Str)] = []) -> Text {
   changed("{scavenged_text.trim_suffix("\n}")},\n{prices}}", changes)
 }
+
+// Returns a pond's text, with so many kg of each of these species promised.
+pub fn promising(sample: Str, promises: [(Str, Str)]) -> Text {
+  var text: Text = sample
+  for (species, kg) in promises {
+    name = "\"name\": \"{species}\","
+    text = changed(text, [(name, "{name} \"promised_kg\": {kg},")])
+  }
+
+  text
+}
