@@ -103,6 +103,11 @@ pub fn sum(amounts: [Fraction]) -> Fraction {
   total
 }
 
+// Rounds up to a whole number.
+pub fn Fraction.ceiling(self) -> Integer {
+  @numerator.div_rounded(@denominator, :ceiling) else panic("a denominator isn't zero")
+}
+
 // Writes the number with this many decimal places.
 pub fn Fraction.to_fixed(self, places: Int, rounding: Round = :half_up) -> Text {
   require 1 <= places <= 18

@@ -71,6 +71,13 @@ pub fn at_most(batches: Int, species: Size, species_count: Size) -> Limit {
   Limit { uses: amounts, room: Integer.from_int(batches) }
 }
 
+// Allows no fewer than this many batches of one species.
+pub fn no_fewer(batches: Integer, species: Size, species_count: Size) -> Limit {
+  require species < species_count
+
+  at_least(at_most(0, species, species_count).uses, batches)
+}
+
 // Returns true if the limits, added up with these weights, say that 0 is less than 0.
 pub fn contradict(limits: [Limit], weights: [Nat], species_count: Size) -> Bool {
   claim every mix: [Int] {

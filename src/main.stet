@@ -47,10 +47,8 @@ fn judge(pond: Pond, mix_text: Str) -> Answer {
 }
 
 fn choose(pond: Pond, aim: Aim) -> Answer {
-  best = stocking.plan(pond, aim) else {
-    no_fish = Judge(pond).verdict(List.filled(pond.carp.size, 0))
-    return Answer { text: report.no_plan(pond, no_fish), exit: :rejected }
-  }
+  best = stocking.plan(pond, aim)
+    else return Answer { text: report.no_plan(pond, stocking.impasse(pond)), exit: :rejected }
 
   Answer { text: report.plan(pond, best), exit: if best.has_fish() { :allowed } else { :rejected } }
 }

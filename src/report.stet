@@ -7,7 +7,7 @@ import ./outcome { Outcome }
 import ./oxygen { Night }
 import ./pond { Amount, Pond }
 import ./promise
-import ./stocking { Plan }
+import ./stocking { Impasse, Plan }
 import ./verdict { Case, Verdict }
 
 pub fn plan(pond: Pond, best: Plan) -> Text {
@@ -23,8 +23,12 @@ pub fn plan(pond: Pond, best: Plan) -> Text {
   "{order(pond, best.verdict.alive)}{obstacles(pond, best)}\n{details(pond, best.verdict)}"
 }
 
-pub fn no_plan(pond: Pond, no_fish: Verdict) -> Text {
-  "No mix is allowed. Even with no fish in the pond:\n{shortages(pond, no_fish)}"
+pub fn no_plan(pond: Pond, impasse: Impasse) -> Text {
+  match impasse {
+    :no_mix(no_fish) =>
+      "No mix is allowed. Even with no fish in the pond:\n{shortages(pond, no_fish)}"
+    :overpromised => "No allowed mix keeps every promise.\n"
+  }
 }
 
 // Describes a mix that the adviser asked about.

@@ -8,6 +8,7 @@ import ./limits { sum_of }
 import ./outcome { Outcome, Resource }
 import ./pond { Money, Pond }
 import ./profit
+import ./promise
 import ./proofs/books
 import ./rules { State }
 import ./search { Problem }
@@ -19,7 +20,11 @@ pub type Aim = harvest | profit
 // `obstacles` has, for each species, all that rules out one more batch of it.
 pub data Plan { aim: Aim, verdict: Verdict, obstacles: List<List<Resource>> }
 
-// Returns none if no mix is allowed, not even an empty pond.
+// Why a pond has no plan. Either no mix is allowed, not even an empty pond, or none of those that
+// are allowed keeps every promise.
+pub type Impasse = no_mix(no_fish: Verdict) | overpromised
+
+// Returns none if no allowed mix keeps every promise.
 pub fn plan(pond: Pond, aim: Aim = :harvest) -> Plan? {
   require aim is :harvest or pond.money is not none
 
@@ -101,7 +106,7 @@ pub fn plan(pond: Pond, aim: Aim = :harvest) -> Plan? {
   claim if succeeds and result is some(found) { found.verdict.is_allowed() }
 
   judge = Judge(pond)
-  table = problem(judge)
+  table = with_promises(problem(judge), pond)
   chosen = if aim is :profit and pond.money is some(money) {
     most_profitable(judge, money, table)
   } else {
@@ -147,6 +152,20 @@ pub fn plan(pond: Pond, aim: Aim = :harvest) -> Plan? {
   Plan { aim, verdict: best, obstacles }
 }
 
+// This is only for a pond that has no plan.
+pub fn impasse(pond: Pond) -> Impasse {
+  judge = Judge(pond)
+  no_fish = judge.verdict(List.filled(pond.carp.size, 0))
+  if not pond.carp.any(carp => carp.is_promised()) { return :no_mix(no_fish) }
+
+  // Fish may save a pond that fails without them.
+  if not no_fish.is_allowed() and search.best_mix(problem(judge), :leaps) is none {
+    return :no_mix(no_fish)
+  }
+
+  :overpromised
+}
+
 fn most_profitable(judge: Judge, money: Money, table: Problem) -> List<Int>? {
   proved require is_table_of(table, judge)
   claim if result is some(mix) { search.is_allowed(table, mix) }
@@ -181,6 +200,10 @@ fn problem(judge: Judge) -> Problem {
     stock: pond.carp.map(carp => carp.hatchery_fish / carp.batch_size),
     limits: judge.risks.map(risk => risk.limit),
   }
+}
+
+fn with_promises(table: Problem, pond: Pond) -> Problem {
+  Problem { ..table, limits: table.limits + promise.as_limits(pond) }
 }
 
 fn yields(pond: Pond) -> List<Integer> {
