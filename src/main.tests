@@ -1264,11 +1264,63 @@ test "a promise is kept at a loss, along with the fish that feed the promised on
   })
 }
 
+fn overpromised(mix: Str, shortage: Str) -> CommandResult {
+  headline = "No allowed mix keeps every promise. With just the batches that they take ({mix}):"
+  CommandResult { exit_code: 1, stdout: "{headline}\n- {shortage}\n" }
+}
+
 test "there's no plan if the promises can't be kept" with scenarios {
   with_tool(() => {
     expect run_promising(samples.scavenged_text, [("grass carp", "800")]).exit_code == 0
     expect run_promising(samples.scavenged_text, [("grass carp", "800.000001")])
-      == CommandResult { exit_code: 1, stdout: "No allowed mix keeps every promise.\n" }
+      == overpromised("17,0", "grass: 106.25 kg a day would be eaten, but 100.00 is supplied")
+  })
+}
+
+// With the batches for both, the night uses 1.4105 mg/L.
+test "promises that could each be kept may be too much together" with scenarios {
+  promises: List<(Str, Str)> = [("grass carp", "200"), ("mud carp", "320")]
+  with_tool(() => {
+    expect run_promising(airless_text(), promises[..1]).exit_code == 0
+    expect run_promising(airless_text(), promises[1..]).exit_code == 0
+    expect run_promising(airless_text(), promises)
+      == overpromised("4,16", "oxygen: 7.58 mg/L would be left at dawn, but the limit is 7.60")
+  })
+}
+
+test "a promise doesn't outrank the budget, or early losses" with scenarios {
+  options = each("", "--profit")
+  with_tool(() => {
+    text = samples.priced_text([("1500", `1500, "budget": 4499.99`)])
+    expect run_promising(text, [("grass carp", "500")], options)
+      == overpromised("10,0", "the budget: 4500.00 would be paid out, but there is 4499.99")
+    expect run_promising(
+      samples.priced_text(),
+      [("grass carp", "800"), ("mud carp", "400")],
+      options,
+    )
+      == overpromised(
+        "16,20",
+        "detritus: 40.00 kg a day would be eaten, but 34.20 is supplied, with early losses of grass carp",
+      )
+  })
+}
+
+// The hatchery's 620 bighead make 12 batches, which weigh 243 kg at harvest.
+test "each promise that the hatchery can't supply is named, however large it is" with scenarios {
+  expected = """
+    No allowed mix keeps every promise.
+    - grass carp: the promise takes 818181818181818181900 fish, but the hatchery has 1000
+    - bighead: the promise takes 650 fish, but the hatchery has 620
+
+    """
+  few_survive = (`"survival_percent": 80`, `"survival_percent": 0.000001`)
+  promises: List<(Str, Str)> = [("grass carp", "9000000000000"), ("bighead", "243.000001")]
+  with_tool(() => {
+    expect run_promising(samples.small_text_with([few_survive]), promises)
+      == CommandResult { exit_code: 1, stdout: expected }
+    expect run_promising(samples.small_text, [("grass carp", "880")])
+      == overpromised("10,0", "grass: 150.00 kg a day would be eaten, but 60.00 is supplied")
   })
 }
 

@@ -20,6 +20,10 @@ pub fn batches_needed(pond: Pond, carp: Carp) -> Integer {
   fraction.of(carp.promised_kg).over(food_web.batch_harvest_kg(pond, carp)).ceiling()
 }
 
+pub fn fish_needed(pond: Pond, carp: Carp) -> Integer {
+  batches_needed(pond, carp).mul_int(carp.batch_size)
+}
+
 // A species that isn't promised gets no limit, and so costs the search nothing.
 pub fn as_limits(pond: Pond) -> List<Limit> {
   var found = List<Limit>()

@@ -5,7 +5,7 @@ import ./food_web { Balance }
 import ./fraction { Fraction, whole }
 import ./outcome { Outcome }
 import ./oxygen { Night }
-import ./pond { Amount, Pond }
+import ./pond { Amount, Carp, Pond }
 import ./promise
 import ./stocking { Impasse, Plan }
 import ./verdict { Case, Verdict }
@@ -27,8 +27,21 @@ pub fn no_plan(pond: Pond, impasse: Impasse) -> Text {
   match impasse {
     :no_mix(no_fish) =>
       "No mix is allowed. Even with no fish in the pond:\n{shortages(pond, no_fish)}"
-    :overpromised => "No allowed mix keeps every promise.\n"
+    :sold_out(species) => {
+      lines = species.map(carp => "- {beyond_the_hatchery(pond, carp)}\n")
+      "No allowed mix keeps every promise.\n{lines.join("")}"
+    }
+    :overpromised(fewest) => {
+      mix = fewest.alive.mix.map(batches => "{batches}").join(",")
+      "No allowed mix keeps every promise. With just the batches that they take ({mix}):\n"
+        + shortages(pond, fewest)
+    }
   }
+}
+
+fn beyond_the_hatchery(pond: Pond, carp: Carp) -> Text {
+  fish = promise.fish_needed(pond, carp).decimal()
+  "{carp.name}: the promise takes {fish} fish, but the hatchery has {carp.hatchery_fish}"
 }
 
 // Describes a mix that the adviser asked about.

@@ -6,7 +6,7 @@ import ./food_web
 import ./fraction { Unit }
 import ./limits { sum_of }
 import ./outcome { Outcome, Resource }
-import ./pond { Money, Pond }
+import ./pond { Carp, Money, Pond }
 import ./profit
 import ./promise
 import ./proofs/books
@@ -20,9 +20,11 @@ pub type Aim = harvest | profit
 // `obstacles` has, for each species, all that rules out one more batch of it.
 pub data Plan { aim: Aim, verdict: Verdict, obstacles: List<List<Resource>> }
 
-// Why a pond has no plan. Either no mix is allowed, not even an empty pond, or none of those that
-// are allowed keeps every promise.
-pub type Impasse = no_mix(no_fish: Verdict) | overpromised
+// Why a pond has no plan. In the last two cases, some mix is allowed, but none keeps every promise.
+pub type Impasse =
+  | no_mix(no_fish: Verdict)
+  | sold_out(species: List<Carp>)  // Their promises take more fish than the hatchery has.
+  | overpromised(fewest: Verdict)  // This is for just the batches that the promises take.
 
 // Returns none if no allowed mix keeps every promise.
 pub fn plan(pond: Pond, aim: Aim = :harvest) -> Plan? {
@@ -163,7 +165,16 @@ pub fn impasse(pond: Pond) -> Impasse {
     return :no_mix(no_fish)
   }
 
-  :overpromised
+  sold_out = pond.carp.filter(carp => {
+    promise.fish_needed(pond, carp).compare(Integer.from_int(carp.hatchery_fish)) > 0
+  })
+
+  if not sold_out.is_empty() { return :sold_out(sold_out) }
+  fewest = pond.carp.map(carp => {
+    promise.batches_needed(pond, carp).to_int() else panic("the hatchery has that many")
+  })
+
+  :overpromised(judge.verdict(fewest))
 }
 
 fn most_profitable(judge: Judge, money: Money, table: Problem) -> List<Int>? {

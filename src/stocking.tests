@@ -32,7 +32,7 @@ test "a promise is to blame in a pond that other fish would save" {
   var pond =
     small([(`"fleas": 100`, `"detritus": 100`), ("2400", "320000"), (`_kg_h": 400`, `_kg_h": 40`)])
   pond.carp[0].promised_kg = 1
-  expect plan(pond) is none and impasse(pond) is not :no_mix(_)
+  expect plan(pond) is none and impasse(pond) is :overpromised(_)
 }
 
 test "a pond may take the whole of the largest hatchery" {
