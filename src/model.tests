@@ -487,3 +487,102 @@ test "the budget and the prices each limit many of the priced ponds" {
   )
   expect plans.count(plan => plan is some(found) and found.limiting().has(label)) >= 30
 }
+
+// Each of the made-up ponds again, with promises. Most are near what some allowed mix yields, and
+// that's seldom the best mix.
+fn promised_pond(seed: Int) -> Pond {
+  var p = made_up_pond(seed), rng = random.new(seed + pond_count)
+  allowed = every_mix(p).filter(mix => model(p, mix).shortages.is_empty())
+  near = rng.choice(allowed) else List.filled(p.carp.size, 1)
+  for species in 0..near.size {
+    kg = harvest_of(p, species, near[species]).to_int() else panic("it's a small number")
+    if rng.chance(0.7) {
+      p.carp[species].promised_kg = figure(edit rng, kg / 2, kg + kg / 8)
+    }
+
+    if rng.chance(0.1) { p.carp[species].promised_kg = figure(edit rng, 0, 200) }
+  }
+
+  p
+}
+
+fn harvest_of(p: Pond, species: Size, batches: Int) -> F64 {
+  model(p, List.filled_by(p.carp.size, at => if at == species { batches } else { 0 })).harvest_kg
+}
+
+fn keeps_promise(p: Pond, species: Size, batches: Int) -> Bool {
+  harvest_of(p, species, batches) >= float(p.carp[species].promised_kg)
+}
+
+// For each species, it counts up until the promise is kept.
+fn model_fewest(p: Pond) -> List<Int> {
+  List.filled_by(p.carp.size, species => {
+    var batches = 0
+    while not keeps_promise(p, species, batches) { batches += 1 }
+    batches
+  })
+}
+
+// Of these mixes, returns the best that's allowed.
+fn model_best(p: Pond, mixes: [List<Int>], aim: Aim) -> List<Int>? {
+  mixes
+    .map(mix => (mix, model(p, mix)))
+    .filter(((_, alive)) => alive.shortages.is_empty())
+    .sorted_by(
+      ((_, alive)) => (if aim is :profit { -alive.profit } else { 0.0 }, -alive.harvest_kg)
+    )
+    .first_where(((mix, _)) => model_shortages(p, mix).is_empty())
+    .map(((mix, _)) => mix)
+}
+
+test "the plan is the model's best mix of those that keep every promise" {
+  (p, aim) = (promised_pond(each(0..pond_count)), each(Aim.all))
+  if aim is :profit and p.money is none { return }
+  var keeping = every_mix(p)
+  for species in 0..p.carp.size {
+    keeping.retain(mix => keeps_promise(p, species, mix[species]))
+  }
+
+  plan = stocking.plan(p, aim)
+  expect plan?.verdict.alive.mix == model_best(p, keeping, aim)
+  found = plan else return
+  expect found.obstacles == model_obstacles(p, found.verdict.alive.mix, aim)
+  expect found.limiting().sorted() == model_limiting(p, found.verdict.alive.mix, aim)
+}
+
+test "a pond with promises and no plan is told the model's reason" {
+  p = promised_pond(each(0..pond_count))
+  if stocking.plan(p) is not none { return }
+  (impasse, fewest) = (stocking.impasse(p), model_fewest(p))
+  expect (impasse is :no_mix(_)) == (model_best(p, every_mix(p), :harvest) is none)
+  short = model_shortages(p, fewest)
+  sold_out = short.filter(resource => resource is :hatchery(_))
+  match impasse {
+    :no_mix(no_fish) => expect no_fish.shortages().map(case => case.budget.resource)
+      == model_shortages(p, List.filled(fewest.size, 0))
+    :sold_out(species) => expect species.map(carp => Resource.hatchery(carp.name)) == sold_out
+    :overpromised(found) => {
+      expect found.alive.mix == fewest and sold_out.is_empty() and not short.is_empty()
+      expect found.shortages().map(case => case.budget.resource) == short
+    }
+  }
+}
+
+test "promises change many of the made-up ponds' plans, and rule out many in each way" {
+  var changed = 0, no_mix = 0, sold_out = 0, overpromised = 0
+  for seed in 0..pond_count {
+    p = promised_pond(seed)
+    if stocking.plan(p) is some(found) {
+      unpromised = stocking.plan(made_up_pond(seed))
+      if unpromised?.verdict.alive.mix != found.verdict.alive.mix { changed += 1 }
+    } else {
+      match stocking.impasse(p) {
+        :no_mix(_) => no_mix += 1
+        :sold_out(_) => sold_out += 1
+        :overpromised(_) => overpromised += 1
+      }
+    }
+  }
+
+  expect [changed, no_mix, sold_out, overpromised].all(count => count >= 25)
+}
