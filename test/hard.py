@@ -123,6 +123,19 @@ def extreme_prices(rng):
     return pond
 
 
+# A few lots of any of those ponds are promised, from a milligram to more than the pond can yield.
+def promised(rng, kinds=(equal_rates, extreme_figures, scavengers, priced)):
+    pond = rng.choice(kinds)(rng)
+    for carp in rng.sample(pond["carp"], rng.randint(1, 4)):
+        kg = pond["area_m2"] * rng.choice([0.01, 0.1, 0.3]) * rng.random()
+        carp["promised_kg"] = f"{rng.choice([kg, kg, kg, 10 ** rng.uniform(-6, 12)]):.6f}"
+    return pond
+
+
+def promised_for_profit(rng):
+    return promised(rng, (priced, extreme_prices))
+
+
 def expect_answer(kind, options, seed):
     pond = json.dumps(kind(random.Random(seed)))
     command = [os.environ["PROGRAM"], "-", *options]
@@ -137,5 +150,6 @@ with ThreadPoolExecutor(2) as pool:
     for kind, options, count in [
         (equal_rates, [], 150), (extreme_figures, [], 1000), (scavengers, [], 30),
         (priced, [], 60), (priced, ["--profit"], 60), (extreme_prices, ["--profit"], 300),
+        (promised, [], 200), (promised_for_profit, ["--profit"], 100),
     ]:
         list(pool.map(functools.partial(expect_answer, kind, options), range(count * times)))

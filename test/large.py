@@ -97,5 +97,15 @@ pond["money"] = {
     "budget": 1_000_000,
 }
 _, [most_kg, its_profit] = planned()
-_, [its_kg, most_profit] = planned("--profit")
+profitable, [its_kg, most_profit] = planned("--profit")
 assert its_kg < most_kg < unpriced_kg and its_profit < most_profit
+
+# Every species is promised, even those that the plan for profit left out.
+assert 0 in profitable
+for each in pond["carp"]:
+    each["promised_kg"] = 1000
+mix, [_, promised_profit] = planned("--profit")
+assert promised_profit < most_profit
+for fish, each in zip(mix, pond["carp"]):
+    grams = each["young_weight_g"] + each["growth_g_day"] * pond["season_days"]
+    assert fish * each["survival_percent"] * grams >= 1000 * 100 * 1000, each["name"]
