@@ -105,6 +105,8 @@ pub fn sum(amounts: [Fraction]) -> Fraction {
 
 // Rounds up to a whole number.
 pub fn Fraction.ceiling(self) -> Integer {
+  claim (result.value() - 1) * @bottom() < @top() <= result.value() * @bottom()
+
   @numerator.div_rounded(@denominator, :ceiling) else panic("a denominator isn't zero")
 }
 

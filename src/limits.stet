@@ -74,6 +74,9 @@ pub fn at_most(batches: Int, species: Size, species_count: Size) -> Limit {
 // Allows no fewer than this many batches of one species.
 pub fn no_fewer(batches: Integer, species: Size, species_count: Size) -> Limit {
   require species < species_count
+  claim every mix: [Int] {
+    if mix.size == species_count { keeps_to(mix, result) == (mix[species] >= batches.value()) }
+  }
 
   at_least(at_most(0, species, species_count).uses, batches)
 }

@@ -358,6 +358,21 @@ pub spec fn harvest(pond: Pond, mix: [Int]) -> Int {
   range_list(0, pond.carp.size).sum(at => (mix.get(at) else 0) * batch_harvest(pond, pond.carp[at]))
 }
 
+// How far this many batches' harvest is above the species' promise, in the same scale.
+pub spec fn beyond_promise(pond: Pond, carp: Carp, batches: Int) -> Int {
+  batches * batch_harvest(pond, carp) - carp.promised_kg.units * 1000 * all
+}
+
+// Rule 8: the harvest covers every promise.
+pub spec fn keeps_promises(pond: Pond, mix: [Int]) -> Bool {
+  every at, carp in pond.carp { beyond_promise(pond, carp, mix.get(at) else 0) >= 0 }
+}
+
+// Rule 4 compares the plan with these mixes.
+pub spec fn could_be_planned(pond: Pond, mix: [Int]) -> Bool {
+  is_safe(pond, mix) and keeps_promises(pond, mix)
+}
+
 // What the harvest sells for, in the scale of `growth_kg` times a figure.
 pub spec fn taken_in(pond: Pond, money: Money, state: State) -> Int {
   opaque

@@ -62,10 +62,15 @@ pub fn plan(pond: Pond, aim: Aim = :harvest) -> Plan? {
     }
   }
 
-  // If any mix is as safe and within the budget, there's a plan. One that aims for harvest has at
-  // least as large a harvest.
+  // The harvest covers every promise.
+  claim if succeeds and result is some(found) {
+    rules.keeps_promises(pond, found.verdict.alive.mix)
+  }
+
+  // If any mix is as safe, is within the budget and keeps the promises, there's a plan. One that
+  // aims for harvest has at least as large a harvest.
   claim every other: State {
-    if succeeds and rules.is_steady(pond, other) and rules.is_safe(pond, other.mix) {
+    if succeeds and rules.is_steady(pond, other) and rules.could_be_planned(pond, other.mix) {
       result is some(found)
         and (aim is :profit
           or rules.harvest(pond, found.verdict.alive.mix) >= rules.harvest(pond, other.mix))
@@ -77,7 +82,7 @@ pub fn plan(pond: Pond, aim: Aim = :harvest) -> Plan? {
     if succeeds
         and aim is :profit
         and rules.is_steady(pond, other)
-        and rules.is_safe(pond, other.mix) {
+        and rules.could_be_planned(pond, other.mix) {
       result is some(found)
         and pond.money is some(money)
         and rules.pays_as_well(pond, money, found.verdict.alive.mix, other.mix)
@@ -108,7 +113,8 @@ pub fn plan(pond: Pond, aim: Aim = :harvest) -> Plan? {
   claim if succeeds and result is some(found) { found.verdict.is_allowed() }
 
   judge = Judge(pond)
-  table = with_promises(problem(judge), pond)
+  unpromised = problem(judge)
+  table = with_promises(unpromised, pond)
   chosen = if aim is :profit and pond.money is some(money) {
     most_profitable(judge, money, table)
   } else {
@@ -117,12 +123,12 @@ pub fn plan(pond: Pond, aim: Aim = :harvest) -> Plan? {
   }
 
   prove every other: State {
-    if rules.is_steady(pond, other) and rules.is_safe(pond, other.mix) {
+    if rules.is_steady(pond, other) and rules.could_be_planned(pond, other.mix) {
       chosen is some(best)
         and (aim is :profit or rules.harvest(pond, best) >= rules.harvest(pond, other.mix))
     }
   } by {
-    allowed_is_safe(table, judge, other.mix)
+    allowed_is_safe(unpromised, judge, other.mix)
     if aim is :harvest and chosen is some(best) {
       yields_are_the_harvest(table, pond, best, other.mix)
     }
@@ -132,7 +138,7 @@ pub fn plan(pond: Pond, aim: Aim = :harvest) -> Plan? {
   best = judge.verdict(mix)
 
   // The mix keeps to the table, which says just what the rules do.
-  prove rules.is_safe(pond, mix) by { allowed_is_safe(table, judge, mix) }
+  prove rules.is_safe(pond, mix) by { allowed_is_safe(unpromised, judge, mix) }
   prove every losses: [Int] { rules.settles(pond, mix, losses) } by {
     food_web.always_settles(judge.web, mix, losses)
   }
@@ -156,12 +162,36 @@ pub fn plan(pond: Pond, aim: Aim = :harvest) -> Plan? {
 
 // This is only for a pond that has no plan.
 pub fn impasse(pond: Pond) -> Impasse {
+  proved require every other: State {
+    not (rules.is_steady(pond, other) and rules.could_be_planned(pond, other.mix))
+  }
+
+  // It only says that no mix is allowed when that's so.
+  claim every other: State {
+    if succeeds and rules.is_steady(pond, other) and rules.is_safe(pond, other.mix) {
+      result is not :no_mix(_)
+    }
+  }
+
   judge = Judge(pond)
   no_fish = judge.verdict(List.filled(pond.carp.size, 0))
-  if not pond.carp.any(carp => carp.is_promised()) { return :no_mix(no_fish) }
+  if not pond.carp.any(carp => carp.is_promised()) {
+    prove every other: State {
+      if rules.is_steady(pond, other) { rules.keeps_promises(pond, other.mix) }
+    }
+
+    return :no_mix(no_fish)
+  }
 
   // Fish may save a pond that fails without them.
-  if not no_fish.is_allowed() and search.best_mix(problem(judge), :leaps) is none {
+  table = problem(judge)
+  if not no_fish.is_allowed() and search.best_mix(table, :leaps) is none {
+    prove every other: State {
+      if rules.is_steady(pond, other) { not rules.is_safe(pond, other.mix) }
+    } by {
+      allowed_is_safe(table, judge, other.mix)
+    }
+
     return :no_mix(no_fish)
   }
 
@@ -178,7 +208,8 @@ pub fn impasse(pond: Pond) -> Impasse {
 }
 
 fn most_profitable(judge: Judge, money: Money, table: Problem) -> List<Int>? {
-  proved require is_table_of(table, judge)
+  proved require table.stock.size == judge.web.pond.carp.size
+  proved require any unit: Unit { are_yields(table.yields, judge.web.pond, unit) }
   claim if result is some(mix) { search.is_allowed(table, mix) }
   claim every other: [Int] {
     if search.is_allowed(table, other) {
@@ -214,6 +245,12 @@ fn problem(judge: Judge) -> Problem {
 }
 
 fn with_promises(table: Problem, pond: Pond) -> Problem {
+  proved require table.stock.size == pond.carp.size
+  claim every mix: [Int] {
+    search.is_allowed(result, mix)
+      == (search.is_allowed(table, mix) and rules.keeps_promises(pond, mix))
+  }
+
   Problem { ..table, limits: table.limits + promise.as_limits(pond) }
 }
 
