@@ -175,13 +175,7 @@ pub fn impasse(pond: Pond) -> Impasse {
 
   judge = Judge(pond)
   no_fish = judge.verdict(List.filled(pond.carp.size, 0))
-  if not pond.carp.any(carp => carp.is_promised()) {
-    prove every other: State {
-      if rules.is_steady(pond, other) { rules.keeps_promises(pond, other.mix) }
-    }
-
-    return :no_mix(no_fish)
-  }
+  if not pond.carp.any(carp => carp.is_promised()) { return :no_mix(no_fish) }
 
   // Fish may save a pond that fails without them.
   table = problem(judge)
