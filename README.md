@@ -3,7 +3,8 @@
 This command balances a pond's food web, and chooses the mix of carp with the largest harvest. It
 rejects any mix that eats a food faster than it's supplied, or leaves too little oxygen at dawn,
 whichever species lose fish early. It orders whole batches, and never more than the hatchery has.
-Given prices, it also keeps to a budget, and can choose the mix with the most profit.
+Given prices, it also keeps to a budget, and can choose the mix with the most profit. It can
+keep promises to buyers too.
 
     stet build -o tmp/carp-pond
     tmp/carp-pond examples/village-pond.json
@@ -42,8 +43,8 @@ This mix is rejected.
 - oxygen: 3.87 mg/L would be left at dawn, but the limit is 4.00
 ```
 
-The exit code is 0 for a mix that's allowed, 1 if it's rejected or the plan has no fish, 2 for a
-mistake in the input, and 3 if the output was lost. The file `-` is standard input.
+The exit code is 0 for a mix that's allowed, 1 if it's rejected or there's no plan with fish, 2 for
+a mistake in the input, and 3 if the output was lost. The file `-` is standard input.
 
 ## Prices and a budget
 `examples/priced-pond.json` is the same pond, with this section added:
@@ -86,6 +87,28 @@ same profit, the largest harvest is chosen. A species that loses money is still 
 others earn more, and a plan may make a loss. With `--profit`, "the prices" rules out any further
 batch that would lower the profit.
 
+## Promises to a buyer
+Give a species `"promised_kg": 500`, and the plan buys enough batches for its exact weight at
+harvest to reach that, even if it loses money. Of the mixes that keep every promise, the best is
+chosen as before. With that promise of grass carp, the plan for profit above becomes:
+
+```
+Expected harvest: 1937.0 kg after 240 days
+Expected profit: 7914.35
+Promised: 500.0 kg of grass carp, with 40.8 kg to spare
+Limiting resource: the budget
+```
+
+`--try` doesn't reject a mix for missing a promise, but says how much is missing. A promise never
+outranks the food, the oxygen, the hatchery or the budget. If no allowed mix keeps them all, there's
+no plan, as here with 1,000 kg promised:
+
+```
+No allowed mix keeps every promise. With just the batches that they take (15,0,0,0,0):
+- grass: 109.13 kg a day would be eaten, but 90.00 is supplied
+- the budget: 9702.00 would be paid out, but there is 8000.00
+```
+
 ## The pond's file
 Copy the example, whose figures are only illustrations, and put in your own. Weights are fresh
 weights. A figure may have up to six decimal places.
@@ -101,6 +124,7 @@ weights. A figure may have up to six decimal places.
 | `wild` | Optional. Plankton, snails and so on. Each has a `name`, `biomass_g_m2`, `growth_percent_day`, `oxygen_mg_kg_h`, the most of its growth that can be eaten, `edible_percent`, and for an animal, `feeding`. |
 | `biomass_g_m2` | `{"measured": 120}` if it's known, or `{"at_most": 40}` to have it worked out. |
 | `carp` | Each has a `name`, `batch_size`, `hatchery_fish`, `young_weight_g`, `growth_g_day`, `survival_percent`, `oxygen_mg_kg_h` and `feeding`. |
+| `promised_kg` | Optional, for each species. The kg at harvest that a buyer has been promised. 0 is no promise. |
 | `feeding` | The food for a kg of growth, `kg_per_kg_growth`, the part of it that's passed out, `droppings_percent`, and `diet_percent`, which shares 100 among feeds, wild groups and `detritus`. |
 | `money` | Optional. `young_per_fish` and `harvest_per_kg` each have a price for every species, and `feed_per_kg` for every feed, if there are any. A price may be 0. |
 | `money.other_costs`, `budget` | Manure, power, rent and so on, and the most that may be paid out. Both are optional. |
@@ -138,10 +162,14 @@ out. The proofs are about that model, and can't say that it suits a real pond.
   limit.
 - The mix is in whole batches, and has no more of a species than the hatchery has.
 - Whichever species have early losses, the mix pays out no more than the budget.
-- If any mix keeps those rules, for every choice of early losses, there's a plan.
+- The mix's harvest of each species covers what's promised of it.
+- If any mix keeps those rules and the promises, for every choice of early losses, there's a plan.
 - Without `--profit`, no other such mix has a larger harvest. So a mix with no fish is only chosen
   when nothing can be stocked.
 - With `--profit`, no other such mix has a larger profit, or the same profit and a larger harvest.
+- A pond is only found to allow no mix at all when that's so, whatever has been promised.
+- A number of batches is judged to keep a promise just when its exact harvest covers it, and what's
+  spare or missing is the exact difference. Printing that is only tested.
 - The totals that are paid out and taken in, for the plan or for `--try`, are those of the model.
 - With the chosen mix and every fish alive, what each group produces is eaten, is harvested or dies,
   and none of those is negative. A day's harvested growth and rotting detritus weigh no more than
@@ -167,13 +195,16 @@ and if one failed, the program would stop. It also checks the chosen mix against
 **Only tested:**
 - decoding the file and the `--try` list, each figure's range, and the words that name a mistake
 - what rules out another batch, the limiting resource, and which shortages a rejected mix is told
+- what's said to be short when the promises can't be kept, and that they're only blamed if some mix
+  is allowed without them
 - the species and the figures that the report gives for a worst case
 - that early losses never add to the cost, so the budget only rejects a mix that's over it with
   every fish alive
-- the printed report, with its names, biomass, dawn level, totals and rounding, and the exit code
+- the printed report, with its names, biomass, dawn level, promises, totals and rounding, and the
+  exit code
 - that the program finishes, and that none of its checks fails
 
 The tests have ponds that were worked out by hand, and 600 made-up ponds of different shapes, 200
 of them with prices. On those a separate slow model tries every mix and every choice of early
-losses, and also finds what holds the best mix back. Another 1,540 ponds, of kinds that are hard for
-the search, each have to get an answer in time.
+losses, and also finds what holds the best mix back. It does so again with promises added. Another
+1,840 ponds, of kinds that are hard for the search, each have to get an answer in time.
