@@ -156,44 +156,55 @@ kinds yield or earn exactly the same for what they cost, which has taken up to 3
 `src/rules.stet` states the rules in the pond's own figures, apart from the code that works them
 out. The proofs are about that model, and can't say that it suits a real pond.
 
-**Proved,** for any pond, on every run that gives an answer:
-- Whichever species have early losses, the pond has a steady balance with the chosen mix. In it no
-  food is eaten faster than it's supplied, and the last night doesn't take the oxygen below your
-  limit.
-- The mix is in whole batches, and has no more of a species than the hatchery has.
-- Whichever species have early losses, the mix pays out no more than the budget.
-- The mix's harvest of each species covers what's promised of it.
-- If any mix keeps those rules and the promises, for every choice of early losses, there's a plan.
-- Without `--profit`, no other such mix has a larger harvest. So a mix with no fish is only chosen
-  when nothing can be stocked.
-- With `--profit`, no other such mix has a larger profit, or the same profit and a larger harvest.
-- A pond is only found to allow no mix at all when that's so, whatever has been promised.
-- A number of batches is judged to keep a promise just when its exact harvest covers it, and what's
-  spare or missing is the exact difference. Printing that is only tested.
-- The totals that are paid out and taken in, for the plan or for `--try`, are those of the model.
-- With the chosen mix and every fish alive, what each group produces is eaten, is harvested or dies,
-  and none of those is negative. A day's harvested growth and rotting detritus weigh no more than
-  the feed that's eaten, the manure and the plants' growth.
-- A mix that's given to `--try` is judged to be allowed just when it keeps the rules about food,
-  oxygen, the budget and the hatchery, for every choice of early losses.
-- Figures that are each in range pass the file's checks just when they fit together: there's a
-  species of carp, no name is already taken, each diet shares exactly 100 percent among known foods,
-  no animal puts out more than it eats, the dawn limit isn't above the level at dusk, and each list
-  of prices has just the names that belong in it.
-- In a pond that's accepted, no food has the name that the report gives to oxygen or the hatchery,
-  or if it has `money`, to the budget or the prices.
-- A pond is only said to have no steady balance when its unmeasured groups can't all grow more than
-  the wild groups eat of them.
+The proofs begin once the JSON is decoded and the options are read, and end before the report is
+written. They hold for any pond, on every run that gives an answer. A harvest here is the expected
+one, at the survival that you entered.
 
-The proofs begin once the JSON is decoded, and end before the report is written. They take the
-library's big integers on the word of its own proofs.
+**Proved of the plan,** whichever species have early losses:
+- The pond has a steady balance, in which no food is eaten faster than it's supplied.
+- The last night doesn't take the oxygen below your limit.
+- Fish are bought in whole batches, and never more than the hatchery has.
+- No more is paid out than the budget.
 
-**Checked on every run:** the search checks each mix that it takes and each region that it drops,
-and a fraction checks that its common factor leaves no remainder. The proofs rest on those checks,
-and if one failed, the program would stop. It also checks the chosen mix against fresh balances.
+A mix that keeps those four rules is *allowed*.
+
+**Proved of the choice:**
+- The plan's harvest covers every promise.
+- If any allowed mix keeps the promises, there's a plan.
+- Without `--profit`, no allowed mix that keeps the promises has a larger harvest. So a plan only
+  has no fish when nothing can be stocked.
+- With `--profit`, none has a larger profit, or the same profit and a larger harvest. Profits are
+  compared with every fish alive and eating.
+- It only finds that no mix at all is allowed when that's so, whatever has been promised.
+- `--try` passes every allowed mix, and no other.
+
+**Proved of the figures:**
+- A promise is judged kept just when the exact harvest covers it, and what's spare or missing is the
+  exact difference.
+- The totals paid out and taken in, for the plan or for `--try`, follow "The model" above.
+- The plan's books balance, with every fish alive. What each group produces is eaten, is harvested
+  or dies, and none of those is negative.
+- In those books, no food comes from nowhere. A day's harvested growth and rotting detritus weigh no
+  more than the feed that's eaten, the manure and the plants' growth.
+
+**Proved of the file's checks:**
+- Figures that are each in range pass just when they fit together. That means that there's a species
+  of carp, no name is already taken, each diet shares exactly 100 percent among known foods, no
+  animal puts out more than it eats, the dawn limit isn't above the level at dusk, and each list of
+  prices has just the names that belong in it.
+- No food can be named "oxygen" or "the hatchery", or in a file with `money`, "the budget" or "the
+  prices".
+- A pond is only refused for having no steady balance when its `at_most` groups eat each other as
+  fast as their edible part grows, or faster.
+
+**Checked on every run:** the search checks each mix that it takes and each set of mixes that it
+rules out, and a fraction is checked when it's put in its lowest terms. The proofs rest on those
+checks, and if one failed, the program would stop. It also checks the chosen mix against fresh
+balances. For arithmetic on large numbers, the proofs rely on those of Stet's library.
 
 **Only tested:**
 - decoding the file and the `--try` list, each figure's range, and the words that name a mistake
+- that `--profit` and `--try` select the right job
 - what rules out another batch, the limiting resource, and which shortages a rejected mix is told
 - what's said to be short when the promises can't be kept, and that they're only blamed if some mix
   is allowed without them
@@ -202,7 +213,7 @@ and if one failed, the program would stop. It also checks the chosen mix against
   every fish alive
 - the printed report, with its names, biomass, dawn level, promises, totals and rounding, and the
   exit code
-- that the program finishes, and that none of its checks fails
+- that the program finishes, how long it takes, and that none of its checks fails
 
 The tests have ponds that were worked out by hand, and 600 made-up ponds of different shapes, 200
 of them with prices. On those a separate slow model tries every mix and every choice of early
