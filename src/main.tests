@@ -1333,3 +1333,29 @@ test "a promise isn't blamed where no mix is allowed anyway" with scenarios {
       and found.stdout.starts_with("No mix is allowed.")
   })
 }
+
+const village: [u8] = embed "../examples/village-pond.json"
+
+fn run_village(changes: [(Str, Str)], options: Str) -> CommandResult {
+  run_command("- {options}", input: samples.changed(village.utf8_lossy(), changes))
+}
+
+// If all 300 kg of grass went in and the spare rotted, this mix would leave 3.14 mg/L at dawn.
+test "the farmer is told to keep spare feed out of the pond" with scenarios {
+  expected = """
+    Food, kg a day    supplied   eaten   spare
+    grass               300.00   94.58  205.43
+    bran                  8.00    5.75    2.25
+    phytoplankton       134.40  102.58   31.82
+    zooplankton          17.00    8.20    8.80
+    snails and worms      8.00    6.92    1.08
+    detritus            167.60   80.91   86.69
+    Put in only the feed that's eaten: the oxygen below doesn't allow for spare feed rotting.
+
+    Balance, kg a day
+    """
+  with_tool(() => {
+    found = run_village([(`"kg_day": 90`, `"kg_day": 300`)], each("", "--try 13,16,1,8,2"))
+    expect found.exit_code == 0 and found.stdout.contains(expected)
+  })
+}
