@@ -5,6 +5,7 @@ import ./food_web { Web }
 import ./fraction { Fraction }
 import ./outcome { Outcome, Resource }
 import ./pond { Biomass, Carp, Detritus, Feed, Feeding, Figure, Money, Oxygen, Pond, Wild }
+import ./report
 import ./stocking { Aim }
 import ./verdict { Judge }
 
@@ -585,4 +586,34 @@ test "promises change many of the made-up ponds' plans, and rule out many in eac
   }
 
   expect [changed, no_mix, sold_out, overpromised].all(count => count >= 25)
+}
+
+// The reports of the plan and of some other allowed mixes.
+fn full_reports(p: Pond) -> List<Text> {
+  (judge, mixes) = (Judge(p), every_mix(p))
+  var reports = List<Text>()
+  if stocking.plan(p) is some(found) and found.has_fish() { reports.push(report.plan(p, found)) }
+  for at in 0..mixes.size by 37 {
+    found = judge.verdict(mixes[at])
+    if found.is_allowed() { reports.push(report.trial(p, found)) }
+  }
+
+  reports
+}
+
+// Returns what follows a table's heading and its rows, as far as the next blank line.
+fn notes_under(text: Str, heading: Str, row_count: Size) -> List<Text> {
+  section = text.split_text("\n\n").first_where(part => part.starts_with(heading))
+    else panic("the report has that table")
+  section.lines()[1 + row_count..].map(line => Text(line))
+}
+
+test "every report warns of spare feed if the pond has any feed, spare or not" {
+  p = made_up_pond(each(0..pond_count))
+  warning =
+    "Put in only the feed that's eaten: the oxygen below doesn't allow for spare feed rotting."
+  for text in full_reports(p) {
+    expect notes_under(text, "Food, kg a day", p.feeds.size + p.wild.size + 1)
+      == if p.feeds.is_empty() { [] } else { [warning] }
+  }
 }
