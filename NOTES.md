@@ -50,8 +50,10 @@
 - When a mix needs more of an unmeasured group than it can reach, that group still eats and
   breathes for all that's needed. So the group's own food, or oxygen, may be named as short too.
 - If `--try` is given twice, the last one is judged.
-- Only the feed that's eaten is put in the pond, but all of the manure is. Manure adds to detritus,
-  and doesn't make plankton grow faster. Nothing eats carp.
+- All of the manure is put in the pond. It adds to detritus, and doesn't make plankton grow faster.
+  Nothing eats carp.
+- The warning about spare feed follows the table of food whenever the pond lists a feed, even if
+  none is spare or none is brought.
 - In the balance, a carp's "harvested" is its survivors' daily growth, without their weight when
   they were bought. Its biomass is the last day's, for every fish that was bought.
 - Dawn is never estimated above dusk, however strong the aerator is. It's printed rounded down,

@@ -31,6 +31,7 @@ test "an allowed mix is reported in full" with scenarios {
     algae              80.00  24.00  56.00
     fleas              10.00   4.00   6.00
     detritus           63.92   8.00  55.92
+    Put in only the feed that's eaten: the oxygen below doesn't allow for spare feed rotting.
 
     Balance, kg a day  produces  eaten  harvested   dies  droppings  biomass, kg
     algae                100.00  24.00       0.00  76.00       0.00        200.0
@@ -352,6 +353,7 @@ test "a mix that early losses would leave short isn't bought" with scenarios {
     Food, kg a day  supplied   eaten  spare
     grass             100.00  100.00   0.00
     detritus           38.56   32.00   6.56
+    Put in only the feed that's eaten: the oxygen below doesn't allow for spare feed rotting.
 
     Balance, kg a day  produces  eaten  harvested  dies  droppings  biomass, kg
     grass carp             4.00   0.00       3.20  0.80      60.00       1000.0
@@ -415,6 +417,7 @@ test "early losses may leave exactly enough, and no less" with scenarios {
     Food, kg a day  supplied   eaten  spare
     grass             100.00  100.00   0.00
     detritus           40.40   34.00   6.40
+    Put in only the feed that's eaten: the oxygen below doesn't allow for spare feed rotting.
 
     Balance, kg a day  produces  eaten  harvested  dies  droppings  biomass, kg
     grass carp             4.00   0.00       3.20  0.80      60.00       1000.0
@@ -461,6 +464,7 @@ test "detritus and oxygen each have their own worst case" with scenarios {
     Food, kg a day  supplied  eaten  spare
     grass             100.00  81.25  18.75
     detritus           57.96  52.00   5.96
+    Put in only the feed that's eaten: the oxygen below doesn't allow for spare feed rotting.
 
     Balance, kg a day  produces  eaten  harvested  dies  droppings  biomass, kg
     grass carp             3.25   0.00       2.60  0.65      48.75        812.5
@@ -583,6 +587,7 @@ test "with prices, the plan is still the largest harvest, and its money is repor
     Food, kg a day  supplied   eaten  spare
     grass             100.00  100.00   0.00
     detritus           38.56   32.00   6.56
+    Put in only the feed that's eaten: the oxygen below doesn't allow for spare feed rotting.
 
     Balance, kg a day  produces  eaten  harvested  dies  droppings  biomass, kg
     grass carp             4.00   0.00       3.20  0.80      60.00       1000.0
@@ -655,6 +660,7 @@ test "a plan may spend exactly the budget, and no more" with scenarios {
     Food, kg a day  supplied  eaten  spare
     grass             100.00  62.50  37.50
     detritus           24.10  20.00   4.10
+    Put in only the feed that's eaten: the oxygen below doesn't allow for spare feed rotting.
 
     Balance, kg a day  produces  eaten  harvested  dies  droppings  biomass, kg
     grass carp             2.50   0.00       2.00  0.50      37.50        625.0
@@ -769,6 +775,7 @@ test "the village pond gets the most profit that its budget allows" with scenari
     zooplankton          17.00   15.89   1.11
     snails and worms      8.00    6.47   1.53
     detritus            141.23   89.61  51.62
+    Put in only the feed that's eaten: the oxygen below doesn't allow for spare feed rotting.
 
     Balance, kg a day  produces   eaten  harvested   dies  droppings  biomass, kg
     phytoplankton        168.00  127.03       0.00  40.97       0.00        240.0
@@ -826,6 +833,7 @@ test "a species that loses money is bought if it feeds one that earns more" with
     Food, kg a day  supplied   eaten  spare
     grass             100.00  100.00   0.00
     detritus           38.56   32.00   6.56
+    Put in only the feed that's eaten: the oxygen below doesn't allow for spare feed rotting.
 
     Balance, kg a day  produces  eaten  harvested  dies  droppings  biomass, kg
     grass carp             4.00   0.00       3.20  0.80      60.00       1000.0
@@ -890,6 +898,7 @@ test "of mixes with the same profit, the largest harvest is bought" with scenari
     Food, kg a day  supplied   eaten  spare
     grass             100.00  100.00   0.00
     detritus           38.56   32.00   6.56
+    Put in only the feed that's eaten: the oxygen below doesn't allow for spare feed rotting.
 
     Balance, kg a day  produces  eaten  harvested  dies  droppings  biomass, kg
     grass carp             4.00   0.00       3.20  0.80      60.00       1000.0
@@ -960,6 +969,7 @@ test "a mix that misses a promise is allowed, and is told what's missing" with s
     Food, kg a day  supplied  eaten  spare
     grass             100.00  50.00  50.00
     detritus           18.26  12.00   6.26
+    Put in only the feed that's eaten: the oxygen below doesn't allow for spare feed rotting.
 
     Balance, kg a day  produces  eaten  harvested  dies  droppings  biomass, kg
     grass carp             2.00   0.00       1.60  0.40      30.00        500.0
@@ -1012,6 +1022,7 @@ test "a promise of 0 is no promise" with scenarios {
     Food, kg a day  supplied  eaten  spare
     grass             100.00  12.50  87.50
     detritus           58.08  56.00   2.08
+    Put in only the feed that's eaten: the oxygen below doesn't allow for spare feed rotting.
 
     Balance, kg a day  produces  eaten  harvested  dies  droppings  biomass, kg
     grass carp             0.50   0.00       0.40  0.10       7.50        125.0
@@ -1098,6 +1109,7 @@ test "the village pond gets the most profit that keeps its promise" with scenari
     zooplankton          17.00   15.89   1.11
     snails and worms      8.00    0.90   7.10
     detritus            135.85   50.04  85.81
+    Put in only the feed that's eaten: the oxygen below doesn't allow for spare feed rotting.
 
     Balance, kg a day  produces   eaten  harvested   dies  droppings  biomass, kg
     phytoplankton        168.00  122.85       0.00  45.15       0.00        240.0
@@ -1146,6 +1158,7 @@ test "exactly the promise is enough" with scenarios {
     Food, kg a day  supplied  eaten  spare
     grass             100.00  25.00  75.00
     detritus           55.25  30.00  25.25
+    Put in only the feed that's eaten: the oxygen below doesn't allow for spare feed rotting.
 
     Balance, kg a day  produces  eaten  harvested  dies  droppings  biomass, kg
     grass carp             1.00   0.00       0.80  0.20      15.00        250.0
@@ -1190,6 +1203,7 @@ test "a milligram more takes another batch, and promises are told in the file's 
     Food, kg a day  supplied  eaten  spare
     grass             100.00  31.25  68.75
     detritus           53.07  14.00  39.07
+    Put in only the feed that's eaten: the oxygen below doesn't allow for spare feed rotting.
 
     Balance, kg a day  produces  eaten  harvested  dies  droppings  biomass, kg
     grass carp             1.25   0.00       1.00  0.25      18.75        312.5
@@ -1240,6 +1254,7 @@ test "a promise is kept at a loss, along with the fish that feed the promised on
     Food, kg a day  supplied  eaten  spare
     grass             100.00  31.25  68.75
     detritus           12.05  10.00   2.05
+    Put in only the feed that's eaten: the oxygen below doesn't allow for spare feed rotting.
 
     Balance, kg a day  produces  eaten  harvested  dies  droppings  biomass, kg
     grass carp             1.25   0.00       1.00  0.25      18.75        312.5

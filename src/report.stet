@@ -103,7 +103,7 @@ fn obstacles(pond: Pond, best: Plan) -> Text {
 
 fn details(pond: Pond, verdict: Verdict) -> Text {
   alive = verdict.alive
-  var sections: List<Text> = [foods(alive.balance), groups(alive.balance), night(pond, alive)]
+  var sections: List<Text> = [foods(pond, alive.balance), groups(alive.balance), night(pond, alive)]
   if alive.accounts is some(season) { sections.insert(0, money(pond, season)) }
   margins = verdict.cases.filter_map(case => margin(pond, alive, case))
   if not margins.is_empty() { sections.push(margins.join("")) }
@@ -140,13 +140,15 @@ fn cash(amount: Fraction) -> Text {
   amount.to_fixed(2, if amount.sign() < 0 { :half_down } else { :half_up })
 }
 
-fn foods(balance: Balance) -> Text {
+fn foods(pond: Pond, balance: Balance) -> Text {
   var rows: List<List<Text>> = [["Food, kg a day", "supplied", "eaten", "spare"]]
   for food in balance.foods {
     rows.push(row(food.name, [food.supplied, food.eaten, food.supplied.minus(food.eaten)]))
   }
 
+  if pond.feeds.is_empty() { return columns(rows) }
   columns(rows)
+    + "Put in only the feed that's eaten: the oxygen below doesn't allow for spare feed rotting.\n"
 }
 
 fn groups(balance: Balance) -> Text {
