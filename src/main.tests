@@ -1374,3 +1374,84 @@ test "the farmer is told to keep spare feed out of the pond" with scenarios {
     expect found.exit_code == 0 and found.stdout.contains(expected)
   })
 }
+
+// If the algae reached 200, this mix would leave 2.41 mg/L at dawn.
+test "the farmer is told that unmeasured algae may take more oxygen" with scenarios {
+  expected = """
+    at dawn                   4.01
+    the farmer's limit        4.00
+    This counts only as much phytoplankton as its eaters need. If more grows, give it as measured.
+
+    With early losses of grass carp, silver carp, bighead carp: 53.18 kg a day of detritus is spare.
+
+    """
+  with_tool(() => {
+    found = run_village([(`"measured": 120`, `"at_most": 200`)], each("", "--try 12,16,5,8,2"))
+    expect found.exit_code == 0 and found.stdout.last_bytes(expected.size) == expected
+  })
+}
+
+const weedy_text = """
+  \{
+    "area_m2": 1000, "depth_m": 2, "season_days": 200,
+    "oxygen": \{"dusk_mg_l": 9, "dawn_limit_mg_l": 4, "night_hours": 10,
+      "mud_mg_m2_h": 100, "decay_mg_kg": 40000},
+    "detritus": \{"manure_kg_day": 20, "recycled_percent": 50},
+    "wild": [
+      \{"name": "pondweed", "biomass_g_m2": \{"at_most": 50}, "growth_percent_day": 20,
+        "edible_percent": 80, "oxygen_mg_kg_h": 1000},
+      \{"name": "duckweed", "biomass_g_m2": \{"measured": 50}, "growth_percent_day": 20,
+        "edible_percent": 80, "oxygen_mg_kg_h": 1000},
+      \{"name": "algae", "biomass_g_m2": \{"at_most": 50}, "growth_percent_day": 20,
+        "edible_percent": 80, "oxygen_mg_kg_h": 1000}
+    ],
+    "carp": [
+      \{"name": "mud carp", "batch_size": 100, "hatchery_fish": 3000, "young_weight_g": 50,
+        "growth_g_day": 1, "survival_percent": 80, "oxygen_mg_kg_h": 200,
+        "feeding": \{"kg_per_kg_growth": 20, "droppings_percent": 50,
+          "diet_percent": \{"algae": 30, "detritus": 70}}}
+    ]
+  }
+  """
+
+test "each unmeasured plant is warned of, eaten or not, in the pond's order" with scenarios {
+  expected = """
+    Young fish to buy  batches  fish  kg now  kg at harvest
+    mud carp                13  1300    65.0          260.0
+    total                   13  1300    65.0          260.0
+
+    Expected harvest: 260.0 kg after 200 days
+    Limiting resource: algae
+
+    One more batch of  is ruled out by
+    mud carp           algae
+
+    Food, kg a day  supplied  eaten  spare
+    pondweed            8.00   0.00   8.00
+    duckweed            8.00   0.00   8.00
+    algae               8.00   7.80   0.20
+    detritus           32.61  18.20  14.41
+
+    Balance, kg a day  produces  eaten  harvested   dies  droppings  biomass, kg
+    pondweed               0.00   0.00       0.00   0.00       0.00          0.0
+    duckweed              10.00   0.00       0.00  10.00       0.00         50.0
+    algae                  9.75   7.80       0.00   1.95       0.00         48.8
+    mud carp               1.30   0.00       1.04   0.26      13.00        325.0
+    Of the dead matter and droppings, 12.61 kg a day is recycled as detritus.
+
+    Oxygen on the last night  mg/L
+    at dusk                   9.00
+    used by living groups     0.82
+    used by the mud           0.50
+    used by rotting detritus  0.12
+    the aerator can add       0.00
+    at dawn                   7.56
+    the farmer's limit        4.00
+    This counts only as much pondweed as its eaters need. If more grows, give it as measured.
+    This counts only as much algae as its eaters need. If more grows, give it as measured.
+
+    """
+  with_tool(() => {
+    expect run_command("-", input: weedy_text) == CommandResult { stdout: expected }
+  })
+}
