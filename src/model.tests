@@ -617,3 +617,16 @@ test "every report warns of spare feed if the pond has any feed, spare or not" {
       == if p.feeds.is_empty() { [] } else { [warning] }
   }
 }
+
+test "every report warns of each plant that may outgrow what's counted, and of nothing else" {
+  p = made_up_pond(each(0..pond_count))
+  warnings = p.wild
+    .filter(group => group.name.starts_with("plant") and group.biomass_g_m2 is not :measured(_))
+    .map(group => {
+      "This counts only as much {group.name} as its eaters need. If more grows, give it as measured."
+    })
+
+  for text in full_reports(p) {
+    expect notes_under(text, "Oxygen on the last night", 7) == warnings
+  }
+}
