@@ -134,6 +134,7 @@ weights. A figure may have up to six decimal places.
   droppings is recycled as detritus, so one species' waste feeds another.
 - An `at_most` group gets the least biomass that can feed its eaters, and eats and breathes for just
   that much. So give `measured` for a group that blooms whether or not it's eaten, as algae do.
+  Under the table of oxygen, the report warns of each `at_most` group that has no `feeding`.
 - Only the feed that's eaten goes into the pond, and the report reminds you of that. Spare feed
   that's thrown in would rot, and take oxygen that isn't counted.
 - Dawn oxygen is the level at dusk, less a night's use by living groups, mud and rotting detritus,

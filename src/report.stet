@@ -176,7 +176,20 @@ fn night(pond: Pond, outcome: Outcome) -> Text {
     row("the aerator can add", [causes.aerator]),
     ["at dawn", dawn(pond, causes)],
     ["the farmer's limit", level(pond.oxygen.dawn_limit_mg_l)],
-  ])
+  ]) + unmeasured_plants(pond)
+}
+
+// A plant grows whether or not it's eaten, so there may be more of it than the balance needs.
+fn unmeasured_plants(pond: Pond) -> Text {
+  var lines = ""
+  for group in pond.wild {
+    if group.biomass_g_m2 is :at_most(_) and group.feeding is none {
+      lines.add("This counts only as much {group.name} as its eaters need. ")
+      lines.add("If more grows, give it as measured.\n")
+    }
+  }
+
+  lines
 }
 
 fn shortages(pond: Pond, verdict: Verdict) -> Text {
