@@ -1339,6 +1339,35 @@ test "each promise that the hatchery can't supply is named, however large it is"
   })
 }
 
+test "a promise beyond the hatchery doesn't hide the other shortages" with scenarios {
+  expected = """
+    No allowed mix keeps every promise.
+    - common carp: the promise takes 450 fish, but the hatchery has 420
+    With just the batches that they take, as far as the hatchery has them (15,0,0,8,0):
+    - grass: 109.13 kg a day would be eaten, but 90.00 is supplied
+    - the budget: 10989.68 would be paid out, but there is 8000.00
+
+    """
+  promises: List<(Str, Str)> = [("grass carp", "1000"), ("common carp", "250")]
+  with_tool(() => {
+    expect run_promising(priced_village.utf8_lossy(), promises, each("", "--profit"))
+      == CommandResult { exit_code: 1, stdout: expected }
+  })
+}
+
+test "only the hatchery is named if the pond can take all that it has" with scenarios {
+  expected = """
+    No allowed mix keeps every promise.
+    - grass carp: the promise takes 9000000000000 fish, but the hatchery has 420
+
+    """
+  text = samples.changed(samples.scavenged_text, [(`_fish": 1000`, `_fish": 420`)])
+  with_tool(() => {
+    expect run_promising(text, [("grass carp", "9000000000000")])
+      == CommandResult { exit_code: 1, stdout: expected }
+  })
+}
+
 test "a promise isn't blamed where no mix is allowed anyway" with scenarios {
   options = each("", "--profit")
   text = samples.priced_text([("1500", `1500, "budget": 1499`)])
