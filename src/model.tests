@@ -569,6 +569,38 @@ test "a pond with promises and no plan is told the model's reason" {
   }
 }
 
+// The most that the farmer could buy toward the promises.
+fn model_obtainable(p: Pond) -> List<Int> {
+  var mix = model_fewest(p)
+  for at, carp in p.carp {
+    while mix[at] * carp.batch_size > carp.hatchery_fish { mix[at] -= 1 }
+  }
+
+  mix
+}
+
+fn reasons(text: Str) -> List<Text> {
+  text.lines().filter(line => line.starts_with("- ")).map(line => Text(line))
+}
+
+test "a farmer whose promises can't be kept is told all that's short for them" {
+  p = promised_pond(each(0..pond_count))
+  if stocking.plan(p) is not none { return }
+  text = report.no_plan(p, stocking.impasse(p))
+  if text.starts_with("No mix is allowed.") { return }
+
+  (fewest, mix) = (model_fewest(p), model_obtainable(p))
+  var sold_out = List<Text>()
+  for at, carp in p.carp {
+    if mix[at] < fewest[at] { sold_out.push(carp.name) }
+  }
+
+  short = model_shortages(p, mix).map(resource => resource.label())
+  expect reasons(text).map(line => Text(line[2..].cut(':').0)) == sold_out + short
+  expect reasons(text)[sold_out.size..] == reasons(report.trial(p, Judge(p).verdict(mix)))
+  expect text.contains("({mix.map(batches => "{batches}").join(",")}):\n") == not short.is_empty()
+}
+
 test "promises change many of the made-up ponds' plans, and rule out many in each way" {
   var changed = 0, no_mix = 0, sold_out = 0, overpromised = 0
   for seed in 0..pond_count {
