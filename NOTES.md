@@ -1,9 +1,7 @@
 # Notes
 
 ## Open questions about the spec
-- What should happen when no allowed mix keeps every promise? The ticket doesn't say. There's then
-  no plan, and the exit code is 1. The report says that the promises can't be kept, and what's
-  short. It doesn't offer a mix that keeps only some of them, or that comes nearest.
+None.
 
 ## Rules that must always hold
 1. In the mix that I'm told to buy, no food is eaten faster than it's supplied, whichever species
@@ -85,6 +83,8 @@
 - A `promised_kg` of `null` is refused. Any promise above 0 counts, even one that's printed as 0.0.
 - A promise's figures are each rounded from the exact ones: the promise halves upward, what's spare
   down, and what's missing up. A rejected mix has no lines for promises.
-- When the promises can't be kept, the report names each one that takes more fish than the hatchery
-  has. If none does, it says what's short with just the fewest batches that would keep them.
+- When no allowed mix keeps every promise, the report offers no mix that comes nearest. It names
+  each promise that takes more fish than the hatchery has. It then gives the shortages that `--try`
+  would, if there are any, for each promise's fewest batches, cut down to the whole batches that the
+  hatchery has.
 - If no mix is allowed even without the promises, the report is the same as without them.

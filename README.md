@@ -90,7 +90,9 @@ batch that would lower the profit.
 ## Promises to a buyer
 Give a species `"promised_kg": 500`, and the plan buys enough batches for its exact weight at
 harvest to reach that, even if it loses money. Of the mixes that keep every promise, the best is
-chosen as before. With that promise of grass carp, the plan for profit above becomes:
+chosen as before. A promise belongs to one entry of `carp`, and so to one size of a species. To draw
+on several sizes, share the promise out among them. With that promise of grass carp, the plan for
+profit above becomes:
 
 ```
 Expected harvest: 1937.0 kg after 240 days
@@ -108,6 +110,21 @@ No allowed mix keeps every promise. With just the batches that they take (15,0,0
 - grass: 109.13 kg a day would be eaten, but 90.00 is supplied
 - the budget: 9702.00 would be paid out, but there is 8000.00
 ```
+
+A promise that takes more fish than the hatchery has is named first. The shortages that follow are
+then for the batches that can be had, as here with 250 kg of common carp promised too:
+
+```
+No allowed mix keeps every promise.
+- common carp: the promise takes 450 fish, but the hatchery has 420
+With just the batches that they take, as far as the hatchery has them (15,0,0,8,0):
+- grass: 109.13 kg a day would be eaten, but 90.00 is supplied
+- the budget: 10989.68 would be paid out, but there is 8000.00
+```
+
+These shortages are those of the promised batches alone. Other fish might make one up, as grass
+carp's droppings add to the detritus, but be stopped by something that isn't named, such as the
+budget.
 
 ## The pond's file
 Copy the example, whose figures are only illustrations, and put in your own. Weights are fresh

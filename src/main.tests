@@ -1327,6 +1327,9 @@ test "each promise that the hatchery can't supply is named, however large it is"
     No allowed mix keeps every promise.
     - grass carp: the promise takes 818181818181818181900 fish, but the hatchery has 1000
     - bighead: the promise takes 650 fish, but the hatchery has 620
+    With just the batches that they take, as far as the hatchery has them (10,12):
+    - grass: 150.00 kg a day would be eaten, but 60.00 is supplied
+    - fleas: 12.00 kg a day would be eaten, but 10.00 is supplied
 
     """
   few_survive = (`"survival_percent": 80`, `"survival_percent": 0.000001`)

@@ -27,16 +27,22 @@ pub fn no_plan(pond: Pond, impasse: Impasse) -> Text {
   match impasse {
     :no_mix(no_fish) =>
       "No mix is allowed. Even with no fish in the pond:\n{shortages(pond, no_fish)}"
-    :sold_out(species) => {
+    :sold_out(species, fewest) => {
       lines = species.map(carp => "- {beyond_the_hatchery(pond, carp)}\n")
-      "No allowed mix keeps every promise.\n{lines.join("")}"
+      headline = "No allowed mix keeps every promise.\n{lines.join("")}"
+      if fewest.is_allowed() { return headline }
+      "{headline}With just the batches that they take, as far as the hatchery has them "
+        + short_with(pond, fewest)
     }
-    :overpromised(fewest) => {
-      mix = fewest.alive.mix.map(batches => "{batches}").join(",")
-      "No allowed mix keeps every promise. With just the batches that they take ({mix}):\n"
-        + shortages(pond, fewest)
-    }
+    :overpromised(fewest) =>
+      "No allowed mix keeps every promise. With just the batches that they take "
+        + short_with(pond, fewest)
   }
+}
+
+// Gives a mix as `--try` takes it, and then its shortages.
+fn short_with(pond: Pond, verdict: Verdict) -> Text {
+  "({verdict.alive.mix.map(batches => "{batches}").join(",")}):\n{shortages(pond, verdict)}"
 }
 
 fn beyond_the_hatchery(pond: Pond, carp: Carp) -> Text {

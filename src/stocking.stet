@@ -21,10 +21,11 @@ pub type Aim = harvest | profit
 pub data Plan { aim: Aim, verdict: Verdict, obstacles: List<List<Resource>> }
 
 // Why a pond has no plan. In the last two cases, some mix is allowed, but none keeps every promise.
+// `fewest` is for just the batches that the promises take, as far as the hatchery has them.
 pub type Impasse =
   | no_mix(no_fish: Verdict)
-  | sold_out(species: List<Carp>)  // Their promises take more fish than the hatchery has.
-  | overpromised(fewest: Verdict)  // This is for just the batches that the promises take.
+  | sold_out(species: List<Carp>, fewest: Verdict)  // Their promises are beyond the hatchery.
+  | overpromised(fewest: Verdict)
 
 // Returns none if no allowed mix keeps every promise.
 pub fn plan(pond: Pond, aim: Aim = :harvest) -> Plan? {
@@ -189,16 +190,18 @@ pub fn impasse(pond: Pond) -> Impasse {
     return :no_mix(no_fish)
   }
 
-  sold_out = pond.carp.filter(carp => {
-    promise.fish_needed(pond, carp).compare(Integer.from_int(carp.hatchery_fish)) > 0
-  })
+  var sold_out = List<Carp>(), mix = List<Int>()
+  for at, carp in pond.carp {
+    if promise.batches_needed(pond, carp).to_int() is some(batches) and batches <= table.stock[at] {
+      mix.push(batches)
+    } else {
+      sold_out.push(carp)
+      mix.push(table.stock[at])
+    }
+  }
 
-  if not sold_out.is_empty() { return :sold_out(sold_out) }
-  fewest = pond.carp.map(carp => {
-    promise.batches_needed(pond, carp).to_int() else panic("the hatchery has that many")
-  })
-
-  :overpromised(judge.verdict(fewest))
+  fewest = judge.verdict(mix)
+  if sold_out.is_empty() { :overpromised(fewest) } else { :sold_out(sold_out, fewest) }
 }
 
 fn most_profitable(judge: Judge, money: Money, table: Problem) -> List<Int>? {
