@@ -1,4 +1,5 @@
-import ./pond { Carp, Positive, max_count }
+import ./pond { Amount, Carp, Figure, Money, Positive, max_count }
+import ./report
 import ./samples { small }
 
 fn planned(changes: [(Str, Str)]) -> Plan { plan(small(changes)) else panic("a mix is allowed") }
@@ -130,4 +131,83 @@ test "a lake with twin lots, and stocks of billions, gets a plan" {
     lot(0, 20, 10.pow(17) - 1, 250, 6.001),
   ]
   expect plan(lake)?.has_fish() == true
+}
+
+const priced_village: [u8] = embed "../examples/priced-pond.json"
+
+// Returns the priced village with each species in several sizes. For each species, `sizes` has the
+// grams and the price of each.
+fn with_sizes(sizes: [List<(Positive, Amount)>], budget: Amount?) -> Pond {
+  var p = pond.read(priced_village), lots = List<Carp>()
+  prices = p.money else panic("it has prices")
+  var money = Money { feed_per_kg: prices.feed_per_kg, other_costs: prices.other_costs, budget }
+  for at, carp in p.carp {
+    for (young_weight_g, price) in sizes[at] {
+      name = "{carp.name} {young_weight_g} g"
+      lots.push(Carp { ..carp, name, young_weight_g })
+      money.young_per_fish[name] = price
+      money.harvest_per_kg[name] = prices.harvest_per_kg.get(carp.name) else panic("it's priced")
+    }
+  }
+
+  Pond { ..p, carp: lots, money }
+}
+
+// Each species comes in six sizes, 10 g apart, at 14 a kg. The hatchery has 200 of each.
+fn with_even_sizes(batch_size: Int, budget: Amount?) -> Pond {
+  sizes = [250, 60, 80, 50, 400].map(least => {
+    List.filled_by(6, at => {
+      grams = least + 10 * at
+      (Positive(Figure.units(grams * 1_000_000)), Amount(Figure.units(grams * 14_000)))
+    })
+  })
+
+  p = with_sizes(sizes, budget)
+  Pond { ..p, carp: p.carp.map(carp => Carp { ..carp, batch_size, hatchery_fish: 200 }) }
+}
+
+// Plans the pond with its kinds in their own order, and in reverse.
+fn expect_plan(take p: Pond, aim: Aim, lines: Str) {
+  if each(false, true) { p.carp.reverse() }
+  expect report.plan(p, plan(p, aim) else panic("a mix is allowed")).contains(lines)
+}
+
+fn expect_allowed(p: Pond, mix: [Int], lines: Str) {
+  found = Judge(p).verdict(mix)
+  expect found.is_allowed() and report.trial(p, found).contains(lines)
+}
+
+test "a list of sizes with two batches of each is soon planned for profit" {
+  var p = with_even_sizes(100, none)
+  p.area_m2 = 4000
+  p.detritus.manure_kg_day = 60
+  p.feeds[0].kg_day = 180
+  p.feeds[1].kg_day = 16
+  expect_plan(p, :profit, "harvest: 3798.8 kg after 240 days\nExpected profit: 21321.38\n")
+}
+
+test "a list of sizes in small batches is soon planned within a budget" {
+  p = with_even_sizes(10, 8000)
+  best = [
+    2, 0, 0, 0, 0, 0, 20, 20, 20, 20, 20, 19, 3, 20, 8, 1, 0, 0, 20, 20, 20, 20, 9, 0, 0, 0, 0, 0,
+    0, 0,
+  ]
+  expect_allowed(p, best, "harvest: 1722.9 kg")
+  expect_plan(p, :harvest, "harvest: 1722.9 kg")
+}
+
+test "a list of sizes with uneven prices is soon planned within a budget" {
+  p = with_sizes(
+    [
+      [(125, 1.75), (250, 3.31), (375, 5.65), (500, 5.84), (625, 7.79), (750, 12.31)],
+      [(30, 0.28), (60, 0.46), (90, 0.62), (120, 1.2), (150, 1.32), (180, 1.62)],
+      [(40, 0.56), (80, 0.8), (120, 1.36), (160, 2.16), (200, 2.2), (240, 2.73)],
+      [(25, 0.34), (50, 0.81), (75, 1.16), (100, 1.83), (125, 1.94), (150, 2.4)],
+      [(200, 3.35), (400, 8.83), (600, 9.63), (800, 18.59), (1000, 19.78), (1200, 20.76)],
+    ],
+    10_867,
+  )
+  best = [6, 0, 0, 0, 0, 0, 0, 0, 13, 0, 0, 9, 0, 0, 0, 0, 0, 0, 0, 3, 4, 0, 8, 2, 0, 0, 0, 0, 0, 0]
+  expect_allowed(p, best, "harvest: 2612.2 kg")
+  expect_plan(p, :harvest, "harvest: 2612.2 kg")
 }
