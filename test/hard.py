@@ -13,7 +13,9 @@ import sys
 from concurrent.futures import ThreadPoolExecutor
 
 times = int(sys.argv[1]) if sys.argv[1:] else 1
-village = json.loads((pathlib.Path(__file__).parent / "../examples/village-pond.json").read_text())
+examples = pathlib.Path(__file__).parent / "../examples"
+village = json.loads((examples / "village-pond.json").read_text())
+prices = json.loads((examples / "priced-pond.json").read_text())["money"]
 
 
 def scaled_village(rng, scale):
@@ -136,11 +138,56 @@ def promised_for_profit(rng):
     return promised(rng, (priced, extreme_prices))
 
 
+# The hatchery has each of the village's species in six sizes, which eat the same or nearly so. The
+# sizes may be evenly spaced or not, and come in any order. Some ponds have promises.
+def sizes(rng):
+    scale = rng.choice([1, 1, 2, 3])
+    pond = scaled_village(rng, scale)
+    pond["oxygen"]["dawn_limit_mg_l"] = rng.choice([3, 4, 4])
+    step = rng.choice([5, 10, 20, 30, 50])
+    unevenness = rng.choice([1, step])
+    batches = rng.choice([[10], [20], [50], [100], [10, 20, 25, 50, 100], range(10, 101)])
+    stocks = rng.choice([[200], [300], [500], [200, 500, 1000]])
+    faster, hardier = rng.choice([(0, 0), (0, 0), (0, 0), (0.1, 0), (0, 1)])
+    pond["carp"] = [
+        dict(
+            carp,
+            name=f"{carp['name']} {at}",
+            batch_size=rng.choice(batches),
+            hatchery_fish=rng.choice(stocks),
+            young_weight_g=carp["young_weight_g"] + step * at + rng.randrange(unevenness),
+            growth_g_day=round(carp["growth_g_day"] + faster * at, 1),
+            survival_percent=carp["survival_percent"] + hardier * at,
+        )
+        for carp in village["carp"] for at in range(6)
+    ]
+    for carp in rng.sample(pond["carp"], rng.choice([0, 0, 0, 1, 3])):
+        carp["promised_kg"] = rng.randint(5, 100)
+    if rng.random() < 0.5:
+        rng.shuffle(pond["carp"])
+    return pond
+
+
+# Young fish are sold by weight, exactly or roughly. Most ponds have a budget.
+def priced_sizes(rng):
+    pond = sizes(rng)
+    per_gram, spread = rng.choice([0.01, 0.014, 0.02]), rng.choice([0, 0, 0.2])
+    pond["money"] = dict(prices, young_per_fish={}, harvest_per_kg={})
+    for carp in pond["carp"]:
+        name, young = carp["name"], carp["young_weight_g"] * rng.uniform(1 - spread, 1 + spread)
+        pond["money"]["young_per_fish"][name] = round(young * per_gram, 2)
+        pond["money"]["harvest_per_kg"][name] = prices["harvest_per_kg"][name[:-2]]
+    pond["money"]["budget"] = 3000 + round(pond["area_m2"] * rng.uniform(1.5, 5))
+    if rng.random() < 0.2:
+        del pond["money"]["budget"]
+    return pond
+
+
 def expect_answer(kind, options, seed):
     pond = json.dumps(kind(random.Random(seed)))
     command = [os.environ["PROGRAM"], "-", *options]
     try:
-        plan = subprocess.run(command, input=pond, text=True, capture_output=True, timeout=20)
+        plan = subprocess.run(command, input=pond, text=True, capture_output=True, timeout=10)
     except subprocess.TimeoutExpired:
         sys.exit(f"{kind.__name__}, seed {seed}: no answer")
     assert plan.returncode in (0, 1) and plan.stdout, (kind.__name__, seed, plan.stderr)
@@ -151,5 +198,6 @@ with ThreadPoolExecutor(2) as pool:
         (equal_rates, [], 150), (extreme_figures, [], 1000), (scavengers, [], 30),
         (priced, [], 60), (priced, ["--profit"], 60), (extreme_prices, ["--profit"], 300),
         (promised, [], 200), (promised_for_profit, ["--profit"], 100),
+        (sizes, [], 60), (priced_sizes, [], 80), (priced_sizes, ["--profit"], 60),
     ]:
         list(pool.map(functools.partial(expect_answer, kind, options), range(count * times)))
