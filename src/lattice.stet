@@ -67,6 +67,6 @@ fn dot(a: [F64], b: [F64]) -> F64 {
   sum
 }
 
-fn add_multiple(edit vector: [F64], other: [F64], multiple: F64) {
+pub fn add_multiple(edit vector: [F64], other: [F64], multiple: F64) {
   for at, edit x in vector { x += other[at] * multiple }
 }

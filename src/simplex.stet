@@ -57,13 +57,15 @@ pub fn Corner.settle(edit self, all: [Limit]) -> List<Nat>? {
 pub fn Vector.use_of(self, amounts: [Integer]) -> Integer {
   var sum = Integer.from_int(0)
   for at, amount in amounts {
-    if not amount.is_zero() { sum = sum.add(amount.mul(@batches[at])) }
+    if amount.is_zero() or @batches[at].is_zero() { continue }
+    sum = sum.add(amount.mul(@batches[at]))
   }
 
   sum
 }
 
-fn Corner.excess(self, limit: Limit) -> Integer {
+// How far the corner is past a limit, multiplied by its scale.
+pub fn Corner.excess(self, limit: Limit) -> Integer {
   @point.use_of(limit.uses).sub(limit.room.mul(@scale))
 }
 
