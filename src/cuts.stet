@@ -2,59 +2,51 @@
 import big { Integer }
 import ./lattice
 import ./limits { Limit }
-import ./simplex { Corner, Vector, divide }
+import ./oval { Oval }
+import ./simplex { Corner, divide }
 
-// A span of this many batches counts as wide, however much longer it is.
-const wide = 1e4
+// If the oval goes this far each way, a cut at its middle leaves both halves smaller.
+const least_radius = 2.0
 
-// Returns directions to cut across, for a search below `best` for a yield of at least `goal`. Each
-// has a whole number for each species, so every mix has a whole total along it.
+// Combines these directions into as many that are thinner, with the thinnest first. Each has a
+// whole number for each species, so every mix has a whole total along it.
 //
 // Two species that are nearly alike can stand in for each other in countless ways. Cutting on the
 // count of either gets nowhere, but one cut on their sum settles both. So the directions in which
-// the good mixes vary least come first. Each species by itself comes last, so that only a corner in
-// whole batches escapes them all. The shape is only guessed from the corner's edges, which is
-// quick.
-pub fn directions(best: Corner, goal: Integer, stock: [Int]) -> List<List<Integer>> {
-  spare = best.point.yields.sub(goal.mul(best.scale))
-  spans = best.edges.map(edge => span(edge, spare, best.scale, stock))
-  thin_directions(spans, stock.size) + single_species(stock.size)
+// the region varies least come first. The floats only ever describe one step from the directions
+// that were given, so their rounding doesn't build up.
+pub fn thinner(directions: [List<Integer>], shape: Oval) -> List<List<Integer>> {
+  views = directions.map(direction => shape.along(direction))
+  spans = List.filled_by(views.size, axis => views.map(view => view.reaches[axis]))
+  thin =
+    lattice.thin_directions(spans, views.size).filter_map(counts => combine(directions, counts))
+  if thin.size == directions.size { thin } else { directions }
 }
 
-pub fn thin_directions(spans: [List<F64>], size: Size) -> List<List<Integer>> {
-  lattice.thin_directions(spans, size).filter_map(direction => exact(direction))
+// Adds up so many of each direction. There's no sum if the floats have overflowed.
+fn combine(directions: [List<Integer>], counts: [F64]) -> List<Integer>? {
+  var sum = List.filled(directions.size, Integer.from_int(0))
+  for at, direction in directions {
+    if counts[at] == 0.0 { continue }
+    count = try Integer.from_float(counts[at])
+    for species, edit amount in sum { amount = amount.add(count.mul(direction[species])) }
+  }
+
+  sum
 }
 
 pub fn single_species(count: Size) -> List<List<Integer>> {
   List.filled_by(count, species => limits.at_most(0, species, count).uses)
 }
 
-// Returns how far a mix can move along an edge before it has lost the spare yield, or crossed some
-// species' whole stock.
-fn span(edge: Vector, spare: Integer, scale: Integer, stock: [Int]) -> List<F64> {
-  longest = edge.batches.max_by(count => count.magnitude.bit_length())
-    else panic("there's an edge for each species")
-  step =
-    edge.batches.map(count => count.divide_to_float(longest) else panic("an edge goes somewhere"))
-
-  // There's no quotient if the edge loses no yield.
-  var length = min(longest.mul(spare).abs().divide_to_float(edge.yields.mul(scale)) else wide, wide)
-  for species, part in step {
-    if part != 0.0 { length = min(length, F64(stock[species]) / part.abs()) }
-  }
-
-  step.map(part => part * length)
-}
-
-fn exact(direction: [F64]) -> List<Integer>? {
-  var numbers = List<Integer>()
-  for x in direction { numbers.push(try Integer.from_float(x)) }
-  numbers
-}
-
 // Returns a limit such that the corner keeps neither to it nor to its opposite, and is nearer to
-// it. It's across the first direction that has one, or none if the corner is in whole batches.
-pub fn choose(corner: Corner, directions: [List<Integer>]) -> Limit? {
+// it. It's across the first direction that has one, or else a single species. There's none if the
+// corner is in whole batches.
+pub fn beside(corner: Corner, directions: [List<Integer>]) -> Limit? {
+  across(corner, directions) else across(corner, single_species(directions.size))
+}
+
+fn across(corner: Corner, directions: [List<Integer>]) -> Limit? {
   for direction in directions {
     position = corner.point.use_of(direction)
     below = divide(position, corner.scale)
@@ -65,6 +57,16 @@ pub fn choose(corner: Corner, directions: [List<Integer>]) -> Limit? {
   }
 
   none
+}
+
+// Moves a cut from beside the corner to the region's middle, if the region is wide enough there.
+// The limit that's returned then has the corner's half.
+pub fn centered(cut: Limit, shape: Oval) -> Limit {
+  view = shape.along(cut.uses)
+  steps = Integer.from_float(view.middle.round()) else return cut
+  if view.radius() < least_radius { return cut }
+  moved = Limit { uses: cut.uses, room: cut.room.add(steps) }
+  if steps.negative { moved.opposite() } else { moved }
 }
 
 pub fn whole_batches(corner: Corner) -> List<Int> {

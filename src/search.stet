@@ -1,27 +1,26 @@
 // Finds the best mix, in whole batches, by branch and bound. It knows nothing of ponds. The
-// simplex, the cuts and the survey only make proposals, and each mix that's taken or region that's
+// simplex, the oval and the cuts only make proposals, and each mix that's taken or region that's
 // dropped is checked.
 import big { Integer }
 import ./cuts
 import ./limits { Limit, amount_at, at_least, at_most, contradict, keeps_to_all, sum_of, total }
+import ./oval { Oval }
 import ./simplex { Corner }
-import ./survey
 
 // Each list has a number for each species: a batch's yield, which may be negative, and the batches
 // that can be bought.
 pub data Problem { yields: List<Integer>, stock: List<Int>, limits: List<Limit> }
 
-// The mixes that keep to these limits. `corner` is where the search for their best point resumes.
-data Region { limits: List<Limit>, corner: Corner, directions: List<List<Integer>> }
+// The mixes that keep to these cuts, as well as to the problem's limits and the goal. `corner` is
+// where the search for their best point resumes, and `directions` are the ones to cut across.
+data Region { cuts: List<Limit>, corner: Corner, directions: List<List<Integer>> }
 
-// Once it has a mix, the search may ask for any that's better, or first for ones that are much
-// better. Both end at the same yield, but of mixes that tie, they may not end at the same one.
-pub type Pace = steps | leaps
+// A few cuts can change a region's shape, and so which directions are thin. Cutting across stale
+// ones can take minutes, so it's measured again after this many.
+const cuts_per_measure = 4
 
-// Goals that are missed cost the most, so after this many it asks if any better mix is left at all.
-const max_misses = 4
-
-type Finding = found(List<Int>) | empty | undecided
+// After this many cuts for each species, they're taken to be only shaving slivers off a region.
+const cuts_before_halving = 2
 
 pub spec fn is_allowed(problem: Problem, mix: [Int]) -> Bool {
   mix.size == problem.stock.size
@@ -32,7 +31,7 @@ pub spec fn is_allowed(problem: Problem, mix: [Int]) -> Bool {
 pub spec fn yield_of(problem: Problem, mix: [Int]) -> Int { sum_of(problem.yields, mix, mix.size) }
 
 // Returns an allowed mix with the largest yield, or none if no mix is allowed.
-pub fn best_mix(problem: Problem, pace: Pace = :steps) -> List<Int>? {
+pub fn best_mix(problem: Problem) -> List<Int>? {
   claim if result is some(mix) { is_allowed(problem, mix) }
   claim every other: [Int] {
     if is_allowed(problem, other) {
@@ -41,30 +40,18 @@ pub fn best_mix(problem: Problem, pace: Pace = :steps) -> List<Int>? {
   }
 
   var top = Corner(problem.yields, problem.stock)
-  _ = top.settle(problem.all_limits())  // If they contradict each other, find_mix will check that.
+  _ = top.settle(problem.all_limits())  // If they contradict each other, best_from will check that.
 
-  var best = try good_mix(problem, top), ceiling = simplex.divide(top.point.yields, top.scale)
+  // It aims just under the most that fractions of batches would yield, and lowers its aim until it
+  // finds a mix. A high aim leaves little to search, where a low one could wander among poor mixes.
+  floor = problem.least_yield()
+  ceiling = simplex.divide(top.point.yields, top.scale)
+  var shortfall = Integer.from_int(1)
   loop {
-    if pace is :leaps { leap(problem, top, edit best, edit ceiling) }
-    best = find_mix(problem, top, total(problem.yields, best).add_int(1)) else return best
-  }
-}
-
-// Keeps halving the gap between the best mix's yield and the most that any could have.
-fn leap(problem: Problem, top: Corner, edit best: List<Int>, edit ceiling: Integer) {
-  claim if is_allowed(problem, old best) { is_allowed(problem, best) }
-
-  var misses = 0
-  while misses < max_misses {
-    reached = total(problem.yields, best)
-    if reached.compare(ceiling) >= 0 { return }
-    goal = simplex.divide(reached.add(ceiling).add_int(1), Integer.from_int(2))
-    if find_mix(problem, top, goal) is some(better) {
-      best = better
-    } else {
-      ceiling = goal.sub_int(1)
-      misses += 1
-    }
+    goal = ceiling.sub(shortfall)
+    if best_from(goal, problem, top) is some(mix) { return mix }
+    if goal.compare(floor) <= 0 { return none }
+    shortfall = shortfall.mul_int(2)
   }
 }
 
@@ -83,7 +70,7 @@ pub fn best_mix_by(gains: [Integer], problem: Problem) -> List<Int>? {
   weight = total(problem.yields, problem.stock).add_int(1)
   yields = List.filled_by(problem.stock.size, at => problem.yields[at].add(gains[at].mul(weight)))
   weighted = Problem { ..problem, yields }
-  best = best_mix(weighted, :leaps)
+  best = best_mix(weighted)
   prove every other: [Int] {
     if is_allowed(problem, other) { best is some(mix) and is_as_good(gains, problem, mix, other) }
   } by {
@@ -134,25 +121,6 @@ pub spec fn is_as_good(gains: [Integer], problem: Problem, mix: [Int], other: [I
   lead > 0 or (lead == 0 and yield_of(problem, mix) >= yield_of(problem, other))
 }
 
-// Aims just under the most that fractions of batches would yield, and lowers its aim until it finds
-// a mix. A high aim leaves little to search, where a low one could wander among poor mixes.
-fn good_mix(problem: Problem, top: Corner) -> List<Int>? {
-  claim if result is some(mix) { is_allowed(problem, mix) }
-  claim every mix: [Int] {
-    if is_allowed(problem, mix) { result is not none }
-  }
-
-  floor = problem.least_yield()
-  ceiling = simplex.divide(top.point.yields, top.scale)
-  var shortfall = Integer.from_int(1)
-  loop {
-    goal = ceiling.sub(shortfall)
-    if find_mix(problem, top, goal) is some(mix) { return mix }
-    if goal.compare(floor) <= 0 { return none }
-    shortfall = shortfall.mul_int(2)
-  }
-}
-
 // The whole stock of each species that yields less than nothing, and no other fish, yields this.
 fn Problem.least_yield(self) -> Integer {
   claim every mix: [Int] {
@@ -163,88 +131,77 @@ fn Problem.least_yield(self) -> Integer {
   total(@yields, worst)
 }
 
-// Returns an allowed mix that yields at least `goal`, or none if there isn't one.
-fn find_mix(problem: Problem, top: Corner, goal: Integer) -> List<Int>? {
+// Returns an allowed mix with the largest yield, or none if no allowed mix yields at least `least`.
+fn best_from(least: Integer, problem: Problem, top: Corner) -> List<Int>? {
   claim if result is some(mix) {
-    is_allowed(problem, mix) and yield_of(problem, mix) >= goal.value()
+    is_allowed(problem, mix) and yield_of(problem, mix) >= least.value()
   }
 
-  claim every mix: [Int] {
-    if is_allowed(problem, mix) and yield_of(problem, mix) >= goal.value() { result is not none }
+  claim every other: [Int] {
+    if is_allowed(problem, other) and yield_of(problem, other) >= least.value() {
+      result is some(mix) and yield_of(problem, mix) >= yield_of(problem, other)
+    }
   }
 
-  rules = problem.all_limits() + [at_least(problem.yields, goal)]
-  directions = cuts.directions(top, goal, problem.stock)
-  var waiting: List<Region> = [Region { limits: rules, corner: top, directions }]
-  while waiting.pop() is some(region) {
+  count = problem.stock.size
+  var best: List<Int>? = none, goal = copy least
+  var waiting: List<Region> = [
+    Region { cuts: [], corner: top, directions: cuts.single_species(count) },
+  ]
+  while waiting.pop() is some(popped) {
+    invariant goal.value() >= least.value()
+    invariant match best {
+      some(mix) => is_allowed(problem, mix)
+        and yield_of(problem, mix) == goal.value() - 1
+        and goal.value() > least.value()
+      none => goal.value() == least.value()
+    }
+
     invariant every mix: [Int] {
-      if mix.size == problem.stock.size and keeps_to_all(mix, rules) {
-        any region in waiting { keeps_to_all(mix, region.limits) }
+      if is_allowed(problem, mix) and yield_of(problem, mix) >= goal.value() {
+        any region in waiting { keeps_to_all(mix, region.cuts) }
       }
     }
 
-    match region.skim(problem.stock.size) {
-      :found(mix) => {
-        if mix.size != problem.stock.size or not rules.all(limit => limit.allows(mix)) {
-          panic("a settled corner keeps to the limits")
-        }
-
-        return mix
-      }
-      :empty => {}
-      :undecided => {
-        split = survey.split(region.limits, problem.stock, region.directions)
-        below = Limit { uses: split.across, room: split.middle.sub_int(1) }
-        above = Limit { uses: split.across, room: split.middle }.opposite()
-
-        // The middle is searched first, since that's where the region has the most room for a mix.
-        waiting.push(region.part([below], split.directions))
-        waiting.push(region.part([above], split.directions))
-        waiting.push(region.part([below.opposite(), above.opposite()], split.directions))
-      }
-    }
-  }
-
-  none
-}
-
-fn Region.part(self, more: [Limit], directions: [List<Integer>]) -> Region {
-  Region { limits: @limits + more, corner: @corner, directions }
-}
-
-// Looks for a mix by cutting off one best corner after another. That's usually quick, but with poor
-// directions it can shave off slivers without end. So it gives up after about the work of a survey.
-fn Region.skim(self, species_count: Size) -> Finding {
-  claim every mix: [Int] {
-    if result is :empty and mix.size == species_count { not keeps_to_all(mix, @limits) }
-  }
-
-  max_steps = 2 * species_count * species_count + 10
-  max_limits = @limits.size + 4 * species_count
-  var waiting: List<Region> = [self]
-  for _ in 0..max_steps {
-    invariant every mix: [Int] {
-      if mix.size == species_count and keeps_to_all(mix, @limits) {
-        any region in waiting { keeps_to_all(mix, region.limits) }
-      }
-    }
-
-    var region = waiting.pop() else return :empty
-    if region.corner.settle(region.limits) is some(weights) {
-      if not contradict(region.limits, weights, species_count) {
+    var region = popped
+    rules = problem.all_limits() + [at_least(problem.yields, goal)] + region.cuts
+    if region.corner.settle(rules) is some(weights) {
+      if not contradict(rules, weights, count) {
         panic("the simplex's weights show a contradiction")
       }
+    } else if region.next_cut(rules) is some(cut) {
+      waiting.push(Region { ..region, cuts: region.cuts + [cut.opposite()] })
+      region.cuts.push(cut)
+      waiting.push(region)
     } else {
-      cut = cuts.choose(region.corner, region.directions)
-        else return :found(cuts.whole_batches(region.corner))
-      if region.limits.size == max_limits { return :undecided }
-      waiting.push(Region { ..region, limits: region.limits + [cut.opposite()] })
-      region.limits.push(cut)
+      mix = cuts.whole_batches(region.corner)
+      if mix.size != count or not rules.all(limit => limit.allows(mix)) {
+        panic("a settled corner keeps to the limits")
+      }
+
+      // The region goes back, since it's only dropped once it's shown to have nothing better.
+      goal = total(problem.yields, mix).add_int(1)
+      best = mix
       waiting.push(region)
     }
   }
 
-  :undecided
+  best
+}
+
+// `rules` are all of the region's limits, and its corner has to keep to them. Returns none if that
+// corner is in whole batches.
+fn Region.next_cut(edit self, rules: [Limit]) -> Limit? {
+  claim @cuts == old @cuts
+
+  guess = try cuts.beside(@corner, @directions)
+  is_halving = @cuts.size >= cuts_before_halving * @directions.size
+  if not is_halving and @cuts.size % cuts_per_measure != 0 { return guess }
+
+  shape = Oval(rules, @corner)
+  @directions = cuts.thinner(@directions, shape)
+  cut = try cuts.beside(@corner, @directions)
+  if is_halving { cuts.centered(cut, shape) } else { cut }
 }
 
 fn Problem.all_limits(self) -> List<Limit> {

@@ -46,7 +46,7 @@ test "finds as much as trying every mix does" {
   var rng = random.new(each(0..400))
   problem = made_up(edit rng)
   allowed = problem.allowed_mixes()
-  found = best_mix(problem.exact(), each(Pace.all))
+  found = best_mix(problem.exact())
   expect found.map(mix => dot(problem.yields, mix))
     == allowed.map(mix => dot(problem.yields, mix)).max()
   if found is some(mix) { expect allowed.has(mix) }

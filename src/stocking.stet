@@ -119,8 +119,7 @@ pub fn plan(pond: Pond, aim: Aim = :harvest) -> Plan? {
   chosen = if aim is :profit and pond.money is some(money) {
     most_profitable(judge, money, table)
   } else {
-    // A budget can leave many mixes close together. Other ponds keep the tie that steps give them.
-    search.best_mix(table, if pond.money?.budget is none { :steps } else { :leaps })
+    search.best_mix(table)
   }
 
   prove every other: State {
@@ -180,7 +179,7 @@ pub fn impasse(pond: Pond) -> Impasse {
 
   // Fish may save a pond that fails without them.
   table = problem(judge)
-  if not no_fish.is_allowed() and search.best_mix(table, :leaps) is none {
+  if not no_fish.is_allowed() and search.best_mix(table) is none {
     prove every other: State {
       if rules.is_steady(pond, other) { not rules.is_safe(pond, other.mix) }
     } by {
