@@ -90,9 +90,7 @@ batch that would lower the profit.
 ## Promises to a buyer
 Give a species `"promised_kg": 500`, and the plan buys enough batches for its exact weight at
 harvest to reach that, even if it loses money. Of the mixes that keep every promise, the best is
-chosen as before. A promise belongs to one entry of `carp`, and so to one size of a species. To draw
-on several sizes, share the promise out among them. With that promise of grass carp, the plan for
-profit above becomes:
+chosen as before. With that promise of grass carp, the plan for profit above becomes:
 
 ```
 Expected harvest: 1937.0 kg after 240 days
@@ -100,6 +98,9 @@ Expected profit: 7914.35
 Promised: 500.0 kg of grass carp, with 40.8 kg to spare
 Limiting resource: the budget
 ```
+
+A promise belongs to one entry of `carp`, and so to one size of a species. To draw on several sizes,
+share it out among them yourself.
 
 `--try` doesn't reject a mix for missing a promise, but says how much is missing. A promise never
 outranks the food, the oxygen, the hatchery or the budget. If no allowed mix keeps them all, there's
@@ -165,12 +166,17 @@ weights. A figure may have up to six decimal places.
   costs. The feed is for every fish alive, and includes what wild animals eat. What's taken in is
   the harvest at its prices, and it doesn't add to the budget. Profit is the difference.
 
-The balance, the money and the limits are worked out in exact fractions. A village pond takes about
-a hundredth of a second. 30 kinds of fish with 20 wild groups take about half a second, or a tenth
-for `--try`. The search is exhaustive and has no time limit. 60 kinds can take 20 seconds, and it's
-slowest when many kinds yield just the same for their oxygen: 20 of those can take a few seconds,
-and 25 over 40 seconds. With prices, 30 kinds usually take under a second. That too is slowest when
-kinds yield or earn exactly the same for what they cost, which has taken up to 30 seconds.
+The balance, the money and the limits are worked out in exact fractions. The search is exhaustive
+and has no time limit, so these times are only what's been seen:
+
+| Pond | Usually | The slowest found |
+|-|-|-|
+| The village example | 0.01 s | |
+| Its five species in six sizes each, with or without prices, a budget, promises or `--profit` | 0.1 s | 0.9 s, in 8,000 ponds and a hunt for slower ones |
+| The same in twelve sizes each | 0.5 s | 2 s, in 200 ponds |
+| 30 kinds that all yield just the same for their oxygen | 0.1 s | 1.3 s, in 60 ponds |
+| 30 kinds with 20 wild groups, or 60 kinds with 20 | 0.5 s, or 3 s | 0.7 s, or 6 s, in four plans of each |
+| 120 kinds | 3 s | 8 s, in 12 ponds |
 
 ## What's proved, and what isn't
 `src/rules.stet` states the rules in the pond's own figures, apart from the code that works them
@@ -231,11 +237,12 @@ balances. For arithmetic on large numbers, the proofs rely on those of Stet's li
 - the species and the figures that the report gives for a worst case
 - that early losses never add to the cost, so the budget only rejects a mix that's over it with
   every fish alive
-- the printed report, with its names, biomass, dawn level, promises, totals and rounding, and the
-  exit code
+- the printed report, with its names, biomass, dawn level, promises, warnings, totals and rounding,
+  and the exit code
 - that the program finishes, how long it takes, and that none of its checks fails
 
 The tests have ponds that were worked out by hand, and 600 made-up ponds of different shapes, 200
 of them with prices. On those a separate slow model tries every mix and every choice of early
 losses, and also finds what holds the best mix back. It does so again with promises added. Another
-1,840 ponds, of kinds that are hard for the search, each have to get an answer in time.
+1,980 ponds, of kinds that are hard for the search, each have to get an answer in time. 140 of those
+are lists of sizes.

@@ -1,7 +1,7 @@
 #!/usr/bin/env python3
 # Plans made-up ponds of the kinds that are hardest for the search, and expects each answer soon.
 # That the answer is the best mix is proved, but that it ever comes isn't. The slowest pond takes
-# about two seconds. An argument multiplies the number of ponds.
+# under a second. An argument multiplies the number of ponds.
 import copy
 import functools
 import json
