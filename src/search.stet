@@ -163,6 +163,7 @@ fn best_from(least: Integer, problem: Problem, top: Corner) -> List<Int>? {
       }
     }
 
+    // The goal may have risen since the corner was settled, but a corner never rests on that limit.
     var region = popped
     rules = problem.all_limits() + [at_least(problem.yields, goal)] + region.cuts
     if region.corner.settle(rules) is some(weights) {
