@@ -1,10 +1,28 @@
 # Stocking a carp pond
 
-This command balances a pond's food web, and chooses the mix of carp with the largest harvest. It
-rejects any mix that eats a food faster than it's supplied, or leaves too little oxygen at dawn,
-whichever species lose fish early. It orders whole batches, and never more than the hatchery has.
-Given prices, it also keeps to a budget, and can choose the mix with the most profit. It can
-keep promises to buyers too.
+Village fish farmers in China raise several kinds of carp in one pond, since one eats grass, others
+filter plankton and others feed on the bottom. This command is for the adviser who tells such a
+farmer which young fish to buy.
+
+You describe the pond, its feeds and the hatchery's fish in a JSON file. The command balances the
+pond's food web, and chooses the *mix*, which is the number of batches to buy of each species. It
+finds the mix with the largest harvest. If you give it prices, it can keep to a budget, or find the
+most profit instead. It can also keep promises to buyers.
+
+## Which mixes are allowed
+A mix is *allowed* if it keeps these four rules, and the command chooses no other:
+- No food is eaten faster than it's supplied.
+- The oxygen at dawn doesn't fall below the farmer's limit.
+- Fish are bought in whole batches, and never more than the hatchery has.
+- No more is paid out than the budget, if there is one.
+
+Some young fish won't live until the harvest, and nobody knows when they will die. If they die at
+the start of the season, their species has had *early losses*. That can leave a pond worse off,
+since other fish may need their droppings, or they may have cleared matter that now rots. So a mix
+has to keep the rules with every fish alive, and also whichever species have early losses.
+
+## Planning a pond
+Run these at the top of the project, to build the command and plan the example pond:
 
     stet build -o tmp/carp-pond
     tmp/carp-pond examples/village-pond.json
@@ -22,12 +40,14 @@ Expected harvest: 2352.3 kg after 240 days
 Limiting resource: oxygen
 ```
 
-The limiting resource is the one that rules out another batch for the most species. More of it alone
-may not raise the harvest, since something else may stop those species too.
+The limiting resource is the one that rules out another batch for the most species, and all are
+named if several tie. It may be a food, the oxygen, the hatchery or the budget. More of it alone may
+not raise the harvest, since something else may stop those species too.
 
 The report goes on to what rules out one more batch of each species, each food's supply, each
 group's balance, and where the night's oxygen goes. Those tables are for every fish alive. If early
-losses would leave less detritus or oxygen, it ends with the worst case of each:
+losses would leave less detritus (the manure and dead matter in the pond) or less oxygen, the report
+ends with the worst case of each:
 
 ```
 With early losses of grass carp: 63.30 kg a day of detritus is spare.
@@ -64,7 +84,7 @@ a mistake in the input, and 3 if the output was lost. The file `-` is standard i
 ```
 
 The plan above would pay out 10776.50, so it's now rejected. The largest harvest within the budget
-is 1961.4 kg, with a profit of 8012.08. To get the most profit instead:
+is 1961.4 kg, with a profit of 8012.08. To get the most profit instead, add `--profit`:
 
     tmp/carp-pond examples/priced-pond.json --profit
 
@@ -85,12 +105,15 @@ Limiting resource: the budget
 The report also has a table of the season's money, and what's left of the budget. Of mixes with the
 same profit, the largest harvest is chosen. A species that loses money is still bought if it lets
 others earn more, and a plan may make a loss. With `--profit`, "the prices" rules out any further
-batch that would lower the profit.
+batch that would lower the profit, and so can be named as the limiting resource.
 
 ## Promises to a buyer
 Give a species `"promised_kg": 500`, and the plan buys enough batches for its exact weight at
 harvest to reach that, even if it loses money. Of the mixes that keep every promise, the best is
-chosen as before. With that promise of grass carp, the plan for profit above becomes:
+chosen as before. This adds that promise of grass carp to the priced example, and plans for profit:
+
+    sed 's/"name": "grass carp",/& "promised_kg": 500,/' examples/priced-pond.json |
+      tmp/carp-pond - --profit
 
 ```
 Expected harvest: 1937.0 kg after 240 days
@@ -104,7 +127,11 @@ share it out among them yourself.
 
 `--try` doesn't reject a mix for missing a promise, but says how much is missing. A promise never
 outranks the food, the oxygen, the hatchery or the budget. If no allowed mix keeps them all, there's
-no plan, as here with 1,000 kg promised:
+no plan. The report then gives the fewest batches that the promises take, and the shortages that
+`--try` would find with them. Here 1,000 kg is promised:
+
+    sed 's/"name": "grass carp",/& "promised_kg": 1000,/' examples/priced-pond.json |
+      tmp/carp-pond -
 
 ```
 No allowed mix keeps every promise. With just the batches that they take (15,0,0,0,0):
@@ -112,8 +139,12 @@ No allowed mix keeps every promise. With just the batches that they take (15,0,0
 - the budget: 9702.00 would be paid out, but there is 8000.00
 ```
 
-A promise that takes more fish than the hatchery has is named first. The shortages that follow are
-then for the batches that can be had, as here with 250 kg of common carp promised too:
+Each promise that takes more fish than the hatchery has is named first. Any shortages that follow
+are then for the whole batches that can be had. Here 250 kg of common carp is promised too:
+
+    sed -e 's/"name": "grass carp",/& "promised_kg": 1000,/' \
+        -e 's/"name": "common carp",/& "promised_kg": 250,/' examples/priced-pond.json |
+      tmp/carp-pond -
 
 ```
 No allowed mix keeps every promise.
@@ -125,11 +156,14 @@ With just the batches that they take, as far as the hatchery has them (15,0,0,8,
 
 These shortages are those of the promised batches alone. Other fish might make one up, as grass
 carp's droppings add to the detritus, but be stopped by something that isn't named, such as the
-budget.
+budget. The report offers no mix that comes nearest. If no mix is allowed even without the promises,
+it says that instead, and doesn't mention them.
 
 ## The pond's file
 Copy the example, whose figures are only illustrations, and put in your own. Weights are fresh
-weights. A figure may have up to six decimal places.
+weights. A figure may have up to six decimal places. Each feed, wild group and species needs a name
+of its own. The report uses "detritus", "oxygen" and "the hatchery", so those names are taken. In a
+file with `money`, so are "the budget" and "the prices".
 
 | Field | Meaning |
 |-|-|
@@ -157,17 +191,18 @@ weights. A figure may have up to six decimal places.
   that's thrown in would rot, and take oxygen that isn't counted.
 - Dawn oxygen is the level at dusk, less a night's use by living groups, mud and rotting detritus,
   plus what the aerator replaces. It's for the last night, when the fish are at full size.
-- Each species is either all alive until the last day, or has had *early losses*. Then only its
+- Each species is either all alive until the last day, or has had early losses. Then only its
   survivors eat, breathe and leave droppings, none of those dies, and the wild groups settle to
-  suit. The harvest is the same either way. Losses can leave a pond worse off, if other fish need
-  those fish's droppings, or if they clear rotting matter. So a mix has to hold for every choice of
-  species with early losses.
+  suit. The harvest is the same either way.
 - What's paid out is every young fish, a day's eaten feed times the season's days, and the other
   costs. The feed is for every fish alive, and includes what wild animals eat. What's taken in is
   the harvest at its prices, and it doesn't add to the budget. Profit is the difference.
 
-The balance, the money and the limits are worked out in exact fractions. The search is exhaustive
-and has no time limit, so these times are only what's been seen:
+The balance, the money and the limits are worked out in exact fractions.
+
+## How long it takes
+The search is exhaustive and has no time limit, so these times are only what's been seen. A *kind*
+is one entry of `carp`, such as one size of a species.
 
 | Pond | Usually | The slowest found |
 |-|-|-|
@@ -186,15 +221,13 @@ The proofs begin once the JSON is decoded and the options are read, and end befo
 written. They hold for any pond, on every run that gives an answer. A harvest here is the expected
 one, at the survival that you entered.
 
-**Proved of the plan,** whichever species have early losses:
+**The plan is proved to be allowed.** Whichever species have early losses:
 - The pond has a steady balance, in which no food is eaten faster than it's supplied.
 - The last night doesn't take the oxygen below your limit.
 - Fish are bought in whole batches, and never more than the hatchery has.
 - No more is paid out than the budget.
 
-A mix that keeps those four rules is *allowed*.
-
-**Proved of the choice:**
+**These are proved of the choice:**
 - The plan's harvest covers every promise.
 - If any allowed mix keeps the promises, there's a plan.
 - Without `--profit`, no allowed mix that keeps the promises has a larger harvest. So a plan only
@@ -204,7 +237,7 @@ A mix that keeps those four rules is *allowed*.
 - It only finds that no mix at all is allowed when that's so, whatever has been promised.
 - `--try` passes every allowed mix, and no other.
 
-**Proved of the figures:**
+**These are proved of the figures:**
 - A promise is judged kept just when the exact harvest covers it, and what's spare or missing is the
   exact difference.
 - The totals paid out and taken in, for the plan or for `--try`, follow "The model" above.
@@ -213,22 +246,21 @@ A mix that keeps those four rules is *allowed*.
 - In those books, no food comes from nowhere. A day's harvested growth and rotting detritus weigh no
   more than the feed that's eaten, the manure and the plants' growth.
 
-**Proved of the file's checks:**
+**These are proved of the file's checks:**
 - Figures that are each in range pass just when they fit together. That means that there's a species
   of carp, no name is already taken, each diet shares exactly 100 percent among known foods, no
   animal puts out more than it eats, the dawn limit isn't above the level at dusk, and each list of
   prices has just the names that belong in it.
-- No food can be named "oxygen" or "the hatchery", or in a file with `money`, "the budget" or "the
-  prices".
+- No food has a name that the report uses for another limiting resource.
 - A pond is only refused for having no steady balance when its `at_most` groups eat each other as
   fast as their edible part grows, or faster.
 
-**Checked on every run:** the search checks each mix that it takes and each set of mixes that it
+**Some steps are checked on every run.** The search checks each mix that it takes and each set of mixes that it
 rules out, and a fraction is checked when it's put in its lowest terms. The proofs rest on those
 checks, and if one failed, the program would stop. It also checks the chosen mix against fresh
 balances. For arithmetic on large numbers, the proofs rely on those of Stet's library.
 
-**Only tested:**
+**These are only tested:**
 - decoding the file and the `--try` list, each figure's range, and the words that name a mistake
 - that `--profit` and `--try` select the right job
 - what rules out another batch, the limiting resource, and which shortages a rejected mix is told
@@ -244,5 +276,8 @@ balances. For arithmetic on large numbers, the proofs rely on those of Stet's li
 The tests have ponds that were worked out by hand, and 600 made-up ponds of different shapes, 200
 of them with prices. On those a separate slow model tries every mix and every choice of early
 losses, and also finds what holds the best mix back. It does so again with promises added. Another
-1,980 ponds, of kinds that are hard for the search, each have to get an answer in time. 140 of those
-are lists of sizes.
+2,100 ponds, of kinds that are hard for the search, each have to get an answer in time. Of those,
+200 have each species in six sizes. The examples on this page are run too.
+
+To check the proofs, run `stet prove --thorough`. To run the tests, run
+`stet test --thorough --scripts`.
