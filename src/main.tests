@@ -3,12 +3,12 @@ import server/scenarios { CommandResult, run_command, write_file }
 import ./samples
 
 fn with_tool(scene: fn()) {
-  scenarios.run(main, autostart: false, files: [("pond.json", samples.small_text)], scene)
+  scenarios.run(main, autostart: false, files: [("pond.json", samples.small.text)], scene)
 }
 
 // Runs the command on the small pond, with these pieces of its text replaced.
 fn run_changed(changes: [(Str, Str)], options: Str) -> CommandResult {
-  run_command("- {options}", input: samples.small_text_with(changes))
+  run_command("- {options}", input: samples.changed(samples.small.text, changes))
 }
 
 fn refusal(message: Str) -> CommandResult {
@@ -230,7 +230,7 @@ test "mistakes in the figures are named" with scenarios {
 test "a food can't pass for oxygen or the hatchery in the report" with scenarios {
   name = each("oxygen", "the hatchery")
   with_tool(() => {
-    expect run_command("-", input: samples.small_text.replace("fleas", name))
+    expect run_command("-", input: samples.small.text.replace("fleas", name))
       == refusal("{name}: that name is already taken")
   })
 }
@@ -312,13 +312,13 @@ test "whatever is wrong with a share, the food is named as it's spelt" with scen
   })
 }
 
-type Place = Int where 0 <= it < samples.small_text.size
+type Place = Int where 0 <= it < samples.small.text.size
 
 test "whatever is typed into the file, no line is given twice and no name is hidden" (at: Place)
     with scenarios {
   typed = each("x", "草", "9999", "-", ",", `"`, "}", "/", "NaN", "\n")
   with_tool(() => {
-    text = samples.small_text[..at] + typed + samples.small_text[at..]
+    text = samples.small.text[..at] + typed + samples.small.text[at..]
     message = run_command("- --try 0,0", input: text).stderr
     expect message.count("line ") <= 1 and not message.contains("*")
   })
@@ -326,7 +326,7 @@ test "whatever is typed into the file, no line is given twice and no name is hid
 
 // Runs the command on the pond where one species lives on the other's droppings.
 fn run_scavenged(changes: [(Str, Str)], options: Str) -> CommandResult {
-  run_command("- {options}", input: samples.changed(samples.scavenged_text, changes))
+  run_command("- {options}", input: samples.changed(samples.scavenged.text, changes))
 }
 
 fn rejection(lines: [Str]) -> CommandResult {
@@ -524,7 +524,7 @@ test "the species of a worst case are named in the file's order" with scenarios 
 }
 
 fn run_priced(changes: [(Str, Str)], options: Str) -> CommandResult {
-  run_command("- {options}", input: samples.priced_text(changes))
+  run_command("- {options}", input: samples.changed(samples.priced.text, changes))
 }
 
 test "a price that's missing or doesn't belong is named, with its list" with scenarios {
@@ -733,8 +733,6 @@ test "a budget may leave nothing for fish, or not even cover an empty pond" with
   })
 }
 
-const priced_village: [u8] = embed "../examples/priced-pond.json"
-
 test "the village pond gets the most profit that its budget allows" with scenarios {
   expected = """
     Young fish to buy  batches  fish  kg now  kg at harvest
@@ -801,7 +799,7 @@ test "the village pond gets the most profit that its budget allows" with scenari
 
     """
   with_tool(() => {
-    write_file("village.json", priced_village)
+    write_file("village.json", samples.priced_village.text)
     expect run_command("village.json --profit") == CommandResult { stdout: expected }
     expect run_command("village.json --try 11,16,4,8,2")
       == rejection(["the budget: 10776.50 would be paid out, but there is 8000.00"])
@@ -935,7 +933,8 @@ test "--profit changes nothing about --try, or about a pond where no mix is allo
     with scenarios {
   (budget, options) = each(("9000", "--try 2,1"), ("9000", "--try 16,20"), ("1499", ""))
   with_tool(() => {
-    text = samples.priced_text([("0.1", "0.9"), ("1500", "1500, \"budget\": {budget}")])
+    text =
+      samples.changed(samples.priced.text, [("0.1", "0.9"), ("1500", "1500, \"budget\": {budget}")])
     expect run_command("- --profit {options}", input: text)
       == run_command("- {options}", input: text)
   })
@@ -990,9 +989,9 @@ test "a mix that misses a promise is allowed, and is told what's missing" with s
     """
   promises: List<(Str, Str)> = [("grass carp", "420.25"), ("mud carp", "110.01")]
   with_tool(() => {
-    expect run_promising(samples.priced_text(), promises, "--try 8,6")
+    expect run_promising(samples.priced.text, promises, "--try 8,6")
       == CommandResult { stdout: expected }
-    expect run_promising(samples.scavenged_text, promises[1..], "--try 0,0").stdout.contains(
+    expect run_promising(samples.scavenged.text, promises[1..], "--try 0,0").stdout.contains(
       " after 200 days\nPromised: 110.0 kg of mud carp, but 110.1 kg is missing\n\nFood, "
     )
   })
@@ -1000,7 +999,7 @@ test "a mix that misses a promise is allowed, and is told what's missing" with s
 
 test "a rejected mix is told nothing about promises" with scenarios {
   with_tool(() => {
-    expect run_promising(samples.scavenged_text, [("mud carp", "500")], "--try 16,21")
+    expect run_promising(samples.scavenged.text, [("mud carp", "500")], "--try 16,21")
       == run_scavenged([], "--try 16,21")
   })
 }
@@ -1042,26 +1041,18 @@ test "a promise of 0 is no promise" with scenarios {
 
     """
   with_tool(() => {
-    expect run_promising(airless_text(), [("grass carp", "0")])
+    expect run_promising(samples.airless.text, [("grass carp", "0")])
       == CommandResult { stdout: expected }
-    expect run_command("-", input: airless_text()) == CommandResult { stdout: expected }
+    expect run_command("-", input: samples.airless.text) == CommandResult { stdout: expected }
   })
-}
-
-// The mud carp can live on manure, and there's little oxygen for the two species to share.
-fn airless_text() -> Text {
-  samples.changed(samples.scavenged_text, [
-    (`kg_day": 0`, `kg_day": 40`),
-    (`_limit_mg_l": 4`, `_limit_mg_l": 7.6`),
-  ])
 }
 
 test "a bad promise is refused and named" with scenarios {
   with_tool(() => {
-    expect run_promising(samples.scavenged_text, [("mud carp", "-1")])
+    expect run_promising(samples.scavenged.text, [("mud carp", "-1")])
       == refusal(`line 12: "carp[1].promised_kg": can't be negative`)
     for kg in ["-0.000001", "0.0000001", "1e13", "null", `"lots"`, `1, "promised_kg": 1`] {
-      found = run_promising(samples.scavenged_text, [("mud carp", kg)])
+      found = run_promising(samples.scavenged.text, [("mud carp", kg)])
       expect found.exit_code == 2 and found.stdout == ""
       expect found.stderr.starts_with(`carp-pond: line 12: "carp[1].promised_kg": `)
     }
@@ -1135,7 +1126,7 @@ test "the village pond gets the most profit that keeps its promise" with scenari
 
     """
   with_tool(() => {
-    expect run_promising(priced_village.utf8_lossy(), [("grass carp", "500")], "--profit")
+    expect run_promising(samples.priced_village.text, [("grass carp", "500")], "--profit")
       == CommandResult { stdout: expected }
   })
 }
@@ -1178,7 +1169,7 @@ test "exactly the promise is enough" with scenarios {
 
     """
   with_tool(() => {
-    expect run_promising(airless_text(), [("grass carp", "200")])
+    expect run_promising(samples.airless.text, [("grass carp", "200")])
       == CommandResult { stdout: expected }
   })
 }
@@ -1223,7 +1214,7 @@ test "a milligram more takes another batch, and promises are told in the file's 
 
     """
   with_tool(() => {
-    expect run_promising(airless_text(), [("grass carp", "200.000001"), ("mud carp", "20")])
+    expect run_promising(samples.airless.text, [("grass carp", "200.000001"), ("mud carp", "20")])
       == CommandResult { stdout: expected }
   })
 }
@@ -1274,8 +1265,11 @@ test "a promise is kept at a loss, along with the fish that feed the promised on
 
     """
   with_tool(() => {
-    expect run_promising(samples.priced_text([("0.1", "0.9")]), [("mud carp", "90")], "--profit")
-      == CommandResult { stdout: expected }
+    expect run_promising(
+      samples.changed(samples.priced.text, [("0.1", "0.9")]),
+      [("mud carp", "90")],
+      "--profit",
+    ) == CommandResult { stdout: expected }
   })
 }
 
@@ -1286,8 +1280,8 @@ fn overpromised(mix: Str, shortage: Str) -> CommandResult {
 
 test "there's no plan if the promises can't be kept" with scenarios {
   with_tool(() => {
-    expect run_promising(samples.scavenged_text, [("grass carp", "800")]).exit_code == 0
-    expect run_promising(samples.scavenged_text, [("grass carp", "800.000001")])
+    expect run_promising(samples.scavenged.text, [("grass carp", "800")]).exit_code == 0
+    expect run_promising(samples.scavenged.text, [("grass carp", "800.000001")])
       == overpromised("17,0", "grass: 106.25 kg a day would be eaten, but 100.00 is supplied")
   })
 }
@@ -1296,9 +1290,9 @@ test "there's no plan if the promises can't be kept" with scenarios {
 test "promises that could each be kept may be too much together" with scenarios {
   promises: List<(Str, Str)> = [("grass carp", "200"), ("mud carp", "320")]
   with_tool(() => {
-    expect run_promising(airless_text(), promises[..1]).exit_code == 0
-    expect run_promising(airless_text(), promises[1..]).exit_code == 0
-    expect run_promising(airless_text(), promises)
+    expect run_promising(samples.airless.text, promises[..1]).exit_code == 0
+    expect run_promising(samples.airless.text, promises[1..]).exit_code == 0
+    expect run_promising(samples.airless.text, promises)
       == overpromised("4,16", "oxygen: 7.58 mg/L would be left at dawn, but the limit is 7.60")
   })
 }
@@ -1306,14 +1300,10 @@ test "promises that could each be kept may be too much together" with scenarios 
 test "a promise doesn't outrank the budget, or early losses" with scenarios {
   options = each("", "--profit")
   with_tool(() => {
-    text = samples.priced_text([("1500", `1500, "budget": 4499.99`)])
+    text = samples.changed(samples.priced.text, [("1500", `1500, "budget": 4499.99`)])
     expect run_promising(text, [("grass carp", "500")], options)
       == overpromised("10,0", "the budget: 4500.00 would be paid out, but there is 4499.99")
-    expect run_promising(
-      samples.priced_text(),
-      [("grass carp", "800"), ("mud carp", "400")],
-      options,
-    )
+    expect run_promising(samples.priced.text, [("grass carp", "800"), ("mud carp", "400")], options)
       == overpromised(
         "16,20",
         "detritus: 40.00 kg a day would be eaten, but 34.20 is supplied, with early losses of grass carp",
@@ -1335,9 +1325,9 @@ test "each promise that the hatchery can't supply is named, however large it is"
   few_survive = (`"survival_percent": 80`, `"survival_percent": 0.000001`)
   promises: List<(Str, Str)> = [("grass carp", "9000000000000"), ("bighead", "243.000001")]
   with_tool(() => {
-    expect run_promising(samples.small_text_with([few_survive]), promises)
+    expect run_promising(samples.changed(samples.small.text, [few_survive]), promises)
       == CommandResult { exit_code: 1, stdout: expected }
-    expect run_promising(samples.small_text, [("grass carp", "880")])
+    expect run_promising(samples.small.text, [("grass carp", "880")])
       == overpromised("10,0", "grass: 150.00 kg a day would be eaten, but 60.00 is supplied")
   })
 }
@@ -1353,7 +1343,7 @@ test "a promise beyond the hatchery doesn't hide the other shortages" with scena
     """
   promises: List<(Str, Str)> = [("grass carp", "1000"), ("common carp", "250")]
   with_tool(() => {
-    expect run_promising(priced_village.utf8_lossy(), promises, each("", "--profit"))
+    expect run_promising(samples.priced_village.text, promises, each("", "--profit"))
       == CommandResult { exit_code: 1, stdout: expected }
   })
 }
@@ -1364,7 +1354,7 @@ test "only the hatchery is named if the pond can take all that it has" with scen
     - grass carp: the promise takes 9000000000000 fish, but the hatchery has 420
 
     """
-  text = samples.changed(samples.scavenged_text, [(`_fish": 1000`, `_fish": 420`)])
+  text = samples.changed(samples.scavenged.text, [(`_fish": 1000`, `_fish": 420`)])
   with_tool(() => {
     expect run_promising(text, [("grass carp", "9000000000000")])
       == CommandResult { exit_code: 1, stdout: expected }
@@ -1373,7 +1363,7 @@ test "only the hatchery is named if the pond can take all that it has" with scen
 
 test "a promise isn't blamed where no mix is allowed anyway" with scenarios {
   options = each("", "--profit")
-  text = samples.priced_text([("1500", `1500, "budget": 1499`)])
+  text = samples.changed(samples.priced.text, [("1500", `1500, "budget": 1499`)])
   with_tool(() => {
     found = run_promising(text, [("grass carp", "50")], options)
     expect found == run_promising(text, [], options)
@@ -1381,10 +1371,8 @@ test "a promise isn't blamed where no mix is allowed anyway" with scenarios {
   })
 }
 
-const village: [u8] = embed "../examples/village-pond.json"
-
 fn run_village(changes: [(Str, Str)], options: Str) -> CommandResult {
-  run_command("- {options}", input: samples.changed(village.utf8_lossy(), changes))
+  run_command("- {options}", input: samples.changed(samples.village.text, changes))
 }
 
 // If all 300 kg of grass went in and the spare rotted, this mix would leave 3.14 mg/L at dawn.
@@ -1422,29 +1410,6 @@ test "the farmer is told that unmeasured algae may take more oxygen" with scenar
     expect found.exit_code == 0 and found.stdout.last_bytes(expected.size) == expected
   })
 }
-
-const weedy_text = """
-  \{
-    "area_m2": 1000, "depth_m": 2, "season_days": 200,
-    "oxygen": \{"dusk_mg_l": 9, "dawn_limit_mg_l": 4, "night_hours": 10,
-      "mud_mg_m2_h": 100, "decay_mg_kg": 40000},
-    "detritus": \{"manure_kg_day": 20, "recycled_percent": 50},
-    "wild": [
-      \{"name": "pondweed", "biomass_g_m2": \{"at_most": 50}, "growth_percent_day": 20,
-        "edible_percent": 80, "oxygen_mg_kg_h": 1000},
-      \{"name": "duckweed", "biomass_g_m2": \{"measured": 50}, "growth_percent_day": 20,
-        "edible_percent": 80, "oxygen_mg_kg_h": 1000},
-      \{"name": "algae", "biomass_g_m2": \{"at_most": 50}, "growth_percent_day": 20,
-        "edible_percent": 80, "oxygen_mg_kg_h": 1000}
-    ],
-    "carp": [
-      \{"name": "mud carp", "batch_size": 100, "hatchery_fish": 3000, "young_weight_g": 50,
-        "growth_g_day": 1, "survival_percent": 80, "oxygen_mg_kg_h": 200,
-        "feeding": \{"kg_per_kg_growth": 20, "droppings_percent": 50,
-          "diet_percent": \{"algae": 30, "detritus": 70}}}
-    ]
-  }
-  """
 
 test "each unmeasured plant is warned of, eaten or not, in the pond's order" with scenarios {
   expected = """
@@ -1484,6 +1449,6 @@ test "each unmeasured plant is warned of, eaten or not, in the pond's order" wit
 
     """
   with_tool(() => {
-    expect run_command("-", input: weedy_text) == CommandResult { stdout: expected }
+    expect run_command("-", input: samples.weedy.text) == CommandResult { stdout: expected }
   })
 }

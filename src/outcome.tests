@@ -8,45 +8,50 @@ fn short_of(pond: Pond, mix: [Int]) -> List<Resource> {
 }
 
 test "a food may be eaten as fast as it's supplied, and no faster" {
-  expect short_of(small(), [4, 10]).is_empty()
-  expect short_of(small(), [5, 10]) == [:food("grass")]
-  expect short_of(small(), [4, 11]) == [:food("fleas")]
-  expect short_of(small([(`"kg_day": 60`, `"kg_day": 59.999999`)]), [4, 0]) == [:food("grass")]
+  expect short_of(small.pond(), [4, 10]).is_empty()
+  expect short_of(small.pond(), [5, 10]) == [:food("grass")]
+  expect short_of(small.pond(), [4, 11]) == [:food("fleas")]
+  expect short_of(small.set("grass.kg_day", "59.999999").pond(), [4, 0]) == [:food("grass")]
 }
 
 // A batch of bighead eats 1 kg of bran a day.
 test "each feed has its own supply" {
-  pond = small([(`60}`, `60}, {"name": "bran", "kg_day": 3}`), (`"fleas": 100`, `"bran": 100`)])
+  pond = small.replace(`"kg_day": 60}`, `"kg_day": 60}, {"name": "bran", "kg_day": 3}`)
+    .set("bighead.diet_percent", `{"bran": 100}`)
+    .pond()
   expect short_of(pond, [4, 3]).is_empty()
   expect short_of(pond, [4, 4]) == [:food("bran")]
   expect short_of(pond, [5, 3]) == [:food("grass")]
 }
 
 test "carp can run out of what their food eats" {
-  pond = small([(`"edible_percent": 80`, `"edible_percent": 30`)])
+  pond = small.set("algae.edible_percent", "30").pond()
   expect short_of(pond, [0, 5]).is_empty()
   expect short_of(pond, [0, 6]) == [:food("algae")]
 }
 
 test "one species' droppings feed another" {
-  pond =
-    small([(`"fleas": 100`, `"detritus": 100`), ("620", "9000"), (`"depth_m": 2`, `"depth_m": 4`)])
+  pond = small
+    .set("bighead.diet_percent", `{"detritus": 100}`)
+    .set("bighead.hatchery_fish", "9000")
+    .set("depth_m", "4")
+    .pond()
   expect short_of(pond, [0, 90]) == [:food("detritus")]
   expect short_of(pond, [4, 90]).is_empty()
 }
 
 test "dawn oxygen may be at the limit, and no lower" {
-  expect short_of(small([(`_limit_mg_l": 3`, `_limit_mg_l": 5.97204`)]), [2, 4]).is_empty()
-  expect short_of(small([(`_limit_mg_l": 3`, `_limit_mg_l": 5.972041`)]), [2, 4]) == [:oxygen]
+  expect short_of(small.set("dawn_limit_mg_l", "5.97204").pond(), [2, 4]).is_empty()
+  expect short_of(small.set("dawn_limit_mg_l", "5.972041").pond(), [2, 4]) == [:oxygen]
 }
 
 test "a limit of zero doesn't let the oxygen run out" {
-  pond = small([(`_limit_mg_l": 3`, `_limit_mg_l": 0`), (`"depth_m": 2`, `"depth_m": 0.1`)])
+  pond = small.set("dawn_limit_mg_l", "0").set("depth_m", "0.1").pond()
   expect short_of(pond, [1, 1]) == [:oxygen]
 }
 
 test "the hatchery doesn't sell part of a batch" {
-  pond = small([("620", "149")])
+  pond = small.set("bighead.hatchery_fish", "149").pond()
   expect short_of(pond, [0, 2]).is_empty()
   expect short_of(pond, [0, 3]) == [:hatchery("bighead")]
 }

@@ -1,9 +1,9 @@
-import ./samples { small }
+import ./samples { priced, scavenged, small }
 
 test "reads every part of a pond" {
-  pond = read(samples.small_text)
+  pond = small.pond()
   expect pond.oxygen.aerator_g_h == 0
-  expect small([(`"depth_m": 2`, `"depth_m": "2.5"`)]).depth_m == 2.5
+  expect small.set("depth_m", `"2.5"`).pond().depth_m == 2.5
   expect pond.wild[0].biomass_g_m2 == :measured(200) and pond.wild[0].feeding is none
   expect pond.wild[1].biomass_g_m2 == :at_most(100)
   expect pond.carp[1].feeding.diet_percent.get("fleas") == 100
@@ -30,8 +30,8 @@ table BadFigure | before: Str              | after: Str                   | path
 
 test "a bad figure is refused by its path" {
   bad = each(BadFigure.all)
-  expect small([(bad.before, bad.after)]) fails json.Error { .. }
-  _ = small([(bad.before, bad.after)]) catch json.Error(e) { expect e.path == bad.path }
+  expect small.replace(bad.before, bad.after).pond() fails json.Error { .. }
+  _ = small.replace(bad.before, bad.after).pond() catch json.Error(e) { expect e.path == bad.path }
 }
 
 // Each figure of the small pond, with the ends of its range and the nearest values beyond them.
@@ -64,15 +64,18 @@ const ranges: List<(Text, List<Text>, List<Text>)> = [
 test "a figure may be at the end of its range, and no further" {
   (piece, accepted, refused) = ranges[each(0..ranges.size)]
   (field, _) = piece.cut(':')
-  for value in accepted { expect small([(piece, "{field}: {value}")]) succeeds }
+  for value in accepted {
+    expect small.replace(piece, "{field}: {value}").pond() succeeds
+  }
+
   for value in refused {
-    expect small([(piece, "{field}: {value}")]) fails json.Error { .. }
+    expect small.replace(piece, "{field}: {value}").pond() fails json.Error { .. }
   }
 }
 
 test "a missing figure isn't guessed at" {
   piece = if each(true, false) { ranges[each(0..ranges.size)].0 } else { `"dusk_mg_l": 8` }
-  (before, some(after)) = samples.small_text.cut_text(piece) else panic("the piece is in the text")
+  (before, some(after)) = small.text.cut_text(piece) else panic("the piece is in the text")
   text = if after.starts_with(",") {
     before + after[1..]
   } else {
@@ -98,53 +101,54 @@ test "a pond may have no feeds, no wild groups and no oxygen at dusk" {
 }
 
 test "an aerator can't take oxygen away" {
-  expect small([(`"night_hours"`, `"aerator_g_h": -0.000001, "night_hours"`)]) fails json.Error {
-    ..,
-  }
+  expect small.add("oxygen.aerator_g_h", "-0.000001").pond() fails json.Error { .. }
 }
 
+fn with_diet(eater: Str, diet: Str) -> Pond { small.set("{eater}.diet_percent", diet).pond() }
+
 test "a diet is made of foods, and adds up" {
-  expect small([(`"fleas": 100`, `"flees": 100`)]) fails Mistake.unknown_food("bighead", "flees")
-  expect small([(`"algae": 75`, `"bighead": 75`)]) fails Mistake.unknown_food("fleas", "bighead")
-  expect small([(`"algae": 75`, `"algae": 74.999999`)]) fails Mistake.diet_not_whole("fleas")
-  expect small([(`"algae": 75`, `"algae": 75.000001`)]) fails Mistake.diet_not_whole("fleas")
-  expect small([(`"fleas": 100`, "")]) fails Mistake.diet_not_whole("bighead")
-  expect small([(`"fleas": 100`, `"fleas": 100, "algae": 1`)]) fails Mistake.diet_not_whole(
-    "bighead"
-  )
-  expect small([(`"fleas": 100`, `"fleas": 100, "algae": 1, "grass": -1`)]) fails json.Error { .. }
+  expect with_diet("bighead", `{"flees": 100}`) fails Mistake.unknown_food("bighead", "flees")
+  with_carp = `{"bighead": 75, "detritus": 25}`
+  expect with_diet("fleas", with_carp) fails Mistake.unknown_food("fleas", "bighead")
+  for diet in [`{"algae": 74.999999, "detritus": 25}`, `{"algae": 75.000001, "detritus": 25}`] {
+    expect with_diet("fleas", diet) fails Mistake.diet_not_whole("fleas")
+  }
+
+  expect with_diet("bighead", `{}`) fails Mistake.diet_not_whole("bighead")
+  expect with_diet("bighead", `{"fleas": 100, "algae": 1}`) fails Mistake.diet_not_whole("bighead")
+  expect with_diet("bighead", `{"fleas": 100, "algae": 1, "grass": -1}`) fails json.Error { .. }
 }
 
 test "no two things share a name" {
   name = each("grass", "algae", "detritus", "grass carp", "oxygen", "the hatchery")
-  expect small([(`"bighead"`, "\"{name}\"")]) fails Mistake.name_taken(name)
-  expect small([(`"name": "grass",`, `"name": "algae",`)]) fails Mistake.name_taken("algae")
+  expect small.rename("bighead", name).pond() fails Mistake.name_taken(name)
+  twins = small.replace(`"name": "grass",`, `"name": "algae",`)
+  expect twins.pond() fails Mistake.name_taken("algae")
 }
 
 test "an animal can't put out more than it eats" {
-  _ = small([(`"droppings_percent": 25`, `"droppings_percent": 75`)])
-  expect small([
-    (`"droppings_percent": 25`, `"droppings_percent": 75.1`),
-  ]) fails Mistake.grows_from_nothing("fleas")
+  _ = small.set("fleas.droppings_percent", "75").pond()
+  expect small.set("fleas.droppings_percent", "75.1").pond() fails Mistake.grows_from_nothing(
+    "fleas"
+  )
 }
 
 test "a pond needs carp, and a limit that holds at dusk" {
-  expect Pond { ..small(), carp: [] }.check() fails Mistake.no_carp
+  expect Pond { ..small.pond(), carp: [] }.check() fails Mistake.no_carp
   expect Mistake.no_carp.message() == "carp: list at least one species"
-  expect small([(`"dusk_mg_l": 8`, `"dusk_mg_l": 2.9`)]) fails Mistake.limit_above_dusk
-  expect small([(`"dusk_mg_l": 8`, `"dusk_mg_l": 2.999999`)]) fails Mistake.limit_above_dusk
-  expect small([(`"dusk_mg_l": 8`, `"dusk_mg_l": 3`)]) succeeds
+  expect small.set("dusk_mg_l", "2.9").pond() fails Mistake.limit_above_dusk
+  expect small.set("dusk_mg_l", "2.999999").pond() fails Mistake.limit_above_dusk
+  expect small.set("dusk_mg_l", "3").pond() succeeds
 }
 
 test "other costs and the budget may be left out, and so may feed prices if there are no feeds" {
-  text = samples.priced_text([
-    (`{"name": "grass", "kg_day": 100}`, ""),
-    (`"grass": 100`, `"detritus": 100`),
-    (`9},`, `9}`),
-    (`"feed_per_kg": {"grass": 0.1},`, ""),
-    (`"other_costs": 1500`, ""),
-  ])
-  expect read(text).money is some(money) and money.other_costs == 0 and money.budget is none
+  sample = priced
+    .replace(`{"name": "grass", "kg_day": 100}`, "")
+    .replace(`"grass": 100`, `"detritus": 100`)
+    .replace(`"mud carp": 9},`, `"mud carp": 9}`)
+    .replace(`"feed_per_kg": {"grass": 0.1},`, "")
+    .replace(`"other_costs": 1500`, "")
+  expect sample.pond().money is some(money) and money.other_costs == 0 and money.budget is none
 }
 
 test "a sum of money may be 0, but not negative or null" {
@@ -156,21 +160,21 @@ test "a sum of money may be 0, but not negative or null" {
     (`"other_costs": 1500`, `"budget"`),
   )
   for value in ["0", `"2.5"`, "9000000000000"] {
-    expect read(samples.priced_text([(before, "{field}: {value}")])) succeeds
+    expect priced.replace(before, "{field}: {value}").pond() succeeds
   }
 
   for value in ["-0.000001", "0.0000001", "null"] {
-    expect read(samples.priced_text([(before, "{field}: {value}")])) fails json.Error { .. }
+    expect priced.replace(before, "{field}: {value}").pond() fails json.Error { .. }
   }
 }
 
 test "money can't be null, though a plant's feeding can" {
-  expect small([(`"depth_m"`, `"money": null, "depth_m"`)]) fails json.Error { .. }
-  expect small([(`"name": "algae"`, `"feeding": null, "name": "algae"`)]) succeeds
+  expect small.add("money", "null").pond() fails json.Error { .. }
+  expect small.add("algae.feeding", "null").pond() succeeds
 }
 
 test "the budget and the prices only take their names in a file with money" {
-  (name, other) = (each("the budget", "the prices"), each(`"grass"`, `"mud carp"`))
-  expect read(samples.scavenged_text.replace(other, "\"{name}\"")) succeeds
-  expect read(samples.priced_text().replace(other, "\"{name}\"")) fails Mistake.name_taken(name)
+  (name, other) = (each("the budget", "the prices"), each("grass", "mud carp"))
+  expect scavenged.rename(other, name).pond() succeeds
+  expect priced.rename(other, name).pond() fails Mistake.name_taken(name)
 }

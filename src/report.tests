@@ -16,10 +16,7 @@ test "the printed dawn is under the limit just when the mix is rejected" (extra:
   dusk = Figure.units(8_000_000 + extra)
   exact = dusk - 2.02796
   limit = exact.round(places, each(Round.floor, Round.ceiling)) else panic("it's a small figure")
-  p = small([
-    (`"dusk_mg_l": 8`, "\"dusk_mg_l\": {dusk}"),
-    (`_limit_mg_l": 3`, "_limit_mg_l\": {limit}"),
-  ])
+  p = small.set("dusk_mg_l", "{dusk}").set("dawn_limit_mg_l", "{limit}").pond()
   text = trial(p, Judge(p).verdict([2, 4]))
 
   is_allowed = text.starts_with("This mix is allowed.")
@@ -54,7 +51,7 @@ test "a promise is rounded halves upward, what's spare down, and what's missing 
     ("60.850001", "60.9 kg of bighead, but 0.2 kg is missing"),
     ("9000000000000", "9000000000000.0 kg of bighead, but 8999999999939.3 kg is missing"),
   )
-  p = pond.read(samples.promising(samples.small_text, [("bighead", kg)]))
+  p = small.promise("bighead", kg).pond()
   expect promises(p, [2, 3]) == "Promised: {line}\n"
 }
 
@@ -62,7 +59,7 @@ test "a promise is shown as kept just when the harvest covers it" (gap: Milliont
   batches = each(1..=4)
   harvest = Figure.units(batches * 20_250_000)
   promised = harvest + Figure.units(gap * each(-1, 1))
-  p = pond.read(samples.promising(samples.small_text, [("bighead", "{promised}")]))
+  p = small.promise("bighead", "{promised}").pond()
   text = trial(p, Judge(p).verdict([2, batches]))
 
   expect text.contains("kg to spare") == (harvest >= promised)

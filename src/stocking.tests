@@ -1,59 +1,61 @@
 import ./pond { Amount, Carp, Figure, Money, Positive, max_count }
 import ./report
-import ./samples { small }
+import ./samples { Sample, priced_village, small, village }
 
-fn planned(changes: [(Str, Str)]) -> Plan { plan(small(changes)) else panic("a mix is allowed") }
+fn planned(sample: Sample) -> Plan { plan(sample.pond()) else panic("a mix is allowed") }
 
 test "each species is stocked as far as its food goes" {
-  best = planned([])
+  best = planned(small)
   expect best.verdict.alive.mix == [4, 10]
   expect best.obstacles == [[:food("grass")], [:food("fleas")]]
   expect best.limiting() == ["grass", "fleas"]
 }
 
 test "the hatchery limits a pond that has room to spare" {
-  best = planned([(`"hatchery_fish": 1000`, `"hatchery_fish": 299`), ("620", "49")])
+  best = planned(small.set("grass carp.hatchery_fish", "299").set("bighead.hatchery_fish", "49"))
   expect best.verdict.alive.mix == [2, 0]
   expect best.limiting() == ["the hatchery"]
 }
 
 test "a food that's eaten only by another food can be the limit" {
-  best = planned([(`"edible_percent": 80`, `"edible_percent": 30`)])
+  best = planned(small.set("algae.edible_percent", "30"))
   expect best.verdict.alive.mix == [4, 5] and best.obstacles[1] == [:food("algae")]
 }
 
+// Rotting detritus takes too much oxygen, unless bighead eat it.
+const rotting = small
+  .set("bighead.diet_percent", `{"detritus": 100}`)
+  .set("decay_mg_kg", "320000")
+  .set("bighead.oxygen_mg_kg_h", "40")
+
 test "fish that eat rotting matter can save a pond that fails without them" {
-  pond =
-    small([(`"fleas": 100`, `"detritus": 100`), ("2400", "320000"), (`_kg_h": 400`, `_kg_h": 40`)])
+  pond = rotting.pond()
   expect not Judge(pond).verdict([0, 0]).is_allowed()
   expect plan(pond)?.verdict.alive.mix == [0, 12]
 }
 
 test "a promise is to blame in a pond that other fish would save" {
-  var pond =
-    small([(`"fleas": 100`, `"detritus": 100`), ("2400", "320000"), (`_kg_h": 400`, `_kg_h": 40`)])
-  pond.carp[0].promised_kg = 1
+  pond = rotting.promise("grass carp", "1").pond()
   expect plan(pond) is none and impasse(pond) is :overpromised(_)
 }
 
 test "a pond may take the whole of the largest hatchery" {
-  best = planned([
-    (`"area_m2": 1000`, `"area_m2": 9000000000000`),
-    (`"batch_size": 50`, `"batch_size": 1`),
-    (`"young_weight_g": 50`, `"young_weight_g": 0.000001`),
-    (`"growth_g_day": 2`, `"growth_g_day": 0.000001`),
-    ("620", "{max_count}"),
-  ])
+  best = planned(
+    small
+      .set("area_m2", "9000000000000")
+      .set("bighead.batch_size", "1")
+      .set("bighead.young_weight_g", "0.000001")
+      .set("bighead.growth_g_day", "0.000001")
+      .set("bighead.hatchery_fish", "{max_count}")
+  )
 
   expect best.verdict.alive.mix == [4, max_count] and best.obstacles[1] == [:hatchery("bighead")]
 }
 
-const village: [u8] = embed "../examples/village-pond.json"
-
 // A sliver of a batch of the giants would outweigh all else, so the best fractional mix says
 // nothing of where the best whole one is. The search once wandered here for minutes.
 test "a species that's far too big for the pond changes nothing" {
-  var lake = pond.read(village)
+  var lake = village.pond()
   lake.area_m2 = 2_000_000
   lake.feeds[1].kg_day = 8000
   lake.carp[1].batch_size = 1
@@ -76,7 +78,7 @@ fn lot(
   growth_g: Positive,
 ) -> Carp {
   Carp {
-    ..pond.read(village).carp[kind],
+    ..village.pond().carp[kind],
     name: "{young_g} g, growing {growth_g}",
     batch_size,
     hatchery_fish,
@@ -87,7 +89,7 @@ fn lot(
 
 // Countless mixes come within a gram of the best.
 test "a village pond whose lots all yield the same for their oxygen gets a plan" {
-  var p = pond.read(village)
+  var p = village.pond()
   p.area_m2 = 2518
   p.oxygen.decay_mg_kg = 0
   p.wild[1].biomass_g_m2 = :measured(40)
@@ -115,7 +117,7 @@ test "a village pond whose lots all yield the same for their oxygen gets a plan"
 }
 
 test "a lake with twin lots, and stocks of billions, gets a plan" {
-  var lake = pond.read(village)
+  var lake = village.pond()
   lake.area_m2 = 298_900_000
   lake.detritus.manure_kg_day = 3_000_000
   lake.feeds[0].kg_day = 9_000_000
@@ -133,12 +135,10 @@ test "a lake with twin lots, and stocks of billions, gets a plan" {
   expect plan(lake)?.has_fish() == true
 }
 
-const priced_village: [u8] = embed "../examples/priced-pond.json"
-
 // Returns the priced village with each species in several sizes. For each species, `sizes` has the
 // grams and the price of each.
 fn with_sizes(sizes: [List<(Positive, Amount)>], budget: Amount?) -> Pond {
-  var p = pond.read(priced_village), lots = List<Carp>()
+  var p = priced_village.pond(), lots = List<Carp>()
   prices = p.money else panic("it has prices")
   var money = Money { feed_per_kg: prices.feed_per_kg, other_costs: prices.other_costs, budget }
   for at, carp in p.carp {
