@@ -1,14 +1,14 @@
 // These tests run the real main on a simulated machine.
-import server/scenarios { CommandResult, run_command, write_file }
-import ./samples
+import server/scenarios { CommandResult, run_command }
+import ./samples { Sample, airless, priced, priced_village, scavenged, small, village, weedy }
 
 fn with_tool(scene: fn()) {
-  scenarios.run(main, autostart: false, files: [("pond.json", samples.small.text)], scene)
+  scenarios.run(main, autostart: false, files: [("pond.json", small.text)], scene)
 }
 
-// Runs the command on the small pond, with these pieces of its text replaced.
-fn run_changed(changes: [(Str, Str)], options: Str) -> CommandResult {
-  run_command("- {options}", input: samples.changed(samples.small.text, changes))
+// Runs the command with this pond as its standard input.
+fn run_on(sample: Sample, options: Str = "") -> CommandResult {
+  run_command("- {options}", input: sample.text)
 }
 
 fn refusal(message: Str) -> CommandResult {
@@ -66,7 +66,7 @@ test "a rejected mix is told every reason" with scenarios {
 
     """
   with_tool(() => {
-    expect run_changed([(`_limit_mg_l": 3`, `_limit_mg_l": 5.505`)], "--try 11,0")
+    expect run_on(small.set("dawn_limit_mg_l", "5.505"), "--try 11,0")
       == CommandResult { exit_code: 1, stdout: expected }
     expect run_command("pond.json --try 999999999999999999,0").stdout
       .contains("- oxygen: it would run out before dawn\n")
@@ -75,7 +75,7 @@ test "a rejected mix is told every reason" with scenarios {
 
 // The aerator adds 2,014 g to 2,000 cubic meters, which is 1.007 mg/L, so dawn is at 6.97904.
 test "the aerator is reported, and dawn is rounded down" with scenarios {
-  aerator = (`"night_hours"`, `"aerator_g_h": 201.4, "night_hours"`)
+  aerated = small.add("oxygen.aerator_g_h", "201.4")
   expected = """
     the aerator can add       1.01
     at dawn                   6.97
@@ -85,8 +85,8 @@ test "the aerator is reported, and dawn is rounded down" with scenarios {
 
     """
   with_tool(() => {
-    expect run_changed([aerator], "--try 2,4").stdout.last_bytes(expected.size) == expected
-    expect run_changed([aerator, (`_limit_mg_l": 3`, `_limit_mg_l": 6.98`)], "--try 2,4").stdout
+    expect run_on(aerated, "--try 2,4").stdout.last_bytes(expected.size) == expected
+    expect run_on(aerated.set("dawn_limit_mg_l", "6.98"), "--try 2,4").stdout
       == "This mix is rejected.\n- oxygen: 6.97 mg/L would be left at dawn, but the limit is 6.98\n"
   })
 }
@@ -99,19 +99,17 @@ test "a slight shortage of food isn't rounded away" with scenarios {
     - grass: 60.01 kg a day would be eaten, but 60.00 is supplied
 
     """
+  sample = small.set("grass carp.kg_per_kg_growth", conversion).set("grass.kg_day", supply)
   with_tool(() => {
-    expect run_changed(
-      [(`growth": 30`, "growth\": {conversion}"), (`day": 60`, "day\": {supply}")],
-      "--try 4,0",
-    ) == CommandResult { exit_code: 1, stdout: expected }
+    expect run_on(sample, "--try 4,0") == CommandResult { exit_code: 1, stdout: expected }
   })
 }
 
 // The aerator makes up for all that's used, so dawn stays at the level of dusk.
 test "a limit at the level of dusk can be kept" with scenarios {
-  aerator = (`"night_hours"`, `"aerator_g_h": 5000, "night_hours"`)
+  aerated = small.add("oxygen.aerator_g_h", "5000")
   with_tool(() => {
-    found = run_changed([aerator, (`_limit_mg_l": 3`, `_limit_mg_l": 8`)], "")
+    found = run_on(aerated.set("dawn_limit_mg_l", "8"))
     expect found.exit_code == 0 and found.stdout.contains("Expected harvest: 554.5 kg")
   })
 }
@@ -133,20 +131,19 @@ test "the best mix is reported with its limiting resource" with scenarios {
     Food, kg a day
     """
   with_tool(() => {
-    found = run_changed([(`_limit_mg_l": 3`, `_limit_mg_l": 5.9`)], "")
+    found = run_on(small.set("dawn_limit_mg_l", "5.9"))
     expect found.exit_code == 0 and found.stdout.first_bytes(expected.size) == expected
     expect run_command("pond.json").stdout.contains("\nLimiting resources: grass, fleas\n")
   })
 }
 
 test "one batch of one species is a plan" with scenarios {
-  changes = [
-    (`"hatchery_fish": 1000`, `"hatchery_fish": 100`),
-    ("620", "0"),
-    (`"season_days": 200`, `"season_days": 1`),
-  ]
+  sample = small
+    .set("grass carp.hatchery_fish", "100")
+    .set("bighead.hatchery_fish", "0")
+    .set("season_days", "1")
   with_tool(() => {
-    found = run_changed(changes, "")
+    found = run_on(sample)
     expect found.exit_code == 0
     expect found.stdout.contains("\nExpected harvest: 8.4 kg after 1 day\n")
   })
@@ -154,16 +151,16 @@ test "one batch of one species is a plan" with scenarios {
 
 test "all the resources that tie for limiting are named" with scenarios {
   with_tool(() => {
-    expect run_changed([("620", "500")], "").stdout
+    expect run_on(small.set("bighead.hatchery_fish", "500")).stdout
       .contains("\nLimiting resources: grass, fleas, the hatchery\n")
   })
 }
 
 // The night uses 2.02796 mg/L.
 test "oxygen that lasts just until dawn hasn't run out" with scenarios {
-  changes = [(`"dusk_mg_l": 8`, `"dusk_mg_l": 2.02796`), (`_limit_mg_l": 3`, `_limit_mg_l": 1`)]
+  sample = small.set("dusk_mg_l", "2.02796").set("dawn_limit_mg_l", "1")
   with_tool(() => {
-    expect run_changed(changes, "--try '2, 4'").stdout
+    expect run_on(sample, "--try '2, 4'").stdout
       == "This mix is rejected.\n- oxygen: 0.00 mg/L would be left at dawn, but the limit is 1.00\n"
   })
 }
@@ -179,7 +176,7 @@ test "a pond with no room for a batch says why" with scenarios {
 
     """
   with_tool(() => {
-    expect run_changed([(`_limit_mg_l": 3`, `_limit_mg_l": 6.47`)], "")
+    expect run_on(small.set("dawn_limit_mg_l", "6.47"))
       == CommandResult { exit_code: 1, stdout: expected }
   })
 }
@@ -191,7 +188,7 @@ test "a pond that fails without any fish says so" with scenarios {
 
     """
   with_tool(() => {
-    expect run_changed([(`_limit_mg_l": 3`, `_limit_mg_l": 7`)], "")
+    expect run_on(small.set("dawn_limit_mg_l", "7"))
       == CommandResult { exit_code: 1, stdout: expected }
   })
 }
@@ -207,21 +204,20 @@ test "a mix needs a count for each species" with scenarios {
 test "mistakes in the figures are named" with scenarios {
   with_tool(() => {
     expect run_command("lost.json --try 0,0") == refusal(`"lost.json": no such file or folder`)
-    expect run_changed([(`"kg_day": 60`, `"kg_day": -1`)], "--try 0,0")
+    expect run_on(small.set("grass.kg_day", "-1"), "--try 0,0")
       == refusal(`line 6: "feeds[0].kg_day": can't be negative`)
-    expect run_changed([(`"grass": 100`, `"grass": 90`)], "--try 0,0")
+    expect run_on(small.set("grass carp.diet_percent", `{"grass": 90}`), "--try 0,0")
       == refusal("grass carp: its diet doesn't add up to 100 percent")
-    expect run_changed([(`"algae": 75`, `"fleas": 75`)], "--try 0,0")
+    expect run_on(small.set("fleas.diet_percent", `{"fleas": 75, "detritus": 25}`), "--try 0,0")
       == refusal("fleas: no steady balance, as a loop in the diets eats all that it grows")
-    expect run_changed([(`"algae": 75`, `"fleas": 75`)], "")
+    expect run_on(small.set("fleas.diet_percent", `{"fleas": 75, "detritus": 25}`))
       == refusal("fleas: no steady balance, as a loop in the diets eats all that it grows")
-    expect run_changed([(`"dusk_mg_l": 8`, `"dusk_mg_l": 2`)], "")
+    expect run_on(small.set("dusk_mg_l", "2"))
       == refusal("oxygen: the limit at dawn is above the level at dusk")
-    expect run_changed([(`"bighead"`, `"algae"`)], "")
-      == refusal("algae: that name is already taken")
-    expect run_changed([(`"fleas": 100`, `"flees": 100`)], "")
+    expect run_on(small.rename("bighead", "algae")) == refusal("algae: that name is already taken")
+    expect run_on(small.set("bighead.diet_percent", `{"flees": 100}`))
       == refusal(`bighead: "flees" isn't a feed, a wild group or detritus`)
-    expect run_changed([(`"droppings_percent": 40`, `"droppings_percent": 91`)], "")
+    expect run_on(small.set("bighead.droppings_percent", "91"))
       == refusal("bighead: its growth and droppings weigh more than its food")
   })
 }
@@ -230,8 +226,7 @@ test "mistakes in the figures are named" with scenarios {
 test "a food can't pass for oxygen or the hatchery in the report" with scenarios {
   name = each("oxygen", "the hatchery")
   with_tool(() => {
-    expect run_command("-", input: samples.small.text.replace("fleas", name))
-      == refusal("{name}: that name is already taken")
+    expect run_on(small.rename("fleas", name)) == refusal("{name}: that name is already taken")
   })
 }
 
@@ -245,25 +240,25 @@ test "an allowed mix isn't shown to leave less than the limit" with scenarios {
 
     """
   with_tool(() => {
-    found = run_changed([(`_limit_mg_l": 3`, `_limit_mg_l": 5.971`)], "--try 2,4")
+    found = run_on(small.set("dawn_limit_mg_l", "5.971"), "--try 2,4")
     expect found.stdout.last_bytes(expected.size) == expected
   })
 }
 
 test "a bad share is named by its food" with scenarios {
   with_tool(() => {
-    expect run_changed([(`"grass": 100`, `"grass": 970`)], "")
+    expect run_on(small.set("grass carp.diet_percent", `{"grass": 970}`))
       == refusal(`line 19: "carp[0].feeding.diet_percent.grass": must be from 0 to 100`)
-    expect run_changed([(`"grass",`, `"青草",`), (`"grass": 100`, `"青草": 1000`)], "")
+    expect run_on(small.rename("grass", "青草").set("grass carp.diet_percent", `{"青草": 1000}`))
       == refusal(`line 19: "carp[0].feeding.diet_percent.青草": must be from 0 to 100`)
   })
 }
 
 test "a misspelt field and a syntax error give their line once" with scenarios {
   with_tool(() => {
-    expect run_changed([(`"feeds"`, `"feed"`)], "")
+    expect run_on(small.rename("feeds", "feed"))
       == refusal(`line 6: "feed": feed isn't allowed here. Did you mean feeds?`)
-    expect run_changed([(`"depth_m": 2`, `"depth_m": two`)], "")
+    expect run_on(small.set("depth_m", "two"))
       == refusal("line 2: must be JSON, but has a syntax error at column 31")
   })
 }
@@ -303,7 +298,7 @@ test "whatever is wrong with a share, the food is named as it's spelt" with scen
   food = food_names[each(0..food_names.size)]
   with_tool(() => {
     for share in bad_shares + ["1, \"{food}\": 1"] {
-      found = run_changed([(piece, "\"bran\": 0, \"{food}\": {share}")], "")
+      found = run_on(small.replace(piece, "\"bran\": 0, \"{food}\": {share}"))
       expect found.exit_code == 2 and found.stdout == "" and found.stderr.count("line ") == 1
       expect found.stderr.starts_with(
         "carp-pond: line {line}: \"{eater}.feeding.diet_percent.{food}\": "
@@ -312,21 +307,16 @@ test "whatever is wrong with a share, the food is named as it's spelt" with scen
   })
 }
 
-type Place = Int where 0 <= it < samples.small.text.size
+type Place = Int where 0 <= it < small.text.size
 
 test "whatever is typed into the file, no line is given twice and no name is hidden" (at: Place)
     with scenarios {
   typed = each("x", "草", "9999", "-", ",", `"`, "}", "/", "NaN", "\n")
   with_tool(() => {
-    text = samples.small.text[..at] + typed + samples.small.text[at..]
-    message = run_command("- --try 0,0", input: text).stderr
+    sample = Sample { text: small.text[..at] + typed + small.text[at..] }
+    message = run_on(sample, "--try 0,0").stderr
     expect message.count("line ") <= 1 and not message.contains("*")
   })
-}
-
-// Runs the command on the pond where one species lives on the other's droppings.
-fn run_scavenged(changes: [(Str, Str)], options: Str) -> CommandResult {
-  run_command("- {options}", input: samples.changed(samples.scavenged.text, changes))
 }
 
 fn rejection(lines: [Str]) -> CommandResult {
@@ -373,33 +363,32 @@ test "a mix that early losses would leave short isn't bought" with scenarios {
 
     """
   with_tool(() => {
-    expect run_scavenged([], "") == CommandResult { stdout: expected }
+    expect run_on(scavenged) == CommandResult { stdout: expected }
   })
 }
 
 test "a shortage names early losses only if it takes them to bring it" with scenarios {
   with_tool(() => {
-    expect run_scavenged([], "--try 16,20") == rejection([
+    expect run_on(scavenged, "--try 16,20") == rejection([
       "detritus: 40.00 kg a day would be eaten, but 34.20 is supplied, with early losses of grass carp",
     ])
-    expect run_scavenged([], "--try 17,20") == rejection([
+    expect run_on(scavenged, "--try 17,20") == rejection([
       "grass: 106.25 kg a day would be eaten, but 100.00 is supplied",
       "detritus: 40.00 kg a day would be eaten, but 35.70 is supplied, with early losses of grass carp",
     ])
-    expect run_scavenged([], "--try 16,21")
+    expect run_on(scavenged, "--try 16,21")
       == rejection(["detritus: 42.00 kg a day would be eaten, but 41.11 is supplied"])
   })
 }
 
 // The weed grows 0.5 kg a day, and is a hundredth of the grass carp's food.
 test "early losses aren't looked at while a wild group is short" with scenarios {
-  weed = `"wild": [{"name": "weed", "biomass_g_m2": {"measured": 5}, "growth_percent_day": 10, `
-    + `"edible_percent": 100, "oxygen_mg_kg_h": 0}], "carp": [`
+  weed = `[{"name": "weed", "biomass_g_m2": {"measured": 5}, "growth_percent_day": 10, `
+    + `"edible_percent": 100, "oxygen_mg_kg_h": 0}]`
+  sample = scavenged.add("wild", weed).set("grass carp.diet_percent", `{"grass": 99, "weed": 1}`)
   with_tool(() => {
-    expect run_scavenged(
-      [(`"carp": [`, weed), (`"grass": 100`, `"grass": 99, "weed": 1`)],
-      "--try 16,20",
-    ) == rejection(["weed: 1.00 kg a day would be eaten, but 0.50 is supplied"])
+    expect run_on(sample, "--try 16,20")
+      == rejection(["weed: 1.00 kg a day would be eaten, but 0.50 is supplied"])
   })
 }
 
@@ -437,17 +426,17 @@ test "early losses may leave exactly enough, and no less" with scenarios {
 
     """
   with_tool(() => {
-    expect run_scavenged([(`kg_day": 0`, `kg_day": 1.33`)], "--try 16,17")
+    expect run_on(scavenged.set("manure_kg_day", "1.33"), "--try 16,17")
       == CommandResult { stdout: expected }
-    expect run_scavenged([(`kg_day": 0`, `kg_day": 1.329999`)], "--try 16,17").exit_code == 1
+    expect run_on(scavenged.set("manure_kg_day", "1.329999"), "--try 16,17").exit_code == 1
   })
 }
 
 // The mud carp also keep the manure from rotting.
-const manured: List<(Str, Str)> = [(`kg_day": 0`, `kg_day": 20`), ("40000", "400000")]
+const manured = scavenged.set("manure_kg_day", "20").set("decay_mg_kg", "400000")
 
 test "detritus and oxygen each have their own worst case" with scenarios {
-  changes = manured + [(`_limit_mg_l": 4`, `_limit_mg_l": 5.8`)]
+  sample = manured.set("dawn_limit_mg_l", "5.8")
   expected = """
     Young fish to buy  batches  fish  kg now  kg at harvest
     grass carp              13   650   162.5          650.0
@@ -485,61 +474,57 @@ test "detritus and oxygen each have their own worst case" with scenarios {
 
     """
   with_tool(() => {
-    expect run_scavenged(changes, "") == CommandResult { stdout: expected }
-    expect run_scavenged(changes, "--try 8,10") == rejection([
+    expect run_on(sample) == CommandResult { stdout: expected }
+    expect run_on(sample, "--try 8,10") == rejection([
       "oxygen: 5.74 mg/L would be left at dawn, but the limit is 5.80, with early losses of mud carp",
     ])
   })
 }
 
 test "early losses can make the oxygen run out" with scenarios {
-  changes =
-    manured + [(`_limit_mg_l": 4`, `_limit_mg_l": 0`), (`"dusk_mg_l": 9`, `"dusk_mg_l": 3.2`)]
+  sample = manured.set("dawn_limit_mg_l", "0").set("dusk_mg_l", "3.2")
   with_tool(() => {
-    expect run_scavenged(changes, "--try 8,10")
+    expect run_on(sample, "--try 8,10")
       == rejection(["oxygen: it would run out before dawn, with early losses of mud carp"])
   })
 }
 
 test "a worst case is only told if it's worse than with every fish alive" with scenarios {
-  aerator = (`"night_hours"`, `"aerator_g_h": 1000, "night_hours"`)
-  none_die = (`80, "oxygen_mg_kg_h": 250`, `100, "oxygen_mg_kg_h": 250`)
+  aerated = manured.add("oxygen.aerator_g_h", "1000")
+  none_die = scavenged.set("grass carp.survival_percent", "100")
   table_end = "\nthe farmer's limit        4.00\n"
   with_tool(() => {
-    expect run_scavenged(manured, "--try 0,0").stdout.ends_with(table_end)
-    expect run_scavenged(manured + [aerator], "--try 0,10").stdout.ends_with(table_end)
-    expect run_scavenged([none_die], "").stdout.ends_with(table_end)
-    expect run_scavenged(manured, "--try 0,10").stdout
+    expect run_on(manured, "--try 0,0").stdout.ends_with(table_end)
+    expect run_on(aerated, "--try 0,10").stdout.ends_with(table_end)
+    expect run_on(none_die).stdout.ends_with(table_end)
+    expect run_on(manured, "--try 0,10").stdout
       .ends_with("{table_end}\nWith early losses of mud carp: 7.63 mg/L is left at dawn.\n")
   })
 }
 
 // Of the 69.92 kg that's spare, the grass carp's losses take 1.9 kg, and the bighead's 0.1.
 test "the species of a worst case are named in the file's order" with scenarios {
+  sample = small.set("bighead.diet_percent", `{"grass": 100}`)
   with_tool(() => {
-    expect run_changed([(`"fleas": 100`, `"grass": 100`)], "--try 2,4").stdout.ends_with(
+    expect run_on(sample, "--try 2,4").stdout.ends_with(
       "\n\nWith early losses of grass carp, bighead: 67.92 kg a day of detritus is spare.\n"
     )
   })
 }
 
-fn run_priced(changes: [(Str, Str)], options: Str) -> CommandResult {
-  run_command("- {options}", input: samples.changed(samples.priced.text, changes))
-}
-
 test "a price that's missing or doesn't belong is named, with its list" with scenarios {
   with_tool(() => {
-    expect run_priced([(`, "mud carp": 9`, "")], "")
+    expect run_on(priced.set("harvest_per_kg", `{"grass carp": 13}`))
       == refusal(`money.harvest_per_kg: "mud carp" needs a price`)
-    expect run_priced([(`"grass carp": 3.5, `, "")], "")
+    expect run_on(priced.set("young_per_fish", `{"mud carp": 0.3}`))
       == refusal(`money.young_per_fish: "grass carp" needs a price`)
-    expect run_priced([(`"feed_per_kg": {"grass": 0.1},`, "")], "")
+    expect run_on(priced.replace(`"feed_per_kg": {"grass": 0.1},`, ""))
       == refusal(`money.feed_per_kg: "grass" needs a price`)
-    expect run_priced([("3.5", `3.5, "grass": 1`)], "")
+    expect run_on(priced.add("young_per_fish.grass", "1"))
       == refusal(`money.young_per_fish: "grass" doesn't belong in this list`)
-    expect run_priced([(`"mud carp": 9`, `"mud crap": 9`)], "")
+    expect run_on(priced.set("harvest_per_kg", `{"grass carp": 13, "mud crap": 9}`))
       == refusal(`money.harvest_per_kg: "mud crap" doesn't belong in this list`)
-    expect run_priced([("0.1", `0.1, "detritus": 0`)], "")
+    expect run_on(priced.add("feed_per_kg.detritus", "0"))
       == refusal(`money.feed_per_kg: "detritus" doesn't belong in this list`)
   })
 }
@@ -554,7 +539,7 @@ test "a bad or repeated price is named as it's spelt, with its list" with scenar
   with_tool(() => {
     // The first bad share is only too large for a percentage.
     for price in bad_shares[1..] + ["1, \"{name}\": 1"] {
-      found = run_priced([(piece, "\"bran\": 0, \"{name}\": {price}")], "")
+      found = run_on(priced.replace(piece, "\"bran\": 0, \"{name}\": {price}"))
       expect found.exit_code == 2 and found.stdout == ""
       expect found.stderr.starts_with("carp-pond: line {line}: \"money.{list}.{name}\": ")
     }
@@ -607,8 +592,8 @@ test "with prices, the plan is still the largest harvest, and its money is repor
 
     """
   with_tool(() => {
-    expect run_priced([], "") == CommandResult { stdout: expected }
-    expect run_priced([("0.1", "0.9")], "").stdout
+    expect run_on(priced) == CommandResult { stdout: expected }
+    expect run_on(priced.set("feed_per_kg.grass", "0.9")).stdout
       .contains("\nExpected harvest: 1120.0 kg after 200 days\nExpected profit: -9500.00\n")
   })
 }
@@ -628,10 +613,9 @@ test "an allowed mix's money is added up before it's rounded" with scenarios {
 
     Food, kg a day
     """
-  with_tool(() => {
-    expect run_priced([("3.5", "3.50008"), ("0.3", "0.30004")], "--try 1,1").stdout
-      .contains(expected)
-  })
+  sample =
+    priced.set("young_per_fish.grass carp", "3.50008").set("young_per_fish.mud carp", "0.30004")
+  with_tool(() => { expect run_on(sample, "--try 1,1").stdout.contains(expected) })
 }
 
 test "a plan may spend exactly the budget, and no more" with scenarios {
@@ -680,32 +664,32 @@ test "a plan may spend exactly the budget, and no more" with scenarios {
 
     """
   with_tool(() => {
-    expect run_priced([("1500", `1500, "budget": 4800`)], "") == CommandResult { stdout: expected }
-    expect run_priced([("1500", `1500, "budget": 4799.999999`)], "").stdout
+    expect run_on(priced.add("money.budget", "4800")) == CommandResult { stdout: expected }
+    expect run_on(priced.add("money.budget", "4799.999999")).stdout
       .contains("\nExpected harvest: 680.0 kg after 200 days\n")
   })
 }
 
 test "a slight shortage of money isn't rounded away" with scenarios {
-  figures = each(`1500.000001, "budget": 4800`, `1500.009, "budget": 4800.008`)
+  (costs, budget) = each(("1500.000001", "4800"), ("1500.009", "4800.008"))
   with_tool(() => {
-    expect run_priced([("1500", figures)], "--try 10,10")
+    expect run_on(priced.set("other_costs", costs).add("money.budget", budget), "--try 10,10")
       == rejection(["the budget: 4800.01 would be paid out, but there is 4800.00"])
   })
 }
 
 test "the budget pays for wild animals' feed, and is told between oxygen and the hatchery"
     with scenarios {
-  snails = `"wild": [{"name": "snails", "biomass_g_m2": {"measured": 50}, "growth_percent_day": 2, `
+  snails = `[{"name": "snails", "biomass_g_m2": {"measured": 50}, "growth_percent_day": 2, `
     + `"edible_percent": 80, "oxygen_mg_kg_h": 100, "feeding": {"kg_per_kg_growth": 6, `
-    + `"droppings_percent": 50, "diet_percent": {"grass": 100}}}], "carp": [`
-  changes: List<(Str, Str)> = [(`"carp": [`, snails), ("1500", `1500, "budget": 6539.99`)]
+    + `"droppings_percent": 50, "diet_percent": {"grass": 100}}}]`
+  sample = priced.add("wild", snails).add("money.budget", "6539.99")
   grass = "grass: 137.25 kg a day would be eaten, but 100.00 is supplied"
   budget = "the budget: 8520.00 would be paid out, but there is 6539.99"
   hatchery = "grass carp: that's 1050 fish, but the hatchery has 1000"
   with_tool(() => {
-    expect run_priced(changes, "--try 21,20") == rejection([grass, budget, hatchery])
-    expect run_priced(changes + [(`"depth_m": 2`, `"depth_m": 0.1`)], "--try 21,20")
+    expect run_on(sample, "--try 21,20") == rejection([grass, budget, hatchery])
+    expect run_on(sample.set("depth_m", "0.1"), "--try 21,20")
       == rejection([grass, "oxygen: it would run out before dawn", budget, hatchery])
   })
 }
@@ -726,10 +710,9 @@ test "a budget may leave nothing for fish, or not even cover an empty pond" with
 
     """
   with_tool(() => {
-    expect run_priced([("1500", `1500, "budget": 1500`)], "")
+    expect run_on(priced.add("money.budget", "1500"))
       == CommandResult { exit_code: 1, stdout: no_fish }
-    expect run_priced([("1500", `1500, "budget": 0`)], "")
-      == CommandResult { exit_code: 1, stdout: no_mix }
+    expect run_on(priced.add("money.budget", "0")) == CommandResult { exit_code: 1, stdout: no_mix }
   })
 }
 
@@ -799,9 +782,8 @@ test "the village pond gets the most profit that its budget allows" with scenari
 
     """
   with_tool(() => {
-    write_file("village.json", samples.priced_village.text)
-    expect run_command("village.json --profit") == CommandResult { stdout: expected }
-    expect run_command("village.json --try 11,16,4,8,2")
+    expect run_on(priced_village, "--profit") == CommandResult { stdout: expected }
+    expect run_on(priced_village, "--try 11,16,4,8,2")
       == rejection(["the budget: 10776.50 would be paid out, but there is 8000.00"])
   })
 }
@@ -850,8 +832,9 @@ test "a species that loses money is bought if it feeds one that earns more" with
     With early losses of grass carp: 0.16 kg a day of detritus is spare.
 
     """
+  sample = priced.set("feed_per_kg.grass", "0.43")
   with_tool(() => {
-    expect run_priced([("0.1", "0.43")], "--profit") == CommandResult { stdout: expected }
+    expect run_on(sample, "--profit") == CommandResult { stdout: expected }
   })
 }
 
@@ -866,7 +849,7 @@ test "an empty pond may be the most profitable" with scenarios {
 
     """
   with_tool(() => {
-    expect run_priced([("0.1", "0.9")], "--profit")
+    expect run_on(priced.set("feed_per_kg.grass", "0.9"), "--profit")
       == CommandResult { exit_code: 1, stdout: expected }
   })
 }
@@ -915,16 +898,19 @@ test "of mixes with the same profit, the largest harvest is bought" with scenari
     With early losses of grass carp: 0.16 kg a day of detritus is spare.
 
     """
+  sample = priced
+    .set("young_per_fish.grass carp", "3")
+    .set("young_per_fish.mud carp", "1.8")
+    .set("feed_per_kg.grass", "0.4")
   with_tool(() => {
-    expect run_priced([("3.5", "3"), ("0.3", "1.8"), ("0.1", "0.4")], "--profit")
-      == CommandResult { stdout: expected }
+    expect run_on(sample, "--profit") == CommandResult { stdout: expected }
   })
 }
 
 test "--profit needs money in the file" with scenarios {
   options = each("--profit", "--profit --try 0,0")
   with_tool(() => {
-    expect run_scavenged([], options)
+    expect run_on(scavenged, options)
       == refusal(`--profit needs prices, but the file has no "money"`)
   })
 }
@@ -933,15 +919,9 @@ test "--profit changes nothing about --try, or about a pond where no mix is allo
     with scenarios {
   (budget, options) = each(("9000", "--try 2,1"), ("9000", "--try 16,20"), ("1499", ""))
   with_tool(() => {
-    text =
-      samples.changed(samples.priced.text, [("0.1", "0.9"), ("1500", "1500, \"budget\": {budget}")])
-    expect run_command("- --profit {options}", input: text)
-      == run_command("- {options}", input: text)
+    sample = priced.set("feed_per_kg.grass", "0.9").add("money.budget", budget)
+    expect run_on(sample, "--profit {options}") == run_on(sample, options)
   })
-}
-
-fn run_promising(sample: Str, promises: [(Str, Str)], options: Str = "") -> CommandResult {
-  run_command("- {options}", input: samples.promising(sample, promises))
 }
 
 test "a mix that misses a promise is allowed, and is told what's missing" with scenarios {
@@ -987,11 +967,10 @@ test "a mix that misses a promise is allowed, and is told what's missing" with s
     With early losses of grass carp: 3.06 kg a day of detritus is spare.
 
     """
-  promises: List<(Str, Str)> = [("grass carp", "420.25"), ("mud carp", "110.01")]
+  promised = priced.promise("grass carp", "420.25").promise("mud carp", "110.01")
   with_tool(() => {
-    expect run_promising(samples.priced.text, promises, "--try 8,6")
-      == CommandResult { stdout: expected }
-    expect run_promising(samples.scavenged.text, promises[1..], "--try 0,0").stdout.contains(
+    expect run_on(promised, "--try 8,6") == CommandResult { stdout: expected }
+    expect run_on(scavenged.promise("mud carp", "110.01"), "--try 0,0").stdout.contains(
       " after 200 days\nPromised: 110.0 kg of mud carp, but 110.1 kg is missing\n\nFood, "
     )
   })
@@ -999,8 +978,8 @@ test "a mix that misses a promise is allowed, and is told what's missing" with s
 
 test "a rejected mix is told nothing about promises" with scenarios {
   with_tool(() => {
-    expect run_promising(samples.scavenged.text, [("mud carp", "500")], "--try 16,21")
-      == run_scavenged([], "--try 16,21")
+    expect run_on(scavenged.promise("mud carp", "500"), "--try 16,21")
+      == run_on(scavenged, "--try 16,21")
   })
 }
 
@@ -1041,18 +1020,17 @@ test "a promise of 0 is no promise" with scenarios {
 
     """
   with_tool(() => {
-    expect run_promising(samples.airless.text, [("grass carp", "0")])
-      == CommandResult { stdout: expected }
-    expect run_command("-", input: samples.airless.text) == CommandResult { stdout: expected }
+    expect run_on(airless.promise("grass carp", "0")) == CommandResult { stdout: expected }
+    expect run_on(airless) == CommandResult { stdout: expected }
   })
 }
 
 test "a bad promise is refused and named" with scenarios {
   with_tool(() => {
-    expect run_promising(samples.scavenged.text, [("mud carp", "-1")])
+    expect run_on(scavenged.promise("mud carp", "-1"))
       == refusal(`line 12: "carp[1].promised_kg": can't be negative`)
     for kg in ["-0.000001", "0.0000001", "1e13", "null", `"lots"`, `1, "promised_kg": 1`] {
-      found = run_promising(samples.scavenged.text, [("mud carp", kg)])
+      found = run_on(scavenged.promise("mud carp", kg))
       expect found.exit_code == 2 and found.stdout == ""
       expect found.stderr.starts_with(`carp-pond: line 12: "carp[1].promised_kg": `)
     }
@@ -1126,7 +1104,7 @@ test "the village pond gets the most profit that keeps its promise" with scenari
 
     """
   with_tool(() => {
-    expect run_promising(samples.priced_village.text, [("grass carp", "500")], "--profit")
+    expect run_on(priced_village.promise("grass carp", "500"), "--profit")
       == CommandResult { stdout: expected }
   })
 }
@@ -1169,8 +1147,7 @@ test "exactly the promise is enough" with scenarios {
 
     """
   with_tool(() => {
-    expect run_promising(samples.airless.text, [("grass carp", "200")])
-      == CommandResult { stdout: expected }
+    expect run_on(airless.promise("grass carp", "200")) == CommandResult { stdout: expected }
   })
 }
 
@@ -1214,7 +1191,7 @@ test "a milligram more takes another batch, and promises are told in the file's 
 
     """
   with_tool(() => {
-    expect run_promising(samples.airless.text, [("grass carp", "200.000001"), ("mud carp", "20")])
+    expect run_on(airless.promise("grass carp", "200.000001").promise("mud carp", "20"))
       == CommandResult { stdout: expected }
   })
 }
@@ -1264,12 +1241,9 @@ test "a promise is kept at a loss, along with the fish that feed the promised on
     With early losses of grass carp: 0.05 kg a day of detritus is spare.
 
     """
+  sample = priced.set("feed_per_kg.grass", "0.9").promise("mud carp", "90")
   with_tool(() => {
-    expect run_promising(
-      samples.changed(samples.priced.text, [("0.1", "0.9")]),
-      [("mud carp", "90")],
-      "--profit",
-    ) == CommandResult { stdout: expected }
+    expect run_on(sample, "--profit") == CommandResult { stdout: expected }
   })
 }
 
@@ -1280,19 +1254,18 @@ fn overpromised(mix: Str, shortage: Str) -> CommandResult {
 
 test "there's no plan if the promises can't be kept" with scenarios {
   with_tool(() => {
-    expect run_promising(samples.scavenged.text, [("grass carp", "800")]).exit_code == 0
-    expect run_promising(samples.scavenged.text, [("grass carp", "800.000001")])
+    expect run_on(scavenged.promise("grass carp", "800")).exit_code == 0
+    expect run_on(scavenged.promise("grass carp", "800.000001"))
       == overpromised("17,0", "grass: 106.25 kg a day would be eaten, but 100.00 is supplied")
   })
 }
 
 // With the batches for both, the night uses 1.4105 mg/L.
 test "promises that could each be kept may be too much together" with scenarios {
-  promises: List<(Str, Str)> = [("grass carp", "200"), ("mud carp", "320")]
   with_tool(() => {
-    expect run_promising(samples.airless.text, promises[..1]).exit_code == 0
-    expect run_promising(samples.airless.text, promises[1..]).exit_code == 0
-    expect run_promising(samples.airless.text, promises)
+    expect run_on(airless.promise("grass carp", "200")).exit_code == 0
+    expect run_on(airless.promise("mud carp", "320")).exit_code == 0
+    expect run_on(airless.promise("grass carp", "200").promise("mud carp", "320"))
       == overpromised("4,16", "oxygen: 7.58 mg/L would be left at dawn, but the limit is 7.60")
   })
 }
@@ -1300,10 +1273,10 @@ test "promises that could each be kept may be too much together" with scenarios 
 test "a promise doesn't outrank the budget, or early losses" with scenarios {
   options = each("", "--profit")
   with_tool(() => {
-    text = samples.changed(samples.priced.text, [("1500", `1500, "budget": 4499.99`)])
-    expect run_promising(text, [("grass carp", "500")], options)
+    sample = priced.add("money.budget", "4499.99")
+    expect run_on(sample.promise("grass carp", "500"), options)
       == overpromised("10,0", "the budget: 4500.00 would be paid out, but there is 4499.99")
-    expect run_promising(samples.priced.text, [("grass carp", "800"), ("mud carp", "400")], options)
+    expect run_on(priced.promise("grass carp", "800").promise("mud carp", "400"), options)
       == overpromised(
         "16,20",
         "detritus: 40.00 kg a day would be eaten, but 34.20 is supplied, with early losses of grass carp",
@@ -1322,12 +1295,12 @@ test "each promise that the hatchery can't supply is named, however large it is"
     - fleas: 12.00 kg a day would be eaten, but 10.00 is supplied
 
     """
-  few_survive = (`"survival_percent": 80`, `"survival_percent": 0.000001`)
-  promises: List<(Str, Str)> = [("grass carp", "9000000000000"), ("bighead", "243.000001")]
+  sample = small.set("grass carp.survival_percent", "0.000001")
+    .promise("grass carp", "9000000000000")
+    .promise("bighead", "243.000001")
   with_tool(() => {
-    expect run_promising(samples.changed(samples.small.text, [few_survive]), promises)
-      == CommandResult { exit_code: 1, stdout: expected }
-    expect run_promising(samples.small.text, [("grass carp", "880")])
+    expect run_on(sample) == CommandResult { exit_code: 1, stdout: expected }
+    expect run_on(small.promise("grass carp", "880"))
       == overpromised("10,0", "grass: 150.00 kg a day would be eaten, but 60.00 is supplied")
   })
 }
@@ -1341,10 +1314,9 @@ test "a promise beyond the hatchery doesn't hide the other shortages" with scena
     - the budget: 10989.68 would be paid out, but there is 8000.00
 
     """
-  promises: List<(Str, Str)> = [("grass carp", "1000"), ("common carp", "250")]
+  sample = priced_village.promise("grass carp", "1000").promise("common carp", "250")
   with_tool(() => {
-    expect run_promising(samples.priced_village.text, promises, each("", "--profit"))
-      == CommandResult { exit_code: 1, stdout: expected }
+    expect run_on(sample, each("", "--profit")) == CommandResult { exit_code: 1, stdout: expected }
   })
 }
 
@@ -1354,25 +1326,20 @@ test "only the hatchery is named if the pond can take all that it has" with scen
     - grass carp: the promise takes 9000000000000 fish, but the hatchery has 420
 
     """
-  text = samples.changed(samples.scavenged.text, [(`_fish": 1000`, `_fish": 420`)])
+  sample = scavenged.set("grass carp.hatchery_fish", "420")
   with_tool(() => {
-    expect run_promising(text, [("grass carp", "9000000000000")])
+    expect run_on(sample.promise("grass carp", "9000000000000"))
       == CommandResult { exit_code: 1, stdout: expected }
   })
 }
 
 test "a promise isn't blamed where no mix is allowed anyway" with scenarios {
   options = each("", "--profit")
-  text = samples.changed(samples.priced.text, [("1500", `1500, "budget": 1499`)])
+  sample = priced.add("money.budget", "1499")
   with_tool(() => {
-    found = run_promising(text, [("grass carp", "50")], options)
-    expect found == run_promising(text, [], options)
-      and found.stdout.starts_with("No mix is allowed.")
+    found = run_on(sample.promise("grass carp", "50"), options)
+    expect found == run_on(sample, options) and found.stdout.starts_with("No mix is allowed.")
   })
-}
-
-fn run_village(changes: [(Str, Str)], options: Str) -> CommandResult {
-  run_command("- {options}", input: samples.changed(samples.village.text, changes))
 }
 
 // If all 300 kg of grass went in and the spare rotted, this mix would leave 3.14 mg/L at dawn.
@@ -1390,7 +1357,7 @@ test "the farmer is told to keep spare feed out of the pond" with scenarios {
     Balance, kg a day
     """
   with_tool(() => {
-    found = run_village([(`"kg_day": 90`, `"kg_day": 300`)], each("", "--try 13,16,1,8,2"))
+    found = run_on(village.set("grass.kg_day", "300"), each("", "--try 13,16,1,8,2"))
     expect found.exit_code == 0 and found.stdout.contains(expected)
   })
 }
@@ -1405,8 +1372,9 @@ test "the farmer is told that unmeasured algae may take more oxygen" with scenar
     With early losses of grass carp, silver carp, bighead carp: 53.18 kg a day of detritus is spare.
 
     """
+  sample = village.set("phytoplankton.biomass_g_m2", `{"at_most": 200}`)
   with_tool(() => {
-    found = run_village([(`"measured": 120`, `"at_most": 200`)], each("", "--try 12,16,5,8,2"))
+    found = run_on(sample, each("", "--try 12,16,5,8,2"))
     expect found.exit_code == 0 and found.stdout.last_bytes(expected.size) == expected
   })
 }
@@ -1448,7 +1416,5 @@ test "each unmeasured plant is warned of, eaten or not, in the pond's order" wit
     This counts only as much algae as its eaters need. If more grows, give it as measured.
 
     """
-  with_tool(() => {
-    expect run_command("-", input: samples.weedy.text) == CommandResult { stdout: expected }
-  })
+  with_tool(() => { expect run_on(weedy) == CommandResult { stdout: expected } })
 }

@@ -159,25 +159,3 @@ fn after_value(text: Str) -> Str {
 
   text[(end else panic("a value has an end"))..]
 }
-
-// Returns a pond's text, with each piece replaced.
-pub fn changed(sample: Str, changes: [(Str, Str)]) -> Text {
-  var text: Text = sample
-  for (before, after) in changes {
-    expect text.count(before) == 1
-    text = text.replace(before, after)
-  }
-
-  text
-}
-
-// Returns a pond's text, with so many kg of each of these species promised.
-pub fn promising(sample: Str, promises: [(Str, Str)]) -> Text {
-  var text: Text = sample
-  for (species, kg) in promises {
-    name = "\"name\": \"{species}\","
-    text = changed(text, [(name, "{name} \"promised_kg\": {kg},")])
-  }
-
-  text
-}
