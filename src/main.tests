@@ -15,6 +15,40 @@ fn refusal(message: Str) -> CommandResult {
   CommandResult { exit_code: 2, stderr: "carp-pond: {message}\n" }
 }
 
+// Several plans for the scavenged pond have 16 batches of each species. Their reports all begin and
+// end with these.
+const order_16_16 = """
+  Young fish to buy  batches  fish  kg now  kg at harvest
+  grass carp              16   800   200.0          800.0
+  mud carp                16  1600    80.0          320.0
+  total                   32  2400   280.0         1120.0
+
+  Expected harvest: 1120.0 kg after 200 days
+  """
+
+const tables_16_16 = """
+  Food, kg a day  supplied   eaten  spare
+  grass             100.00  100.00   0.00
+  detritus           38.56   32.00   6.56
+  Put in only the feed that's eaten: the oxygen below doesn't allow for spare feed rotting.
+
+  Balance, kg a day  produces  eaten  harvested  dies  droppings  biomass, kg
+  grass carp             4.00   0.00       3.20  0.80      60.00       1000.0
+  mud carp               1.60   0.00       1.28  0.32      16.00        400.0
+  Of the dead matter and droppings, 38.56 kg a day is recycled as detritus.
+
+  Oxygen on the last night  mg/L
+  at dusk                   9.00
+  used by living groups     1.65
+  used by the mud           0.50
+  used by rotting detritus  0.05
+  the aerator can add       0.00
+  at dawn                   6.79
+  the farmer's limit        4.00
+
+  With early losses of grass carp: 0.16 kg a day of detritus is spare.
+  """
+
 test "an allowed mix is reported in full" with scenarios {
   expected = """
     This mix is allowed.
@@ -328,38 +362,14 @@ fn rejection(lines: [Str]) -> CommandResult {
 
 test "a mix that early losses would leave short isn't bought" with scenarios {
   expected = """
-    Young fish to buy  batches  fish  kg now  kg at harvest
-    grass carp              16   800   200.0          800.0
-    mud carp                16  1600    80.0          320.0
-    total                   32  2400   280.0         1120.0
-
-    Expected harvest: 1120.0 kg after 200 days
+    {order_16_16}
     Limiting resources: grass, detritus
 
     One more batch of  is ruled out by
     grass carp         grass
     mud carp           detritus
 
-    Food, kg a day  supplied   eaten  spare
-    grass             100.00  100.00   0.00
-    detritus           38.56   32.00   6.56
-    Put in only the feed that's eaten: the oxygen below doesn't allow for spare feed rotting.
-
-    Balance, kg a day  produces  eaten  harvested  dies  droppings  biomass, kg
-    grass carp             4.00   0.00       3.20  0.80      60.00       1000.0
-    mud carp               1.60   0.00       1.28  0.32      16.00        400.0
-    Of the dead matter and droppings, 38.56 kg a day is recycled as detritus.
-
-    Oxygen on the last night  mg/L
-    at dusk                   9.00
-    used by living groups     1.65
-    used by the mud           0.50
-    used by rotting detritus  0.05
-    the aerator can add       0.00
-    at dawn                   6.79
-    the farmer's limit        4.00
-
-    With early losses of grass carp: 0.16 kg a day of detritus is spare.
+    {tables_16_16}
 
     """
   with_tool(() => {
@@ -549,12 +559,7 @@ test "a bad or repeated price is named as it's spelt, with its list" with scenar
 test "with prices, the plan is still the largest harvest, and its money is reported"
     with scenarios {
   expected = """
-    Young fish to buy  batches  fish  kg now  kg at harvest
-    grass carp              16   800   200.0          800.0
-    mud carp                16  1600    80.0          320.0
-    total                   32  2400   280.0         1120.0
-
-    Expected harvest: 1120.0 kg after 200 days
+    {order_16_16}
     Expected profit: 6500.00
     Limiting resources: grass, detritus
 
@@ -569,26 +574,7 @@ test "with prices, the plan is still the largest harvest, and its money is repor
     other costs            1500.00      0.00
     total                  6780.00  13280.00
 
-    Food, kg a day  supplied   eaten  spare
-    grass             100.00  100.00   0.00
-    detritus           38.56   32.00   6.56
-    Put in only the feed that's eaten: the oxygen below doesn't allow for spare feed rotting.
-
-    Balance, kg a day  produces  eaten  harvested  dies  droppings  biomass, kg
-    grass carp             4.00   0.00       3.20  0.80      60.00       1000.0
-    mud carp               1.60   0.00       1.28  0.32      16.00        400.0
-    Of the dead matter and droppings, 38.56 kg a day is recycled as detritus.
-
-    Oxygen on the last night  mg/L
-    at dusk                   9.00
-    used by living groups     1.65
-    used by the mud           0.50
-    used by rotting detritus  0.05
-    the aerator can add       0.00
-    at dawn                   6.79
-    the farmer's limit        4.00
-
-    With early losses of grass carp: 0.16 kg a day of detritus is spare.
+    {tables_16_16}
 
     """
   with_tool(() => {
@@ -790,12 +776,7 @@ test "the village pond gets the most profit that its budget allows" with scenari
 
 test "a species that loses money is bought if it feeds one that earns more" with scenarios {
   expected = """
-    Young fish to buy  batches  fish  kg now  kg at harvest
-    grass carp              16   800   200.0          800.0
-    mud carp                16  1600    80.0          320.0
-    total                   32  2400   280.0         1120.0
-
-    Expected harvest: 1120.0 kg after 200 days
+    {order_16_16}
     Expected profit: -100.00
     Limiting resources: grass, the prices, detritus
 
@@ -810,26 +791,7 @@ test "a species that loses money is bought if it feeds one that earns more" with
     other costs            1500.00      0.00
     total                 13380.00  13280.00
 
-    Food, kg a day  supplied   eaten  spare
-    grass             100.00  100.00   0.00
-    detritus           38.56   32.00   6.56
-    Put in only the feed that's eaten: the oxygen below doesn't allow for spare feed rotting.
-
-    Balance, kg a day  produces  eaten  harvested  dies  droppings  biomass, kg
-    grass carp             4.00   0.00       3.20  0.80      60.00       1000.0
-    mud carp               1.60   0.00       1.28  0.32      16.00        400.0
-    Of the dead matter and droppings, 38.56 kg a day is recycled as detritus.
-
-    Oxygen on the last night  mg/L
-    at dusk                   9.00
-    used by living groups     1.65
-    used by the mud           0.50
-    used by rotting detritus  0.05
-    the aerator can add       0.00
-    at dawn                   6.79
-    the farmer's limit        4.00
-
-    With early losses of grass carp: 0.16 kg a day of detritus is spare.
+    {tables_16_16}
 
     """
   sample = priced.set("feed_per_kg.grass", "0.43")
@@ -856,12 +818,7 @@ test "an empty pond may be the most profitable" with scenarios {
 
 test "of mixes with the same profit, the largest harvest is bought" with scenarios {
   expected = """
-    Young fish to buy  batches  fish  kg now  kg at harvest
-    grass carp              16   800   200.0          800.0
-    mud carp                16  1600    80.0          320.0
-    total                   32  2400   280.0         1120.0
-
-    Expected harvest: 1120.0 kg after 200 days
+    {order_16_16}
     Expected profit: -1500.00
     Limiting resources: grass, detritus
 
@@ -876,26 +833,7 @@ test "of mixes with the same profit, the largest harvest is bought" with scenari
     other costs            1500.00      0.00
     total                 14780.00  13280.00
 
-    Food, kg a day  supplied   eaten  spare
-    grass             100.00  100.00   0.00
-    detritus           38.56   32.00   6.56
-    Put in only the feed that's eaten: the oxygen below doesn't allow for spare feed rotting.
-
-    Balance, kg a day  produces  eaten  harvested  dies  droppings  biomass, kg
-    grass carp             4.00   0.00       3.20  0.80      60.00       1000.0
-    mud carp               1.60   0.00       1.28  0.32      16.00        400.0
-    Of the dead matter and droppings, 38.56 kg a day is recycled as detritus.
-
-    Oxygen on the last night  mg/L
-    at dusk                   9.00
-    used by living groups     1.65
-    used by the mud           0.50
-    used by rotting detritus  0.05
-    the aerator can add       0.00
-    at dawn                   6.79
-    the farmer's limit        4.00
-
-    With early losses of grass carp: 0.16 kg a day of detritus is spare.
+    {tables_16_16}
 
     """
   sample = priced
