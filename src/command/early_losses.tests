@@ -134,6 +134,51 @@ test "detritus and oxygen each have their own worst case" with scenarios {
   })
 }
 
+test "oxygen's worst case allows for the aerator, and has as many places as the limit"
+    with scenarios {
+  expected = """
+    Young fish to buy  batches  fish  kg now  kg at harvest
+    grass carp               8   400   100.0          400.0
+    mud carp                30  3000   150.0          600.0
+    total                   38  3400   250.0         1000.0
+
+    Expected harvest: 1000.0 kg after 200 days
+    Limiting resources: oxygen, the hatchery
+
+    One more batch of  is ruled out by
+    grass carp         oxygen
+    mud carp           the hatchery
+
+    Food, kg a day  supplied  eaten  spare
+    grass             100.00  50.00  50.00
+    detritus           90.50  60.00  30.50
+    Put in only the feed that's eaten: the oxygen below doesn't allow for spare feed rotting.
+
+    Balance, kg a day  produces  eaten  harvested  dies  droppings  biomass, kg
+    grass carp             2.00   0.00       1.60  0.40      30.00        500.0
+    mud carp               3.00   0.00       2.40  0.60      30.00        750.0
+    Of the dead matter and droppings, 30.50 kg a day is recycled as detritus.
+
+    Oxygen on the last night   mg/L
+    at dusk                    9.00
+    used by living groups      1.38
+    used by the mud            0.50
+    used by rotting detritus   2.54
+    the aerator can add        0.25
+    at dawn                   4.833
+    the farmer's limit        4.125
+
+    With early losses of grass carp: 27.30 kg a day of detritus is spare.
+    With early losses of mud carp: 4.258 mg/L is left at dawn.
+
+    """
+  sample = manured
+    .set("manure_kg_day", "60")
+    .set("dawn_limit_mg_l", "4.125")
+    .add("oxygen.aerator_g_h", "50")
+  with_tool(() => { expect run_on(sample) == CommandResult { stdout: expected } })
+}
+
 test "early losses can make the oxygen run out" with scenarios {
   sample = manured.set("dawn_limit_mg_l", "0").set("dusk_mg_l", "3.2")
   with_tool(() => {

@@ -1,7 +1,7 @@
 // Refusing mistakes in the options and in the pond's file.
 import server/scenarios { run_command }
 import ../main { refusal, run_on, with_tool }
-import ../samples { Sample, priced, scavenged, small }
+import ../samples { Sample, priced, scavenged, small, village }
 
 test "a mix needs a count for each species" with scenarios {
   mix = each("1", "1,2,3", "1,", "1,-2", "1,2.5", "a,b", "''")
@@ -12,7 +12,7 @@ test "a mix needs a count for each species" with scenarios {
 }
 
 test "--profit needs money in the file" with scenarios {
-  options = each("--profit", "--profit --try 0,0")
+  options = each("--profit", "--profit --try 0,0", "--profit --try 1,1")
   with_tool(() => {
     expect run_on(scavenged, options)
       == refusal(`--profit needs prices, but the file has no "money"`)
@@ -37,6 +37,14 @@ test "mistakes in the figures are named" with scenarios {
       == refusal(`bighead: "flees" isn't a feed, a wild group or detritus`)
     expect run_on(small.set("bighead.droppings_percent", "91"))
       == refusal("bighead: its growth and droppings weigh more than its food")
+  })
+}
+
+test "a group that eats too much of its own kind is named" with scenarios {
+  sample = village.set("zooplankton.diet_percent", `{"zooplankton": 50, "phytoplankton": 50}`)
+  with_tool(() => {
+    expect run_on(sample)
+      == refusal("zooplankton: no steady balance, as a loop in the diets eats all that it grows")
   })
 }
 

@@ -51,6 +51,53 @@ test "an allowed mix's money is added up before it's rounded" with scenarios {
   with_tool(() => { expect run_on(sample, "--try 1,1").stdout.contains(expected) })
 }
 
+test "halves go upward, in a loss as in a cost" with scenarios {
+  expected = """
+    This mix is allowed.
+
+    Young fish to buy  batches  fish  kg now  kg at harvest
+    grass carp               1    50    12.5           50.0
+    mud carp                 1   100     5.0           20.0
+    total                    2   150    17.5           70.0
+
+    Expected harvest: 70.0 kg after 200 days
+    Expected profit: -0.12
+
+    Money for the season  paid out  taken in
+    grass carp              175.00    650.00
+    mud carp                 30.00    180.00
+    grass                   125.00      0.00
+    other costs             500.13      0.00
+    total                   830.13    830.00
+
+    Food, kg a day  supplied  eaten  spare
+    grass             100.00   6.25  93.75
+    detritus            2.41   2.00   0.41
+    Put in only the feed that's eaten: the oxygen below doesn't allow for spare feed rotting.
+
+    Balance, kg a day  produces  eaten  harvested  dies  droppings  biomass, kg
+    grass carp             0.25   0.00       0.20  0.05       3.75         62.5
+    mud carp               0.10   0.00       0.08  0.02       1.00         25.0
+    Of the dead matter and droppings, 2.41 kg a day is recycled as detritus.
+
+    Oxygen on the last night  mg/L
+    at dusk                   9.00
+    used by living groups     0.10
+    used by the mud           0.50
+    used by rotting detritus  0.00
+    the aerator can add       0.00
+    at dawn                   8.39
+    the farmer's limit        4.00
+
+    With early losses of grass carp: 0.01 kg a day of detritus is spare.
+
+    """
+  with_tool(() => {
+    expect run_on(priced.set("other_costs", "500.125"), "--profit --try 1,1")
+      == CommandResult { stdout: expected }
+  })
+}
+
 test "a plan may spend exactly the budget, and no more" with scenarios {
   expected = """
     Young fish to buy  batches  fish  kg now  kg at harvest

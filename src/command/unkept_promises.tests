@@ -26,6 +26,18 @@ test "promises that could each be kept may be too much together" with scenarios 
   })
 }
 
+test "promises may be too much only with early losses" with scenarios {
+  expected = """
+    No allowed mix keeps every promise. With just the batches that they take (16,20):
+    - detritus: 40.00 kg a day would be eaten, but 34.20 is supplied, with early losses of grass carp
+
+    """
+  sample = scavenged.promise("grass carp", "800").promise("mud carp", "400")
+  with_tool(() => {
+    expect run_on(sample) == CommandResult { exit_code: 1, stdout: expected }
+  })
+}
+
 test "a promise doesn't outrank the budget, or early losses" with scenarios {
   options = each("", "--profit")
   with_tool(() => {
@@ -95,5 +107,20 @@ test "a promise isn't blamed where no mix is allowed anyway" with scenarios {
   with_tool(() => {
     found = run_on(sample.promise("grass carp", "50"), options)
     expect found == run_on(sample, options) and found.stdout.starts_with("No mix is allowed.")
+  })
+}
+
+test "a pond where no mix is allowed is told each shortage, and nothing of its promise"
+    with scenarios {
+  expected = """
+    No mix is allowed. Even with no fish in the pond:
+    - oxygen: 8.50 mg/L would be left at dawn, but the limit is 8.60
+    - the budget: 1500.00 would be paid out, but there is 1499.99
+
+    """
+  sample =
+    priced.set("dawn_limit_mg_l", "8.6").add("money.budget", "1499.999").promise("grass carp", "50")
+  with_tool(() => {
+    expect run_on(sample) == CommandResult { exit_code: 1, stdout: expected }
   })
 }
