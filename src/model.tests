@@ -1,146 +1,14 @@
 // Checks the program against a slow model, on made-up ponds. The model shares no code with it. It
 // works in floats, finds the balance by going round until it settles, and tries every mix.
-import random { Rng }
+import random
 import ./food_web { Web }
 import ./fraction { Fraction }
+import ./made_up { figure, first_lossy_seed, first_priced_seed, numbered, seed_count }
 import ./outcome { Outcome, Resource }
-import ./pond { Biomass, Carp, Detritus, Feed, Feeding, Figure, Money, Oxygen, Pond, Wild }
+import ./pond { Feeding, Figure, Pond, Wild }
 import ./report
 import ./stocking { Aim }
 import ./verdict { Judge }
-
-const plain_count = 200
-const unpriced_count = plain_count + 200
-const pond_count = unpriced_count + 200
-
-fn figure(edit rng: Rng, low: Int, high: Int) -> Figure {
-  Figure.units(rng.between(low * 100, high * 100) * 10_000)
-}
-
-// Picks up to three of the foods, and perhaps a little of one more.
-fn feeding(edit rng: Rng, foods: [Text], treat: Str) -> Feeding {
-  var shares = Map<Text, Int>()
-  shares[treat] = rng.between(0, 5)
-  left = 100 - shares.values().sum()
-  first = rng.between(0, left)
-  for share in [first / 2, first - first / 2, left - first] {
-    shares.get_or_insert(foods[rng.below(foods.size)], 0) += share
-  }
-
-  var diet_percent = Map<Text, pond.Percent>()
-  for food, share in shares { diet_percent[food] = Figure.units(share * 1_000_000) }
-  Feeding {
-    kg_per_kg_growth: figure(edit rng, 3, 6),
-    droppings_percent: figure(edit rng, 0, 60),
-    diet_percent,
-  }
-}
-
-fn wild(edit rng: Rng, name: Str, low_g_m2: Int, take diet: Feeding?) -> Wild {
-  g_m2 = figure(edit rng, low_g_m2, 3 * low_g_m2)
-  Wild {
-    name,
-    biomass_g_m2: if rng.chance(0.4) { Biomass.measured(g_m2) } else { Biomass.at_most(g_m2) },
-    growth_percent_day: figure(edit rng, 10, 30),
-    edible_percent: figure(edit rng, 60, 100),
-    oxygen_mg_kg_h: figure(edit rng, 0, 500),
-    feeding: diet,
-  }
-}
-
-fn numbered(kind: Str, count: Int) -> List<Text> { List.filled_by(count, at => "{kind} {at}") }
-
-// A pond may have no feeds, plants or animals, or several of each. An animal's treat can be any
-// food, even its own kind, so the balance has loops to solve.
-fn plain_pond(seed: Int) -> Pond {
-  var rng = random.new(seed)
-  feeds = numbered("feed", rng.between(0, 3))
-  plants = numbered("plant", rng.between(0, 2))
-  animals = numbered("animal", rng.between(0, 3))
-  staples = plants + ["detritus"]
-  foods = staples + feeds + animals
-
-  var groups = plants.map(name => wild(edit rng, name, 100, none))
-  for name in animals {
-    treat = if rng.chance(0.7) {
-      animals[rng.below(animals.size)]
-    } else {
-      foods[rng.below(foods.size)]
-    }
-
-    groups.push(wild(edit rng, name, 10, feeding(edit rng, staples, treat)))
-  }
-
-  rng.shuffle(edit groups)
-  Pond {
-    area_m2: figure(edit rng, 800, 1200),
-    depth_m: figure(edit rng, 1, 3),
-    season_days: rng.between(100, 300),
-    oxygen: Oxygen {
-      dusk_mg_l: figure(edit rng, 6, 8),
-      dawn_limit_mg_l: figure(edit rng, 2, 4),
-      night_hours: figure(edit rng, 8, 12),
-      mud_mg_m2_h: figure(edit rng, 0, 100),
-      decay_mg_kg: figure(edit rng, 0, 200_000),
-      aerator_g_h: figure(edit rng, 0, 100),
-    },
-    detritus: Detritus {
-      manure_kg_day: figure(edit rng, 0, 10),
-      recycled_percent: figure(edit rng, 0, 100),
-    },
-    feeds: feeds.map(name => Feed { name, kg_day: figure(edit rng, 0, 6) }),
-    wild: groups,
-    carp: List.filled_by(rng.between(1, 4), at => Carp {
-      name: "carp {at}",
-      batch_size: rng.between(50, 100),
-      hatchery_fish: rng.between(0, 450),
-      young_weight_g: figure(edit rng, 10, 300),
-      growth_g_day: figure(edit rng, 1, 8),
-      survival_percent: figure(edit rng, 50, 100),
-      oxygen_mg_kg_h: figure(edit rng, 100, 500),
-      feeding: feeding(edit rng, foods, foods[rng.below(foods.size)]),
-    }),
-  }
-}
-
-// After the plain ponds come ones where early losses matter. Many fish die, detritus is scarce or
-// takes much oxygen as it rots, and every other species lives on it.
-fn unpriced_pond(seed: Int) -> Pond {
-  var p = plain_pond(seed), rng = random.new(-seed)
-  if seed < plain_count { return p }
-
-  p.wild = p.wild.map(group => Wild { ..group, biomass_g_m2: :at_most(figure(edit rng, 20, 100)) })
-  p.feeds = p.feeds.map(feed => Feed { ..feed, kg_day: figure(edit rng, 10, 30) })
-  p.detritus.manure_kg_day = figure(edit rng, 0, 6)
-  p.oxygen.decay_mg_kg = figure(edit rng, 0, 4_000_000)
-  staple = p.feeds.first()?.name else "detritus"
-  for at, edit carp in p.carp {
-    food = if at % 2 == 0 { "detritus" } else { staple }
-    carp.survival_percent = figure(edit rng, 30, 90)
-    carp.feeding =
-      feeding(edit rng, [food, food] + carp.feeding.diet_percent.keys().first_items(1), food)
-  }
-
-  p
-}
-
-// The last ponds are those of both kinds again, with prices at which some species lose money. Most
-// have a budget.
-fn made_up_pond(seed: Int) -> Pond {
-  if seed < unpriced_count { return unpriced_pond(seed) }
-
-  p = unpriced_pond(2 * (seed - unpriced_count))
-  var rng = random.new(seed)
-  var money = Money { other_costs: figure(edit rng, 0, 300) }
-  for feed in p.feeds { money.feed_per_kg[feed.name] = figure(edit rng, 0, 1) }
-  for carp in p.carp {
-    money.young_per_fish[carp.name] = figure(edit rng, 0, 5)
-    money.harvest_per_kg[carp.name] = figure(edit rng, 0, 15)
-  }
-
-  if rng.chance(0.7) { money.budget = figure(edit rng, 0, 2000) }
-  Pond { ..p, money }
-}
 
 fn float(number: Figure) -> F64 { F64(number.units) / 1e6 }
 
@@ -323,7 +191,7 @@ fn is_close(exact: Fraction, rough: F64) -> Bool {
 }
 
 test "the plan is the model's best mix, and has the model's oxygen" {
-  p = made_up_pond(each(0..pond_count))
+  p = made_up.for_seed(each(0..seed_count))
   best_kg = every_mix(p)
     .map(mix => (mix, model(p, mix)))
     .filter(((_, alive)) => alive.shortages.is_empty())
@@ -343,14 +211,14 @@ test "the plan is the model's best mix, and has the model's oxygen" {
 }
 
 test "what holds the plan back is what holds the model back" {
-  p = made_up_pond(each(0..pond_count))
+  p = made_up.for_seed(each(0..seed_count))
   plan = stocking.plan(p) else return
   expect plan.obstacles == model_obstacles(p, plan.verdict.alive.mix)
   expect plan.limiting().sorted() == model_limiting(p, plan.verdict.alive.mix)
 }
 
 test "the plan for profit is the model's, and is held back as the model is" {
-  p = made_up_pond(each(unpriced_count..pond_count))
+  p = made_up.for_seed(each(first_priced_seed..seed_count))
   best = every_mix(p)
     .map(mix => (mix, model(p, mix)))
     .filter(((_, alive)) => alive.shortages.is_empty())
@@ -385,7 +253,7 @@ fn expect_figures(p: Pond, found: Outcome, estimate: Estimate) {
 }
 
 test "a mix has the model's shortages and figures, with and without early losses" {
-  p = made_up_pond(each(0..pond_count))
+  p = made_up.for_seed(each(0..seed_count))
   (web, mixes, choices) = (Web(p), every_mix(p), every_choice_of_losses(p))
   for at in 0..mixes.size by 7 {
     for losses in [choices[0], choices[at % choices.size]] {
@@ -395,7 +263,7 @@ test "a mix has the model's shortages and figures, with and without early losses
 }
 
 test "a mix is rejected just when the model rejects it with some choice of early losses" {
-  p = made_up_pond(each(0..pond_count))
+  p = made_up.for_seed(each(0..seed_count))
   (judge, mixes) = (Judge(p), every_mix(p))
   for at in 0..mixes.size by 7 {
     (found, short) = (judge.verdict(mixes[at]), model_shortages(p, mixes[at]))
@@ -421,7 +289,7 @@ fn Estimate.spare_detritus(self) -> F64 {
 }
 
 test "a plan's worst cases are the worst of all choices, and name just the species that matter" {
-  p = made_up_pond(each(0..pond_count))
+  p = made_up.for_seed(each(0..seed_count))
   found = stocking.plan(p)?.verdict else return
   mix = found.alive.mix
   (detritus, oxygen) =
@@ -444,8 +312,8 @@ test "a plan's worst cases are the worst of all choices, and name just the speci
 
 test "the made-up ponds have mixes that only early losses leave short, of detritus and of oxygen" {
   var for_detritus = 0, for_oxygen = 0
-  for seed in plain_count..unpriced_count {
-    p = made_up_pond(seed)
+  for seed in first_lossy_seed..first_priced_seed {
+    p = made_up.for_seed(seed)
     short = every_mix(p)
       .filter(mix => model(p, mix).shortages.is_empty())
       .flat_map(mix => model_shortages(p, mix))
@@ -457,7 +325,7 @@ test "the made-up ponds have mixes that only early losses leave short, of detrit
 }
 
 test "the books balance, and the harvest is no more than what comes into the pond" {
-  p = made_up_pond(each(0..pond_count))
+  p = made_up.for_seed(each(0..seed_count))
   balance = stocking.plan(p)?.verdict.alive.balance else return
   for group in balance.groups {
     expect group.produces == group.eaten.plus(group.harvested).plus(group.dies)
@@ -473,8 +341,8 @@ test "the books balance, and the harvest is no more than what comes into the pon
 }
 
 test "the made-up ponds run into every kind of limit" {
-  plans = List.filled_by(plain_count, seed => stocking.plan(made_up_pond(seed)))
-  expect 1 <= plans.count(plan => plan is none) <= plain_count * 25 / 60
+  plans = List.filled_by(first_lossy_seed, seed => stocking.plan(made_up.for_seed(seed)))
+  expect 1 <= plans.count(plan => plan is none) <= plans.size * 25 / 60
   labels = plans.flat_map(plan => plan.map(found => found.limiting()) else [])
   foods = numbered("feed", 3) + numbered("plant", 2) + numbered("animal", 3)
   for label in foods + ["detritus", "oxygen", "the hatchery"] { expect labels.has(label) }
@@ -483,8 +351,8 @@ test "the made-up ponds run into every kind of limit" {
 test "the budget and the prices each limit many of the priced ponds" {
   (aim, label) = each((Aim.harvest, "the budget"), (Aim.profit, "the prices"))
   plans = List.filled_by(
-    pond_count - unpriced_count,
-    at => stocking.plan(made_up_pond(unpriced_count + at), aim),
+    seed_count - first_priced_seed,
+    at => stocking.plan(made_up.for_seed(first_priced_seed + at), aim),
   )
   expect plans.count(plan => plan is some(found) and found.limiting().has(label)) >= 30
 }
@@ -492,7 +360,7 @@ test "the budget and the prices each limit many of the priced ponds" {
 // Each of the made-up ponds again, with promises. Most are near what some allowed mix yields, and
 // that's seldom the best mix.
 fn promised_pond(seed: Int) -> Pond {
-  var p = made_up_pond(seed), rng = random.new(seed + pond_count)
+  var p = made_up.for_seed(seed), rng = random.new(seed + seed_count)
   allowed = every_mix(p).filter(mix => model(p, mix).shortages.is_empty())
   near = rng.choice(allowed) else List.filled(p.carp.size, 1)
   for species in 0..near.size {
@@ -537,7 +405,7 @@ fn model_best(p: Pond, mixes: [List<Int>], aim: Aim) -> List<Int>? {
 }
 
 test "the plan is the model's best mix of those that keep every promise" {
-  (p, aim) = (promised_pond(each(0..pond_count)), each(Aim.all))
+  (p, aim) = (promised_pond(each(0..seed_count)), each(Aim.all))
   if aim is :profit and p.money is none { return }
   var keeping = every_mix(p)
   for species in 0..p.carp.size {
@@ -552,7 +420,7 @@ test "the plan is the model's best mix of those that keep every promise" {
 }
 
 test "a pond with promises and no plan is told the model's reason" {
-  p = promised_pond(each(0..pond_count))
+  p = promised_pond(each(0..seed_count))
   if stocking.plan(p) is not none { return }
   (impasse, fewest) = (stocking.impasse(p), model_fewest(p))
   expect (impasse is :no_mix(_)) == (model_best(p, every_mix(p), :harvest) is none)
@@ -584,7 +452,7 @@ fn reasons(text: Str) -> List<Text> {
 }
 
 test "a farmer whose promises can't be kept is told all that's short for them" {
-  p = promised_pond(each(0..pond_count))
+  p = promised_pond(each(0..seed_count))
   if stocking.plan(p) is not none { return }
   text = report.no_plan(p, stocking.impasse(p))
   if text.starts_with("No mix is allowed.") { return }
@@ -603,10 +471,10 @@ test "a farmer whose promises can't be kept is told all that's short for them" {
 
 test "promises change many of the made-up ponds' plans, and rule out many in each way" {
   var changed = 0, no_mix = 0, sold_out = 0, overpromised = 0
-  for seed in 0..pond_count {
+  for seed in 0..seed_count {
     p = promised_pond(seed)
     if stocking.plan(p) is some(found) {
-      unpromised = stocking.plan(made_up_pond(seed))
+      unpromised = stocking.plan(made_up.for_seed(seed))
       if unpromised?.verdict.alive.mix != found.verdict.alive.mix { changed += 1 }
     } else {
       match stocking.impasse(p) {
@@ -641,7 +509,7 @@ fn notes_under(text: Str, heading: Str, row_count: Size) -> List<Text> {
 }
 
 test "every report warns of spare feed if the pond has any feed, spare or not" {
-  p = made_up_pond(each(0..pond_count))
+  p = made_up.for_seed(each(0..seed_count))
   warning =
     "Put in only the feed that's eaten: the oxygen below doesn't allow for spare feed rotting."
   for text in full_reports(p) {
@@ -651,7 +519,7 @@ test "every report warns of spare feed if the pond has any feed, spare or not" {
 }
 
 test "every report warns of each plant that may outgrow what's counted, and of nothing else" {
-  p = made_up_pond(each(0..pond_count))
+  p = made_up.for_seed(each(0..seed_count))
   warnings = p.wild
     .filter(group => group.name.starts_with("plant") and group.biomass_g_m2 is not :measured(_))
     .map(group => {
