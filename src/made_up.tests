@@ -1,5 +1,6 @@
 // Makes up small ponds of many shapes, one for each seed.
 import random { Rng }
+import ./model
 import ./pond { Biomass, Carp, Detritus, Feed, Feeding, Figure, Money, Oxygen, Percent, Pond, Wild }
 
 // The seeds begin at 0 with plain ponds. Then come ponds where early losses matter, and then ponds
@@ -13,7 +14,25 @@ pub fn for_seed(seed: Int) -> Pond {
   if seed < first_priced_seed { lossy_pond(seed) } else { priced_pond(seed) }
 }
 
-pub fn figure(edit rng: Rng, low: Int, high: Int) -> Figure {
+// Returns the seed's pond with promises added. Most are near what some allowed mix yields, and
+// that's seldom the best mix.
+pub fn with_promises(seed: Int) -> Pond {
+  var p = for_seed(seed), rng = random.new(seed + seed_count)
+  allowed = model.every_mix(p).filter(mix => model.estimate(p, mix).shortages.is_empty())
+  near = rng.choice(allowed) else List.filled(p.carp.size, 1)
+  for species in 0..near.size {
+    kg = model.harvest_of(p, species, near[species]).to_int() else panic("it's a small number")
+    if rng.chance(0.7) {
+      p.carp[species].promised_kg = figure(edit rng, kg / 2, kg + kg / 8)
+    }
+
+    if rng.chance(0.1) { p.carp[species].promised_kg = figure(edit rng, 0, 200) }
+  }
+
+  p
+}
+
+fn figure(edit rng: Rng, low: Int, high: Int) -> Figure {
   Figure.units(rng.between(low * 100, high * 100) * 10_000)
 }
 
