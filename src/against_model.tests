@@ -169,10 +169,11 @@ test "a pond with promises and no plan is told the model's reason" {
   match impasse {
     :no_mix(no_fish) => expect no_fish.shortages().map(case => case.budget.resource)
       == model.shortages(p, List.filled(fewest.size, 0))
-    :sold_out(species, _) => expect species.map(carp => Resource.hatchery(carp.name)) == sold_out
-    :overpromised(found) => {
-      expect found.alive.mix == fewest and sold_out.is_empty() and not short.is_empty()
-      expect found.shortages().map(case => case.budget.resource) == short
+    :overpromised(species, found) => {
+      expect species.map(carp => Resource.hatchery(carp.name)) == sold_out and not short.is_empty()
+      expect found.alive.mix == model.obtainable(p)
+      expect found.shortages().map(case => case.budget.resource)
+        == model.shortages(p, found.alive.mix)
     }
   }
 }
@@ -287,8 +288,8 @@ test "promises change many of the made-up ponds' plans, and rule out many in eac
     } else {
       match stocking.impasse(p) {
         :no_mix(_) => no_mix += 1
-        :sold_out(_, _) => sold_out += 1
-        :overpromised(_) => overpromised += 1
+        :overpromised([], _) => overpromised += 1
+        :overpromised(_, _) => sold_out += 1
       }
     }
   }

@@ -27,22 +27,23 @@ pub fn no_plan(pond: Pond, impasse: Impasse) -> Text {
   match impasse {
     :no_mix(no_fish) =>
       "No mix is allowed. Even with no fish in the pond:\n{shortages(pond, no_fish)}"
-    :sold_out(species, fewest) => {
-      lines = species.map(carp => "- {beyond_the_hatchery(pond, carp)}\n")
-      headline = "No allowed mix keeps every promise.\n{lines.join("")}"
-      if fewest.is_allowed() { return headline }
-      "{headline}With just the batches that they take, as far as the hatchery has them "
-        + short_with(pond, fewest)
-    }
-    :overpromised(fewest) =>
-      "No allowed mix keeps every promise. With just the batches that they take "
-        + short_with(pond, fewest)
+    :overpromised(sold_out, fewest) => unkept_promises(pond, sold_out, fewest)
   }
 }
 
-// Gives a mix as `--try` takes it, and then its shortages.
-fn short_with(pond: Pond, verdict: Verdict) -> Text {
-  "({verdict.alive.mix.map(batches => "{batches}").join(",")}):\n{shortages(pond, verdict)}"
+fn unkept_promises(pond: Pond, sold_out: [Carp], fewest: Verdict) -> Text {
+  mix = fewest.alive.mix.map(batches => "{batches}").join(",")  // This is as `--try` takes it.
+  var text = "No allowed mix keeps every promise."
+  if sold_out.is_empty() {
+    text.add(" With just the batches that they take ({mix}):\n")
+  } else {
+    text.add("\n")
+    for carp in sold_out { text.add("- {beyond_the_hatchery(pond, carp)}\n") }
+    if fewest.is_allowed() { return text }
+    text.add("With just the batches that they take, as far as the hatchery has them ({mix}):\n")
+  }
+
+  text + shortages(pond, fewest)
 }
 
 fn beyond_the_hatchery(pond: Pond, carp: Carp) -> Text {

@@ -20,12 +20,10 @@ pub type Aim = harvest | profit
 // `obstacles` has, for each species, all that rules out one more batch of it.
 pub data Plan { aim: Aim, verdict: Verdict, obstacles: List<List<Resource>> }
 
-// Why a pond has no plan. In the last two cases, some mix is allowed, but none keeps every promise.
-// `fewest` is for just the batches that the promises take, as far as the hatchery has them.
-pub type Impasse =
-  | no_mix(no_fish: Verdict)
-  | sold_out(species: List<Carp>, fewest: Verdict)  // Their promises are beyond the hatchery.
-  | overpromised(fewest: Verdict)
+// Why a pond has no plan. If it's overpromised, some mix is allowed, but none keeps every promise.
+// Then `sold_out` has any species whose promise is beyond the hatchery, and `fewest` is for just
+// the batches that the promises take, as far as the hatchery has them.
+pub type Impasse = no_mix(no_fish: Verdict) | overpromised(sold_out: List<Carp>, fewest: Verdict)
 
 // Returns none if no allowed mix keeps every promise.
 pub fn plan(pond: Pond, aim: Aim = :harvest) -> Plan? {
@@ -199,8 +197,7 @@ pub fn impasse(pond: Pond) -> Impasse {
     }
   }
 
-  fewest = judge.verdict(mix)
-  if sold_out.is_empty() { :overpromised(fewest) } else { :sold_out(sold_out, fewest) }
+  :overpromised(sold_out, judge.verdict(mix))
 }
 
 fn most_profitable(judge: Judge, money: Money, table: Problem) -> List<Int>? {

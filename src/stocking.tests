@@ -36,7 +36,7 @@ test "fish that eat rotting matter can save a pond that fails without them" {
 
 test "a promise is to blame in a pond that other fish would save" {
   pond = rotting.promise("grass carp", "1").pond()
-  expect plan(pond) is none and impasse(pond) is :overpromised(_)
+  expect plan(pond) is none and impasse(pond) is :overpromised([], _)
 }
 
 test "a pond may take the whole of the largest hatchery" {
