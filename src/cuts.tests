@@ -1,17 +1,4 @@
-import ./limits { at_most }
-
-fn integers(numbers: [Int]) -> List<Integer> { numbers.map(n => Integer.from_int(n)) }
-
-// Adds limits to this stock of each of two species. The corner has the most of the first, and then
-// of the second.
-fn measured(stock: Int, more: [([Int], Int)]) -> (Corner, Oval) {
-  region = List.filled_by(2, species => at_most(stock, species, 2))
-    + List.filled_by(2, species => at_most(-1, species, 2).opposite())
-    + more.map(((amounts, room)) => Limit { uses: integers(amounts), room: Integer.from_int(room) })
-  var corner = Corner(integers([1000, 1]), [stock, stock])
-  expect corner.settle(region) is none
-  (corner, Oval(region, corner))
-}
+import ./regions { Measured, integers, measured }
 
 // It starts with no useful guess. A direction and its opposite make the same cuts.
 fn thinnest(shape: Oval, rounds: Int) -> Text {
@@ -24,35 +11,35 @@ fn thinnest(shape: Oval, rounds: Int) -> Text {
 fn Limit.shown(self) -> Text { "{@uses} <= {@room}" }
 
 test "a strip is cut along its length" {
-  expect thinnest(measured(1000, [([3, 7], 2004), ([-3, -7], -2000)]).1, 1) == "[3, 7]"
+  expect thinnest(measured(1000, [([3, 7], 2004), ([-3, -7], -2000)]).oval, 1) == "[3, 7]"
 }
 
 test "a strip that's finer than a float's precision is cut along its length too" {
   (a, b) = (1_000_000_007, 999_999_937)
-  expect thinnest(measured(10.pow(17), [([a, -b], 2), ([-a, b], 0)]).1, 3)
+  expect thinnest(measured(10.pow(17), [([a, -b], 2), ([-a, b], 0)]).oval, 3)
     == "[1000000007, -999999937]"
 }
 
 test "a direction that's already fixed is passed over" {
-  (corner, shape) = measured(1000, [([1, 0], 5), ([-1, 0], -5), ([0, 2], 201)])
+  Measured { corner, oval: shape } = measured(1000, [([1, 0], 5), ([-1, 0], -5), ([0, 2], 201)])
   expect beside(corner, thinner(single_species(2), shape))?.shown() == "[0, 1] <= 100"
 }
 
 // It's at 5.25, so neither side of the cut has a point.
 test "a direction that's fixed between whole numbers is cut" {
-  (corner, shape) = measured(1000, [([4, 0], 21), ([-4, 0], -21)])
+  Measured { corner, oval: shape } = measured(1000, [([4, 0], 21), ([-4, 0], -21)])
   cut = beside(corner, thinner(single_species(2), shape)) else panic("it's not in whole batches")
   expect cut.shown() == "[1, 0] <= 5" and centered(cut, shape) == cut
 }
 
 test "only a corner in whole batches has no cut, however poor the directions are" {
   poor: List<List<Integer>> = [integers([2, 0]), integers([0, 2])]
-  expect beside(measured(1000, [([0, 2], 201)]).0, poor)?.shown() == "[0, 1] <= 100"
-  expect beside(measured(1000, [([0, 2], 200)]).0, poor) is none
+  expect beside(measured(1000, [([0, 2], 201)]).corner, poor)?.shown() == "[0, 1] <= 100"
+  expect beside(measured(1000, [([0, 2], 200)]).corner, poor) is none
 }
 
 test "a wide region is halved, and the corner's half comes first" {
-  (corner, shape) = measured(1000, [([0, 2], 201)])
+  Measured { corner, oval: shape } = measured(1000, [([0, 2], 201)])
   cut = beside(corner, single_species(2)) else panic("it's not in whole batches")
   half = centered(if each(false, true) { cut } else { cut.opposite() }, shape)
   expect half.allows([0, 75]) and not half.allows([0, 25])

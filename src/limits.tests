@@ -1,6 +1,4 @@
-fn limit(amounts: [Int], room: Int) -> Limit {
-  Limit { uses: amounts.map(n => Integer.from_int(n)), room: Integer.from_int(room) }
-}
+import ./regions { limit }
 
 fn weights(numbers: [u64]) -> List<Nat> { numbers.map(n => Nat.from_u64(n)) }
 

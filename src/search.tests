@@ -1,14 +1,10 @@
 import random
+import ./regions { integers, limit }
 
 data Plain { yields: List<Int>, stock: List<Int>, limits: List<(List<Int>, Int)> }
 
-fn integers(numbers: [Int]) -> List<Integer> { numbers.map(n => Integer.from_int(n)) }
-
 fn Plain.exact(self) -> Problem {
-  limits = @limits.map(((uses_each, room)) => {
-    Limit { uses: integers(uses_each), room: Integer.from_int(room) }
-  })
-
+  limits = @limits.map(((amounts, room)) => limit(amounts, room))
   Problem { yields: integers(@yields), stock: @stock, limits }
 }
 
