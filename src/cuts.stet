@@ -36,7 +36,7 @@ fn combine(directions: [List<Integer>], counts: [F64]) -> List<Integer>? {
 }
 
 pub fn single_species(count: Size) -> List<List<Integer>> {
-  List.filled_by(count, species => limits.at_most(0, species, count).uses)
+  List.filled_by(count, species => limits.one_batch(species, count))
 }
 
 // Returns a limit such that the corner keeps neither to it nor to its opposite, and is nearer to

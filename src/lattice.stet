@@ -19,13 +19,13 @@ pub fn thin_directions(spans: [List<F64>], size: Size) -> List<List<F64>> {
   })
 
   reduce(edit basis)
-  basis.sort_by(vector => dot(vector, vector))
+  basis.sort_by(vector => dot_in_order(vector, vector))
   basis.map(vector => List.filled_by(size, at => vector[at] / steps[at]))
 }
 
 // It's a power of two, so that its multiples are exact.
 fn step_width(lengths: [F64]) -> F64 {
-  width = max(dot(lengths, lengths).sqrt() * step_width_per_width, least_step_width)
+  width = max(dot_in_order(lengths, lengths).sqrt() * step_width_per_width, least_step_width)
   2.0.pow(width.log2().round())
 }
 
@@ -38,7 +38,7 @@ fn reduce(edit basis: List<List<F64>>) {
 
     var upright = copy basis[at], lean = 0.0
     for earlier in reverse 0..at {
-      shadow = dot(upright, uprights[earlier]) / squares[earlier]
+      shadow = dot_in_order(upright, uprights[earlier]) / squares[earlier]
       steps = shadow.round()
       if steps != 0.0 {
         add_multiple(edit upright, basis[earlier], -steps)
@@ -49,7 +49,7 @@ fn reduce(edit basis: List<List<F64>>) {
       if earlier == at - 1 { lean = shadow - steps }
     }
 
-    square = dot(upright, upright)
+    square = dot_in_order(upright, upright)
     if at > 0 and square < (0.9 - lean * lean) * squares[at - 1] {
       basis.swap(at - 1, at)
       uprights.truncate(at - 1)
@@ -61,7 +61,9 @@ fn reduce(edit basis: List<List<F64>>) {
   }
 }
 
-fn dot(a: [F64], b: [F64]) -> F64 {
+// This adds in order. `math.dot` doesn't, so it rounds differently, and now and then that leads the
+// search to another of the mixes that tie for best.
+fn dot_in_order(a: [F64], b: [F64]) -> F64 {
   var sum = 0.0
   for at, x in a { sum += x * b[at] }
   sum

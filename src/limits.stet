@@ -59,6 +59,16 @@ pub fn at_least(amounts: [Integer], least: Integer) -> Limit {
   Limit { uses: amounts, room: least.sub_int(1) }.opposite()
 }
 
+// Has 1 for this species, and 0 for the others. As a limit's uses, it counts that species' batches.
+pub fn one_batch(species: Size, species_count: Size) -> List<Integer> {
+  require species < species_count
+  claim every mix: [Int] {
+    if mix.size == species_count { sum_of(result, mix, mix.size) == mix[species] }
+  }
+
+  List.filled_by(species_count, at => Integer.from_int(if at == species { 1 } else { 0 }))
+}
+
 // Allows at most this many batches of one species.
 pub fn at_most(batches: Int, species: Size, species_count: Size) -> Limit {
   require species < species_count
@@ -66,9 +76,7 @@ pub fn at_most(batches: Int, species: Size, species_count: Size) -> Limit {
     if mix.size == species_count { keeps_to(mix, result) == (mix[species] <= batches) }
   }
 
-  amounts = List.filled_by(species_count, at => Integer.from_int(if at == species { 1 } else { 0 }))
-
-  Limit { uses: amounts, room: Integer.from_int(batches) }
+  Limit { uses: one_batch(species, species_count), room: Integer.from_int(batches) }
 }
 
 // Allows no fewer than this many batches of one species.
@@ -78,7 +86,7 @@ pub fn no_fewer(batches: Integer, species: Size, species_count: Size) -> Limit {
     if mix.size == species_count { keeps_to(mix, result) == (mix[species] >= batches.value()) }
   }
 
-  at_least(at_most(0, species, species_count).uses, batches)
+  at_least(one_batch(species, species_count), batches)
 }
 
 // Returns true if the limits, added up with these weights, say that 0 is less than 0.

@@ -3,7 +3,9 @@
 // dropped is checked.
 import big { Integer }
 import ./cuts
-import ./limits { Limit, amount_at, at_least, at_most, contradict, keeps_to_all, sum_of, total }
+import ./limits {
+  Limit, amount_at, at_least, at_most, contradict, keeps_to_all, no_fewer, sum_of, total,
+}
 import ./oval { Oval }
 import ./simplex { Corner }
 
@@ -144,6 +146,7 @@ fn best_from(least: Integer, problem: Problem, top: Corner) -> List<Int>? {
   }
 
   count = problem.stock.size
+  problem_limits = problem.all_limits()
   var best: List<Int>? = none, goal = copy least
   var waiting: List<Region> = [
     Region { cuts: [], corner: top, directions: cuts.single_species(count) },
@@ -165,18 +168,18 @@ fn best_from(least: Integer, problem: Problem, top: Corner) -> List<Int>? {
 
     // The goal may have risen since the corner was settled, but a corner never rests on that limit.
     var region = popped
-    rules = problem.all_limits() + [at_least(problem.yields, goal)] + region.cuts
-    if region.corner.settle(rules) is some(weights) {
-      if not contradict(rules, weights, count) {
+    region_limits = (copy problem_limits) + [at_least(problem.yields, goal)] + region.cuts
+    if region.corner.settle(region_limits) is some(weights) {
+      if not contradict(region_limits, weights, count) {
         panic("the simplex's weights show a contradiction")
       }
-    } else if region.next_cut(rules) is some(cut) {
+    } else if region.next_cut(region_limits) is some(cut) {
       waiting.push(Region { ..region, cuts: region.cuts + [cut.opposite()] })
       region.cuts.push(cut)
       waiting.push(region)
     } else {
       mix = cuts.whole_batches(region.corner)
-      if mix.size != count or not rules.all(limit => limit.allows(mix)) {
+      if mix.size != count or not region_limits.all(limit => limit.allows(mix)) {
         panic("a settled corner keeps to the limits")
       }
 
@@ -190,16 +193,16 @@ fn best_from(least: Integer, problem: Problem, top: Corner) -> List<Int>? {
   best
 }
 
-// `rules` are all of the region's limits, and its corner has to keep to them. Returns none if that
-// corner is in whole batches.
-fn Region.next_cut(edit self, rules: [Limit]) -> Limit? {
+// The region's corner has to keep to its limits, which include the problem's and the goal. Returns
+// none if that corner is in whole batches.
+fn Region.next_cut(edit self, region_limits: [Limit]) -> Limit? {
   claim @cuts == old @cuts
 
   guess = try cuts.beside(@corner, @directions)
   is_halving = @cuts.size >= cuts_before_halving * @directions.size
   if not is_halving and @cuts.size % cuts_per_measure != 0 { return guess }
 
-  shape = Oval(rules, @corner)
+  shape = Oval(region_limits, @corner)
   @directions = cuts.thinner(@directions, shape)
   cut = try cuts.beside(@corner, @directions)
   if is_halving { cuts.centered(cut, shape) } else { cut }
@@ -212,6 +215,6 @@ fn Problem.all_limits(self) -> List<Limit> {
 
   count = @stock.size
   within_stock = List.filled_by(count, species => at_most(@stock[species], species, count))
-  not_negative = List.filled_by(count, species => at_most(-1, species, count).opposite())
+  not_negative = List.filled_by(count, species => no_fewer(Integer.from_int(0), species, count))
   within_stock + not_negative + @limits
 }

@@ -17,7 +17,7 @@ pub type Corner {
 }
 
 // Buys all of the stock, but none of a species whose yield is negative. The limits have to begin
-// with `at_most` each species' stock, in order, and go on with at least 0 of each.
+// with `at_most` each species' stock, in order, and go on with `no_fewer` than 0 of each.
 pub fn Corner.new(yields: [Integer], stock: [Int]) -> Corner {
   count = stock.size
   mix = List.filled_by(count, at => if yields[at].negative { 0 } else { stock[at] })
@@ -25,9 +25,9 @@ pub fn Corner.new(yields: [Integer], stock: [Int]) -> Corner {
   Corner {
     point: Vector { batches, yields: limits.total(yields, mix) },
     edges: List.filled_by(count, at => {
-      more = limits.at_most(0, at, count)
-      bound = if yields[at].negative { more.opposite() } else { more }
-      Vector { batches: bound.uses, yields: yields[at].abs() }
+      more = limits.one_batch(at, count)
+      step = if yields[at].negative { more.map(amount => amount.neg()) } else { more }
+      Vector { batches: step, yields: yields[at].abs() }
     }),
     scale: Integer.from_int(1),
     tight: List.filled_by(count, at => if yields[at].negative { count + at } else { at }),

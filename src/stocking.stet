@@ -112,12 +112,12 @@ pub fn plan(pond: Pond, aim: Aim = :harvest) -> Plan? {
   claim if succeeds and result is some(found) { found.verdict.is_allowed() }
 
   judge = Judge(pond)
-  unpromised = problem(judge)
-  table = with_promises(unpromised, pond)
+  unpromised = problem_for(judge)
+  problem = with_promises(unpromised, pond)
   chosen = if aim is :profit and pond.money is some(money) {
-    most_profitable(judge, money, table)
+    most_profitable(judge, money, problem)
   } else {
-    search.best_mix(table)
+    search.best_mix(problem)
   }
 
   prove every other: State {
@@ -128,14 +128,14 @@ pub fn plan(pond: Pond, aim: Aim = :harvest) -> Plan? {
   } by {
     allowed_is_safe(unpromised, judge, other.mix)
     if aim is :harvest and chosen is some(best) {
-      yields_are_the_harvest(table, pond, best, other.mix)
+      yields_are_the_harvest(problem, pond, best, other.mix)
     }
   }
 
   mix = try chosen
   best = judge.verdict(mix)
 
-  // The mix keeps to the table, which says just what the rules do.
+  // The mix keeps to the problem's limits, which say just what the rules do.
   prove rules.is_safe(pond, mix) by { allowed_is_safe(unpromised, judge, mix) }
   prove every losses: [Int] { rules.settles(pond, mix, losses) } by {
     food_web.always_settles(judge.web, mix, losses)
@@ -176,12 +176,12 @@ pub fn impasse(pond: Pond) -> Impasse {
   if not pond.carp.any(carp => carp.is_promised()) { return :no_mix(no_fish) }
 
   // Fish may save a pond that fails without them.
-  table = problem(judge)
-  if not no_fish.is_allowed() and search.best_mix(table) is none {
+  problem = problem_for(judge)
+  if not no_fish.is_allowed() and search.best_mix(problem) is none {
     prove every other: State {
       if rules.is_steady(pond, other) { not rules.is_safe(pond, other.mix) }
     } by {
-      allowed_is_safe(table, judge, other.mix)
+      allowed_is_safe(problem, judge, other.mix)
     }
 
     return :no_mix(no_fish)
@@ -189,36 +189,37 @@ pub fn impasse(pond: Pond) -> Impasse {
 
   var sold_out = List<Carp>(), mix = List<Int>()
   for at, carp in pond.carp {
-    if promise.batches_needed(pond, carp).to_int() is some(batches) and batches <= table.stock[at] {
+    if promise.batches_needed(pond, carp).to_int() is some(batches)
+        and batches <= problem.stock[at] {
       mix.push(batches)
     } else {
       sold_out.push(carp)
-      mix.push(table.stock[at])
+      mix.push(problem.stock[at])
     }
   }
 
   :overpromised(sold_out, judge.verdict(mix))
 }
 
-fn most_profitable(judge: Judge, money: Money, table: Problem) -> List<Int>? {
-  proved require table.stock.size == judge.web.pond.carp.size
-  proved require any unit: Unit { are_yields(table.yields, judge.web.pond, unit) }
-  claim if result is some(mix) { search.is_allowed(table, mix) }
+fn most_profitable(judge: Judge, money: Money, problem: Problem) -> List<Int>? {
+  proved require problem.stock.size == judge.web.pond.carp.size
+  proved require any unit: Unit { are_yields(problem.yields, judge.web.pond, unit) }
+  claim if result is some(mix) { search.is_allowed(problem, mix) }
   claim every other: [Int] {
-    if search.is_allowed(table, other) {
+    if search.is_allowed(problem, other) {
       result is some(mix) and rules.pays_as_well(judge.web.pond, money, mix, other)
     }
   }
 
   gains = profit.gains(judge.web, money)
-  best = search.best_mix_by(gains, table)
+  best = search.best_mix_by(gains, problem)
   prove every other: [Int] {
-    if search.is_allowed(table, other) and best is some(mix) {
+    if search.is_allowed(problem, other) and best is some(mix) {
       rules.pays_as_well(judge.web.pond, money, mix, other)
     }
   } by {
     if best is some(mix) {
-      gains_are_the_profit(gains, table, judge.web.pond, money, mix, other)
+      gains_are_the_profit(gains, problem, judge.web.pond, money, mix, other)
     }
   }
 
@@ -226,8 +227,8 @@ fn most_profitable(judge: Judge, money: Money, table: Problem) -> List<Int>? {
 }
 
 // The search has the hatchery as its stock.
-fn problem(judge: Judge) -> Problem {
-  claim is_table_of(result, judge)
+fn problem_for(judge: Judge) -> Problem {
+  claim is_problem_for(result, judge)
 
   pond = judge.web.pond
   Problem {
@@ -237,14 +238,14 @@ fn problem(judge: Judge) -> Problem {
   }
 }
 
-fn with_promises(table: Problem, pond: Pond) -> Problem {
-  proved require table.stock.size == pond.carp.size
+fn with_promises(problem: Problem, pond: Pond) -> Problem {
+  proved require problem.stock.size == pond.carp.size
   claim every mix: [Int] {
     search.is_allowed(result, mix)
-      == (search.is_allowed(table, mix) and rules.keeps_promises(pond, mix))
+      == (search.is_allowed(problem, mix) and rules.keeps_promises(pond, mix))
   }
 
-  Problem { ..table, limits: table.limits + promise.as_limits(pond) }
+  Problem { ..problem, limits: problem.limits + promise.as_limits(pond) }
 }
 
 fn yields(pond: Pond) -> List<Integer> {
