@@ -10,23 +10,28 @@ import ./limits { amount_at, sum_of }
 import ./pond { Money, Pond }
 import ./proofs/blends
 import ./rules { State }
-import ./verdict { one_batch }
+import ./singles { no_fish, one_batch }
 
 // Returns whole numbers in proportion to what a batch of each species adds.
 pub fn gains(web: Web, money: Money) -> List<Integer> {
   claim are_gains(result, web.pond, money)
 
-  empty = with_one_batch(web, money, -1)
-  singles = List.filled_by(web.pond.carp.size, species => with_one_batch(web, money, species))
-  amounts = singles.map(single => single.minus(empty))
+  empty = with_mix(web, money, singles.empty_mix(web.pond))
+  profits = List.filled_by(
+    web.pond.carp.size,
+    species => with_mix(web, money, singles.single_mix(web.pond, species)),
+  )
+  amounts = profits.map(single => single.minus(empty))
   numbers = fraction.in_proportion(amounts)
   prove every unit: Unit {
     if fraction.are_multiples(amounts, numbers, unit) { are_gains(numbers, web.pond, money) }
   } by {
     formula = formula_of(numbers, empty, unit)
-    fits_one_batch(formula, empty, web.pond, money, -1)
-    prove every species in 0..singles.size { formula.fits_batch(web.pond, money, species) } by {
-      fits_one_batch(formula, singles[species], web.pond, money, species)
+    fits_no_fish(formula, empty, web.pond, money)
+    prove every species in 0..profits.size {
+      formula.fits(web.pond, money, one_batch(web.pond, species))
+    } by {
+      fits_one_batch(formula, profits[species], web.pond, money, species)
     }
 
     fits_all(formula, web, money)
@@ -35,12 +40,10 @@ pub fn gains(web: Web, money: Money) -> List<Integer> {
   numbers
 }
 
-// The profit with one batch of this species, or no fish if it's -1.
-fn with_one_batch(web: Web, money: Money, species: Int) -> Fraction {
-  claim is_profit(result, web.pond, money, one_batch(web.pond, species))
+// The profit with every fish alive.
+fn with_mix(web: Web, money: Money, mix: [Int]) -> Fraction {
+  claim is_profit(result, web.pond, money, mix)
 
-  mix = List.filled_by(web.pond.carp.size, at => if at == species { 1 } else { 0 })
-  prove mix == one_batch(web.pond, species)
   accounts.of(web.pond, money, mix, food_web.balance(web, mix)).profit()
 }
 

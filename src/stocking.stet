@@ -12,6 +12,7 @@ import ./promise
 import ./proofs/books
 import ./rules { State }
 import ./search { Problem }
+import ./singles
 import ./verdict { Judge, Verdict }
 
 // What the plan makes the most of. Of mixes with the same profit, it takes the largest harvest.
@@ -172,7 +173,7 @@ pub fn impasse(pond: Pond) -> Impasse {
   }
 
   judge = Judge(pond)
-  no_fish = judge.verdict(List.filled(pond.carp.size, 0))
+  no_fish = judge.verdict(singles.empty_mix(pond))
   if not pond.carp.any(carp => carp.is_promised()) { return :no_mix(no_fish) }
 
   // Fish may save a pond that fails without them.

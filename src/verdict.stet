@@ -5,7 +5,6 @@
 // two, and no other choice of losses has to be tried.
 part proofs/verdict
 
-import big { Integer }
 import ./food_web { Web }
 import ./fraction { Fraction, Unit }
 import ./limits { Limit, keeps_to, sum_of }
@@ -14,6 +13,7 @@ import ./oxygen { Night }
 import ./pond { Pond }
 import ./proofs/blends { Blend }
 import ./rules { State }
+import ./singles { no_fish, one_batch }
 
 // `losses` has the species whose early losses leave less of a budget to spare. A mix keeps to
 // `limit` just when the budget holds even then.
@@ -35,9 +35,12 @@ pub fn Judge.new(pond: Pond) -> Judge {
   claim if fails { rules.has_a_runaway(pond) }
 
   web = Web(pond)
-  empty = spares(web, -1, [])
-  alive = List.filled_by(pond.carp.size, species => spares(web, species, []))
-  lost = List.filled_by(pond.carp.size, species => spares(web, species, [species]))
+  empty = spares(web, singles.empty_mix(pond), [])
+  alive =
+    List.filled_by(pond.carp.size, species => spares(web, singles.single_mix(pond, species), []))
+  lost = List.filled_by(pond.carp.size, species => spares(web, singles.single_mix(pond, species), [
+    species,
+  ]))
   risks = List.filled_by(
     empty.size,
     at => risk(empty[at], alive.map(each => each[at]), lost.map(each => each[at])),
@@ -49,14 +52,12 @@ pub fn Judge.new(pond: Pond) -> Judge {
   Judge { web, risks }
 }
 
-// What's to spare of each budget but the hatchery's, with one batch of this species, or no fish if
-// it's -1.
-fn spares(web: Web, species: Int, losses: [Int]) -> List<Fraction> {
-  claim are_spares(result, web.pond, species, losses)
+// What's to spare of each budget but the hatchery's.
+fn spares(web: Web, mix: [Int], losses: [Int]) -> List<Fraction> {
+  proved require mix.size == web.pond.carp.size
+  claim are_spares(result, web.pond, mix, losses)
   claim result.size == limit_count(web.pond)
 
-  mix = List.filled_by(web.pond.carp.size, at => if at == species { 1 } else { 0 })
-  prove mix == one_batch(web.pond, species)
   budgets = outcome.of(web, mix, losses, :may_be_negative).budgets
   budgets[..budgets.size - mix.size].map(budget => budget.spare())
 }
@@ -85,21 +86,21 @@ fn risk(empty: Fraction, alive: [Fraction], lost: [Fraction]) -> Risk {
 }
 
 // Makes the limit on one budget, from what's to spare in the empty pond and with each single batch.
-fn limit(empty: Fraction, singles: [Fraction]) -> Limit {
-  claim any unit: Unit { is_in_units(result, empty, singles, unit) }
+fn limit(empty: Fraction, stocked: [Fraction]) -> Limit {
+  claim any unit: Unit { is_in_units(result, empty, stocked, unit) }
 
-  amounts = singles.map(single => empty.minus(single)) + [empty]
+  amounts = stocked.map(spare => empty.minus(spare)) + [empty]
   var numbers = fraction.in_proportion(amounts)
   spec all_numbers = numbers
   room = numbers.pop() else panic("the room was added last")
   found = Limit { uses: numbers, room }
   prove every unit: Unit {
     if fraction.are_multiples(amounts, all_numbers, unit) {
-      is_in_units(found, empty, singles, unit)
+      is_in_units(found, empty, stocked, unit)
     }
   } by {
-    prove every species in 0..singles.size {
-      singles[species].is_ratio(
+    prove every species in 0..stocked.size {
+      stocked[species].is_ratio(
         (found.room.value() - found.uses[species].value()) * unit.top,
         unit.bottom,
       )
@@ -107,7 +108,7 @@ fn limit(empty: Fraction, singles: [Fraction]) -> Limit {
       fraction.what_was_subtracted(
         amounts[species],
         empty,
-        singles[species],
+        stocked[species],
         found.room.value() * unit.top,
         found.uses[species].value() * unit.top,
         unit.bottom,

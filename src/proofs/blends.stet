@@ -189,6 +189,7 @@ pub proof fn blend_is_settled(pond: Pond, state: State, blend: Blend, group: Int
   eaten_blends(pond, state, blend, pond.wild[group].name)
 }
 
+// This puts `sums_blend` in terms of states.
 proof fn terms_blend(count: Int, state: State, blend: Blend, term: fn(State, Int) -> Int) {
   require every at in 0..count {
     term(state, at) == blend.weigh(term(blend.x, at), term(blend.y, at), term(blend.z, at))
@@ -200,7 +201,16 @@ proof fn terms_blend(count: Int, state: State, blend: Blend, term: fn(State, Int
     range_list(0, count).sum(at => term(blend.z, at)),
   )
 
-  if count > 0 { terms_blend(count - 1, state, blend, term) }
+  sums.sums_blend(
+    count,
+    at => term(state, at),
+    blend.a,
+    at => term(blend.x, at),
+    blend.b,
+    at => term(blend.y, at),
+    blend.c,
+    at => term(blend.z, at),
+  )
 }
 
 pub proof fn young_cost_blends(pond: Pond, money: Money, state: State, blend: Blend) {

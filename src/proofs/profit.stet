@@ -21,11 +21,11 @@ spec fn Formula.error(self, pond: Pond, money: Money, state: State) -> Int {
   rules.profit(pond, money, state) * @bottom - top * state.parts * rules.coin()
 }
 
-// It's right for one batch of this species, or for no fish if that's -1.
-spec fn Formula.fits_batch(self, pond: Pond, money: Money, species: Int) -> Bool {
+// It's right for this mix.
+spec fn Formula.fits(self, pond: Pond, money: Money, mix: [Int]) -> Bool {
   opaque
   every state: State {
-    if state.is_for(pond, one_batch(pond, species), []) { @error(pond, money, state) == 0 }
+    if state.is_for(pond, mix, []) { @error(pond, money, state) == 0 }
   }
 }
 
@@ -38,6 +38,14 @@ spec fn is_profit(amount: Fraction, pond: Pond, money: Money, mix: [Int]) -> Boo
   }
 }
 
+proof fn fits_no_fish(formula: Formula, amount: Fraction, pond: Pond, money: Money) {
+  require is_profit(amount, pond, money, no_fish(pond))
+  require amount.is_ratio(formula.base, formula.bottom)
+  claim formula.fits(pond, money, no_fish(pond))
+
+  singles.sum_of_no_fish(formula.numbers, pond, pond.carp.size)
+}
+
 proof fn fits_one_batch(
   formula: Formula,
   amount: Fraction,
@@ -45,21 +53,22 @@ proof fn fits_one_batch(
   money: Money,
   species: Int,
 ) {
-  require -1 <= species < pond.carp.size, is_profit(amount, pond, money, one_batch(pond, species))
+  require 0 <= species < pond.carp.size, is_profit(amount, pond, money, one_batch(pond, species))
   require amount.is_ratio(
     formula.base + formula.step * amount_at(formula.numbers, species),
     formula.bottom,
   )
-  claim formula.fits_batch(pond, money, species)
+  claim formula.fits(pond, money, one_batch(pond, species))
 
-  verdict.sum_of_one_batch(formula.numbers, pond, species, pond.carp.size)
+  singles.sum_of_one_batch(formula.numbers, pond, species, pond.carp.size)
 }
 
 proof fn fits_all(formula: Formula, web: Web, money: Money) {
   pond = web.pond
 
   require formula.step > 0, formula.bottom > 0
-  require every species in -1..pond.carp.size { formula.fits_batch(pond, money, species) }
+  require formula.fits(pond, money, no_fish(pond))
+  require every species in 0..pond.carp.size { formula.fits(pond, money, one_batch(pond, species)) }
 
   claim are_gains(formula.numbers, pond, money)
 
@@ -93,31 +102,32 @@ proof fn fits_first(formula: Formula, web: Web, money: Money, state: State, coun
 
   require 0 <= count <= pond.carp.size, state.is_for(pond, state.mix, [])
   require every species in count..pond.carp.size { state.batches(species) == 0 }
-  require every species in -1..pond.carp.size { formula.fits_batch(pond, money, species) }
+  require formula.fits(pond, money, no_fish(pond))
+  require every species in 0..pond.carp.size { formula.fits(pond, money, one_batch(pond, species)) }
   decreases count
 
   claim formula.error(pond, money, state) == 0
 
-  prove formula.fits_batch(pond, money, -1)
+  prove formula.fits(pond, money, no_fish(pond))
   if count == 0 {
-    prove state.mix == one_batch(pond, -1)
+    prove state.mix == no_fish(pond)
     return
   }
 
   species = count - 1
-  prove formula.fits_batch(pond, money, species)
+  prove formula.fits(pond, money, one_batch(pond, species))
   food_web.always_settles(web, one_batch(pond, species), [])
-  food_web.always_settles(web, one_batch(pond, -1), [])
+  food_web.always_settles(web, no_fish(pond), [])
   prove every single: State {
     every empty: State {
       if single.is_for(pond, one_batch(pond, species), [])
-          and empty.is_for(pond, one_batch(pond, -1), []) {
+          and empty.is_for(pond, no_fish(pond), []) {
         formula.error(pond, money, state) == 0
       }
     }
   } by {
-    verdict.rest_is_steady(pond, state, species, single, empty)
-    fits_first(formula, web, money, verdict.without_species(state, species, single, empty), species)
+    singles.rest_is_steady(pond, state, species, single, empty)
+    fits_first(formula, web, money, singles.without_species(state, species, single, empty), species)
     errors_blend(formula, pond, money, state, species, single, empty)
   }
 }
@@ -132,10 +142,10 @@ proof fn errors_blend(
   empty: State,
 ) {
   require 0 <= species < pond.carp.size, state.mix.size == pond.carp.size
-  require single.mix == one_batch(pond, species), empty.mix == one_batch(pond, -1)
+  require single.mix == one_batch(pond, species), empty.mix == no_fish(pond)
 
-  rest = verdict.without_species(state, species, single, empty)
-  blend = verdict.taking_out(state, species, single, empty)
+  rest = singles.without_species(state, species, single, empty)
+  blend = singles.taking_out(state, species, single, empty)
 
   require blend.makes(pond, rest)
 
@@ -146,9 +156,9 @@ proof fn errors_blend(
   )
 
   blends.profit_blends(pond, money, rest, blend)
-  verdict.sum_of_one_batch(formula.numbers, pond, species, pond.carp.size)
-  verdict.sum_of_one_batch(formula.numbers, pond, -1, pond.carp.size)
-  verdict.sum_without(formula.numbers, state.mix, species, pond.carp.size)
+  singles.sum_of_one_batch(formula.numbers, pond, species, pond.carp.size)
+  singles.sum_of_no_fish(formula.numbers, pond, pond.carp.size)
+  singles.sum_without(formula.numbers, state.mix, species, pond.carp.size)
   prove rules.profit(pond, money, rest) * formula.bottom == blend.weigh(
     rules.profit(pond, money, state) * formula.bottom,
     rules.profit(pond, money, single) * formula.bottom,

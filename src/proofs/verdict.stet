@@ -24,15 +24,10 @@ spec fn is_risk_of(risk: Risk, pond: Pond, at: Int) -> Bool {
   }
 }
 
-// One batch of this species, or no fish at all if it's -1.
-pub spec fn one_batch(pond: Pond, species: Int) -> [Int] {
-  range_list(0, pond.carp.size).map(at => if at == species { 1 } else { 0 })
-}
-
-spec fn are_spares(spares: [Fraction], pond: Pond, species: Int, losses: [Int]) -> Bool {
+spec fn are_spares(spares: [Fraction], pond: Pond, mix: [Int], losses: [Int]) -> Bool {
   opaque
   spares.size == limit_count(pond) and every state: State {
-    if state.is_for(pond, one_batch(pond, species), losses) {
+    if state.is_for(pond, mix, losses) {
       every at in 0..spares.size {
         spares[at].is_ratio(spare_at(pond, state, at), scale_at(pond, at) * state.parts)
       }
@@ -40,12 +35,12 @@ spec fn are_spares(spares: [Fraction], pond: Pond, species: Int, losses: [Int]) 
   }
 }
 
-spec fn is_in_units(limit: Limit, empty: Fraction, singles: [Fraction], unit: Unit) -> Bool {
+spec fn is_in_units(limit: Limit, empty: Fraction, stocked: [Fraction], unit: Unit) -> Bool {
   unit.top > 0
-    and limit.uses.size == singles.size
+    and limit.uses.size == stocked.size
     and empty.is_ratio(limit.room.value() * unit.top, unit.bottom)
-    and every species in 0..singles.size {
-      singles[species].is_ratio(
+    and every species in 0..stocked.size {
+      stocked[species].is_ratio(
         (limit.room.value() - limit.uses[species].value()) * unit.top,
         unit.bottom,
       )
@@ -88,13 +83,11 @@ spec fn predicts(risk: Risk, unit: Unit, pond: Pond, at: Int, state: State) -> B
     and (slack(risk.limit, unit, pond, at, state) == 0 or not risk.is_met(pond, state))
 }
 
-// The risk predicts every state with one batch of this species, or with no fish if it's -1.
-spec fn predicts_batch(risk: Risk, unit: Unit, pond: Pond, at: Int, species: Int) -> Bool {
+// The risk predicts every state with this mix.
+spec fn predicts_mix(risk: Risk, unit: Unit, pond: Pond, at: Int, mix: [Int]) -> Bool {
   opaque
   every state: State {
-    if state.mix == one_batch(pond, species) and rules.is_steady(pond, state) {
-      predicts(risk, unit, pond, at, state)
-    }
+    if state.mix == mix and rules.is_steady(pond, state) { predicts(risk, unit, pond, at, state) }
   }
 }
 
@@ -109,12 +102,12 @@ proof fn risk_is_the_rule(
   pond = web.pond
 
   require 0 <= at < limit_count(pond), alive.size == pond.carp.size, lost.size == pond.carp.size
-  require empty.size == limit_count(pond), are_spares(empty, pond, -1, [])
+  require empty.size == limit_count(pond), are_spares(empty, pond, no_fish(pond), [])
   require every species in 0..pond.carp.size {
     alive[species].size == limit_count(pond)
       and lost[species].size == limit_count(pond)
-      and are_spares(alive[species], pond, species, [])
-      and are_spares(lost[species], pond, species, [species])
+      and are_spares(alive[species], pond, one_batch(pond, species), [])
+      and are_spares(lost[species], pond, one_batch(pond, species), [species])
   }
 
   require any unit: Unit {
@@ -135,7 +128,9 @@ proof fn risk_is_the_rule(
     }
   } by {
     predicts_no_fish(risk, unit, empty, pond, at)
-    prove every species in 0..pond.carp.size { predicts_batch(risk, unit, pond, at, species) } by {
+    prove every species in 0..pond.carp.size {
+      predicts_mix(risk, unit, pond, at, one_batch(pond, species))
+    } by {
       predicts_one_batch(risk, unit, alive[species], lost[species], pond, at, species)
     }
 
@@ -144,17 +139,13 @@ proof fn risk_is_the_rule(
 }
 
 // The losses of species that aren't stocked make no difference.
-proof fn has_the_spare(
-  spares: [Fraction],
-  pond: Pond,
-  species: Int,
-  losses: [Int],
-  state: State,
-  at: Int,
-) {
-  require are_spares(spares, pond, species, losses), 0 <= at < limit_count(pond)
-  require state.mix == one_batch(pond, species), rules.is_steady(pond, state)
-  require species == -1 or state.losses.has(species) == losses.has(species)
+proof fn has_the_spare(spares: [Fraction], pond: Pond, losses: [Int], state: State, at: Int) {
+  require are_spares(spares, pond, state.mix, losses), 0 <= at < limit_count(pond)
+  require rules.is_steady(pond, state)
+  require every species in 0..pond.carp.size {
+    state.batches(species) == 0 or state.losses.has(species) == losses.has(species)
+  }
+
   claim at < spares.size
     and spares[at].is_ratio(spare_at(pond, state, at), scale_at(pond, at) * state.parts)
 
@@ -167,17 +158,17 @@ proof fn has_the_spare(
 }
 
 proof fn predicts_no_fish(risk: Risk, unit: Unit, empty: [Fraction], pond: Pond, at: Int) {
-  require 0 <= at < limit_count(pond), at < empty.size, are_spares(empty, pond, -1, [])
+  require 0 <= at < limit_count(pond), at < empty.size, are_spares(empty, pond, no_fish(pond), [])
   require empty[at].is_ratio(risk.limit.room.value() * unit.top, unit.bottom)
-  claim predicts_batch(risk, unit, pond, at, -1)
+  claim predicts_mix(risk, unit, pond, at, no_fish(pond))
 
-  sum_of_one_batch(risk.limit.uses, pond, -1, pond.carp.size)
+  singles.sum_of_no_fish(risk.limit.uses, pond, pond.carp.size)
   prove every state: State {
-    if state.mix == one_batch(pond, -1) and rules.is_steady(pond, state) {
+    if state.mix == no_fish(pond) and rules.is_steady(pond, state) {
       slack(risk.limit, unit, pond, at, state) == 0
     }
   } by {
-    has_the_spare(empty, pond, -1, [], state, at)
+    has_the_spare(empty, pond, [], state, at)
   }
 }
 
@@ -194,7 +185,8 @@ proof fn predicts_one_batch(
     at < alive.size,
     at < lost.size,
     0 <= species < pond.carp.size
-  require are_spares(alive, pond, species, []), are_spares(lost, pond, species, [species])
+  require are_spares(alive, pond, one_batch(pond, species), []),
+    are_spares(lost, pond, one_batch(pond, species), [species])
   require risk.losses.has(species) == fraction.is_more(alive[at], lost[at])
 
   worse = if risk.losses.has(species) { lost[at] } else { alive[at] }
@@ -202,18 +194,18 @@ proof fn predicts_one_batch(
 
   require worse.is_ratio(left * unit.top, unit.bottom)
 
-  claim predicts_batch(risk, unit, pond, at, species)
+  claim predicts_mix(risk, unit, pond, at, one_batch(pond, species))
 
-  sum_of_one_batch(risk.limit.uses, pond, species, pond.carp.size)
+  singles.sum_of_one_batch(risk.limit.uses, pond, species, pond.carp.size)
   prove every state: State {
     if state.mix == one_batch(pond, species) and rules.is_steady(pond, state) {
       predicts(risk, unit, pond, at, state)
     }
   } by {
     if state.losses.has(species) {
-      has_the_spare(lost, pond, species, [species], state, at)
+      has_the_spare(lost, pond, [species], state, at)
     } else {
-      has_the_spare(alive, pond, species, [], state, at)
+      has_the_spare(alive, pond, [], state, at)
     }
 
     if state.losses.has(species) != risk.losses.has(species) {
@@ -222,28 +214,14 @@ proof fn predicts_one_batch(
   }
 }
 
-pub proof fn sum_of_one_batch(amounts: [Integer], pond: Pond, species: Int, count: Int) {
-  require 0 <= count <= pond.carp.size
-  claim sum_of(amounts, one_batch(pond, species), count)
-    == if 0 <= species < count { limits.amount_at(amounts, species) } else { 0 }
-
-  if count > 0 { sum_of_one_batch(amounts, pond, species, count - 1) }
-}
-
-pub proof fn sum_without(amounts: [Integer], mix: [Int], species: Int, count: Int) {
-  require 0 <= species < mix.size
-  claim sum_of(amounts, mix.with_item_at(species, 0), count)
-    == sum_of(amounts, mix, count)
-      - if species < count { limits.amount_at(amounts, species) * mix[species] } else { 0 }
-
-  if count > 0 { sum_without(amounts, mix, species, count - 1) }
-}
-
 proof fn predicts_all(risk: Risk, unit: Unit, web: Web, at: Int) {
   pond = web.pond
 
   require unit.top > 0, unit.bottom > 0
-  require every species in -1..pond.carp.size { predicts_batch(risk, unit, pond, at, species) }
+  require predicts_mix(risk, unit, pond, at, no_fish(pond))
+  require every species in 0..pond.carp.size {
+    predicts_mix(risk, unit, pond, at, one_batch(pond, species))
+  }
 
   claim is_risk_of(risk, pond, at)
 
@@ -272,75 +250,38 @@ proof fn predicts_first(risk: Risk, unit: Unit, web: Web, at: Int, state: State,
 
   require 0 <= count <= pond.carp.size, rules.is_steady(pond, state)
   require every species in count..pond.carp.size { state.batches(species) == 0 }
-  require every species in -1..pond.carp.size { predicts_batch(risk, unit, pond, at, species) }
+  require predicts_mix(risk, unit, pond, at, no_fish(pond))
+  require every species in 0..pond.carp.size {
+    predicts_mix(risk, unit, pond, at, one_batch(pond, species))
+  }
+
   decreases count
 
   claim predicts(risk, unit, pond, at, state)
 
-  prove predicts_batch(risk, unit, pond, at, -1)
+  prove predicts_mix(risk, unit, pond, at, no_fish(pond))
 
   if count == 0 {
-    prove state.mix == one_batch(pond, -1)
+    prove state.mix == no_fish(pond)
     return
   }
 
   species = count - 1
-  prove predicts_batch(risk, unit, pond, at, species)
+  prove predicts_mix(risk, unit, pond, at, one_batch(pond, species))
   food_web.always_settles(web, one_batch(pond, species), state.losses)
-  food_web.always_settles(web, one_batch(pond, -1), state.losses)
+  food_web.always_settles(web, no_fish(pond), state.losses)
   prove every single: State {
     every empty: State {
       if single.is_for(pond, one_batch(pond, species), state.losses)
-          and empty.is_for(pond, one_batch(pond, -1), state.losses) {
+          and empty.is_for(pond, no_fish(pond), state.losses) {
         predicts(risk, unit, pond, at, state)
       }
     }
   } by {
-    rest = without_species(state, species, single, empty)
-    rest_is_steady(pond, state, species, single, empty)
+    rest = singles.without_species(state, species, single, empty)
+    singles.rest_is_steady(pond, state, species, single, empty)
     predicts_first(risk, unit, web, at, rest, species)
     predicts_one_more(risk, unit, pond, at, state, species, single, empty)
-  }
-}
-
-// Takes a species out of a state: for each batch, a pond with just one gives way to an empty pond.
-pub spec fn taking_out(state: State, species: Int, single: State, empty: State) -> Blend {
-  batches = state.batches(species) * state.parts
-  Blend {
-    a: single.parts * empty.parts,
-    x: state,
-    b: -batches * empty.parts,
-    y: single,
-    c: batches * single.parts,
-    z: empty,
-  }
-}
-
-pub spec fn without_species(state: State, species: Int, single: State, empty: State) -> State {
-  blend = taking_out(state, species, single, empty)
-  State {
-    mix: if 0 <= species < state.mix.size { state.mix.with_item_at(species, 0) } else { state.mix },
-    losses: state.losses,
-    wild: range_list(0, state.wild.size)
-      .map(at => blend.weigh(state.biomass(at), single.biomass(at), empty.biomass(at))),
-    parts: state.parts * single.parts * empty.parts,
-  }
-}
-
-pub proof fn rest_is_steady(pond: Pond, state: State, species: Int, single: State, empty: State) {
-  require 0 <= species < pond.carp.size,
-    single.mix == one_batch(pond, species),
-    empty.mix == one_batch(pond, -1),
-    single.losses == state.losses
-  require rules.is_steady(pond, state), rules.is_steady(pond, single), rules.is_steady(pond, empty)
-
-  rest = without_species(state, species, single, empty)
-  blend = taking_out(state, species, single, empty)
-  claim blend.makes(pond, rest) and rules.is_steady(pond, rest)
-
-  prove blend.makes(pond, rest)
-  prove every group in 0..pond.wild.size { rules.is_settled(pond, rest, group) } by {
-    blends.blend_is_settled(pond, rest, blend, group)
   }
 }
 
@@ -356,10 +297,10 @@ proof fn predicts_one_more(
 ) {
   require 0 <= species < pond.carp.size, rules.is_steady(pond, state)
   require single.is_for(pond, one_batch(pond, species), state.losses),
-    empty.is_for(pond, one_batch(pond, -1), state.losses)
+    empty.is_for(pond, no_fish(pond), state.losses)
 
-  rest = without_species(state, species, single, empty)
-  blend = taking_out(state, species, single, empty)
+  rest = singles.without_species(state, species, single, empty)
+  blend = singles.taking_out(state, species, single, empty)
 
   require blend.makes(pond, rest)
   require predicts(risk, unit, pond, at, rest),
@@ -391,10 +332,10 @@ proof fn slack_blends(
     state.mix.size == pond.carp.size,
     single.parts > 0,
     empty.parts > 0
-  require single.mix == one_batch(pond, species), empty.mix == one_batch(pond, -1)
+  require single.mix == one_batch(pond, species), empty.mix == no_fish(pond)
 
-  rest = without_species(state, species, single, empty)
-  blend = taking_out(state, species, single, empty)
+  rest = singles.without_species(state, species, single, empty)
+  blend = singles.taking_out(state, species, single, empty)
 
   require blend.makes(pond, rest)
 
@@ -405,9 +346,9 @@ proof fn slack_blends(
   )
 
   outcome.spares_blend(pond, rest, blend, at)
-  sum_of_one_batch(limit.uses, pond, species, pond.carp.size)
-  sum_of_one_batch(limit.uses, pond, -1, pond.carp.size)
-  sum_without(limit.uses, state.mix, species, pond.carp.size)
+  singles.sum_of_one_batch(limit.uses, pond, species, pond.carp.size)
+  singles.sum_of_no_fish(limit.uses, pond, pond.carp.size)
+  singles.sum_without(limit.uses, state.mix, species, pond.carp.size)
 }
 
 // The limits say just what the rules do, for every choice of early losses.
