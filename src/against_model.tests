@@ -17,8 +17,8 @@ fn is_close(exact: Fraction, rough: F64) -> Bool {
 // Judging a mix
 
 fn expect_figures(p: Pond, found: Outcome, estimate: Estimate) {
-  short = found.budgets.filter(budget => budget.is_exceeded())
-  expect short.map(budget => budget.resource) == estimate.shortages
+  short = found.usages.filter(usage => usage.is_exceeded())
+  expect short.map(usage => usage.resource) == estimate.shortages
   expect is_close(found.night.dawn_mg_l(p), estimate.dawn_mg_l)
   expect found.balance.foods.map(food => food.name) == estimate.foods.keys()
   for food in found.balance.foods {
@@ -50,17 +50,15 @@ test "a mix is rejected just when the model rejects it with some choice of early
   for at in 0..mixes.size by 7 {
     (found, short) = (judge.verdict(mixes[at]), model.shortages(p, mixes[at]))
     expect found.is_allowed() == short.is_empty()
-    expect found.shortages().map(case => case.budget.resource) == short
+    expect found.shortages().map(case => case.usage.resource) == short
     for case in found.shortages() {
       expect case.losses.is_empty()
-        == model.estimate(p, mixes[at]).shortages.has(case.budget.resource)
+        == model.estimate(p, mixes[at]).shortages.has(case.usage.resource)
       told = model.estimate(p, mixes[at], case.losses)
-      if case.budget.resource is :oxygen {
-        expect is_close(case.night.dawn_mg_l(p), told.dawn_mg_l)
-      }
+      if case.usage.resource is :oxygen { expect is_close(case.night.dawn_mg_l(p), told.dawn_mg_l) }
 
-      if case.budget.resource == :food("detritus") {
-        expect is_close(case.budget.spare(), told.spare_detritus())
+      if case.usage.resource == :food("detritus") {
+        expect is_close(case.usage.spare(), told.spare_detritus())
       }
     }
   }
@@ -113,7 +111,7 @@ test "a plan's worst cases are the worst of all choices, and name just the speci
   estimates = every_choice_of_losses(p).map(losses => model.estimate(p, mix, losses))
   least_spare = estimates.map(each => each.spare_detritus()).min_by(kg => kg) else 0.0
   least_dawn = estimates.map(each => each.dawn_mg_l).min_by(mg_l => mg_l) else 0.0
-  expect is_close(detritus.budget.spare(), least_spare)
+  expect is_close(detritus.usage.spare(), least_spare)
   expect is_close(oxygen.night.dawn_mg_l(p), least_dawn)
 
   alive = model.estimate(p, mix)
@@ -167,12 +165,12 @@ test "a pond with promises and no plan is told the model's reason" {
   short = model.shortages(p, fewest)
   sold_out = short.filter(resource => resource is :hatchery(_))
   match impasse {
-    :no_mix(no_fish) => expect no_fish.shortages().map(case => case.budget.resource)
+    :no_mix(no_fish) => expect no_fish.shortages().map(case => case.usage.resource)
       == model.shortages(p, List.filled(fewest.size, 0))
     :overpromised(species, found) => {
       expect species.map(carp => Resource.hatchery(carp.name)) == sold_out and not short.is_empty()
       expect found.alive.mix == model.obtainable(p)
-      expect found.shortages().map(case => case.budget.resource)
+      expect found.shortages().map(case => case.usage.resource)
         == model.shortages(p, found.alive.mix)
     }
   }

@@ -3,7 +3,7 @@
 // tries every mix.
 import ./outcome { Resource }
 import ./pond { Feeding, Figure, Pond, Prices, Wild }
-import ./stocking { Aim }
+import ./stocking { Aim, Obstacle }
 
 // `foods` has what's supplied and what's eaten.
 pub data Estimate {
@@ -96,7 +96,7 @@ pub fn estimate(p: Pond, mix: [Int], losses: [Int] = []) -> Estimate {
     a_day =
       p.feeds.sum(feed => (eaten.get(feed.name) else 0.0) * price(money.feed_per_kg, feed.name))
     paid_out += a_day * F64(p.season_days) + float(money.other_costs)
-    if money.budget is some(budget) and paid_out > float(budget) { shortages.push(:money) }
+    if money.budget is some(budget) and paid_out > float(budget) { shortages.push(:budget) }
   }
 
   Estimate {
@@ -154,9 +154,9 @@ pub fn shortages(p: Pond, mix: [Int]) -> List<Resource> {
   short = alive.shortages
     + every_choice_of_losses(p)
       .flat_map(losses => estimate(p, mix, losses).shortages)
-      .filter(resource => resource is not :money)
+      .filter(resource => resource is not :budget)
   resources = alive.foods.keys().map(name => Resource.food(name))
-    + [Resource.oxygen, Resource.money]
+    + [Resource.oxygen, Resource.budget]
     + p.carp.map(carp => Resource.hatchery(carp.name))
   resources.filter(resource => short.has(resource))
 }
@@ -174,10 +174,10 @@ pub fn best(p: Pond, mixes: [List<Int>], aim: Aim) -> List<Int>? {
 }
 
 // For each species, all that rules out one more batch of it.
-pub fn obstacles(p: Pond, mix: [Int], aim: Aim = :harvest) -> List<List<Resource>> {
+pub fn obstacles(p: Pond, mix: [Int], aim: Aim = :harvest) -> List<List<Obstacle>> {
   List.filled_by(mix.size, species => {
     more = List.filled_by(mix.size, at => if at == species { mix[at] + 1 } else { mix[at] })
-    var obstacles = shortages(p, more)
+    var obstacles = shortages(p, more).map(resource => Obstacle.shortage(resource))
     if aim is :profit and estimate(p, more).profit < estimate(p, mix).profit {
       obstacles.push(:prices)
     }
@@ -191,11 +191,13 @@ pub fn limiting(p: Pond, mix: [Int], aim: Aim = :harvest) -> List<Text> {
   obstacles = obstacles(p, mix, aim)
   var stops = estimate(p, mix).foods
     .keys()
-    .map(name => (name, obstacles.count(short => short.has(:food(name)))))
-  stops.push(("oxygen", obstacles.count(short => short.has(:oxygen))))
-  stops.push(("the budget", obstacles.count(short => short.has(:money))))
+    .map(name => (name, obstacles.count(short => short.has(:shortage(:food(name))))))
+  stops.push(("oxygen", obstacles.count(short => short.has(:shortage(:oxygen)))))
+  stops.push(("the budget", obstacles.count(short => short.has(:shortage(:budget)))))
   stops.push(("the prices", obstacles.count(short => short.has(:prices))))
-  stops.push(("the hatchery", obstacles.count(short => short.any(each => each is :hatchery(_)))))
+  stops.push(
+    ("the hatchery", obstacles.count(short => short.any(each => each is :shortage(:hatchery(_)))))
+  )
   stops.filter(mine => stops.all(other => other.1 <= mine.1)).map(stop => stop.0).sorted()
 }
 

@@ -5,34 +5,24 @@ import ./accounts { Accounts }
 import ./food_web { Balance, Leftover, Web }
 import ./fraction { Fraction, is_more, whole }
 import ./oxygen { Night }
-import ./pond {
-  Carp, Money, Pond, budget_name, detritus_name, hatchery_name, oxygen_name, prices_name,
-}
+import ./pond { Carp, Money, Pond, budget_name, detritus_name, hatchery_name, oxygen_name }
 import ./proofs/blends { Blend }
 import ./rules { State, all, one }
 
-// The prices have no budget, and reject no mix. They only hold back a plan that aims for profit.
-pub type Resource = food(Text) | oxygen | money | hatchery(species: Text) | prices
+// What a mix can run short of.
+pub type Resource = food(Text) | oxygen | budget | hatchery(species: Text)
 
 pub fn Resource.label(self) -> Text {
   match self {
     :food(name) => name
     :oxygen => oxygen_name
-    :money => budget_name
+    :budget => budget_name
     :hatchery(_) => hatchery_name
-    :prices => prices_name
   }
 }
 
-// In a pond that's accepted, no other resource goes by a food's name. One without money has
-// neither the budget nor the prices.
-pub proof fn labels_are_clear(pond: Pond, resource: Resource) {
-  require rules.fits_together(pond), pond.money is not none or resource is not :money | :prices
-  claim if rules.food_names(pond).has(resource.label()) { resource is :food(_) }
-}
-
 // Food is in kg a day, oxygen in mg/L overnight, money for the season, and the hatchery in fish.
-pub data Budget { resource: Resource, used: Fraction, available: Fraction }
+pub data Usage { resource: Resource, used: Fraction, available: Fraction }
 
 // What would come of stocking a mix. Every mix in a pond has the same resources in the same order.
 pub data Outcome {
@@ -40,7 +30,7 @@ pub data Outcome {
   balance: Balance,
   night: Night,
   accounts: Accounts?,  // A pond without prices has none.
-  budgets: List<Budget>,
+  usages: List<Usage>,
 }
 
 pub fn of(
@@ -50,13 +40,13 @@ pub fn of(
   leftover: Leftover = :at_least_zero,
 ) -> Outcome {
   claim result.mix == mix
-  claim result.budgets.size == limit_count(web.pond) + web.pond.carp.size
+  claim result.usages.size == limit_count(web.pond) + web.pond.carp.size
   claim if every batches in mix { batches >= 0 } { rules.settles(web.pond, mix, losses) }
 
-  // It's within its budgets just when the mix keeps the rules.
+  // It uses no more than there is just when the mix keeps the rules.
   claim every state: State {
     if state.is_for(web.pond, mix, losses) {
-      are_kept(result.budgets) == rules.keeps_the_rules(web.pond, state)
+      are_kept(result.usages) == rules.keeps_the_rules(web.pond, state)
     }
   }
 
@@ -66,7 +56,7 @@ pub fn of(
 
   claim every state: State {
     if state.is_for(web.pond, mix, losses) and leftover is :may_be_negative {
-      every at in 0..limit_count(web.pond) { result.budgets[at].shows(web.pond, state, at) }
+      every at in 0..limit_count(web.pond) { result.usages[at].shows(web.pond, state, at) }
     }
   }
 
@@ -79,78 +69,78 @@ pub fn of(
   night = oxygen.night(pond, balance)
   season = pond.money.map(money => accounts.of(pond, money, mix, balance))
   foods = balance.foods.map(food => {
-    Budget { resource: :food(food.name), used: food.eaten, available: food.supplied }
+    Usage { resource: :food(food.name), used: food.eaten, available: food.supplied }
   })
 
-  air = Budget { resource: :oxygen, used: night.fall(), available: oxygen.allowed_fall(pond) }
-  var purse = List<Budget>()
+  air = Usage { resource: :oxygen, used: night.fall(), available: oxygen.allowed_fall(pond) }
+  var budget = List<Usage>()
   if season is some(priced) and pond.money?.budget is some(most) {
-    purse.push(Budget { resource: :money, used: priced.paid_out, available: fraction.of(most) })
+    budget.push(Usage { resource: :budget, used: priced.paid_out, available: fraction.of(most) })
   }
 
-  hatchery = List.filled_by(mix.size, at => hatchery_budget(pond.carp[at], mix[at]))
-  budgets = foods + [air] + purse + hatchery
+  hatchery = List.filled_by(mix.size, at => hatchery_usage(pond.carp[at], mix[at]))
+  usages = foods + [air] + budget + hatchery
   prove every state: State {
-    if state.is_for(pond, mix, losses) { are_budgets(budgets, pond, state, leftover) }
+    if state.is_for(pond, mix, losses) { are_usages(usages, pond, state, leftover) }
   } by {
     count = natural_count(pond)
     prove balance.shows(pond, state, leftover)
     prove every at in 0..count - 1 {
-      budgets[at].used == balance.foods[at].eaten
-        and budgets[at].available == balance.foods[at].supplied
+      usages[at].used == balance.foods[at].eaten
+        and usages[at].available == balance.foods[at].supplied
     }
 
-    foods_show(budgets, balance, pond, state, leftover)
+    foods_show(usages, balance, pond, state, leftover)
     if is_all_exact(pond, state, leftover) {
       levels = oxygen.levels_of(pond, state)
       prove night.has_levels(levels)
-      prove budgets[count - 1].used.is_ratio(rules.fall_by_dawn(pond, state), levels.bottom)
-      oxygen_shows(budgets[count - 1], pond, state)
+      prove usages[count - 1].used.is_ratio(rules.fall_by_dawn(pond, state), levels.bottom)
+      oxygen_shows(usages[count - 1], pond, state)
     }
 
     if pond.money is some(money) and money.budget is not none {
       prove accounts.shows_feeds(balance, pond, state)
-      money_shows(budgets[count], pond, money, state)
+      budget_shows(usages[count], pond, money, state)
     }
 
     prove every at, carp in pond.carp {
-      budgets[limit_count(pond) + at].is_kept() == (mix[at] * carp.batch_size <= carp.hatchery_fish)
+      usages[limit_count(pond) + at].is_kept() == (mix[at] * carp.batch_size <= carp.hatchery_fish)
     }
   }
 
   prove every state: State {
-    if state.is_for(pond, mix, losses) { are_kept(budgets) == rules.keeps_the_rules(pond, state) }
+    if state.is_for(pond, mix, losses) { are_kept(usages) == rules.keeps_the_rules(pond, state) }
   } by {
-    budgets_are_the_rules(budgets, pond, state, leftover)
+    usages_are_the_rules(usages, pond, state, leftover)
   }
 
-  Outcome { mix, balance, night, accounts: season, budgets }
+  Outcome { mix, balance, night, accounts: season, usages }
 }
 
-fn hatchery_budget(carp: Carp, batches: Int) -> Budget {
+fn hatchery_usage(carp: Carp, batches: Int) -> Usage {
   claim result.used.is_ratio(batches * carp.batch_size, 1)
     and result.available.is_ratio(carp.hatchery_fish, 1)
 
-  Budget {
+  Usage {
     resource: :hatchery(carp.name),
     used: whole(batches).times(whole(carp.batch_size)),
     available: whole(carp.hatchery_fish),
   }
 }
 
-pub fn Budget.spare(self) -> Fraction {
+pub fn Usage.spare(self) -> Fraction {
   claim fraction.is_difference(result, @available, @used)
 
   @available.minus(@used)
 }
 
 // Using exactly what's available is allowed.
-pub fn Budget.is_exceeded(self) -> Bool { @used.exceeds(@available) }
+pub fn Usage.is_exceeded(self) -> Bool { @used.exceeds(@available) }
 
-pub spec fn Budget.is_kept(self) -> Bool { not is_more(@used, @available) }
+pub spec fn Usage.is_kept(self) -> Bool { not is_more(@used, @available) }
 
-pub spec fn are_kept(budgets: [Budget]) -> Bool {
-  every budget in budgets { budget.is_kept() }
+pub spec fn are_kept(usages: [Usage]) -> Bool {
+  every usage in usages { usage.is_kept() }
 }
 
 pub spec fn Outcome.shows_money(self, pond: Pond, state: State) -> Bool {
@@ -158,10 +148,10 @@ pub spec fn Outcome.shows_money(self, pond: Pond, state: State) -> Bool {
   @accounts is some(season) and season.shows(pond, money, state)
 }
 
-// The first budgets are the pond's own: each feed, each wild group, detritus and oxygen.
+// The first usages are the pond's own: each feed, each wild group, detritus and oxygen.
 pub spec fn natural_count(pond: Pond) -> Int { pond.feeds.size + pond.wild.size + 2 }
 
-// Those and any budget of money are the search's limits.
+// Those and any budget are the search's limits.
 pub spec fn limit_count(pond: Pond) -> Int {
   natural_count(pond) + if pond.money?.budget is none { 0 } else { 1 }
 }
@@ -220,7 +210,7 @@ pub spec fn scale_at(pond: Pond, at: Int) -> Int {
   }
 }
 
-pub spec fn Budget.shows(self, pond: Pond, state: State, at: Int) -> Bool {
+pub spec fn Usage.shows(self, pond: Pond, state: State, at: Int) -> Bool {
   bottom = scale_at(pond, at) * state.parts
   @used.is_ratio(amounts_at(pond, state, at).used, bottom)
     and @available.is_ratio(amounts_at(pond, state, at).available, bottom)

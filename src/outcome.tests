@@ -4,7 +4,7 @@ import ./verdict { Judge }
 fn short_of(pond: Pond, mix: [Int]) -> List<Resource> {
   found = Judge(pond).verdict(mix)
   expect found.is_allowed() == found.shortages().is_empty()
-  found.shortages().map(case => case.budget.resource)
+  found.shortages().map(case => case.usage.resource)
 }
 
 test "a food may be eaten as fast as it's supplied, and no faster" {

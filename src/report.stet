@@ -100,7 +100,7 @@ fn order_row(name: Str, figures: [Fraction]) -> List<Text> {
 fn obstacles(pond: Pond, best: Plan) -> Text {
   var rows: List<List<Text>> = [["One more batch of", "is ruled out by"]]
   for at, carp in pond.carp {
-    rows.push([carp.name, best.obstacles[at].map(resource => resource.label()).join(", ")])
+    rows.push([carp.name, best.obstacles[at].map(obstacle => obstacle.label()).join(", ")])
   }
 
   limiting = best.limiting()
@@ -120,12 +120,12 @@ fn details(pond: Pond, verdict: Verdict) -> Text {
 // Says what's left in a worst case, if that's less than with every fish alive.
 fn margin(pond: Pond, alive: Outcome, case: Case) -> Text? {
   if case.losses.is_empty() { return none }
-  left = match case.budget.resource {
-    :food(name) => "{case.budget.spare().to_fixed(2)} kg a day of {name} is spare"
+  left = match case.usage.resource {
+    :food(name) => "{case.usage.spare().to_fixed(2)} kg a day of {name} is spare"
     // An aerator may keep both at the level of dusk.
     :oxygen if alive.night.dawn_mg_l(pond).exceeds(case.night.dawn_mg_l(pond)) =>
       "{dawn(pond, case.night)} mg/L is left at dawn"
-    :oxygen | :money | :hatchery(_) | :prices => return none
+    :oxygen | :budget | :hatchery(_) => return none
   }
 
   "With {losses(pond, case)}: {left}.\n"
@@ -215,11 +215,11 @@ fn losses(pond: Pond, case: Case) -> Text {
 
 // The figures are rounded apart, so that a slight shortage still shows.
 fn shortage(pond: Pond, case: Case) -> Text {
-  budget = case.budget
-  match budget.resource {
+  usage = case.usage
+  match usage.resource {
     :food(name) => {
-      eaten = budget.used.to_fixed(2, :ceiling)
-      supplied = budget.available.to_fixed(2, :floor)
+      eaten = usage.used.to_fixed(2, :ceiling)
+      supplied = usage.available.to_fixed(2, :floor)
       "{name}: {eaten} kg a day would be eaten, but {supplied} is supplied"
     }
     :oxygen if case.night.dawn_mg_l(pond).sign() < 0 => "oxygen: it would run out before dawn"
@@ -227,14 +227,13 @@ fn shortage(pond: Pond, case: Case) -> Text {
       limit = level(pond.oxygen.dawn_limit_mg_l)
       "oxygen: {dawn(pond, case.night)} mg/L would be left at dawn, but the limit is {limit}"
     }
-    :money => {
-      paid_out = budget.used.to_fixed(2, :ceiling)
-      available = budget.available.to_fixed(2, :floor)
+    :budget => {
+      paid_out = usage.used.to_fixed(2, :ceiling)
+      available = usage.available.to_fixed(2, :floor)
       "the budget: {paid_out} would be paid out, but there is {available}"
     }
     :hatchery(species) =>
-      "{species}: that's {count(budget.used)} fish, but the hatchery has {count(budget.available)}"
-    :prices => panic("the prices have no budget")
+      "{species}: that's {count(usage.used)} fish, but the hatchery has {count(usage.available)}"
   }
 }
 

@@ -6,7 +6,7 @@ import ./food_web
 import ./fraction { Unit }
 import ./limits { sum_of }
 import ./outcome { Outcome, Resource }
-import ./pond { Carp, Money, Pond }
+import ./pond { Carp, Money, Pond, prices_name }
 import ./profit
 import ./promise
 import ./proofs/books
@@ -18,8 +18,11 @@ import ./verdict { Judge, Verdict }
 // What the plan makes the most of. Of mixes with the same profit, it takes the largest harvest.
 pub type Aim = harvest | profit
 
+// What rules out one more batch. The prices reject no mix, and only hold back a plan for profit.
+pub type Obstacle = shortage(Resource) | prices
+
 // `obstacles` has, for each species, all that rules out one more batch of it.
-pub data Plan { aim: Aim, verdict: Verdict, obstacles: List<List<Resource>> }
+pub data Plan { aim: Aim, verdict: Verdict, obstacles: List<List<Obstacle>> }
 
 // Why a pond has no plan. If it's overpromised, some mix is allowed, but none keeps every promise.
 // Then `sold_out` has any species whose promise is beyond the hatchery, and `fewest` is for just
@@ -256,11 +259,11 @@ fn yields(pond: Pond) -> List<Integer> {
   fraction.in_proportion(harvests)
 }
 
-fn obstacles_to(judge: Judge, aim: Aim, best: Outcome, species: Size) -> List<Resource> {
+fn obstacles_to(judge: Judge, aim: Aim, best: Outcome, species: Size) -> List<Obstacle> {
   var more = copy best.mix
   more[species] += 1
   found = judge.verdict(more)
-  var obstacles = found.shortages().map(case => case.budget.resource)
+  var obstacles = found.shortages().map(case => Obstacle.shortage(case.usage.resource))
   if aim is :profit
       and best.accounts is some(before)
       and found.alive.accounts is some(after)
@@ -271,13 +274,28 @@ fn obstacles_to(judge: Judge, aim: Aim, best: Outcome, species: Size) -> List<Re
   obstacles
 }
 
+pub fn Obstacle.label(self) -> Text {
+  match self {
+    :shortage(resource) => resource.label()
+    :prices => prices_name
+  }
+}
+
+// In a pond that's accepted, no other obstacle goes by a food's name. One without money has neither
+// the budget nor the prices.
+pub proof fn labels_are_clear(pond: Pond, obstacle: Obstacle) {
+  require rules.fits_together(pond)
+  require pond.money is not none or obstacle is not :shortage(:budget) | :prices
+  claim if rules.food_names(pond).has(obstacle.label()) { obstacle is :shortage(:food(_)) }
+}
+
 pub fn Plan.has_fish(self) -> Bool { @verdict.alive.mix.any(batches => batches > 0) }
 
 // Names the resources that rule out another batch for the most species.
 pub fn Plan.limiting(self) -> List<Text> {
   var species_stopped = Map<Text, Int>()
-  for resources in @obstacles {
-    for resource in resources { species_stopped.increment(resource.label()) }
+  for obstacles in @obstacles {
+    for obstacle in obstacles { species_stopped.increment(obstacle.label()) }
   }
 
   most = species_stopped.values().max() else panic("something stops the best mix from growing")

@@ -7,7 +7,7 @@ fn planned(sample: Sample) -> Plan { plan(sample.pond()) else panic("a mix is al
 test "each species is stocked as far as its food goes" {
   best = planned(small)
   expect best.verdict.alive.mix == [4, 10]
-  expect best.obstacles == [[:food("grass")], [:food("fleas")]]
+  expect best.obstacles == [[:shortage(:food("grass"))], [:shortage(:food("fleas"))]]
   expect best.limiting() == ["grass", "fleas"]
 }
 
@@ -19,7 +19,7 @@ test "the hatchery limits a pond that has room to spare" {
 
 test "a food that's eaten only by another food can be the limit" {
   best = planned(small.set("algae.edible_percent", "30"))
-  expect best.verdict.alive.mix == [4, 5] and best.obstacles[1] == [:food("algae")]
+  expect best.verdict.alive.mix == [4, 5] and best.obstacles[1] == [:shortage(:food("algae"))]
 }
 
 // Rotting detritus takes too much oxygen, unless bighead eat it.
@@ -49,7 +49,8 @@ test "a pond may take the whole of the largest hatchery" {
       .set("bighead.hatchery_fish", "{max_count}")
   )
 
-  expect best.verdict.alive.mix == [4, max_count] and best.obstacles[1] == [:hatchery("bighead")]
+  expect best.verdict.alive.mix == [4, max_count]
+    and best.obstacles[1] == [:shortage(:hatchery("bighead"))]
 }
 
 // A sliver of a batch of the giants would outweigh all else, so the best fractional mix says

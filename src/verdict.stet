@@ -1,33 +1,32 @@
 // Decides whether a mix is allowed, whichever species have early losses.
 //
-// Each batch changes every budget by a fixed amount: one if its fish are all alive, and another
-// after early losses. So each budget has a worst case, in which every species has the worse of its
-// two, and no other choice of losses has to be tried.
+// Each batch changes what's to spare of a resource by a fixed amount: one if its fish are all
+// alive, and another after early losses. So each resource has a worst case, in which every species
+// has the worse of its two, and no other choice of losses has to be tried.
 part proofs/verdict
 
 import ./food_web { Web }
 import ./fraction { Fraction, Unit }
 import ./limits { Limit, keeps_to, sum_of }
-import ./outcome { Budget, Outcome, limit_count, scale_at, spare_at }
+import ./outcome { Usage, Outcome, limit_count, scale_at, spare_at }
 import ./oxygen { Night }
 import ./pond { Pond }
 import ./proofs/blends { Blend }
 import ./rules { State }
 import ./singles { no_fish, one_batch }
 
-// `losses` has the species whose early losses leave less of a budget to spare. A mix keeps to
-// `limit` just when the budget holds even then.
+// `losses` has the species whose early losses leave less of a resource to spare. A mix keeps to
+// `limit` just when there's enough even then.
 pub data Risk { limit: Limit, losses: List<Int> }
 
-// It has a risk for each food, for oxygen and for any limit on money, in the order of their
-// budgets.
+// It has a risk for each food, for oxygen and for any budget, in the order of their usages.
 pub type Judge { pub readonly web: Web, pub readonly risks: List<Risk> }
   claim are_risks(@risks, @web.pond)
 
-// One budget and the pond's night, with early losses in these species.
-pub data Case { budget: Budget, night: Night, losses: List<Int> }
+// One resource's usage and the pond's night, with early losses in these species.
+pub data Case { usage: Usage, night: Night, losses: List<Int> }
 
-// `alive` is the outcome with every fish alive, and `cases` has the one that decides each budget.
+// `alive` is the outcome with every fish alive, and `cases` has the one that decides each resource.
 pub data Verdict { alive: Outcome, cases: List<Case> }
 
 pub fn Judge.new(pond: Pond) -> Judge {
@@ -52,14 +51,14 @@ pub fn Judge.new(pond: Pond) -> Judge {
   Judge { web, risks }
 }
 
-// What's to spare of each budget but the hatchery's.
+// What's to spare of each resource but the hatchery's.
 fn spares(web: Web, mix: [Int], losses: [Int]) -> List<Fraction> {
   proved require mix.size == web.pond.carp.size
   claim are_spares(result, web.pond, mix, losses)
   claim result.size == limit_count(web.pond)
 
-  budgets = outcome.of(web, mix, losses, :may_be_negative).budgets
-  budgets[..budgets.size - mix.size].map(budget => budget.spare())
+  usages = outcome.of(web, mix, losses, :may_be_negative).usages
+  usages[..usages.size - mix.size].map(usage => usage.spare())
 }
 
 // `alive` and `lost` have what's to spare with a batch of each species, before and after its
@@ -85,7 +84,8 @@ fn risk(empty: Fraction, alive: [Fraction], lost: [Fraction]) -> Risk {
   Risk { limit: limit(empty, worst), losses }
 }
 
-// Makes the limit on one budget, from what's to spare in the empty pond and with each single batch.
+// Makes the limit on one resource, from what's to spare in the empty pond and with each single
+// batch.
 fn limit(empty: Fraction, stocked: [Fraction]) -> Limit {
   claim any unit: Unit { is_in_units(result, empty, stocked, unit) }
 
@@ -134,11 +134,11 @@ pub fn Judge.verdict(self, mix: [Int]) -> Verdict {
 
   pond = @web.pond
   alive = outcome.of(@web, mix)
-  wild = alive.budgets[pond.feeds.size..pond.feeds.size + pond.wild.size]
-  is_wild_short = wild.any(budget => budget.is_exceeded())
-  cases = List.filled_by(alive.budgets.size, at => {
-    as_alive = Case { budget: alive.budgets[at], night: alive.night, losses: [] }
-    if is_wild_short or as_alive.budget.is_exceeded() or at >= @risks.size { return as_alive }
+  wild = alive.usages[pond.feeds.size..pond.feeds.size + pond.wild.size]
+  is_wild_short = wild.any(usage => usage.is_exceeded())
+  cases = List.filled_by(alive.usages.size, at => {
+    as_alive = Case { usage: alive.usages[at], night: alive.night, losses: [] }
+    if is_wild_short or as_alive.usage.is_exceeded() or at >= @risks.size { return as_alive }
     @worst_case(mix, at) else as_alive
   })
 
@@ -146,7 +146,7 @@ pub fn Judge.verdict(self, mix: [Int]) -> Verdict {
   prove every state: State {
     if state.is_for(pond, mix, []) { are_kept(cases) == rules.is_safe(pond, mix) }
   } by {
-    if outcome.are_kept(alive.budgets) {
+    if outcome.are_kept(alive.usages) {
       prove not is_wild_short and rules.keeps_the_rules(pond, state)
       outcome.spares_are_the_rules(pond, state)
       limits_are_the_rules(self, mix)
@@ -156,14 +156,14 @@ pub fn Judge.verdict(self, mix: [Int]) -> Verdict {
   Verdict { alive, cases }
 }
 
-// Returns none if this budget is at its worst with every fish alive.
+// Returns none if this resource is at its worst with every fish alive.
 fn Judge.worst_case(self, mix: [Int], at: Size) -> Case? {
   require at < @risks.size
   claim every state: State {
     if state.is_for(@web.pond, mix, []) {
       keeps_to(mix, @risks[at].limit)
         == if result is some(case) {
-          case.budget.is_kept()
+          case.usage.is_kept()
         } else {
           spare_at(@web.pond, state, at) >= 0
         }
@@ -187,20 +187,20 @@ fn Judge.worst_case(self, mix: [Int], at: Size) -> Case? {
   // one if it's short: with no detritus left to rot, it would be short with every fish alive too.
   found = outcome.of(@web, mix, losses, :may_be_negative)
   prove every state: State {
-    if state.is_for(pond, mix, losses) { found.budgets[at].is_kept() == keeps_to(mix, risk.limit) }
+    if state.is_for(pond, mix, losses) { found.usages[at].is_kept() == keeps_to(mix, risk.limit) }
   }
 
-  Case { budget: found.budgets[at], night: found.night, losses }
+  Case { usage: found.usages[at], night: found.night, losses }
 }
 
-pub fn Verdict.shortages(self) -> List<Case> { @cases.filter(case => case.budget.is_exceeded()) }
+pub fn Verdict.shortages(self) -> List<Case> { @cases.filter(case => case.usage.is_exceeded()) }
 
 pub fn Verdict.is_allowed(self) -> Bool {
   claim result == are_kept(@cases)
 
-  not @cases.any(case => case.budget.is_exceeded())
+  not @cases.any(case => case.usage.is_exceeded())
 }
 
 pub spec fn are_kept(cases: [Case]) -> Bool {
-  every case in cases { case.budget.is_kept() }
+  every case in cases { case.usage.is_kept() }
 }

@@ -6,24 +6,23 @@ spec fn is_all_exact(pond: Pond, state: State, leftover: Leftover) -> Bool {
     and (leftover is :may_be_negative or rules.rotting(pond, state) >= 0)
 }
 
-spec fn are_budgets(budgets: [Budget], pond: Pond, state: State, leftover: Leftover) -> Bool {
+spec fn are_usages(usages: [Usage], pond: Pond, state: State, leftover: Leftover) -> Bool {
   count = natural_count(pond)
-  budgets.size == limit_count(pond) + pond.carp.size
+  usages.size == limit_count(pond) + pond.carp.size
     and state.mix.size == pond.carp.size
-    and (every at in 0..count - 2 { budgets[at].shows(pond, state, at) })
-    and (not leftover.is_exact(pond, state) or budgets[count - 2].shows(pond, state, count - 2))
-    and (not is_all_exact(pond, state, leftover)
-      or budgets[count - 1].shows(pond, state, count - 1))
-    and (limit_count(pond) == count or budgets[count].shows(pond, state, count))
+    and (every at in 0..count - 2 { usages[at].shows(pond, state, at) })
+    and (not leftover.is_exact(pond, state) or usages[count - 2].shows(pond, state, count - 2))
+    and (not is_all_exact(pond, state, leftover) or usages[count - 1].shows(pond, state, count - 1))
+    and (limit_count(pond) == count or usages[count].shows(pond, state, count))
     and (every at, carp in pond.carp {
-      budgets[limit_count(pond) + at].is_kept()
+      usages[limit_count(pond) + at].is_kept()
         == (state.mix[at] * carp.batch_size <= carp.hatchery_fish)
     })
     and every amount in state.wild { amount >= 0 }
 }
 
 proof fn foods_show(
-  budgets: [Budget],
+  usages: [Usage],
   balance: Balance,
   pond: Pond,
   state: State,
@@ -31,44 +30,44 @@ proof fn foods_show(
 ) {
   count = natural_count(pond)
 
-  require balance.shows(pond, state, leftover), budgets.size >= count, state.parts > 0
+  require balance.shows(pond, state, leftover), usages.size >= count, state.parts > 0
   require every at in 0..count - 1 {
-    budgets[at].used == balance.foods[at].eaten
-      and budgets[at].available == balance.foods[at].supplied
+    usages[at].used == balance.foods[at].eaten
+      and usages[at].available == balance.foods[at].supplied
   }
 
-  claim every at in 0..count - 2 { budgets[at].shows(pond, state, at) } by {
+  claim every at in 0..count - 2 { usages[at].shows(pond, state, at) } by {
     if at < pond.feeds.size {
       prove balance.foods[at].shows_feed(pond, state, pond.feeds[at])
     }
   }
 
-  claim if leftover.is_exact(pond, state) { budgets[count - 2].shows(pond, state, count - 2) }
+  claim if leftover.is_exact(pond, state) { usages[count - 2].shows(pond, state, count - 2) }
 }
 
-proof fn oxygen_shows(budget: Budget, pond: Pond, state: State) {
+proof fn oxygen_shows(usage: Usage, pond: Pond, state: State) {
   require state.parts > 0
-  require budget.used.is_ratio(
+  require usage.used.is_ratio(
     rules.fall_by_dawn(pond, state),
     rules.water(pond) * one * state.parts,
   )
-  require budget.available.is_ratio(
+  require usage.available.is_ratio(
     pond.oxygen.dusk_mg_l.units - pond.oxygen.dawn_limit_mg_l.units,
     one,
   )
-  claim budget.shows(pond, state, natural_count(pond) - 1)
+  claim usage.shows(pond, state, natural_count(pond) - 1)
 }
 
-proof fn money_shows(budget: Budget, pond: Pond, money: Money, state: State) {
+proof fn budget_shows(usage: Usage, pond: Pond, money: Money, state: State) {
   require state.parts > 0, identical(pond.money, some(money))
-  require budget.used.is_ratio(rules.paid_out(pond, money, state), state.parts * rules.coin())
-  require money.budget is some(most) and budget.available.is_ratio(most.units, one)
-  claim budget.shows(pond, state, natural_count(pond))
+  require usage.used.is_ratio(rules.paid_out(pond, money, state), state.parts * rules.coin())
+  require money.budget is some(most) and usage.available.is_ratio(most.units, one)
+  claim usage.shows(pond, state, natural_count(pond))
 }
 
-proof fn kept_if_spare(budget: Budget, pond: Pond, state: State, at: Int) {
-  require budget.shows(pond, state, at)
-  claim budget.is_kept() == (spare_at(pond, state, at) >= 0)
+proof fn kept_if_spare(usage: Usage, pond: Pond, state: State, at: Int) {
+  require usage.shows(pond, state, at)
+  claim usage.is_kept() == (spare_at(pond, state, at) >= 0)
 }
 
 pub proof fn spares_are_the_rules(pond: Pond, state: State) {
@@ -96,9 +95,9 @@ pub proof fn some_is_left(pond: Pond, state: State, group: Int) {
   prove rules.is_settled(pond, state, group)
 }
 
-proof fn budgets_are_the_rules(budgets: [Budget], pond: Pond, state: State, leftover: Leftover) {
-  require rules.is_steady(pond, state), are_budgets(budgets, pond, state, leftover)
-  claim are_kept(budgets) == rules.keeps_the_rules(pond, state)
+proof fn usages_are_the_rules(usages: [Usage], pond: Pond, state: State, leftover: Leftover) {
+  require rules.is_steady(pond, state), are_usages(usages, pond, state, leftover)
+  claim are_kept(usages) == rules.keeps_the_rules(pond, state)
 
   count = natural_count(pond)
   spares_are_the_rules(pond, state)
@@ -108,7 +107,7 @@ proof fn budgets_are_the_rules(budgets: [Budget], pond: Pond, state: State, left
       some_is_left(pond, state, group)
     }
 
-    kept_if_spare(budgets[count - 2], pond, state, count - 2)
+    kept_if_spare(usages[count - 2], pond, state, count - 2)
   }
 }
 
@@ -120,7 +119,7 @@ pub proof fn spares_blend(pond: Pond, state: State, blend: Blend, at: Int) {
     spare_at(pond, blend.z, at),
   )
 
-  // Each kind of budget is made of flows that blend.
+  // Each kind of resource is made of flows that blend.
   if pond.feeds.get(at) is some(feed) {
     blends.eaten_blends(pond, state, blend, feed.name)
   } else if pond.wild.get(at - pond.feeds.size) is some(wild) {
