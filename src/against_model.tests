@@ -3,7 +3,7 @@ import ./food_web { Web }
 import ./fraction { Fraction }
 import ./made_up { first_lossy_seed, first_priced_seed, numbered, seed_count }
 import ./model { Estimate, every_choice_of_losses, every_mix }
-import ./outcome { Outcome, Resource }
+import ./outcome { Outcome }
 import ./pond { Pond }
 import ./report
 import ./stocking { Aim }
@@ -17,7 +17,7 @@ fn is_close(exact: Fraction, rough: F64) -> Bool {
 // Judging a mix
 
 fn expect_figures(p: Pond, found: Outcome, estimate: Estimate) {
-  short = found.usages.filter(usage => usage.is_exceeded())
+  short = found.usages(p).filter(usage => usage.is_exceeded())
   expect short.map(usage => usage.resource) == estimate.shortages
   expect is_close(found.night.dawn_mg_l(p), estimate.dawn_mg_l)
   expect found.balance.foods.map(food => food.name) == estimate.foods.keys()
@@ -57,7 +57,7 @@ test "a mix is rejected just when the model rejects it with some choice of early
       told = model.estimate(p, mixes[at], case.losses)
       if case.usage.resource is :oxygen { expect is_close(case.night.dawn_mg_l(p), told.dawn_mg_l) }
 
-      if case.usage.resource == :food("detritus") {
+      if case.usage.resource is :detritus {
         expect is_close(case.usage.spare(), told.spare_detritus())
       }
     }
@@ -85,7 +85,7 @@ test "what holds the plan back is what holds the model back" {
   p = made_up.for_seed(each(0..seed_count))
   plan = stocking.plan(p) else return
   expect plan.obstacles == model.obstacles(p, plan.verdict.alive.mix)
-  expect plan.limiting().sorted() == model.limiting(p, plan.verdict.alive.mix)
+  expect plan.limiting(p).sorted() == model.limiting(p, plan.verdict.alive.mix)
 }
 
 test "the plan for profit is the model's, and is held back as the model is" {
@@ -99,15 +99,17 @@ test "the plan for profit is the model's, and is held back as the model is" {
   }
 
   expect found.obstacles == model.obstacles(p, mix, :profit)
-  expect found.limiting().sorted() == model.limiting(p, mix, :profit)
+  expect found.limiting(p).sorted() == model.limiting(p, mix, :profit)
 }
 
 test "a plan's worst cases are the worst of all choices, and name just the species that matter" {
   p = made_up.for_seed(each(0..seed_count))
   found = stocking.plan(p)?.verdict else return
   mix = found.alive.mix
-  (detritus, oxygen) =
-    (found.cases[found.alive.balance.foods.size - 1], found.cases[found.alive.balance.foods.size])
+  detritus = found.cases.first_where(case => case.usage.resource is :detritus)
+    else panic("every pond has it")
+  oxygen =
+    found.cases.first_where(case => case.usage.resource is :oxygen) else panic("every pond has it")
   estimates = every_choice_of_losses(p).map(losses => model.estimate(p, mix, losses))
   least_spare = estimates.map(each => each.spare_detritus()).min_by(kg => kg) else 0.0
   least_dawn = estimates.map(each => each.dawn_mg_l).min_by(mg_l => mg_l) else 0.0
@@ -154,7 +156,7 @@ test "the plan is the model's best mix of those that keep every promise" {
   expect plan?.verdict.alive.mix == model.best(p, keeping, aim)
   found = plan else return
   expect found.obstacles == model.obstacles(p, found.verdict.alive.mix, aim)
-  expect found.limiting().sorted() == model.limiting(p, found.verdict.alive.mix, aim)
+  expect found.limiting(p).sorted() == model.limiting(p, found.verdict.alive.mix, aim)
 }
 
 test "a pond with promises and no plan is told the model's reason" {
@@ -163,12 +165,12 @@ test "a pond with promises and no plan is told the model's reason" {
   (impasse, fewest) = (stocking.impasse(p), model.fewest(p))
   expect (impasse is :no_mix(_)) == (model.best(p, every_mix(p), :harvest) is none)
   short = model.shortages(p, fewest)
-  sold_out = short.filter(resource => resource is :hatchery(_))
+  sold_out = short.filter_map(resource => if resource is :hatchery(at) { p.carp[at] } else { none })
   match impasse {
     :no_mix(no_fish) => expect no_fish.shortages().map(case => case.usage.resource)
       == model.shortages(p, List.filled(fewest.size, 0))
     :overpromised(species, found) => {
-      expect species.map(carp => Resource.hatchery(carp.name)) == sold_out and not short.is_empty()
+      expect species == sold_out and not short.is_empty()
       expect found.alive.mix == model.obtainable(p)
       expect found.shortages().map(case => case.usage.resource)
         == model.shortages(p, found.alive.mix)
@@ -192,7 +194,7 @@ test "a farmer whose promises can't be kept is told all that's short for them" {
     if mix[at] < fewest[at] { sold_out.push(carp.name) }
   }
 
-  short = model.shortages(p, mix).map(resource => resource.label())
+  short = model.shortages(p, mix).map(resource => resource.label(p))
   expect reasons(text).map(line => Text(line[2..].cut(':').0)) == sold_out + short
   expect reasons(text)[sold_out.size..] == reasons(report.trial(p, Judge(p).verdict(mix)))
   expect text.contains("({mix.map(batches => "{batches}").join(",")}):\n") == not short.is_empty()
@@ -245,10 +247,16 @@ test "every report warns of each plant that may outgrow what's counted, and of n
 
 // The made-up ponds have to be varied, or the tests above would show little.
 
+// Returns none if this seed's pond has no plan.
+fn limiting_for(seed: Int, aim: Aim) -> List<Text>? {
+  p = made_up.for_seed(seed)
+  stocking.plan(p, aim)?.limiting(p)
+}
+
 test "the made-up ponds run into every kind of limit" {
-  plans = List.filled_by(first_lossy_seed, seed => stocking.plan(made_up.for_seed(seed)))
-  expect 1 <= plans.count(plan => plan is none) <= plans.size * 25 / 60
-  labels = plans.flat_map(plan => plan.map(found => found.limiting()) else [])
+  limiting = List.filled_by(first_lossy_seed, seed => limiting_for(seed, :harvest))
+  expect 1 <= limiting.count(labels => labels is none) <= limiting.size * 25 / 60
+  labels = limiting.flat_map(each => each else [])
   foods = numbered("feed", 3) + numbered("plant", 2) + numbered("animal", 3)
   for label in foods + ["detritus", "oxygen", "the hatchery"] { expect labels.has(label) }
 }
@@ -260,7 +268,7 @@ test "the made-up ponds have mixes that only early losses leave short, of detrit
     short = every_mix(p)
       .filter(mix => model.estimate(p, mix).shortages.is_empty())
       .flat_map(mix => model.shortages(p, mix))
-    if short.has(:food("detritus")) { for_detritus += 1 }
+    if short.has(:detritus) { for_detritus += 1 }
     if short.has(:oxygen) { for_oxygen += 1 }
   }
 
@@ -269,11 +277,9 @@ test "the made-up ponds have mixes that only early losses leave short, of detrit
 
 test "the budget and the prices each limit many of the priced ponds" {
   (aim, label) = each((Aim.harvest, "the budget"), (Aim.profit, "the prices"))
-  plans = List.filled_by(
-    seed_count - first_priced_seed,
-    at => stocking.plan(made_up.for_seed(first_priced_seed + at), aim),
-  )
-  expect plans.count(plan => plan is some(found) and found.limiting().has(label)) >= 30
+  limiting =
+    List.filled_by(seed_count - first_priced_seed, at => limiting_for(first_priced_seed + at, aim))
+  expect limiting.count(each => each is some(labels) and labels.has(label)) >= 30
 }
 
 test "promises change many of the made-up ponds' plans, and rule out many in each way" {

@@ -27,7 +27,7 @@ pub fn estimate(p: Pond, mix: [Int], losses: [Int] = []) -> Estimate {
   var sold_out = List<Resource>(), harvest_kg = 0.0, mg_h = area * float(p.oxygen.mud_mg_m2_h)
   var by_carp = Map<Text, F64>(), carp_waste = 0.0, paid_out = 0.0, taken_in = 0.0
   for at, carp in p.carp {
-    if mix[at] * carp.batch_size > carp.hatchery_fish { sold_out.push(:hatchery(carp.name)) }
+    if mix[at] * carp.batch_size > carp.hatchery_fish { sold_out.push(:hatchery(at)) }
     var fish = F64(mix[at] * carp.batch_size), survival = float(carp.survival_percent) / 100.0
     grams = float(carp.young_weight_g) + float(carp.growth_g_day) * F64(p.season_days)
     harvest_kg += fish * survival * grams / 1000.0
@@ -88,7 +88,7 @@ pub fn estimate(p: Pond, mix: [Int], losses: [Int] = []) -> Estimate {
 
   var shortages = List<Resource>()
   for name, (supplied, used) in foods {
-    if used > supplied { shortages.push(:food(name)) }
+    if used > supplied { shortages.push(food_named(p, name)) }
   }
 
   if dawn_mg_l < float(p.oxygen.dawn_limit_mg_l) { shortages.push(:oxygen) }
@@ -108,6 +108,12 @@ pub fn estimate(p: Pond, mix: [Int], losses: [Int] = []) -> Estimate {
     paid_out,
     profit: taken_in - paid_out,
   }
+}
+
+fn food_named(p: Pond, name: Str) -> Resource {
+  if p.feeds.find_where(feed => feed.name == name) is some(at) { return :feed(at) }
+  if p.wild.find_where(group => group.name == name) is some(at) { return :wild(at) }
+  :detritus
 }
 
 // Adds what this much growth eats to `eaten`, and returns its droppings.
@@ -148,16 +154,16 @@ pub fn every_choice_of_losses(p: Pond) -> List<List<Int>> {
 // All that runs short with some choice of early losses, in the report's order.
 pub fn shortages(p: Pond, mix: [Int]) -> List<Resource> {
   alive = estimate(p, mix)
-  if p.wild.any(group => alive.shortages.has(:food(group.name))) { return alive.shortages }
+  if p.wild.any(group => alive.shortages.has(food_named(p, group.name))) { return alive.shortages }
 
   // Money is only counted with every fish alive.
   short = alive.shortages
     + every_choice_of_losses(p)
       .flat_map(losses => estimate(p, mix, losses).shortages)
       .filter(resource => resource is not :budget)
-  resources = alive.foods.keys().map(name => Resource.food(name))
+  resources = alive.foods.keys().map(name => food_named(p, name))
     + [Resource.oxygen, Resource.budget]
-    + p.carp.map(carp => Resource.hatchery(carp.name))
+    + List.filled_by(p.carp.size, at => Resource.hatchery(at))
   resources.filter(resource => short.has(resource))
 }
 
@@ -191,13 +197,12 @@ pub fn limiting(p: Pond, mix: [Int], aim: Aim = :harvest) -> List<Text> {
   obstacles = obstacles(p, mix, aim)
   var stops = estimate(p, mix).foods
     .keys()
-    .map(name => (name, obstacles.count(short => short.has(:shortage(:food(name))))))
+    .map(name => (name, obstacles.count(short => short.has(:shortage(food_named(p, name))))))
   stops.push(("oxygen", obstacles.count(short => short.has(:shortage(:oxygen)))))
   stops.push(("the budget", obstacles.count(short => short.has(:shortage(:budget)))))
   stops.push(("the prices", obstacles.count(short => short.has(:prices))))
-  stops.push(
-    ("the hatchery", obstacles.count(short => short.any(each => each is :shortage(:hatchery(_)))))
-  )
+  sold_out = obstacles.count(short => short.any(each => each is :shortage(:hatchery(_))))
+  stops.push(("the hatchery", sold_out))
   stops.filter(mine => stops.all(other => other.1 <= mine.1)).map(stop => stop.0).sorted()
 }
 

@@ -100,10 +100,10 @@ fn order_row(name: Str, figures: [Fraction]) -> List<Text> {
 fn obstacles(pond: Pond, best: Plan) -> Text {
   var rows: List<List<Text>> = [["One more batch of", "is ruled out by"]]
   for at, carp in pond.carp {
-    rows.push([carp.name, best.obstacles[at].map(obstacle => obstacle.label()).join(", ")])
+    rows.push([carp.name, best.obstacles[at].map(obstacle => obstacle.label(pond)).join(", ")])
   }
 
-  limiting = best.limiting()
+  limiting = best.limiting(pond)
   title = if limiting.size == 1 { "Limiting resource" } else { "Limiting resources" }
   "{title}: {limiting.join(", ")}\n\n{unicode.format_table(rows, [])}"
 }
@@ -120,8 +120,10 @@ fn details(pond: Pond, verdict: Verdict) -> Text {
 // Says what's left in a worst case, if that's less than with every fish alive.
 fn margin(pond: Pond, alive: Outcome, case: Case) -> Text? {
   if case.losses.is_empty() { return none }
-  left = match case.usage.resource {
-    :food(name) => "{case.usage.spare().to_fixed(2)} kg a day of {name} is spare"
+  resource = case.usage.resource
+  left = match resource {
+    :feed(_) | :wild(_) | :detritus =>
+      "{case.usage.spare().to_fixed(2)} kg a day of {resource.label(pond)} is spare"
     // An aerator may keep both at the level of dusk.
     :oxygen if alive.night.dawn_mg_l(pond).exceeds(case.night.dawn_mg_l(pond)) =>
       "{dawn(pond, case.night)} mg/L is left at dawn"
@@ -217,10 +219,10 @@ fn losses(pond: Pond, case: Case) -> Text {
 fn shortage(pond: Pond, case: Case) -> Text {
   usage = case.usage
   match usage.resource {
-    :food(name) => {
+    :feed(_) | :wild(_) | :detritus => {
       eaten = usage.used.to_fixed(2, :ceiling)
       supplied = usage.available.to_fixed(2, :floor)
-      "{name}: {eaten} kg a day would be eaten, but {supplied} is supplied"
+      "{usage.resource.label(pond)}: {eaten} kg a day would be eaten, but {supplied} is supplied"
     }
     :oxygen if case.night.dawn_mg_l(pond).sign() < 0 => "oxygen: it would run out before dawn"
     :oxygen => {
@@ -232,8 +234,10 @@ fn shortage(pond: Pond, case: Case) -> Text {
       available = usage.available.to_fixed(2, :floor)
       "the budget: {paid_out} would be paid out, but there is {available}"
     }
-    :hatchery(species) =>
-      "{species}: that's {count(usage.used)} fish, but the hatchery has {count(usage.available)}"
+    :hatchery(species) => {
+      (fish, stock) = (count(usage.used), count(usage.available))
+      "{pond.carp[species].name}: that's {fish} fish, but the hatchery has {stock}"
+    }
   }
 }
 

@@ -1,4 +1,5 @@
 // The ponds that the tests share, and ways to change their figures.
+import ./outcome { Resource }
 import ./pond { Pond }
 
 // A pond's file. It's kept as text, so that tests can put mistakes in it. No change moves anything
@@ -13,6 +14,12 @@ pub const priced_village = Sample { text: priced_village_file.utf8_lossy() }
 
 // Its figures are round, so that tests can work out their answers by hand.
 pub const small = Sample { text: small_text }
+
+// These are some of its resources.
+pub const grass = Resource.feed(0)
+pub const algae = Resource.wild(0)
+pub const fleas = Resource.wild(1)
+pub const young_bighead = Resource.hatchery(1)
 
 const small_text = """
   \{

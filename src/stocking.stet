@@ -274,9 +274,9 @@ fn obstacles_to(judge: Judge, aim: Aim, best: Outcome, species: Size) -> List<Ob
   obstacles
 }
 
-pub fn Obstacle.label(self) -> Text {
+pub fn Obstacle.label(self, pond: Pond) -> Text {
   match self {
-    :shortage(resource) => resource.label()
+    :shortage(resource) => resource.label(pond)
     :prices => prices_name
   }
 }
@@ -286,16 +286,17 @@ pub fn Obstacle.label(self) -> Text {
 pub proof fn labels_are_clear(pond: Pond, obstacle: Obstacle) {
   require rules.fits_together(pond)
   require pond.money is not none or obstacle is not :shortage(:budget) | :prices
-  claim if rules.food_names(pond).has(obstacle.label()) { obstacle is :shortage(:food(_)) }
+  claim obstacle is :shortage(:feed(_) | :wild(_) | :detritus)
+    or not rules.food_names(pond).has(obstacle.label(pond))
 }
 
 pub fn Plan.has_fish(self) -> Bool { @verdict.alive.mix.any(batches => batches > 0) }
 
 // Names the resources that rule out another batch for the most species.
-pub fn Plan.limiting(self) -> List<Text> {
+pub fn Plan.limiting(self, pond: Pond) -> List<Text> {
   var species_stopped = Map<Text, Int>()
   for obstacles in @obstacles {
-    for obstacle in obstacles { species_stopped.increment(obstacle.label()) }
+    for obstacle in obstacles { species_stopped.increment(obstacle.label(pond)) }
   }
 
   most = species_stopped.values().max() else panic("something stops the best mix from growing")

@@ -1,25 +1,25 @@
 import ./pond { Amount, Carp, Figure, Money, Positive, max_count }
 import ./report
-import ./samples { Sample, priced_village, small, village }
+import ./samples { Sample, algae, fleas, grass, priced_village, small, village, young_bighead }
 
 fn planned(sample: Sample) -> Plan { plan(sample.pond()) else panic("a mix is allowed") }
 
 test "each species is stocked as far as its food goes" {
   best = planned(small)
   expect best.verdict.alive.mix == [4, 10]
-  expect best.obstacles == [[:shortage(:food("grass"))], [:shortage(:food("fleas"))]]
-  expect best.limiting() == ["grass", "fleas"]
+  expect best.obstacles == [[:shortage(grass)], [:shortage(fleas)]]
+  expect best.limiting(small.pond()) == ["grass", "fleas"]
 }
 
 test "the hatchery limits a pond that has room to spare" {
   best = planned(small.set("grass carp.hatchery_fish", "299").set("bighead.hatchery_fish", "49"))
   expect best.verdict.alive.mix == [2, 0]
-  expect best.limiting() == ["the hatchery"]
+  expect best.limiting(small.pond()) == ["the hatchery"]
 }
 
 test "a food that's eaten only by another food can be the limit" {
   best = planned(small.set("algae.edible_percent", "30"))
-  expect best.verdict.alive.mix == [4, 5] and best.obstacles[1] == [:shortage(:food("algae"))]
+  expect best.verdict.alive.mix == [4, 5] and best.obstacles[1] == [:shortage(algae)]
 }
 
 // Rotting detritus takes too much oxygen, unless bighead eat it.
@@ -50,7 +50,7 @@ test "a pond may take the whole of the largest hatchery" {
   )
 
   expect best.verdict.alive.mix == [4, max_count]
-    and best.obstacles[1] == [:shortage(:hatchery("bighead"))]
+    and best.obstacles[1] == [:shortage(young_bighead)]
 }
 
 // A sliver of a batch of the giants would outweigh all else, so the best fractional mix says

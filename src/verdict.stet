@@ -8,18 +8,18 @@ part proofs/verdict
 import ./food_web { Web }
 import ./fraction { Fraction, Unit }
 import ./limits { Limit, keeps_to, sum_of }
-import ./outcome { Usage, Outcome, limit_count, scale_at, spare_at }
+import ./outcome { Outcome, Resource, Usage }
 import ./oxygen { Night }
 import ./pond { Pond }
 import ./proofs/blends { Blend }
 import ./rules { State }
 import ./singles { no_fish, one_batch }
 
-// `losses` has the species whose early losses leave less of a resource to spare. A mix keeps to
+// `losses` has the species whose early losses leave less of the resource to spare. A mix keeps to
 // `limit` just when there's enough even then.
-pub data Risk { limit: Limit, losses: List<Int> }
+pub data Risk { resource: Resource, limit: Limit, losses: List<Int> }
 
-// It has a risk for each food, for oxygen and for any budget, in the order of their usages.
+// It has a risk for each resource that the species share.
 pub type Judge { pub readonly web: Web, pub readonly risks: List<Risk> }
   claim are_risks(@risks, @web.pond)
 
@@ -34,37 +34,69 @@ pub fn Judge.new(pond: Pond) -> Judge {
   claim if fails { rules.has_a_runaway(pond) }
 
   web = Web(pond)
-  empty = spares(web, singles.empty_mix(pond), [])
-  alive =
-    List.filled_by(pond.carp.size, species => spares(web, singles.single_mix(pond, species), []))
-  lost = List.filled_by(pond.carp.size, species => spares(web, singles.single_mix(pond, species), [
-    species,
-  ]))
-  risks = List.filled_by(
-    empty.size,
-    at => risk(empty[at], alive.map(each => each[at]), lost.map(each => each[at])),
-  )
-  prove every at in 0..risks.size { is_risk_of(risks[at], pond, at) } by {
-    risk_is_the_rule(risks[at], empty, alive, lost, web, at)
-  }
-
+  shared = outcome.shared_resources(pond)
+  prove every resource in shared { resource.is_shared_in(pond) }
+  risks = risks_of(web, shared)
+  prove are_risks(risks, pond) by { each_has_a_risk(risks, shared, pond) }
   Judge { web, risks }
 }
 
-// What's to spare of each resource but the hatchery's.
-fn spares(web: Web, mix: [Int], losses: [Int]) -> List<Fraction> {
-  proved require mix.size == web.pond.carp.size
-  claim are_spares(result, web.pond, mix, losses)
-  claim result.size == limit_count(web.pond)
+// Measures each resource's risk, in the empty pond and with one batch of each species.
+fn risks_of(web: Web, resources: [Resource]) -> List<Risk> {
+  proved require every resource in resources { resource.is_in(web.pond) }
+  claim result.size == resources.size
+  claim every at in 0..result.size { result[at].resource == resources[at] }
+  claim every at in 0..result.size { is_risk_of(result[at], web.pond) }
 
-  usages = outcome.of(web, mix, losses, :may_be_negative).usages
-  usages[..usages.size - mix.size].map(usage => usage.spare())
+  pond = web.pond
+  empty = spares(web, resources, singles.empty_mix(pond), [])
+  alive = List.filled_by(
+    pond.carp.size,
+    species => spares(web, resources, singles.single_mix(pond, species), []),
+  )
+  lost = List.filled_by(
+    pond.carp.size,
+    species => spares(web, resources, singles.single_mix(pond, species), [species]),
+  )
+  var risks = List<Risk>()
+  for at, resource in resources {
+    invariant risks.size == at
+    invariant every done in 0..at {
+      risks[done].resource == resources[done] and is_risk_of(risks[done], pond)
+    }
+
+    (if_alive, if_lost) = (alive.map(each => each[at]), lost.map(each => each[at]))
+    found = risk(resource, empty[at], if_alive, if_lost)
+    prove is_risk_of(found, pond) by { risk_is_the_rule(found, empty[at], if_alive, if_lost, web) }
+    risks.push(found)
+  }
+
+  risks
+}
+
+// What's to spare of each of these resources.
+fn spares(web: Web, resources: [Resource], mix: [Int], losses: [Int]) -> List<Fraction> {
+  proved require every resource in resources { resource.is_in(web.pond) }
+  claim result.size == resources.size
+  claim every at, resource in resources { is_spare(result[at], web.pond, resource, mix, losses) }
+
+  found = outcome.of(web, mix, losses, :may_be_negative)
+  usages = resources.map(resource => found.usage(web.pond, resource))
+  amounts = usages.map(usage => usage.spare())
+  prove every at, resource in resources {
+    is_spare(amounts[at], web.pond, resource, mix, losses)
+  } by {
+    usage_has_the_spare(amounts[at], usages[at], web.pond, mix, losses)
+  }
+
+  amounts
 }
 
 // `alive` and `lost` have what's to spare with a batch of each species, before and after its
 // losses.
-fn risk(empty: Fraction, alive: [Fraction], lost: [Fraction]) -> Risk {
+fn risk(resource: Resource, empty: Fraction, alive: [Fraction], lost: [Fraction]) -> Risk {
   require alive.size == lost.size
+  claim result.resource == resource
   claim any unit: Unit { is_the_worse(result, empty, alive, lost, unit) }
 
   var losses = List<Int>(), worst = List<Fraction>()
@@ -81,7 +113,7 @@ fn risk(empty: Fraction, alive: [Fraction], lost: [Fraction]) -> Risk {
     worst.push(if is_worse { lost[species] } else { alive[species] })
   }
 
-  Risk { limit: limit(empty, worst), losses }
+  Risk { resource, limit: limit(empty, worst), losses }
 }
 
 // Makes the limit on one resource, from what's to spare in the empty pond and with each single
@@ -134,22 +166,26 @@ pub fn Judge.verdict(self, mix: [Int]) -> Verdict {
 
   pond = @web.pond
   alive = outcome.of(@web, mix)
-  wild = alive.usages[pond.feeds.size..pond.feeds.size + pond.wild.size]
-  is_wild_short = wild.any(usage => usage.is_exceeded())
-  cases = List.filled_by(alive.usages.size, at => {
-    as_alive = Case { usage: alive.usages[at], night: alive.night, losses: [] }
-    if is_wild_short or as_alive.usage.is_exceeded() or at >= @risks.size { return as_alive }
-    @worst_case(mix, at) else as_alive
+  usages = alive.usages(pond)
+  is_wild_short = usages.any(usage => usage.resource is :wild(_) and usage.is_exceeded())
+  cases = usages.map(usage => {
+    as_alive = Case { usage, night: alive.night, losses: [] }
+    if is_wild_short or usage.is_exceeded() { return as_alive }
+    @worst_case(mix, usage.resource) else as_alive
   })
 
-  // If the mix holds with every fish alive, each case is kept just when its limit is.
+  // If the mix holds with every fish alive, each case is kept just when there's always enough.
   prove every state: State {
     if state.is_for(pond, mix, []) { are_kept(cases) == rules.is_safe(pond, mix) }
   } by {
-    if outcome.are_kept(alive.usages) {
+    if outcome.are_kept(usages) {
       prove not is_wild_short and rules.keeps_the_rules(pond, state)
       outcome.spares_are_the_rules(pond, state)
-      limits_are_the_rules(self, mix)
+      prove every at, usage in usages {
+        cases[at].usage.is_kept() == is_always_enough(usage.resource, pond, mix)
+      }
+
+      enough_is_safe(pond, mix)
     }
   }
 
@@ -157,28 +193,30 @@ pub fn Judge.verdict(self, mix: [Int]) -> Verdict {
 }
 
 // Returns none if this resource is at its worst with every fish alive.
-fn Judge.worst_case(self, mix: [Int], at: Size) -> Case? {
-  require at < @risks.size
+fn Judge.worst_case(self, mix: [Int], resource: Resource) -> Case? {
+  proved require resource.is_in(@web.pond)
   claim every state: State {
     if state.is_for(@web.pond, mix, []) {
-      keeps_to(mix, @risks[at].limit)
+      is_always_enough(resource, @web.pond, mix)
         == if result is some(case) {
           case.usage.is_kept()
         } else {
-          spare_at(@web.pond, state, at) >= 0
+          resource.spare(@web.pond, state) >= 0
         }
     }
   }
 
+  // Fish are bought before any are lost, so the hatchery has no risk.
+  risk = @risks.first_where(each => each.resource == resource) else return none
   pond = @web.pond
-  risk = @risks[at]
   losses = risk.losses.filter(species => mix[species] > 0)
   prove every state: State {
     if state.is_for(pond, mix, losses) {
-      keeps_to(mix, risk.limit) == (spare_at(pond, state, at) >= 0)
+      is_always_enough(resource, pond, mix) == (resource.spare(pond, state) >= 0)
     }
   } by {
-    prove is_risk_of(risk, pond, at) and risk.is_met(pond, state)
+    prove is_risk_of(risk, pond) and risk.is_met(pond, state)
+    limit_is_the_rule(risk, @web, mix)
   }
 
   if losses.is_empty() { return none }
@@ -186,11 +224,12 @@ fn Judge.worst_case(self, mix: [Int], at: Size) -> Case? {
   // The risk was measured with leftovers that may be negative. Oxygen's figure is still the real
   // one if it's short: with no detritus left to rot, it would be short with every fish alive too.
   found = outcome.of(@web, mix, losses, :may_be_negative)
+  usage = found.usage(pond, resource)
   prove every state: State {
-    if state.is_for(pond, mix, losses) { found.usages[at].is_kept() == keeps_to(mix, risk.limit) }
+    if state.is_for(pond, mix, losses) { usage.is_kept() == is_always_enough(resource, pond, mix) }
   }
 
-  Case { usage: found.usages[at], night: found.night, losses }
+  Case { usage, night: found.night, losses }
 }
 
 pub fn Verdict.shortages(self) -> List<Case> { @cases.filter(case => case.usage.is_exceeded()) }
