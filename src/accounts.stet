@@ -20,7 +20,7 @@ pub fn of(pond: Pond, money: Money, mix: [Int], balance: Balance) -> Accounts {
   carp = List.filled_by(pond.carp.size, at => carp_line(pond, money, pond.carp[at], mix[at]))
   feeds = List.filled_by(
     pond.feeds.size,
-    at => feed_line(pond, money, pond.feeds[at], balance.foods[at].eaten),
+    at => feed_line(pond, money, pond.feeds[at], balance.feeds[at].eaten),
   )
   other = Line { name: "other costs", paid_out: fraction.of(money.other_costs), taken_in: whole(0) }
   (young_costs, sales) = (carp.map(line => line.paid_out), carp.map(line => line.taken_in))
@@ -98,8 +98,8 @@ fn price(prices: Prices, name: Str) -> Fraction {
 
 pub spec fn shows_feeds(balance: Balance, pond: Pond, state: State) -> Bool {
   state.parts > 0
-    and balance.foods.size >= pond.feeds.size
-    and every at, feed in pond.feeds { balance.foods[at].shows_feed(pond, state, feed) }
+    and balance.feeds.size >= pond.feeds.size
+    and every at, feed in pond.feeds { balance.feeds[at].shows_feed(pond, state, feed) }
 }
 
 pub spec fn Accounts.shows(self, pond: Pond, money: Money, state: State) -> Bool {

@@ -20,8 +20,8 @@ fn expect_figures(p: Pond, found: Outcome, estimate: Estimate) {
   short = found.usages(p).filter(usage => usage.is_exceeded())
   expect short.map(usage => usage.resource) == estimate.shortages
   expect is_close(found.night.dawn_mg_l(p), estimate.dawn_mg_l)
-  expect found.balance.foods.map(food => food.name) == estimate.foods.keys()
-  for food in found.balance.foods {
+  expect found.balance.foods().map(food => food.name) == estimate.foods.keys()
+  for food in found.balance.foods() {
     (supplied, eaten) = estimate.foods.get(food.name) else panic("the names are the same")
     expect is_close(food.supplied, supplied) and is_close(food.eaten, eaten)
   }
@@ -134,7 +134,7 @@ test "the books balance, and the harvest is no more than what comes into the pon
     expect group.dies.sign() >= 0 and group.biomass_kg.sign() >= 0
   }
 
-  fed = fraction.sum(balance.foods[..p.feeds.size].map(feed => feed.eaten))
+  fed = fraction.sum(balance.feeds.map(feed => feed.eaten))
   plants = balance.groups.filter(group => group.name.starts_with("plant"))
   grown = fraction.sum(plants.map(plant => plant.produces))
   comes_in = fed.plus(grown).plus(fraction.of(p.detritus.manure_kg_day))

@@ -25,7 +25,9 @@ pub data Food { name: Text, supplied: Fraction, eaten: Fraction }
 
 pub data Balance {
   groups: List<Group>,
-  foods: List<Food>,
+  feeds: List<Food>,
+  wild: List<Food>,  // Each wild group is a food too.
+  detritus: Food,
   recycled: Fraction,  // Droppings and dead matter that become detritus.
   rotting: Fraction,   // Detritus that nothing eats.
 }
@@ -72,7 +74,7 @@ pub fn balance(
   leftover: Leftover = :at_least_zero,
 ) -> Balance {
   require mix.size == web.pond.carp.size
-  claim result.foods.size == web.pond.feeds.size + web.pond.wild.size + 1
+  claim result.feeds.size == web.pond.feeds.size and result.wild.size == web.pond.wild.size
   claim if every batches in mix { batches >= 0 } { rules.settles(web.pond, mix, losses) }
 
   claim every state: State {
@@ -125,8 +127,10 @@ pub fn balance(
   recycled = recycled_waste(pond, groups)
   detritus = detritus_food(pond, recycled, eaters)
   rotting = leftover.of(detritus.supplied, detritus.eaten)
-  Balance { groups, foods: feeds + wild + [detritus], recycled, rotting }
+  Balance { groups, feeds, wild, detritus, recycled, rotting }
 }
+
+pub fn Balance.foods(self) -> List<Food> { @feeds + @wild + [@detritus] }
 
 // The weight of one batch's survivors on the last day.
 pub fn batch_harvest_kg(pond: Pond, carp: Carp) -> Fraction {
@@ -464,14 +468,14 @@ fn factor(wild: Wild, other: Wild, is_same: Bool) -> Fraction {
 // The balance has this state's figures. Those that depend on what's left of a food are only claimed
 // where nothing was raised to zero.
 pub spec fn Balance.shows(self, pond: Pond, state: State, leftover: Leftover) -> Bool {
-  (feed_count, wild_count) = (pond.feeds.size, pond.wild.size)
-  @foods.size == feed_count + wild_count + 1
+  @feeds.size == pond.feeds.size
+    and @wild.size == pond.wild.size
     and (every amount in state.wild { amount >= 0 })
-    and (every at, feed in pond.feeds { @foods[at].shows_feed(pond, state, feed) })
-    and (every at, wild in pond.wild { @foods[feed_count + at].shows_wild(pond, state, wild) })
+    and (every at, feed in pond.feeds { @feeds[at].shows_feed(pond, state, feed) })
+    and (every at, wild in pond.wild { @wild[at].shows_wild(pond, state, wild) })
     and (not leftover.is_exact(pond, state)
       or (show_books(@groups, pond, state)
-        and @foods[feed_count + wild_count].shows_detritus(pond, state)
+        and @detritus.shows_detritus(pond, state)
         and ((leftover is :at_least_zero and rules.rotting(pond, state) < 0)
           or @shows_rotting(pond, state))))
 }

@@ -9,7 +9,7 @@ fn Balance.books(self) -> List<Text> {
 }
 
 fn Balance.supplies(self) -> List<Text> {
-  @foods.map(food => "{food.name} {shown([food.supplied, food.eaten])}")
+  @foods().map(food => "{food.name} {shown([food.supplied, food.eaten])}")
 }
 
 // 200 bighead grow 0.4 kg a day on 4 kg of fleas. That's half of the 8 kg that 40 kg of fleas grow,

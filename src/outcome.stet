@@ -109,11 +109,10 @@ pub fn Outcome.usage(self, pond: Pond, resource: Resource) -> Usage {
     }
   }
 
-  foods = @balance.foods
   (used, available) = match resource {
-    :feed(at) => (foods[at].eaten, foods[at].supplied)
-    :wild(at) => (foods[pond.feeds.size + at].eaten, foods[pond.feeds.size + at].supplied)
-    :detritus => (foods[foods.size - 1].eaten, foods[foods.size - 1].supplied)
+    :feed(at) => (@balance.feeds[at].eaten, @balance.feeds[at].supplied)
+    :wild(at) => (@balance.wild[at].eaten, @balance.wild[at].supplied)
+    :detritus => (@balance.detritus.eaten, @balance.detritus.supplied)
     :oxygen => (@night.fall(), oxygen.allowed_fall(pond))
     :budget => {
       season = @accounts else panic("a pond with a budget has prices")

@@ -151,7 +151,7 @@ fn cash(amount: Fraction) -> Text {
 
 fn foods(pond: Pond, balance: Balance) -> Text {
   var rows: List<List<Text>> = [["Food, kg a day", "supplied", "eaten", "spare"]]
-  for food in balance.foods {
+  for food in balance.foods() {
     rows.push(row(food.name, [food.supplied, food.eaten, food.supplied.minus(food.eaten)]))
   }
 
