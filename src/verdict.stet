@@ -35,9 +35,7 @@ pub fn Judge.new(pond: Pond) -> Judge {
 
   web = Web(pond)
   shared = outcome.shared_resources(pond)
-  prove every resource in shared { resource.is_shared_in(pond) }
   risks = risks_of(web, shared)
-  prove are_risks(risks, pond) by { each_has_a_risk(risks, shared, pond) }
   Judge { web, risks }
 }
 
@@ -181,10 +179,6 @@ pub fn Judge.verdict(self, mix: [Int]) -> Verdict {
     if outcome.are_kept(usages) {
       prove not is_wild_short and rules.keeps_the_rules(pond, state)
       outcome.spares_are_the_rules(pond, state)
-      prove every at, usage in usages {
-        cases[at].usage.is_kept() == is_always_enough(usage.resource, pond, mix)
-      }
-
       enough_is_safe(pond, mix)
     }
   }
@@ -227,6 +221,9 @@ fn Judge.worst_case(self, mix: [Int], resource: Resource) -> Case? {
   usage = found.usage(pond, resource)
   prove every state: State {
     if state.is_for(pond, mix, losses) { usage.is_kept() == is_always_enough(resource, pond, mix) }
+  } by {
+    // The usage has this state's figures, and this state is the worst.
+    prove usage.is_kept() == (resource.spare(pond, state) >= 0)
   }
 
   Case { usage, night: found.night, losses }

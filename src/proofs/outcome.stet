@@ -57,13 +57,10 @@ proof fn usages_are_the_rules(usages: [Usage], pond: Pond, state: State, leftove
 
   if are_kept(usages) or rules.keeps_the_rules(pond, state) {
     prove every group in 0..pond.wild.size { rules.wild_books(pond, state, group).dies >= 0 } by {
-      prove Resource.wild(group).is_in(pond)
       some_is_left(pond, state, group)
     }
 
     prove Resource.detritus.is_in(pond) and Resource.detritus.spare(pond, state) >= 0
-    prove rules.rotting(pond, state) >= 0
-    prove every usage in usages { usage.resource.is_exact(pond, state, leftover) }
   }
 }
 

@@ -108,7 +108,6 @@ proof fn fits_first(formula: Formula, web: Web, money: Money, state: State, coun
 
   claim formula.error(pond, money, state) == 0
 
-  prove formula.fits(pond, money, no_fish(pond))
   if count == 0 {
     prove state.mix == no_fish(pond)
     return

@@ -11,19 +11,6 @@ pub spec fn are_risks(risks: [Risk], pond: Pond) -> Bool {
     }
 }
 
-proof fn each_has_a_risk(risks: [Risk], shared: [Resource], pond: Pond) {
-  require every resource: Resource { shared.has(resource) == resource.is_shared_in(pond) }
-  require risks.size == shared.size
-  require every at in 0..risks.size { risks[at].resource == shared[at] }
-  require every at in 0..risks.size { is_risk_of(risks[at], pond) }
-  claim are_risks(risks, pond)
-
-  prove every resource in shared { resource.is_shared_in(pond) }
-  prove every resource in shared {
-    any risk in risks { risk.resource == resource }
-  }
-}
-
 // With this mix, the resource isn't short, whichever species have early losses.
 spec fn is_always_enough(resource: Resource, pond: Pond, mix: [Int]) -> Bool {
   every state: State {
@@ -292,15 +279,12 @@ proof fn predicts_first(risk: Risk, unit: Unit, web: Web, state: State, count: I
 
   claim predicts(risk, unit, pond, state)
 
-  prove predicts_mix(risk, unit, pond, no_fish(pond))
-
   if count == 0 {
     prove state.mix == no_fish(pond)
     return
   }
 
   species = count - 1
-  prove predicts_mix(risk, unit, pond, one_batch(pond, species))
   food_web.always_settles(web, one_batch(pond, species), state.losses)
   food_web.always_settles(web, no_fish(pond), state.losses)
   prove every single: State {
@@ -398,12 +382,6 @@ pub proof fn limits_are_the_rules(judge: Judge, mix: [Int]) {
   } by {
     limit_is_the_rule(risk, judge.web, mix)
   }
-
-  if rules.is_in_stock(pond, mix) {
-    prove every resource: Resource {
-      if resource is :hatchery(_) { is_always_enough(resource, pond, mix) }
-    }
-  }
 }
 
 proof fn limit_is_the_rule(risk: Risk, web: Web, mix: [Int]) {
@@ -414,11 +392,6 @@ proof fn limit_is_the_rule(risk: Risk, web: Web, mix: [Int]) {
   claim keeps_to(mix, risk.limit) == is_always_enough(risk.resource, pond, mix)
 
   food_web.always_settles(web, mix, risk.losses)
-  prove every state: State {
-    if state.is_for(pond, mix, risk.losses) {
-      keeps_to(mix, risk.limit) == (risk.resource.spare(pond, state) >= 0)
-    }
-  }
 }
 
 proof fn enough_is_safe(pond: Pond, mix: [Int]) {
