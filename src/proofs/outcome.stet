@@ -1,10 +1,17 @@
 part of outcome
 
-// A steady state keeps the rules just when no resource is short.
+// Each rule is kept just when its resources aren't short.
 pub proof fn spares_are_the_rules(pond: Pond, state: State) {
-  require rules.is_steady(pond, state)
-  claim rules.keeps_the_rules(pond, state) == every resource: Resource {
-    if resource.is_in(pond) { resource.spare(pond, state) >= 0 }
+  claim rules.has_enough_food(pond, state) == every resource: Resource {
+    if resource is :feed(_) | :wild(_) | :detritus { resource.spare(pond, state) >= 0 }
+  }
+
+  claim rules.has_enough_oxygen(pond, state) == (Resource.oxygen.spare(pond, state) >= 0)
+  claim rules.is_within_budget(pond, state) == (Resource.budget.spare(pond, state) >= 0)
+  claim if rules.is_steady(pond, state) {
+    rules.keeps_the_rules(pond, state) == every resource: Resource {
+      if resource.is_in(pond) { resource.spare(pond, state) >= 0 }
+    }
   }
 
   prove every at, feed in pond.feeds {
@@ -18,11 +25,12 @@ pub proof fn spares_are_the_rules(pond: Pond, state: State) {
   }
 
   prove Resource.detritus.spare(pond, state) == rules.rotting(pond, state)
-  prove (Resource.oxygen.spare(pond, state) >= 0) == rules.has_enough_oxygen(pond, state)
-  prove (Resource.budget.spare(pond, state) >= 0) == rules.is_within_budget(pond, state)
-  prove every at, carp in pond.carp {
-    (Resource.hatchery(at).spare(pond, state) >= 0)
-      == (state.mix[at] * carp.batch_size <= carp.hatchery_fish)
+
+  if rules.is_steady(pond, state) {
+    prove every at, carp in pond.carp {
+      (Resource.hatchery(at).spare(pond, state) >= 0)
+        == (state.mix[at] * carp.batch_size <= carp.hatchery_fish)
+    }
   }
 }
 
