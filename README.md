@@ -255,10 +255,10 @@ one, at the survival that you entered.
 - A pond is only refused for having no steady balance when its `at_most` groups eat each other as
   fast as their edible part grows, or faster.
 
-**Some steps are checked on every run.** The search checks each mix that it takes and each set of mixes that it
-rules out, and a fraction is checked when it's put in its lowest terms. The proofs rest on those
-checks, and if one failed, the program would stop. It also checks the chosen mix against fresh
-balances. For arithmetic on large numbers, the proofs rely on those of Stet's library.
+**Some steps are checked on every run.** The search checks each mix that it takes and each set of
+mixes that it rules out, and a fraction is checked when it's put in its lowest terms. The proofs
+rest on those checks, and if one failed, the program would stop. It also checks the chosen mix
+against fresh balances. For arithmetic on large numbers, the proofs rely on those of Stet's library.
 
 **These are only tested:**
 - decoding the file and the `--try` list, each figure's range, and the words that name a mistake
@@ -279,5 +279,6 @@ losses, and also finds what holds the best mix back. It does so again with promi
 2,100 ponds, of kinds that are hard for the search, each have to get an answer in time. Of those,
 200 have each species in six sizes. The examples on this page are run too.
 
-To check the proofs, run `stet prove --thorough`. To run the tests, run
+The tests that run the whole command are in `src/command/`, by subject. The slow model is in
+`src/model.tests`. To check the proofs, run `stet prove --thorough`. To run the tests, run
 `stet test --thorough --scripts`.
