@@ -48,14 +48,19 @@ fn risks_of(web: Web, resources: [Resource]) -> List<Risk> {
 
   pond = web.pond
   empty = spares(web, resources, singles.empty_mix(pond), [])
-  alive = List.filled_by(
-    pond.carp.size,
-    species => spares(web, resources, singles.single_mix(pond, species), []),
-  )
-  lost = List.filled_by(
-    pond.carp.size,
-    species => spares(web, resources, singles.single_mix(pond, species), [species]),
-  )
+  var alive = List<List<Fraction>>(), lost = List<List<Fraction>>()
+  for species in 0..pond.carp.size {
+    invariant alive.size == species and lost.size == species
+    invariant every done in 0..species {
+      are_spares(alive[done], pond, resources, one_batch(pond, done), [])
+        and are_spares(lost[done], pond, resources, one_batch(pond, done), [done])
+    }
+
+    mix = singles.single_mix(pond, species)
+    alive.push(spares(web, resources, mix, []))
+    lost.push(spares(web, resources, mix, [species]))
+  }
+
   var risks = List<Risk>()
   for at, resource in resources {
     invariant risks.size == at
@@ -75,8 +80,7 @@ fn risks_of(web: Web, resources: [Resource]) -> List<Risk> {
 // What's to spare of each of these resources.
 fn spares(web: Web, resources: [Resource], mix: [Int], losses: [Int]) -> List<Fraction> {
   proved require every resource in resources { resource.is_in(web.pond) }
-  claim result.size == resources.size
-  claim every at, resource in resources { is_spare(result[at], web.pond, resource, mix, losses) }
+  claim are_spares(result, web.pond, resources, mix, losses)
 
   found = outcome.of(web, mix, losses, :may_be_negative)
   usages = resources.map(resource => found.usage(web.pond, resource))

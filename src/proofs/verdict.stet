@@ -51,6 +51,17 @@ spec fn is_spare(
   }
 }
 
+spec fn are_spares(
+  amounts: [Fraction],
+  pond: Pond,
+  resources: [Resource],
+  mix: [Int],
+  losses: [Int],
+) -> Bool {
+  amounts.size == resources.size
+    and every at, resource in resources { is_spare(amounts[at], pond, resource, mix, losses) }
+}
+
 proof fn usage_has_the_spare(
   amount: Fraction,
   usage: Usage,
