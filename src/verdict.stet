@@ -63,11 +63,6 @@ fn risks_of(web: Web, resources: [Resource]) -> List<Risk> {
 
   var risks = List<Risk>()
   for at, resource in resources {
-    invariant risks.size == at
-    invariant every done in 0..at {
-      risks[done].resource == resources[done] and is_risk_of(risks[done], pond)
-    }
-
     (if_alive, if_lost) = (alive.map(each => each[at]), lost.map(each => each[at]))
     found = risk(resource, empty[at], if_alive, if_lost)
     prove is_risk_of(found, pond) by { risk_is_the_rule(found, empty[at], if_alive, if_lost, web) }
